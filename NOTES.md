@@ -1,0 +1,19 @@
+# Notes
+
+## Open questions about the spec
+1. **How much does an excess freeze?** We freeze the whole song in the countries and on the dates where its claims exceed the whole, since nothing says which claim is the wrong one. Nobody is paid a part of it there.
+2. **Does a freeze stop sales too?** We say yes. Otherwise two rivals could each sell the whole song. A seller can leave the frozen places out of the sale.
+3. **How does a dispute end?** The spec doesn't say. We let an owner withdraw part or all of what they hold, which also mends a claim that was mistyped.
+4. **Can a medley be claimed directly?** We say no, since "a third of the medley" would compete with the owners of its parts. An arranger's contribution is entered as a song of its own, and named in the recipe.
+5. **Who keeps the entries?** We take it that the Go system does. The register lives in memory, and the same entries in the same order rebuild it.
+
+## Rules that must always hold
+1. For any song, country and date, the payable, unclaimed and disputed fractions add up to exactly one.
+2. A claim, a sale or a withdrawal changes nothing outside its own song, territory and period.
+3. A song is frozen only in the countries and on the dates where its claims exceed the whole. Everywhere else, each owner is paid exactly what they hold.
+4. Nobody sells more than they hold, in any country or on any day of the sale, and the buyer gets exactly what the seller gives up.
+5. An entry that's refused changes nothing.
+6. A medley pays the owners of its parts in the recipe's proportions, and never contains itself.
+7. The pieces of a song cover each country and date once, and agree with the shares there.
+
+## Other rules

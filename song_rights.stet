@@ -1,0 +1,1 @@
+// A register of who owns what fraction of each song, by territory and period.
