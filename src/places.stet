@@ -1,0 +1,147 @@
+// The two directions in which ownership varies: countries and days.
+
+import bitset { BitSet }
+import time
+
+// Every pair of capital letters counts as a country, so that the register needn't know which codes
+// are in use, and "everywhere" includes a country that's founded later.
+const country_count = 26 * 26
+
+// The position of a two-letter code, from AA to ZZ.
+pub type Country = Int where 0 <= it < country_count
+
+pub fn parse_country(code: Str) -> Country? {
+  if code.size != 2 or code[0] is not 'A'..='Z' or code[1] is not 'A'..='Z' { return none }
+  Int(code[0] - 'A') * 26 + Int(code[1] - 'A')
+}
+
+pub fn country_code(country: Country) -> Text {
+  "{Char('A' + u8(country / 26))}{Char('A' + u8(country % 26))}"
+}
+
+// A set of countries.
+pub type Countries { bits: BitSet }
+  claim every n: Int {
+    if @bits.has(n) { 0 <= n < country_count }
+  }
+
+pub fn Countries.of(list: [Country]) -> Countries {
+  claim every country: Country { result.has(country) == list.has(country) }
+
+  var bits = BitSet.new()
+  for country in list { bits.add(country) }
+  Countries { bits }
+}
+
+pub fn Countries.all() -> Countries {
+  claim every country: Country { result.has(country) }
+
+  Countries { bits: BitSet.new().complement(country_count) }
+}
+
+pub fn Countries.has(self, country: Country) -> Bool { @bits.has(country) }
+
+pub fn Countries.first(self) -> Country? {
+  claim if result is some(country) { @has(country) }
+  claim if result is none {
+    every country: Country { not @has(country) }
+  }
+
+  try @bits.first_from(0)
+}
+
+pub fn Countries.overlaps(self, other: Countries) -> Bool {
+  claim result == any country: Country { @has(country) and other.has(country) }
+
+  @bits.has_any(other.bits)
+}
+
+pub fn Countries.is_inside(self, other: Countries) -> Bool {
+  claim result == every country: Country {
+    if @has(country) { other.has(country) }
+  }
+
+  other.bits.has_all(@bits)
+}
+
+pub fn Countries.shared_with(self, other: Countries) -> Countries {
+  claim every country: Country {
+    result.has(country) == (@has(country) and other.has(country))
+  }
+
+  var bits = @bits
+  bits.retain_all(other.bits)
+  Countries { bits }
+}
+
+pub fn Countries.without(self, other: Countries) -> Countries {
+  claim every country: Country {
+    result.has(country) == (@has(country) and not other.has(country))
+  }
+
+  var bits = @bits
+  bits.remove_all(other.bits)
+  Countries { bits }
+}
+
+// A set of countries as a person gives it, by their codes. Everywhere is `except` with no codes.
+pub data Territory { is_except: Bool, codes: List<Text> }
+
+// Lists the countries that are in the set or those that aren't, whichever are fewer.
+pub fn Countries.territory(self) -> Territory {
+  is_except = @bits.count() > country_count / 2
+  listed = if is_except { @bits.complement(country_count).list() } else { @bits.list() }
+  Territory { is_except, codes: listed.map(country => country_code(country)) }
+}
+
+Countries is Shown {
+  fn text(self) -> Text {
+    territory = @territory()
+    codes = territory.codes.join(", ")
+    if not territory.is_except { return "in {codes}" }
+    if codes.is_empty() { "everywhere" } else { "everywhere except {codes}" }
+  }
+}
+
+pub type Day = time.DayNumber
+
+// The ends of the calendar, in the years 0 and 9999. A period with an open end runs to one of them.
+pub const first_day: Day = -719_528
+pub const last_day: Day = 2_932_896
+
+// A run of days, which includes both of its ends.
+pub data Days { first: Day, last: Day } where first <= last
+
+pub fn Days.has(self, day: Day) -> Bool { @first <= day <= @last }
+
+pub fn Days.overlaps(self, other: Days) -> Bool { @first <= other.last and other.first <= @last }
+
+pub fn Days.shared_with(self, other: Days) -> Days {
+  require @overlaps(other)
+
+  Days { first: max(@first, other.first), last: min(@last, other.last) }
+}
+
+Days is Shown {
+  fn text(self) -> Text {
+    first = time.Date.from_day_number(@first)
+    last = time.Date.from_day_number(@last)
+    match (@first == first_day, @last == last_day) {
+      (true, true) => "at all times"
+      (true, false) => "through {last}"
+      (false, true) => "from {first}"
+      (false, false) => "from {first} through {last}"
+    }
+  }
+}
+
+// Where and when something applies: in each of these countries, on each of these days.
+pub data Scope { countries: Countries, days: Days }
+
+pub fn Scope.has(self, country: Country, day: Day) -> Bool {
+  @countries.has(country) and @days.has(day)
+}
+
+Scope is Shown {
+  fn text(self) -> Text { "{@countries}, {@days}" }
+}
