@@ -1,0 +1,196 @@
+// Named fractions of one whole: the owners of a song in one place, or the songs in a medley.
+
+part lemmas/split
+
+import big { Nat }
+import ./fraction { Fraction, cofactors, is_one }
+
+pub data Part { name: Text, units: Nat }
+
+// Each name has `units / whole`. With one denominator for them all, adding and comparing are done
+// on whole numbers. The parts may come to less than the whole or to more. They're in order of
+// name, with no name twice and none with zero units.
+pub type Split { pub readonly whole: Nat, pub readonly parts: List<Part> }
+  claim @whole.value() > 0
+
+pub spec fn Split.held(self, name: Str) -> Int { units_of(@parts, name) }
+
+pub spec fn Split.total(self) -> Int { total_of(@parts) }
+
+pub spec fn units_of(parts: [Part], name: Str) -> Int {
+  claim result >= 0
+
+  parts.sum(part => if part.name == name { part.units.value() } else { 0 })
+}
+
+pub spec fn total_of(parts: [Part]) -> Int {
+  claim result >= 0
+
+  parts.sum(part => part.units.value())
+}
+
+// Says that `after / after_whole` is `before / before_whole` plus `sign` times the share.
+pub spec fn is_moved(
+  before: Int,
+  before_whole: Int,
+  after: Int,
+  after_whole: Int,
+  sign: Int,
+  share: Fraction,
+) -> Bool {
+  after * before_whole * share.denominator.value()
+    == (before * share.denominator.value() + sign * share.numerator.value() * before_whole)
+      * after_whole
+}
+
+// Moves a share of the whole. A claim comes from nobody, and a withdrawal goes to nobody.
+pub data Move { from: Text?, to: Text?, share: Fraction }
+
+pub spec fn Move.sign_for(self, name: Str) -> Int {
+  (if @to is some(to) and to == name { 1 } else { 0 })
+    - (if @from is some(from) and from == name { 1 } else { 0 })
+}
+
+pub spec fn Move.sign_for_total(self) -> Int {
+  (if @to is none { 0 } else { 1 }) - (if @from is none { 0 } else { 1 })
+}
+
+// One name loses exactly the share, another gains it, and every other keeps its fraction.
+pub spec fn Move.turns(self, before: Split, after: Split) -> Bool {
+  opaque
+  (was, now) = (before.whole.value(), after.whole.value())
+  is_moved(before.total(), was, after.total(), now, @sign_for_total(), @share)
+    and every name: Text {
+      is_moved(before.held(name), was, after.held(name), now, @sign_for(name), @share)
+    }
+}
+
+pub spec fn Split.covers(self, name: Str, share: Fraction) -> Bool {
+  @held(name) * share.denominator.value() >= share.numerator.value() * @whole.value()
+}
+
+// The name that the share comes from has at least that much.
+pub spec fn Split.affords(self, move: Move) -> Bool {
+  if move.from is some(from) { @covers(from, move.share) } else { true }
+}
+
+pub fn Split.empty() -> Split {
+  claim result.parts.size == 0 and result.whole.value() == 1
+
+  Split { whole: Nat.from_u64(1), parts: [] }
+}
+
+pub fn Split.total_units(self) -> Nat {
+  claim result.value() == @total()
+
+  var total = Nat.zero()
+  for at, part in @parts {
+    invariant total.value() == total_of(@parts[..at])
+
+    total = total.add(part.units)
+  }
+
+  total
+}
+
+pub fn Split.share_of(self, name: Str) -> Fraction {
+  claim result.numerator.value() == @held(name) and result.denominator == @whole
+
+  Fraction { numerator: count_units(@parts, name), denominator: @whole }
+}
+
+pub fn Split.has_at_least(self, name: Str, share: Fraction) -> Bool {
+  claim result == @covers(name, share)
+
+  count_units(@parts, name).mul(share.denominator).compare(share.numerator.mul(@whole)) >= 0
+}
+
+pub fn Split.apply(edit self, move: Move) {
+  proved require @affords(move)
+  claim move.turns(old self, self)
+
+  // Cut the whole finer if it has to be, so that the share is a whole number of units.
+  (factor, units) = cofactors(@whole.mul(move.share.numerator), move.share.denominator)
+  @whole = @whole.mul(factor)
+  scale(edit @parts, factor)
+
+  if move.from is some(from) {
+    proof still_covered(old self, from, move.share, factor, units)
+    debit(edit @parts, from, units)
+  }
+
+  if move.to is some(to) { credit(edit @parts, to, units) }
+  proof turned_by_units(move, old self, self, factor.value(), units.value())
+}
+
+fn count_units(parts: [Part], name: Str) -> Nat {
+  claim result.value() == units_of(parts, name)
+
+  var units = Nat.zero()
+  for at, part in parts {
+    invariant units.value() == units_of(parts[..at], name)
+
+    if part.name == name { units = units.add(part.units) }
+  }
+
+  units
+}
+
+pub fn scale(edit parts: List<Part>, factor: Nat) {
+  claim total_of(parts) == total_of(old parts) * factor.value()
+  claim every name: Text {
+    units_of(parts, name) == units_of(old parts, name) * factor.value()
+  }
+
+  if is_one(factor) { return }
+  for at in 0..parts.size {
+    invariant parts.size == (old parts).size and parts[at..] == (old parts)[at..]
+    invariant total_of(parts[..at]) == total_of((old parts)[..at]) * factor.value()
+    invariant every name: Text {
+      units_of(parts[..at], name) == units_of((old parts)[..at], name) * factor.value()
+    }
+
+    parts[at].units = parts[at].units.mul(factor)
+  }
+}
+
+pub fn credit(edit parts: List<Part>, name: Str, units: Nat) {
+  claim total_of(parts) == total_of(old parts) + units.value()
+  claim every other: Text {
+    units_of(parts, other)
+      == units_of(old parts, other) + if other == name { units.value() } else { 0 }
+  }
+
+  if units.is_zero() { return }
+  at = parts.partition_point(part => part.name < name)
+  if at < parts.size and parts[at].name == name {
+    parts[at].units = parts[at].units.add(units)
+  } else {
+    parts.insert(at, Part { name, units })
+  }
+}
+
+// Removes a name, and returns the units that it had.
+pub fn take_out(edit parts: List<Part>, name: Str) -> Nat {
+  claim result.value() == units_of(old parts, name)
+  claim total_of(parts) == total_of(old parts) - result.value()
+  claim every other: Text {
+    units_of(parts, other) == if other == name { 0 } else { units_of(old parts, other) }
+  }
+
+  units = count_units(parts, name)
+  parts.retain(part => part.name != name)
+  units
+}
+
+fn debit(edit parts: List<Part>, name: Str, units: Nat) {
+  proved require units_of(parts, name) >= units.value()
+  claim total_of(parts) == total_of(old parts) - units.value()
+  claim every other: Text {
+    units_of(parts, other)
+      == units_of(old parts, other) - if other == name { units.value() } else { 0 }
+  }
+
+  left = take_out(edit parts, name).checked_sub(units) else panic("a debit is covered")
+  credit(edit parts, name, left)
+}
