@@ -74,6 +74,15 @@ pub spec fn Split.affords(self, move: Move) -> Bool {
   if move.from is some(from) { @covers(from, move.share) } else { true }
 }
 
+// The parts come to more than the whole, so their claims are in dispute.
+pub spec fn Split.is_over(self) -> Bool { @total() > @whole.value() }
+
+// Nobody gives up more than they have, and nothing that's in dispute is sold.
+pub spec fn Split.allows(self, move: Move) -> Bool {
+  opaque
+  @affords(move) and not (move.from is not none and move.to is not none and @is_over())
+}
+
 pub fn Split.empty() -> Split {
   claim result.parts.size == 0 and result.whole.value() == 1
 
@@ -105,8 +114,15 @@ pub fn Split.has_at_least(self, name: Str, share: Fraction) -> Bool {
   count_units(@parts, name).mul(share.denominator).compare(share.numerator.mul(@whole)) >= 0
 }
 
+pub fn Split.can_apply(self, move: Move) -> Bool {
+  claim result == @allows(move)
+
+  from = move.from else return true
+  @has_at_least(from, move.share) and (move.to is none or @total_units().compare(@whole) <= 0)
+}
+
 pub fn Split.apply(edit self, move: Move) {
-  proved require @affords(move)
+  proved require @allows(move)
   claim move.turns(old self, self)
 
   // Cut the whole finer if it has to be, so that the share is a whole number of units.

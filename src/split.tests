@@ -33,3 +33,14 @@ test "denominators may outgrow 64 bits" {
   split.give("ann", Fraction(1, 0xffff_ffff_ffff_fffe))
   expect split.listed() == "ann 36893488147419103229/340282366920938463408034375210639556610"
 }
+
+test "a share that's in dispute can be withdrawn but not sold" {
+  var split = Split.empty()
+  split.give("ann", Fraction(1, 1))
+  expect split.can_apply(Move { from: "ann", to: "cy", share: Fraction(1, 2) })
+
+  split.give("bo", Fraction(1, 1000))
+  expect not split.can_apply(Move { from: "ann", to: "cy", share: Fraction(1, 2) })
+  expect split.can_apply(Move { from: "ann", to: none, share: Fraction(1, 2) })
+  expect not split.can_apply(Move { from: "bo", to: none, share: Fraction(1, 2) })
+}
