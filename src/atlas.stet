@@ -65,17 +65,22 @@ pub fn Atlas.find_obstacle(self, scope: Scope, move: Move) -> Scope? {
   none
 }
 
-pub fn Atlas.apply(edit self, scope: Scope, move: Move) {
-  proved require @allows(scope, move)
-  claim every country: Country {
+// The move has been made throughout the scope, and everywhere else is as it was.
+pub spec fn Atlas.follows(self, before: Atlas, scope: Scope, move: Move) -> Bool {
+  every country: Country {
     every day: Day {
       if scope.has(country, day) {
-        move.turns((old self).owners(country, day), @owners(country, day))
+        move.turns(before.owners(country, day), @owners(country, day))
       } else {
-        @owners(country, day) == (old self).owners(country, day)
+        @owners(country, day) == before.owners(country, day)
       }
     }
   }
+}
+
+pub fn Atlas.apply(edit self, scope: Scope, move: Move) {
+  proved require @allows(scope, move)
+  claim @follows(old self, scope, move)
 
   @cut_along(scope.countries)
   spec cut = self

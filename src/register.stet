@@ -1,0 +1,65 @@
+// The register of every song.
+
+import ./atlas { Atlas }
+import ./places { Country, Day, Scope }
+import ./refusal { Refusal }
+import ./shares { Shares }
+import ./split { Move, Split }
+
+const unclaimed: Atlas = Atlas.unclaimed()
+
+pub type Register { atlases: Map<Text, Atlas> }
+
+pub fn Register.empty() -> Register {
+  claim every song: Text {
+    every country: Country {
+      every day: Day { result.owners(song, country, day).parts.size == 0 }
+    }
+  }
+
+  Register { atlases: Map() }
+}
+
+// A song that the register hasn't heard of is unclaimed.
+pub fn Register.atlas(self, song: Str) -> read Atlas {
+  if @atlases.get(song) is some(atlas) { atlas } else { unclaimed }
+}
+
+pub fn Register.owners(self, song: Str, country: Country, day: Day) -> read Split {
+  @atlas(song).owners(country, day)
+}
+
+// Enters a claim, a sale or a withdrawal.
+pub fn Register.enter(edit self, song: Str, scope: Scope, move: Move) fails Refusal {
+  // It's accepted exactly when it's allowed throughout its scope. A refusal changes nothing.
+  claim succeeds == (old self).atlas(song).allows(scope, move)
+  claim if fails { identical(self, old self) }
+
+  // The share moves in each country and on each day of the scope, and nowhere else.
+  claim if succeeds { @atlas(song).follows((old self).atlas(song), scope, move) }
+  claim every other: Text { other == song or @atlas(other) == (old self).atlas(other) }
+
+  if @atlas(song).find_obstacle(scope, move) is some(place) { fail @explain(song, place, move) }
+  @atlases.get_or_insert_by(song, () => unclaimed).apply(scope, move)
+}
+
+fn Register.explain(self, song: Str, place: Scope, move: Move) -> Refusal {
+  owner = move.from else panic("nothing stands in the way of a claim")
+  country = place.countries.first() else panic("an obstacle is in some country")
+  owners = @owners(song, country, place.days.first)
+  if owners.has_at_least(owner, move.share) {
+    Refusal(:frozen, "{song} is in dispute {place}")
+  } else {
+    Refusal(
+      :not_held,
+      "{owner} holds {owners.share_of(owner)} of {song} {place}, which is less than {move.share}",
+    )
+  }
+}
+
+pub fn Register.shares(self, song: Str, country: Country, day: Day) -> Shares {
+  claim result.is_complete()
+  claim result.settles(@owners(song, country, day))
+
+  Shares.of(song, @owners(song, country, day))
+}
