@@ -1,1 +1,92 @@
-// A register of who owns what fraction of each song, by territory and period.
+// A register of who owns what fraction of each song, by territory and period. These are the
+// functions that hosts/go calls. Each checks what it's given, and leaves the rest to the register.
+
+import ./src/input { Date, Terms, check_name, read_country, read_day, read_scope, read_share }
+import ./src/places { Country, Day }
+import ./src/refusal { Refusal }
+import ./src/register { Register }
+import ./src/shares { Shares }
+import ./src/split { Move, sale_keeps_total }
+
+export fn new_register() -> Register { Register.empty() }
+
+// Adds a share to whatever the owner already holds. A claim that takes the song past the whole is
+// accepted, and freezes the song wherever it does.
+export fn add_claim(edit register: Register, song: Str, owner: Str, terms: Terms) fails Refusal {
+  claim if fails { identical(register, old register) }
+
+  check_name("song", song)
+  check_name("owner", owner)
+  register.enter(song, read_scope(terms), Move {
+    from: none,
+    to: owner,
+    share: read_share(terms.share),
+  })
+}
+
+// Moves a share of the whole song from the seller to the buyer, throughout the terms or not at all.
+export fn sell(edit register: Register, song: Str, seller: Str, buyer: Str, terms: Terms)
+    fails Refusal {
+  claim if fails { identical(register, old register) }
+
+  // Nobody sells more than they hold, or anything that's in dispute, anywhere in the sale.
+  claim if succeeds {
+    read_scope(terms) returns scope
+      and read_share(terms.share) returns share
+      and every country: Country {
+        every day: Day {
+          spec owners = (old register).owners(song, country, day)
+          if scope.has(country, day) { owners.covers(seller, share) and not owners.is_over() }
+        }
+      }
+  }
+
+  // A sale never changes how much of the song is claimed, so it can't start a dispute or leave a
+  // gap.
+  claim every country: Country {
+    every day: Day {
+      register.owners(song, country, day).has_same_total((old register).owners(song, country, day))
+    }
+  }
+
+  check_name("song", song)
+  check_name("seller", seller)
+  check_name("buyer", buyer)
+  move = Move { from: seller, to: buyer, share: read_share(terms.share) }
+  register.enter(song, read_scope(terms), move)
+
+  prove every country: Country {
+    every day: Day {
+      register.owners(song, country, day).has_same_total((old register).owners(song, country, day))
+    }
+  } by {
+    sale_keeps_total(
+      move,
+      (old register).owners(song, country, day),
+      register.owners(song, country, day),
+    )
+  }
+}
+
+// Gives up a share that the owner holds, throughout the terms or not at all. This is how a dispute
+// ends.
+export fn withdraw(edit register: Register, song: Str, owner: Str, terms: Terms) fails Refusal {
+  claim if fails { identical(register, old register) }
+
+  check_name("song", song)
+  check_name("owner", owner)
+  register.enter(song, read_scope(terms), Move {
+    from: owner,
+    to: none,
+    share: read_share(terms.share),
+  })
+}
+
+// Returns what a song pays in one country on one date.
+export fn shares_at(register: Register, song: Str, country: Str, date: Date) -> Shares
+    fails Refusal {
+  claim if succeeds { result.is_complete() }
+
+  check_name("song", song)
+  register.shares(song, read_country(country), read_day(date))
+}

@@ -77,6 +77,11 @@ pub spec fn Split.affords(self, move: Move) -> Bool {
 // The parts come to more than the whole, so their claims are in dispute.
 pub spec fn Split.is_over(self) -> Bool { @total() > @whole.value() }
 
+pub spec fn Split.has_same_total(self, other: Split) -> Bool {
+  opaque
+  @total() * other.whole.value() == other.total() * @whole.value()
+}
+
 // Nobody gives up more than they have, and nothing that's in dispute is sold.
 pub spec fn Split.allows(self, move: Move) -> Bool {
   opaque

@@ -47,3 +47,8 @@ proof fn moved_by_units(
   require whole * share.numerator.value() * factor == share.denominator.value() * units
   claim is_moved(held, whole, held * factor + sign * units, whole * factor, sign, share)
 }
+
+pub proof fn sale_keeps_total(move: Move, before: Split, after: Split) {
+  claim if move.sign_for_total() == 0 and move.turns(before, after) { after.has_same_total(before) }
+  claim before.has_same_total(before)
+}

@@ -1,0 +1,110 @@
+import big
+import ./src/input { Period, Share }
+import ./src/places { Territory }
+
+const everywhere = Territory { is_except: true, codes: [] }
+const always = Period { first: none, last: none }
+const june = Date { year: 2027, month: 6, day: 1 }
+
+fn share(numerator: Int, denominator: Int) -> Share {
+  Share {
+    numerator: big.Integer.from_int(numerator),
+    denominator: big.Integer.from_int(denominator),
+  }
+}
+
+fn terms(
+  numerator: Int,
+  denominator: Int,
+  territory: Territory = everywhere,
+  period: Period = always,
+) -> Terms {
+  Terms { share: share(numerator, denominator), territory, period }
+}
+
+fn only(codes: List<Text>) -> Territory { Territory { is_except: false, codes } }
+
+fn except(codes: List<Text>) -> Territory { Territory { is_except: true, codes } }
+
+test "a third of a song, everywhere except two countries, starting in June" {
+  var register = new_register()
+  add_claim(edit register, "tide", "ann", terms(1, 3, except(["US", "CA"]), Period {
+    first: june,
+    last: none,
+  }))
+
+  expect "{shares_at(register, "tide", "FR", june)}" == "ann 1/3, unclaimed 2/3"
+  expect "{shares_at(register, "tide", "FR", Date { year: 9999, month: 12, day: 31 })}"
+    == "ann 1/3, unclaimed 2/3"
+  expect "{shares_at(register, "tide", each("US", "CA"), june)}" == "unclaimed 1"
+  expect "{shares_at(register, "tide", "FR", Date { year: 2027, month: 5, day: 31 })}"
+    == "unclaimed 1"
+}
+
+test "a sale and a withdrawal are fractions of the whole song" {
+  var register = new_register()
+  add_claim(edit register, "tide", "ann", terms(1, 2))
+  sell(edit register, "tide", "ann", "bo", terms(1, 4, only(["FR"])))
+  withdraw(edit register, "tide", "ann", terms(1, 8))
+
+  expect "{shares_at(register, "tide", "FR", june)}" == "ann 1/8, bo 1/4, unclaimed 5/8"
+  expect "{shares_at(register, "tide", "DE", june)}" == "ann 3/8, unclaimed 5/8"
+  expect sell(edit register, "tide", "ann", "bo", terms(1, 4)) fails Refusal {
+    reason: :not_held,
+    ..,
+  }
+
+  expect withdraw(edit register, "tide", "bo", terms(1, 4)) fails Refusal { reason: :not_held, .. }
+}
+
+test "terms that make no sense are refused" {
+  bad = each(
+    terms(0, 1),
+    terms(-1, 2),
+    terms(-1, -2),
+    terms(1, 0),
+    terms(3, 2),
+    terms(1, 2, only([])),
+    terms(1, 2, only(["fr"])),
+    terms(1, 2, except(["USA"])),
+    terms(1, 2, period: Period { first: Date { year: 2027, month: 2, day: 29 }, last: none }),
+    terms(1, 2, period: Period { first: none, last: Date { year: 10_000, month: 1, day: 1 } }),
+    terms(1, 2, period: Period { first: june, last: Date { year: 2027, month: 5, day: 31 } }),
+  )
+
+  var register = new_register()
+  expect add_claim(edit register, "tide", "ann", bad) fails Refusal { reason: :invalid, .. }
+  expect sell(edit register, "tide", "ann", "bo", bad) fails Refusal { reason: :invalid, .. }
+  expect withdraw(edit register, "tide", "ann", bad) fails Refusal { reason: :invalid, .. }
+}
+
+test "a missing name is refused" {
+  var register = new_register()
+  expect add_claim(edit register, "", "ann", terms(1, 2)) fails Refusal {
+    message: "the song has no name",
+    ..,
+  }
+
+  expect add_claim(edit register, "tide", "", terms(1, 2)) fails Refusal {
+    message: "the owner has no name",
+    ..,
+  }
+
+  expect sell(edit register, "tide", "", "bo", terms(1, 2)) fails Refusal {
+    message: "the seller has no name",
+    ..,
+  }
+
+  expect sell(edit register, "tide", "ann", "", terms(1, 2)) fails Refusal {
+    message: "the buyer has no name",
+    ..,
+  }
+
+  expect shares_at(register, "", "FR", june) fails Refusal { message: "the song has no name", .. }
+}
+
+test "no input makes a call panic" (given: Terms, country: Text, date: Date) {
+  var register = new_register()
+  add_claim(edit register, "tide", "ann", given) catch e { expect e.reason is :invalid }
+  _ = shares_at(register, "tide", country, date) catch e { expect e.reason is :invalid }
+}
