@@ -23,3 +23,4 @@
 - An owner's claims add up, even if they're the same. Entering one claim twice can start a dispute.
 - A sale moves what the seller holds when it's entered. A later claim that overlaps it doesn't undo it, but can freeze the buyer's share.
 - A sale to oneself is checked like any other, and changes nothing.
+- A refused sale or withdrawal names one place where it fails. There may be others.

@@ -1,0 +1,141 @@
+package songrights
+
+// #include "library.h"
+import "C"
+
+import (
+	"fmt"
+	"math/big"
+	"runtime"
+	"slices"
+	"unicode/utf8"
+	"unsafe"
+)
+
+// A big.Word is passed as one of the library's 64-bit limbs. This doesn't compile if they differ.
+var _ [8]byte = [unsafe.Sizeof(big.Word(0))]byte{}
+
+// arguments lends Go's memory to one call, and notes a value that the library's types can't hold.
+type arguments struct {
+	runtime.Pinner
+	err error
+}
+
+// lend pins a slice's items, and returns where they are.
+func lend[T any](a *arguments, items []T) *T {
+	if len(items) == 0 {
+		return nil
+	}
+	a.Pin(&items[0])
+	return &items[0]
+}
+
+func (a *arguments) str(s string) C.song_rights_Str {
+	if !utf8.ValidString(s) {
+		a.err = fmt.Errorf("%w: %q isn't UTF-8", ErrInvalid, s)
+	}
+	data := lend(a, unsafe.Slice(unsafe.StringData(s), len(s)))
+	return C.song_rights_Str{data: (*C.char)(unsafe.Pointer(data)), size: C.size_t(len(s))}
+}
+
+func (a *arguments) text(s string) C.song_rights_Text {
+	str := a.str(s)
+	return C.song_rights_Text{data: str.data, size: str.size}
+}
+
+func (a *arguments) integer(n *big.Int) C.song_rights_Integer {
+	words := n.Bits()
+	limbs := C.song_rights_U64List{data: (*C.uint64_t)(unsafe.Pointer(lend(a, words))), size: C.size_t(len(words))}
+	return C.song_rights_Integer{negative: n.Sign() < 0, magnitude: C.song_rights_Nat{limbs: limbs}}
+}
+
+func (a *arguments) share(share *big.Rat) C.song_rights_Share {
+	if share == nil {
+		a.err = fmt.Errorf("%w: the share is missing", ErrInvalid)
+		return C.song_rights_Share{}
+	}
+	return C.song_rights_Share{numerator: a.integer(share.Num()), denominator: a.integer(share.Denom())}
+}
+
+func (a *arguments) terms(terms Terms) C.song_rights_Terms {
+	codes := make([]C.song_rights_Text, len(terms.Territory.Countries))
+	for i, code := range terms.Territory.Countries {
+		codes[i] = a.text(code)
+	}
+	return C.song_rights_Terms{
+		share: a.share(terms.Share),
+		territory: C.song_rights_Territory{
+			is_except: C.bool(terms.Territory.Except),
+			codes:     C.song_rights_TextList{data: lend(a, codes), size: C.size_t(len(codes))},
+		},
+		period: C.song_rights_Period{first: endToC(terms.Period.First), last: endToC(terms.Period.Last)},
+	}
+}
+
+func dateToC(date Date) C.song_rights_Date {
+	return C.song_rights_Date{year: C.int64_t(date.Year), month: C.int64_t(date.Month), day: C.int64_t(date.Day)}
+}
+
+func endToC(date Date) C.song_rights_DateOrNone {
+	return C.song_rights_DateOrNone{is_some: date != Date{}, value: dateToC(date)}
+}
+
+// view borrows one of the library's lists. An empty list's pointer needn't be a real address, and
+// Go's runtime can object to holding one of those, so it's passed by reference and left unread.
+func view[T any](data **T, size C.size_t) []T {
+	if size == 0 {
+		return nil
+	}
+	return unsafe.Slice(*data, size)
+}
+
+// listFromC copies one of the library's lists.
+func listFromC[T, R any](data **T, size C.size_t, convert func(*T) R) []R {
+	items := view(data, size)
+	list := slices.Grow([]R(nil), len(items))
+	for i := range items {
+		list = append(list, convert(&items[i]))
+	}
+	return list
+}
+
+func textFromC(text *C.song_rights_Text) string {
+	chars := view(&text.data, text.size)
+	return string(unsafe.Slice((*byte)(unsafe.Pointer(unsafe.SliceData(chars))), len(chars)))
+}
+
+func natFromC(n *C.song_rights_Nat) *big.Int {
+	words := listFromC(&n.limbs.data, n.limbs.size, func(limb *C.uint64_t) big.Word { return big.Word(*limb) })
+	return new(big.Int).SetBits(words)
+}
+
+func sharesFromC(shares *C.song_rights_Shares) Shares {
+	whole := natFromC(&shares.whole)
+	fraction := func(units *C.song_rights_Nat) *big.Rat { return new(big.Rat).SetFrac(natFromC(units), whole) }
+	return Shares{
+		Payable: listFromC(&shares.payable.data, shares.payable.size, func(part *C.song_rights_Part) Holding {
+			return Holding{textFromC(&part.name), fraction(&part.units)}
+		}),
+		Unclaimed: fraction(&shares.unclaimed),
+		Disputed:  fraction(&shares.disputed),
+		Rivals:    listFromC(&shares.rivals.data, shares.rivals.size, rivalFromC),
+	}
+}
+
+func rivalFromC(rival *C.song_rights_Rival) Rival {
+	share := new(big.Rat).SetFrac(natFromC(&rival.share.numerator), natFromC(&rival.share.denominator))
+	return Rival{textFromC(&rival.song), textFromC(&rival.owner), share}
+}
+
+var reasons = map[C.song_rights_Reason]error{
+	C.song_rights_Reason_invalid:  ErrInvalid,
+	C.song_rights_Reason_not_held: ErrNotHeld,
+	C.song_rights_Reason_frozen:   ErrFrozen,
+}
+
+// takeRefusal turns the refusal in a result's union into an error, and frees it.
+func takeRefusal(union unsafe.Pointer) error {
+	refusal := (*C.song_rights_Refusal)(union)
+	defer C.song_rights_try_drop_Refusal(nil, refusal)
+	return fmt.Errorf("%w: %s", reasons[refusal.reason], textFromC(&refusal.message))
+}

@@ -1,0 +1,3 @@
+module songrights
+
+go 1.24

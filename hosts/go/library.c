@@ -1,0 +1,2 @@
+#include "lib/song_rights_rt.c"
+#include "lib/song_rights_try.c"

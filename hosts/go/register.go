@@ -1,0 +1,155 @@
+// Package songrights is a register of who owns what fraction of each song, by territory and period.
+// It has no rules of its own, and only passes values to and from the library in lib/.
+package songrights
+
+// #cgo LDFLAGS: ${SRCDIR}/lib/libsong_rights.a
+// #include "library.h"
+import "C"
+
+import (
+	_ "embed"
+	"errors"
+	"fmt"
+	"runtime"
+	"sync"
+	"unsafe"
+)
+
+// Go's cache doesn't look at an archive in LDFLAGS. This makes it notice each new build.
+//
+//go:embed lib/libsong_rights.a
+var _ string
+
+// A Register lives in memory until it's closed. Any number of goroutines may use it at once.
+// Questions run side by side, and entries take turns.
+type Register struct {
+	lock   sync.RWMutex
+	handle *C.song_rights_Register
+	broken error
+}
+
+// New returns a register in which every song is unclaimed.
+func New() (*Register, error) {
+	handle := (*C.song_rights_Register)(C.malloc(C.sizeof_song_rights_Register))
+	if err := attempt(func() status { return C.song_rights_try_new_register(nil, handle) }); err != nil {
+		C.free(unsafe.Pointer(handle))
+		return nil, err
+	}
+	return &Register{handle: handle}, nil
+}
+
+// Close frees the register's memory. Closing it again does nothing.
+func (r *Register) Close() {
+	r.lock.Lock()
+	defer r.lock.Unlock()
+	// What a stopped call was editing can't safely be freed.
+	if r.handle != nil && r.broken == nil {
+		C.song_rights_try_drop_Register(nil, r.handle)
+	}
+	C.free(unsafe.Pointer(r.handle))
+	r.handle = nil
+}
+
+// Claim adds a share to whatever the owner already holds. A claim that takes the song past the
+// whole is accepted, and freezes the song wherever it does.
+func (r *Register) Claim(song, owner string, terms Terms) error {
+	var args arguments
+	defer args.Unpin()
+	cSong, cOwner, cTerms := args.str(song), args.str(owner), args.terms(terms)
+	return r.enter(&args, func(result *outcome) status {
+		return C.song_rights_try_add_claim(nil, r.handle, cSong, cOwner, &cTerms, result)
+	})
+}
+
+// Sell moves a share of the whole song from the seller to the buyer, throughout the terms or not
+// at all. It's refused if the seller holds less, or the song is in dispute, anywhere in them.
+func (r *Register) Sell(song, seller, buyer string, terms Terms) error {
+	var args arguments
+	defer args.Unpin()
+	cSong, cSeller, cBuyer, cTerms := args.str(song), args.str(seller), args.str(buyer), args.terms(terms)
+	return r.enter(&args, func(result *outcome) status {
+		return C.song_rights_try_sell(nil, r.handle, cSong, cSeller, cBuyer, &cTerms, result)
+	})
+}
+
+// Withdraw gives up a share that the owner holds, throughout the terms or not at all. This is how
+// a dispute ends.
+func (r *Register) Withdraw(song, owner string, terms Terms) error {
+	var args arguments
+	defer args.Unpin()
+	cSong, cOwner, cTerms := args.str(song), args.str(owner), args.terms(terms)
+	return r.enter(&args, func(result *outcome) status {
+		return C.song_rights_try_withdraw(nil, r.handle, cSong, cOwner, &cTerms, result)
+	})
+}
+
+// SharesAt returns what a song pays in one country on one date.
+func (r *Register) SharesAt(song, country string, date Date) (Shares, error) {
+	var args arguments
+	defer args.Unpin()
+	cSong, cCountry, cDate := args.str(song), args.str(country), dateToC(date)
+	var result C.song_rights_SharesOrRefusal
+	err := r.ask(&args, func() status {
+		return C.song_rights_try_shares_at(nil, r.handle, cSong, cCountry, &cDate, &result)
+	})
+	if err != nil {
+		return Shares{}, err
+	}
+	if result.kind == C.song_rights_SharesOrRefusal_failed {
+		return Shares{}, takeRefusal(unsafe.Pointer(&result.anon0))
+	}
+	shares := (*C.song_rights_Shares)(unsafe.Pointer(&result.anon0))
+	defer C.song_rights_try_drop_Shares(nil, shares)
+	return sharesFromC(shares), nil
+}
+
+type (
+	status  = C.song_rights_TryStatus
+	outcome = C.song_rights_NothingOrRefusal
+)
+
+// enter makes a call that changes the register.
+func (r *Register) enter(args *arguments, call func(*outcome) status) error {
+	r.lock.Lock()
+	defer r.lock.Unlock()
+	if err := errors.Join(r.unusable(), args.err); err != nil {
+		return err
+	}
+	var result outcome
+	if r.broken = attempt(func() status { return call(&result) }); r.broken != nil {
+		return r.broken
+	}
+	if result.kind == C.song_rights_NothingOrRefusal_failed {
+		return takeRefusal(unsafe.Pointer(&result.anon0))
+	}
+	return nil
+}
+
+// ask makes a call that only reads the register.
+func (r *Register) ask(args *arguments, call func() status) error {
+	r.lock.RLock()
+	defer r.lock.RUnlock()
+	if err := errors.Join(r.unusable(), args.err); err != nil {
+		return err
+	}
+	return attempt(call)
+}
+
+func (r *Register) unusable() error {
+	if r.handle == nil {
+		return ErrClosed
+	}
+	return r.broken
+}
+
+// attempt turns a call that stopped into an error. No call is given a heap, since a heap serves
+// one call at a time, and questions should run side by side.
+func attempt(call func() status) error {
+	// Why a call stopped belongs to the thread, so stay on one.
+	runtime.LockOSThread()
+	defer runtime.UnlockOSThread()
+	if call() != C.song_rights_RETURNED {
+		return fmt.Errorf("%w: %s", ErrBroken, C.GoString(C.song_rights_stopped()))
+	}
+	return nil
+}

@@ -1,0 +1,143 @@
+package songrights
+
+import (
+	"errors"
+	"fmt"
+	"math/big"
+	"sync"
+	"sync/atomic"
+	"testing"
+	"time"
+)
+
+var june = On(2027, time.June, 1)
+
+func open(t testing.TB) *Register {
+	t.Helper()
+	register, err := New()
+	must(t, err)
+	t.Cleanup(register.Close)
+	return register
+}
+
+func must(t testing.TB, err error) {
+	t.Helper()
+	if err != nil {
+		t.Fatal(err)
+	}
+}
+
+func worldwide(numerator, denominator int64) Terms {
+	return Terms{Share: big.NewRat(numerator, denominator), Territory: Everywhere()}
+}
+
+func wantShares(t *testing.T, register *Register, song, country string, date Date, want string) {
+	t.Helper()
+	shares, err := register.SharesAt(song, country, date)
+	must(t, err)
+	if shares.String() != want {
+		t.Errorf("%s in %s on %s: got %q, want %q", song, country, date, shares, want)
+	}
+}
+
+func wantError(t *testing.T, err, kind error, message string) {
+	t.Helper()
+	if !errors.Is(err, kind) || err.Error() != message {
+		t.Errorf("got the error %q, want %q", err, message)
+	}
+}
+
+func total(shares Shares) *big.Rat {
+	sum := new(big.Rat).Add(shares.Unclaimed, shares.Disputed)
+	for _, holding := range shares.Payable {
+		sum.Add(sum, holding.Share)
+	}
+	return sum
+}
+
+func TestClaimDisputeWithdrawAndSell(t *testing.T) {
+	register := open(t)
+	must(t, register.Claim("tide", "Zoë", Terms{big.NewRat(1, 3), EverywhereExcept("US", "CA"), Period{First: june}}))
+	rival := Terms{big.NewRat(3, 4), Only("FR"), Period{Last: On(2027, time.June, 30)}}
+	must(t, register.Claim("tide", "bo", rival))
+
+	wantShares(t, register, "tide", "CA", june, "unclaimed 1")
+	wantShares(t, register, "tide", "FR", On(2027, time.May, 31), "bo 3/4, unclaimed 1/4")
+	wantShares(t, register, "tide", "FR", june, "disputed 1 (Zoë claims 1/3 of tide, bo claims 3/4 of tide)")
+	wantShares(t, register, "tide", "FR", On(2027, time.July, 1), "Zoë 1/3, unclaimed 2/3")
+
+	sale := Terms{big.NewRat(1, 4), Only("FR", "DE"), Period{First: june}}
+	wantError(t, register.Sell("tide", "Zoë", "cy", sale), ErrFrozen,
+		"frozen: tide is in dispute in FR, from 2027-06-01 through 2027-06-30")
+	must(t, register.Withdraw("tide", "bo", rival))
+	must(t, register.Sell("tide", "Zoë", "cy", sale))
+	wantShares(t, register, "tide", "FR", june, "Zoë 1/12, cy 1/4, unclaimed 2/3")
+	wantError(t, register.Sell("tide", "Zoë", "cy", sale), ErrNotHeld,
+		"not held: Zoë holds 1/12 of tide in FR, from 2027-06-01 through 2027-06-30, which is less than 1/4")
+}
+
+func TestSharesBeyond64BitsAreExact(t *testing.T) {
+	register := open(t)
+	tiny := new(big.Rat).SetFrac(big.NewInt(2), new(big.Int).Exp(big.NewInt(3), big.NewInt(200), nil))
+	must(t, register.Claim("tide", "ann", Terms{Share: tiny, Territory: Everywhere()}))
+	rest := new(big.Rat).Sub(big.NewRat(1, 1), tiny)
+	wantShares(t, register, "tide", "FR", june, fmt.Sprintf("ann %s, unclaimed %s", tiny, rest))
+}
+
+func TestBadInputIsRefusedAndLeavesTheRegisterUsable(t *testing.T) {
+	register := open(t)
+	half := big.NewRat(1, 2)
+	for message, terms := range map[string]Terms{
+		"the share is missing": {nil, Everywhere(), Period{}},
+		"a share has to be more than 0 and at most 1, and 0/1 isn't":  {new(big.Rat), Everywhere(), Period{}},
+		"a share has to be more than 0 and at most 1, and -1/2 isn't": worldwide(-1, 2),
+		"the territory has no countries":                              {Share: half},
+		`a country is two capital letters, and "" isn't`:              {half, Only(""), Period{}},
+		`"\xff" isn't UTF-8`:                                          {half, Only("\xff"), Period{}},
+		"2027-2-29 isn't a date in the years 0 to 9999":               {half, Everywhere(), Period{First: On(2027, 2, 29)}},
+		"the period ends before it begins":                            {half, Everywhere(), Period{june, On(2027, 1, 1)}},
+	} {
+		wantError(t, register.Claim("tide", "ann", terms), ErrInvalid, "invalid: "+message)
+	}
+	wantError(t, register.Claim("", "ann", worldwide(1, 2)), ErrInvalid, "invalid: the song has no name")
+	_, err := register.SharesAt("tide", "FR", Date{})
+	wantError(t, err, ErrInvalid, "invalid: 0-0-0 isn't a date in the years 0 to 9999")
+	wantShares(t, register, "tide", "FR", june, "unclaimed 1")
+}
+
+func TestAClosedRegisterAnswersNothing(t *testing.T) {
+	register := open(t)
+	register.Close()
+	wantError(t, register.Claim("tide", "ann", worldwide(1, 2)), ErrClosed, "the register is closed")
+	_, err := register.SharesAt("tide", "FR", june)
+	wantError(t, err, ErrClosed, "the register is closed")
+}
+
+func TestRacingSalesNeverOversell(t *testing.T) {
+	register := open(t)
+	must(t, register.Claim("tide", "ann", worldwide(1, 1)))
+
+	var sold atomic.Int64
+	var callers sync.WaitGroup
+	for caller := range 8 {
+		callers.Add(1)
+		go func() {
+			defer callers.Done()
+			for range 100 {
+				if err := register.Sell("tide", "ann", fmt.Sprint("buyer ", caller), worldwide(1, 500)); err == nil {
+					sold.Add(1)
+				} else if !errors.Is(err, ErrNotHeld) {
+					t.Error(err)
+				}
+				shares, err := register.SharesAt("tide", "FR", june)
+				if err != nil || total(shares).RatString() != "1" || shares.Unclaimed.Sign() != 0 || shares.Disputed.Sign() != 0 {
+					t.Errorf("got %v and %v", shares, err)
+				}
+			}
+		}()
+	}
+	callers.Wait()
+	if sold.Load() != 500 {
+		t.Errorf("%d sales of 1/500 went through", sold.Load())
+	}
+}

@@ -1,0 +1,103 @@
+package songrights
+
+import (
+	"errors"
+	"fmt"
+	"math/big"
+	"strings"
+	"time"
+)
+
+// A Date is a day on the calendar, in the years 0 to 9999.
+type Date struct {
+	Year  int
+	Month time.Month
+	Day   int
+}
+
+// On returns the date with this year, month and day.
+func On(year int, month time.Month, day int) Date { return Date{year, month, day} }
+
+func (d Date) String() string { return fmt.Sprintf("%04d-%02d-%02d", d.Year, d.Month, d.Day) }
+
+// A Period includes both of its dates. An end that's left out is open, so Period{} is all time.
+type Period struct{ First, Last Date }
+
+// A Territory is some countries, or everywhere except some. A country is two capital letters.
+type Territory struct {
+	Except    bool
+	Countries []string
+}
+
+// Everywhere returns the whole world.
+func Everywhere() Territory { return Territory{Except: true} }
+
+// EverywhereExcept returns the world without these countries.
+func EverywhereExcept(countries ...string) Territory { return Territory{true, countries} }
+
+// Only returns just these countries.
+func Only(countries ...string) Territory { return Territory{false, countries} }
+
+// Terms say how much of a song an entry is about, where and when.
+type Terms struct {
+	// Share is a fraction of the whole song, which is more than 0 and at most 1.
+	Share     *big.Rat
+	Territory Territory
+	Period    Period
+}
+
+// Shares are what a song pays in one place. Payable, Unclaimed and Disputed add up to exactly one.
+type Shares struct {
+	// Payable is in order of owner, and has each owner once.
+	Payable   []Holding
+	Unclaimed *big.Rat
+	Disputed  *big.Rat
+	// Rivals are the claims behind Disputed, in order of song and then of owner.
+	Rivals []Rival
+}
+
+// A Holding is the fraction of a song that's paid to one owner.
+type Holding struct {
+	Owner string
+	Share *big.Rat
+}
+
+// A Rival is one side of a dispute. Its Share is of the Song that it names.
+type Rival struct {
+	Song, Owner string
+	Share       *big.Rat
+}
+
+// String returns text such as "ann 1/3, unclaimed 2/3".
+func (s Shares) String() string {
+	var items, rivals []string
+	for _, holding := range s.Payable {
+		items = append(items, holding.Owner+" "+holding.Share.RatString())
+	}
+	if s.Unclaimed != nil && s.Unclaimed.Sign() > 0 {
+		items = append(items, "unclaimed "+s.Unclaimed.RatString())
+	}
+	for _, rival := range s.Rivals {
+		rivals = append(rivals, fmt.Sprintf("%s claims %s of %s", rival.Owner, rival.Share.RatString(), rival.Song))
+	}
+	if len(rivals) > 0 {
+		items = append(items, fmt.Sprintf("disputed %s (%s)", s.Disputed.RatString(), strings.Join(rivals, ", ")))
+	}
+	return strings.Join(items, ", ")
+}
+
+// Every error from a Register wraps one of these, for errors.Is. A call that returns one has
+// changed nothing, unless it's ErrBroken.
+var (
+	// ErrInvalid means that a name, a share, a country or a date makes no sense.
+	ErrInvalid = errors.New("invalid")
+	// ErrNotHeld means that somewhere in the terms, the owner holds less than they'd give up.
+	ErrNotHeld = errors.New("not held")
+	// ErrFrozen means that somewhere in the sale's terms, the song is in dispute.
+	ErrFrozen = errors.New("frozen")
+	// ErrClosed means that the Register was closed, or didn't come from New.
+	ErrClosed = errors.New("the register is closed")
+	// ErrBroken means that the library ran out of memory, or met a bug of its own. If that happened
+	// during an entry, the Register answers nothing more, and has to be built again.
+	ErrBroken = errors.New("the library stopped")
+)
