@@ -24,3 +24,6 @@
 - A sale moves what the seller holds when it's entered. A later claim that overlaps it doesn't undo it, but can freeze the buyer's share.
 - A sale to oneself is checked like any other, and changes nothing.
 - A refused sale or withdrawal names one place where it fails. There may be others.
+- A recipe holds in every country and at all times. Entering another replaces it, for past dates too.
+- A song that's named twice in a recipe gets both shares.
+- A song can become a medley only when nobody holds any of it. It can't stop being one.

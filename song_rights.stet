@@ -1,7 +1,9 @@
 // A register of who owns what fraction of each song, by territory and period. These are the
 // functions that hosts/go calls. Each checks what it's given, and leaves the rest to the register.
 
-import ./src/input { Date, Terms, check_name, read_country, read_day, read_scope, read_share }
+import ./src/input {
+  Date, Ingredient, Terms, check_name, read_country, read_day, read_recipe, read_scope, read_share,
+}
 import ./src/places { Country, Day }
 import ./src/refusal { Refusal }
 import ./src/register { Register }
@@ -80,6 +82,15 @@ export fn withdraw(edit register: Register, song: Str, owner: Str, terms: Terms)
     to: none,
     share: read_share(terms.share),
   })
+}
+
+// Makes a song a medley of others, which may be medleys too, or replaces its recipe. The parts have
+// to add up to one.
+export fn set_medley(edit register: Register, medley: Str, parts: [Ingredient]) fails Refusal {
+  claim if fails { identical(register, old register) }
+
+  check_name("medley", medley)
+  register.set_recipe(medley, read_recipe(parts))
 }
 
 // Returns what a song pays in one country on one date.

@@ -108,3 +108,81 @@ test "no input makes a call panic" (given: Terms, country: Text, date: Date) {
   add_claim(edit register, "tide", "ann", given) catch e { expect e.reason is :invalid }
   _ = shares_at(register, "tide", country, date) catch e { expect e.reason is :invalid }
 }
+
+fn part(song: Str, numerator: Int, denominator: Int) -> Ingredient {
+  Ingredient { song, share: share(numerator, denominator) }
+}
+
+test "a medley pays its parts' owners, and a dispute freezes only that part" {
+  var register = new_register()
+  set_medley(edit register, "mix", [part("tide", 1, 2), part("moon", 1, 3), part("rain", 1, 6)])
+  add_claim(edit register, "tide", "ann", terms(2, 3))
+  add_claim(edit register, "moon", "ann", terms(1, 2))
+  add_claim(edit register, "moon", "bo", terms(1, 2))
+  add_claim(edit register, "moon", "cy", terms(1, 5, only(["FR"])))
+
+  expect "{shares_at(register, "mix", "DE", june)}" == "ann 1/2, bo 1/6, unclaimed 1/3"
+  expect "{shares_at(register, "mix", "FR", june)}"
+    == "ann 1/3, unclaimed 1/3, disputed 1/3 (ann claims 1/2 of moon, bo claims 1/2 of moon, cy claims 1/5 of moon)"
+}
+
+test "a song that a medley reaches by two routes counts for both" {
+  var register = new_register()
+  set_medley(edit register, "outer", [part("inner", 1, 2), part("tide", 1, 4), part("tide", 1, 4)])
+  set_medley(edit register, "inner", [part("tide", 1, 3), part("moon", 2, 3)])
+  add_claim(edit register, "tide", "ann", terms(1, 1))
+  expect "{shares_at(register, "outer", "FR", june)}" == "ann 2/3, unclaimed 1/3"
+
+  set_medley(edit register, "inner", [part("moon", 1, 1)])
+  expect "{shares_at(register, "outer", "FR", june)}" == "ann 1/2, unclaimed 1/2"
+}
+
+test "a medley can't contain itself" {
+  var register = new_register()
+  set_medley(edit register, "a", [part("b", 1, 1)])
+  set_medley(edit register, "b", [part("c", 1, 1)])
+  expect set_medley(edit register, each("a", "b", "c"), [
+    part("a", 1, 2),
+    part("d", 1, 2),
+  ]) fails Refusal { reason: :circular, .. }
+}
+
+test "a recipe has to add up to one" {
+  var register = new_register()
+  bad: List<Ingredient> = each(
+    [],
+    [part("a", 1, 2)],
+    [part("a", 1, 2), part("b", 2, 3)],
+    [part("a", 1, 1), part("b", 0, 1)],
+    [part("", 1, 1)],
+  )
+  expect set_medley(edit register, "mix", bad) fails Refusal { reason: :invalid, .. }
+}
+
+test "a song has a recipe or owners, and never both" {
+  var register = new_register()
+  add_claim(edit register, "mix", "ann", terms(1, 2, only(["FR"])))
+  expect set_medley(edit register, "mix", [part("tide", 1, 1)]) fails Refusal {
+    reason: :medley_or_claims,
+    ..,
+  }
+
+  withdraw(edit register, "mix", "ann", terms(1, 2, only(["FR"])))
+  set_medley(edit register, "mix", [part("tide", 1, 1)])
+  expect add_claim(edit register, "mix", "ann", terms(1, 2)) fails Refusal {
+    reason: :medley_or_claims,
+    ..,
+  }
+}
+
+test "medleys with 2^60 routes to one song are quick" {
+  var register = new_register()
+  for level in 0..60 {
+    below = [part("left {level + 1}", 1, 3), part("right {level + 1}", 2, 3)]
+    set_medley(edit register, "left {level}", below)
+    set_medley(edit register, "right {level}", below)
+  }
+
+  add_claim(edit register, "left 60", "ann", terms(1, 1))
+  expect "{shares_at(register, "left 0", "FR", june)}" == "ann 1/3, unclaimed 2/3"
+}

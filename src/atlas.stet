@@ -34,6 +34,8 @@ pub fn Atlas.timeline(self, country: Country) -> read Timeline {
   @zones[@index_of(country)].timeline
 }
 
+pub fn Atlas.has_owners(self) -> Bool { @zones.any(zone => zone.timeline.has_owners()) }
+
 pub spec fn Atlas.allows(self, scope: Scope, move: Move) -> Bool {
   every country: Country {
     every day: Day {

@@ -9,6 +9,7 @@ import ./places {
   Countries, Country, Day, Days, Scope, Territory, first_day, last_day, parse_country,
 }
 import ./refusal { Refusal }
+import ./split { Move, Split }
 
 pub data Date { year: Int, month: Int, day: Int }
 
@@ -20,6 +21,9 @@ pub data Share { numerator: big.Integer, denominator: big.Integer }
 
 // How much of a song an entry is about, where and when.
 pub data Terms { share: Share, territory: Territory, period: Period }
+
+// One of the songs in a medley, and how much of the medley it makes up.
+pub data Ingredient { song: Text, share: Share }
 
 pub fn check_name(role: Str, name: Str) fails Refusal {
   claim fails == name.is_empty()
@@ -74,4 +78,21 @@ fn read_period(period: Period) -> Days fails Refusal {
   last = if period.last is some(date) { read_day(date) } else { last_day }
   if last < first { fail Refusal(:invalid, "the period ends before it begins") }
   Days { first, last }
+}
+
+pub fn read_recipe(ingredients: [Ingredient]) -> Split fails Refusal {
+  claim if succeeds { result.is_exact() }
+
+  var recipe = Split.empty()
+  for ingredient in ingredients {
+    check_name("medley's part", ingredient.song)
+    recipe.apply(Move { from: none, to: ingredient.song, share: read_share(ingredient.share) })
+  }
+
+  total = Fraction { numerator: recipe.total_units(), denominator: recipe.whole }
+  if total.numerator != total.denominator {
+    fail Refusal(:invalid, "a medley's parts have to add up to 1, and these come to {total}")
+  }
+
+  recipe
 }

@@ -2,13 +2,14 @@
 
 import ./atlas { Atlas }
 import ./places { Country, Day, Scope }
+import ./recipes { Recipes }
 import ./refusal { Refusal }
 import ./shares { Shares }
 import ./split { Move, Split }
 
 const unclaimed: Atlas = Atlas.unclaimed()
 
-pub type Register { atlases: Map<Text, Atlas> }
+pub type Register { atlases: Map<Text, Atlas>, recipes: Recipes }
 
 pub fn Register.empty() -> Register {
   claim every song: Text {
@@ -17,7 +18,7 @@ pub fn Register.empty() -> Register {
     }
   }
 
-  Register { atlases: Map() }
+  Register { atlases: Map(), recipes: Recipes.empty() }
 }
 
 // A song that the register hasn't heard of is unclaimed.
@@ -29,15 +30,22 @@ pub fn Register.owners(self, song: Str, country: Country, day: Day) -> read Spli
   @atlas(song).owners(country, day)
 }
 
+pub fn Register.is_medley(self, song: Str) -> Bool { @recipes.has(song) }
+
 // Enters a claim, a sale or a withdrawal.
 pub fn Register.enter(edit self, song: Str, scope: Scope, move: Move) fails Refusal {
   // It's accepted exactly when it's allowed throughout its scope. A refusal changes nothing.
-  claim succeeds == (old self).atlas(song).allows(scope, move)
+  claim succeeds == (not (old self).is_medley(song) and (old self).atlas(song).allows(scope, move))
   claim if fails { identical(self, old self) }
 
   // The share moves in each country and on each day of the scope, and nowhere else.
   claim if succeeds { @atlas(song).follows((old self).atlas(song), scope, move) }
   claim every other: Text { other == song or @atlas(other) == (old self).atlas(other) }
+  claim identical(@recipes, old @recipes)
+
+  if @is_medley(song) {
+    fail Refusal(:medley_or_claims, "{song} is a medley, so only its parts have owners")
+  }
 
   if @atlas(song).find_obstacle(scope, move) is some(place) { fail @explain(song, place, move) }
   @atlases.get_or_insert_by(song, () => unclaimed).apply(scope, move)
@@ -57,9 +65,24 @@ fn Register.explain(self, song: Str, place: Scope, move: Move) -> Refusal {
   }
 }
 
+// Makes a song a medley, or replaces its recipe.
+pub fn Register.set_recipe(edit self, medley: Str, take recipe: Split) fails Refusal {
+  proved require recipe.is_exact()
+  claim if fails { identical(self, old self) } else { @is_medley(medley) }
+  claim identical(@atlases, old @atlases)
+
+  if @atlas(medley).has_owners() {
+    fail Refusal(:medley_or_claims, "{medley} has owners of its own, so it can't be a medley")
+  }
+
+  if not @recipes.put(medley, recipe) { fail Refusal(:circular, "{medley} would contain itself") }
+}
+
 pub fn Register.shares(self, song: Str, country: Country, day: Day) -> Shares {
   claim result.is_complete()
-  claim result.settles(@owners(song, country, day))
+  claim @is_medley(song) or result.settles(@owners(song, country, day))
 
-  Shares.of(song, @owners(song, country, day))
+  if not @is_medley(song) { return Shares.of(song, @owners(song, country, day)) }
+  sources = @recipes.sources(song)
+  Shares.blend(sources, sources.parts.map(source => @owners(source.name, country, day)))
 }

@@ -1,8 +1,8 @@
 // What a song pays in one country on one day.
 
 import big { Nat }
-import ./fraction { Fraction }
-import ./split { Part, Split, total_of }
+import ./fraction { Fraction, cofactors }
+import ./split { Part, Split, credit_all, scale, total_of }
 
 // One side of a dispute. The share is of the song that's named.
 pub data Rival { song: Text, owner: Text, share: Fraction }
@@ -48,6 +48,57 @@ pub fn Shares.of(song: Str, owners: Split) -> Shares {
   })
 
   Shares { whole, payable: [], unclaimed: Nat.zero(), disputed: whole, rivals }
+}
+
+// Mixes the shares of a medley's sources by their weights, given the owners of each. A dispute over
+// one source freezes only that source's part of the medley.
+pub fn Shares.blend(sources: Split, owners: [read Split]) -> Shares {
+  proved require sources.is_exact()
+  require owners.size == sources.parts.size
+  claim result.is_complete()
+
+  var blend = Shares {
+    whole: sources.whole,
+    payable: [],
+    unclaimed: Nat.zero(),
+    disputed: Nat.zero(),
+    rivals: [],
+  }
+
+  // How many of the blend's units make one of the sources'.
+  var fineness = Nat.from_u64(1)
+  for at, source in sources.parts {
+    invariant fineness.value() > 0
+      and blend.whole.value() == sources.whole.value() * fineness.value()
+    invariant blend.total() == total_of(sources.parts[..at]) * fineness.value()
+
+    shares = Shares.of(source.name, owners[at])
+    (factor, per_unit) = cofactors(source.units.mul(fineness), shares.whole)
+    fineness = fineness.mul(factor)
+    blend.cut_finer(factor)
+    blend.add(shares, per_unit)
+  }
+
+  blend
+}
+
+fn Shares.cut_finer(edit self, factor: Nat) {
+  claim @whole.value() == (old @whole).value() * factor.value()
+  claim @total() == (old self).total() * factor.value()
+
+  @whole = @whole.mul(factor)
+  scale(edit @payable, factor)
+  @unclaimed = @unclaimed.mul(factor)
+  @disputed = @disputed.mul(factor)
+}
+
+fn Shares.add(edit self, other: Shares, factor: Nat) {
+  claim @whole == old @whole and @total() == (old self).total() + other.total() * factor.value()
+
+  credit_all(edit @payable, other.payable, factor)
+  @unclaimed = @unclaimed.add(other.unclaimed.mul(factor))
+  @disputed = @disputed.add(other.disputed.mul(factor))
+  @rivals.extend(other.rivals)
 }
 
 // As in "ann 1/3, unclaimed 2/3".

@@ -74,6 +74,8 @@ pub spec fn Split.affords(self, move: Move) -> Bool {
   if move.from is some(from) { @covers(from, move.share) } else { true }
 }
 
+pub spec fn Split.is_exact(self) -> Bool { @total() == @whole.value() }
+
 // The parts come to more than the whole, so their claims are in dispute.
 pub spec fn Split.is_over(self) -> Bool { @total() > @whole.value() }
 
@@ -92,6 +94,12 @@ pub fn Split.empty() -> Split {
   claim result.parts.size == 0 and result.whole.value() == 1
 
   Split { whole: Nat.from_u64(1), parts: [] }
+}
+
+pub fn Split.all_of(name: Str) -> Split {
+  claim result.is_exact()
+
+  Split { whole: Nat.from_u64(1), parts: [Part { name, units: Nat.from_u64(1) }] }
 }
 
 pub fn Split.total_units(self) -> Nat {
@@ -144,6 +152,18 @@ pub fn Split.apply(edit self, move: Move) {
   proof turned_by_units(move, old self, self, factor.value(), units.value())
 }
 
+// Shares out what one name has among the names of another split, in its proportions.
+pub fn Split.replace(edit self, name: Str, inner: Split) {
+  proved require @is_exact() and inner.is_exact()
+  claim @is_exact()
+
+  units = take_out(edit @parts, name)
+  (factor, per_unit) = cofactors(units, inner.whole)
+  @whole = @whole.mul(factor)
+  scale(edit @parts, factor)
+  credit_all(edit @parts, inner.parts, per_unit)
+}
+
 fn count_units(parts: [Part], name: Str) -> Nat {
   claim result.value() == units_of(parts, name)
 
@@ -175,7 +195,7 @@ pub fn scale(edit parts: List<Part>, factor: Nat) {
   }
 }
 
-pub fn credit(edit parts: List<Part>, name: Str, units: Nat) {
+fn credit(edit parts: List<Part>, name: Str, units: Nat) {
   claim total_of(parts) == total_of(old parts) + units.value()
   claim every other: Text {
     units_of(parts, other)
@@ -191,8 +211,18 @@ pub fn credit(edit parts: List<Part>, name: Str, units: Nat) {
   }
 }
 
+pub fn credit_all(edit parts: List<Part>, added: [Part], factor: Nat) {
+  claim total_of(parts) == total_of(old parts) + total_of(added) * factor.value()
+
+  for at, part in added {
+    invariant total_of(parts) == total_of(old parts) + total_of(added[..at]) * factor.value()
+
+    credit(edit parts, part.name, part.units.mul(factor))
+  }
+}
+
 // Removes a name, and returns the units that it had.
-pub fn take_out(edit parts: List<Part>, name: Str) -> Nat {
+fn take_out(edit parts: List<Part>, name: Str) -> Nat {
   claim result.value() == units_of(old parts, name)
   claim total_of(parts) == total_of(old parts) - result.value()
   claim every other: Text {

@@ -20,6 +20,8 @@ pub fn Timeline.unclaimed() -> Timeline {
 
 pub fn Timeline.on(self, day: Day) -> read Split { @spans[@index_of(day)].owners }
 
+pub fn Timeline.has_owners(self) -> Bool { @spans.any(span => not span.owners.parts.is_empty()) }
+
 // Returns the first run of these days on which the move isn't allowed.
 pub fn Timeline.find_obstacle(self, days: Days, move: Move) -> Days? {
   claim if result is some(found) {

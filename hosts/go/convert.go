@@ -72,6 +72,14 @@ func (a *arguments) terms(terms Terms) C.song_rights_Terms {
 	}
 }
 
+func (a *arguments) parts(parts []Part) C.song_rights_IngredientSlice {
+	items := make([]C.song_rights_Ingredient, len(parts))
+	for i, part := range parts {
+		items[i] = C.song_rights_Ingredient{song: a.text(part.Song), share: a.share(part.Share)}
+	}
+	return C.song_rights_IngredientSlice{data: lend(a, items), size: C.size_t(len(items))}
+}
+
 func dateToC(date Date) C.song_rights_Date {
 	return C.song_rights_Date{year: C.int64_t(date.Year), month: C.int64_t(date.Month), day: C.int64_t(date.Day)}
 }
@@ -128,9 +136,11 @@ func rivalFromC(rival *C.song_rights_Rival) Rival {
 }
 
 var reasons = map[C.song_rights_Reason]error{
-	C.song_rights_Reason_invalid:  ErrInvalid,
-	C.song_rights_Reason_not_held: ErrNotHeld,
-	C.song_rights_Reason_frozen:   ErrFrozen,
+	C.song_rights_Reason_invalid:          ErrInvalid,
+	C.song_rights_Reason_not_held:         ErrNotHeld,
+	C.song_rights_Reason_frozen:           ErrFrozen,
+	C.song_rights_Reason_medley_or_claims: ErrMedleyOrClaims,
+	C.song_rights_Reason_circular:         ErrCircular,
 }
 
 // takeRefusal turns the refusal in a result's union into an error, and frees it.

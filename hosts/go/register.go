@@ -83,6 +83,17 @@ func (r *Register) Withdraw(song, owner string, terms Terms) error {
 	})
 }
 
+// SetMedley makes a song a medley of others, which may be medleys too, or replaces its recipe. The
+// parts have to add up to one.
+func (r *Register) SetMedley(medley string, parts ...Part) error {
+	var args arguments
+	defer args.Unpin()
+	cMedley, cParts := args.str(medley), args.parts(parts)
+	return r.enter(&args, func(result *outcome) status {
+		return C.song_rights_try_set_medley(nil, r.handle, cMedley, cParts, result)
+	})
+}
+
 // SharesAt returns what a song pays in one country on one date.
 func (r *Register) SharesAt(song, country string, date Date) (Shares, error) {
 	var args arguments

@@ -76,6 +76,20 @@ func TestClaimDisputeWithdrawAndSell(t *testing.T) {
 		"not held: Zoë holds 1/12 of tide in FR, from 2027-06-01 through 2027-06-30, which is less than 1/4")
 }
 
+func TestMedleys(t *testing.T) {
+	register := open(t)
+	must(t, register.Claim("tide", "ann", worldwide(1, 2)))
+	must(t, register.SetMedley("mix", Part{"tide", big.NewRat(1, 3)}, Part{"moon", big.NewRat(2, 3)}))
+	wantShares(t, register, "mix", "FR", june, "ann 1/6, unclaimed 5/6")
+
+	all := big.NewRat(1, 1)
+	wantError(t, register.SetMedley("moon", Part{"mix", all}), ErrCircular, "circular: moon would contain itself")
+	wantError(t, register.SetMedley("tide", Part{"moon", all}), ErrMedleyOrClaims,
+		"medley or claims: tide has owners of its own, so it can't be a medley")
+	wantError(t, register.SetMedley("mix"), ErrInvalid,
+		"invalid: a medley's parts have to add up to 1, and these come to 0")
+}
+
 func TestSharesBeyond64BitsAreExact(t *testing.T) {
 	register := open(t)
 	tiny := new(big.Rat).SetFrac(big.NewInt(2), new(big.Int).Exp(big.NewInt(3), big.NewInt(200), nil))

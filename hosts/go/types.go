@@ -46,6 +46,12 @@ type Terms struct {
 	Period    Period
 }
 
+// A Part is one of the songs in a medley, and how much of the medley it makes up.
+type Part struct {
+	Song  string
+	Share *big.Rat
+}
+
 // Shares are what a song pays in one place. Payable, Unclaimed and Disputed add up to exactly one.
 type Shares struct {
 	// Payable is in order of owner, and has each owner once.
@@ -62,7 +68,8 @@ type Holding struct {
 	Share *big.Rat
 }
 
-// A Rival is one side of a dispute. Its Share is of the Song that it names.
+// A Rival is one side of a dispute. Its Share is of the Song that it names, which for a
+// medley is one of the parts.
 type Rival struct {
 	Song, Owner string
 	Share       *big.Rat
@@ -89,12 +96,16 @@ func (s Shares) String() string {
 // Every error from a Register wraps one of these, for errors.Is. A call that returns one has
 // changed nothing, unless it's ErrBroken.
 var (
-	// ErrInvalid means that a name, a share, a country or a date makes no sense.
+	// ErrInvalid means that a name, a share, a country, a date or a recipe makes no sense.
 	ErrInvalid = errors.New("invalid")
 	// ErrNotHeld means that somewhere in the terms, the owner holds less than they'd give up.
 	ErrNotHeld = errors.New("not held")
 	// ErrFrozen means that somewhere in the sale's terms, the song is in dispute.
 	ErrFrozen = errors.New("frozen")
+	// ErrMedleyOrClaims means that a song would have both a recipe and owners of its own.
+	ErrMedleyOrClaims = errors.New("medley or claims")
+	// ErrCircular means that a medley would contain itself.
+	ErrCircular = errors.New("circular")
 	// ErrClosed means that the Register was closed, or didn't come from New.
 	ErrClosed = errors.New("the register is closed")
 	// ErrBroken means that the library ran out of memory, or met a bug of its own. If that happened
