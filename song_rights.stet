@@ -2,9 +2,10 @@
 // functions that hosts/go calls. Each checks what it's given, and leaves the rest to the register.
 
 import ./src/input {
-  Date, Ingredient, Terms, check_name, read_country, read_day, read_recipe, read_scope, read_share,
+  Date, Ingredient, Period, Terms, check_name, read_country, read_day, read_recipe, read_scope,
+  read_share,
 }
-import ./src/places { Country, Day }
+import ./src/places { Country, Day, Territory }
 import ./src/refusal { Refusal }
 import ./src/register { Register }
 import ./src/shares { Shares }
@@ -100,4 +101,38 @@ export fn shares_at(register: Register, song: Str, country: Str, date: Date) -> 
 
   check_name("song", song)
   register.shares(song, read_country(country), read_day(date))
+}
+
+// Countries and dates in which a song's shares are the same.
+pub data Piece { territory: Territory, period: Period, shares: Shares }
+
+// Returns pieces that cover each country and date once, in order of first date and then of first
+// country.
+export fn pieces(register: Register, song: Str) -> List<Piece> fails Refusal {
+  pieces_where(register, song, _ => true)
+}
+
+// Returns the pieces in which some of the song is unclaimed.
+export fn shortfalls(register: Register, song: Str) -> List<Piece> fails Refusal {
+  pieces_where(register, song, shares => not shares.unclaimed.is_zero())
+}
+
+// Returns the pieces in which claims exceed the whole of the song, or of a part of the medley.
+export fn excesses(register: Register, song: Str) -> List<Piece> fails Refusal {
+  pieces_where(register, song, shares => not shares.disputed.is_zero())
+}
+
+fn pieces_where(register: Register, song: Str, is_wanted: fn(Shares) -> Bool) -> List<Piece> {
+  check_name("song", song)
+  var wanted = List<Piece>()
+  for piece in register.pieces(song) {
+    if not is_wanted(piece.shares) { continue }
+    wanted.push(Piece {
+      territory: piece.scope.countries.territory(),
+      period: Period.of(piece.scope.days),
+      shares: piece.shares,
+    })
+  }
+
+  wanted
 }

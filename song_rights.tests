@@ -1,6 +1,5 @@
 import big
-import ./src/input { Period, Share }
-import ./src/places { Territory }
+import ./src/input { Share }
 
 const everywhere = Territory { is_except: true, codes: [] }
 const always = Period { first: none, last: none }
@@ -185,4 +184,68 @@ test "medleys with 2^60 routes to one song are quick" {
 
   add_claim(edit register, "left 60", "ann", terms(1, 1))
   expect "{shares_at(register, "left 0", "FR", june)}" == "ann 1/3, unclaimed 2/3"
+}
+
+fn listed(found: [Piece]) -> List<Text> {
+  found.map(piece => {
+    codes = piece.territory.codes.join(" ")
+    territory = if piece.territory.is_except { "all but [{codes}]" } else { codes }
+    "{territory} {end_text(piece.period.first)}..{end_text(piece.period.last)}: {piece.shares}"
+  })
+}
+
+fn end_text(end: Date?) -> Text {
+  if end is some(date) { "{date.year}-{date.month}-{date.day}" } else { "" }
+}
+
+test "a song's pieces show where its claims fall short and where they exceed the whole" {
+  var register = new_register()
+  add_claim(edit register, "tide", "ann", terms(2, 3))
+  add_claim(edit register, "tide", "bo", terms(1, 3, except(["US", "CA"]), Period {
+    first: june,
+    last: none,
+  }))
+
+  add_claim(edit register, "tide", "cy", terms(1, 4, only(["FR"]), Period {
+    first: june,
+    last: june,
+  }))
+
+  early = "all but [CA US] ..2027-5-31: ann 2/3, unclaimed 1/3"
+  left_out = "CA US ..: ann 2/3, unclaimed 1/3"
+  frozen = "FR 2027-6-1..2027-6-1: disputed 1 (ann claims 2/3 of tide, bo claims 1/3 of tide, cy claims 1/4 of tide)"
+  expect listed(pieces(register, "tide")) == [
+    early,
+    left_out,
+    "all but [CA FR US] 2027-6-1..: ann 2/3, bo 1/3",
+    frozen,
+    "FR 2027-6-2..: ann 2/3, bo 1/3",
+  ]
+  expect listed(shortfalls(register, "tide")) == [early, left_out]
+  expect listed(excesses(register, "tide")) == [frozen]
+}
+
+test "pieces join up again when a sale is bought back" {
+  var register = new_register()
+  expect listed(pieces(register, "tide")) == ["all but [] ..: unclaimed 1"]
+
+  add_claim(edit register, "tide", "ann", terms(1, 1))
+  deal = terms(1, 7, only(["FR"]), Period { first: june, last: june })
+  sell(edit register, "tide", "ann", "bo", deal)
+  sell(edit register, "tide", "bo", "ann", deal)
+  expect listed(pieces(register, "tide")) == ["all but [] ..: ann 1"]
+}
+
+test "a medley is cut wherever one of its parts is" {
+  var register = new_register()
+  set_medley(edit register, "mix", [part("tide", 1, 4), part("moon", 3, 4)])
+  add_claim(edit register, "tide", "ann", terms(1, 1, only(["FR"])))
+  add_claim(edit register, "moon", "bo", terms(1, 1, period: Period { first: june, last: none }))
+
+  expect listed(pieces(register, "mix")) == [
+    "all but [FR] ..2027-5-31: unclaimed 1",
+    "FR ..2027-5-31: ann 1/4, unclaimed 3/4",
+    "all but [FR] 2027-6-1..: bo 3/4, unclaimed 1/4",
+    "FR 2027-6-1..: ann 1/4, bo 3/4",
+  ]
 }

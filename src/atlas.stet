@@ -36,6 +36,8 @@ pub fn Atlas.timeline(self, country: Country) -> read Timeline {
 
 pub fn Atlas.has_owners(self) -> Bool { @zones.any(zone => zone.timeline.has_owners()) }
 
+pub fn Atlas.zone_countries(self) -> List<Countries> { @zones.map(zone => zone.countries) }
+
 pub spec fn Atlas.allows(self, scope: Scope, move: Move) -> Bool {
   every country: Country {
     every day: Day {

@@ -11,10 +11,15 @@ pub fn Fraction.new(numerator: u64, denominator: u64) -> Fraction {
   Fraction { numerator: Nat.from_u64(numerator), denominator: Nat.from_u64(denominator) }
 }
 
+pub fn Fraction.in_lowest_terms(self) -> Fraction {
+  (denominator, numerator) = cofactors(@numerator, @denominator)
+  Fraction { numerator, denominator }
+}
+
 // Prints it in lowest terms, as 2/3, or as 1 if it's whole.
 Fraction is Shown {
   fn text(self) -> Text {
-    (denominator, numerator) = cofactors(@numerator, @denominator)
+    Fraction { numerator, denominator } = @in_lowest_terms()
     if is_one(denominator) { "{numerator}" } else { "{numerator}/{denominator}" }
   }
 }

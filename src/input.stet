@@ -80,6 +80,18 @@ fn read_period(period: Period) -> Days fails Refusal {
   Days { first, last }
 }
 
+pub fn Period.of(days: Days) -> Period {
+  Period {
+    first: if days.first == first_day { none } else { Date.of(days.first) },
+    last: if days.last == last_day { none } else { Date.of(days.last) },
+  }
+}
+
+fn Date.of(day: Day) -> Date {
+  date = time.Date.from_day_number(day)
+  Date { year: date.year, month: date.month, day: date.day }
+}
+
 pub fn read_recipe(ingredients: [Ingredient]) -> Split fails Refusal {
   claim if succeeds { result.is_exact() }
 

@@ -64,6 +64,8 @@ pub fn Countries.is_inside(self, other: Countries) -> Bool {
   other.bits.has_all(@bits)
 }
 
+pub fn Countries.add_all(edit self, other: Countries) { @bits.add_all(other.bits) }
+
 pub fn Countries.shared_with(self, other: Countries) -> Countries {
   claim every country: Country {
     result.has(country) == (@has(country) and other.has(country))

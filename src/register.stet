@@ -1,6 +1,7 @@
 // The register of every song.
 
 import ./atlas { Atlas }
+import ./pieces { Piece, pieces_of }
 import ./places { Country, Day, Scope }
 import ./recipes { Recipes }
 import ./refusal { Refusal }
@@ -85,4 +86,9 @@ pub fn Register.shares(self, song: Str, country: Country, day: Day) -> Shares {
   if not @is_medley(song) { return Shares.of(song, @owners(song, country, day)) }
   sources = @recipes.sources(song)
   Shares.blend(sources, sources.parts.map(source => @owners(source.name, country, day)))
+}
+
+pub fn Register.pieces(self, song: Str) -> List<Piece> {
+  sources = @recipes.sources(song)
+  pieces_of(sources, sources.parts.map(source => @atlas(source.name)))
 }

@@ -1,7 +1,7 @@
 // What a song pays in one country on one day.
 
 import big { Nat }
-import ./fraction { Fraction, cofactors }
+import ./fraction { Fraction, cofactors, divide_exactly }
 import ./split { Part, Split, credit_all, scale, total_of }
 
 // One side of a dispute. The share is of the song that's named.
@@ -99,6 +99,23 @@ fn Shares.add(edit self, other: Shares, factor: Nat) {
   @unclaimed = @unclaimed.add(other.unclaimed.mul(factor))
   @disputed = @disputed.add(other.disputed.mul(factor))
   @rivals.extend(other.rivals)
+}
+
+// Makes the units as large as they can be, so that equal shares are `==`.
+pub fn Shares.in_lowest_terms(self) -> Shares {
+  var common = @whole.gcd(@unclaimed).gcd(@disputed)
+  for part in @payable { common = common.gcd(part.units) }
+
+  Shares {
+    whole: divide_exactly(@whole, common),
+    payable: @payable.map(part => Part {
+      name: part.name,
+      units: divide_exactly(part.units, common),
+    }),
+    unclaimed: divide_exactly(@unclaimed, common),
+    disputed: divide_exactly(@disputed, common),
+    rivals: @rivals.map(rival => Rival { ..rival, share: rival.share.in_lowest_terms() }),
+  }
 }
 
 // As in "ann 1/3, unclaimed 2/3".

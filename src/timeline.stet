@@ -22,6 +22,9 @@ pub fn Timeline.on(self, day: Day) -> read Split { @spans[@index_of(day)].owners
 
 pub fn Timeline.has_owners(self) -> Bool { @spans.any(span => not span.owners.parts.is_empty()) }
 
+// The days on which the owners may change, starting with the calendar's first.
+pub fn Timeline.first_days(self) -> List<Day> { @spans.map(span => span.first) }
+
 // Returns the first run of these days on which the move isn't allowed.
 pub fn Timeline.find_obstacle(self, days: Days, move: Move) -> Days? {
   claim if result is some(found) {

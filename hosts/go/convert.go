@@ -8,6 +8,7 @@ import (
 	"math/big"
 	"runtime"
 	"slices"
+	"time"
 	"unicode/utf8"
 	"unsafe"
 )
@@ -133,6 +134,22 @@ func sharesFromC(shares *C.song_rights_Shares) Shares {
 func rivalFromC(rival *C.song_rights_Rival) Rival {
 	share := new(big.Rat).SetFrac(natFromC(&rival.share.numerator), natFromC(&rival.share.denominator))
 	return Rival{textFromC(&rival.song), textFromC(&rival.owner), share}
+}
+
+func pieceFromC(piece *C.song_rights_Piece) Piece {
+	codes := &piece.territory.codes
+	return Piece{
+		Territory{bool(piece.territory.is_except), listFromC(&codes.data, codes.size, textFromC)},
+		Period{endFromC(&piece.period.first), endFromC(&piece.period.last)},
+		sharesFromC(&piece.shares),
+	}
+}
+
+func endFromC(end *C.song_rights_DateOrNone) Date {
+	if !end.is_some {
+		return Date{}
+	}
+	return On(int(end.value.year), time.Month(end.value.month), int(end.value.day))
 }
 
 var reasons = map[C.song_rights_Reason]error{

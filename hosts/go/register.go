@@ -114,6 +114,46 @@ func (r *Register) SharesAt(song, country string, date Date) (Shares, error) {
 	return sharesFromC(shares), nil
 }
 
+// Pieces returns a song's shares for each country and date, in order of first date and then of
+// first country. A piece lasts as long as its shares do, and has all the countries with those
+// shares for just those dates.
+func (r *Register) Pieces(song string) ([]Piece, error) {
+	return r.report(song, func(song C.song_rights_Str, result *C.song_rights_PieceListOrRefusal) status {
+		return C.song_rights_try_pieces(nil, r.handle, song, result)
+	})
+}
+
+// Shortfalls returns the pieces in which some of the song is unclaimed.
+func (r *Register) Shortfalls(song string) ([]Piece, error) {
+	return r.report(song, func(song C.song_rights_Str, result *C.song_rights_PieceListOrRefusal) status {
+		return C.song_rights_try_shortfalls(nil, r.handle, song, result)
+	})
+}
+
+// Excesses returns the pieces in which claims exceed the whole of the song, or of a part of the
+// medley.
+func (r *Register) Excesses(song string) ([]Piece, error) {
+	return r.report(song, func(song C.song_rights_Str, result *C.song_rights_PieceListOrRefusal) status {
+		return C.song_rights_try_excesses(nil, r.handle, song, result)
+	})
+}
+
+func (r *Register) report(song string, call func(C.song_rights_Str, *C.song_rights_PieceListOrRefusal) status) ([]Piece, error) {
+	var args arguments
+	defer args.Unpin()
+	cSong := args.str(song)
+	var result C.song_rights_PieceListOrRefusal
+	if err := r.ask(&args, func() status { return call(cSong, &result) }); err != nil {
+		return nil, err
+	}
+	if result.kind == C.song_rights_PieceListOrRefusal_failed {
+		return nil, takeRefusal(unsafe.Pointer(&result.anon0))
+	}
+	pieces := (*C.song_rights_PieceList)(unsafe.Pointer(&result.anon0))
+	defer C.song_rights_try_drop_PieceList(nil, pieces)
+	return listFromC(&pieces.data, pieces.size, pieceFromC), nil
+}
+
 type (
 	status  = C.song_rights_TryStatus
 	outcome = C.song_rights_NothingOrRefusal

@@ -90,6 +90,28 @@ func TestMedleys(t *testing.T) {
 		"invalid: a medley's parts have to add up to 1, and these come to 0")
 }
 
+func TestReports(t *testing.T) {
+	register := open(t)
+	must(t, register.Claim("tide", "ann", Terms{big.NewRat(1, 1), Everywhere(), Period{First: june}}))
+	must(t, register.Claim("tide", "bo", Terms{big.NewRat(1, 2), Only("FR", "BE"), Period{june, On(2027, 6, 30)}}))
+
+	short := "everywhere, through 2027-05-31: unclaimed 1"
+	over := "in BE FR, from 2027-06-01 through 2027-06-30: disputed 1 (ann claims 1 of tide, bo claims 1/2 of tide)"
+	check := func(report func(string) ([]Piece, error), want ...string) {
+		t.Helper()
+		pieces, err := report("tide")
+		must(t, err)
+		if fmt.Sprintf("%q", pieces) != fmt.Sprintf("%q", want) {
+			t.Errorf("got %q, want %q", pieces, want)
+		}
+		_, err = report("")
+		wantError(t, err, ErrInvalid, "invalid: the song has no name")
+	}
+	check(register.Pieces, short, "everywhere except BE FR, from 2027-06-01: ann 1", over, "in BE FR, from 2027-07-01: ann 1")
+	check(register.Shortfalls, short)
+	check(register.Excesses, over)
+}
+
 func TestSharesBeyond64BitsAreExact(t *testing.T) {
 	register := open(t)
 	tiny := new(big.Rat).SetFrac(big.NewInt(2), new(big.Int).Exp(big.NewInt(3), big.NewInt(200), nil))

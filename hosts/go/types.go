@@ -23,10 +23,33 @@ func (d Date) String() string { return fmt.Sprintf("%04d-%02d-%02d", d.Year, d.M
 // A Period includes both of its dates. An end that's left out is open, so Period{} is all time.
 type Period struct{ First, Last Date }
 
+func (p Period) String() string {
+	switch {
+	case p == Period{}:
+		return "at all times"
+	case p.First == Date{}:
+		return fmt.Sprint("through ", p.Last)
+	case p.Last == Date{}:
+		return fmt.Sprint("from ", p.First)
+	}
+	return fmt.Sprint("from ", p.First, " through ", p.Last)
+}
+
 // A Territory is some countries, or everywhere except some. A country is two capital letters.
 type Territory struct {
 	Except    bool
 	Countries []string
+}
+
+func (t Territory) String() string {
+	countries := strings.Join(t.Countries, " ")
+	switch {
+	case !t.Except:
+		return "in " + countries
+	case countries == "":
+		return "everywhere"
+	}
+	return "everywhere except " + countries
 }
 
 // Everywhere returns the whole world.
@@ -92,6 +115,15 @@ func (s Shares) String() string {
 	}
 	return strings.Join(items, ", ")
 }
+
+// A Piece is some countries and dates in which a song's shares are the same.
+type Piece struct {
+	Territory Territory
+	Period    Period
+	Shares    Shares
+}
+
+func (p Piece) String() string { return fmt.Sprintf("%s, %s: %s", p.Territory, p.Period, p.Shares) }
 
 // Every error from a Register wraps one of these, for errors.Is. A call that returns one has
 // changed nothing, unless it's ErrBroken.
