@@ -1,0 +1,145 @@
+// The race detector would make these slow, and they have only one goroutine.
+//go:build !race
+
+package songrights
+
+import (
+	"fmt"
+	"math/big"
+	"math/rand"
+	"testing"
+	"time"
+)
+
+func day(number int) Date { return On(time.Date(2000, 1, 1+number, 0, 0, 0, 0, time.UTC).Date()) }
+
+func country(number int) string { return string([]byte{byte('A' + number/26), byte('A' + number%26)}) }
+
+// timed logs how long some work took, which go test -v shows.
+func timed(t *testing.T, what string, work func()) {
+	t.Helper()
+	start := time.Now()
+	work()
+	t.Log(what, "took", time.Since(start).Round(time.Millisecond))
+}
+
+func TestALargeCatalog(t *testing.T) {
+	const songs = 100_000
+	register := open(t)
+	timed(t, "400,000 entries", func() {
+		for number := range songs {
+			song := fmt.Sprint("song ", number)
+			must(t, register.Claim(song, "ann", Terms{big.NewRat(1, 3), EverywhereExcept("US", "CA"), Period{First: june}}))
+			must(t, register.Claim(song, "bo", worldwide(1, 2)))
+			must(t, register.Claim(song, "cy", worldwide(1, 6)))
+			must(t, register.Sell(song, "bo", "di", Terms{big.NewRat(1, 10), Only("FR", "DE"), Period{First: june}}))
+		}
+	})
+	timed(t, "100,000 questions", func() {
+		for number := range songs {
+			wantShares(t, register, fmt.Sprint("song ", number), "FR", june, "ann 1/3, bo 2/5, cy 1/6, di 1/10")
+		}
+	})
+}
+
+// The answers are checked by adding up the sales that cover a place, with Go's own fractions.
+func TestASongThatIsSoldInManySmallPieces(t *testing.T) {
+	type sale struct {
+		buyer                string
+		share                *big.Rat
+		country, first, last int
+	}
+	random := rand.New(rand.NewSource(1))
+	register := open(t)
+	must(t, register.Claim("tide", "ann", worldwide(1, 1)))
+
+	var sales []sale
+	timed(t, "2,000 sales", func() {
+		for number := range 2000 {
+			first := random.Intn(3650)
+			s := sale{fmt.Sprint("buyer ", number%50), big.NewRat(1, 2000+random.Int63n(1000)), random.Intn(250), first, first + random.Intn(365)}
+			territory := Only(country(s.country))
+			if number%20 == 0 {
+				s.country, territory = -1, Everywhere()
+			}
+			must(t, register.Sell("tide", "ann", s.buyer, Terms{s.share, territory, Period{day(s.first), day(s.last)}}))
+			sales = append(sales, s)
+		}
+	})
+
+	for range 500 {
+		where, when := random.Intn(260), random.Intn(4100)
+		want := map[string]*big.Rat{"ann": big.NewRat(1, 1)}
+		for _, s := range sales {
+			if (s.country == where || s.country == -1) && s.first <= when && when <= s.last {
+				if want[s.buyer] == nil {
+					want[s.buyer] = new(big.Rat)
+				}
+				want[s.buyer].Add(want[s.buyer], s.share)
+				want["ann"].Sub(want["ann"], s.share)
+			}
+		}
+		shares, err := register.SharesAt("tide", country(where), day(when))
+		must(t, err)
+		got := map[string]*big.Rat{}
+		for _, holding := range shares.Payable {
+			got[holding.Owner] = holding.Share
+		}
+		if fmt.Sprint(got) != fmt.Sprint(want) {
+			t.Fatalf("in %s on %s: got %v, want %v", country(where), day(when), got, want)
+		}
+	}
+
+	timed(t, "its pieces", func() {
+		pieces, err := register.Pieces("tide")
+		must(t, err)
+		t.Log(len(pieces), "pieces")
+		for _, piece := range pieces {
+			if total(piece.Shares).RatString() != "1" {
+				t.Fatal(piece)
+			}
+		}
+	})
+}
+
+func TestAMedleyOfManySongs(t *testing.T) {
+	const count = 1000
+	register := open(t)
+	var parts []Part
+	for number := range count {
+		song := fmt.Sprint("song ", number)
+		must(t, register.Claim(song, fmt.Sprint("owner ", number), Terms{big.NewRat(1, 3), Everywhere(), Period{First: day(number % 100)}}))
+		must(t, register.Claim(song, "label", Terms{big.NewRat(2, 3), EverywhereExcept(country(number % 10)), Period{}}))
+		parts = append(parts, Part{song, big.NewRat(1, count)})
+	}
+	timed(t, "the recipe", func() { must(t, register.SetMedley("mix", parts...)) })
+	timed(t, "a question", func() {
+		shares, err := register.SharesAt("mix", country(0), june)
+		must(t, err)
+		if len(shares.Payable) != count+1 || shares.Payable[0].Share.RatString() != "3/5" || total(shares).RatString() != "1" {
+			t.Error(shares)
+		}
+	})
+	timed(t, "its pieces", func() {
+		pieces, err := register.Pieces("mix")
+		must(t, err)
+		if len(pieces) != 2*101 {
+			t.Error(len(pieces), "pieces")
+		}
+	})
+}
+
+func TestDeeplyNestedMedleys(t *testing.T) {
+	const depth = 2000
+	register := open(t)
+	must(t, register.Claim("level 0", "ann", worldwide(1, 1)))
+	half := big.NewRat(1, 2)
+	timed(t, "the recipes", func() {
+		for level := range depth {
+			must(t, register.SetMedley(fmt.Sprint("level ", level+1), Part{fmt.Sprint("level ", level), half}, Part{"filler", half}))
+		}
+	})
+	share := new(big.Rat).SetFrac(big.NewInt(1), new(big.Int).Lsh(big.NewInt(1), depth))
+	want := fmt.Sprintf("ann %s, unclaimed %s", share, new(big.Rat).Sub(big.NewRat(1, 1), share))
+	timed(t, "a question", func() { wantShares(t, register, fmt.Sprint("level ", depth), "FR", june, want) })
+}
