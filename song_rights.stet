@@ -1,6 +1,9 @@
 // A register of who owns what fraction of each song, by territory and period. These are the
 // functions that hosts/go calls. Each checks what it's given, and leaves the rest to the register.
 
+// A panic in an entry would cost the caller the whole register.
+must only panic explicitly
+
 import ./src/input {
   Date, Ingredient, Period, Terms, check_name, read_country, read_day, read_recipe, read_scope,
   read_share,
@@ -13,10 +16,26 @@ import ./src/split { Move, sale_keeps_total }
 
 export fn new_register() -> Register { Register.empty() }
 
+// Exactly the share has moved, throughout the terms, and nothing else has changed.
+spec fn is_entered(
+  before: Register,
+  after: Register,
+  song: Str,
+  from: Text?,
+  to: Text?,
+  terms: Terms,
+) -> Bool {
+  read_scope(terms) returns scope
+    and read_share(terms.share) returns share
+    and after.atlas(song).follows(before.atlas(song), scope, Move { from, to, share })
+    and every other: Text { other == song or after.atlas(other) == before.atlas(other) }
+}
+
 // Adds a share to whatever the owner already holds. A claim that takes the song past the whole is
 // accepted, and freezes the song wherever it does.
 export fn add_claim(edit register: Register, song: Str, owner: Str, terms: Terms) fails Refusal {
   claim if fails { identical(register, old register) }
+  claim if succeeds { is_entered(old register, register, song, none, owner, terms) }
 
   check_name("song", song)
   check_name("owner", owner)
@@ -31,6 +50,9 @@ export fn add_claim(edit register: Register, song: Str, owner: Str, terms: Terms
 export fn sell(edit register: Register, song: Str, seller: Str, buyer: Str, terms: Terms)
     fails Refusal {
   claim if fails { identical(register, old register) }
+  claim if succeeds {
+    is_entered(old register, register, song, seller, buyer, terms)
+  }
 
   // Nobody sells more than they hold, or anything that's in dispute, anywhere in the sale.
   claim if succeeds {
@@ -75,6 +97,7 @@ export fn sell(edit register: Register, song: Str, seller: Str, buyer: Str, term
 // ends.
 export fn withdraw(edit register: Register, song: Str, owner: Str, terms: Terms) fails Refusal {
   claim if fails { identical(register, old register) }
+  claim if succeeds { is_entered(old register, register, song, owner, none, terms) }
 
   check_name("song", song)
   check_name("owner", owner)
@@ -98,6 +121,9 @@ export fn set_medley(edit register: Register, medley: Str, parts: [Ingredient]) 
 export fn shares_at(register: Register, song: Str, country: Str, date: Date) -> Shares
     fails Refusal {
   claim if succeeds { result.is_complete() }
+  claim if succeeds and not register.is_medley(song) {
+    result.settles(register.owners(song, read_country(country), read_day(date)))
+  }
 
   check_name("song", song)
   register.shares(song, read_country(country), read_day(date))

@@ -58,6 +58,7 @@ fn regions_of(atlases: [read Atlas]) -> List<Countries> {
 
 fn runs_in(country: Country, sources: Split, atlases: [read Atlas]) -> List<Run> {
   proved require sources.is_exact()
+  require atlases.size == sources.parts.size
 
   timelines = atlases.map(atlas => atlas.timeline(country))
   var changes = timelines.flat_map(timeline => timeline.first_days())

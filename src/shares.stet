@@ -16,7 +16,7 @@ pub data Shares {
   disputed: Nat,
   // The claims behind what's disputed, in order of song and then of owner.
   rivals: List<Rival>,
-}
+} where not whole.is_zero()
 
 pub spec fn Shares.total(self) -> Int {
   total_of(@payable) + @unclaimed.value() + @disputed.value()
@@ -83,6 +83,7 @@ pub fn Shares.blend(sources: Split, owners: [read Split]) -> Shares {
 }
 
 fn Shares.cut_finer(edit self, factor: Nat) {
+  proved require factor.value() > 0
   claim @whole.value() == (old @whole).value() * factor.value()
   claim @total() == (old self).total() * factor.value()
 

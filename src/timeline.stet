@@ -119,6 +119,8 @@ fn Timeline.index_of(self, day: Day) -> Int {
 }
 
 fn Timeline.days_of(self, at: Size) -> Days {
+  require at < @spans.size
+
   last = if @spans.get(at + 1) is some(next) { next.first - 1 } else { last_day }
   Days { first: @spans[at].first, last }
 }
