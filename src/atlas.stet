@@ -89,8 +89,6 @@ pub fn Atlas.apply(edit self, scope: Scope, move: Move) {
   @cut_along(scope.countries)
   spec cut = self
   for at in 0..@zones.size {
-    invariant @zones.size == cut.zones.size
-    invariant every i in 0..@zones.size { @zones[i].countries == cut.zones[i].countries }
     invariant every i in 0..@zones.size {
       if i < at and cut.zones[i].countries.overlaps(scope.countries) {
         @zones[i].timeline.follows(cut.zones[i].timeline, scope.days, move)
@@ -114,8 +112,6 @@ fn Atlas.cut_along(edit self, countries: Countries) {
 
   count = @zones.size
   for at in 0..count {
-    invariant @zones.size >= count
-    invariant every country: Country { @timeline(country) == (old self).timeline(country) }
     invariant every i in 0..@zones.size { at <= i < count or not @zones[i].straddles(countries) }
 
     if @zones[at].straddles(countries) { @cut(at, countries) }

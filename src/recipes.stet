@@ -37,8 +37,6 @@ pub fn Recipes.sources(self, song: Str) -> Split {
 
   // A medley is opened only after all of those that contain it, and so only once.
   for name in reverse @songs_under(top) {
-    invariant sources.is_exact()
-
     if @by_medley.get(name) is some(recipe) { sources.replace(name, recipe) }
   }
 

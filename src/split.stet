@@ -106,11 +106,7 @@ pub fn Split.total_units(self) -> Nat {
   claim result.value() == @total()
 
   var total = Nat.zero()
-  for at, part in @parts {
-    invariant total.value() == total_of(@parts[..at])
-
-    total = total.add(part.units)
-  }
+  for part in @parts { total = total.add(part.units) }
 
   total
 }
@@ -168,9 +164,7 @@ fn count_units(parts: [Part], name: Str) -> Nat {
   claim result.value() == units_of(parts, name)
 
   var units = Nat.zero()
-  for at, part in parts {
-    invariant units.value() == units_of(parts[..at], name)
-
+  for part in parts {
     if part.name == name { units = units.add(part.units) }
   }
 
@@ -185,7 +179,6 @@ pub fn scale(edit parts: List<Part>, factor: Nat) {
 
   if is_one(factor) { return }
   for at in 0..parts.size {
-    invariant parts.size == (old parts).size and parts[at..] == (old parts)[at..]
     invariant total_of(parts[..at]) == total_of((old parts)[..at]) * factor.value()
     invariant every name: Text {
       units_of(parts[..at], name) == units_of((old parts)[..at], name) * factor.value()

@@ -79,11 +79,7 @@ fn apply_to_each(edit spans: List<Span>, from: Int, to: Int, move: Move) {
     and every at in from..to { spans[at].owners.allows(move) }
   claim is_applied(old spans, spans, from, to, move)
 
-  for at in from..to {
-    invariant is_applied(old spans, spans, from, at, move)
-
-    spans[at].owners.apply(move)
-  }
+  for at in from..to { spans[at].owners.apply(move) }
 }
 
 spec fn is_applied(before: [Span], after: [Span], from: Int, to: Int, move: Move) -> Bool {

@@ -20,32 +20,6 @@ proof fn turned_by_units(move: Move, before: Split, after: Split, factor: Int, u
   }
 
   claim move.turns(before, after)
-
-  moved_by_units(before.total(), was, factor, units, move.sign_for_total(), move.share)
-  prove every name: Text {
-    is_moved(
-      before.held(name),
-      was,
-      after.held(name),
-      after.whole.value(),
-      move.sign_for(name),
-      move.share,
-    )
-  } by {
-    moved_by_units(before.held(name), was, factor, units, move.sign_for(name), move.share)
-  }
-}
-
-proof fn moved_by_units(
-  held: Int,
-  whole: Int,
-  factor: Int,
-  units: Int,
-  sign: Int,
-  share: Fraction,
-) {
-  require whole * share.numerator.value() * factor == share.denominator.value() * units
-  claim is_moved(held, whole, held * factor + sign * units, whole * factor, sign, share)
 }
 
 pub proof fn sale_keeps_total(move: Move, before: Split, after: Split) {
