@@ -16,6 +16,17 @@ import ./src/split { Move, sale_keeps_total }
 
 export fn new_register() -> Register { Register.empty() }
 
+// The entry makes sense, isn't for a medley, and is allowed throughout its terms.
+spec fn is_allowed(register: Register, song: Str, from: Text?, to: Text?, terms: Terms) -> Bool {
+  song != ""
+    and from != ""
+    and to != ""
+    and not register.is_medley(song)
+    and read_scope(terms) returns scope
+    and read_share(terms.share) returns share
+    and register.atlas(song).allows(scope, Move { from, to, share })
+}
+
 // Exactly the share has moved, throughout the terms, and nothing else has changed.
 spec fn is_entered(
   before: Register,
@@ -35,6 +46,7 @@ spec fn is_entered(
 // accepted, and freezes the song wherever it does.
 export fn add_claim(edit register: Register, song: Str, owner: Str, terms: Terms) fails Refusal {
   claim if fails { identical(register, old register) }
+  claim succeeds == is_allowed(old register, song, none, owner, terms)
   claim if succeeds { is_entered(old register, register, song, none, owner, terms) }
 
   check_name("song", song)
@@ -50,6 +62,7 @@ export fn add_claim(edit register: Register, song: Str, owner: Str, terms: Terms
 export fn sell(edit register: Register, song: Str, seller: Str, buyer: Str, terms: Terms)
     fails Refusal {
   claim if fails { identical(register, old register) }
+  claim succeeds == is_allowed(old register, song, seller, buyer, terms)
   claim if succeeds {
     is_entered(old register, register, song, seller, buyer, terms)
   }
@@ -97,6 +110,7 @@ export fn sell(edit register: Register, song: Str, seller: Str, buyer: Str, term
 // ends.
 export fn withdraw(edit register: Register, song: Str, owner: Str, terms: Terms) fails Refusal {
   claim if fails { identical(register, old register) }
+  claim succeeds == is_allowed(old register, song, owner, none, terms)
   claim if succeeds { is_entered(old register, register, song, owner, none, terms) }
 
   check_name("song", song)
@@ -120,6 +134,7 @@ export fn set_medley(edit register: Register, medley: Str, parts: [Ingredient]) 
 // Returns what a song pays in one country on one date.
 export fn shares_at(register: Register, song: Str, country: Str, date: Date) -> Shares
     fails Refusal {
+  claim succeeds == (song != "" and read_country(country) returns _ and read_day(date) returns _)
   claim if succeeds { result.is_complete() }
   claim if succeeds and not register.is_medley(song) {
     result.settles(register.owners(song, read_country(country), read_day(date)))
