@@ -8,7 +8,7 @@ import ./src/input {
   Date, Ingredient, Period, Terms, check_name, read_country, read_day, read_recipe, read_scope,
   read_share,
 }
-import ./src/places { Country, Day, Territory }
+import ./src/places { Country, Day, Territory, is_code, is_code_of }
 import ./src/refusal { Refusal }
 import ./src/register { Register }
 import ./src/shares { Shares }
@@ -22,9 +22,16 @@ spec fn is_allowed(register: Register, song: Str, from: Text?, to: Text?, terms:
     and from != ""
     and to != ""
     and not register.is_medley(song)
-    and read_scope(terms) returns scope
+    and terms.territory.is_valid()
+    and terms.period.is_valid()
     and read_share(terms.share) returns share
-    and register.atlas(song).allows(scope, Move { from, to, share })
+    and every country: Country {
+      every day: Day {
+        if terms.has(country, day) {
+          register.owners(song, country, day).allows(Move { from, to, share })
+        }
+      }
+    }
 }
 
 // Exactly the share has moved, throughout the terms, and nothing else has changed.
@@ -36,9 +43,13 @@ spec fn is_entered(
   to: Text?,
   terms: Terms,
 ) -> Bool {
-  read_scope(terms) returns scope
-    and read_share(terms.share) returns share
-    and after.atlas(song).follows(before.atlas(song), scope, Move { from, to, share })
+  read_share(terms.share) returns share
+    and (every country: Country {
+      every day: Day {
+        (was, now) = (before.owners(song, country, day), after.owners(song, country, day))
+        if terms.has(country, day) { Move { from, to, share }.turns(was, now) } else { now == was }
+      }
+    })
     and every other: Text { other == song or after.atlas(other) == before.atlas(other) }
 }
 
@@ -69,14 +80,12 @@ export fn sell(edit register: Register, song: Str, seller: Str, buyer: Str, term
 
   // Nobody sells more than they hold, or anything that's in dispute, anywhere in the sale.
   claim if succeeds {
-    read_scope(terms) returns scope
-      and read_share(terms.share) returns share
-      and every country: Country {
-        every day: Day {
-          spec owners = (old register).owners(song, country, day)
-          if scope.has(country, day) { owners.covers(seller, share) and not owners.is_over() }
-        }
+    read_share(terms.share) returns share and every country: Country {
+      every day: Day {
+        spec owners = (old register).owners(song, country, day)
+        if terms.has(country, day) { owners.covers(seller, share) and not owners.is_over() }
       }
+    }
   }
 
   // A sale never changes how much of the song is claimed, so it can't start a dispute or leave a
@@ -134,10 +143,16 @@ export fn set_medley(edit register: Register, medley: Str, parts: [Ingredient]) 
 // Returns what a song pays in one country on one date.
 export fn shares_at(register: Register, song: Str, country: Str, date: Date) -> Shares
     fails Refusal {
-  claim succeeds == (song != "" and read_country(country) returns _ and read_day(date) returns _)
+  claim succeeds == (song != "" and is_code(country) and date.is_valid())
   claim if succeeds { result.is_complete() }
   claim if succeeds and not register.is_medley(song) {
-    result.settles(register.owners(song, read_country(country), read_day(date)))
+    every named: Country {
+      every day: Day {
+        if is_code_of(country, named) and date.compare(day) == 0 {
+          result.settles(register.owners(song, named, day))
+        }
+      }
+    }
   }
 
   check_name("song", song)

@@ -40,6 +40,16 @@ test "a third of a song, everywhere except two countries, starting in June" {
     == "unclaimed 1"
 }
 
+test "each code in a long list counts, in any order and however often it's given" {
+  codes: List<Text> = ["US", "ZZ", "CA", "US", "JP", "AA", "MX"]
+  var register = new_register()
+  add_claim(edit register, "tide", "ann", terms(1, 1, except(codes)))
+  add_claim(edit register, "tide", "bo", terms(1, 1, only(codes)))
+
+  for code in codes { expect "{shares_at(register, "tide", code, june)}" == "bo 1" }
+  expect "{shares_at(register, "tide", each("SU", "AB", "ZY"), june)}" == "ann 1"
+}
+
 test "a sale and a withdrawal are fractions of the whole song" {
   var register = new_register()
   add_claim(edit register, "tide", "ann", terms(1, 2))

@@ -6,21 +6,51 @@ import big
 import time
 import ./fraction { Fraction }
 import ./places {
-  Countries, Country, Day, Days, Scope, Territory, first_day, last_day, parse_country,
+  Countries, Country, Day, Days, Scope, Territory, first_day, is_code, is_code_of, last_day,
+  parse_country,
 }
 import ./refusal { Refusal }
 import ./split { Move, Split }
 
 pub data Date { year: Int, month: Int, day: Int }
 
+pub spec fn Date.is_valid(self) -> Bool {
+  0 <= @year <= 9999 and 1 <= @month <= 12 and 1 <= @day <= time.month_length(@year, @month)
+}
+
+// Is negative, zero or positive as the date is before, on or after the day. It goes by the
+// calendar's year, month and day, where the code counts days.
+pub spec fn Date.compare(self, day: Day) -> Int {
+  opaque
+  other = time.date_of_epoch_day(day)
+  if @year != other.year { return @year - other.year }
+  if @month != other.month { return @month - other.month }
+  @day - other.day
+}
+
 // It includes both dates. An end that's none is open.
 pub data Period { first: Date?, last: Date? }
+
+pub spec fn Period.has(self, day: Day) -> Bool {
+  (if @first is some(first) { first.compare(day) <= 0 } else { true })
+    and if @last is some(last) { last.compare(day) >= 0 } else { true }
+}
+
+pub spec fn Period.is_valid(self) -> Bool {
+  (if @first is some(first) { first.is_valid() } else { true })
+    and (if @last is some(last) { last.is_valid() } else { true })
+    and any day: Day { @has(day) }
+}
 
 // A fraction of a whole song, which has to be more than 0 and at most 1.
 pub data Share { numerator: big.Integer, denominator: big.Integer }
 
 // How much of a song an entry is about, where and when.
 pub data Terms { share: Share, territory: Territory, period: Period }
+
+pub spec fn Terms.has(self, country: Country, day: Day) -> Bool {
+  @territory.has(country) and @period.has(day)
+}
 
 // One of the songs in a medley, and how much of the medley it makes up.
 pub data Ingredient { song: Text, share: Share }
@@ -50,23 +80,65 @@ pub fn read_share(share: Share) -> Fraction fails Refusal {
 }
 
 pub fn read_country(code: Str) -> Country fails Refusal {
+  claim succeeds == is_code(code)
+  claim if succeeds {
+    every country: Country { (result == country) == is_code_of(code, country) }
+  }
+
   parse_country(code)
     else fail Refusal(:invalid, "a country is two capital letters, and \"{code}\" isn't")
 }
 
 pub fn read_day(date: Date) -> Day fails Refusal {
+  claim succeeds == date.is_valid()
+  claim if succeeds { date.is_day(result) }
+
   valid = time.Date.of(date.year, date.month, date.day) else fail Refusal(
     :invalid,
     "{date.year}-{date.month}-{date.day} isn't a date in the years 0 to 9999",
   )
+  proof counts_in_calendar_order(date, valid)
   valid.day_number()
 }
 
+// The date is on this day, after each earlier one and before each later one.
+spec fn Date.is_day(self, day: Int) -> Bool {
+  every other: Day {
+    (@compare(other) < 0) == (day < other) and (@compare(other) > 0) == (day > other)
+  }
+}
+
+proof fn counts_in_calendar_order(date: Date, same: time.Date) {
+  require date.year == same.year and date.month == same.month and date.day == same.day
+  claim date.is_day(time.epoch_day(same))
+
+  day = time.epoch_day(same)
+  prove every other: Day {
+    (date.compare(other) < 0) == (day < other) and (date.compare(other) > 0) == (day > other)
+  } by {
+    time.date_round_trip_from_day(other)
+    time.epoch_day_is_monotonic(same, time.date_of_epoch_day(other))
+    time.epoch_day_is_monotonic(time.date_of_epoch_day(other), same)
+  }
+}
+
 pub fn read_scope(terms: Terms) -> Scope fails Refusal {
+  claim succeeds == (terms.territory.is_valid() and terms.period.is_valid())
+  claim if succeeds {
+    every country: Country {
+      every day: Day { result.has(country, day) == terms.has(country, day) }
+    }
+  }
+
   Scope { countries: read_territory(terms.territory), days: read_period(terms.period) }
 }
 
 fn read_territory(territory: Territory) -> Countries fails Refusal {
+  claim succeeds == territory.is_valid()
+  claim if succeeds {
+    every country: Country { result.has(country) == territory.has(country) }
+  }
+
   listed = Countries.of(territory.codes.map(code => read_country(code)))
   countries = if territory.is_except { Countries.all().without(listed) } else { listed }
   if countries.first() is none { fail Refusal(:invalid, "the territory has no countries") }
@@ -74,6 +146,11 @@ fn read_territory(territory: Territory) -> Countries fails Refusal {
 }
 
 fn read_period(period: Period) -> Days fails Refusal {
+  claim succeeds == period.is_valid()
+  claim if succeeds {
+    every day: Day { result.has(day) == period.has(day) }
+  }
+
   first = if period.first is some(date) { read_day(date) } else { first_day }
   last = if period.last is some(date) { read_day(date) } else { last_day }
   if last < first { fail Refusal(:invalid, "the period ends before it begins") }

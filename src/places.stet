@@ -10,7 +10,18 @@ const country_count = 26 * 26
 // The position of a two-letter code, from AA to ZZ.
 pub type Country = Int where 0 <= it < country_count
 
+pub spec fn is_code(code: Str) -> Bool {
+  code.size == 2 and 'A' <= code[0] <= 'Z' and 'A' <= code[1] <= 'Z'
+}
+
+pub spec fn is_code_of(code: Str, country: Country) -> Bool {
+  is_code(code) and Int(code[0] - 'A') == country / 26 and Int(code[1] - 'A') == country % 26
+}
+
 pub fn parse_country(code: Str) -> Country? {
+  claim (result is not none) == is_code(code)
+  claim every country: Country { (result == country) == is_code_of(code, country) }
+
   if code.size != 2 or code[0] is not 'A'..='Z' or code[1] is not 'A'..='Z' { return none }
   Int(code[0] - 'A') * 26 + Int(code[1] - 'A')
 }
@@ -88,6 +99,14 @@ pub fn Countries.without(self, other: Countries) -> Countries {
 
 // A set of countries as a person gives it, by their codes. Everywhere is `except` with no codes.
 pub data Territory { is_except: Bool, codes: List<Text> }
+
+pub spec fn Territory.has(self, country: Country) -> Bool {
+  @is_except != any code in @codes { is_code_of(code, country) }
+}
+
+pub spec fn Territory.is_valid(self) -> Bool {
+  (every code in @codes { is_code(code) }) and any country: Country { @has(country) }
+}
 
 // Lists the countries that are in the set or those that aren't, whichever are fewer.
 pub fn Countries.territory(self) -> Territory {
