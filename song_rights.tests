@@ -235,6 +235,22 @@ test "a song's pieces show where its claims fall short and where they exceed the
   expect listed(excesses(register, "tide")) == [frozen]
 }
 
+test "a piece ends the day before the next begins, across months, leap days and centuries" {
+  (last, first) = each(
+    ("0-1-1", Date { year: 0, month: 1, day: 2 }),
+    ("1900-2-28", Date { year: 1900, month: 3, day: 1 }),
+    ("1969-12-31", Date { year: 1970, month: 1, day: 1 }),
+    ("2000-2-29", Date { year: 2000, month: 3, day: 1 }),
+    ("2028-2-28", Date { year: 2028, month: 2, day: 29 }),
+    ("9999-12-30", Date { year: 9999, month: 12, day: 31 }),
+  )
+
+  var register = new_register()
+  add_claim(edit register, "tide", "ann", terms(1, 1, period: Period { first, last: none }))
+  expect listed(pieces(register, "tide"))
+    == ["all but [] ..{last}: unclaimed 1", "all but [] {end_text(first)}..: ann 1"]
+}
+
 test "pieces join up again when a sale is bought back" {
   var register = new_register()
   expect listed(pieces(register, "tide")) == ["all but [] ..: unclaimed 1"]

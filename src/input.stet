@@ -158,6 +158,8 @@ fn read_period(period: Period) -> Days fails Refusal {
 }
 
 pub fn Period.of(days: Days) -> Period {
+  claim result.is_valid() and every day: Day { result.has(day) == days.has(day) }
+
   Period {
     first: if days.first == first_day { none } else { Date.of(days.first) },
     last: if days.last == last_day { none } else { Date.of(days.last) },
@@ -165,6 +167,11 @@ pub fn Period.of(days: Days) -> Period {
 }
 
 fn Date.of(day: Day) -> Date {
+  claim result.is_valid() and result.is_day(day) by {
+    time.date_round_trip_from_day(day)
+    counts_in_calendar_order(result, time.date_of_epoch_day(day))
+  }
+
   date = time.Date.from_day_number(day)
   Date { year: date.year, month: date.month, day: date.day }
 }

@@ -27,6 +27,8 @@ pub fn parse_country(code: Str) -> Country? {
 }
 
 pub fn country_code(country: Country) -> Text {
+  claim is_code_of(result, country)
+
   "{Char('A' + u8(country / 26))}{Char('A' + u8(country % 26))}"
 }
 
@@ -110,6 +112,9 @@ pub spec fn Territory.is_valid(self) -> Bool {
 
 // Lists the countries that are in the set or those that aren't, whichever are fewer.
 pub fn Countries.territory(self) -> Territory {
+  claim every code in result.codes { is_code(code) }
+  claim every country: Country { result.has(country) == @has(country) }
+
   is_except = @bits.count() > country_count / 2
   listed = if is_except { @bits.complement(country_count).list() } else { @bits.list() }
   Territory { is_except, codes: listed.map(country => country_code(country)) }
