@@ -2,7 +2,7 @@
 
 import big { Nat }
 import ./fraction { Fraction, cofactors, divide_exactly }
-import ./split { Part, Split, credit_all, scale, total_of }
+import ./split { Part, Split, credit_all, is_tidy, scale, total_of }
 
 // One side of a dispute. The share is of the song that's named.
 pub data Rival { song: Text, owner: Text, share: Fraction }
@@ -22,8 +22,11 @@ pub spec fn Shares.total(self) -> Int {
   total_of(@payable) + @unclaimed.value() + @disputed.value()
 }
 
-// The payable, unclaimed and disputed fractions add up to exactly one.
-pub spec fn Shares.is_complete(self) -> Bool { @whole.value() > 0 and @total() == @whole.value() }
+// The payable, unclaimed and disputed fractions add up to exactly one, and no owner is listed
+// twice.
+pub spec fn Shares.is_complete(self) -> Bool {
+  @whole.value() > 0 and @total() == @whole.value() and is_tidy(@payable)
+}
 
 // Claims that exceed the whole freeze all of it. Otherwise each owner is paid what they hold.
 pub spec fn Shares.settles(self, owners: Split) -> Bool {
@@ -86,6 +89,7 @@ fn Shares.cut_finer(edit self, factor: Nat) {
   proved require factor.value() > 0
   claim @whole.value() == (old @whole).value() * factor.value()
   claim @total() == (old self).total() * factor.value()
+  claim if is_tidy(old @payable) { is_tidy(@payable) }
 
   @whole = @whole.mul(factor)
   scale(edit @payable, factor)
@@ -95,6 +99,7 @@ fn Shares.cut_finer(edit self, factor: Nat) {
 
 fn Shares.add(edit self, other: Shares, factor: Nat) {
   claim @whole == old @whole and @total() == (old self).total() + other.total() * factor.value()
+  claim if is_tidy(old @payable) { is_tidy(@payable) }
 
   credit_all(edit @payable, other.payable, factor)
   @unclaimed = @unclaimed.add(other.unclaimed.mul(factor))

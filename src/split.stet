@@ -8,10 +8,18 @@ import ./fraction { Fraction, cofactors, is_one }
 pub data Part { name: Text, units: Nat }
 
 // Each name has `units / whole`. With one denominator for them all, adding and comparing are done
-// on whole numbers. The parts may come to less than the whole or to more. They're in order of
-// name, with no name twice and none with zero units.
+// on whole numbers. The parts may come to less than the whole or to more.
 pub type Split { pub readonly whole: Nat, pub readonly parts: List<Part> }
   claim @whole.value() > 0
+  claim is_tidy(@parts)
+
+// They're in order of name, with no name twice and none with zero units.
+pub spec fn is_tidy(parts: [Part]) -> Bool {
+  opaque
+  (every part in parts { part.units.value() > 0 }) and every j in 0..parts.size {
+    every i in 0..j { parts[i].name < parts[j].name }
+  }
+}
 
 pub spec fn Split.held(self, name: Str) -> Int { units_of(@parts, name) }
 
@@ -172,6 +180,7 @@ fn count_units(parts: [Part], name: Str) -> Nat {
 }
 
 pub fn scale(edit parts: List<Part>, factor: Nat) {
+  claim if is_tidy(old parts) and factor.value() > 0 { is_tidy(parts) }
   claim total_of(parts) == total_of(old parts) * factor.value()
   claim every name: Text {
     units_of(parts, name) == units_of(old parts, name) * factor.value()
@@ -189,6 +198,7 @@ pub fn scale(edit parts: List<Part>, factor: Nat) {
 }
 
 fn credit(edit parts: List<Part>, name: Str, units: Nat) {
+  claim if is_tidy(old parts) { is_tidy(parts) }
   claim total_of(parts) == total_of(old parts) + units.value()
   claim every other: Text {
     units_of(parts, other)
@@ -205,6 +215,7 @@ fn credit(edit parts: List<Part>, name: Str, units: Nat) {
 }
 
 pub fn credit_all(edit parts: List<Part>, added: [Part], factor: Nat) {
+  claim if is_tidy(old parts) { is_tidy(parts) }
   claim total_of(parts) == total_of(old parts) + total_of(added) * factor.value()
 
   for at, part in added {
@@ -217,6 +228,7 @@ pub fn credit_all(edit parts: List<Part>, added: [Part], factor: Nat) {
 // Removes a name, and returns the units that it had.
 fn take_out(edit parts: List<Part>, name: Str) -> Nat {
   claim result.value() == units_of(old parts, name)
+  claim if is_tidy(old parts) { is_tidy(parts) }
   claim total_of(parts) == total_of(old parts) - result.value()
   claim every other: Text {
     units_of(parts, other) == if other == name { 0 } else { units_of(old parts, other) }
@@ -229,6 +241,7 @@ fn take_out(edit parts: List<Part>, name: Str) -> Nat {
 
 fn debit(edit parts: List<Part>, name: Str, units: Nat) {
   proved require units_of(parts, name) >= units.value()
+  claim if is_tidy(old parts) { is_tidy(parts) }
   claim total_of(parts) == total_of(old parts) - units.value()
   claim every other: Text {
     units_of(parts, other)
