@@ -1,10 +1,43 @@
 // Which songs are medleys, and what they're made of.
 
+part lemmas/recipes
+
 import ./split { Split }
 
-// A recipe may name other medleys. None leads back to itself.
-pub type Recipes { by_medley: Map<Text, Split> }
+// Each medley's recipe, which may name other medleys.
+pub type Book = Map<Text, Split>
+
+pub type Recipes { pub readonly by_medley: Book }
   claim every _, recipe in @by_medley { recipe.is_exact() }
+  claim has_no_cycle(@by_medley)
+
+// No medley contains itself.
+spec fn has_no_cycle(book: Book) -> Bool {
+  every medley: Text { not contains(book, medley, medley) }
+}
+
+spec fn contains(book: Book, medley: Str, song: Str) -> Bool {
+  book.get(medley) is some(recipe) and leads_to(book, recipe, song)
+}
+
+// The recipe names the song, or names a medley that leads to it.
+pub spec fn leads_to(book: Book, recipe: Split, song: Str) -> Bool {
+  opaque
+  any steps: Steps { leads_within(book, recipe, song, steps.count) }
+}
+
+spec data Steps { count: Int }
+
+spec fn leads_within(book: Book, recipe: Split, song: Str, steps: Int) -> Bool {
+  recipe.has(song)
+    or steps > 0 and any medley: Text {
+      is_part(book, medley, song) and leads_within(book, recipe, medley, steps - 1)
+    }
+}
+
+spec fn is_part(book: Book, medley: Str, song: Str) -> Bool {
+  book.get(medley) is some(recipe) and recipe.has(song)
+}
 
 pub fn Recipes.empty() -> Recipes {
   claim every song: Text { not result.has(song) }
@@ -17,13 +50,15 @@ pub fn Recipes.has(self, song: Str) -> Bool { @by_medley.has(song) }
 // Returns false, and changes nothing, if the medley would contain itself.
 pub fn Recipes.put(edit self, medley: Str, take recipe: Split) -> Bool {
   proved require recipe.is_exact()
-  claim result or identical(self, old self)
-  claim every song: Text {
-    @has(song) == ((old self).has(song) or result and song == medley)
+  claim result == not leads_to(old @by_medley, old recipe, medley)
+  claim if result { @by_medley.get(medley) == old recipe } else { identical(self, old self) }
+  claim every other: Text {
+    other == medley or @by_medley.get(other) == (old @by_medley).get(other)
   }
 
   if @songs_under(recipe).has(medley) { return false }
   @by_medley[medley] = recipe
+  proof makes_no_cycle(old @by_medley, @by_medley, medley, old recipe)
   true
 }
 
@@ -46,9 +81,22 @@ pub fn Recipes.sources(self, song: Str) -> Split {
 // Lists the songs that a recipe leads to, once each, with a medley after all that it contains. It
 // keeps its own stack, since a caller's may be too small for deeply nested medleys.
 fn Recipes.songs_under(self, recipe: Split) -> List<Text> {
+  spec book = @by_medley
+  claim is_bottom_up(book, result) and every part in recipe.parts { result.has(part.name) }
+  claim every song: Text { result.has(song) == leads_to(book, recipe, song) }
+
   var listed = List<Text>(), entered = Set<Text>()
   var visits = recipe.parts.map(part => Visit.enter(part.name))
   while visits.pop() is some(visit) {
+    invariant is_bottom_up(book, listed)
+    invariant every song in listed { leads_to(book, recipe, song) }
+    invariant every pending in visits { leads_to(book, recipe, pending.song()) }
+    invariant every part in recipe.parts { listed.has(part.name) or is_due(visits, 0, part.name) }
+    invariant every song in entered { listed.has(song) or is_open(visits, song) }
+    invariant has_all_parts_due(book, visits, listed)
+    invariant is_nested(book, visits)
+
+    spec rest = visits
     match take visit {
       :leave(song) => listed.push(song)
       :enter(song) => if not entered.has(song) {
@@ -56,11 +104,15 @@ fn Recipes.songs_under(self, recipe: Split) -> List<Text> {
         visits.push(:leave(song))
         if @by_medley.get(song) is some(inner) {
           for part in inner.parts { visits.push(:enter(part.name)) }
+          prove every at, part in inner.parts { visits[rest.size + 1 + at].song() == part.name }
         }
+
+        proof opening_keeps_parts_due(book, rest, song, visits, listed)
       }
     }
   }
 
+  proof reaches_no_further(book, recipe, song => listed.has(song))
   listed
 }
 

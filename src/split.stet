@@ -23,6 +23,12 @@ pub spec fn is_tidy(parts: [Part]) -> Bool {
 
 pub spec fn Split.held(self, name: Str) -> Int { units_of(@parts, name) }
 
+pub spec fn Split.has(self, name: Str) -> Bool { is_named(@parts, name) }
+
+pub spec fn is_named(parts: [Part], name: Str) -> Bool {
+  any part in parts { part.name == name }
+}
+
 pub spec fn Split.total(self) -> Int { total_of(@parts) }
 
 pub spec fn units_of(parts: [Part], name: Str) -> Int {
