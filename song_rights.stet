@@ -5,16 +5,23 @@
 must only panic explicitly
 
 import ./src/input {
-  Date, Ingredient, Period, Terms, check_name, read_country, read_day, read_recipe, read_scope,
-  read_share,
+  Date, Ingredient, Period, Terms, check_name, is_made_of, is_valid_recipe, read_country, read_day,
+  read_recipe, read_scope, read_share,
 }
 import ./src/places { Country, Day, Territory, is_code, is_code_of }
+import ./src/recipes { contains, leads_through_a_part }
 import ./src/refusal { Refusal }
 import ./src/register { Register }
 import ./src/shares { Shares }
 import ./src/split { Move, sale_keeps_total }
 
-export fn new_register() -> Register { Register.empty() }
+export fn new_register() -> Register {
+  claim every song: Text {
+    not result.is_medley(song) and not result.atlas(song).is_held()
+  }
+
+  Register.empty()
+}
 
 // The entry makes sense, isn't for a medley, and is allowed throughout its terms.
 spec fn is_allowed(register: Register, song: Str, from: Text?, to: Text?, terms: Terms) -> Bool {
@@ -51,6 +58,7 @@ spec fn is_entered(
       }
     })
     and every other: Text { other == song or after.atlas(other) == before.atlas(other) }
+    and identical(after.book(), before.book())
 }
 
 // Adds a share to whatever the owner already holds. A claim that takes the song past the whole is
@@ -135,9 +143,28 @@ export fn withdraw(edit register: Register, song: Str, owner: Str, terms: Terms)
 // to add up to one.
 export fn set_medley(edit register: Register, medley: Str, parts: [Ingredient]) fails Refusal {
   claim if fails { identical(register, old register) }
+  claim succeeds
+    == (medley != ""
+      and is_valid_recipe(parts)
+      and not (old register).atlas(medley).is_held()
+      and not any part in parts {
+        part.song == medley or contains((old register).book(), part.song, medley)
+      })
+
+  claim if succeeds {
+    register.book().get(medley) is some(recipe) and is_made_of(recipe, parts)
+  }
+
+  // It changes no other recipe, and nobody's holding.
+  claim every song: Text {
+    register.atlas(song) == (old register).atlas(song)
+      and (song == medley or register.book().get(song) == (old register).book().get(song))
+  }
 
   check_name("medley", medley)
-  register.set_recipe(medley, read_recipe(parts))
+  recipe = read_recipe(parts)
+  proof leads_through_a_part(register.book(), recipe, medley)
+  register.set_recipe(medley, recipe)
 }
 
 // Returns what a song pays in one country on one date.

@@ -8,6 +8,9 @@ import ./timeline { Timeline }
 type Zone { countries: Countries, timeline: Timeline }
 
 pub type Atlas { zones: List<Zone> }
+  claim every zone in @zones {
+    any country: Country { zone.countries.has(country) }
+  }
   // Each country is in exactly one zone.
   claim every country: Country {
     any zone in @zones { zone.countries.has(country) }
@@ -34,7 +37,24 @@ pub fn Atlas.timeline(self, country: Country) -> read Timeline {
   @zones[@index_of(country)].timeline
 }
 
-pub fn Atlas.has_owners(self) -> Bool { @zones.any(zone => zone.timeline.has_owners()) }
+// Somebody holds some of the song, somewhere and at some time.
+pub spec fn Atlas.is_held(self) -> Bool {
+  any country: Country {
+    any day: Day { @owners(country, day).parts.size > 0 }
+  }
+}
+
+pub fn Atlas.has_owners(self) -> Bool {
+  claim result == @is_held()
+
+  prove every zone in @zones {
+    every country: Country {
+      if zone.countries.has(country) { @timeline(country) == zone.timeline }
+    }
+  }
+
+  @zones.any(zone => zone.timeline.has_owners())
+}
 
 pub fn Atlas.zone_countries(self) -> List<Countries> { @zones.map(zone => zone.countries) }
 
@@ -125,6 +145,7 @@ fn Zone.straddles(self, countries: Countries) -> Bool {
 // Leaves a zone with only these countries, and gives its others a new zone at the end.
 fn Atlas.cut(edit self, at: Size, countries: Countries) {
   require at < @zones.size
+  proved require @zones[at].straddles(countries)
   claim every country: Country { @timeline(country) == (old self).timeline(country) }
   claim @zones.size == old @zones.size + 1
   claim every i in 0..@zones.size {

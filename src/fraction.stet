@@ -5,6 +5,26 @@ import big { Nat }
 // It needn't be in lowest terms.
 pub data Fraction { numerator: Nat, denominator: Nat } where not denominator.is_zero()
 
+// A fraction that a claim works out for itself, by the schoolbook rules.
+pub spec data Ratio { numerator: Int, denominator: Int }
+
+pub spec fn ratio(numerator: Int, denominator: Int) -> Ratio { Ratio { numerator, denominator } }
+
+pub spec fn Ratio.equals(self, other: Ratio) -> Bool {
+  opaque
+  @denominator > 0
+    and other.denominator > 0
+    and @numerator * other.denominator == other.numerator * @denominator
+}
+
+pub spec fn Ratio.plus(self, other: Ratio) -> Ratio {
+  opaque
+  ratio(
+    @numerator * other.denominator + other.numerator * @denominator,
+    @denominator * other.denominator,
+  )
+}
+
 pub fn Fraction.new(numerator: u64, denominator: u64) -> Fraction {
   require denominator > 0
 

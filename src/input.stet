@@ -2,15 +2,17 @@
 // C can't tell a broken one from a panic, and an accountant's typo deserves a refusal that names
 // it.
 
+part lemmas/input
+
 import big
 import time
-import ./fraction { Fraction }
+import ./fraction { Fraction, Ratio, ratio }
 import ./places {
   Countries, Country, Day, Days, Scope, Territory, first_day, is_code, is_code_of, last_day,
   parse_country,
 }
 import ./refusal { Refusal }
-import ./split { Move, Split }
+import ./split { Move, Split, gift_adds_name, is_moved }
 
 pub data Date { year: Int, month: Int, day: Int }
 
@@ -54,6 +56,29 @@ pub spec fn Terms.has(self, country: Country, day: Day) -> Bool {
 
 // One of the songs in a medley, and how much of the medley it makes up.
 pub data Ingredient { song: Text, share: Share }
+
+// Adds up the ingredients' shares, or just those of one song.
+pub spec fn sum_of(ingredients: [Ingredient], song: Text?) -> Ratio {
+  last = ingredients.last() else return ratio(0, 1)
+  others = sum_of(ingredients[..ingredients.size - 1], song)
+  if song is not none and song != last.song { return others }
+  others.plus(ratio(last.share.numerator.value(), last.share.denominator.value()))
+}
+
+pub spec fn is_valid_recipe(ingredients: [Ingredient]) -> Bool {
+  (every ingredient in ingredients {
+    ingredient.song != ""
+      and 0 < ingredient.share.numerator.value() <= ingredient.share.denominator.value()
+  }) and sum_of(ingredients, none).equals(ratio(1, 1))
+}
+
+// The recipe has just the songs that the ingredients name, each with what they give it.
+pub spec fn is_made_of(recipe: Split, ingredients: [Ingredient]) -> Bool {
+  every song: Text {
+    recipe.has(song) == (any ingredient in ingredients { ingredient.song == song })
+      and ratio(recipe.held(song), recipe.whole.value()).equals(sum_of(ingredients, song))
+  }
+}
 
 pub fn check_name(role: Str, name: Str) fails Refusal {
   claim fails == name.is_empty()
@@ -105,20 +130,6 @@ pub fn read_day(date: Date) -> Day fails Refusal {
 spec fn Date.is_day(self, day: Int) -> Bool {
   every other: Day {
     (@compare(other) < 0) == (day < other) and (@compare(other) > 0) == (day > other)
-  }
-}
-
-proof fn counts_in_calendar_order(date: Date, same: time.Date) {
-  require date.year == same.year and date.month == same.month and date.day == same.day
-  claim date.is_day(time.epoch_day(same))
-
-  day = time.epoch_day(same)
-  prove every other: Day {
-    (date.compare(other) < 0) == (day < other) and (date.compare(other) > 0) == (day > other)
-  } by {
-    time.date_round_trip_from_day(other)
-    time.epoch_day_is_monotonic(same, time.date_of_epoch_day(other))
-    time.epoch_day_is_monotonic(time.date_of_epoch_day(other), same)
   }
 }
 
@@ -177,16 +188,23 @@ fn Date.of(day: Day) -> Date {
 }
 
 pub fn read_recipe(ingredients: [Ingredient]) -> Split fails Refusal {
-  claim if succeeds { result.is_exact() }
+  claim succeeds == is_valid_recipe(ingredients)
+  claim if succeeds { result.is_exact() and is_made_of(result, ingredients) }
 
   var recipe = Split.empty()
-  for ingredient in ingredients {
+  for at, ingredient in ingredients {
+    invariant is_sum_of(recipe, ingredients[..at])
+
     check_name("medley's part", ingredient.song)
-    recipe.apply(Move { from: none, to: ingredient.song, share: read_share(ingredient.share) })
+    move = Move { from: none, to: ingredient.song, share: read_share(ingredient.share) }
+    spec before = recipe
+    recipe.apply(move)
+    proof adds_ingredient(ingredients[..at + 1], move, before, recipe)
   }
 
+  proof is_one_if_equal(ratio(recipe.total(), recipe.whole.value()), sum_of(ingredients, none))
   total = Fraction { numerator: recipe.total_units(), denominator: recipe.whole }
-  if total.numerator != total.denominator {
+  if total.numerator.compare(total.denominator) != 0 {
     fail Refusal(:invalid, "a medley's parts have to add up to 1, and these come to {total}")
   }
 

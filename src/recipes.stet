@@ -16,7 +16,7 @@ spec fn has_no_cycle(book: Book) -> Bool {
   every medley: Text { not contains(book, medley, medley) }
 }
 
-spec fn contains(book: Book, medley: Str, song: Str) -> Bool {
+pub spec fn contains(book: Book, medley: Str, song: Str) -> Bool {
   book.get(medley) is some(recipe) and leads_to(book, recipe, song)
 }
 

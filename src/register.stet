@@ -3,7 +3,7 @@
 import ./atlas { Atlas }
 import ./pieces { Piece, pieces_of }
 import ./places { Country, Day, Scope }
-import ./recipes { Recipes }
+import ./recipes { Book, Recipes, leads_to }
 import ./refusal { Refusal }
 import ./shares { Shares }
 import ./split { Move, Split }
@@ -11,8 +11,13 @@ import ./split { Move, Split }
 const unclaimed: Atlas = Atlas.unclaimed()
 
 pub type Register { atlases: Map<Text, Atlas>, recipes: Recipes }
+  // A medley has no owners of its own, who would go unpaid.
+  claim every song, atlas in @atlases { not (@recipes.has(song) and atlas.is_held()) }
+
+pub spec fn Register.book(self) -> Book { @recipes.by_medley }
 
 pub fn Register.empty() -> Register {
+  claim every song: Text { not result.is_medley(song) }
   claim every song: Text {
     every country: Country {
       every day: Day { result.owners(song, country, day).parts.size == 0 }
@@ -69,7 +74,13 @@ fn Register.explain(self, song: Str, place: Scope, move: Move) -> Refusal {
 // Makes a song a medley, or replaces its recipe.
 pub fn Register.set_recipe(edit self, medley: Str, take recipe: Split) fails Refusal {
   proved require recipe.is_exact()
-  claim if fails { identical(self, old self) } else { @is_medley(medley) }
+  claim fails
+    == ((old self).atlas(medley).is_held() or leads_to((old self).book(), old recipe, medley))
+  claim if fails { identical(self, old self) } else { @book().get(medley) == old recipe }
+  claim every other: Text {
+    other == medley or @book().get(other) == (old self).book().get(other)
+  }
+
   claim identical(@atlases, old @atlases)
 
   if @atlas(medley).has_owners() {

@@ -20,7 +20,15 @@ pub fn Timeline.unclaimed() -> Timeline {
 
 pub fn Timeline.on(self, day: Day) -> read Split { @spans[@index_of(day)].owners }
 
-pub fn Timeline.has_owners(self) -> Bool { @spans.any(span => not span.owners.parts.is_empty()) }
+pub fn Timeline.has_owners(self) -> Bool {
+  claim result == any day: Day { @on(day).parts.size > 0 }
+
+  prove every at, span in @spans {
+    @index_of(span.first) == at and @on(span.first) == span.owners
+  }
+
+  @spans.any(span => not span.owners.parts.is_empty())
+}
 
 // The days on which the owners may change, starting with the calendar's first.
 pub fn Timeline.first_days(self) -> List<Day> { @spans.map(span => span.first) }

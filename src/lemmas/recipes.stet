@@ -178,3 +178,21 @@ proof fn makes_no_cycle(before: Book, after: Book, medley: Str, recipe: Split) {
     }
   }
 }
+
+pub proof fn leads_through_a_part(book: Book, recipe: Split, song: Str) {
+  claim leads_to(book, recipe, song)
+    == any part in recipe.parts { part.name == song or contains(book, part.name, song) }
+
+  reaches_no_further(book, recipe, other => any part in recipe.parts {
+    part.name == other or contains(book, part.name, other)
+  })
+
+  prove every part in recipe.parts {
+    if contains(book, part.name, song) { leads_to(book, recipe, song) }
+  } by {
+    prove leads_to(book, recipe, part.name)
+    if book.get(part.name) is some(inner) {
+      reaches_no_further(book, inner, other => leads_to(book, recipe, other))
+    }
+  }
+}

@@ -26,3 +26,25 @@ pub proof fn sale_keeps_total(move: Move, before: Split, after: Split) {
   claim if move.sign_for_total() == 0 and move.turns(before, after) { after.has_same_total(before) }
   claim before.has_same_total(before)
 }
+
+pub proof fn is_named_if_held(parts: [Part], name: Str) {
+  require is_tidy(parts)
+  claim is_named(parts, name) == (units_of(parts, name) > 0)
+}
+
+pub proof fn gift_adds_name(move: Move, before: Split, after: Split, name: Text) {
+  require move.from is none and move.turns(before, after)
+  require move.share.numerator.value() > 0 and move.share.denominator.value() > 0
+  claim after.has(name) == (before.has(name) or move.to == name)
+
+  is_named_if_held(before.parts, name)
+  is_named_if_held(after.parts, name)
+  prove is_moved(
+    before.held(name),
+    before.whole.value(),
+    after.held(name),
+    after.whole.value(),
+    move.sign_for(name),
+    move.share,
+  )
+}
