@@ -2,6 +2,7 @@
 
 part lemmas/recipes
 
+import ./amounts { Amounts }
 import ./split { Split }
 
 // Each medley's recipe, which may name other medleys.
@@ -62,16 +63,49 @@ pub fn Recipes.put(edit self, medley: Str, take recipe: Split) -> Bool {
   true
 }
 
+pub spec fn follows_all(amounts: Amounts, book: Book) -> Bool {
+  every medley: Text {
+    if amounts.has(medley) and book.get(medley) is some(recipe) { amounts.follows(medley, recipe) }
+  }
+}
+
+// The sources aren't medleys, and paying by them comes to the same as paying recipe by recipe.
+pub spec fn are_sources_of(book: Book, song: Str, sources: Split) -> Bool {
+  (every source in sources.parts { not book.has(source.name) }) and every amounts: Amounts {
+    if amounts.has(song) and follows_all(amounts, book) { amounts.follows(song, sources) }
+  }
+}
+
 // Returns how much of a song comes from each song that isn't a medley, at any depth.
 pub fn Recipes.sources(self, song: Str) -> Split {
-  claim result.is_exact()
+  spec book = @by_medley
+  claim result.is_exact() and are_sources_of(book, song, result)
 
   var sources = Split.all_of(song)
   top = @by_medley.get(song) else return sources
   sources.replace(song, top)
 
   // A medley is opened only after all of those that contain it, and so only once.
-  for name in reverse @songs_under(top) {
+  under = @songs_under(top)
+  prove every amounts: Amounts {
+    if amounts.has(song) and follows_all(amounts, book) {
+      every name in under { amounts.has(name) }
+    }
+  } by {
+    reaches_no_further(book, top, other => amounts.has(other))
+  }
+
+  for at, name in reverse under {
+    invariant every source: Text {
+      if sources.has(source) and book.has(source) {
+        any left in 0..at { under[left] == source }
+      }
+    }
+
+    invariant every amounts: Amounts {
+      if amounts.has(song) and follows_all(amounts, book) { amounts.follows(song, sources) }
+    }
+
     if @by_medley.get(name) is some(recipe) { sources.replace(name, recipe) }
   }
 

@@ -3,6 +3,7 @@
 part lemmas/split
 
 import big { Nat }
+import ./amounts { Amounts }
 import ./fraction { Fraction, cofactors, is_one }
 
 pub data Part { name: Text, units: Nat }
@@ -112,6 +113,10 @@ pub fn Split.empty() -> Split {
 
 pub fn Split.all_of(name: Str) -> Split {
   claim result.is_exact()
+  claim every other: Text { result.has(other) == (other == name) }
+  claim every amounts: Amounts {
+    if amounts.has(name) { amounts.follows(name, result) }
+  }
 
   Split { whole: Nat.from_u64(1), parts: [Part { name, units: Nat.from_u64(1) }] }
 }
@@ -166,12 +171,24 @@ pub fn Split.apply(edit self, move: Move) {
 pub fn Split.replace(edit self, name: Str, inner: Split) {
   proved require @is_exact() and inner.is_exact()
   claim @is_exact()
+  claim every other: Text {
+    if @has(other) { inner.has(other) or other != name and (old self).has(other) }
+  }
+
+  claim every amounts: Amounts {
+    every song: Text {
+      if amounts.follows(song, old self) and amounts.follows(name, inner) {
+        amounts.follows(song, self)
+      }
+    }
+  }
 
   units = take_out(edit @parts, name)
   (factor, per_unit) = cofactors(units, inner.whole)
   @whole = @whole.mul(factor)
   scale(edit @parts, factor)
   credit_all(edit @parts, inner.parts, per_unit)
+  proof replaced_in_proportion(old self, self, name, inner, factor.value(), per_unit.value())
 }
 
 fn count_units(parts: [Part], name: Str) -> Nat {
@@ -192,8 +209,17 @@ pub fn scale(edit parts: List<Part>, factor: Nat) {
     units_of(parts, name) == units_of(old parts, name) * factor.value()
   }
 
+  claim every name: Text { is_named(parts, name) == is_named(old parts, name) }
+  claim every amounts: Amounts {
+    amounts.weighted_by(parts) == amounts.weighted_by(old parts) * factor.value()
+  }
+
   if is_one(factor) { return }
   for at in 0..parts.size {
+    invariant every amounts: Amounts {
+      amounts.weighted_by(parts[..at]) == amounts.weighted_by((old parts)[..at]) * factor.value()
+    }
+
     invariant total_of(parts[..at]) == total_of((old parts)[..at]) * factor.value()
     invariant every name: Text {
       units_of(parts[..at], name) == units_of((old parts)[..at], name) * factor.value()
@@ -211,6 +237,14 @@ fn credit(edit parts: List<Part>, name: Str, units: Nat) {
       == units_of(old parts, other) + if other == name { units.value() } else { 0 }
   }
 
+  claim every other: Text {
+    other == name or is_named(parts, other) == is_named(old parts, other)
+  }
+
+  claim every amounts: Amounts {
+    amounts.weighted_by(parts) == amounts.weighted_by(old parts) + units.value() * amounts.of(name)
+  }
+
   if units.is_zero() { return }
   at = parts.partition_point(part => part.name < name)
   if at < parts.size and parts[at].name == name {
@@ -223,8 +257,21 @@ fn credit(edit parts: List<Part>, name: Str, units: Nat) {
 pub fn credit_all(edit parts: List<Part>, added: [Part], factor: Nat) {
   claim if is_tidy(old parts) { is_tidy(parts) }
   claim total_of(parts) == total_of(old parts) + total_of(added) * factor.value()
+  claim every name: Text {
+    is_named(added, name) or is_named(parts, name) == is_named(old parts, name)
+  }
+
+  claim every amounts: Amounts {
+    amounts.weighted_by(parts)
+      == amounts.weighted_by(old parts) + amounts.weighted_by(added) * factor.value()
+  }
 
   for at, part in added {
+    invariant every amounts: Amounts {
+      amounts.weighted_by(parts)
+        == amounts.weighted_by(old parts) + amounts.weighted_by(added[..at]) * factor.value()
+    }
+
     invariant total_of(parts) == total_of(old parts) + total_of(added[..at]) * factor.value()
 
     credit(edit parts, part.name, part.units.mul(factor))
@@ -240,7 +287,16 @@ fn take_out(edit parts: List<Part>, name: Str) -> Nat {
     units_of(parts, other) == if other == name { 0 } else { units_of(old parts, other) }
   }
 
+  claim every other: Text {
+    if is_named(parts, other) { other != name and is_named(old parts, other) }
+  }
+
+  claim every amounts: Amounts {
+    amounts.weighted_by(parts) == amounts.weighted_by(old parts) - result.value() * amounts.of(name)
+  }
+
   units = count_units(parts, name)
+  proof weighs_less_without(parts, name)
   parts.retain(part => part.name != name)
   units
 }

@@ -48,3 +48,43 @@ pub proof fn gift_adds_name(move: Move, before: Split, after: Split, name: Text)
     move.share,
   )
 }
+
+proof fn replaced_in_proportion(
+  before: Split,
+  after: Split,
+  name: Str,
+  inner: Split,
+  factor: Int,
+  per_unit: Int,
+) {
+  require after.whole.value() == before.whole.value() * factor
+  require before.held(name) * factor == inner.whole.value() * per_unit
+  require every other: Text {
+    if after.has(other) { before.has(other) or inner.has(other) }
+  }
+
+  require every amounts: Amounts {
+    amounts.weighted_by(after.parts)
+      == (amounts.weighted_by(before.parts) - before.held(name) * amounts.of(name)) * factor
+        + amounts.weighted_by(inner.parts) * per_unit
+  }
+
+  claim every amounts: Amounts {
+    every song: Text {
+      if amounts.follows(song, before) and amounts.follows(name, inner) {
+        amounts.follows(song, after)
+      }
+    }
+  }
+
+  prove every part in after.parts { after.has(part.name) }
+}
+
+proof fn weighs_less_without(parts: [Part], name: Str) {
+  claim every amounts: Amounts {
+    amounts.weighted_by(parts.filter(part => part.name != name))
+      == amounts.weighted_by(parts) - units_of(parts, name) * amounts.of(name)
+  }
+
+  if parts.size > 0 { weighs_less_without(parts[..parts.size - 1], name) }
+}
