@@ -172,11 +172,12 @@ export fn shares_at(register: Register, song: Str, country: Str, date: Date) -> 
     fails Refusal {
   claim succeeds == (song != "" and is_code(country) and date.is_valid())
   claim if succeeds { result.is_complete() }
-  claim if succeeds and not register.is_medley(song) {
+  claim if succeeds {
     every named: Country {
       every day: Day {
         if is_code_of(country, named) and date.compare(day) == 0 {
-          result.settles(register.owners(song, named, day))
+          register.pays(song, named, day, result)
+            and (register.is_medley(song) or result.settles(register.owners(song, named, day)))
         }
       }
     }

@@ -1,11 +1,13 @@
 // The register of every song.
 
+part lemmas/register
+
 import ./atlas { Atlas }
 import ./pieces { Piece, pieces_of }
 import ./places { Country, Day, Scope }
-import ./recipes { Book, Recipes, leads_to }
+import ./recipes { Book, Recipes, are_sources_of, follows_all, leads_to }
 import ./refusal { Refusal }
-import ./shares { Shares }
+import ./shares { Payout, Shares, blend_matches }
 import ./split { Move, Split }
 
 const unclaimed: Atlas = Atlas.unclaimed()
@@ -90,13 +92,33 @@ pub fn Register.set_recipe(edit self, medley: Str, take recipe: Split) fails Ref
   if not @recipes.put(medley, recipe) { fail Refusal(:circular, "{medley} would contain itself") }
 }
 
+// In this country on this day, each medley pays by its recipe, and each other song by its owners.
+pub spec fn Register.is_fair(self, payout: Payout, country: Country, day: Day) -> Bool {
+  payout.earned > 0 and follows_all(payout.amounts, @book()) and every song: Text {
+    if payout.amounts.has(song) and not @is_medley(song) {
+      payout.fits(song, @owners(song, country, day))
+    }
+  }
+}
+
+// The shares add up to one, and give each payee what's fair.
+pub spec fn Register.pays(self, song: Str, country: Country, day: Day, shares: Shares) -> Bool {
+  opaque
+  shares.is_complete() and every payout: Payout {
+    if payout.amounts.has(song) and @is_fair(payout, country, day) { payout.matches(song, shares) }
+  }
+}
+
 pub fn Register.shares(self, song: Str, country: Country, day: Day) -> Shares {
-  claim result.is_complete()
+  claim result.is_complete() and @pays(song, country, day, result)
   claim @is_medley(song) or result.settles(@owners(song, country, day))
 
   if not @is_medley(song) { return Shares.of(song, @owners(song, country, day)) }
   sources = @recipes.sources(song)
-  Shares.blend(sources, sources.parts.map(source => @owners(source.name, country, day)))
+  owners = sources.parts.map(source => @owners(source.name, country, day))
+  shares = Shares.blend(sources, owners)
+  proof blend_pays(self, song, country, day, sources, owners, shares)
+  shares
 }
 
 pub fn Register.pieces(self, song: Str) -> List<Piece> {

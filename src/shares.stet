@@ -1,8 +1,11 @@
 // What a song pays in one country on one day.
 
+part lemmas/shares
+
 import big { Nat }
+import ./amounts { Amounts }
 import ./fraction { Fraction, cofactors, divide_exactly }
-import ./split { Part, Split, credit_all, is_tidy, scale, total_of }
+import ./split { Part, Split, credit_all, is_tidy, scale, total_of, units_of }
 
 // One side of a dispute. The share is of the song that's named.
 pub data Rival { song: Text, owner: Text, share: Fraction }
@@ -38,8 +41,62 @@ pub spec fn Shares.settles(self, owners: Split) -> Bool {
     }
 }
 
+// Where a song's earnings can go.
+pub type Payee = owner(Text) | unclaimed | disputed
+
+pub spec fn Shares.units(self, payee: Payee) -> Int {
+  opaque
+  match payee {
+    :owner(name) => units_of(@payable, name)
+    :unclaimed => @unclaimed.value()
+    :disputed => @disputed.value()
+  }
+}
+
+// How many units of a song with these owners should go to the payee.
+pub spec fn units_due(owners: Split, payee: Payee) -> Int {
+  opaque
+  match (payee, owners.is_over()) {
+    (:owner(name), false) => owners.held(name)
+    (:unclaimed, false) => owners.whole.value() - owners.total()
+    (:disputed, true) => owners.whole.value()
+    else => 0
+  }
+}
+
+// What one payee gets from each of some songs, if they've all earned the same sum.
+pub spec data Payout { payee: Payee, earned: Int, amounts: Amounts }
+
+pub spec fn Payout.fits(self, song: Str, owners: Split) -> Bool {
+  opaque
+  @amounts.of(song) * owners.whole.value() == @earned * units_due(owners, @payee)
+}
+
+// Paying by these shares gives the payee just that amount.
+pub spec fn Payout.matches(self, song: Str, shares: Shares) -> Bool {
+  opaque
+  @amounts.of(song) * shares.whole.value() == @earned * shares.units(@payee)
+}
+
+// Paying by these shares comes to the same as paying each source's owners, by the source's weight.
+pub spec fn Shares.is_blend(self, sources: Split, owners: [Split]) -> Bool {
+  opaque
+  @is_complete() and every payout: Payout {
+    if payout.fits_all(sources, owners) {
+      @units(payout.payee) * payout.earned * sources.whole.value()
+        == payout.amounts.weighted_by(sources.parts) * @whole.value()
+    }
+  }
+}
+
+pub spec fn Payout.fits_all(self, sources: Split, owners: [Split]) -> Bool {
+  owners.size == sources.parts.size
+    and every at, source in sources.parts { @fits(source.name, owners[at]) }
+}
+
 pub fn Shares.of(song: Str, owners: Split) -> Shares {
   claim result.is_complete() and result.settles(owners)
+  claim every payee: Payee { result.units(payee) == units_due(owners, payee) }
 
   whole = owners.whole
   if whole.checked_sub(owners.total_units()) is some(unclaimed) {
@@ -58,7 +115,7 @@ pub fn Shares.of(song: Str, owners: Split) -> Shares {
 pub fn Shares.blend(sources: Split, owners: [read Split]) -> Shares {
   proved require sources.is_exact()
   require owners.size == sources.parts.size
-  claim result.is_complete()
+  claim result.is_blend(sources, owners)
 
   var blend = Shares {
     whole: sources.whole,
@@ -74,12 +131,45 @@ pub fn Shares.blend(sources: Split, owners: [read Split]) -> Shares {
     invariant fineness.value() > 0
       and blend.whole.value() == sources.whole.value() * fineness.value()
     invariant blend.total() == total_of(sources.parts[..at]) * fineness.value()
+    invariant every payout: Payout {
+      if payout.fits_all(sources, owners) {
+        blend.units(payout.payee) * payout.earned
+          == payout.amounts.weighted_by(sources.parts[..at]) * fineness.value()
+      }
+    }
 
     shares = Shares.of(source.name, owners[at])
     (factor, per_unit) = cofactors(source.units.mul(fineness), shares.whole)
+    prove every payout: Payout {
+      if payout.fits_all(sources, owners) {
+        shares.units(payout.payee) * per_unit.value() * payout.earned
+          == source.units.value() * payout.amounts.of(source.name) * fineness.value()
+            * factor.value()
+      }
+    } by {
+      prove payout.fits(source.name, owners[at])
+    }
+
+    spec before = blend
+    spec coarser = fineness.value()
     fineness = fineness.mul(factor)
     blend.cut_finer(factor)
     blend.add(shares, per_unit)
+    prove every payout: Payout {
+      if payout.fits_all(sources, owners) {
+        blend.units(payout.payee) * payout.earned
+          == payout.amounts.weighted_by(sources.parts[..at + 1]) * fineness.value()
+      }
+    } by {
+      prove before.units(payout.payee) * payout.earned
+        == payout.amounts.weighted_by(sources.parts[..at]) * coarser
+      prove blend.units(payout.payee)
+        == before.units(payout.payee) * factor.value()
+          + shares.units(payout.payee) * per_unit.value()
+      prove payout.amounts.weighted_by(sources.parts[..at + 1])
+        == payout.amounts.weighted_by(sources.parts[..at])
+          + source.units.value() * payout.amounts.of(source.name)
+    }
   }
 
   blend
@@ -89,6 +179,7 @@ fn Shares.cut_finer(edit self, factor: Nat) {
   proved require factor.value() > 0
   claim @whole.value() == (old @whole).value() * factor.value()
   claim @total() == (old self).total() * factor.value()
+  claim every payee: Payee { @units(payee) == (old self).units(payee) * factor.value() }
   claim if is_tidy(old @payable) { is_tidy(@payable) }
 
   @whole = @whole.mul(factor)
@@ -99,6 +190,10 @@ fn Shares.cut_finer(edit self, factor: Nat) {
 
 fn Shares.add(edit self, other: Shares, factor: Nat) {
   claim @whole == old @whole and @total() == (old self).total() + other.total() * factor.value()
+  claim every payee: Payee {
+    @units(payee) == (old self).units(payee) + other.units(payee) * factor.value()
+  }
+
   claim if is_tidy(old @payable) { is_tidy(@payable) }
 
   credit_all(edit @payable, other.payable, factor)

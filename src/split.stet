@@ -258,6 +258,10 @@ pub fn credit_all(edit parts: List<Part>, added: [Part], factor: Nat) {
   claim if is_tidy(old parts) { is_tidy(parts) }
   claim total_of(parts) == total_of(old parts) + total_of(added) * factor.value()
   claim every name: Text {
+    units_of(parts, name) == units_of(old parts, name) + units_of(added, name) * factor.value()
+  }
+
+  claim every name: Text {
     is_named(added, name) or is_named(parts, name) == is_named(old parts, name)
   }
 
@@ -273,6 +277,10 @@ pub fn credit_all(edit parts: List<Part>, added: [Part], factor: Nat) {
     }
 
     invariant total_of(parts) == total_of(old parts) + total_of(added[..at]) * factor.value()
+    invariant every name: Text {
+      units_of(parts, name)
+        == units_of(old parts, name) + units_of(added[..at], name) * factor.value()
+    }
 
     credit(edit parts, part.name, part.units.mul(factor))
   }
