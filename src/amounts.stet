@@ -26,3 +26,35 @@ pub spec fn Amounts.follows(self, song: Str, recipe: Split) -> Bool {
   (every part in recipe.parts { @has(part.name) })
     and @of(song) * recipe.whole.value() == @weighted_by(recipe.parts)
 }
+
+// Multiplies each amount by a factor, and adds one for a new song.
+pub spec fn Amounts.scaled_and_given(self, factor: Int, song: Text, value: Int) -> Amounts {
+  opaque
+
+  require not @has(song)
+  claim result.of(song) == value
+  claim every other: Text {
+    result.has(other) == (other == song or @has(other))
+      and (other == song or result.of(other) == @of(other) * factor)
+  } by {
+    sum_scaled(
+      @entries,
+      factor,
+      entry => if entry.song == other { entry.value } else { 0 },
+      entry => if entry.song == other { entry.value * factor } else { 0 },
+    )
+  }
+
+  scaled = @entries.map(entry => Amount { song: entry.song, value: entry.value * factor })
+  Amounts { entries: scaled + [Amount { song, value }] }
+}
+
+pub proof fn scaling_keeps_proportions(
+  before: Amounts,
+  after: Amounts,
+  factor: Int,
+  parts: [Part],
+) {
+  require every part in parts { after.of(part.name) == before.of(part.name) * factor }
+  claim after.weighted_by(parts) == before.weighted_by(parts) * factor
+}

@@ -79,14 +79,16 @@ pub spec fn are_sources_of(book: Book, song: Str, sources: Split) -> Bool {
 // Returns how much of a song comes from each song that isn't a medley, at any depth.
 pub fn Recipes.sources(self, song: Str) -> Split {
   spec book = @by_medley
-  claim result.is_exact() and are_sources_of(book, song, result)
+  claim result.is_exact() and are_sources_of(book, song, result) and is_grounded(book, song)
 
   var sources = Split.all_of(song)
+  proof if not @has(song) { rests_on(book, song, []) }
   top = @by_medley.get(song) else return sources
   sources.replace(song, top)
 
   // A medley is opened only after all of those that contain it, and so only once.
   under = @songs_under(top)
+  proof rests_on(book, song, under)
   prove every amounts: Amounts {
     if amounts.has(song) and follows_all(amounts, book) {
       every name in under { amounts.has(name) }

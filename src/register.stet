@@ -2,12 +2,16 @@
 
 part lemmas/register
 
+import ./amounts { Amounts, scaling_keeps_proportions }
 import ./atlas { Atlas }
 import ./pieces { Piece, pieces_of }
 import ./places { Country, Day, Scope }
-import ./recipes { Book, Recipes, are_sources_of, follows_all, leads_to }
+import ./recipes {
+  Book, Order, Recipes, are_sources_of, follows_all, has_parts_earlier, is_bottom_up, is_grounded,
+  leads_to, rests_on,
+}
 import ./refusal { Refusal }
-import ./shares { Payout, Shares, blend_matches }
+import ./shares { Payee, Payout, Shares, blend_matches, units_due }
 import ./split { Move, Split }
 
 const unclaimed: Atlas = Atlas.unclaimed()
@@ -101,10 +105,11 @@ pub spec fn Register.is_fair(self, payout: Payout, country: Country, day: Day) -
   }
 }
 
-// The shares add up to one, and give each payee what's fair.
+// The shares add up to one, and give each payee what's fair. Since the song is grounded, there is
+// a fair payout to compare them with, as `has_fair_payout` shows.
 pub spec fn Register.pays(self, song: Str, country: Country, day: Day, shares: Shares) -> Bool {
   opaque
-  shares.is_complete() and every payout: Payout {
+  shares.is_complete() and is_grounded(@book(), song) and every payout: Payout {
     if payout.amounts.has(song) and @is_fair(payout, country, day) { payout.matches(song, shares) }
   }
 }
@@ -113,7 +118,11 @@ pub fn Register.shares(self, song: Str, country: Country, day: Day) -> Shares {
   claim result.is_complete() and @pays(song, country, day, result)
   claim @is_medley(song) or result.settles(@owners(song, country, day))
 
-  if not @is_medley(song) { return Shares.of(song, @owners(song, country, day)) }
+  if not @is_medley(song) {
+    proof rests_on(@book(), song, [])
+    return Shares.of(song, @owners(song, country, day))
+  }
+
   sources = @recipes.sources(song)
   owners = sources.parts.map(source => @owners(source.name, country, day))
   shares = Shares.blend(sources, owners)

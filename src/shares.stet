@@ -53,6 +53,13 @@ pub spec fn Shares.units(self, payee: Payee) -> Int {
   }
 }
 
+// Each payee has the same fraction in both.
+pub spec fn Shares.agrees_with(self, other: Shares) -> Bool {
+  every payee: Payee {
+    @units(payee) * other.whole.value() == other.units(payee) * @whole.value()
+  }
+}
+
 // How many units of a song with these owners should go to the payee.
 pub spec fn units_due(owners: Split, payee: Payee) -> Int {
   opaque

@@ -3,7 +3,7 @@
 part of recipes
 
 // Each medley comes after all of its parts.
-spec fn is_bottom_up(book: Book, songs: [Text]) -> Bool {
+pub spec fn is_bottom_up(book: Book, songs: [Text]) -> Bool {
   every at in 0..songs.size {
     every part: Text {
       if is_part(book, songs[at], part) {
@@ -11,6 +11,39 @@ spec fn is_bottom_up(book: Book, songs: [Text]) -> Bool {
       }
     }
   }
+}
+
+pub proof fn has_parts_earlier(book: Book, songs: [Text], at: Int) {
+  require is_bottom_up(book, songs) and 0 <= at < songs.size
+  claim if book.get(songs[at]) is some(recipe) {
+    every part in recipe.parts {
+      is_part(book, songs[at], part.name) and songs[..at].has(part.name)
+    }
+  }
+}
+
+pub spec data Order { songs: List<Text> }
+
+// The song can be worked out from the bottom up, in some order.
+pub spec fn is_grounded(book: Book, song: Str) -> Bool {
+  opaque
+  any order: Order { is_bottom_up(book, order.songs) and order.songs.has(song) }
+}
+
+pub proof fn rests_on(book: Book, song: Str, under: [Text]) {
+  require is_bottom_up(book, under)
+  require every part: Text {
+    if is_part(book, song, part) { under.has(part) }
+  }
+
+  claim is_grounded(book, song)
+
+  is_grounded_by(book, song, Order { songs: under + [song] })
+}
+
+proof fn is_grounded_by(book: Book, song: Str, order: Order) {
+  require is_bottom_up(book, order.songs) and order.songs.has(song)
+  claim is_grounded(book, song)
 }
 
 spec fn Visit.song(self) -> Text {

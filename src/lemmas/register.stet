@@ -1,4 +1,4 @@
-// Why a blend of a song's sources is fair.
+// Why a blend of a song's sources is fair, and why only one set of fractions can be.
 
 part of register
 
@@ -11,6 +11,7 @@ proof fn blend_pays(
   owners: [Split],
   shares: Shares,
 ) {
+  require is_grounded(register.book(), song)
   require are_sources_of(register.book(), song, sources) and shares.is_blend(sources, owners)
   require owners.size == sources.parts.size and every at, source in sources.parts {
     owners[at] == register.owners(source.name, country, day)
@@ -24,5 +25,178 @@ proof fn blend_pays(
     }
   } by {
     blend_matches(shares, sources, owners, song, payout)
+  }
+}
+
+// Any two answers for one place, such as a piece's and that of `shares_at`, give the same
+// fractions.
+pub proof fn fair_shares_agree(
+  register: Register,
+  song: Text,
+  country: Country,
+  day: Day,
+  one: Shares,
+  other: Shares,
+) {
+  require register.pays(song, country, day, one) and register.pays(song, country, day, other)
+  claim one.agrees_with(other)
+
+  prove every payout: Payout {
+    if payout.amounts.has(song) and register.is_fair(payout, country, day) {
+      one.units(payout.payee) * other.whole.value() == other.units(payout.payee) * one.whole.value()
+    }
+  } by {
+    both_match(payout, song, one, other)
+  }
+
+  prove every payee: Payee {
+    one.units(payee) * other.whole.value() == other.units(payee) * one.whole.value()
+  } by {
+    prove every order: Order {
+      if is_bottom_up(register.book(), order.songs) {
+        register.can_pay(order.songs, country, day, payee)
+      }
+    } by {
+      has_fair_payout(register, order.songs, country, day, payee)
+    }
+  }
+}
+
+proof fn both_match(payout: Payout, song: Str, one: Shares, other: Shares) {
+  require payout.earned > 0 and payout.matches(song, one) and payout.matches(song, other)
+  claim one.units(payout.payee) * other.whole.value()
+    == other.units(payout.payee) * one.whole.value()
+}
+
+// Some fair payout to this payee covers all of these songs.
+spec fn Register.can_pay(self, songs: [Text], country: Country, day: Day, payee: Payee) -> Bool {
+  opaque
+  any payout: Payout {
+    payout.payee == payee and covers(payout, songs) and @is_fair(payout, country, day)
+  }
+}
+
+spec fn covers(payout: Payout, songs: [Text]) -> Bool {
+  every song: Text {
+    if songs.has(song) { payout.amounts.has(song) }
+  }
+}
+
+proof fn can_pay_by(register: Register, songs: [Text], country: Country, day: Day, payout: Payout) {
+  require covers(payout, songs)
+  require register.is_fair(payout, country, day)
+  claim register.can_pay(songs, country, day, payout.payee)
+}
+
+proof fn has_fair_payout(
+  register: Register,
+  songs: [Text],
+  country: Country,
+  day: Day,
+  payee: Payee,
+) {
+  require is_bottom_up(register.book(), songs)
+  claim register.can_pay(songs, country, day, payee)
+
+  if songs.last() is some(song) {
+    earlier = songs[..songs.size - 1]
+    has_fair_payout(register, earlier, country, day, payee)
+    has_parts_earlier(register.book(), songs, songs.size - 1)
+    prove every payout: Payout {
+      if payout.payee == payee
+          and covers(payout, earlier)
+          and register.is_fair(payout, country, day) {
+        register.can_pay(songs, country, day, payee)
+      }
+    } by {
+      if payout.amounts.has(song) {
+        can_pay_by(register, songs, country, day, payout)
+      } else {
+        can_pay_by(
+          register,
+          songs,
+          country,
+          day,
+          pay_one_more(register, payout, song, country, day),
+        )
+      }
+    }
+  } else {
+    can_pay_by(register, songs, country, day, Payout {
+      payee,
+      earned: 1,
+      amounts: Amounts { entries: [] },
+    })
+  }
+}
+
+// To keep to whole numbers, this multiplies all that has been earned by the song's denominator.
+spec fn pay_one_more(
+  register: Register,
+  before: Payout,
+  song: Text,
+  country: Country,
+  day: Day,
+) -> Payout {
+  opaque
+
+  require register.is_fair(before, country, day) and not before.amounts.has(song)
+  require if register.book().get(song) is some(recipe) {
+    every part in recipe.parts { before.amounts.has(part.name) }
+  }
+
+  claim result.payee == before.payee
+  claim every other: Text {
+    result.amounts.has(other) == (other == song or before.amounts.has(other))
+  }
+
+  claim register.is_fair(result, country, day) by {
+    factor = (register.book().get(song) else register.owners(song, country, day)).whole.value()
+    if register.book().get(song) is some(recipe) {
+      scaling_keeps_proportions(before.amounts, result.amounts, factor, recipe.parts)
+      prove result.amounts.follows(song, recipe)
+    } else {
+      prove result.fits(song, register.owners(song, country, day))
+    }
+
+    stays_fair(before, result, factor)
+  }
+
+  owners = register.owners(song, country, day)
+  (factor, value) = if register.book().get(song) is some(recipe) {
+    (recipe.whole.value(), before.amounts.weighted_by(recipe.parts))
+  } else {
+    (owners.whole.value(), before.earned * units_due(owners, before.payee))
+  }
+
+  Payout {
+    payee: before.payee,
+    earned: before.earned * factor,
+    amounts: before.amounts.scaled_and_given(factor, song, value),
+  }
+}
+
+proof fn stays_fair(before: Payout, after: Payout, factor: Int) {
+  require after.payee == before.payee and after.earned == before.earned * factor
+  require every song: Text {
+    if before.amounts.has(song) {
+      after.amounts.has(song) and after.amounts.of(song) == before.amounts.of(song) * factor
+    }
+  }
+
+  claim every song: Text {
+    every owners: Split {
+      if before.amounts.has(song) and before.fits(song, owners) { after.fits(song, owners) }
+    }
+  }
+
+  claim every song: Text {
+    every recipe: Split {
+      if before.amounts.has(song) and before.amounts.follows(song, recipe) {
+        after.amounts.follows(song, recipe)
+      }
+    }
+  } by {
+    scaling_keeps_proportions(before.amounts, after.amounts, factor, recipe.parts)
   }
 }
