@@ -211,10 +211,12 @@ fn Shares.add(edit self, other: Shares, factor: Nat) {
 
 // Makes the units as large as they can be, so that equal shares are `==`.
 pub fn Shares.in_lowest_terms(self) -> Shares {
+  claim result.agrees_with(self) and if @is_complete() { result.is_complete() }
+
   var common = @whole.gcd(@unclaimed).gcd(@disputed)
   for part in @payable { common = common.gcd(part.units) }
 
-  Shares {
+  lowest = Shares {
     whole: divide_exactly(@whole, common),
     payable: @payable.map(part => Part {
       name: part.name,
@@ -224,6 +226,9 @@ pub fn Shares.in_lowest_terms(self) -> Shares {
     disputed: divide_exactly(@disputed, common),
     rivals: @rivals.map(rival => Rival { ..rival, share: rival.share.in_lowest_terms() }),
   }
+
+  proof dividing_keeps_fractions(self, lowest, common.value())
+  lowest
 }
 
 // As in "ann 1/3, unclaimed 2/3".

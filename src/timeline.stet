@@ -31,7 +31,27 @@ pub fn Timeline.has_owners(self) -> Bool {
 }
 
 // The days on which the owners may change, starting with the calendar's first.
-pub fn Timeline.first_days(self) -> List<Day> { @spans.map(span => span.first) }
+pub fn Timeline.first_days(self) -> List<Day> {
+  claim result.has(first_day) and @changes_only_on(result)
+
+  days = @spans.map(span => span.first)
+  prove every day: Day { days[@index_of(day)] == @spans[@index_of(day)].first }
+  days
+}
+
+pub spec fn Timeline.changes_only_on(self, days: [Day]) -> Bool {
+  opaque
+  every from: Day {
+    every to: Day {
+      if from <= to and not any day in days { from < day <= to } { @on(from) == @on(to) }
+    }
+  }
+}
+
+pub proof fn more_days_do_no_harm(timeline: Timeline, days: [Day], more: [Day]) {
+  require timeline.changes_only_on(days) and every day in days { more.has(day) }
+  claim timeline.changes_only_on(more)
+}
 
 // Returns the first run of these days on which the move isn't allowed.
 pub fn Timeline.find_obstacle(self, days: Days, move: Move) -> Days? {

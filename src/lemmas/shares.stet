@@ -13,3 +13,50 @@ pub proof fn blend_matches(
   require payout.fits_all(sources, owners) and payout.amounts.follows(song, sources)
   claim payout.matches(song, shares)
 }
+
+proof fn dividing_keeps_fractions(before: Shares, after: Shares, divisor: Int) {
+  require divisor > 0 and after.whole.value() * divisor == before.whole.value()
+  require after.unclaimed.value() * divisor == before.unclaimed.value()
+  require after.disputed.value() * divisor == before.disputed.value()
+  require is_divided(before.payable, after.payable, divisor)
+  claim after.agrees_with(before) and if before.is_complete() { after.is_complete() }
+
+  dividing_divides_sums(before.payable, after.payable, divisor)
+  prove every payee: Payee { after.units(payee) * divisor == before.units(payee) }
+  prove after.total() * divisor == before.total()
+}
+
+spec fn is_divided(before: [Part], after: [Part], divisor: Int) -> Bool {
+  after.size == before.size and every at, part in after {
+    part.name == before[at].name and part.units.value() * divisor == before[at].units.value()
+  }
+}
+
+proof fn dividing_divides_sums(before: [Part], after: [Part], divisor: Int) {
+  require divisor > 0 and is_divided(before, after, divisor)
+  claim total_of(after) * divisor == total_of(before)
+  claim every name: Text { units_of(after, name) * divisor == units_of(before, name) }
+  claim if is_tidy(before) { is_tidy(after) }
+
+  if after.size > 0 {
+    dividing_divides_sums(before[..before.size - 1], after[..after.size - 1], divisor)
+  }
+}
+
+pub proof fn still_a_blend(before: Shares, after: Shares, sources: Split, owners: [Split]) {
+  require before.is_blend(sources, owners) and after.is_complete() and after.agrees_with(before)
+  claim after.is_blend(sources, owners)
+
+  prove every payout: Payout {
+    if payout.fits_all(sources, owners) {
+      after.units(payout.payee) * payout.earned * sources.whole.value()
+        == payout.amounts.weighted_by(sources.parts) * after.whole.value()
+    }
+  } by {
+    prove before.whole.value() > 0
+    prove after.units(payout.payee) * before.whole.value()
+      == before.units(payout.payee) * after.whole.value()
+    prove before.units(payout.payee) * payout.earned * sources.whole.value()
+      == payout.amounts.weighted_by(sources.parts) * before.whole.value()
+  }
+}
