@@ -56,7 +56,19 @@ pub fn Atlas.has_owners(self) -> Bool {
   @zones.any(zone => zone.timeline.has_owners())
 }
 
-pub fn Atlas.zone_countries(self) -> List<Countries> { @zones.map(zone => zone.countries) }
+pub fn Atlas.zone_countries(self) -> List<Countries> {
+  claim every one: Country {
+    every other: Country {
+      if every zone in result { zone.has(one) == zone.has(other) } {
+        @timeline(one) == @timeline(other)
+      }
+    }
+  }
+
+  zones = @zones.map(zone => zone.countries)
+  prove every country: Country { zones[@index_of(country)].has(country) }
+  zones
+}
 
 pub spec fn Atlas.allows(self, scope: Scope, move: Move) -> Bool {
   every country: Country {

@@ -27,15 +27,18 @@ pub spec fn owners_in(atlases: [Atlas], country: Country, day: Day) -> [Split] {
 pub fn pieces_of(sources: Split, atlases: [read Atlas]) -> List<Piece> {
   proved require sources.is_exact()
   require atlases.size == sources.parts.size
-
-  var countries_by_run = Map<Run, Countries>()
-  for region in regions_of(atlases) {
-    country = region.first() else panic("a region has a country")
-    for run in runs_in(country, sources, atlases) {
-      countries_by_run.get_or_insert(run, Countries.of([])).add_all(region)
+  claim covers_each_place_once(result)
+  claim every piece in result {
+    every country: Country {
+      every day: Day {
+        if piece.scope.has(country, day) {
+          piece.shares.is_blend(sources, owners_in(atlases, country, day))
+        }
+      }
     }
   }
 
+  countries_by_run = group_runs(sources, atlases)
   var pieces = countries_by_run.map((run, countries) => {
     Piece { scope: Scope { countries, days: run.days }, shares: run.shares }
   })
@@ -49,34 +52,213 @@ pub fn pieces_of(sources: Split, atlases: [read Atlas]) -> List<Piece> {
   pieces
 }
 
+pub spec fn covers_each_place_once(pieces: [Piece]) -> Bool {
+  (every piece in pieces {
+    any country: Country { piece.scope.countries.has(country) }
+  })
+    and every country: Country {
+      every day: Day { pieces.count(piece => piece.scope.has(country, day)) == 1 }
+    }
+}
+
+// The countries that have each run.
+type Groups = Map<Run, Countries>
+
+spec fn times_covered(groups: Groups, country: Country, day: Day) -> Int {
+  groups.entry_list().count(group => group.value.has(country) and group.key.days.has(day))
+}
+
+spec fn has_run(groups: Groups, country: Country, run: Run) -> Bool {
+  groups.get(run) is some(countries) and countries.has(country)
+}
+
+fn group_runs(sources: Split, atlases: [read Atlas]) -> Groups {
+  proved require sources.is_exact()
+  require atlases.size == sources.parts.size
+  claim every _, countries in result {
+    any country: Country { countries.has(country) }
+  }
+
+  claim every country: Country {
+    every day: Day { times_covered(result, country, day) == 1 }
+  }
+
+  claim every country: Country {
+    every run: Run {
+      if has_run(result, country, run) { run.is_right(country, sources, atlases) }
+    }
+  }
+
+  var groups = Groups()
+  regions = regions_of(atlases)
+  for at, region in regions {
+    invariant every _, countries in groups {
+      any country: Country { countries.has(country) }
+    }
+
+    invariant every country: Country {
+      every day: Day {
+        times_covered(groups, country, day) == regions[..at].count(done => done.has(country))
+      }
+    }
+
+    invariant every country: Country {
+      every run: Run {
+        if has_run(groups, country, run) { run.is_right(country, sources, atlases) }
+      }
+    }
+
+    first = region.first() else panic("a region has a country")
+    runs = runs_in(first, sources, atlases)
+    prove every country: Country {
+      every day: Day {
+        if region.has(country) {
+          owners_in(atlases, country, day) == owners_in(atlases, first, day)
+        }
+      }
+    } by {
+      prove are_together(regions, country, first)
+    }
+
+    prove every country: Country {
+      every run in runs {
+        if region.has(country) { run.is_right(country, sources, atlases) }
+      }
+    }
+
+    prove every country: Country {
+      if region.has(country) { regions[..at].count(done => done.has(country)) == 0 }
+    }
+
+    add_region(edit groups, region, runs)
+  }
+
+  groups
+}
+
+fn add_region(edit groups: Groups, region: Countries, runs: [Run]) {
+  proved require covers_each_day_once(runs)
+  proved require every country: Country {
+    every day: Day {
+      if region.has(country) { times_covered(groups, country, day) == 0 }
+    }
+  }
+
+  claim every country: Country {
+    every run: Run {
+      has_run(groups, country, run)
+        == (has_run(old groups, country, run) or region.has(country) and runs.has(run))
+    }
+  }
+
+  claim every run: Run { groups.has(run) == ((old groups).has(run) or runs.has(run)) }
+  claim every country: Country {
+    every day: Day {
+      times_covered(groups, country, day)
+        == if region.has(country) { 1 } else { times_covered(old groups, country, day) }
+    }
+  }
+
+  for at, run in runs {
+    invariant every country: Country {
+      every other: Run {
+        has_run(groups, country, other)
+          == (has_run(old groups, country, other) or region.has(country) and runs[..at].has(other))
+      }
+    }
+
+    invariant every country: Country {
+      every day: Day {
+        times_covered(groups, country, day)
+          == if region.has(country) {
+            Int(any done in runs[..at] { done.days.has(day) })
+          } else {
+            times_covered(old groups, country, day)
+          }
+      }
+    }
+
+    prove every country: Country {
+      if region.has(country) {
+        times_covered(groups, country, run.days.first) == 0 and not has_run(groups, country, run)
+      }
+    }
+
+    groups.get_or_insert(run, Countries.of([])).add_all(region)
+  }
+}
+
+spec fn is_partition(regions: [Countries]) -> Bool {
+  (every region in regions {
+    any country: Country { region.has(country) }
+  }) and every country: Country { regions.count(region => region.has(country)) == 1 }
+}
+
+spec fn are_together(regions: [Countries], one: Country, other: Country) -> Bool {
+  any region in regions { region.has(one) and region.has(other) }
+}
+
 // Lays the atlases' zones over one another.
 fn regions_of(atlases: [read Atlas]) -> List<Countries> {
-  var regions: List<Countries> = [Countries.all()]
-  for atlas in atlases {
-    for zone in atlas.zone_countries() {
-      for at in 0..regions.size {
-        if regions[at].overlaps(zone) and not regions[at].is_inside(zone) {
-          regions.push(regions[at].without(zone))
-          regions[at] = regions[at].shared_with(zone)
-        }
+  claim is_partition(result)
+  claim every one: Country {
+    every other: Country {
+      if are_together(result, one, other) {
+        every atlas in atlases { atlas.timeline(one) == atlas.timeline(other) }
       }
     }
   }
 
+  var regions: List<Countries> = [Countries.all()]
+  for atlas in atlases {
+    for zone in atlas.zone_countries() { cut_along(edit regions, zone) }
+  }
+
   regions
+}
+
+fn cut_along(edit regions: List<Countries>, zone: Countries) {
+  proved require is_partition(regions)
+  claim is_partition(regions)
+  claim every one: Country {
+    every other: Country {
+      if are_together(regions, one, other) {
+        are_together(old regions, one, other) and zone.has(one) == zone.has(other)
+      }
+    }
+  }
+
+  count = regions.size
+  for at in 0..count {
+    invariant is_partition(regions)
+    invariant every i in 0..regions.size {
+      at <= i < count or not regions[i].overlaps(zone) or regions[i].is_inside(zone)
+    }
+
+    invariant every one: Country {
+      every other: Country {
+        if are_together(regions, one, other) { are_together(old regions, one, other) }
+      }
+    }
+
+    if regions[at].overlaps(zone) and not regions[at].is_inside(zone) {
+      regions.push(regions[at].without(zone))
+      regions[at] = regions[at].shared_with(zone)
+    }
+  }
+}
+
+spec fn Run.is_right(self, country: Country, sources: Split, atlases: [Atlas]) -> Bool {
+  every day: Day {
+    if @days.has(day) { @shares.is_blend(sources, owners_in(atlases, country, day)) }
+  }
 }
 
 fn runs_in(country: Country, sources: Split, atlases: [read Atlas]) -> List<Run> {
   proved require sources.is_exact()
   require atlases.size == sources.parts.size
   claim covers_each_day_once(result)
-  claim every run in result {
-    every day: Day {
-      if run.days.has(day) {
-        run.shares.is_blend(sources, owners_in(atlases, country, day))
-      }
-    }
-  }
+  claim every run in result { run.is_right(country, sources, atlases) }
 
   timelines = atlases.map(atlas => atlas.timeline(country))
   changes = changes_in(timelines)

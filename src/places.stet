@@ -77,7 +77,13 @@ pub fn Countries.is_inside(self, other: Countries) -> Bool {
   other.bits.has_all(@bits)
 }
 
-pub fn Countries.add_all(edit self, other: Countries) { @bits.add_all(other.bits) }
+pub fn Countries.add_all(edit self, other: Countries) {
+  claim every country: Country {
+    @has(country) == ((old self).has(country) or other.has(country))
+  }
+
+  @bits.add_all(other.bits)
+}
 
 pub fn Countries.shared_with(self, other: Countries) -> Countries {
   claim every country: Country {
