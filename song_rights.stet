@@ -4,6 +4,8 @@
 // A panic in an entry would cost the caller the whole register.
 must only panic explicitly
 
+part src/lemmas/song_rights
+
 import ./src/input {
   Date, Ingredient, Period, Terms, check_name, is_made_of, is_valid_recipe, read_country, read_day,
   read_recipe, read_scope, read_share,
@@ -11,8 +13,8 @@ import ./src/input {
 import ./src/places { Country, Day, Territory, is_code, is_code_of }
 import ./src/recipes { contains, leads_through_a_part }
 import ./src/refusal { Refusal }
-import ./src/register { Register }
-import ./src/shares { Shares }
+import ./src/register { Register, fair_shares_agree }
+import ./src/shares { Payee, Shares }
 import ./src/split { Move, sale_keeps_total }
 
 export fn new_register() -> Register {
@@ -190,32 +192,143 @@ export fn shares_at(register: Register, song: Str, country: Str, date: Date) -> 
 // Countries and dates in which a song's shares are the same.
 pub data Piece { territory: Territory, period: Period, shares: Shares }
 
+spec fn Piece.has(self, country: Country, day: Day) -> Bool {
+  @territory.has(country) and @period.has(day)
+}
+
+// The piece isn't empty, its fractions add up to one, and they're what the song pays throughout it.
+spec fn Piece.is_right(self, register: Register, song: Str) -> Bool {
+  @territory.is_valid()
+    and @period.is_valid()
+    and @shares.is_complete()
+    and every country: Country {
+      every day: Day {
+        if @has(country, day) { register.pays(song, country, day, @shares) }
+      }
+    }
+}
+
+// The report covers a place once if the payee gets something there, and otherwise leaves it out.
+spec fn shows_all_for(report: [Piece], payee: Payee, register: Register, song: Str) -> Bool {
+  every country: Country {
+    every day: Day {
+      every shares: Shares {
+        if register.pays(song, country, day, shares) {
+          report.count(piece => piece.has(country, day)) == Int(shares.units(payee) > 0)
+        }
+      }
+    }
+  }
+}
+
 // Returns pieces that cover each country and date once, in order of first date and then of first
 // country.
 export fn pieces(register: Register, song: Str) -> List<Piece> fails Refusal {
+  claim succeeds == (song != "")
+  claim if succeeds {
+    every piece in result { piece.is_right(register, song) }
+  }
+
+  claim if succeeds {
+    every country: Country {
+      every day: Day { result.count(piece => piece.has(country, day)) == 1 }
+    }
+  }
+
   pieces_where(register, song, _ => true)
 }
 
 // Returns the pieces in which some of the song is unclaimed.
 export fn shortfalls(register: Register, song: Str) -> List<Piece> fails Refusal {
+  claim succeeds == (song != "")
+  claim if succeeds {
+    every piece in result { piece.is_right(register, song) }
+  }
+
+  claim if succeeds { shows_all_for(result, :unclaimed, register, song) } by {
+    one_answer_will_do(result, :unclaimed, register, song)
+  }
+
   pieces_where(register, song, shares => not shares.unclaimed.is_zero())
 }
 
 // Returns the pieces in which claims exceed the whole of the song, or of a part of the medley.
 export fn excesses(register: Register, song: Str) -> List<Piece> fails Refusal {
+  claim succeeds == (song != "")
+  claim if succeeds {
+    every piece in result { piece.is_right(register, song) }
+  }
+
+  claim if succeeds { shows_all_for(result, :disputed, register, song) } by {
+    one_answer_will_do(result, :disputed, register, song)
+  }
+
   pieces_where(register, song, shares => not shares.disputed.is_zero())
 }
 
 fn pieces_where(register: Register, song: Str, is_wanted: fn(Shares) -> Bool) -> List<Piece> {
+  claim succeeds == (song != "")
+  claim if succeeds {
+    every piece in result { piece.is_right(register, song) }
+  }
+
+  claim if succeeds {
+    every country: Country {
+      every day: Day {
+        any shares: Shares {
+          register.pays(song, country, day, shares)
+            and result.count(piece => piece.has(country, day)) == Int(is_wanted(shares))
+        }
+      }
+    }
+  }
+
   check_name("song", song)
+  all = register.pieces(song)
   var wanted = List<Piece>()
-  for piece in register.pieces(song) {
+  for at, piece in all {
+    invariant every kept in wanted { kept.is_right(register, song) }
+    invariant every country: Country {
+      every day: Day {
+        wanted.count(kept => kept.has(country, day))
+          == all[..at].count(done => done.scope.has(country, day) and is_wanted(done.shares))
+      }
+    }
+
     if not is_wanted(piece.shares) { continue }
-    wanted.push(Piece {
+    shown = Piece {
       territory: piece.scope.countries.territory(),
       period: Period.of(piece.scope.days),
       shares: piece.shares,
-    })
+    }
+
+    prove every country: Country {
+      every day: Day { shown.has(country, day) == piece.scope.has(country, day) }
+    }
+
+    prove any country: Country {
+      piece.scope.has(country, piece.scope.days.first)
+        and register.pays(song, country, piece.scope.days.first, piece.shares)
+    }
+
+    prove shown.is_right(register, song)
+    wanted.push(shown)
+  }
+
+  prove every country: Country {
+    every day: Day {
+      any shares: Shares {
+        register.pays(song, country, day, shares)
+          and wanted.count(piece => piece.has(country, day)) == Int(is_wanted(shares))
+      }
+    }
+  } by {
+    prove all.count(piece => piece.scope.has(country, day)) == 1
+    if all.find_where(piece => piece.scope.has(country, day)) is some(at) {
+      prove register.pays(song, country, day, all[at].shares)
+      prove every other in 0..all.size { other == at or not all[other].scope.has(country, day) }
+      prove wanted.count(piece => piece.has(country, day)) == Int(is_wanted(all[at].shares))
+    }
   }
 
   wanted

@@ -4,7 +4,7 @@ part lemmas/register
 
 import ./amounts { Amounts, scaling_keeps_proportions }
 import ./atlas { Atlas }
-import ./pieces { Piece, pieces_of }
+import ./pieces { Piece, covers_each_place_once, owners_in, pieces_of }
 import ./places { Country, Day, Scope }
 import ./recipes {
   Book, Order, Recipes, are_sources_of, follows_all, has_parts_earlier, is_bottom_up, is_grounded,
@@ -131,6 +131,29 @@ pub fn Register.shares(self, song: Str, country: Country, day: Day) -> Shares {
 }
 
 pub fn Register.pieces(self, song: Str) -> List<Piece> {
+  claim covers_each_place_once(result)
+  claim every piece in result { @pays_throughout(song, piece) }
+
   sources = @recipes.sources(song)
-  pieces_of(sources, sources.parts.map(source => @atlas(source.name)))
+  atlases = sources.parts.map(source => @atlas(source.name))
+  pieces = pieces_of(sources, atlases)
+  prove every piece in pieces {
+    every country: Country {
+      every day: Day {
+        if piece.scope.has(country, day) { @pays(song, country, day, piece.shares) }
+      }
+    }
+  } by {
+    blend_pays(self, song, country, day, sources, owners_in(atlases, country, day), piece.shares)
+  }
+
+  pieces
+}
+
+pub spec fn Register.pays_throughout(self, song: Str, piece: Piece) -> Bool {
+  every country: Country {
+    every day: Day {
+      if piece.scope.has(country, day) { @pays(song, country, day, piece.shares) }
+    }
+  }
 }

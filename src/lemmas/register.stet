@@ -32,7 +32,7 @@ proof fn blend_pays(
 // fractions.
 pub proof fn fair_shares_agree(
   register: Register,
-  song: Text,
+  song: Str,
   country: Country,
   day: Day,
   one: Shares,
@@ -40,6 +40,7 @@ pub proof fn fair_shares_agree(
 ) {
   require register.pays(song, country, day, one) and register.pays(song, country, day, other)
   claim one.agrees_with(other)
+  claim every payee: Payee { (one.units(payee) > 0) == (other.units(payee) > 0) }
 
   prove every payout: Payout {
     if payout.amounts.has(song) and register.is_fair(payout, country, day) {
