@@ -1,6 +1,7 @@
 // Compares the exports with a plain model of a small world, in which every song, country, day and
 // owner has a cell of its own. The model calls none of the library's code.
 
+import arrays
 import big
 import random
 import /song_rights {
@@ -17,23 +18,50 @@ type Song = moon | rain | star | tide
 type Owner = ann | bo | cy
 type Twelfths = Int where 1 <= it <= 12
 
-// No entry names BR, so it stands for the rest of the world.
-const codes: List<Text> = ["DE", "FR", "JP", "BR"]
+// No entry names the last, so it stands for the rest of the world.
+const codes: List<Text> = ["JP", "ZZ", "DE", "AA", "FR", "BR"]
+const named_count = 5
 
-// Entries begin and end on June 2 to 5, so June 1 and 6 stand for all that's earlier and later.
-type June = Int where 2 <= it <= 5
+// The calendar is cut into eras, some of them a day long. Entries begin and end with one of the
+// inner four, or are open.
+const eras: List<(Date, Date)> = [
+  (on(0, 1, 1), on(1900, 2, 28)),
+  (on(1900, 3, 1), on(1969, 12, 31)),
+  (on(1970, 1, 1), on(2028, 2, 28)),
+  (on(2028, 2, 29), on(2028, 2, 29)),
+  (on(2028, 3, 1), on(2028, 3, 1)),
+  (on(2028, 3, 2), on(9999, 12, 31)),
+]
+
+type InnerEra = Int where 1 <= it <= 4
+
+fn on(year: Int, month: Int, day: Int) -> Date { Date { year, month, day } }
 
 data Deal {
   song: Song,
   twelfths: Twelfths,
   is_except: Bool,
-  is_listed: [Bool; 3],
-  first: June?,
-  last: June?,
+  is_listed: [Bool; named_count],
+  first: InnerEra?,
+  last: InnerEra?,
 }
 
-// The first song has this many twelfths, and the second has the rest.
-data Recipe { first: Song, twelfths: Int where 1 <= it <= 11, second: Song }
+type Cut = Int where 0 <= it <= 12
+
+// The cuts divide the medley's twelfths among the songs. A song that gets none is left out.
+data Recipe { songs: [Song; 5], cuts: [Cut; 4] }
+
+fn Recipe.parts(self) -> List<(Song, Int)> {
+  var parts = List<(Song, Int)>(), start = 0
+  cuts = @cuts.sorted()
+  for at, song in @songs {
+    end = cuts.get(at) else 12
+    if end > start { parts.push((song, end - start)) }
+    start = end
+  }
+
+  parts
+}
 
 type Step =
   | claims(Owner, Deal)
@@ -41,14 +69,14 @@ type Step =
   | withdraws(Owner, Deal)
   | mixes(Song, Recipe)
 
-data Place { song: Song, country: Int, day: Int }
+data Place { song: Song, country: Int, era: Int }
 
 type Model { held: Map<(Place, Owner), Int> = Map(), recipes: Map<Song, Recipe> = Map() }
 
 fn places_of(song: Song) -> List<Place> {
   var places = List<Place>()
-  for country in 0..4 {
-    for day in 1..=6 { places.push(Place { song, country, day }) }
+  for country in 0..codes.size {
+    for era in 0..eras.size { places.push(Place { song, country, era }) }
   }
 
   places
@@ -56,8 +84,8 @@ fn places_of(song: Song) -> List<Place> {
 
 fn Deal.places(self) -> List<Place> {
   places_of(@song).filter(place => {
-    is_listed = place.country < 3 and @is_listed[place.country]
-    is_listed != @is_except and (@first else 1) <= place.day <= (@last else 6)
+    is_listed = place.country < named_count and @is_listed[place.country]
+    is_listed != @is_except and (@first else 0) <= place.era <= (@last else 5)
   })
 }
 
@@ -70,7 +98,7 @@ fn Model.contains(self, song: Song, inner: Song) -> Bool {
 
   song == inner
     or @recipes.get(song) is some(recipe)
-      and (@contains(recipe.first, inner) or @contains(recipe.second, inner))
+      and recipe.parts().any(((part, _)) => @contains(part, inner))
 }
 
 // Takes a step, or returns the reasons for which it may be refused.
@@ -81,7 +109,7 @@ fn Model.take_step(edit self, step: Step) -> List<Reason> {
     :withdraws(owner, deal) => @transfer(owner, none, deal)
     :mixes(song, recipe) => {
       if places_of(song).any(place => @claimed(place) > 0) { return [:medley_or_claims] }
-      if @contains(recipe.first, song) or @contains(recipe.second, song) { return [:circular] }
+      if recipe.parts().any(((part, _)) => @contains(part, song)) { return [:circular] }
       @recipes[song] = recipe
       []
     }
@@ -129,8 +157,9 @@ fn Model.pay(self, edit payout: Payout, place: Place, amount: Int) {
   max_depth 8
 
   if @recipes.get(place.song) is some(recipe) {
-    @pay(edit payout, Place { ..place, song: recipe.first }, amount / 12 * recipe.twelfths)
-    @pay(edit payout, Place { ..place, song: recipe.second }, amount / 12 * (12 - recipe.twelfths))
+    for (song, twelfths) in recipe.parts() {
+      @pay(edit payout, Place { ..place, song }, amount / 12 * twelfths)
+    }
   } else if @claimed(place) > 12 {
     payout.disputed += amount
     for owner in Owner.all.filter(owner => @holding(place, owner) > 0) {
@@ -174,8 +203,6 @@ fn payout_of(shares: Shares) -> Payout {
   payout
 }
 
-fn june(day: Int) -> Date { Date { year: 2027, month: 6, day } }
-
 // In lowest terms, so that the library meets several denominators.
 fn share_of(twelfths: Int) -> Share {
   common = twelfths.gcd(12)
@@ -187,15 +214,19 @@ fn share_of(twelfths: Int) -> Share {
 
 fn Deal.terms(self) -> Terms {
   var listed = List<Text>()
-  for at in 0..3 {
+  for at in 0..named_count {
     if @is_listed[at] { listed.push(codes[at]) }
   }
 
   Terms {
     share: share_of(@twelfths),
     territory: Territory { is_except: @is_except, codes: listed },
-    period: Period { first: @first.map(day => june(day)), last: @last.map(day => june(day)) },
+    period: Period { first: @first.map(era => eras[era].0), last: @last.map(era => eras[era].1) },
   }
+}
+
+fn Recipe.ingredients(self) -> List<Ingredient> {
+  @parts().map(((song, twelfths)) => Ingredient { song: song.name, share: share_of(twelfths) })
 }
 
 fn enter(edit register: Register, step: Step) {
@@ -204,35 +235,49 @@ fn enter(edit register: Register, step: Step) {
     :sells(seller, buyer, deal) =>
       sell(edit register, deal.song.name, seller.name, buyer.name, deal.terms())
     :withdraws(owner, deal) => withdraw(edit register, deal.song.name, owner.name, deal.terms())
-    :mixes(song, recipe) => set_medley(edit register, song.name, [
-      Ingredient { song: recipe.first.name, share: share_of(recipe.twelfths) },
-      Ingredient { song: recipe.second.name, share: share_of(12 - recipe.twelfths) },
-    ])
+    :mixes(song, recipe) => set_medley(edit register, song.name, recipe.ingredients())
   }
 }
 
-fn covers(piece: Piece, place: Place) -> Bool {
-  piece.territory.codes.has(codes[place.country]) != piece.territory.is_except
-    and (piece.period.first?.day else 1) <= place.day <= (piece.period.last?.day else 6)
+fn in_order(date: Date) -> (Int, Int, Int) { (date.year, date.month, date.day) }
+
+fn first_date(piece: Piece) -> Date { piece.period.first else on(0, 1, 1) }
+
+fn is_in(piece: Piece, code: Str) -> Bool {
+  piece.territory.codes.has(code) != piece.territory.is_except
+}
+
+fn covers(piece: Piece, code: Str, date: Date) -> Bool {
+  last = piece.period.last else on(9999, 12, 31)
+  is_in(piece, code) and in_order(first_date(piece)) <= in_order(date) <= in_order(last)
+}
+
+// AB is the first of the countries that no entry names.
+fn first_code(piece: Piece) -> Text {
+  (codes + ["AB"]).filter(code => is_in(piece, code)).min() else panic("a piece has no country")
 }
 
 fn expect_same(register: Register, model: Model, song: Song) {
   all = pieces(register, song.name)
   for place in places_of(song) {
     expected = model.payout(place)
-    expect payout_of(shares_at(register, song.name, codes[place.country], june(place.day)))
-      == expected
+    code = codes[place.country]
+    (first, last) = eras[place.era]
+    expect payout_of(shares_at(register, song.name, code, first)) == expected
+    expect payout_of(shares_at(register, song.name, code, last)) == expected
 
-    covering = all.filter(piece => covers(piece, place))
+    covering = all.filter(piece => covers(piece, code, first) or covers(piece, code, last))
     expect covering.size == 1 and payout_of(covering[0].shares) == expected
+    expect covers(covering[0], code, first) and covers(covering[0], code, last)
 
     // A piece ends only where the shares change.
-    next = Place { ..place, day: place.day + 1 }
-    if place.day < 6 {
-      expect covers(covering[0], next) == (model.payout(next) == expected)
+    if eras.get(place.era + 1) is some((next, _)) {
+      is_unchanged = model.payout(Place { ..place, era: place.era + 1 }) == expected
+      expect covers(covering[0], code, next) == is_unchanged
     }
   }
 
+  expect all.map(piece => (in_order(first_date(piece)), first_code(piece))).is_sorted()
   expect all.all(
     piece => all.count(
       other => other.period == piece.period and payout_of(other.shares) == payout_of(piece.shares)
@@ -279,15 +324,14 @@ fn busy_steps(seed: u64) -> List<Step> {
       song: Song.all[rng.below(2)],
       twelfths: 1 + rng.below(3),
       is_except: rng.below(2) == 0,
-      is_listed: [rng.below(2) == 0, rng.below(2) == 0, rng.below(2) == 0],
-      first: June.of(rng.below(6)),
-      last: June.of(3 + rng.below(5)),
+      is_listed: arrays.map([0; named_count], _ => rng.below(2) == 0),
+      first: InnerEra.of(rng.below(6) - 1),
+      last: InnerEra.of(2 + rng.below(5)),
     }
 
     recipe = Recipe {
-      first: Song.all[rng.below(4)],
-      twelfths: 1 + rng.below(11),
-      second: Song.all[rng.below(2)],
+      songs: arrays.map([4, 2, 2, 4, 2], choices => Song.all[rng.below(choices)]),
+      cuts: [rng.below(13), rng.below(13), rng.below(13), rng.below(13)],
     }
 
     steps.push(match if number < 5 { 0 } else { 1 + rng.below(9) } {
@@ -295,7 +339,7 @@ fn busy_steps(seed: u64) -> List<Step> {
         ..deal,
         twelfths: 3,
         is_except: true,
-        is_listed: [false; 3],
+        is_listed: [false; named_count],
         first: none,
         last: none,
       })
@@ -314,9 +358,15 @@ test "it agrees over long runs of trading" (seed: u64) {
   _ = expect_agreement(busy_steps(seed))
 }
 
-test "those runs have sales and withdrawals that go through" {
+test "those runs have sales, withdrawals and long, nested recipes that go through" {
+  set_time_limit(120s)
   var accepted = List<Step>()
   for seed in 0..10 { accepted.append(expect_agreement(busy_steps(u64(seed)))) }
   expect accepted.count(step => step is :sells(_, _, _)) >= 15
   expect accepted.count(step => step is :withdraws(_, _)) >= 3
+  expect accepted.count(step => {
+    step is :mixes(_, recipe)
+      and recipe.parts().size >= 4
+      and recipe.parts().any(((song, _)) => song is :star | :tide)
+  }) >= 3
 }
