@@ -1,0 +1,120 @@
+package songrights
+
+import (
+	"errors"
+	"math/big"
+	"testing"
+
+	"songrights/internal/testheap"
+)
+
+// A call is one use of a method. Each succeeds on a stocked register, unless the song has no name.
+type call struct {
+	name, song string
+	isEntry    bool
+	on         func(register *Register, song string) error
+}
+
+func (c call) run(register *Register) error { return c.on(register, c.song) }
+
+func errorOf[T any](_ T, err error) error { return err }
+
+var small = Terms{big.NewRat(1, 100), Only("DE", "JP"), Period{First: june}}
+
+var calls = []call{
+	{"Claim", "tide", true, func(r *Register, song string) error { return r.Claim(song, "cy", small) }},
+	{"Sell", "tide", true, func(r *Register, song string) error { return r.Sell(song, "ann", "cy", small) }},
+	{"Withdraw", "tide", true, func(r *Register, song string) error { return r.Withdraw(song, "ann", small) }},
+	{"SetMedley", "mix", true, func(r *Register, song string) error { return r.SetMedley(song, Part{"tide", big.NewRat(1, 1)}) }},
+	{"SharesAt", "mix", false, func(r *Register, song string) error { return errorOf(r.SharesAt(song, "FR", june)) }},
+	{"Pieces", "mix", false, func(r *Register, song string) error { return errorOf(r.Pieces(song)) }},
+	{"Shortfalls", "mix", false, func(r *Register, song string) error { return errorOf(r.Shortfalls(song)) }},
+	{"Excesses", "mix", false, func(r *Register, song string) error { return errorOf(r.Excesses(song)) }},
+}
+
+// stocked returns a register with a shortfall, a dispute and a medley.
+func stocked(t *testing.T) *Register {
+	t.Helper()
+	register := open(t)
+	must(t, register.Claim("tide", "ann", worldwide(1, 2)))
+	must(t, register.Claim("tide", "bo", Terms{big.NewRat(2, 3), Only("FR"), Period{}}))
+	must(t, register.SetMedley("mix", Part{"tide", big.NewRat(1, 3)}, Part{"moon", big.NewRat(2, 3)}))
+	return register
+}
+
+func TestNoCallLeavesMemoryBehind(t *testing.T) {
+	for _, call := range calls {
+		before := testheap.Blocks()
+		register := stocked(t)
+		if testheap.Blocks() <= before {
+			t.Fatal("the library's blocks aren't being counted")
+		}
+		must(t, call.run(register))
+		if err := call.on(register, ""); !errors.Is(err, ErrInvalid) {
+			t.Errorf("%s of a song with no name: got %v", call.name, err)
+		}
+		register.Close()
+		if left := testheap.Blocks() - before; left != 0 {
+			t.Errorf("%s left %d blocks behind", call.name, left)
+		}
+	}
+}
+
+// starve makes a call run out of memory at each of its allocations in turn, on a new register each
+// time, and passes that register on to be checked.
+func starve(t *testing.T, call call, check func(*Register)) {
+	t.Helper()
+	for nth := 1; ; nth++ {
+		register := stocked(t)
+		var err error
+		if !testheap.FailNth(nth, func() { err = call.run(register) }) {
+			must(t, err)
+			if nth == 1 {
+				t.Fatalf("%s allocated nothing", call.name)
+			}
+			return
+		}
+		if !errors.Is(err, ErrBroken) {
+			t.Fatalf("%s without its allocation %d: got %v", call.name, nth, err)
+		}
+		check(register)
+	}
+}
+
+// The entry may have been made in only some of its places, so no later answer could be trusted.
+func TestAnEntryThatStopsBreaksOnlyItsOwnRegister(t *testing.T) {
+	other := stocked(t)
+	for _, entry := range calls {
+		if !entry.isEntry {
+			continue
+		}
+		starve(t, entry, func(register *Register) {
+			for _, later := range calls {
+				if err := later.run(register); !errors.Is(err, ErrBroken) {
+					t.Fatalf("%s after %s stopped: got %v", later.name, entry.name, err)
+				}
+			}
+			before := testheap.Blocks()
+			register.Close()
+			if testheap.Blocks() != before {
+				t.Fatalf("Close freed what %s was editing", entry.name)
+			}
+			wantError(t, entry.run(register), ErrClosed, "the register is closed")
+			wantShares(t, other, "mix", "DE", june, "ann 1/6, unclaimed 5/6")
+		})
+	}
+}
+
+func TestAQuestionThatStopsLeavesTheRegisterUsable(t *testing.T) {
+	for _, question := range calls {
+		if question.isEntry {
+			continue
+		}
+		starve(t, question, func(register *Register) {
+			wantShares(t, register, "mix", "DE", june, "ann 1/6, unclaimed 5/6")
+			for _, later := range calls {
+				must(t, later.run(register))
+			}
+		})
+	}
+}
