@@ -1,0 +1,51 @@
+package songrights
+
+import (
+	"testing"
+	"time"
+
+	"songrights/internal/testheap"
+)
+
+// Go's race detector can't see the library's memory. So this holds each call in the middle of its
+// work, and looks at which others get past it.
+func TestOnlyQuestionsRunSideBySide(t *testing.T) {
+	closing := call{name: "Close", isEntry: true, on: func(r *Register, _ string) error { r.Close(); return nil }}
+	for _, first := range calls {
+		for _, second := range append([]call{closing}, calls...) {
+			shouldPass := !first.isEntry && !second.isEntry
+			// A slow machine can't fail this, since only a call that should be held has little time.
+			patience := 25 * time.Millisecond
+			if shouldPass {
+				patience = time.Minute
+			}
+			if passed := getsPast(t, first, second, patience); passed != shouldPass {
+				t.Fatalf("%s ran during %s: got %t, want %t", second.name, first.name, passed, shouldPass)
+			}
+		}
+	}
+}
+
+// getsPast reports whether the second call ends while the first is held. Both have to succeed.
+func getsPast(t *testing.T, first, second call, patience time.Duration) (passed bool) {
+	register := stocked(t)
+	run := func(c call) {
+		if err := c.run(register); err != nil {
+			t.Errorf("%s during %s: %s gave %v", second.name, first.name, c.name, err)
+		}
+	}
+	finishFirst := testheap.PauseIn(func() { run(first) })
+	secondDone := make(chan struct{})
+	go func() {
+		defer close(secondDone)
+		run(second)
+	}()
+	select {
+	case <-secondDone:
+		passed = true
+	case <-time.After(patience):
+	}
+	finishFirst()
+	<-secondDone
+	return passed
+}
