@@ -4,6 +4,7 @@ import (
 	"errors"
 	"fmt"
 	"math/big"
+	"reflect"
 	"sync"
 	"sync/atomic"
 	"testing"
@@ -110,6 +111,27 @@ func TestReports(t *testing.T) {
 	check(register.Pieces, short, "everywhere except BE FR, from 2027-06-01: ann 1", over, "in BE FR, from 2027-07-01: ann 1")
 	check(register.Shortfalls, short)
 	check(register.Excesses, over)
+}
+
+func TestAReportGivesBackTheTermsThatWereEntered(t *testing.T) {
+	codes := []string{"AA", "CA", "DE", "JP", "MX", "US", "ZZ"}
+	for _, territory := range []Territory{Only(codes...), EverywhereExcept(codes...)} {
+		for _, period := range []Period{
+			{On(0, time.January, 2), On(9999, time.December, 30)},
+			{On(1969, time.December, 31), On(2000, time.February, 29)},
+			{Last: On(0, time.January, 1)},
+			{First: On(9999, time.December, 31)},
+		} {
+			register := open(t)
+			must(t, register.Claim("tide", "ann", worldwide(1, 1)))
+			must(t, register.Withdraw("tide", "ann", Terms{big.NewRat(1, 3), territory, period}))
+			short, err := register.Shortfalls("tide")
+			must(t, err)
+			if len(short) != 1 || !reflect.DeepEqual(short[0].Territory, territory) || short[0].Period != period {
+				t.Errorf("%s, %s: got %v", territory, period, short)
+			}
+		}
+	}
 }
 
 func TestSharesBeyond64BitsAreExact(t *testing.T) {
