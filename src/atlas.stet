@@ -47,12 +47,6 @@ pub spec fn Atlas.is_held(self) -> Bool {
 pub fn Atlas.has_owners(self) -> Bool {
   claim result == @is_held()
 
-  prove every zone in @zones {
-    every country: Country {
-      if zone.countries.has(country) { @timeline(country) == zone.timeline }
-    }
-  }
-
   @zones.any(zone => zone.timeline.has_owners())
 }
 
@@ -65,9 +59,7 @@ pub fn Atlas.zone_countries(self) -> List<Countries> {
     }
   }
 
-  zones = @zones.map(zone => zone.countries)
-  prove every country: Country { zones[@index_of(country)].has(country) }
-  zones
+  @zones.map(zone => zone.countries)
 }
 
 pub spec fn Atlas.allows(self, scope: Scope, move: Move) -> Bool {

@@ -122,7 +122,6 @@ pub fn read_day(date: Date) -> Day fails Refusal {
     :invalid,
     "{date.year}-{date.month}-{date.day} isn't a date in the years 0 to 9999",
   )
-  proof counts_in_calendar_order(date, valid)
   valid.day_number()
 }
 
@@ -178,10 +177,7 @@ pub fn Period.of(days: Days) -> Period {
 }
 
 fn Date.of(day: Day) -> Date {
-  claim result.is_valid() and result.is_day(day) by {
-    time.date_round_trip_from_day(day)
-    counts_in_calendar_order(result, time.date_of_epoch_day(day))
-  }
+  claim result.is_valid() and result.is_day(day)
 
   date = time.Date.from_day_number(day)
   Date { year: date.year, month: date.month, day: date.day }
@@ -193,6 +189,7 @@ pub fn read_recipe(ingredients: [Ingredient]) -> Split fails Refusal {
 
   var recipe = Split.empty()
   for at, ingredient in ingredients {
+    // The recipe holds what the ingredients so far add up to.
     invariant is_sum_of(recipe, ingredients[..at])
 
     check_name("medley's part", ingredient.song)

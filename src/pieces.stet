@@ -2,7 +2,7 @@
 
 import ./atlas { Atlas }
 import ./places { Countries, Country, Day, Days, Scope, first_day, last_day }
-import ./shares { Shares, still_a_blend }
+import ./shares { Shares }
 import ./split { Split }
 import ./timeline { Timeline, more_days_do_no_harm }
 
@@ -230,7 +230,6 @@ fn cut_along(edit regions: List<Countries>, zone: Countries) {
 
   count = regions.size
   for at in 0..count {
-    invariant is_partition(regions)
     invariant every i in 0..regions.size {
       at <= i < count or not regions[i].overlaps(zone) or regions[i].is_inside(zone)
     }
@@ -264,8 +263,6 @@ fn runs_in(country: Country, sources: Split, atlases: [read Atlas]) -> List<Run>
   changes = changes_in(timelines)
   var runs = List<Run>()
   for at, first in changes {
-    invariant if at == 0 { runs.is_empty() } else { covers_each_day_once(runs) }
-    invariant every run in runs { at > 0 and run.days.first <= changes[at - 1] }
     invariant every run in runs {
       every day: Day {
         if run.days.has(day) and (at == changes.size or day < changes[at]) {
@@ -275,9 +272,7 @@ fn runs_in(country: Country, sources: Split, atlases: [read Atlas]) -> List<Run>
     }
 
     owners = timelines.map(timeline => timeline.on(first))
-    blend = Shares.blend(sources, owners)
-    shares = blend.in_lowest_terms()
-    proof still_a_blend(blend, shares, sources, owners)
+    shares = Shares.blend(sources, owners).in_lowest_terms()
     prove every day: Day {
       if first <= day and (at + 1 == changes.size or day < changes[at + 1]) {
         shares.is_blend(sources, owners_in(atlases, country, day))

@@ -104,6 +104,7 @@ pub fn Recipes.sources(self, song: Str) -> Split {
       }
     }
 
+    // Opening a medley doesn't change what anyone is paid.
     invariant every amounts: Amounts {
       if amounts.has(song) and follows_all(amounts, book) { amounts.follows(song, sources) }
     }

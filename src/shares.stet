@@ -158,7 +158,6 @@ pub fn Shares.blend(sources: Split, owners: [read Split]) -> Shares {
     }
 
     spec before = blend
-    spec coarser = fineness.value()
     fineness = fineness.mul(factor)
     blend.cut_finer(factor)
     blend.add(shares, per_unit)
@@ -168,14 +167,9 @@ pub fn Shares.blend(sources: Split, owners: [read Split]) -> Shares {
           == payout.amounts.weighted_by(sources.parts[..at + 1]) * fineness.value()
       }
     } by {
-      prove before.units(payout.payee) * payout.earned
-        == payout.amounts.weighted_by(sources.parts[..at]) * coarser
       prove blend.units(payout.payee)
         == before.units(payout.payee) * factor.value()
           + shares.units(payout.payee) * per_unit.value()
-      prove payout.amounts.weighted_by(sources.parts[..at + 1])
-        == payout.amounts.weighted_by(sources.parts[..at])
-          + source.units.value() * payout.amounts.of(source.name)
     }
   }
 

@@ -277,10 +277,6 @@ pub fn credit_all(edit parts: List<Part>, added: [Part], factor: Nat) {
     }
 
     invariant total_of(parts) == total_of(old parts) + total_of(added[..at]) * factor.value()
-    invariant every name: Text {
-      units_of(parts, name)
-        == units_of(old parts, name) + units_of(added[..at], name) * factor.value()
-    }
 
     credit(edit parts, part.name, part.units.mul(factor))
   }

@@ -23,10 +23,6 @@ pub fn Timeline.on(self, day: Day) -> read Split { @spans[@index_of(day)].owners
 pub fn Timeline.has_owners(self) -> Bool {
   claim result == any day: Day { @on(day).parts.size > 0 }
 
-  prove every at, span in @spans {
-    @index_of(span.first) == at and @on(span.first) == span.owners
-  }
-
   @spans.any(span => not span.owners.parts.is_empty())
 }
 
@@ -34,9 +30,7 @@ pub fn Timeline.has_owners(self) -> Bool {
 pub fn Timeline.first_days(self) -> List<Day> {
   claim result.has(first_day) and @changes_only_on(result)
 
-  days = @spans.map(span => span.first)
-  prove every day: Day { days[@index_of(day)] == @spans[@index_of(day)].first }
-  days
+  @spans.map(span => span.first)
 }
 
 pub spec fn Timeline.changes_only_on(self, days: [Day]) -> Bool {

@@ -2,20 +2,6 @@
 
 part of input
 
-proof fn counts_in_calendar_order(date: Date, same: time.Date) {
-  require date.year == same.year and date.month == same.month and date.day == same.day
-  claim date.is_day(time.epoch_day(same))
-
-  day = time.epoch_day(same)
-  prove every other: Day {
-    (date.compare(other) < 0) == (day < other) and (date.compare(other) > 0) == (day > other)
-  } by {
-    time.date_round_trip_from_day(other)
-    time.epoch_day_is_monotonic(same, time.date_of_epoch_day(other))
-    time.epoch_day_is_monotonic(time.date_of_epoch_day(other), same)
-  }
-}
-
 spec fn is_sum_of(recipe: Split, ingredients: [Ingredient]) -> Bool {
   is_made_of(recipe, ingredients)
     and ratio(recipe.total(), recipe.whole.value()).equals(sum_of(ingredients, none))

@@ -88,14 +88,6 @@ proof fn opening_keeps_parts_due(
   }
 
   claim has_all_parts_due(book, after, listed)
-
-  before = rest + [Visit.enter(opened)]
-  prove every at in 0..before.size { before[at].song() == after[at].song() }
-  prove every at in 0..rest.size {
-    before[at] == after[at] and every song: Text {
-      if is_due(before, at + 1, song) { is_due(after, at + 1, song) }
-    }
-  }
 }
 
 // An open medley contains all that's above it on the stack, so the walk can't come to it again.
@@ -114,8 +106,6 @@ proof fn leads_in_steps(book: Book, recipe: Split, song: Str, steps: Steps) {
 proof fn leads_to_its_parts(book: Book, recipe: Split, song: Str) {
   about leads_to(book, recipe, song)
   claim if recipe.has(song) { leads_to(book, recipe, song) }
-
-  leads_in_steps(book, recipe, song, Steps { count: 0 })
 }
 
 proof fn leads_on(book: Book, recipe: Split, medley: Str, song: Str) {
@@ -223,7 +213,6 @@ pub proof fn leads_through_a_part(book: Book, recipe: Split, song: Str) {
   prove every part in recipe.parts {
     if contains(book, part.name, song) { leads_to(book, recipe, song) }
   } by {
-    prove leads_to(book, recipe, part.name)
     if book.get(part.name) is some(inner) {
       reaches_no_further(book, inner, other => leads_to(book, recipe, other))
     }

@@ -22,8 +22,6 @@ proof fn dividing_keeps_fractions(before: Shares, after: Shares, divisor: Int) {
   claim after.agrees_with(before) and if before.is_complete() { after.is_complete() }
 
   dividing_divides_sums(before.payable, after.payable, divisor)
-  prove every payee: Payee { after.units(payee) * divisor == before.units(payee) }
-  prove after.total() * divisor == before.total()
 }
 
 spec fn is_divided(before: [Part], after: [Part], divisor: Int) -> Bool {
@@ -40,23 +38,5 @@ proof fn dividing_divides_sums(before: [Part], after: [Part], divisor: Int) {
 
   if after.size > 0 {
     dividing_divides_sums(before[..before.size - 1], after[..after.size - 1], divisor)
-  }
-}
-
-pub proof fn still_a_blend(before: Shares, after: Shares, sources: Split, owners: [Split]) {
-  require before.is_blend(sources, owners) and after.is_complete() and after.agrees_with(before)
-  claim after.is_blend(sources, owners)
-
-  prove every payout: Payout {
-    if payout.fits_all(sources, owners) {
-      after.units(payout.payee) * payout.earned * sources.whole.value()
-        == payout.amounts.weighted_by(sources.parts) * after.whole.value()
-    }
-  } by {
-    prove before.whole.value() > 0
-    prove after.units(payout.payee) * before.whole.value()
-      == before.units(payout.payee) * after.whole.value()
-    prove before.units(payout.payee) * payout.earned * sources.whole.value()
-      == payout.amounts.weighted_by(sources.parts) * before.whole.value()
   }
 }

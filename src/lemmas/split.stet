@@ -38,7 +38,6 @@ pub proof fn gift_adds_name(move: Move, before: Split, after: Split, name: Text)
   claim after.has(name) == (before.has(name) or move.to == name)
 
   is_named_if_held(before.parts, name)
-  is_named_if_held(after.parts, name)
   prove is_moved(
     before.held(name),
     before.whole.value(),
