@@ -27,6 +27,14 @@ pub spec fn Amounts.follows(self, song: Str, recipe: Split) -> Bool {
     and @of(song) * recipe.whole.value() == @weighted_by(recipe.parts)
 }
 
+pub spec fn Amounts.zero_for(songs: [Text]) -> Amounts {
+  opaque
+
+  claim every song: Text { result.has(song) == songs.has(song) and result.of(song) == 0 }
+
+  Amounts { entries: songs.map(song => Amount { song, value: 0 }) }
+}
+
 // Multiplies each amount by a factor, and adds one for a new song.
 pub spec fn Amounts.scaled_and_given(self, factor: Int, song: Text, value: Int) -> Amounts {
   opaque

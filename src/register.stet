@@ -7,8 +7,8 @@ import ./atlas { Atlas }
 import ./pieces { Piece, covers_each_place_once, owners_in, pieces_of }
 import ./places { Country, Day, Scope }
 import ./recipes {
-  Book, Order, Recipes, are_sources_of, follows_all, has_parts_earlier, is_bottom_up, is_grounded,
-  leads_to, rests_on,
+  Book, Order, Recipes, are_sources_of, contains, follows_all, has_parts_earlier, has_parts_inside,
+  is_bottom_up, is_grounded, leads_to, rests_on,
 }
 import ./refusal { Refusal }
 import ./shares { Payee, Payout, Shares, blend_matches, units_due }
@@ -111,6 +111,45 @@ pub spec fn Register.pays(self, song: Str, country: Country, day: Day, shares: S
   opaque
   shares.is_complete() and is_grounded(@book(), song) and every payout: Payout {
     if payout.amounts.has(song) and @is_fair(payout, country, day) { payout.matches(song, shares) }
+  }
+}
+
+// A medley never pays a stranger, and is never frozen or short where none of its songs is.
+pub proof fn nothing_comes_from_nowhere(
+  register: Register,
+  song: Text,
+  country: Country,
+  day: Day,
+  shares: Shares,
+  payee: Payee,
+) {
+  require register.pays(song, country, day, shares)
+  require every inner: Text {
+    if (inner == song or contains(register.book(), song, inner)) and not register.is_medley(inner) {
+      units_due(register.owners(inner, country, day), payee) == 0
+    }
+  }
+
+  claim shares.units(payee) == 0
+
+  // A payout of nothing from each of those songs is fair, so the shares have to match it.
+  prove every order: Order {
+    if is_bottom_up(register.book(), order.songs) and order.songs.has(song) {
+      shares.units(payee) == 0
+    }
+  } by {
+    inside = order.songs.filter(inner => inner == song or contains(register.book(), song, inner))
+    nothing = Payout { payee, earned: 1, amounts: Amounts.zero_for(inside) }
+    prove every medley: Text {
+      if inside.has(medley) and register.book().get(medley) is some(recipe) {
+        nothing.amounts.follows(medley, recipe)
+      }
+    } by {
+      has_parts_inside(register.book(), order.songs, song, medley)
+    }
+
+    prove register.is_fair(nothing, country, day) and nothing.amounts.has(song)
+    prove nothing.matches(song, shares)
   }
 }
 

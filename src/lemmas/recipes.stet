@@ -218,3 +218,14 @@ pub proof fn leads_through_a_part(book: Book, recipe: Split, song: Str) {
     }
   }
 }
+
+pub proof fn has_parts_inside(book: Book, songs: [Text], outer: Text, medley: Text) {
+  claim if is_bottom_up(book, songs)
+      and songs.has(medley)
+      and (medley == outer or contains(book, outer, medley))
+      and book.get(medley) is some(recipe) {
+    every part in recipe.parts {
+      is_part(book, medley, part.name) and songs.has(part.name) and contains(book, outer, part.name)
+    }
+  }
+}
