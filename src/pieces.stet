@@ -1,24 +1,13 @@
 // Divides territory and time into pieces, in each of which a song's shares are the same.
 
 import ./atlas { Atlas }
-import ./places { Countries, Country, Day, Days, Scope, first_day, last_day }
+import ./places { Countries, Country, Day, Scope }
+import ./regions { are_together, regions_of }
+import ./runs { Run, covers_each_day_once, owners_in, runs_in }
 import ./shares { Shares }
 import ./split { Split }
-import ./timeline { Timeline, more_days_do_no_harm }
 
 pub data Piece { scope: Scope, shares: Shares }
-
-// Days on which one country's shares stay the same.
-data Run { days: Days, shares: Shares }
-
-pub spec fn owners_in(atlases: [Atlas], country: Country, day: Day) -> [Split] {
-  opaque
-
-  claim result.size == atlases.size
-  claim every at, atlas in atlases { result[at] == atlas.owners(country, day) }
-
-  atlases.map(atlas => atlas.owners(country, day))
-}
 
 // Takes the songs that this one comes from, and the atlas of each. Each piece lasts as long as its
 // shares do, and has all the countries with those shares for just those days. So the pieces depend
@@ -186,163 +175,4 @@ fn add_region(edit groups: Groups, region: Countries, runs: [Run]) {
 
     groups.get_or_insert(run, Countries.of([])).add_all(region)
   }
-}
-
-spec fn is_partition(regions: [Countries]) -> Bool {
-  (every region in regions {
-    any country: Country { region.has(country) }
-  }) and every country: Country { regions.count(region => region.has(country)) == 1 }
-}
-
-spec fn are_together(regions: [Countries], one: Country, other: Country) -> Bool {
-  any region in regions { region.has(one) and region.has(other) }
-}
-
-// Lays the atlases' zones over one another.
-fn regions_of(atlases: [read Atlas]) -> List<Countries> {
-  claim is_partition(result)
-  claim every one: Country {
-    every other: Country {
-      if are_together(result, one, other) {
-        every atlas in atlases { atlas.timeline(one) == atlas.timeline(other) }
-      }
-    }
-  }
-
-  var regions: List<Countries> = [Countries.all()]
-  for atlas in atlases {
-    for zone in atlas.zone_countries() { cut_along(edit regions, zone) }
-  }
-
-  regions
-}
-
-fn cut_along(edit regions: List<Countries>, zone: Countries) {
-  proved require is_partition(regions)
-  claim is_partition(regions)
-  claim every one: Country {
-    every other: Country {
-      if are_together(regions, one, other) {
-        are_together(old regions, one, other) and zone.has(one) == zone.has(other)
-      }
-    }
-  }
-
-  count = regions.size
-  for at in 0..count {
-    invariant every i in 0..regions.size {
-      at <= i < count or not regions[i].overlaps(zone) or regions[i].is_inside(zone)
-    }
-
-    invariant every one: Country {
-      every other: Country {
-        if are_together(regions, one, other) { are_together(old regions, one, other) }
-      }
-    }
-
-    if regions[at].overlaps(zone) and not regions[at].is_inside(zone) {
-      regions.push(regions[at].without(zone))
-      regions[at] = regions[at].shared_with(zone)
-    }
-  }
-}
-
-spec fn Run.is_right(self, country: Country, sources: Split, atlases: [Atlas]) -> Bool {
-  every day: Day {
-    if @days.has(day) { @shares.is_blend(sources, owners_in(atlases, country, day)) }
-  }
-}
-
-fn runs_in(country: Country, sources: Split, atlases: [read Atlas]) -> List<Run> {
-  proved require sources.is_exact()
-  require atlases.size == sources.parts.size
-  claim covers_each_day_once(result)
-  claim every run in result { run.is_right(country, sources, atlases) }
-
-  timelines = atlases.map(atlas => atlas.timeline(country))
-  changes = changes_in(timelines)
-  var runs = List<Run>()
-  for at, first in changes {
-    invariant every run in runs {
-      every day: Day {
-        if run.days.has(day) and (at == changes.size or day < changes[at]) {
-          run.shares.is_blend(sources, owners_in(atlases, country, day))
-        }
-      }
-    }
-
-    owners = timelines.map(timeline => timeline.on(first))
-    shares = Shares.blend(sources, owners).in_lowest_terms()
-    prove every day: Day {
-      if first <= day and (at + 1 == changes.size or day < changes[at + 1]) {
-        shares.is_blend(sources, owners_in(atlases, country, day))
-      }
-    } by {
-      prove not any change in changes { first < change <= day }
-      prove every timeline in timelines { timeline.on(first) == timeline.on(day) }
-      prove owners_in(atlases, country, day) == owners
-    }
-
-    go_on_with(edit runs, first, shares)
-  }
-
-  runs
-}
-
-// The days on which any of the owners may change, in order.
-fn changes_in(timelines: [read Timeline]) -> List<Day> {
-  claim timelines.is_empty() or result.first() == first_day
-  claim every j in 0..result.size {
-    every i in 0..j { result[i] < result[j] }
-  }
-
-  claim every timeline in timelines { timeline.changes_only_on(result) }
-
-  var changes = timelines.flat_map(timeline => timeline.first_days())
-  changes.sort()
-  changes.dedup()
-  prove every timeline in timelines {
-    changes.has(first_day) and timeline.changes_only_on(changes)
-  } by {
-    more_days_do_no_harm(timeline, timeline.first_days(), changes)
-  }
-
-  changes
-}
-
-// The runs are in order, with no gap and no overlap.
-spec fn covers_each_day_once(runs: [Run]) -> Bool {
-  runs.last()?.days.last == last_day
-    and (every day: Day {
-      any run in runs { run.days.has(day) }
-    })
-    and every j in 0..runs.size {
-      every i in 0..j { runs[i].days.last < runs[j].days.first }
-    }
-}
-
-// Gives every day from `first` on these shares.
-fn go_on_with(edit runs: List<Run>, first: Day, take shares: Shares) {
-  proved require if runs.is_empty() { first == first_day } else { covers_each_day_once(runs) }
-  proved require every run in runs { run.days.first < first }
-  claim covers_each_day_once(runs) and every run in runs { run.days.first <= first }
-  claim every at, run in runs {
-    every day: Day {
-      if run.days.has(day) {
-        if day >= first {
-          run.shares == old shares
-        } else {
-          (old runs).get(at) is some(was) and was.days.has(day) and was.shares == run.shares
-        }
-      }
-    }
-  }
-
-  if not runs.is_empty() {
-    edit previous = runs[runs.size - 1]
-    if previous.shares == shares { return }
-    previous.days.last = first - 1
-  }
-
-  runs.push(Run { days: Days { first, last: last_day }, shares })
 }

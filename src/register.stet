@@ -4,13 +4,14 @@ part lemmas/register
 
 import ./amounts { Amounts, scaling_keeps_proportions }
 import ./atlas { Atlas }
-import ./pieces { Piece, covers_each_place_once, owners_in, pieces_of }
+import ./pieces { Piece, covers_each_place_once, pieces_of }
 import ./places { Country, Day, Scope }
 import ./recipes {
   Book, Order, Recipes, are_sources_of, contains, follows_all, has_parts_earlier, has_parts_inside,
   is_bottom_up, is_grounded, leads_to, rests_on,
 }
 import ./refusal { Refusal }
+import ./runs { owners_in }
 import ./shares { Payee, Payout, Shares, blend_matches, units_due }
 import ./split { Move, Split }
 

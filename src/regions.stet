@@ -1,0 +1,64 @@
+// Groups the countries that several songs all treat alike.
+
+import ./atlas { Atlas }
+import ./places { Countries, Country }
+
+// No region is empty, and each country is in exactly one.
+pub spec fn is_partition(regions: [Countries]) -> Bool {
+  (every region in regions {
+    any country: Country { region.has(country) }
+  }) and every country: Country { regions.count(region => region.has(country)) == 1 }
+}
+
+pub spec fn are_together(regions: [Countries], one: Country, other: Country) -> Bool {
+  any region in regions { region.has(one) and region.has(other) }
+}
+
+// Lays the atlases' zones over one another.
+pub fn regions_of(atlases: [read Atlas]) -> List<Countries> {
+  claim is_partition(result)
+  claim every one: Country {
+    every other: Country {
+      if are_together(result, one, other) {
+        every atlas in atlases { atlas.timeline(one) == atlas.timeline(other) }
+      }
+    }
+  }
+
+  var regions: List<Countries> = [Countries.all()]
+  for atlas in atlases {
+    for zone in atlas.zone_countries() { cut_along(edit regions, zone) }
+  }
+
+  regions
+}
+
+fn cut_along(edit regions: List<Countries>, zone: Countries) {
+  proved require is_partition(regions)
+  claim is_partition(regions)
+  claim every one: Country {
+    every other: Country {
+      if are_together(regions, one, other) {
+        are_together(old regions, one, other) and zone.has(one) == zone.has(other)
+      }
+    }
+  }
+
+  count = regions.size
+  for at in 0..count {
+    invariant every i in 0..regions.size {
+      at <= i < count or not regions[i].overlaps(zone) or regions[i].is_inside(zone)
+    }
+
+    invariant every one: Country {
+      every other: Country {
+        if are_together(regions, one, other) { are_together(old regions, one, other) }
+      }
+    }
+
+    if regions[at].overlaps(zone) and not regions[at].is_inside(zone) {
+      regions.push(regions[at].without(zone))
+      regions[at] = regions[at].shared_with(zone)
+    }
+  }
+}
