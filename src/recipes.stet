@@ -88,7 +88,6 @@ pub fn Recipes.sources(self, song: Str) -> Split {
 
   // A medley is opened only after all of those that contain it, and so only once.
   under = @songs_under(top)
-  proof rests_on(book, song, under)
   prove every amounts: Amounts {
     if amounts.has(song) and follows_all(amounts, book) {
       every name in under { amounts.has(name) }

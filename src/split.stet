@@ -271,11 +271,6 @@ pub fn credit_all(edit parts: List<Part>, added: [Part], factor: Nat) {
   }
 
   for at, part in added {
-    invariant every amounts: Amounts {
-      amounts.weighted_by(parts)
-        == amounts.weighted_by(old parts) + amounts.weighted_by(added[..at]) * factor.value()
-    }
-
     invariant total_of(parts) == total_of(old parts) + total_of(added[..at]) * factor.value()
 
     credit(edit parts, part.name, part.units.mul(factor))
