@@ -19,7 +19,8 @@
 ## Other rules
 - Songs and owners are named by any text that isn't empty, and names are compared byte for byte.
 - A country is any two capital letters. The register doesn't know which codes are in use, so "UK" is accepted, and isn't "GB".
-- Dates run from the year 0 through 9999, and have no time zone.
+- Dates run from the year 0 through 9999, and have no time zone. A period that reaches either end of that range is reported as open at that end.
+- A report lists a territory's countries or those that it leaves out, whichever are fewer.
 - An owner's claims add up, even if they're the same. Entering one claim twice can start a dispute.
 - A sale moves what the seller holds when it's entered. A later claim that overlaps it doesn't undo it, but can freeze the buyer's share.
 - A sale to oneself is checked like any other, and changes nothing.

@@ -68,19 +68,40 @@ func main() {
 NOTES.md has the choices that we made where SPEC.md is silent.
 
 ## What's proved
-- The payable, unclaimed and disputed fractions from `SharesAt` add up to exactly one, for any song or medley.
-- A song that isn't a medley is frozen exactly where and when its claims exceed the whole. Everywhere else, each owner is paid what they hold.
-- An accepted claim, sale or withdrawal moves exactly its share, in each country and on each day of its terms. It changes no other owner's holding, and no holding in another country, day or song.
-- Nobody sells more than they hold, or anything that's frozen, anywhere in a sale. A sale never changes how much of a song is claimed.
-- Once its input has been read, an entry is refused only for those reasons, for withdrawing more than is held, or because the song is a medley.
-- An entry or a recipe that's refused changes nothing.
-- The register's own code stops only at eight checks on its own work, or if it runs out of memory or stack.
+The claims are on the exports in song_rights.stet. They go from the codes and dates that the library is given to those that it returns.
 
-These start from the countries and days that were read from the caller's codes and dates. That reading is only tested. Common divisors come from a routine that isn't proved, so each is checked as it's used.
+**Claims, sales and withdrawals**
+- An accepted one moves exactly its share, in each country and on each date of its terms. It changes no other owner's holding, no holding in another country, date or song, and no recipe.
+- Nobody sells more than they hold, or anything that's frozen, anywhere in a sale. A sale never changes how much of a song is claimed.
+- One is refused only for those reasons, for withdrawing more than is held, because the song is a medley, or because a name, the share, the territory or the period isn't valid.
+- One that's refused changes nothing.
+
+**Recipes**
+- A recipe is accepted exactly when its names and shares are valid and add up to one, nobody holds any of the medley itself, and the medley wouldn't contain itself at any depth.
+- The register then holds just the proportions that were given. No other recipe changes, and no holding. A recipe that's refused changes nothing.
+- No medley ever contains itself, or has owners of its own.
+
+**Shares**
+- `SharesAt` refuses only an empty name, or a code or a date that isn't valid.
+- The payable, unclaimed and disputed fractions add up to exactly one, for any song or medley. Each owner who's paid is listed once, in order of name.
+- A song that isn't a medley is frozen exactly where and when its claims exceed the whole. Everywhere else, each owner is paid what they hold.
+- A medley pays each owner what its parts do, in the recipe's proportions, however deeply it's nested. The same goes for what's unclaimed and what's disputed. So it never pays a stranger, and is never frozen where none of its songs is.
+
+**Reports**
+- The pieces cover each country and date exactly once, and none is empty. Each one's fractions add up to one, and are those that `SharesAt` gives throughout it.
+- The shortfalls cover exactly the places with something unclaimed, and the excesses those with something disputed, once each and with those same fractions.
+- A report refuses only an empty name.
+
+### Where the proofs stop
+- They cover the Stet code, and not the Go package.
+- They're about calls that return. Nothing is proved about how long a call takes, or that it ends. The register's own code stops only at eight checks on its own work, or if it runs out of memory or stack.
+- Two of those checks are on common divisors. These come from a routine that isn't proved, so each is checked at run time, as it's used.
+- They assume the claims of Stet's own big numbers, bit sets and standard library, which has the calendar.
 
 ## What's only tested
-- That a medley pays in its recipe's proportions, is frozen only in its disputed parts, and never contains itself.
-- The pieces, shortfalls and excesses, the lists of rival claims, the order of each list, and which reason a refusal gives.
-- The Go package, including sales that race.
+- The lists of rival claims.
+- That pieces are joined wherever they can be, and the order of the pieces and of their codes.
+- Which reason a refusal gives, and the place that its message names.
+- The Go package. It passes values faithfully, and racing sales never oversell. Only questions run side by side, and `Close` waits for the calls in progress. A call that returns leaves no memory behind. If an entry runs out of memory, at any point, its register answers nothing more. If a question does, the register goes on.
 
-tests/model.tests compares the whole library with a plain model, over generated entries. test/hosts.sh runs the Go tests, which include large catalogs and deeply nested medleys.
+tests/model.tests compares the whole library with a plain model, over generated entries. test/hosts.sh runs the Go tests, which include large catalogs and deeply nested medleys. They give the library an allocator, in hosts/go/internal/testheap, that can count its blocks, hold a call still, or fail.
