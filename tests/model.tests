@@ -1,7 +1,6 @@
 // Compares the exports with a plain model of a small world, in which every song, country, day and
 // owner has a cell of its own. The model calls none of the library's code.
 
-import arrays
 import big
 import random
 import /song_rights {
@@ -314,6 +313,8 @@ test "the register agrees with a plain model" (steps: List<Step>) {
   _ = expect_agreement(steps)
 }
 
+fn toss(edit rng: random.Rng) -> Bool { rng.below(2) == 0 }
+
 // Generated steps seldom include a sale that the seller can afford, so these begin with wide
 // claims on two songs, and go on mostly with small sales. The other two songs become medleys.
 fn busy_steps(seed: u64) -> List<Step> {
@@ -323,14 +324,20 @@ fn busy_steps(seed: u64) -> List<Step> {
     deal = Deal {
       song: Song.all[rng.below(2)],
       twelfths: 1 + rng.below(3),
-      is_except: rng.below(2) == 0,
-      is_listed: arrays.map([0; named_count], _ => rng.below(2) == 0),
+      is_except: toss(edit rng),
+      is_listed: [toss(edit rng), toss(edit rng), toss(edit rng), toss(edit rng), toss(edit rng)],
       first: InnerEra.of(rng.below(6) - 1),
       last: InnerEra.of(2 + rng.below(5)),
     }
 
     recipe = Recipe {
-      songs: arrays.map([4, 2, 2, 4, 2], choices => Song.all[rng.below(choices)]),
+      songs: [
+        Song.all[rng.below(4)],
+        Song.all[rng.below(2)],
+        Song.all[rng.below(2)],
+        Song.all[rng.below(4)],
+        Song.all[rng.below(2)],
+      ],
       cuts: [rng.below(13), rng.below(13), rng.below(13), rng.below(13)],
     }
 
