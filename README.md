@@ -68,7 +68,7 @@ func main() {
 NOTES.md has the choices that we made where SPEC.md is silent.
 
 ## What's proved
-The claims are on the exports in song_rights.stet. They go from the codes and dates that the library is given to those that it returns.
+The main claims are on the exports in song_rights.stet, and `Register.pays` in src/register.stet defines what a song should pay. The proofs go from the codes and dates that the library is given to those that it returns.
 
 **Claims, sales and withdrawals**
 - An accepted one moves exactly its share, in each country and on each date of its terms. It changes no other owner's holding, no holding in another country, date or song, and no recipe.
