@@ -1,9 +1,10 @@
-package songrights
+package songrights_test
 
 import (
 	"testing"
 	"time"
 
+	. "songrights"
 	"songrights/internal/testheap"
 )
 

@@ -1,10 +1,11 @@
-package songrights
+package songrights_test
 
 import (
 	"errors"
 	"math/big"
 	"testing"
 
+	. "songrights"
 	"songrights/internal/testheap"
 )
 

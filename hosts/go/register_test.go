@@ -1,4 +1,4 @@
-package songrights
+package songrights_test
 
 import (
 	"errors"
@@ -9,6 +9,8 @@ import (
 	"sync/atomic"
 	"testing"
 	"time"
+
+	. "songrights"
 )
 
 var june = On(2027, time.June, 1)

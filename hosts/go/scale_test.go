@@ -1,7 +1,7 @@
 // The race detector would make these slow, and they have only one goroutine.
 //go:build !race
 
-package songrights
+package songrights_test
 
 import (
 	"fmt"
@@ -9,6 +9,8 @@ import (
 	"math/rand"
 	"testing"
 	"time"
+
+	. "songrights"
 )
 
 func day(number int) Date { return On(time.Date(2000, 1, 1+number, 0, 0, 0, 0, time.UTC).Date()) }

@@ -51,7 +51,13 @@ static void resume(void) { paused = false; }
 */
 import "C"
 
-import "time"
+import (
+	"time"
+
+	// Go's cache doesn't look at the header above. It does notice each new build of the library in
+	// this package, and so compiles its importers again.
+	_ "songrights"
+)
 
 func init() { C.install() }
 
