@@ -8,11 +8,12 @@ package testheap
 #include <unistd.h>
 #include "../../lib/song_rights.h"
 
-static atomic_long live_blocks, until_failure;
+static atomic_long live_blocks, allocations, until_failure;
 static atomic_bool should_pause, paused;
 
 // Returns false if this allocation has to fail.
 static bool admit(void) {
+	allocations++;
 	if (atomic_exchange(&should_pause, false)) {
 		for (paused = true; paused;) usleep(100);
 	}
@@ -44,6 +45,7 @@ static void install(void) {
 }
 
 static long count_blocks(void) { return live_blocks; }
+static long count_allocations(void) { return allocations; }
 static long set_failure(long nth) { return atomic_exchange(&until_failure, nth); }
 static void pause_next(void) { should_pause = true; }
 static bool is_paused(void) { return paused; }
@@ -63,6 +65,13 @@ func init() { C.install() }
 
 // Blocks returns how many blocks the library has allocated and not freed.
 func Blocks() int { return int(C.count_blocks()) }
+
+// AllocationsIn returns how many times the library allocates during some calls.
+func AllocationsIn(calls func()) int {
+	before := C.count_allocations()
+	calls()
+	return int(C.count_allocations() - before)
+}
 
 // FailNth makes a call in which the nth allocation fails, counting from 1. It reports whether the
 // call got that far.
