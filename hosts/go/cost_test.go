@@ -31,3 +31,56 @@ func TestSalesToManyBuyersMayComeInAnyOrderOfDate(t *testing.T) {
 		t.Errorf("%d allocations for %d holdings", cost, holdings)
 	}
 }
+
+// someTerms draws a share of at most a thousandth, in a few of 20 countries or outside them.
+func someTerms(random *rand.Rand) Terms {
+	first := random.Intn(1000)
+	return Terms{
+		big.NewRat(1, 1000*(1+random.Int63n(6))),
+		Territory{random.Intn(2) == 0, []string{country(random.Intn(20)), country(random.Intn(20))}},
+		Period{day(first), day(first + random.Intn(1000))},
+	}
+}
+
+// withCrowd gives ann half of a song, and divides the rest evenly among a crowd of others. Then
+// ann sells small shares, which are the same for any crowd.
+func withCrowd(t *testing.T, register *Register, song string, crowd int, seed int64) {
+	t.Helper()
+	must(t, register.Claim(song, "ann", worldwide(1, 2)))
+	for number := range crowd {
+		must(t, register.Claim(song, fmt.Sprint("writer ", number), worldwide(1, int64(2*crowd))))
+	}
+	random := rand.New(rand.NewSource(seed))
+	for range 20 {
+		must(t, register.Sell(song, "ann", fmt.Sprint("buyer ", random.Intn(5)), someTerms(random)))
+	}
+}
+
+// wantNoDearerInACrowd checks that a hundred times as many owners don't double what a call costs.
+func wantNoDearerInACrowd(t *testing.T, what string, costAmong func(crowd int) int) {
+	t.Helper()
+	if few, many := costAmong(2), costAmong(200); many > 2*few {
+		t.Errorf("%s: %d allocations among 2 other owners, and %d among 200", what, few, many)
+	}
+}
+
+func TestAnEntryDoesNoWorkForOwnersThatItDoesNotName(t *testing.T) {
+	entries := map[string]func(*Register, Terms) error{
+		"Claim":    func(r *Register, terms Terms) error { return r.Claim("tide", "cy", terms) },
+		"Sell":     func(r *Register, terms Terms) error { return r.Sell("tide", "ann", "cy", terms) },
+		"Withdraw": func(r *Register, terms Terms) error { return r.Withdraw("tide", "ann", terms) },
+	}
+	for name, entry := range entries {
+		for seed := range int64(10) {
+			terms := someTerms(rand.New(rand.NewSource(^seed)))
+			wantNoDearerInACrowd(t, fmt.Sprint(name, " with seed ", seed), func(crowd int) int {
+				register := open(t)
+				defer register.Close()
+				withCrowd(t, register, "tide", crowd, seed)
+				// The first entry with a new date, country or denominator has to copy the owners.
+				must(t, entry(register, terms))
+				return testheap.AllocationsIn(func() { must(t, entry(register, terms)) })
+			})
+		}
+	}
+}
