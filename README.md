@@ -63,7 +63,7 @@ func main() {
 - A song that nobody has mentioned is unclaimed.
 - An error wraps a value such as `ErrNotHeld` or `ErrFrozen`, for `errors.Is`.
 - Goroutines may share a register.
-- The register lives in memory. Keep the entries that it accepted, and enter them in the same order to rebuild it. A catalog of 100,000 songs with four entries each takes about 2 seconds and 300 MB.
+- The register lives in memory. Keep the entries that it accepted, and enter them in the same order to rebuild it. A catalog of 100,000 songs with four entries each takes about 2 seconds and 350 MB.
 
 NOTES.md has the choices that we made where SPEC.md is silent.
 

@@ -50,6 +50,13 @@ pub fn is_one(n: Nat) -> Bool {
   n.to_u64() == 1
 }
 
+pub fn subtract(n: Nat, taken: Nat) -> Nat {
+  proved require n.value() >= taken.value()
+  claim result.value() == n.value() - taken.value()
+
+  n.checked_sub(taken) else panic("no more is taken than there is")
+}
+
 // Divides by a number that's known to go evenly. The divisors come from `Nat.gcd`, which isn't
 // proved, so this checks each one.
 pub fn divide_exactly(n: Nat, divisor: Nat) -> Nat {

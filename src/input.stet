@@ -200,7 +200,7 @@ pub fn read_recipe(ingredients: [Ingredient]) -> Split fails Refusal {
   }
 
   proof is_one_if_equal(ratio(recipe.total(), recipe.whole.value()), sum_of(ingredients, none))
-  total = Fraction { numerator: recipe.total_units(), denominator: recipe.whole }
+  total = Fraction { numerator: recipe.total_units, denominator: recipe.whole }
   if total.numerator.compare(total.denominator) != 0 {
     fail Refusal(:invalid, "a medley's parts have to add up to 1, and these come to {total}")
   }

@@ -106,7 +106,7 @@ pub fn Shares.of(song: Str, owners: Split) -> Shares {
   claim every payee: Payee { result.units(payee) == units_due(owners, payee) }
 
   whole = owners.whole
-  if whole.checked_sub(owners.total_units()) is some(unclaimed) {
+  if whole.checked_sub(owners.total_units) is some(unclaimed) {
     return Shares { whole, payable: owners.parts, unclaimed, disputed: Nat.zero(), rivals: [] }
   }
 

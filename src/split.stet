@@ -4,15 +4,21 @@ part lemmas/split
 
 import big { Nat }
 import ./amounts { Amounts }
-import ./fraction { Fraction, cofactors, is_one }
+import ./fraction { Fraction, cofactors, is_one, subtract }
 
 pub data Part { name: Text, units: Nat }
 
 // Each name has `units / whole`. With one denominator for them all, adding and comparing are done
 // on whole numbers. The parts may come to less than the whole or to more.
-pub type Split { pub readonly whole: Nat, pub readonly parts: List<Part> }
+pub type Split {
+  pub readonly whole: Nat,
+  pub readonly parts: List<Part>,
+  // It's kept up to date, so that a sale needn't add up every owner to look for a dispute.
+  pub readonly total_units: Nat,
+}
   claim @whole.value() > 0
   claim is_tidy(@parts)
+  claim @total_units.value() == total_of(@parts)
 
 // They're in order of name, with no name twice and none with zero units.
 pub spec fn is_tidy(parts: [Part]) -> Bool {
@@ -108,7 +114,7 @@ pub spec fn Split.allows(self, move: Move) -> Bool {
 pub fn Split.empty() -> Split {
   claim result.parts.size == 0 and result.whole.value() == 1
 
-  Split { whole: Nat.from_u64(1), parts: [] }
+  Split { whole: Nat.from_u64(1), parts: [], total_units: Nat.zero() }
 }
 
 pub fn Split.all_of(name: Str) -> Split {
@@ -118,16 +124,8 @@ pub fn Split.all_of(name: Str) -> Split {
     if amounts.has(name) { amounts.follows(name, result) }
   }
 
-  Split { whole: Nat.from_u64(1), parts: [Part { name, units: Nat.from_u64(1) }] }
-}
-
-pub fn Split.total_units(self) -> Nat {
-  claim result.value() == @total()
-
-  var total = Nat.zero()
-  for part in @parts { total = total.add(part.units) }
-
-  total
+  one = Nat.from_u64(1)
+  Split { whole: one, parts: [Part { name, units: one }], total_units: one }
 }
 
 pub fn Split.share_of(self, name: Str) -> Fraction {
@@ -146,7 +144,7 @@ pub fn Split.can_apply(self, move: Move) -> Bool {
   claim result == @allows(move)
 
   from = move.from else return true
-  @has_at_least(from, move.share) and (move.to is none or @total_units().compare(@whole) <= 0)
+  @has_at_least(from, move.share) and (move.to is none or @total_units.compare(@whole) <= 0)
 }
 
 pub fn Split.apply(edit self, move: Move) {
@@ -156,14 +154,20 @@ pub fn Split.apply(edit self, move: Move) {
   // Cut the whole finer if it has to be, so that the share is a whole number of units.
   (factor, units) = cofactors(@whole.mul(move.share.numerator), move.share.denominator)
   @whole = @whole.mul(factor)
+  @total_units = @total_units.mul(factor)
   scale(edit @parts, factor)
 
   if move.from is some(from) {
     proof still_covered(old self, from, move.share, factor, units)
     debit(edit @parts, from, units)
+    @total_units = subtract(@total_units, units)
   }
 
-  if move.to is some(to) { credit(edit @parts, to, units) }
+  if move.to is some(to) {
+    credit(edit @parts, to, units)
+    @total_units = @total_units.add(units)
+  }
+
   proof turned_by_units(move, old self, self, factor.value(), units.value())
 }
 
@@ -186,20 +190,29 @@ pub fn Split.replace(edit self, name: Str, inner: Split) {
   units = take_out(edit @parts, name)
   (factor, per_unit) = cofactors(units, inner.whole)
   @whole = @whole.mul(factor)
+  @total_units = @whole
   scale(edit @parts, factor)
   credit_all(edit @parts, inner.parts, per_unit)
   proof replaced_in_proportion(old self, self, name, inner, factor.value(), per_unit.value())
 }
 
-fn count_units(parts: [Part], name: Str) -> Nat {
-  claim result.value() == units_of(parts, name)
-
-  var units = Nat.zero()
-  for part in parts {
-    if part.name == name { units = units.add(part.units) }
+fn find_part(parts: [Part], name: Str) -> Size? {
+  proved require is_tidy(parts)
+  claim if result is some(at) {
+    at < parts.size and parts[at].name == name and parts[at].units.value() == units_of(parts, name)
+  } else {
+    units_of(parts, name) == 0
   }
 
-  units
+  at = parts.partition_point(part => part.name < name)
+  if at < parts.size and parts[at].name == name { at } else { none }
+}
+
+fn count_units(parts: [Part], name: Str) -> Nat {
+  proved require is_tidy(parts)
+  claim result.value() == units_of(parts, name)
+
+  if find_part(parts, name) is some(at) { parts[at].units } else { Nat.zero() }
 }
 
 pub fn scale(edit parts: List<Part>, factor: Nat) {
@@ -279,8 +292,9 @@ pub fn credit_all(edit parts: List<Part>, added: [Part], factor: Nat) {
 
 // Removes a name, and returns the units that it had.
 fn take_out(edit parts: List<Part>, name: Str) -> Nat {
+  proved require is_tidy(parts)
   claim result.value() == units_of(old parts, name)
-  claim if is_tidy(old parts) { is_tidy(parts) }
+  claim is_tidy(parts)
   claim total_of(parts) == total_of(old parts) - result.value()
   claim every other: Text {
     units_of(parts, other) == if other == name { 0 } else { units_of(old parts, other) }
@@ -301,14 +315,16 @@ fn take_out(edit parts: List<Part>, name: Str) -> Nat {
 }
 
 fn debit(edit parts: List<Part>, name: Str, units: Nat) {
-  proved require units_of(parts, name) >= units.value()
-  claim if is_tidy(old parts) { is_tidy(parts) }
+  proved require is_tidy(parts) and units_of(parts, name) >= units.value()
+  claim is_tidy(parts)
   claim total_of(parts) == total_of(old parts) - units.value()
   claim every other: Text {
     units_of(parts, other)
       == units_of(old parts, other) - if other == name { units.value() } else { 0 }
   }
 
-  left = take_out(edit parts, name).checked_sub(units) else panic("a debit is covered")
-  credit(edit parts, name, left)
+  // A name that isn't listed has nothing to give up.
+  at = find_part(parts, name) else return
+  left = subtract(parts[at].units, units)
+  if left.is_zero() { _ = parts.remove(at) } else { parts[at].units = left }
 }

@@ -12,7 +12,7 @@ test "fractions with different denominators add up exactly" {
   split.give("ann", Fraction(1, 2))
   split.give("cy", Fraction(1, 6))
   expect split.listed() == "ann 1/2, cy 1/2"
-  expect split.total_units() == split.whole and split.whole == Nat.from_u64(6)
+  expect split.total_units == split.whole and split.whole == Nat.from_u64(6)
 }
 
 test "a name that gives up all that it has is no longer listed" {
