@@ -84,3 +84,40 @@ func TestAnEntryDoesNoWorkForOwnersThatItDoesNotName(t *testing.T) {
 		}
 	}
 }
+
+// Each song has four writers, who sell shares in 30 countries and six times worldwide.
+func TestALongMixWithNothingToChaseIsCheapToCheck(t *testing.T) {
+	const songs = 30
+	random := rand.New(rand.NewSource(1))
+	register := open(t)
+	entering := testheap.AllocationsIn(func() {
+		var parts []Part
+		for number := range songs {
+			song := fmt.Sprint("song ", number)
+			writer := func(nth int) string { return fmt.Sprint("writer ", nth, " of ", song) }
+			for nth := range 4 {
+				must(t, register.Claim(song, writer(nth), worldwide(1, 4)))
+			}
+			for sale := range 36 {
+				terms := Terms{big.NewRat(1, 40), Everywhere(), Period{First: day(random.Intn(3650))}}
+				if sale < 30 {
+					terms.Territory = Only(country(random.Intn(200)))
+				}
+				must(t, register.Sell(song, writer(sale%4), fmt.Sprint("publisher ", random.Intn(20)), terms))
+			}
+			parts = append(parts, Part{song, big.NewRat(1, songs)})
+		}
+		must(t, register.SetMedley("mix", parts...))
+	})
+
+	checking := testheap.AllocationsIn(func() {
+		for _, report := range []func(string) ([]Piece, error){register.Shortfalls, register.Excesses} {
+			if pieces, err := report("mix"); err != nil || len(pieces) != 0 {
+				t.Errorf("got %v and %v", pieces, err)
+			}
+		}
+	})
+	if checking > 2*entering {
+		t.Errorf("%d allocations to check the mix, and %d to enter it", checking, entering)
+	}
+}
