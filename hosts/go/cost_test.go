@@ -121,3 +121,43 @@ func TestALongMixWithNothingToChaseIsCheapToCheck(t *testing.T) {
 		t.Errorf("%d allocations to check the mix, and %d to enter it", checking, entering)
 	}
 }
+
+// Both songs are fully owned, but for a sliver of one on one day in France, and that's all there is
+// to report. Listing the crowd there may cost as much as 20 questions about that day.
+func TestAReportDoesNoWorkForOwnersInPiecesThatItLeavesOut(t *testing.T) {
+	sliver := Terms{big.NewRat(1, 1000), Only("FR"), Period{day(500), day(500)}}
+	for _, report := range []struct {
+		name  string
+		cause func(*Register, string, string, Terms) error
+		list  func(*Register, string) ([]Piece, error)
+	}{
+		{"Shortfalls", (*Register).Withdraw, (*Register).Shortfalls},
+		{"Excesses", (*Register).Claim, (*Register).Excesses},
+	} {
+		for seed := range int64(10) {
+			song := []string{"tide", "mix"}[seed%2]
+			what := fmt.Sprint(report.name, " of ", song, " with seed ", seed)
+			costsAmong := func(crowd int) (ofReport, ofQuestion int) {
+				register := open(t)
+				defer register.Close()
+				withCrowd(t, register, "tide", crowd, seed)
+				withCrowd(t, register, "moon", crowd, ^seed)
+				must(t, register.SetMedley("mix", Part{"tide", big.NewRat(1, 3)}, Part{"moon", big.NewRat(2, 3)}))
+				must(t, report.cause(register, "tide", "ann", sliver))
+
+				ofReport = testheap.AllocationsIn(func() {
+					if pieces, err := report.list(register, song); err != nil || len(pieces) != 1 {
+						t.Fatalf("%s: got %v and %v", what, pieces, err)
+					}
+				})
+				ofQuestion = testheap.AllocationsIn(func() { must(t, errorOf(register.SharesAt(song, "FR", day(500)))) })
+				return ofReport, ofQuestion
+			}
+
+			few, _ := costsAmong(2)
+			if many, question := costsAmong(200); many > few+20*question {
+				t.Errorf("%s: %d allocations among 2 other owners, and %d among 200", what, few, many)
+			}
+		}
+	}
+}
