@@ -4,8 +4,6 @@
 // A panic in an entry would cost the caller the whole register.
 must only panic explicitly
 
-part src/lemmas/song_rights
-
 import ./src/input {
   Date, Ingredient, Period, Terms, check_name, is_made_of, is_valid_recipe, read_country, read_day,
   read_recipe, read_scope, read_share,
@@ -13,7 +11,7 @@ import ./src/input {
 import ./src/places { Country, Day, Territory, is_code, is_code_of }
 import ./src/recipes { contains, leads_through_a_part }
 import ./src/refusal { Refusal }
-import ./src/register { Register, fair_shares_agree }
+import ./src/register { Register }
 import ./src/shares { Payee, Shares }
 import ./src/split { Move, sale_keeps_total }
 
@@ -235,7 +233,7 @@ export fn pieces(register: Register, song: Str) -> List<Piece> fails Refusal {
     }
   }
 
-  pieces_where(register, song, _ => true)
+  pieces_for(register, song, none)
 }
 
 // Returns the pieces in which some of the song is unclaimed.
@@ -245,11 +243,9 @@ export fn shortfalls(register: Register, song: Str) -> List<Piece> fails Refusal
     every piece in result { piece.is_right(register, song) }
   }
 
-  claim if succeeds { shows_all_for(result, :unclaimed, register, song) } by {
-    one_answer_will_do(result, :unclaimed, register, song)
-  }
+  claim if succeeds { shows_all_for(result, :unclaimed, register, song) }
 
-  pieces_where(register, song, shares => not shares.unclaimed.is_zero())
+  pieces_for(register, song, :unclaimed)
 }
 
 // Returns the pieces in which claims exceed the whole of the song, or of a part of the medley.
@@ -259,14 +255,12 @@ export fn excesses(register: Register, song: Str) -> List<Piece> fails Refusal {
     every piece in result { piece.is_right(register, song) }
   }
 
-  claim if succeeds { shows_all_for(result, :disputed, register, song) } by {
-    one_answer_will_do(result, :disputed, register, song)
-  }
+  claim if succeeds { shows_all_for(result, :disputed, register, song) }
 
-  pieces_where(register, song, shares => not shares.disputed.is_zero())
+  pieces_for(register, song, :disputed)
 }
 
-fn pieces_where(register: Register, song: Str, is_wanted: fn(Shares) -> Bool) -> List<Piece> {
+fn pieces_for(register: Register, song: Str, payee: Payee?) -> List<Piece> {
   claim succeeds == (song != "")
   claim if succeeds {
     every piece in result { piece.is_right(register, song) }
@@ -275,27 +269,23 @@ fn pieces_where(register: Register, song: Str, is_wanted: fn(Shares) -> Bool) ->
   claim if succeeds {
     every country: Country {
       every day: Day {
-        any shares: Shares {
-          register.pays(song, country, day, shares)
-            and result.count(piece => piece.has(country, day)) == Int(is_wanted(shares))
-        }
+        register.reports(song, country, day, payee, result.count(piece => piece.has(country, day)))
       }
     }
   }
 
   check_name("song", song)
-  all = register.pieces(song)
-  var wanted = List<Piece>()
-  for at, piece in all {
-    invariant every kept in wanted { kept.is_right(register, song) }
+  found = register.pieces(song, payee)
+  var listed = List<Piece>()
+  for at, piece in found {
+    invariant every kept in listed { kept.is_right(register, song) }
     invariant every country: Country {
       every day: Day {
-        wanted.count(kept => kept.has(country, day))
-          == all[..at].count(done => done.scope.has(country, day) and is_wanted(done.shares))
+        listed.count(kept => kept.has(country, day))
+          == found[..at].count(done => done.scope.has(country, day))
       }
     }
 
-    if not is_wanted(piece.shares) { continue }
     shown = Piece {
       territory: piece.scope.countries.territory(),
       period: Period.of(piece.scope.days),
@@ -312,24 +302,8 @@ fn pieces_where(register: Register, song: Str, is_wanted: fn(Shares) -> Bool) ->
     }
 
     prove shown.is_right(register, song)
-    wanted.push(shown)
+    listed.push(shown)
   }
 
-  prove every country: Country {
-    every day: Day {
-      any shares: Shares {
-        register.pays(song, country, day, shares)
-          and wanted.count(piece => piece.has(country, day)) == Int(is_wanted(shares))
-      }
-    }
-  } by {
-    prove all.count(piece => piece.scope.has(country, day)) == 1
-    if all.find_where(piece => piece.scope.has(country, day)) is some(at) {
-      prove register.pays(song, country, day, all[at].shares)
-      prove every other in 0..all.size { other == at or not all[other].scope.has(country, day) }
-      prove wanted.count(piece => piece.has(country, day)) == Int(is_wanted(all[at].shares))
-    }
-  }
-
-  wanted
+  listed
 }

@@ -3,8 +3,8 @@
 import ./atlas { Atlas }
 import ./places { Countries, Country, Day, Scope }
 import ./regions { are_together, regions_of }
-import ./runs { Run, covers_each_day_once, owners_in, runs_in }
-import ./shares { Shares }
+import ./runs { Run, are_right, covers_each_day_once, is_reported, owners_in, runs_in }
+import ./shares { Payee, Shares }
 import ./split { Split }
 
 pub data Piece { scope: Scope, shares: Shares }
@@ -12,11 +12,21 @@ pub data Piece { scope: Scope, shares: Shares }
 // Takes the songs that this one comes from, and the atlas of each. Each piece lasts as long as its
 // shares do, and has all the countries with those shares for just those days. So the pieces depend
 // only on the shares, and not on the entries that led to them. They're in order of first day, and
-// then of first country.
-pub fn pieces_of(sources: Split, atlases: [read Atlas]) -> List<Piece> {
+// then of first country. Given a payee, it returns only the pieces in which they get something.
+pub fn pieces_of(sources: Split, atlases: [read Atlas], payee: Payee?) -> List<Piece> {
   proved require sources.is_exact()
   require atlases.size == sources.parts.size
-  claim covers_each_place_once(result)
+  claim every piece in result {
+    any country: Country { piece.scope.countries.has(country) }
+  }
+
+  claim every country: Country {
+    every day: Day {
+      result.count(piece => piece.scope.has(country, day))
+        == Int(is_reported(owners_in(atlases, country, day), payee))
+    }
+  }
+
   claim every piece in result {
     every country: Country {
       every day: Day {
@@ -27,10 +37,30 @@ pub fn pieces_of(sources: Split, atlases: [read Atlas]) -> List<Piece> {
     }
   }
 
-  countries_by_run = group_runs(sources, atlases)
-  var pieces = countries_by_run.map((run, countries) => {
-    Piece { scope: Scope { countries, days: run.days }, shares: run.shares }
-  })
+  groups = group_runs(sources, atlases, payee)
+  spec entries = groups.entry_list()
+  prove every group in entries {
+    every country: Country {
+      every day: Day {
+        if group.value.has(country) and group.key.days.has(day) {
+          are_right(group.key.shares, sources, owners_in(atlases, country, day), payee)
+        }
+      }
+    }
+  } by {
+    prove has_run(groups, country, group.key)
+  }
+
+  var pieces = with_shares(groups)
+  prove every country: Country {
+    every day: Day {
+      pieces.count(piece => piece.scope.has(country, day))
+        == Int(is_reported(owners_in(atlases, country, day), payee))
+    }
+  } by {
+    prove times_covered(groups, country, day) == 1
+    cases is_reported(owners_in(atlases, country, day), payee)
+  }
 
   pieces.sort_by(
     piece => (
@@ -39,15 +69,6 @@ pub fn pieces_of(sources: Split, atlases: [read Atlas]) -> List<Piece> {
     )
   )
   pieces
-}
-
-pub spec fn covers_each_place_once(pieces: [Piece]) -> Bool {
-  (every piece in pieces {
-    any country: Country { piece.scope.countries.has(country) }
-  })
-    and every country: Country {
-      every day: Day { pieces.count(piece => piece.scope.has(country, day)) == 1 }
-    }
 }
 
 // The countries that have each run.
@@ -61,7 +82,50 @@ spec fn has_run(groups: Groups, country: Country, run: Run) -> Bool {
   groups.get(run) is some(countries) and countries.has(country)
 }
 
-fn group_runs(sources: Split, atlases: [read Atlas]) -> Groups {
+// Makes a piece of each group, but for those that the report leaves out.
+fn with_shares(groups: Groups) -> List<Piece> {
+  spec entries = groups.entry_list()
+  claim every piece in result {
+    any group in entries {
+      group.key.shares == piece.shares
+        and group.key.days == piece.scope.days
+        and identical(group.value, piece.scope.countries)
+    }
+  }
+
+  claim every country: Country {
+    every day: Day {
+      result.count(piece => piece.scope.has(country, day)) == entries.count(
+        group => group.value.has(country)
+          and group.key.days.has(day)
+          and group.key.shares is not none
+      )
+    }
+  }
+
+  var pieces = List<Piece>()
+  for at, entry in take groups.entry_list() {
+    invariant every country: Country {
+      every day: Day {
+        pieces.count(piece => piece.scope.has(country, day)) == entries[..at].count(
+          group => group.value.has(country)
+            and group.key.days.has(day)
+            and group.key.shares is not none
+        )
+      }
+    }
+
+    MapEntry { key: run, value: countries } = take entry
+    Run { days, shares } = take run
+    if take shares is some(found) {
+      pieces.push(Piece { scope: Scope { countries, days }, shares: found })
+    }
+  }
+
+  pieces
+}
+
+fn group_runs(sources: Split, atlases: [read Atlas], payee: Payee?) -> Groups {
   proved require sources.is_exact()
   require atlases.size == sources.parts.size
   claim every _, countries in result {
@@ -74,7 +138,7 @@ fn group_runs(sources: Split, atlases: [read Atlas]) -> Groups {
 
   claim every country: Country {
     every run: Run {
-      if has_run(result, country, run) { run.is_right(country, sources, atlases) }
+      if has_run(result, country, run) { run.is_right(country, sources, atlases, payee) }
     }
   }
 
@@ -93,12 +157,12 @@ fn group_runs(sources: Split, atlases: [read Atlas]) -> Groups {
 
     invariant every country: Country {
       every run: Run {
-        if has_run(groups, country, run) { run.is_right(country, sources, atlases) }
+        if has_run(groups, country, run) { run.is_right(country, sources, atlases, payee) }
       }
     }
 
     first = region.first() else panic("a region has a country")
-    runs = runs_in(first, sources, atlases)
+    runs = runs_in(first, sources, atlases, payee)
     prove every country: Country {
       every day: Day {
         if region.has(country) {
@@ -111,7 +175,7 @@ fn group_runs(sources: Split, atlases: [read Atlas]) -> Groups {
 
     prove every country: Country {
       every run in runs {
-        if region.has(country) { run.is_right(country, sources, atlases) }
+        if region.has(country) { run.is_right(country, sources, atlases, payee) }
       }
     }
 

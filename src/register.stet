@@ -4,15 +4,15 @@ part lemmas/register
 
 import ./amounts { Amounts, scaling_keeps_proportions }
 import ./atlas { Atlas }
-import ./pieces { Piece, covers_each_place_once, pieces_of }
+import ./pieces { Piece, pieces_of }
 import ./places { Country, Day, Scope }
 import ./recipes {
   Book, Order, Recipes, are_sources_of, contains, follows_all, has_parts_earlier, has_parts_inside,
   is_bottom_up, is_grounded, leads_to, rests_on,
 }
 import ./refusal { Refusal }
-import ./runs { owners_in }
-import ./shares { Payee, Payout, Shares, blend_matches, units_due }
+import ./runs { is_reported, owners_in }
+import ./shares { Payee, Payout, Shares, blend_matches, paid_if_any_is_due, units_due }
 import ./split { Move, Split }
 
 const unclaimed: Atlas = Atlas.unclaimed()
@@ -170,13 +170,23 @@ pub fn Register.shares(self, song: Str, country: Country, day: Day) -> Shares {
   shares
 }
 
-pub fn Register.pieces(self, song: Str) -> List<Piece> {
-  claim covers_each_place_once(result)
+// Returns the pieces in which the payee gets something, or with no payee, all of them.
+pub fn Register.pieces(self, song: Str, payee: Payee?) -> List<Piece> {
+  claim every piece in result {
+    any country: Country { piece.scope.countries.has(country) }
+  }
+
+  claim every country: Country {
+    every day: Day {
+      @reports(song, country, day, payee, result.count(piece => piece.scope.has(country, day)))
+    }
+  }
+
   claim every piece in result { @pays_throughout(song, piece) }
 
   sources = @recipes.sources(song)
   atlases = sources.parts.map(source => @atlas(source.name))
-  pieces = pieces_of(sources, atlases)
+  pieces = pieces_of(sources, atlases, payee)
   prove every piece in pieces {
     every country: Country {
       every day: Day {
@@ -187,7 +197,31 @@ pub fn Register.pieces(self, song: Str) -> List<Piece> {
     blend_pays(self, song, country, day, sources, owners_in(atlases, country, day), piece.shares)
   }
 
+  prove every country: Country {
+    every day: Day {
+      @reports(song, country, day, payee, pieces.count(piece => piece.scope.has(country, day)))
+    }
+  } by {
+    reported_if_paid(self, song, country, day, sources, owners_in(atlases, country, day), payee)
+  }
+
   pieces
+}
+
+// A report should cover the place this many times, which is once unless its payee gets nothing.
+pub spec fn Register.reports(
+  self,
+  song: Str,
+  country: Country,
+  day: Day,
+  payee: Payee?,
+  times: Int,
+) -> Bool {
+  opaque
+  wanted = payee else return times == 1
+  every shares: Shares {
+    if @pays(song, country, day, shares) { times == Int(shares.units(wanted) > 0) }
+  }
 }
 
 pub spec fn Register.pays_throughout(self, song: Str, piece: Piece) -> Bool {

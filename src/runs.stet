@@ -2,12 +2,28 @@
 
 import ./atlas { Atlas }
 import ./places { Country, Day, Days, first_day, last_day }
-import ./shares { Shares }
+import ./shares { Payee, Shares, is_due, units_due }
 import ./split { Split }
 import ./timeline { Timeline, more_days_do_no_harm }
 
-// Days on which one country's shares stay the same.
-pub data Run { days: Days, shares: Shares }
+// Days on which one country's shares stay the same, or none where a report leaves those days out.
+pub data Run { days: Days, shares: Shares? }
+
+// A report for a payee has only the places where one of the song's sources owes them something.
+// With no payee, it has every place.
+pub spec fn is_reported(owners: [Split], payee: Payee?) -> Bool {
+  opaque
+  if payee is some(wanted) {
+    any split in owners { units_due(split, wanted) > 0 }
+  } else {
+    true
+  }
+}
+
+pub spec fn are_right(shares: Shares?, sources: Split, owners: [Split], payee: Payee?) -> Bool {
+  (shares is not none) == is_reported(owners, payee)
+    and if shares is some(blend) { blend.is_blend(sources, owners) } else { true }
+}
 
 pub spec fn owners_in(atlases: [Atlas], country: Country, day: Day) -> [Split] {
   opaque
@@ -18,17 +34,30 @@ pub spec fn owners_in(atlases: [Atlas], country: Country, day: Day) -> [Split] {
   atlases.map(atlas => atlas.owners(country, day))
 }
 
-pub spec fn Run.is_right(self, country: Country, sources: Split, atlases: [Atlas]) -> Bool {
+pub spec fn Run.is_right(
+  self,
+  country: Country,
+  sources: Split,
+  atlases: [Atlas],
+  payee: Payee?,
+) -> Bool {
   every day: Day {
-    if @days.has(day) { @shares.is_blend(sources, owners_in(atlases, country, day)) }
+    if @days.has(day) {
+      are_right(@shares, sources, owners_in(atlases, country, day), payee)
+    }
   }
 }
 
-pub fn runs_in(country: Country, sources: Split, atlases: [read Atlas]) -> List<Run> {
+pub fn runs_in(
+  country: Country,
+  sources: Split,
+  atlases: [read Atlas],
+  payee: Payee?,
+) -> List<Run> {
   proved require sources.is_exact()
   require atlases.size == sources.parts.size
   claim covers_each_day_once(result)
-  claim every run in result { run.is_right(country, sources, atlases) }
+  claim every run in result { run.is_right(country, sources, atlases, payee) }
 
   timelines = atlases.map(atlas => atlas.timeline(country))
   changes = changes_in(timelines)
@@ -37,16 +66,16 @@ pub fn runs_in(country: Country, sources: Split, atlases: [read Atlas]) -> List<
     invariant every run in runs {
       every day: Day {
         if run.days.has(day) and (at == changes.size or day < changes[at]) {
-          run.shares.is_blend(sources, owners_in(atlases, country, day))
+          are_right(run.shares, sources, owners_in(atlases, country, day), payee)
         }
       }
     }
 
     owners = timelines.map(timeline => timeline.on(first))
-    shares = Shares.blend(sources, owners).in_lowest_terms()
+    shares = shares_to_report(sources, owners, payee)
     prove every day: Day {
       if first <= day and (at + 1 == changes.size or day < changes[at + 1]) {
-        shares.is_blend(sources, owners_in(atlases, country, day))
+        are_right(shares, sources, owners_in(atlases, country, day), payee)
       }
     } by {
       prove not any change in changes { first < change <= day }
@@ -58,6 +87,16 @@ pub fn runs_in(country: Country, sources: Split, atlases: [read Atlas]) -> List<
   }
 
   runs
+}
+
+// Blending takes work for each owner, so it's only done for a place that will be reported.
+fn shares_to_report(sources: Split, owners: [read Split], payee: Payee?) -> Shares? {
+  proved require sources.is_exact()
+  require owners.size == sources.parts.size
+  claim are_right(result, sources, owners, payee)
+
+  if payee is some(wanted) and not owners.any(split => is_due(split, wanted)) { return none }
+  Shares.blend(sources, owners).in_lowest_terms()
 }
 
 // The days on which any of the owners may change, in order.
@@ -93,7 +132,7 @@ pub spec fn covers_each_day_once(runs: [Run]) -> Bool {
 }
 
 // Gives every day from `first` on these shares.
-fn go_on_with(edit runs: List<Run>, first: Day, take shares: Shares) {
+fn go_on_with(edit runs: List<Run>, first: Day, take shares: Shares?) {
   proved require if runs.is_empty() { first == first_day } else { covers_each_day_once(runs) }
   proved require every run in runs { run.days.first < first }
   claim covers_each_day_once(runs) and every run in runs { run.days.first <= first }

@@ -71,6 +71,18 @@ pub spec fn units_due(owners: Split, payee: Payee) -> Int {
   }
 }
 
+// Some of a song with these owners goes to the payee.
+pub fn is_due(owners: Split, payee: Payee) -> Bool {
+  claim result == (units_due(owners, payee) > 0)
+
+  excess = owners.total_units.compare(owners.whole)
+  match payee {
+    :owner(name) => excess <= 0 and not owners.share_of(name).numerator.is_zero()
+    :unclaimed => excess < 0
+    :disputed => excess > 0
+  }
+}
+
 // What one payee gets from each of some songs, if they've all earned the same sum.
 pub spec data Payout { payee: Payee, earned: Int, amounts: Amounts }
 

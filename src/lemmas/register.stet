@@ -28,6 +28,54 @@ proof fn blend_pays(
   }
 }
 
+// A song pays a payee exactly where one of its sources does, so a report needn't blend them to
+// know.
+proof fn reported_if_paid(
+  register: Register,
+  song: Str,
+  country: Country,
+  day: Day,
+  sources: Split,
+  owners: [Split],
+  payee: Payee?,
+) {
+  require is_grounded(register.book(), song) and are_sources_of(register.book(), song, sources)
+  require owners.size == sources.parts.size and every at, source in sources.parts {
+    owners[at] == register.owners(source.name, country, day)
+  }
+
+  claim register.reports(song, country, day, payee, Int(is_reported(owners, payee)))
+
+  if payee is some(wanted) {
+    prove every order: Order {
+      if is_bottom_up(register.book(), order.songs) {
+        register.can_pay(order.songs, country, day, wanted)
+      }
+    } by {
+      has_fair_payout(register, order.songs, country, day, wanted)
+    }
+
+    prove any payout: Payout {
+      payout.payee == wanted and payout.amounts.has(song) and register.is_fair(payout, country, day)
+    }
+
+    prove every shares: Shares {
+      every payout: Payout {
+        if register.pays(song, country, day, shares)
+            and payout.payee == wanted
+            and payout.amounts.has(song)
+            and register.is_fair(payout, country, day) {
+          (shares.units(wanted) > 0) == is_reported(owners, payee)
+        }
+      }
+    } by {
+      prove payout.amounts.follows(song, sources)
+      prove payout.fits_all(sources, owners)
+      paid_if_any_is_due(shares, sources, owners, song, payout)
+    }
+  }
+}
+
 // Any two answers for one place, such as a piece's and that of `shares_at`, give the same
 // fractions.
 pub proof fn fair_shares_agree(

@@ -14,6 +14,27 @@ pub proof fn blend_matches(
   claim payout.matches(song, shares)
 }
 
+pub proof fn paid_if_any_is_due(
+  shares: Shares,
+  sources: Split,
+  owners: [Split],
+  song: Str,
+  payout: Payout,
+) {
+  require payout.earned > 0 and payout.matches(song, shares)
+  require payout.fits_all(sources, owners) and payout.amounts.follows(song, sources)
+  claim (shares.units(payout.payee) > 0)
+    == any split in owners { units_due(split, payout.payee) > 0 }
+
+  prove every at, source in sources.parts {
+    payout.amounts.of(source.name) >= 0
+      and (payout.amounts.of(source.name) > 0) == (units_due(owners[at], payout.payee) > 0)
+  }
+
+  prove (payout.amounts.weighted_by(sources.parts) > 0)
+    == any source in sources.parts { payout.amounts.of(source.name) > 0 }
+}
+
 proof fn dividing_keeps_fractions(before: Shares, after: Shares, divisor: Int) {
   require divisor > 0 and after.whole.value() * divisor == before.whole.value()
   require after.unclaimed.value() * divisor == before.unclaimed.value()
