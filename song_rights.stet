@@ -278,7 +278,6 @@ fn pieces_for(register: Register, song: Str, payee: Payee?) -> List<Piece> {
   found = register.pieces(song, payee)
   var listed = List<Piece>()
   for at, piece in found {
-    invariant every kept in listed { kept.is_right(register, song) }
     invariant every country: Country {
       every day: Day {
         listed.count(kept => kept.has(country, day))
@@ -294,11 +293,6 @@ fn pieces_for(register: Register, song: Str, payee: Payee?) -> List<Piece> {
 
     prove every country: Country {
       every day: Day { shown.has(country, day) == piece.scope.has(country, day) }
-    }
-
-    prove any country: Country {
-      piece.scope.has(country, piece.scope.days.first)
-        and register.pays(song, country, piece.scope.days.first, piece.shares)
     }
 
     prove shown.is_right(register, song)

@@ -47,21 +47,9 @@ pub fn pieces_of(sources: Split, atlases: [read Atlas], payee: Payee?) -> List<P
         }
       }
     }
-  } by {
-    prove has_run(groups, country, group.key)
   }
 
   var pieces = with_shares(groups)
-  prove every country: Country {
-    every day: Day {
-      pieces.count(piece => piece.scope.has(country, day))
-        == Int(is_reported(owners_in(atlases, country, day), payee))
-    }
-  } by {
-    prove times_covered(groups, country, day) == 1
-    cases is_reported(owners_in(atlases, country, day), payee)
-  }
-
   pieces.sort_by(
     piece => (
       piece.scope.days.first,

@@ -165,8 +165,6 @@ pub fn Shares.blend(sources: Split, owners: [read Split]) -> Shares {
           == source.units.value() * payout.amounts.of(source.name) * fineness.value()
             * factor.value()
       }
-    } by {
-      prove payout.fits(source.name, owners[at])
     }
 
     spec before = blend

@@ -70,7 +70,6 @@ proof fn reported_if_paid(
       }
     } by {
       prove payout.amounts.follows(song, sources)
-      prove payout.fits_all(sources, owners)
       paid_if_any_is_due(shares, sources, owners, song, payout)
     }
   }
