@@ -47,18 +47,7 @@ proof fn reported_if_paid(
   claim register.reports(song, country, day, payee, Int(is_reported(owners, payee)))
 
   if payee is some(wanted) {
-    prove every order: Order {
-      if is_bottom_up(register.book(), order.songs) {
-        register.can_pay(order.songs, country, day, wanted)
-      }
-    } by {
-      has_fair_payout(register, order.songs, country, day, wanted)
-    }
-
-    prove any payout: Payout {
-      payout.payee == wanted and payout.amounts.has(song) and register.is_fair(payout, country, day)
-    }
-
+    can_pay_song(register, song, country, day, wanted)
     prove every shares: Shares {
       every payout: Payout {
         if register.pays(song, country, day, shares)
@@ -100,13 +89,7 @@ pub proof fn fair_shares_agree(
   prove every payee: Payee {
     one.units(payee) * other.whole.value() == other.units(payee) * one.whole.value()
   } by {
-    prove every order: Order {
-      if is_bottom_up(register.book(), order.songs) {
-        register.can_pay(order.songs, country, day, payee)
-      }
-    } by {
-      has_fair_payout(register, order.songs, country, day, payee)
-    }
+    can_pay_song(register, song, country, day, payee)
   }
 }
 
@@ -114,6 +97,21 @@ proof fn both_match(payout: Payout, song: Str, one: Shares, other: Shares) {
   require payout.earned > 0 and payout.matches(song, one) and payout.matches(song, other)
   claim one.units(payout.payee) * other.whole.value()
     == other.units(payout.payee) * one.whole.value()
+}
+
+proof fn can_pay_song(register: Register, song: Str, country: Country, day: Day, payee: Payee) {
+  require is_grounded(register.book(), song)
+  claim any payout: Payout {
+    payout.payee == payee and payout.amounts.has(song) and register.is_fair(payout, country, day)
+  }
+
+  prove every order: Order {
+    if is_bottom_up(register.book(), order.songs) {
+      register.can_pay(order.songs, country, day, payee)
+    }
+  } by {
+    has_fair_payout(register, order.songs, country, day, payee)
+  }
 }
 
 // Some fair payout to this payee covers all of these songs.
