@@ -119,3 +119,17 @@ func TestAQuestionThatStopsLeavesTheRegisterUsable(t *testing.T) {
 		})
 	}
 }
+
+func TestAReportThatStopsLateGivesItsMemoryBack(t *testing.T) {
+	register := stocked(t)
+	var err error
+	report := func() { _, err = register.Pieces("mix") }
+	last := testheap.AllocationsIn(report)
+	before := testheap.Blocks()
+	if !testheap.FailNth(last, report) || !errors.Is(err, ErrBroken) {
+		t.Fatalf("got %v", err)
+	}
+	if left := testheap.Blocks() - before; left != 0 {
+		t.Errorf("it left %d blocks behind", left)
+	}
+}
