@@ -133,3 +133,21 @@ func TestAReportThatStopsLateGivesItsMemoryBack(t *testing.T) {
 		t.Errorf("it left %d blocks behind", left)
 	}
 }
+
+// Memory is shortest just after a call has run out, and that's when the caller needs it back.
+func TestNoCallThatStopsLeavesMemoryBehind(t *testing.T) {
+	for _, call := range calls {
+		before := testheap.Blocks()
+		leaks := 0
+		starve(t, call, func(register *Register) {
+			register.Close()
+			if now := testheap.Blocks(); now != before {
+				leaks++
+				before = now
+			}
+		})
+		if leaks > 0 {
+			t.Errorf("%s leaked at %d of the places where it can stop", call.name, leaks)
+		}
+	}
+}
