@@ -63,7 +63,7 @@ func main() {
 - A song that nobody has mentioned is unclaimed.
 - An error wraps a value such as `ErrNotHeld` or `ErrFrozen`, for `errors.Is`.
 - Goroutines may share a register.
-- The register lives in memory. Keep the entries that it accepted, and enter them in the same order to rebuild it. A catalog of 100,000 songs with four entries each takes about 2 seconds and 350 MB.
+- The register lives in memory. Keep the entries that it accepted, and enter them in the same order to rebuild it. A catalog of 100,000 songs with four entries each takes about 2 seconds and 300 MB.
 
 NOTES.md has the choices that we made where SPEC.md is silent.
 
@@ -102,6 +102,6 @@ The main claims are on the exports in song_rights.stet, and `Register.pays` in s
 - The lists of rival claims.
 - That pieces are joined wherever they can be, and the order of the pieces and of their codes.
 - Which reason a refusal gives, and the place that its message names.
-- The Go package. It passes values faithfully, and racing sales never oversell. Only questions run side by side, and `Close` waits for the calls in progress. A call that returns leaves no memory behind. If an entry runs out of memory, at any point, its register answers nothing more. If a question does, the register goes on.
+- The Go package. It passes values faithfully, and racing sales never oversell. Only questions run side by side, and `Close` waits for the calls in progress. No call leaves memory behind, even one that runs out of it. If an entry runs out, its register is freed and answers nothing more. If a question does, the register goes on. That needs a system that refuses an allocation, and Linux may end the process instead.
 
 tests/model.tests compares the whole library with a plain model, over generated entries. test/hosts.sh runs the Go tests, which include large catalogs and deeply nested medleys. They give the library an allocator, in hosts/go/internal/testheap, that can count its blocks, hold a call still, or fail.

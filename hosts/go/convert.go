@@ -160,9 +160,8 @@ var reasons = map[C.song_rights_Reason]error{
 	C.song_rights_Reason_circular:         ErrCircular,
 }
 
-// takeRefusal turns the refusal in a result's union into an error, and frees it.
-func takeRefusal(union unsafe.Pointer) error {
+// refusalFromC turns the refusal in a result's union into an error.
+func refusalFromC(union unsafe.Pointer) error {
 	refusal := (*C.song_rights_Refusal)(union)
-	defer C.song_rights_try_drop_Refusal(nil, refusal)
 	return fmt.Errorf("%w: %s", reasons[refusal.reason], textFromC(&refusal.message))
 }

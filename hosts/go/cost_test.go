@@ -15,6 +15,7 @@ import (
 )
 
 func TestSalesToManyBuyersMayComeInAnyOrderOfDate(t *testing.T) {
+	WithoutHeaps(t)
 	const buyers = 1000
 	register := open(t)
 	must(t, register.Claim("tide", "ann", worldwide(1, 1)))
@@ -26,8 +27,9 @@ func TestSalesToManyBuyersMayComeInAnyOrderOfDate(t *testing.T) {
 	})
 	wantShares(t, register, "tide", "FR", day(1), "ann 499/500, buyer 0 1/1000, buyer 1 1/1000")
 
-	// The song ends up with half a million holdings, since each date has its own.
-	if holdings := buyers * buyers / 2; cost > 20*holdings {
+	// The song ends up with half a million holdings, since each date has its own. A cost below that
+	// would mean that the blocks aren't being counted.
+	if holdings := buyers * buyers / 2; cost < holdings || cost > 20*holdings {
 		t.Errorf("%d allocations for %d holdings", cost, holdings)
 	}
 }
@@ -65,6 +67,7 @@ func wantNoDearerInACrowd(t *testing.T, what string, costAmong func(crowd int) i
 }
 
 func TestAnEntryDoesNoWorkForOwnersThatItDoesNotName(t *testing.T) {
+	WithoutHeaps(t)
 	entries := map[string]func(*Register, Terms) error{
 		"Claim":    func(r *Register, terms Terms) error { return r.Claim("tide", "cy", terms) },
 		"Sell":     func(r *Register, terms Terms) error { return r.Sell("tide", "ann", "cy", terms) },
@@ -75,7 +78,6 @@ func TestAnEntryDoesNoWorkForOwnersThatItDoesNotName(t *testing.T) {
 			terms := someTerms(rand.New(rand.NewSource(^seed)))
 			wantNoDearerInACrowd(t, fmt.Sprint(name, " with seed ", seed), func(crowd int) int {
 				register := open(t)
-				defer register.Close()
 				withCrowd(t, register, "tide", crowd, seed)
 				// The first entry with a new date, country or denominator has to copy the owners.
 				must(t, entry(register, terms))
@@ -87,6 +89,7 @@ func TestAnEntryDoesNoWorkForOwnersThatItDoesNotName(t *testing.T) {
 
 // Each song has four writers, who sell shares in 30 countries and six times worldwide.
 func TestALongMixWithNothingToChaseIsCheapToCheck(t *testing.T) {
+	WithoutHeaps(t)
 	const songs = 30
 	random := rand.New(rand.NewSource(1))
 	register := open(t)
@@ -125,6 +128,7 @@ func TestALongMixWithNothingToChaseIsCheapToCheck(t *testing.T) {
 // Both songs are fully owned, but for a sliver of one on one day in France, and that's all there is
 // to report. Listing the crowd there may cost as much as 20 questions about that day.
 func TestAReportDoesNoWorkForOwnersInPiecesThatItLeavesOut(t *testing.T) {
+	WithoutHeaps(t)
 	sliver := Terms{big.NewRat(1, 1000), Only("FR"), Period{day(500), day(500)}}
 	for _, report := range []struct {
 		name  string
@@ -139,7 +143,6 @@ func TestAReportDoesNoWorkForOwnersInPiecesThatItLeavesOut(t *testing.T) {
 			what := fmt.Sprint(report.name, " of ", song, " with seed ", seed)
 			costsAmong := func(crowd int) (ofReport, ofQuestion int) {
 				register := open(t)
-				defer register.Close()
 				withCrowd(t, register, "tide", crowd, seed)
 				withCrowd(t, register, "moon", crowd, ^seed)
 				must(t, register.SetMedley("mix", Part{"tide", big.NewRat(1, 3)}, Part{"moon", big.NewRat(2, 3)}))

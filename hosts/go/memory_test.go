@@ -3,6 +3,7 @@ package songrights_test
 import (
 	"errors"
 	"math/big"
+	"strings"
 	"testing"
 
 	. "songrights"
@@ -22,9 +23,13 @@ func errorOf[T any](_ T, err error) error { return err }
 
 var small = Terms{big.NewRat(1, 100), Only("DE", "JP"), Period{First: june}}
 
+// A heap gets small blocks from the allocator in batches, but has to ask it for each copy of a name
+// that's this long. That lets a test stop a call partway through its work.
+var bo, cy = strings.Repeat("bo", 50_000), strings.Repeat("cy", 50_000)
+
 var calls = []call{
-	{"Claim", "tide", true, func(r *Register, song string) error { return r.Claim(song, "cy", small) }},
-	{"Sell", "tide", true, func(r *Register, song string) error { return r.Sell(song, "ann", "cy", small) }},
+	{"Claim", "tide", true, func(r *Register, song string) error { return r.Claim(song, cy, small) }},
+	{"Sell", "tide", true, func(r *Register, song string) error { return r.Sell(song, "ann", cy, small) }},
 	{"Withdraw", "tide", true, func(r *Register, song string) error { return r.Withdraw(song, "ann", small) }},
 	{"SetMedley", "mix", true, func(r *Register, song string) error { return r.SetMedley(song, Part{"tide", big.NewRat(1, 1)}) }},
 	{"SharesAt", "mix", false, func(r *Register, song string) error { return errorOf(r.SharesAt(song, "FR", june)) }},
@@ -38,7 +43,7 @@ func stocked(t *testing.T) *Register {
 	t.Helper()
 	register := open(t)
 	must(t, register.Claim("tide", "ann", worldwide(1, 2)))
-	must(t, register.Claim("tide", "bo", Terms{big.NewRat(2, 3), Only("FR"), Period{}}))
+	must(t, register.Claim("tide", bo, Terms{big.NewRat(2, 3), Only("FR"), Period{}}))
 	must(t, register.SetMedley("mix", Part{"tide", big.NewRat(1, 3)}, Part{"moon", big.NewRat(2, 3)}))
 	return register
 }
@@ -58,6 +63,24 @@ func TestNoCallLeavesMemoryBehind(t *testing.T) {
 		if left := testheap.Blocks() - before; left != 0 {
 			t.Errorf("%s left %d blocks behind", call.name, left)
 		}
+	}
+}
+
+// Close frees the whole of a register's heap, so it would hide a leak that grows until then.
+func TestAnOpenRegisterKeepsNothingOfARefusal(t *testing.T) {
+	register := stocked(t)
+	refuse := func() {
+		if err := register.Sell("tide", cy, "ann", small); !errors.Is(err, ErrNotHeld) {
+			t.Fatalf("got %v", err)
+		}
+	}
+	refuse()
+	before := testheap.Blocks()
+	for range 100 {
+		refuse()
+	}
+	if left := testheap.Blocks() - before; left != 0 {
+		t.Errorf("100 refusals left %d blocks behind", left)
 	}
 }
 
@@ -98,7 +121,7 @@ func TestAnEntryThatStopsBreaksOnlyItsOwnRegister(t *testing.T) {
 			before := testheap.Blocks()
 			register.Close()
 			if testheap.Blocks() != before {
-				t.Fatalf("Close freed what %s was editing", entry.name)
+				t.Fatalf("%s stopped, and kept its memory until Close", entry.name)
 			}
 			wantError(t, entry.run(register), ErrClosed, "the register is closed")
 			wantShares(t, other, "mix", "DE", june, "ann 1/6, unclaimed 5/6")

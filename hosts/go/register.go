@@ -24,30 +24,34 @@ var _ string
 // Questions run side by side, and entries take turns.
 type Register struct {
 	lock   sync.RWMutex
+	heap   *heap
 	handle *C.song_rights_Register
 	broken error
 }
 
 // New returns a register in which every song is unclaimed.
 func New() (*Register, error) {
-	handle := (*C.song_rights_Register)(C.malloc(C.sizeof_song_rights_Register))
-	if err := attempt(func() status { return C.song_rights_try_new_register(nil, handle) }); err != nil {
-		C.free(unsafe.Pointer(handle))
+	h, err := newHeap()
+	if err != nil {
 		return nil, err
 	}
-	return &Register{handle: handle}, nil
+	r := &Register{heap: h, handle: (*C.song_rights_Register)(C.malloc(C.sizeof_song_rights_Register))}
+	if err := attempt(func() status { return C.song_rights_try_new_register(r.heap, r.handle) }); err != nil {
+		r.Close()
+		return nil, err
+	}
+	return r, nil
 }
 
 // Close frees the register's memory. Closing it again does nothing.
 func (r *Register) Close() {
 	r.lock.Lock()
 	defer r.lock.Unlock()
-	// What a stopped call was editing can't safely be freed.
-	if r.handle != nil && r.broken == nil {
-		C.song_rights_try_drop_Register(nil, r.handle)
+	if r.handle != nil {
+		freeHeap(r.heap)
+		C.free(unsafe.Pointer(r.handle))
+		r.heap, r.handle = nil, nil
 	}
-	C.free(unsafe.Pointer(r.handle))
-	r.handle = nil
 }
 
 // Claim adds a share to whatever the owner already holds. A claim that takes the song past the
@@ -57,7 +61,7 @@ func (r *Register) Claim(song, owner string, terms Terms) error {
 	defer args.Unpin()
 	cSong, cOwner, cTerms := args.str(song), args.str(owner), args.terms(terms)
 	return r.enter(&args, func(result *outcome) status {
-		return C.song_rights_try_add_claim(nil, r.handle, cSong, cOwner, &cTerms, result)
+		return C.song_rights_try_add_claim(r.heap, r.handle, cSong, cOwner, &cTerms, result)
 	})
 }
 
@@ -68,7 +72,7 @@ func (r *Register) Sell(song, seller, buyer string, terms Terms) error {
 	defer args.Unpin()
 	cSong, cSeller, cBuyer, cTerms := args.str(song), args.str(seller), args.str(buyer), args.terms(terms)
 	return r.enter(&args, func(result *outcome) status {
-		return C.song_rights_try_sell(nil, r.handle, cSong, cSeller, cBuyer, &cTerms, result)
+		return C.song_rights_try_sell(r.heap, r.handle, cSong, cSeller, cBuyer, &cTerms, result)
 	})
 }
 
@@ -79,7 +83,7 @@ func (r *Register) Withdraw(song, owner string, terms Terms) error {
 	defer args.Unpin()
 	cSong, cOwner, cTerms := args.str(song), args.str(owner), args.terms(terms)
 	return r.enter(&args, func(result *outcome) status {
-		return C.song_rights_try_withdraw(nil, r.handle, cSong, cOwner, &cTerms, result)
+		return C.song_rights_try_withdraw(r.heap, r.handle, cSong, cOwner, &cTerms, result)
 	})
 }
 
@@ -90,7 +94,7 @@ func (r *Register) SetMedley(medley string, parts ...Part) error {
 	defer args.Unpin()
 	cMedley, cParts := args.str(medley), args.parts(parts)
 	return r.enter(&args, func(result *outcome) status {
-		return C.song_rights_try_set_medley(nil, r.handle, cMedley, cParts, result)
+		return C.song_rights_try_set_medley(r.heap, r.handle, cMedley, cParts, result)
 	})
 }
 
@@ -99,65 +103,92 @@ func (r *Register) SharesAt(song, country string, date Date) (Shares, error) {
 	var args arguments
 	defer args.Unpin()
 	cSong, cCountry, cDate := args.str(song), args.str(country), dateToC(date)
+	scratch, err := newHeap()
+	if err != nil {
+		return Shares{}, err
+	}
+	defer freeHeap(scratch)
 	var result C.song_rights_SharesOrRefusal
-	err := r.ask(&args, func() status {
-		return C.song_rights_try_shares_at(nil, r.handle, cSong, cCountry, &cDate, &result)
+	err = r.ask(&args, func() status {
+		return C.song_rights_try_shares_at(scratch, r.handle, cSong, cCountry, &cDate, &result)
 	})
 	if err != nil {
 		return Shares{}, err
 	}
 	if result.kind == C.song_rights_SharesOrRefusal_failed {
-		return Shares{}, takeRefusal(unsafe.Pointer(&result.anon0))
+		return Shares{}, refusalFromC(unsafe.Pointer(&result.anon0))
 	}
-	shares := (*C.song_rights_Shares)(unsafe.Pointer(&result.anon0))
-	defer C.song_rights_try_drop_Shares(nil, shares)
-	return sharesFromC(shares), nil
+	return sharesFromC((*C.song_rights_Shares)(unsafe.Pointer(&result.anon0))), nil
 }
 
 // Pieces returns a song's shares for each country and date, in order of first date and then of
 // first country. A piece lasts as long as its shares do, and has all the countries with those
 // shares for just those dates.
 func (r *Register) Pieces(song string) ([]Piece, error) {
-	return r.report(song, func(song C.song_rights_Str, result *C.song_rights_PieceListOrRefusal) status {
-		return C.song_rights_try_pieces(nil, r.handle, song, result)
+	return r.report(song, func(scratch *heap, song C.song_rights_Str, result *C.song_rights_PieceListOrRefusal) status {
+		return C.song_rights_try_pieces(scratch, r.handle, song, result)
 	})
 }
 
 // Shortfalls returns the pieces in which some of the song is unclaimed.
 func (r *Register) Shortfalls(song string) ([]Piece, error) {
-	return r.report(song, func(song C.song_rights_Str, result *C.song_rights_PieceListOrRefusal) status {
-		return C.song_rights_try_shortfalls(nil, r.handle, song, result)
+	return r.report(song, func(scratch *heap, song C.song_rights_Str, result *C.song_rights_PieceListOrRefusal) status {
+		return C.song_rights_try_shortfalls(scratch, r.handle, song, result)
 	})
 }
 
 // Excesses returns the pieces in which claims exceed the whole of the song, or of a part of the
 // medley.
 func (r *Register) Excesses(song string) ([]Piece, error) {
-	return r.report(song, func(song C.song_rights_Str, result *C.song_rights_PieceListOrRefusal) status {
-		return C.song_rights_try_excesses(nil, r.handle, song, result)
+	return r.report(song, func(scratch *heap, song C.song_rights_Str, result *C.song_rights_PieceListOrRefusal) status {
+		return C.song_rights_try_excesses(scratch, r.handle, song, result)
 	})
 }
 
-func (r *Register) report(song string, call func(C.song_rights_Str, *C.song_rights_PieceListOrRefusal) status) ([]Piece, error) {
+func (r *Register) report(song string, call func(*heap, C.song_rights_Str, *C.song_rights_PieceListOrRefusal) status) ([]Piece, error) {
 	var args arguments
 	defer args.Unpin()
 	cSong := args.str(song)
+	scratch, err := newHeap()
+	if err != nil {
+		return nil, err
+	}
+	defer freeHeap(scratch)
 	var result C.song_rights_PieceListOrRefusal
-	if err := r.ask(&args, func() status { return call(cSong, &result) }); err != nil {
+	if err := r.ask(&args, func() status { return call(scratch, cSong, &result) }); err != nil {
 		return nil, err
 	}
 	if result.kind == C.song_rights_PieceListOrRefusal_failed {
-		return nil, takeRefusal(unsafe.Pointer(&result.anon0))
+		return nil, refusalFromC(unsafe.Pointer(&result.anon0))
 	}
 	pieces := (*C.song_rights_PieceList)(unsafe.Pointer(&result.anon0))
-	defer C.song_rights_try_drop_PieceList(nil, pieces)
 	return listFromC(&pieces.data, pieces.size, pieceFromC), nil
 }
 
 type (
 	status  = C.song_rights_TryStatus
 	outcome = C.song_rights_NothingOrRefusal
+
+	// A heap records what its calls allocate, and frees it all if one of them stops. It serves one
+	// call at a time, so the entries share the register's, and each question has its own.
+	heap = C.song_rights_Heap
 )
+
+// These two are variables so that WithoutHeaps, in export_test.go, can replace them.
+var newHeap = func() (*heap, error) {
+	// The library keeps pointers to a heap, so it has to be in C's memory.
+	block := C.calloc(1, C.sizeof_song_rights_Heap)
+	if block == nil {
+		return nil, fmt.Errorf("%w: Memory", ErrBroken)
+	}
+	return (*heap)(block), nil
+}
+
+// freeHeap frees a heap, and every value that was made with it.
+var freeHeap = func(h *heap) {
+	C.song_rights_free_heap(h)
+	C.free(unsafe.Pointer(h))
+}
 
 // enter makes a call that changes the register.
 func (r *Register) enter(args *arguments, call func(*outcome) status) error {
@@ -171,7 +202,9 @@ func (r *Register) enter(args *arguments, call func(*outcome) status) error {
 		return r.broken
 	}
 	if result.kind == C.song_rights_NothingOrRefusal_failed {
-		return takeRefusal(unsafe.Pointer(&result.anon0))
+		refusal := unsafe.Pointer(&result.anon0)
+		defer C.song_rights_try_drop_Refusal(r.heap, (*C.song_rights_Refusal)(refusal))
+		return refusalFromC(refusal)
 	}
 	return nil
 }
@@ -193,8 +226,7 @@ func (r *Register) unusable() error {
 	return r.broken
 }
 
-// attempt turns a call that stopped into an error. No call is given a heap, since a heap serves
-// one call at a time, and questions should run side by side.
+// attempt turns a call that stopped into an error.
 func attempt(call func() status) error {
 	// Why a call stopped belongs to the thread, so stay on one.
 	runtime.LockOSThread()
