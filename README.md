@@ -64,6 +64,8 @@ func main() {
 - An error wraps a value such as `ErrNotHeld` or `ErrFrozen`, for `errors.Is`.
 - Goroutines may share a register.
 - The register lives in memory. Keep the entries that it accepted, and enter them in the same order to rebuild it. A catalog of 100,000 songs with four entries each takes about 2 seconds and 300 MB.
+- A song keeps a list of owners for each group of countries and run of dates, so one busy song can cost more than a catalog. Selling to 5,000 buyers on 3,650 start dates takes 750 MB. Giving it 200 national publishers and then 200 worldwide buyers takes 5 seconds and 400 MB. Undoing an entry doesn't give that back.
+- Every piece lists all of its owners, so a report on a long medley can be huge. `Pieces` of 40 songs with 40 entries each gives 39,000 pieces, in 17 seconds and 3 GB. `Shortfalls` and `Excesses` only work out the pieces that they return.
 
 NOTES.md has the choices that we made where SPEC.md is silent.
 
@@ -102,6 +104,7 @@ The main claims are on the exports in song_rights.stet, and `Register.pays` in s
 - The lists of rival claims.
 - That pieces are joined wherever they can be, and the order of the pieces and of their codes.
 - Which reason a refusal gives, and the place that its message names.
+- Cost. An entry does no arithmetic for owners that it doesn't name, unless it brings a new denominator, and a report does none for owners in pieces that it leaves out.
 - The Go package. It passes values faithfully, and racing sales never oversell. Only questions run side by side, and `Close` waits for the calls in progress. No call leaves memory behind, even one that runs out of it. If an entry runs out, its register is freed and answers nothing more. If a question does, the register goes on. That needs a system that refuses an allocation, and Linux may end the process instead.
 
-tests/model.tests compares the whole library with a plain model, over generated entries. test/hosts.sh runs the Go tests, which include large catalogs and deeply nested medleys. They give the library an allocator, in hosts/go/internal/testheap, that can count its blocks, hold a call still, or fail.
+tests/model.tests compares the whole library with a plain model, over generated entries. test/hosts.sh runs the Go tests, which include large catalogs and deeply nested medleys. They give the library an allocator, in hosts/go/internal/testheap, that can count its blocks, hold a call still, or fail. test/rebuild.sh checks that Go notices a new build of the library.
