@@ -70,7 +70,7 @@ export fn add_claim(edit register: Register, song: Str, owner: Str, terms: Terms
 
   check_name("song", song)
   check_name("owner", owner)
-  register.enter(song, read_scope(terms), Move {
+  register.enter(song, read_scope(terms.territory, terms.period), Move {
     from: none,
     to: owner,
     share: read_share(terms.share),
@@ -108,7 +108,7 @@ export fn sell(edit register: Register, song: Str, seller: Str, buyer: Str, term
   check_name("seller", seller)
   check_name("buyer", buyer)
   move = Move { from: seller, to: buyer, share: read_share(terms.share) }
-  register.enter(song, read_scope(terms), move)
+  register.enter(song, read_scope(terms.territory, terms.period), move)
 
   prove every country: Country {
     every day: Day {
@@ -132,7 +132,7 @@ export fn withdraw(edit register: Register, song: Str, owner: Str, terms: Terms)
 
   check_name("song", song)
   check_name("owner", owner)
-  register.enter(song, read_scope(terms), Move {
+  register.enter(song, read_scope(terms.territory, terms.period), Move {
     from: owner,
     to: none,
     share: read_share(terms.share),
@@ -206,18 +206,32 @@ spec fn Piece.is_right(self, register: Register, song: Str) -> Bool {
     }
 }
 
-// The report covers a place once if the payee gets something there, and otherwise leaves it out.
-spec fn shows_all_for(report: [Piece], payee: Payee, register: Register, song: Str) -> Bool {
+// The report covers a place once if it's in the territory and period, and the payee gets something
+// there. Otherwise it leaves it out.
+spec fn shows_all_for(
+  report: [Piece],
+  payee: Payee,
+  register: Register,
+  song: Str,
+  territory: Territory,
+  period: Period,
+) -> Bool {
   every country: Country {
     every day: Day {
-      every shares: Shares {
-        if register.pays(song, country, day, shares) {
-          report.count(piece => piece.has(country, day)) == Int(shares.units(payee) > 0)
+      times = report.count(piece => piece.has(country, day))
+      if territory.has(country) and period.has(day) {
+        every shares: Shares {
+          if register.pays(song, country, day, shares) { times == Int(shares.units(payee) > 0) }
         }
+      } else {
+        times == 0
       }
     }
   }
 }
+
+const everywhere = Territory { is_except: true, codes: [] }
+const always = Period { first: none, last: none }
 
 // Returns pieces that cover each country and date once, in order of first date and then of first
 // country.
@@ -233,7 +247,7 @@ export fn pieces(register: Register, song: Str) -> List<Piece> fails Refusal {
     }
   }
 
-  pieces_for(register, song, none)
+  pieces_for(register, song, everywhere, always, none)
 }
 
 // Returns the pieces in which some of the song is unclaimed.
@@ -243,9 +257,11 @@ export fn shortfalls(register: Register, song: Str) -> List<Piece> fails Refusal
     every piece in result { piece.is_right(register, song) }
   }
 
-  claim if succeeds { shows_all_for(result, :unclaimed, register, song) }
+  claim if succeeds {
+    shows_all_for(result, :unclaimed, register, song, everywhere, always)
+  }
 
-  pieces_for(register, song, :unclaimed)
+  pieces_for(register, song, everywhere, always, :unclaimed)
 }
 
 // Returns the pieces in which claims exceed the whole of the song, or of a part of the medley.
@@ -255,13 +271,22 @@ export fn excesses(register: Register, song: Str) -> List<Piece> fails Refusal {
     every piece in result { piece.is_right(register, song) }
   }
 
-  claim if succeeds { shows_all_for(result, :disputed, register, song) }
+  claim if succeeds {
+    shows_all_for(result, :disputed, register, song, everywhere, always)
+  }
 
-  pieces_for(register, song, :disputed)
+  pieces_for(register, song, everywhere, always, :disputed)
 }
 
-fn pieces_for(register: Register, song: Str, payee: Payee?) -> List<Piece> {
-  claim succeeds == (song != "")
+// Returns the pieces, cut to a territory and a period. Those that then have the same dates and
+// shares are joined, and they're put in order after the cut.
+export fn pieces_in(
+  register: Register,
+  song: Str,
+  territory: Territory,
+  period: Period,
+) -> List<Piece> fails Refusal {
+  claim succeeds == (song != "" and territory.is_valid() and period.is_valid())
   claim if succeeds {
     every piece in result { piece.is_right(register, song) }
   }
@@ -269,13 +294,80 @@ fn pieces_for(register: Register, song: Str, payee: Payee?) -> List<Piece> {
   claim if succeeds {
     every country: Country {
       every day: Day {
-        register.reports(song, country, day, payee, result.count(piece => piece.has(country, day)))
+        result.count(piece => piece.has(country, day))
+          == Int(territory.has(country) and period.has(day))
+      }
+    }
+  }
+
+  pieces_for(register, song, territory, period, none)
+}
+
+// Returns the shortfalls, cut as in `pieces_in`.
+export fn shortfalls_in(
+  register: Register,
+  song: Str,
+  territory: Territory,
+  period: Period,
+) -> List<Piece> fails Refusal {
+  claim succeeds == (song != "" and territory.is_valid() and period.is_valid())
+  claim if succeeds {
+    every piece in result { piece.is_right(register, song) }
+  }
+
+  claim if succeeds {
+    shows_all_for(result, :unclaimed, register, song, territory, period)
+  }
+
+  pieces_for(register, song, territory, period, :unclaimed)
+}
+
+// Returns the excesses, cut as in `pieces_in`.
+export fn excesses_in(
+  register: Register,
+  song: Str,
+  territory: Territory,
+  period: Period,
+) -> List<Piece> fails Refusal {
+  claim succeeds == (song != "" and territory.is_valid() and period.is_valid())
+  claim if succeeds {
+    every piece in result { piece.is_right(register, song) }
+  }
+
+  claim if succeeds {
+    shows_all_for(result, :disputed, register, song, territory, period)
+  }
+
+  pieces_for(register, song, territory, period, :disputed)
+}
+
+fn pieces_for(
+  register: Register,
+  song: Str,
+  territory: Territory,
+  period: Period,
+  payee: Payee?,
+) -> List<Piece> {
+  claim succeeds == (song != "" and territory.is_valid() and period.is_valid())
+  claim if succeeds {
+    every piece in result { piece.is_right(register, song) }
+  }
+
+  claim if succeeds {
+    every country: Country {
+      every day: Day {
+        times = result.count(piece => piece.has(country, day))
+        if territory.has(country) and period.has(day) {
+          register.reports(song, country, day, payee, times)
+        } else {
+          times == 0
+        }
       }
     }
   }
 
   check_name("song", song)
-  found = register.pieces(song, payee)
+  found = register.pieces(song, read_scope(territory, period), payee)
   var listed = List<Piece>()
   for at, piece in found {
     invariant every country: Country {

@@ -1,8 +1,6 @@
 import big
 import ./src/input { Share }
 
-const everywhere = Territory { is_except: true, codes: [] }
-const always = Period { first: none, last: none }
 const june = Date { year: 2027, month: 6, day: 1 }
 
 fn share(numerator: Int, denominator: Int) -> Share {
@@ -116,6 +114,9 @@ test "no input makes a call panic" (given: Terms, country: Text, date: Date) {
   var register = new_register()
   add_claim(edit register, "tide", "ann", given) catch e { expect e.reason is :invalid }
   _ = shares_at(register, "tide", country, date) catch e { expect e.reason is :invalid }
+  _ = pieces_in(register, "tide", given.territory, given.period) catch e {
+    expect e.reason is :invalid
+  }
 }
 
 fn part(song: Str, numerator: Int, denominator: Int) -> Ingredient {
@@ -274,4 +275,52 @@ test "a medley is cut wherever one of its parts is" {
     "all but [FR] 2027-6-1..: bo 3/4, unclaimed 1/4",
     "FR 2027-6-1..: ann 1/4, bo 3/4",
   ]
+}
+
+const all_june = Period { first: june, last: Date { year: 2027, month: 6, day: 30 } }
+
+fn from_month(month: Int) -> Period {
+  Period { first: Date { year: 2027, month, day: 1 }, last: none }
+}
+
+test "a report on a part is joined and put in order after the cut" {
+  var register = new_register()
+  add_claim(edit register, "tide", "ann", terms(1, 2, only(["DE"]), from_month(1)))
+  add_claim(edit register, "tide", "ann", terms(1, 2, only(["FR"]), from_month(3)))
+  add_claim(edit register, "tide", "bo", terms(1, 1, only(["BE"]), from_month(5)))
+  add_claim(edit register, "tide", "cy", terms(1, 1, only(["AT", "US"])))
+
+  asked = only(["US", "FR", "DE", "BE"])
+  joined = "DE FR 2027-6-1..2027-6-30: ann 1/2, unclaimed 1/2"
+  expect listed(pieces_in(register, "tide", asked, all_june))
+    == ["BE 2027-6-1..2027-6-30: bo 1", joined, "US 2027-6-1..2027-6-30: cy 1"]
+  expect listed(shortfalls_in(register, "tide", asked, all_june)) == [joined]
+  expect excesses_in(register, "tide", asked, all_june).is_empty()
+}
+
+test "a cut doesn't join disputes between different rivals" {
+  var register = new_register()
+  add_claim(edit register, "tide", "ann", terms(1, 1))
+  add_claim(edit register, "tide", "bo", terms(1, 4, only(["DE"]), from_month(1)))
+  add_claim(edit register, "tide", "cy", terms(1, 4, only(["FR"]), from_month(2)))
+  add_claim(edit register, "tide", "bo", terms(2, 8, only(["GB"]), from_month(3)))
+
+  expect listed(excesses_in(register, "tide", everywhere, all_june)) == [
+    "DE GB 2027-6-1..2027-6-30: disputed 1 (ann claims 1 of tide, bo claims 1/4 of tide)",
+    "FR 2027-6-1..2027-6-30: disputed 1 (ann claims 1 of tide, cy claims 1/4 of tide)",
+  ]
+}
+
+test "a report's territory and period are checked as an entry's are" {
+  (territory, period) = each(
+    (only([]), always),
+    (except(["fr"]), always),
+    (everywhere, from_month(13)),
+    (everywhere, Period { first: all_june.last, last: june }),
+  )
+
+  register = new_register()
+  expect pieces_in(register, "tide", territory, period) fails Refusal { reason: :invalid, .. }
+  expect shortfalls_in(register, "tide", territory, period) fails Refusal { reason: :invalid, .. }
+  expect excesses_in(register, "tide", territory, period) fails Refusal { reason: :invalid, .. }
 }

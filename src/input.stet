@@ -132,15 +132,17 @@ spec fn Date.is_day(self, day: Int) -> Bool {
   }
 }
 
-pub fn read_scope(terms: Terms) -> Scope fails Refusal {
-  claim succeeds == (terms.territory.is_valid() and terms.period.is_valid())
+pub fn read_scope(territory: Territory, period: Period) -> Scope fails Refusal {
+  claim succeeds == (territory.is_valid() and period.is_valid())
   claim if succeeds {
     every country: Country {
-      every day: Day { result.has(country, day) == terms.has(country, day) }
+      every day: Day {
+        result.has(country, day) == (territory.has(country) and period.has(day))
+      }
     }
   }
 
-  Scope { countries: read_territory(terms.territory), days: read_period(terms.period) }
+  Scope { countries: read_territory(territory), days: read_period(period) }
 }
 
 fn read_territory(territory: Territory) -> Countries fails Refusal {

@@ -1,7 +1,7 @@
 // Divides territory and time into pieces, in each of which a song's shares are the same.
 
 import ./atlas { Atlas }
-import ./places { Countries, Country, Day, Scope }
+import ./places { Countries, Country, Day, Days, Scope }
 import ./regions { are_together, regions_of }
 import ./runs { Run, are_right, covers_each_day_once, is_reported, owners_in, runs_in }
 import ./shares { Payee, Shares }
@@ -9,12 +9,19 @@ import ./split { Split }
 
 pub data Piece { scope: Scope, shares: Shares }
 
-// Takes the songs that this one comes from, and the atlas of each. Each piece lasts as long as its
-// shares do, and has all the countries with those shares for just those days. So the pieces depend
-// only on the shares, and not on the entries that led to them. They're in order of first day, and
-// then of first country. Given a payee, it returns only the pieces in which they get something.
-pub fn pieces_of(sources: Split, atlases: [read Atlas], payee: Payee?) -> List<Piece> {
+// Takes the songs that this one comes from, and the atlas of each, and divides just the scope.
+// Within that, each piece lasts as long as its shares do, and has all the countries with those
+// shares for just those days. So the pieces depend only on the shares, and not on the entries that
+// led to them. They're in order of first day, and then of first country. Given a payee, it returns
+// only the pieces in which they get something.
+pub fn pieces_of(
+  sources: Split,
+  atlases: [read Atlas],
+  scope: Scope,
+  payee: Payee?,
+) -> List<Piece> {
   proved require sources.is_exact()
+  proved require any country: Country { scope.countries.has(country) }
   require atlases.size == sources.parts.size
   claim every piece in result {
     any country: Country { piece.scope.countries.has(country) }
@@ -23,7 +30,7 @@ pub fn pieces_of(sources: Split, atlases: [read Atlas], payee: Payee?) -> List<P
   claim every country: Country {
     every day: Day {
       result.count(piece => piece.scope.has(country, day))
-        == Int(is_reported(owners_in(atlases, country, day), payee))
+        == Int(scope.has(country, day) and is_reported(owners_in(atlases, country, day), payee))
     }
   }
 
@@ -37,7 +44,7 @@ pub fn pieces_of(sources: Split, atlases: [read Atlas], payee: Payee?) -> List<P
     }
   }
 
-  groups = group_runs(sources, atlases, payee)
+  groups = group_runs(sources, atlases, scope, payee)
   spec entries = groups.entry_list()
   prove every group in entries {
     every country: Country {
@@ -113,15 +120,18 @@ fn with_shares(groups: Groups) -> List<Piece> {
   pieces
 }
 
-fn group_runs(sources: Split, atlases: [read Atlas], payee: Payee?) -> Groups {
+fn group_runs(sources: Split, atlases: [read Atlas], scope: Scope, payee: Payee?) -> Groups {
   proved require sources.is_exact()
+  proved require any country: Country { scope.countries.has(country) }
   require atlases.size == sources.parts.size
   claim every _, countries in result {
     any country: Country { countries.has(country) }
   }
 
   claim every country: Country {
-    every day: Day { times_covered(result, country, day) == 1 }
+    every day: Day {
+      times_covered(result, country, day) == Int(scope.has(country, day))
+    }
   }
 
   claim every country: Country {
@@ -131,7 +141,7 @@ fn group_runs(sources: Split, atlases: [read Atlas], payee: Payee?) -> Groups {
   }
 
   var groups = Groups()
-  regions = regions_of(atlases)
+  regions = regions_of(atlases, scope.countries)
   for at, region in regions {
     invariant every _, countries in groups {
       any country: Country { countries.has(country) }
@@ -139,7 +149,8 @@ fn group_runs(sources: Split, atlases: [read Atlas], payee: Payee?) -> Groups {
 
     invariant every country: Country {
       every day: Day {
-        times_covered(groups, country, day) == regions[..at].count(done => done.has(country))
+        times_covered(groups, country, day)
+          == if scope.days.has(day) { regions[..at].count(done => done.has(country)) } else { 0 }
       }
     }
 
@@ -150,7 +161,7 @@ fn group_runs(sources: Split, atlases: [read Atlas], payee: Payee?) -> Groups {
     }
 
     first = region.first() else panic("a region has a country")
-    runs = runs_in(first, sources, atlases, payee)
+    runs = runs_in(first, scope.days, sources, atlases, payee)
     prove every country: Country {
       every day: Day {
         if region.has(country) {
@@ -171,14 +182,14 @@ fn group_runs(sources: Split, atlases: [read Atlas], payee: Payee?) -> Groups {
       if region.has(country) { regions[..at].count(done => done.has(country)) == 0 }
     }
 
-    add_region(edit groups, region, runs)
+    add_region(edit groups, region, scope.days, runs)
   }
 
   groups
 }
 
-fn add_region(edit groups: Groups, region: Countries, runs: [Run]) {
-  proved require covers_each_day_once(runs)
+fn add_region(edit groups: Groups, region: Countries, period: Days, runs: [Run]) {
+  proved require covers_each_day_once(runs, period)
   proved require every country: Country {
     every day: Day {
       if region.has(country) { times_covered(groups, country, day) == 0 }
@@ -196,7 +207,11 @@ fn add_region(edit groups: Groups, region: Countries, runs: [Run]) {
   claim every country: Country {
     every day: Day {
       times_covered(groups, country, day)
-        == if region.has(country) { 1 } else { times_covered(old groups, country, day) }
+        == if region.has(country) {
+          Int(period.has(day))
+        } else {
+          times_covered(old groups, country, day)
+        }
     }
   }
 

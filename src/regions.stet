@@ -3,20 +3,24 @@
 import ./atlas { Atlas }
 import ./places { Countries, Country }
 
-// No region is empty, and each country is in exactly one.
-pub spec fn is_partition(regions: [Countries]) -> Bool {
+// No region is empty. Each of these countries is in exactly one, and no other is in any.
+pub spec fn is_partition(regions: [Countries], countries: Countries) -> Bool {
   (every region in regions {
     any country: Country { region.has(country) }
-  }) and every country: Country { regions.count(region => region.has(country)) == 1 }
+  })
+    and every country: Country {
+      regions.count(region => region.has(country)) == Int(countries.has(country))
+    }
 }
 
 pub spec fn are_together(regions: [Countries], one: Country, other: Country) -> Bool {
   any region in regions { region.has(one) and region.has(other) }
 }
 
-// Lays the atlases' zones over one another.
-pub fn regions_of(atlases: [read Atlas]) -> List<Countries> {
-  claim is_partition(result)
+// Lays the atlases' zones over one another, in just these countries.
+pub fn regions_of(atlases: [read Atlas], countries: Countries) -> List<Countries> {
+  proved require any country: Country { countries.has(country) }
+  claim is_partition(result, countries)
   claim every one: Country {
     every other: Country {
       if are_together(result, one, other) {
@@ -25,17 +29,17 @@ pub fn regions_of(atlases: [read Atlas]) -> List<Countries> {
     }
   }
 
-  var regions: List<Countries> = [Countries.all()]
+  var regions: List<Countries> = [countries]
   for atlas in atlases {
-    for zone in atlas.zone_countries() { cut_along(edit regions, zone) }
+    for zone in atlas.zone_countries() { cut_along(edit regions, countries, zone) }
   }
 
   regions
 }
 
-fn cut_along(edit regions: List<Countries>, zone: Countries) {
-  proved require is_partition(regions)
-  claim is_partition(regions)
+fn cut_along(edit regions: List<Countries>, countries: Countries, zone: Countries) {
+  proved require is_partition(regions, countries)
+  claim is_partition(regions, countries)
   claim every one: Country {
     every other: Country {
       if are_together(regions, one, other) {

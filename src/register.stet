@@ -170,15 +170,17 @@ pub fn Register.shares(self, song: Str, country: Country, day: Day) -> Shares {
   shares
 }
 
-// Returns the pieces in which the payee gets something, or with no payee, all of them.
-pub fn Register.pieces(self, song: Str, payee: Payee?) -> List<Piece> {
+// Returns the pieces of the scope in which the payee gets something, or with no payee, all of them.
+pub fn Register.pieces(self, song: Str, scope: Scope, payee: Payee?) -> List<Piece> {
+  proved require any country: Country { scope.countries.has(country) }
   claim every piece in result {
     any country: Country { piece.scope.countries.has(country) }
   }
 
   claim every country: Country {
     every day: Day {
-      @reports(song, country, day, payee, result.count(piece => piece.scope.has(country, day)))
+      times = result.count(piece => piece.scope.has(country, day))
+      if scope.has(country, day) { @reports(song, country, day, payee, times) } else { times == 0 }
     }
   }
 
@@ -186,7 +188,7 @@ pub fn Register.pieces(self, song: Str, payee: Payee?) -> List<Piece> {
 
   sources = @recipes.sources(song)
   atlases = sources.parts.map(source => @atlas(source.name))
-  pieces = pieces_of(sources, atlases, payee)
+  pieces = pieces_of(sources, atlases, scope, payee)
   prove every piece in pieces {
     every country: Country {
       every day: Day {
@@ -199,7 +201,8 @@ pub fn Register.pieces(self, song: Str, payee: Payee?) -> List<Piece> {
 
   prove every country: Country {
     every day: Day {
-      @reports(song, country, day, payee, pieces.count(piece => piece.scope.has(country, day)))
+      times = pieces.count(piece => piece.scope.has(country, day))
+      if scope.has(country, day) { @reports(song, country, day, payee, times) } else { times == 0 }
     }
   } by {
     reported_if_paid(self, song, country, day, sources, owners_in(atlases, country, day), payee)

@@ -1,7 +1,7 @@
 // Divides time into runs, in each of which a song's shares in one country are the same.
 
 import ./atlas { Atlas }
-import ./places { Country, Day, Days, first_day, last_day }
+import ./places { Country, Day, Days }
 import ./shares { Payee, Shares, is_due, units_due }
 import ./split { Split }
 import ./timeline { Timeline, more_days_do_no_harm }
@@ -50,17 +50,18 @@ pub spec fn Run.is_right(
 
 pub fn runs_in(
   country: Country,
+  period: Days,
   sources: Split,
   atlases: [read Atlas],
   payee: Payee?,
 ) -> List<Run> {
   proved require sources.is_exact()
   require atlases.size == sources.parts.size
-  claim covers_each_day_once(result)
+  claim covers_each_day_once(result, period)
   claim every run in result { run.is_right(country, sources, atlases, payee) }
 
   timelines = atlases.map(atlas => atlas.timeline(country))
-  changes = changes_in(timelines)
+  changes = changes_in(timelines, period)
   var runs = List<Run>()
   for at, first in changes {
     invariant every run in runs {
@@ -74,7 +75,7 @@ pub fn runs_in(
     owners = timelines.map(timeline => timeline.on(first))
     shares = shares_to_report(sources, owners, payee)
     prove every day: Day {
-      if first <= day and (at + 1 == changes.size or day < changes[at + 1]) {
+      if first <= day <= period.last and (at + 1 == changes.size or day < changes[at + 1]) {
         are_right(shares, sources, owners_in(atlases, country, day), payee)
       }
     } by {
@@ -83,7 +84,7 @@ pub fn runs_in(
       prove owners_in(atlases, country, day) == owners
     }
 
-    go_on_with(edit runs, first, shares)
+    go_on_with(edit runs, period, first, shares)
   }
 
   runs
@@ -99,43 +100,55 @@ fn shares_to_report(sources: Split, owners: [read Split], payee: Payee?) -> Shar
   Shares.blend(sources, owners).in_lowest_terms()
 }
 
-// The days on which any of the owners may change, in order.
-fn changes_in(timelines: [read Timeline]) -> List<Day> {
-  claim timelines.is_empty() or result.first() == first_day
+// The period's first day, and those in it on which any of the owners may change, in order.
+fn changes_in(timelines: [read Timeline], period: Days) -> List<Day> {
+  claim timelines.is_empty() or result.first() == period.first
+  claim every day in result { period.has(day) }
   claim every j in 0..result.size {
     every i in 0..j { result[i] < result[j] }
   }
 
-  claim every timeline in timelines { timeline.changes_only_on(result) }
+  claim every timeline in timelines { timeline.changes_only_on(result, period) }
 
-  var changes = timelines.flat_map(timeline => timeline.first_days())
+  var changes = timelines.flat_map(timeline => timeline.first_days(period))
   changes.sort()
   changes.dedup()
   prove every timeline in timelines {
-    changes.has(first_day) and timeline.changes_only_on(changes)
+    changes.has(period.first) and timeline.changes_only_on(changes, period)
   } by {
-    more_days_do_no_harm(timeline, timeline.first_days(), changes)
+    more_days_do_no_harm(timeline, timeline.first_days(period), changes, period)
   }
 
   changes
 }
 
-// The runs are in order, with no gap and no overlap.
-pub spec fn covers_each_day_once(runs: [Run]) -> Bool {
-  runs.last()?.days.last == last_day
+// The runs are in order, and cover just the period, with no gap and no overlap.
+pub spec fn covers_each_day_once(runs: [Run], period: Days) -> Bool {
+  runs.last()?.days.last == period.last
+    and (every run in runs {
+      period.first <= run.days.first and run.days.last <= period.last
+    })
     and (every day: Day {
-      any run in runs { run.days.has(day) }
+      if period.has(day) {
+        any run in runs { run.days.has(day) }
+      }
     })
     and every j in 0..runs.size {
       every i in 0..j { runs[i].days.last < runs[j].days.first }
     }
 }
 
-// Gives every day from `first` on these shares.
-fn go_on_with(edit runs: List<Run>, first: Day, take shares: Shares?) {
-  proved require if runs.is_empty() { first == first_day } else { covers_each_day_once(runs) }
+// Gives the period's days from `first` on these shares.
+fn go_on_with(edit runs: List<Run>, period: Days, first: Day, take shares: Shares?) {
+  proved require period.has(first)
+  proved require if runs.is_empty() {
+    first == period.first
+  } else {
+    covers_each_day_once(runs, period)
+  }
+
   proved require every run in runs { run.days.first < first }
-  claim covers_each_day_once(runs) and every run in runs { run.days.first <= first }
+  claim covers_each_day_once(runs, period) and every run in runs { run.days.first <= first }
   claim every at, run in runs {
     every day: Day {
       if run.days.has(day) {
@@ -154,5 +167,5 @@ fn go_on_with(edit runs: List<Run>, first: Day, take shares: Shares?) {
     previous.days.last = first - 1
   }
 
-  runs.push(Run { days: Days { first, last: last_day }, shares })
+  runs.push(Run { days: Days { first, last: period.last }, shares })
 }

@@ -26,25 +26,29 @@ pub fn Timeline.has_owners(self) -> Bool {
   @spans.any(span => not span.owners.parts.is_empty())
 }
 
-// The days on which the owners may change, starting with the calendar's first.
-pub fn Timeline.first_days(self) -> List<Day> {
-  claim result.has(first_day) and @changes_only_on(result)
+// The first day of a period, and each later one in it on which the owners may change.
+pub fn Timeline.first_days(self, period: Days) -> List<Day> {
+  claim result.has(period.first) and @changes_only_on(result, period)
+  claim every day in result { period.has(day) }
 
-  @spans.map(span => span.first)
+  spans = @spans[@index_of(period.first)..@index_of(period.last) + 1]
+  spans.map(span => max(span.first, period.first))
 }
 
-pub spec fn Timeline.changes_only_on(self, days: [Day]) -> Bool {
+pub spec fn Timeline.changes_only_on(self, days: [Day], period: Days) -> Bool {
   opaque
   every from: Day {
     every to: Day {
-      if from <= to and not any day in days { from < day <= to } { @on(from) == @on(to) }
+      if period.first <= from <= to <= period.last and not any day in days { from < day <= to } {
+        @on(from) == @on(to)
+      }
     }
   }
 }
 
-pub proof fn more_days_do_no_harm(timeline: Timeline, days: [Day], more: [Day]) {
-  require timeline.changes_only_on(days) and every day in days { more.has(day) }
-  claim timeline.changes_only_on(more)
+pub proof fn more_days_do_no_harm(timeline: Timeline, days: [Day], more: [Day], period: Days) {
+  require timeline.changes_only_on(days, period) and every day in days { more.has(day) }
+  claim timeline.changes_only_on(more, period)
 }
 
 // Returns the first run of these days on which the move isn't allowed.

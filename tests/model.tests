@@ -4,12 +4,12 @@
 import big
 import random
 import /song_rights {
-  Piece, add_claim, excesses, new_register, pieces, sell, set_medley, shares_at, shortfalls,
-  withdraw,
+  Piece, add_claim, excesses, excesses_in, new_register, pieces, pieces_in, sell, set_medley,
+  shares_at, shortfalls, shortfalls_in, withdraw,
 }
 import /src/input { Date, Ingredient, Period, Share, Terms }
 import /src/places { Territory }
-import /src/refusal { Reason }
+import /src/refusal { Reason, Refusal }
 import /src/register { Register }
 import /src/shares { Shares }
 
@@ -242,19 +242,23 @@ fn in_order(date: Date) -> (Int, Int, Int) { (date.year, date.month, date.day) }
 
 fn first_date(piece: Piece) -> Date { piece.period.first else on(0, 1, 1) }
 
-fn is_in(piece: Piece, code: Str) -> Bool {
-  piece.territory.codes.has(code) != piece.territory.is_except
+fn last_date(piece: Piece) -> Date { piece.period.last else on(9999, 12, 31) }
+
+fn is_in(territory: Territory, code: Str) -> Bool {
+  territory.codes.has(code) != territory.is_except
 }
 
 fn covers(piece: Piece, code: Str, date: Date) -> Bool {
-  last = piece.period.last else on(9999, 12, 31)
-  is_in(piece, code) and in_order(first_date(piece)) <= in_order(date) <= in_order(last)
+  is_in(piece.territory, code)
+    and in_order(first_date(piece)) <= in_order(date) <= in_order(last_date(piece))
 }
 
 // AB is the first of the countries that no entry names.
-fn first_code(piece: Piece) -> Text {
-  (codes + ["AB"]).filter(code => is_in(piece, code)).min() else panic("a piece has no country")
+fn codes_of(piece: Piece) -> List<Text> {
+  (codes + ["AB"]).filter(code => is_in(piece.territory, code)).sorted()
 }
+
+fn first_code(piece: Piece) -> Text { codes_of(piece).min() else panic("a piece has no country") }
 
 fn expect_same(register: Register, model: Model, song: Song) {
   all = pieces(register, song.name)
@@ -287,6 +291,57 @@ fn expect_same(register: Register, model: Model, song: Song) {
   expect excesses(register, song.name) == all.filter(piece => payout_of(piece.shares).disputed > 0)
 }
 
+data PlainPiece { first: (Int, Int, Int), last: (Int, Int, Int), codes: List<Text>, payout: Payout }
+
+fn plain(piece: Piece) -> PlainPiece {
+  PlainPiece {
+    first: in_order(first_date(piece)),
+    last: in_order(last_date(piece)),
+    codes: codes_of(piece),
+    payout: payout_of(piece.shares),
+  }
+}
+
+// Cuts a whole report, joins the pieces that are then alike, and puts them in order.
+fn cut_to(report: [Piece], territory: Territory, period: Period) -> List<PlainPiece> {
+  var kept = List<PlainPiece>()
+  for piece in report {
+    var cut = plain(piece)
+    cut.codes.retain(code => is_in(territory, code))
+    if period.first is some(date) and in_order(date) > cut.first { cut.first = in_order(date) }
+    if period.last is some(date) and in_order(date) < cut.last { cut.last = in_order(date) }
+    if cut.codes.is_empty() or cut.last < cut.first { continue }
+
+    alike = kept.find_where(
+      other => other.first == cut.first and other.last == cut.last and other.payout == cut.payout
+    )
+    if alike is some(at) {
+      kept[at].codes = (kept[at].codes + cut.codes).sorted()
+    } else {
+      kept.push(cut)
+    }
+  }
+
+  kept.sorted_by(piece => (piece.first, piece.codes[0]))
+}
+
+// Asks for each report in the deal's territory and period.
+fn expect_same_part(register: Register, song: Str, deal: Deal) {
+  Terms { territory, period, .. } = deal.terms()
+  if deal.places().is_empty() {
+    expect pieces_in(register, song, territory, period) fails Refusal { reason: :invalid, .. }
+    return
+  }
+
+  for (part, report) in [
+    (pieces_in(register, song, territory, period), pieces(register, song)),
+    (shortfalls_in(register, song, territory, period), shortfalls(register, song)),
+    (excesses_in(register, song, territory, period), excesses(register, song)),
+  ] {
+    expect part.map(plain) == cut_to(report, territory, period)
+  }
+}
+
 // Returns the steps that were accepted.
 fn expect_agreement(steps: [Step]) -> List<Step> {
   var register = new_register(), model = Model {}, accepted = List<Step>()
@@ -305,6 +360,12 @@ fn expect_agreement(steps: [Step]) -> List<Step> {
   }
 
   for song in Song.all { expect_same(register, model, song) }
+  for at, step in steps {
+    if step is :claims(_, deal) | :withdraws(_, deal) {
+      expect_same_part(register, Song.all[at % 4].name, deal)
+    }
+  }
+
   accepted
 }
 
