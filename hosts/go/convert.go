@@ -59,17 +59,21 @@ func (a *arguments) share(share *big.Rat) C.song_rights_Share {
 }
 
 func (a *arguments) terms(terms Terms) C.song_rights_Terms {
-	codes := make([]C.song_rights_Text, len(terms.Territory.Countries))
-	for i, code := range terms.Territory.Countries {
+	return C.song_rights_Terms{
+		territory: a.territory(terms.Territory),
+		share:     a.share(terms.Share),
+		period:    periodToC(terms.Period),
+	}
+}
+
+func (a *arguments) territory(territory Territory) C.song_rights_Territory {
+	codes := make([]C.song_rights_Text, len(territory.Countries))
+	for i, code := range territory.Countries {
 		codes[i] = a.text(code)
 	}
-	return C.song_rights_Terms{
-		share: a.share(terms.Share),
-		territory: C.song_rights_Territory{
-			is_except: C.bool(terms.Territory.Except),
-			codes:     C.song_rights_TextList{data: lend(a, codes), size: C.size_t(len(codes))},
-		},
-		period: C.song_rights_Period{first: endToC(terms.Period.First), last: endToC(terms.Period.Last)},
+	return C.song_rights_Territory{
+		is_except: C.bool(territory.Except),
+		codes:     C.song_rights_TextList{data: lend(a, codes), size: C.size_t(len(codes))},
 	}
 }
 
@@ -83,6 +87,10 @@ func (a *arguments) parts(parts []Part) C.song_rights_IngredientSlice {
 
 func dateToC(date Date) C.song_rights_Date {
 	return C.song_rights_Date{year: C.int64_t(date.Year), month: C.int64_t(date.Month), day: C.int64_t(date.Day)}
+}
+
+func periodToC(period Period) C.song_rights_Period {
+	return C.song_rights_Period{first: endToC(period.First), last: endToC(period.Last)}
 }
 
 func endToC(date Date) C.song_rights_DateOrNone {

@@ -164,3 +164,23 @@ func TestAReportDoesNoWorkForOwnersInPiecesThatItLeavesOut(t *testing.T) {
 		}
 	}
 }
+
+// Working out the other countries would cost 26 times as much, and the other dates 50 times.
+func TestAReportOnAPartDoesNoWorkForPiecesOutsideIt(t *testing.T) {
+	WithoutHeaps(t)
+	register := withLongMix(t)
+	must(t, register.Claim("song 0", "rival", worldwide(1, 2)))
+	question := testheap.AllocationsIn(func() { must(t, errorOf(register.SharesAt("Mix", "FR", january.Last))) })
+	for name, report := range map[string]cutReport{
+		"PiecesIn": register.PiecesIn, "ShortfallsIn": register.ShortfallsIn, "ExcessesIn": register.ExcessesIn,
+	} {
+		cost := testheap.AllocationsIn(func() {
+			if pieces, err := report("Mix", Only("FR"), january); err != nil || len(pieces) != 31 {
+				t.Fatalf("%s: got %d pieces and %v", name, len(pieces), err)
+			}
+		})
+		if cost > 2*31*question {
+			t.Errorf("%s: %d allocations for 31 pieces, and %d for one question", name, cost, question)
+		}
+	}
+}

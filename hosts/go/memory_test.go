@@ -36,6 +36,9 @@ var calls = []call{
 	{"Pieces", "mix", false, func(r *Register, song string) error { return errorOf(r.Pieces(song)) }},
 	{"Shortfalls", "mix", false, func(r *Register, song string) error { return errorOf(r.Shortfalls(song)) }},
 	{"Excesses", "mix", false, func(r *Register, song string) error { return errorOf(r.Excesses(song)) }},
+	{"PiecesIn", "mix", false, func(r *Register, song string) error { return errorOf(r.PiecesIn(song, Only("FR"), allJune)) }},
+	{"ShortfallsIn", "mix", false, func(r *Register, song string) error { return errorOf(r.ShortfallsIn(song, Only("FR"), allJune)) }},
+	{"ExcessesIn", "mix", false, func(r *Register, song string) error { return errorOf(r.ExcessesIn(song, Only("FR"), allJune)) }},
 }
 
 // stocked returns a register with a shortfall, a dispute and a medley.

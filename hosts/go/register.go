@@ -125,37 +125,70 @@ func (r *Register) SharesAt(song, country string, date Date) (Shares, error) {
 // first country. A piece lasts as long as its shares do, and has all the countries with those
 // shares for just those dates.
 func (r *Register) Pieces(song string) ([]Piece, error) {
-	return r.report(song, func(scratch *heap, song C.song_rights_Str, result *C.song_rights_PieceListOrRefusal) status {
-		return C.song_rights_try_pieces(scratch, r.handle, song, result)
+	return r.report(song, Everywhere(), Period{}, func(q question) status {
+		return C.song_rights_try_pieces(q.scratch, r.handle, q.song, q.result)
 	})
 }
 
 // Shortfalls returns the pieces in which some of the song is unclaimed.
 func (r *Register) Shortfalls(song string) ([]Piece, error) {
-	return r.report(song, func(scratch *heap, song C.song_rights_Str, result *C.song_rights_PieceListOrRefusal) status {
-		return C.song_rights_try_shortfalls(scratch, r.handle, song, result)
+	return r.report(song, Everywhere(), Period{}, func(q question) status {
+		return C.song_rights_try_shortfalls(q.scratch, r.handle, q.song, q.result)
 	})
 }
 
 // Excesses returns the pieces in which claims exceed the whole of the song, or of a part of the
 // medley.
 func (r *Register) Excesses(song string) ([]Piece, error) {
-	return r.report(song, func(scratch *heap, song C.song_rights_Str, result *C.song_rights_PieceListOrRefusal) status {
-		return C.song_rights_try_excesses(scratch, r.handle, song, result)
+	return r.report(song, Everywhere(), Period{}, func(q question) status {
+		return C.song_rights_try_excesses(q.scratch, r.handle, q.song, q.result)
 	})
 }
 
-func (r *Register) report(song string, call func(*heap, C.song_rights_Str, *C.song_rights_PieceListOrRefusal) status) ([]Piece, error) {
+// PiecesIn returns a song's Pieces, cut to a territory and a period. Those that then have the same
+// dates and shares are joined, and they're put in order after the cut. The pieces that lie outside
+// are never worked out.
+func (r *Register) PiecesIn(song string, territory Territory, period Period) ([]Piece, error) {
+	return r.report(song, territory, period, func(q question) status {
+		return C.song_rights_try_pieces_in(q.scratch, r.handle, q.song, q.territory, q.period, q.result)
+	})
+}
+
+// ShortfallsIn returns a song's Shortfalls, cut as in PiecesIn.
+func (r *Register) ShortfallsIn(song string, territory Territory, period Period) ([]Piece, error) {
+	return r.report(song, territory, period, func(q question) status {
+		return C.song_rights_try_shortfalls_in(q.scratch, r.handle, q.song, q.territory, q.period, q.result)
+	})
+}
+
+// ExcessesIn returns a song's Excesses, cut as in PiecesIn.
+func (r *Register) ExcessesIn(song string, territory Territory, period Period) ([]Piece, error) {
+	return r.report(song, territory, period, func(q question) status {
+		return C.song_rights_try_excesses_in(q.scratch, r.handle, q.song, q.territory, q.period, q.result)
+	})
+}
+
+// A question holds the arguments of a call for a report.
+type question struct {
+	scratch   *heap
+	song      C.song_rights_Str
+	territory *C.song_rights_Territory
+	period    *C.song_rights_Period
+	result    *C.song_rights_PieceListOrRefusal
+}
+
+func (r *Register) report(song string, territory Territory, period Period, call func(question) status) ([]Piece, error) {
 	var args arguments
 	defer args.Unpin()
-	cSong := args.str(song)
+	cSong, cTerritory, cPeriod := args.str(song), args.territory(territory), periodToC(period)
 	scratch, err := newHeap()
 	if err != nil {
 		return nil, err
 	}
 	defer freeHeap(scratch)
 	var result C.song_rights_PieceListOrRefusal
-	if err := r.ask(&args, func() status { return call(scratch, cSong, &result) }); err != nil {
+	err = r.ask(&args, func() status { return call(question{scratch, cSong, &cTerritory, &cPeriod, &result}) })
+	if err != nil {
 		return nil, err
 	}
 	if result.kind == C.song_rights_PieceListOrRefusal_failed {

@@ -13,7 +13,10 @@ import (
 	. "songrights"
 )
 
-var june = On(2027, time.June, 1)
+var (
+	june    = On(2027, time.June, 1)
+	allJune = Period{june, On(2027, time.June, 30)}
+)
 
 func open(t testing.TB) *Register {
 	t.Helper()
@@ -47,6 +50,18 @@ func wantError(t *testing.T, err, kind error, message string) {
 	t.Helper()
 	if !errors.Is(err, kind) || err.Error() != message {
 		t.Errorf("got the error %q, want %q", err, message)
+	}
+}
+
+// A cutReport is one of a register's PiecesIn, ShortfallsIn and ExcessesIn.
+type cutReport func(string, Territory, Period) ([]Piece, error)
+
+func wantCut(t *testing.T, report cutReport, song string, territory Territory, period Period, want ...string) {
+	t.Helper()
+	pieces, err := report(song, territory, period)
+	must(t, err)
+	if fmt.Sprintf("%q", pieces) != fmt.Sprintf("%q", want) {
+		t.Errorf("%s %s, %s: got %q, want %q", song, territory, period, pieces, want)
 	}
 }
 
@@ -113,6 +128,39 @@ func TestReports(t *testing.T) {
 	check(register.Pieces, short, "everywhere except BE FR, from 2027-06-01: ann 1", over, "in BE FR, from 2027-07-01: ann 1")
 	check(register.Shortfalls, short)
 	check(register.Excesses, over)
+}
+
+func TestAReportIsCutAndThenJoined(t *testing.T) {
+	register := open(t)
+	march := On(2027, time.March, 1)
+	must(t, register.Claim("Tide", "Ann", Terms{big.NewRat(1, 2), Only("DE"), Period{First: On(2027, time.January, 1)}}))
+	must(t, register.Claim("Tide", "Ann", Terms{big.NewRat(1, 2), Only("FR"), Period{First: march}}))
+
+	for _, report := range []cutReport{register.PiecesIn, register.ShortfallsIn} {
+		wantCut(t, report, "Tide", Only("DE", "FR"), allJune,
+			"in DE FR, from 2027-06-01 through 2027-06-30: Ann 1/2, unclaimed 1/2")
+		wantCut(t, report, "Tide", Only("FR"), Period{Last: march},
+			"in FR, through 2027-02-28: unclaimed 1",
+			"in FR, from 2027-03-01 through 2027-03-01: Ann 1/2, unclaimed 1/2")
+	}
+	for _, report := range []cutReport{register.PiecesIn, register.ShortfallsIn, register.ExcessesIn} {
+		wantError(t, errorOf(report("Tide", Everywhere(), Period{allJune.Last, june})), ErrInvalid,
+			"invalid: the period ends before it begins")
+		wantError(t, errorOf(report("Tide", Territory{}, allJune)), ErrInvalid, "invalid: the territory has no countries")
+		wantError(t, errorOf(report("Tide", Only("\xff"), allJune)), ErrInvalid, `invalid: "\xff" isn't UTF-8`)
+	}
+}
+
+func TestAnExcessOnTheLastDayOfAMonth(t *testing.T) {
+	register := open(t)
+	must(t, register.Claim("Tide", "Ann", worldwide(1, 1)))
+	must(t, register.Claim("Tide", "Bo", Terms{big.NewRat(1, 4), Only("GB"), Period{First: allJune.Last}}))
+
+	wantCut(t, register.ExcessesIn, "Tide", Everywhere(), allJune,
+		"in GB, from 2027-06-30 through 2027-06-30: disputed 1 (Ann claims 1 of Tide, Bo claims 1/4 of Tide)")
+	wantCut(t, register.ExcessesIn, "Tide", Everywhere(), Period{Last: On(2027, time.June, 29)})
+	wantCut(t, register.ExcessesIn, "Tide", EverywhereExcept("GB"), Period{})
+	wantCut(t, register.ShortfallsIn, "Tide", Everywhere(), allJune)
 }
 
 func TestAReportGivesBackTheTermsThatWereEntered(t *testing.T) {

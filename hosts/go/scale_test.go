@@ -131,6 +131,43 @@ func TestAMedleyOfManySongs(t *testing.T) {
 	})
 }
 
+var january = Period{On(2027, time.January, 1), On(2027, time.January, 31)}
+
+// withLongMix returns a register whose "Mix" has 40 songs, and 38,726 pieces.
+func withLongMix(t *testing.T) *Register {
+	register := open(t)
+	var parts []Part
+	for s := range 40 {
+		song, writer := fmt.Sprint("song ", s), fmt.Sprint("writer ", s)
+		must(t, register.Claim(song, writer, worldwide(9, 10)))
+		for n := 39*s + 1; n <= 39*s+39; n++ {
+			first := On(time.Date(2023, 1, 1+n, 0, 0, 0, 0, time.UTC).Date())
+			terms := Terms{big.NewRat(1, 100), EverywhereExcept(country(n % 25)), Period{First: first}}
+			must(t, register.Sell(song, writer, fmt.Sprint("buyer ", n%200), terms))
+		}
+		parts = append(parts, Part{song, big.NewRat(1, 40)})
+	}
+	must(t, register.SetMedley("Mix", parts...))
+	return register
+}
+
+func TestClosingAMonthOfALongMix(t *testing.T) {
+	register := withLongMix(t)
+	var short []Piece
+	var err error
+	timed(t, "its shortfalls", func() { short, err = register.ShortfallsIn("Mix", Only("FR"), january) })
+	if err != nil || len(short) != 31 {
+		t.Fatalf("got %d pieces and %v", len(short), err)
+	}
+	for at, piece := range short {
+		date := On(2027, time.January, 1+at)
+		if piece.Territory.String() != "in FR" || piece.Period != (Period{date, date}) || piece.Shares.Unclaimed.RatString() != "1/10" {
+			t.Errorf("on %s: got %s", date, piece)
+		}
+		wantShares(t, register, "Mix", "FR", date, piece.Shares.String())
+	}
+}
+
 func TestDeeplyNestedMedleys(t *testing.T) {
 	const depth = 2000
 	register := open(t)
