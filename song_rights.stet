@@ -6,21 +6,42 @@ must only panic explicitly
 
 import ./src/input {
   Date, Ingredient, Period, Terms, check_name, is_made_of, is_valid_recipe, read_country, read_day,
-  read_recipe, read_scope, read_share,
+  read_recipe, read_scope, read_share, read_world,
 }
-import ./src/places { Country, Day, Territory, is_code, is_code_of }
+import ./src/places { Countries, Country, Day, Territory, is_code, is_code_of }
 import ./src/recipes { contains, leads_through_a_part }
 import ./src/refusal { Refusal }
 import ./src/register { Register }
 import ./src/shares { Payee, Shares }
 import ./src/split { Move, sale_keeps_total }
 
+// Opens a register that takes any two capital letters as a country.
 export fn new_register() -> Register {
+  claim every country: Country { result.world.has(country) }
+  claim every code: Text { result.world.has_code(code) == is_code(code) }
   claim every song: Text {
     not result.is_medley(song) and not result.atlas(song).is_held()
   }
 
-  Register.empty()
+  Register.empty(Countries.all())
+}
+
+// Opens a register that takes only these countries.
+export fn new_register_with(countries: [Text]) -> Register fails Refusal {
+  claim succeeds == (countries.size > 0 and every code in countries { is_code(code) })
+  claim if succeeds {
+    every country: Country {
+      result.world.has(country) == any code in countries { is_code_of(code, country) }
+    }
+  }
+
+  claim if succeeds {
+    every song: Text {
+      not result.is_medley(song) and not result.atlas(song).is_held()
+    }
+  }
+
+  Register.empty(read_world(countries))
 }
 
 // The entry makes sense, isn't for a medley, and is allowed throughout its terms.
@@ -29,12 +50,12 @@ spec fn is_allowed(register: Register, song: Str, from: Text?, to: Text?, terms:
     and from != ""
     and to != ""
     and not register.is_medley(song)
-    and terms.territory.is_valid()
+    and terms.territory.is_valid(register.world)
     and terms.period.is_valid()
     and read_share(terms.share) returns share
     and every country: Country {
       every day: Day {
-        if terms.has(country, day) {
+        if terms.has(register.world, country, day) {
           register.owners(song, country, day).allows(Move { from, to, share })
         }
       }
@@ -54,11 +75,16 @@ spec fn is_entered(
     and (every country: Country {
       every day: Day {
         (was, now) = (before.owners(song, country, day), after.owners(song, country, day))
-        if terms.has(country, day) { Move { from, to, share }.turns(was, now) } else { now == was }
+        if terms.has(before.world, country, day) {
+          Move { from, to, share }.turns(was, now)
+        } else {
+          now == was
+        }
       }
     })
     and every other: Text { other == song or after.atlas(other) == before.atlas(other) }
     and identical(after.book(), before.book())
+    and identical(after.world, before.world)
 }
 
 // Adds a share to whatever the owner already holds. A claim that takes the song past the whole is
@@ -70,7 +96,7 @@ export fn add_claim(edit register: Register, song: Str, owner: Str, terms: Terms
 
   check_name("song", song)
   check_name("owner", owner)
-  register.enter(song, read_scope(terms.territory, terms.period), Move {
+  register.enter(song, read_scope(register.world, terms.territory, terms.period), Move {
     from: none,
     to: owner,
     share: read_share(terms.share),
@@ -91,7 +117,9 @@ export fn sell(edit register: Register, song: Str, seller: Str, buyer: Str, term
     read_share(terms.share) returns share and every country: Country {
       every day: Day {
         spec owners = (old register).owners(song, country, day)
-        if terms.has(country, day) { owners.covers(seller, share) and not owners.is_over() }
+        if terms.has(register.world, country, day) {
+          owners.covers(seller, share) and not owners.is_over()
+        }
       }
     }
   }
@@ -108,7 +136,7 @@ export fn sell(edit register: Register, song: Str, seller: Str, buyer: Str, term
   check_name("seller", seller)
   check_name("buyer", buyer)
   move = Move { from: seller, to: buyer, share: read_share(terms.share) }
-  register.enter(song, read_scope(terms.territory, terms.period), move)
+  register.enter(song, read_scope(register.world, terms.territory, terms.period), move)
 
   prove every country: Country {
     every day: Day {
@@ -132,7 +160,7 @@ export fn withdraw(edit register: Register, song: Str, owner: Str, terms: Terms)
 
   check_name("song", song)
   check_name("owner", owner)
-  register.enter(song, read_scope(terms.territory, terms.period), Move {
+  register.enter(song, read_scope(register.world, terms.territory, terms.period), Move {
     from: owner,
     to: none,
     share: read_share(terms.share),
@@ -161,6 +189,8 @@ export fn set_medley(edit register: Register, medley: Str, parts: [Ingredient]) 
       and (song == medley or register.book().get(song) == (old register).book().get(song))
   }
 
+  claim identical(register.world, old register.world)
+
   check_name("medley", medley)
   recipe = read_recipe(parts)
   proof leads_through_a_part(register.book(), recipe, medley)
@@ -170,7 +200,7 @@ export fn set_medley(edit register: Register, medley: Str, parts: [Ingredient]) 
 // Returns what a song pays in one country on one date.
 export fn shares_at(register: Register, song: Str, country: Str, date: Date) -> Shares
     fails Refusal {
-  claim succeeds == (song != "" and is_code(country) and date.is_valid())
+  claim succeeds == (song != "" and register.world.has_code(country) and date.is_valid())
   claim if succeeds { result.is_complete() }
   claim if succeeds {
     every named: Country {
@@ -184,24 +214,25 @@ export fn shares_at(register: Register, song: Str, country: Str, date: Date) -> 
   }
 
   check_name("song", song)
-  register.shares(song, read_country(country), read_day(date))
+  register.shares(song, read_country(register.world, country), read_day(date))
 }
 
 // Countries and dates in which a song's shares are the same.
 pub data Piece { territory: Territory, period: Period, shares: Shares }
 
-spec fn Piece.has(self, country: Country, day: Day) -> Bool {
-  @territory.has(country) and @period.has(day)
+spec fn Piece.has(self, world: Countries, country: Country, day: Day) -> Bool {
+  @territory.has(world, country) and @period.has(day)
 }
 
-// The piece isn't empty, its fractions add up to one, and they're what the song pays throughout it.
+// The piece isn't empty, and names only the register's countries. Its fractions add up to one, and
+// they're what the song pays throughout it.
 spec fn Piece.is_right(self, register: Register, song: Str) -> Bool {
-  @territory.is_valid()
+  @territory.is_valid(register.world)
     and @period.is_valid()
     and @shares.is_complete()
     and every country: Country {
       every day: Day {
-        if @has(country, day) { register.pays(song, country, day, @shares) }
+        if @has(register.world, country, day) { register.pays(song, country, day, @shares) }
       }
     }
 }
@@ -218,8 +249,8 @@ spec fn shows_all_for(
 ) -> Bool {
   every country: Country {
     every day: Day {
-      times = report.count(piece => piece.has(country, day))
-      if territory.has(country) and period.has(day) {
+      times = report.count(piece => piece.has(register.world, country, day))
+      if territory.has(register.world, country) and period.has(day) {
         every shares: Shares {
           if register.pays(song, country, day, shares) { times == Int(shares.units(payee) > 0) }
         }
@@ -233,8 +264,8 @@ spec fn shows_all_for(
 const everywhere = Territory { is_except: true, codes: [] }
 const always = Period { first: none, last: none }
 
-// Returns pieces that cover each country and date once, in order of first date and then of first
-// country.
+// Returns pieces that cover each of the register's countries on each date once, in order of first
+// date and then of first country.
 export fn pieces(register: Register, song: Str) -> List<Piece> fails Refusal {
   claim succeeds == (song != "")
   claim if succeeds {
@@ -243,7 +274,10 @@ export fn pieces(register: Register, song: Str) -> List<Piece> fails Refusal {
 
   claim if succeeds {
     every country: Country {
-      every day: Day { result.count(piece => piece.has(country, day)) == 1 }
+      every day: Day {
+        result.count(piece => piece.has(register.world, country, day))
+          == Int(register.world.has(country))
+      }
     }
   }
 
@@ -286,7 +320,7 @@ export fn pieces_in(
   territory: Territory,
   period: Period,
 ) -> List<Piece> fails Refusal {
-  claim succeeds == (song != "" and territory.is_valid() and period.is_valid())
+  claim succeeds == (song != "" and territory.is_valid(register.world) and period.is_valid())
   claim if succeeds {
     every piece in result { piece.is_right(register, song) }
   }
@@ -294,8 +328,8 @@ export fn pieces_in(
   claim if succeeds {
     every country: Country {
       every day: Day {
-        result.count(piece => piece.has(country, day))
-          == Int(territory.has(country) and period.has(day))
+        result.count(piece => piece.has(register.world, country, day))
+          == Int(territory.has(register.world, country) and period.has(day))
       }
     }
   }
@@ -310,7 +344,7 @@ export fn shortfalls_in(
   territory: Territory,
   period: Period,
 ) -> List<Piece> fails Refusal {
-  claim succeeds == (song != "" and territory.is_valid() and period.is_valid())
+  claim succeeds == (song != "" and territory.is_valid(register.world) and period.is_valid())
   claim if succeeds {
     every piece in result { piece.is_right(register, song) }
   }
@@ -329,7 +363,7 @@ export fn excesses_in(
   territory: Territory,
   period: Period,
 ) -> List<Piece> fails Refusal {
-  claim succeeds == (song != "" and territory.is_valid() and period.is_valid())
+  claim succeeds == (song != "" and territory.is_valid(register.world) and period.is_valid())
   claim if succeeds {
     every piece in result { piece.is_right(register, song) }
   }
@@ -348,7 +382,7 @@ fn pieces_for(
   period: Period,
   payee: Payee?,
 ) -> List<Piece> {
-  claim succeeds == (song != "" and territory.is_valid() and period.is_valid())
+  claim succeeds == (song != "" and territory.is_valid(register.world) and period.is_valid())
   claim if succeeds {
     every piece in result { piece.is_right(register, song) }
   }
@@ -356,8 +390,8 @@ fn pieces_for(
   claim if succeeds {
     every country: Country {
       every day: Day {
-        times = result.count(piece => piece.has(country, day))
-        if territory.has(country) and period.has(day) {
+        times = result.count(piece => piece.has(register.world, country, day))
+        if territory.has(register.world, country) and period.has(day) {
           register.reports(song, country, day, payee, times)
         } else {
           times == 0
@@ -367,24 +401,26 @@ fn pieces_for(
   }
 
   check_name("song", song)
-  found = register.pieces(song, read_scope(territory, period), payee)
+  found = register.pieces(song, read_scope(register.world, territory, period), payee)
   var listed = List<Piece>()
   for at, piece in found {
     invariant every country: Country {
       every day: Day {
-        listed.count(kept => kept.has(country, day))
+        listed.count(kept => kept.has(register.world, country, day))
           == found[..at].count(done => done.scope.has(country, day))
       }
     }
 
     shown = Piece {
-      territory: piece.scope.countries.territory(),
+      territory: piece.scope.countries.territory(register.world),
       period: Period.of(piece.scope.days),
       shares: piece.shares,
     }
 
     prove every country: Country {
-      every day: Day { shown.has(country, day) == piece.scope.has(country, day) }
+      every day: Day {
+        shown.has(register.world, country, day) == piece.scope.has(country, day)
+      }
     }
 
     prove shown.is_right(register, song)

@@ -324,3 +324,74 @@ test "a report's territory and period are checked as an entry's are" {
   expect shortfalls_in(register, "tide", territory, period) fails Refusal { reason: :invalid, .. }
   expect excesses_in(register, "tide", territory, period) fails Refusal { reason: :invalid, .. }
 }
+
+const four: List<Text> = ["DE", "FR", "GB", "US"]
+
+test "a list needs a country, and only codes" {
+  bad: List<Text> = each([], ["FR", "gb"], [""], ["FRA"])
+  expect new_register_with(bad) fails Refusal { reason: :invalid, .. }
+}
+
+test "a code outside the list is refused by name, even as an exception" {
+  var register = new_register_with(four)
+  territory = each(except(["UK"]), only(["FR", "UK"]))
+  bad = terms(1, 3, territory)
+  var messages = List<Text>()
+  for call in 0..7 {
+    {
+      match call {
+        0 => add_claim(edit register, "tide", "ann", bad)
+        1 => sell(edit register, "tide", "ann", "bo", bad)
+        2 => withdraw(edit register, "tide", "ann", bad)
+        3 => _ = shares_at(register, "tide", "UK", june)
+        4 => _ = pieces_in(register, "tide", territory, always)
+        5 => _ = shortfalls_in(register, "tide", territory, always)
+        else => _ = excesses_in(register, "tide", territory, always)
+      }
+    } catch refusal {
+      expect refusal.reason is :invalid
+      messages.push(refusal.message)
+    }
+  }
+
+  expect messages.count(message => message == `"UK" isn't one of the register's countries`) == 7
+}
+
+test "everywhere is the listed countries, in any order and however often they're given" {
+  var register = new_register_with(["US", "FR", "US", "DE", "GB", "FR"])
+  expect add_claim(edit register, "tide", "ann", terms(1, 1, except(four))) fails Refusal {
+    reason: :invalid,
+    ..,
+  }
+
+  add_claim(edit register, "tide", "ann", terms(1, 1, only(four)))
+  expect shortfalls(register, "tide").is_empty()
+  sell(edit register, "tide", "ann", "bo", terms(1, 2))
+  expect listed(pieces(register, "tide")) == ["all but [] ..: ann 1/2, bo 1/2"]
+}
+
+test "a claim everywhere that's withdrawn by name leaves no owner behind" {
+  var register = new_register_with(four)
+  add_claim(edit register, "mix", "ann", terms(1, 1))
+  withdraw(edit register, "mix", "ann", terms(1, 1, only(four)))
+  set_medley(edit register, "mix", [part("tide", 1, 1)])
+  expect register.is_medley("mix")
+}
+
+test "a refusal describes its place by the list" {
+  var register = new_register_with(four)
+  add_claim(edit register, "tide", "ann", terms(1, 1, only(["FR"])))
+  expect sell(edit register, "tide", "ann", "bo", terms(1, 2)) fails Refusal {
+    reason: :not_held,
+    message: "ann holds 0 of tide everywhere except FR, at all times, which is less than 1/2",
+  }
+
+  for owner in ["ann", "bo"] {
+    add_claim(edit register, "moon", owner, terms(1, 1, only(four)))
+  }
+
+  expect sell(edit register, "moon", "ann", "cy", terms(1, 2)) fails Refusal {
+    reason: :frozen,
+    message: "moon is in dispute everywhere, at all times",
+  }
+}

@@ -44,6 +44,14 @@ pub spec fn Atlas.is_held(self) -> Bool {
   }
 }
 
+pub spec fn Atlas.is_held_only_in(self, countries: Countries) -> Bool {
+  every country: Country {
+    every day: Day {
+      countries.has(country) or @owners(country, day).parts.size == 0
+    }
+  }
+}
+
 pub fn Atlas.has_owners(self) -> Bool {
   claim result == @is_held()
 

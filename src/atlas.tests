@@ -18,5 +18,5 @@ test "overlapping territories are cut where they meet" {
   sale = Move { from: "ann", to: "bo", share: Fraction(1, 2) }
   expect atlas.find_obstacle(in_countries([1, 2]), sale) is none
   found = atlas.find_obstacle(in_countries([1, 2, 3]), sale) else panic("ann has only a third in 3")
-  expect "{found}" == "in AD, from 1970-01-01 through 1970-01-10"
+  expect found.describe(Countries.all()) == "in AD, from 1970-01-01 through 1970-01-10"
 }

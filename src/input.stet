@@ -50,8 +50,8 @@ pub data Share { numerator: big.Integer, denominator: big.Integer }
 // How much of a song an entry is about, where and when.
 pub data Terms { share: Share, territory: Territory, period: Period }
 
-pub spec fn Terms.has(self, country: Country, day: Day) -> Bool {
-  @territory.has(country) and @period.has(day)
+pub spec fn Terms.has(self, world: Countries, country: Country, day: Day) -> Bool {
+  @territory.has(world, country) and @period.has(day)
 }
 
 // One of the songs in a medley, and how much of the medley it makes up.
@@ -104,7 +104,7 @@ pub fn read_share(share: Share) -> Fraction fails Refusal {
   Fraction { numerator: share.numerator.magnitude, denominator: share.denominator.magnitude }
 }
 
-pub fn read_country(code: Str) -> Country fails Refusal {
+fn read_code(code: Str) -> Country fails Refusal {
   claim succeeds == is_code(code)
   claim if succeeds {
     every country: Country { (result == country) == is_code_of(code, country) }
@@ -112,6 +112,39 @@ pub fn read_country(code: Str) -> Country fails Refusal {
 
   parse_country(code)
     else fail Refusal(:invalid, "a country is two capital letters, and \"{code}\" isn't")
+}
+
+// Reads a register's list of countries.
+pub fn read_world(codes: [Text]) -> Countries fails Refusal {
+  claim succeeds == (codes.size > 0 and every code in codes { is_code(code) })
+  claim if succeeds {
+    any country: Country { result.has(country) }
+  }
+
+  claim if succeeds {
+    every country: Country {
+      result.has(country) == any code in codes { is_code_of(code, country) }
+    }
+  }
+
+  world = Countries.of(codes.map(code => read_code(code)))
+  if world.first() is none { fail Refusal(:invalid, "the list has no countries") }
+  world
+}
+
+pub fn read_country(world: Countries, code: Str) -> Country fails Refusal {
+  claim succeeds == world.has_code(code)
+  claim if succeeds {
+    world.has(result)
+      and every country: Country { (result == country) == is_code_of(code, country) }
+  }
+
+  country = read_code(code)
+  if not world.has(country) {
+    fail Refusal(:invalid, "\"{code}\" isn't one of the register's countries")
+  }
+
+  country
 }
 
 pub fn read_day(date: Date) -> Day fails Refusal {
@@ -132,27 +165,27 @@ spec fn Date.is_day(self, day: Int) -> Bool {
   }
 }
 
-pub fn read_scope(territory: Territory, period: Period) -> Scope fails Refusal {
-  claim succeeds == (territory.is_valid() and period.is_valid())
+pub fn read_scope(world: Countries, territory: Territory, period: Period) -> Scope fails Refusal {
+  claim succeeds == (territory.is_valid(world) and period.is_valid())
   claim if succeeds {
     every country: Country {
       every day: Day {
-        result.has(country, day) == (territory.has(country) and period.has(day))
+        result.has(country, day) == (territory.has(world, country) and period.has(day))
       }
     }
   }
 
-  Scope { countries: read_territory(territory), days: read_period(period) }
+  Scope { countries: read_territory(world, territory), days: read_period(period) }
 }
 
-fn read_territory(territory: Territory) -> Countries fails Refusal {
-  claim succeeds == territory.is_valid()
+fn read_territory(world: Countries, territory: Territory) -> Countries fails Refusal {
+  claim succeeds == territory.is_valid(world)
   claim if succeeds {
-    every country: Country { result.has(country) == territory.has(country) }
+    every country: Country { result.has(country) == territory.has(world, country) }
   }
 
-  listed = Countries.of(territory.codes.map(code => read_country(code)))
-  countries = if territory.is_except { Countries.all().without(listed) } else { listed }
+  listed = Countries.of(territory.codes.map(code => read_country(world, code)))
+  countries = if territory.is_except { world.without(listed) } else { listed }
   if countries.first() is none { fail Refusal(:invalid, "the territory has no countries") }
   countries
 }

@@ -3,8 +3,7 @@
 import bitset { BitSet }
 import time
 
-// Every pair of capital letters counts as a country, so that the register needn't know which codes
-// are in use, and "everywhere" includes a country that's founded later.
+// Any pair of capital letters can be a country. Those that one register takes are its "world".
 const country_count = 26 * 26
 
 // The position of a two-letter code, from AA to ZZ.
@@ -108,31 +107,38 @@ pub fn Countries.without(self, other: Countries) -> Countries {
 // A set of countries as a person gives it, by their codes. Everywhere is `except` with no codes.
 pub data Territory { is_except: Bool, codes: List<Text> }
 
-pub spec fn Territory.has(self, country: Country) -> Bool {
-  @is_except != any code in @codes { is_code_of(code, country) }
+pub spec fn Territory.has(self, world: Countries, country: Country) -> Bool {
+  world.has(country) and @is_except != any code in @codes { is_code_of(code, country) }
 }
 
-pub spec fn Territory.is_valid(self) -> Bool {
-  (every code in @codes { is_code(code) }) and any country: Country { @has(country) }
+pub spec fn Territory.is_valid(self, world: Countries) -> Bool {
+  (every code in @codes { world.has_code(code) }) and any country: Country { @has(world, country) }
 }
 
-// Lists the countries that are in the set or those that aren't, whichever are fewer.
-pub fn Countries.territory(self) -> Territory {
-  claim every code in result.codes { is_code(code) }
-  claim every country: Country { result.has(country) == @has(country) }
+pub spec fn Countries.has_code(self, code: Str) -> Bool {
+  any country: Country { @has(country) and is_code_of(code, country) }
+}
 
-  is_except = @bits.count() > country_count / 2
-  listed = if is_except { @bits.complement(country_count).list() } else { @bits.list() }
+// Lists the countries that are in the set or the rest of the world, whichever are fewer. On a tie,
+// it lists those in the set.
+pub fn Countries.territory(self, world: Countries) -> Territory {
+  proved require @is_inside(world)
+  claim every code in result.codes { world.has_code(code) }
+  claim every country: Country { result.has(world, country) == @has(country) }
+
+  left_out = world.without(self)
+  is_except = left_out.bits.count() < @bits.count()
+  listed = if is_except { left_out.bits.list() } else { @bits.list() }
   Territory { is_except, codes: listed.map(country => country_code(country)) }
 }
 
-Countries is Shown {
-  fn text(self) -> Text {
-    territory = @territory()
-    codes = territory.codes.join(", ")
-    if not territory.is_except { return "in {codes}" }
-    if codes.is_empty() { "everywhere" } else { "everywhere except {codes}" }
-  }
+fn Countries.describe(self, world: Countries) -> Text {
+  proved require @is_inside(world)
+
+  territory = @territory(world)
+  codes = territory.codes.join(", ")
+  if not territory.is_except { return "in {codes}" }
+  if codes.is_empty() { "everywhere" } else { "everywhere except {codes}" }
 }
 
 pub type Day = time.DayNumber
@@ -174,6 +180,8 @@ pub fn Scope.has(self, country: Country, day: Day) -> Bool {
   @countries.has(country) and @days.has(day)
 }
 
-Scope is Shown {
-  fn text(self) -> Text { "{@countries}, {@days}" }
+pub fn Scope.describe(self, world: Countries) -> Text {
+  proved require @countries.is_inside(world)
+
+  "{@countries.describe(world)}, {@days}"
 }

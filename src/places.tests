@@ -15,9 +15,18 @@ test "every code reads back as its country" {
 
 test "a set of countries is described by its shorter list" {
   two = Countries.of([675, 147, 147])
-  expect "{two}" == "in FR, ZZ"
-  expect "{Countries.all().without(two)}" == "everywhere except FR, ZZ"
-  expect "{Countries.all()}" == "everywhere"
+  world = Countries.all()
+  expect two.describe(world) == "in FR, ZZ"
+  expect world.without(two).describe(world) == "everywhere except FR, ZZ"
+  expect world.describe(world) == "everywhere"
+}
+
+test "only the world's countries are left out, and a tie lists those that are in" {
+  world = Countries.of([0, 1, 147, 675])
+  expect Countries.of([147, 675]).describe(world) == "in FR, ZZ"
+  expect Countries.of([0, 147, 675]).describe(world) == "everywhere except AB"
+  expect world.describe(world) == "everywhere"
+  expect Countries.of([147]).describe(Countries.of([147])) == "everywhere"
 }
 
 test "sets of countries agree with plain lists" (a: List<Country>, b: List<Country>) {

@@ -5,7 +5,7 @@ part lemmas/register
 import ./amounts { Amounts, scaling_keeps_proportions }
 import ./atlas { Atlas }
 import ./pieces { Piece, pieces_of }
-import ./places { Country, Day, Scope }
+import ./places { Countries, Country, Day, Scope }
 import ./recipes {
   Book, Order, Recipes, are_sources_of, contains, follows_all, has_parts_earlier, has_parts_inside,
   is_bottom_up, is_grounded, leads_to, rests_on,
@@ -17,13 +17,23 @@ import ./split { Move, Split }
 
 const unclaimed: Atlas = Atlas.unclaimed()
 
-pub type Register { atlases: Map<Text, Atlas>, recipes: Recipes }
+pub type Register {
+  // The countries that it takes, which are what "everywhere" means.
+  pub readonly world: Countries,
+  atlases: Map<Text, Atlas>,
+  recipes: Recipes,
+}
+  claim any country: Country { @world.has(country) }
+  // Nobody holds anything in another country, where no report would show it.
+  claim every _, atlas in @atlases { atlas.is_held_only_in(@world) }
   // A medley has no owners of its own, who would go unpaid.
   claim every song, atlas in @atlases { not (@recipes.has(song) and atlas.is_held()) }
 
 pub spec fn Register.book(self) -> Book { @recipes.by_medley }
 
-pub fn Register.empty() -> Register {
+pub fn Register.empty(world: Countries) -> Register {
+  proved require any country: Country { world.has(country) }
+  claim identical(result.world, world)
   claim every song: Text { not result.is_medley(song) }
   claim every song: Text {
     every country: Country {
@@ -31,7 +41,7 @@ pub fn Register.empty() -> Register {
     }
   }
 
-  Register { atlases: Map(), recipes: Recipes.empty() }
+  Register { world, atlases: Map(), recipes: Recipes.empty() }
 }
 
 // A song that the register hasn't heard of is unclaimed.
@@ -47,6 +57,8 @@ pub fn Register.is_medley(self, song: Str) -> Bool { @recipes.has(song) }
 
 // Enters a claim, a sale or a withdrawal.
 pub fn Register.enter(edit self, song: Str, scope: Scope, move: Move) fails Refusal {
+  proved require scope.countries.is_inside(@world)
+
   // It's accepted exactly when it's allowed throughout its scope. A refusal changes nothing.
   claim succeeds == (not (old self).is_medley(song) and (old self).atlas(song).allows(scope, move))
   claim if fails { identical(self, old self) }
@@ -54,7 +66,7 @@ pub fn Register.enter(edit self, song: Str, scope: Scope, move: Move) fails Refu
   // The share moves in each country and on each day of the scope, and nowhere else.
   claim if succeeds { @atlas(song).follows((old self).atlas(song), scope, move) }
   claim every other: Text { other == song or @atlas(other) == (old self).atlas(other) }
-  claim identical(@recipes, old @recipes)
+  claim identical(@recipes, old @recipes) and identical(@world, old @world)
 
   if @is_medley(song) {
     fail Refusal(:medley_or_claims, "{song} is a medley, so only its parts have owners")
@@ -65,15 +77,18 @@ pub fn Register.enter(edit self, song: Str, scope: Scope, move: Move) fails Refu
 }
 
 fn Register.explain(self, song: Str, place: Scope, move: Move) -> Refusal {
+  proved require place.countries.is_inside(@world)
+
   owner = move.from else panic("nothing stands in the way of a claim")
   country = place.countries.first() else panic("an obstacle is in some country")
   owners = @owners(song, country, place.days.first)
+  there = place.describe(@world)
   if owners.has_at_least(owner, move.share) {
-    Refusal(:frozen, "{song} is in dispute {place}")
+    Refusal(:frozen, "{song} is in dispute {there}")
   } else {
     Refusal(
       :not_held,
-      "{owner} holds {owners.share_of(owner)} of {song} {place}, which is less than {move.share}",
+      "{owner} holds {owners.share_of(owner)} of {song} {there}, which is less than {move.share}",
     )
   }
 }
@@ -88,7 +103,7 @@ pub fn Register.set_recipe(edit self, medley: Str, take recipe: Split) fails Ref
     other == medley or @book().get(other) == (old self).book().get(other)
   }
 
-  claim identical(@atlases, old @atlases)
+  claim identical(@atlases, old @atlases) and identical(@world, old @world)
 
   if @atlas(medley).has_owners() {
     fail Refusal(:medley_or_claims, "{medley} has owners of its own, so it can't be a medley")

@@ -17,11 +17,11 @@ fn Register.give(edit self, song: Str, owner: Str, share: Fraction, scope: Scope
 }
 
 test "a song that nobody has mentioned is unclaimed" {
-  expect "{Register.empty().shares("tide", france, 0)}" == "unclaimed 1"
+  expect "{Register.empty(Countries.all()).shares("tide", france, 0)}" == "unclaimed 1"
 }
 
 test "an excess freezes only the countries and days where the claims overlap" {
-  var register = Register.empty()
+  var register = Register.empty(Countries.all())
   register.give("tide", "ann", Fraction(2, 3), everywhere_from(0))
   register.give("tide", "bo", Fraction(1, 2), only_in(france, -5, 9))
 
@@ -33,7 +33,7 @@ test "an excess freezes only the countries and days where the claims overlap" {
 }
 
 test "a sale is refused whole if the seller is short in one place" {
-  var register = Register.empty()
+  var register = Register.empty(Countries.all())
   register.give("tide", "ann", Fraction(1, 2), everywhere_from(0))
   register.enter("tide", only_in(japan, 7, 7), Move {
     from: "ann",
@@ -56,7 +56,7 @@ test "a sale is refused whole if the seller is short in one place" {
 }
 
 test "a dispute stops sales until a claim is withdrawn" {
-  var register = Register.empty()
+  var register = Register.empty(Countries.all())
   register.give("tide", "ann", Fraction(1, 1), everywhere_from(0))
   register.give("tide", "bo", Fraction(1, 2), only_in(france, 0, 9))
 

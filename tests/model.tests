@@ -4,8 +4,8 @@
 import big
 import random
 import /song_rights {
-  Piece, add_claim, excesses, excesses_in, new_register, pieces, pieces_in, sell, set_medley,
-  shares_at, shortfalls, shortfalls_in, withdraw,
+  Piece, add_claim, excesses, excesses_in, new_register, new_register_with, pieces, pieces_in, sell,
+  set_medley, shares_at, shortfalls, shortfalls_in, withdraw,
 }
 import /src/input { Date, Ingredient, Period, Share, Terms }
 import /src/places { Territory }
@@ -20,6 +20,9 @@ type Twelfths = Int where 1 <= it <= 12
 // No entry names the last, so it stands for the rest of the world.
 const codes: List<Text> = ["JP", "ZZ", "DE", "AA", "FR", "BR"]
 const named_count = 5
+
+// AB is the first of the countries that no entry names, with a list or without.
+const world: List<Text> = codes + ["AB"]
 
 // The calendar is cut into eras, some of them a day long. Entries begin and end with one of the
 // inner four, or are open.
@@ -253,9 +256,9 @@ fn covers(piece: Piece, code: Str, date: Date) -> Bool {
     and in_order(first_date(piece)) <= in_order(date) <= in_order(last_date(piece))
 }
 
-// AB is the first of the countries that no entry names.
 fn codes_of(piece: Piece) -> List<Text> {
-  (codes + ["AB"]).filter(code => is_in(piece.territory, code)).sorted()
+  expect piece.territory.codes.all(code => world.has(code))
+  world.filter(code => is_in(piece.territory, code)).sorted()
 }
 
 fn first_code(piece: Piece) -> Text { codes_of(piece).min() else panic("a piece has no country") }
@@ -343,8 +346,9 @@ fn expect_same_part(register: Register, song: Str, deal: Deal) {
 }
 
 // Returns the steps that were accepted.
-fn expect_agreement(steps: [Step]) -> List<Step> {
-  var register = new_register(), model = Model {}, accepted = List<Step>()
+fn expect_agreement(steps: [Step], has_list: Bool) -> List<Step> {
+  var register = if has_list { new_register_with(world) } else { new_register() }
+  var model = Model {}, accepted = List<Step>()
   for step in steps {
     reasons = model.take_step(step)
     enter(edit register, step) catch refusal {
@@ -371,7 +375,7 @@ fn expect_agreement(steps: [Step]) -> List<Step> {
 
 test "the register agrees with a plain model" (steps: List<Step>) {
   set_time_limit(120s)
-  _ = expect_agreement(steps)
+  for has_list in [false, true] { _ = expect_agreement(steps, has_list) }
 }
 
 fn toss(edit rng: random.Rng) -> Bool { rng.below(2) == 0 }
@@ -423,13 +427,16 @@ fn busy_steps(seed: u64) -> List<Step> {
 
 test "it agrees over long runs of trading" (seed: u64) {
   set_time_limit(120s)
-  _ = expect_agreement(busy_steps(seed))
+  for has_list in [false, true] { _ = expect_agreement(busy_steps(seed), has_list) }
 }
 
 test "those runs have sales, withdrawals and long, nested recipes that go through" {
   set_time_limit(120s)
   var accepted = List<Step>()
-  for seed in 0..10 { accepted.append(expect_agreement(busy_steps(u64(seed)))) }
+  for seed in 0..10 {
+    accepted.append(expect_agreement(busy_steps(u64(seed)), has_list: false))
+  }
+
   expect accepted.count(step => step is :sells(_, _, _)) >= 15
   expect accepted.count(step => step is :withdraws(_, _)) >= 3
   expect accepted.count(step => {
