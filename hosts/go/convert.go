@@ -44,6 +44,14 @@ func (a *arguments) text(s string) C.song_rights_Text {
 	return C.song_rights_Text{data: str.data, size: str.size}
 }
 
+func (a *arguments) texts(texts []string) C.song_rights_TextSlice {
+	items := make([]C.song_rights_Text, len(texts))
+	for i, text := range texts {
+		items[i] = a.text(text)
+	}
+	return C.song_rights_TextSlice{data: lend(a, items), size: C.size_t(len(items))}
+}
+
 func (a *arguments) integer(n *big.Int) C.song_rights_Integer {
 	words := n.Bits()
 	limbs := C.song_rights_U64List{data: (*C.uint64_t)(unsafe.Pointer(lend(a, words))), size: C.size_t(len(words))}
@@ -67,13 +75,10 @@ func (a *arguments) terms(terms Terms) C.song_rights_Terms {
 }
 
 func (a *arguments) territory(territory Territory) C.song_rights_Territory {
-	codes := make([]C.song_rights_Text, len(territory.Countries))
-	for i, code := range territory.Countries {
-		codes[i] = a.text(code)
-	}
+	codes := a.texts(territory.Countries)
 	return C.song_rights_Territory{
 		is_except: C.bool(territory.Except),
-		codes:     C.song_rights_TextList{data: lend(a, codes), size: C.size_t(len(codes))},
+		codes:     C.song_rights_TextList{data: codes.data, size: codes.size},
 	}
 }
 

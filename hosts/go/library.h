@@ -7,4 +7,5 @@
 #undef song_rights_Str
 #undef song_rights_Text
 #undef song_rights_TextList
+#undef song_rights_TextSlice
 #undef song_rights_U64List

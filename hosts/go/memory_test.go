@@ -31,7 +31,7 @@ var calls = []call{
 	{"Claim", "tide", true, func(r *Register, song string) error { return r.Claim(song, cy, small) }},
 	{"Sell", "tide", true, func(r *Register, song string) error { return r.Sell(song, "ann", cy, small) }},
 	{"Withdraw", "tide", true, func(r *Register, song string) error { return r.Withdraw(song, "ann", small) }},
-	{"SetMedley", "mix", true, func(r *Register, song string) error { return r.SetMedley(song, Part{"tide", big.NewRat(1, 1)}) }},
+	{"SetMedley", "mix", true, func(r *Register, song string) error { return r.SetMedley(song, Part{cy, big.NewRat(1, 1)}) }},
 	{"SharesAt", "mix", false, func(r *Register, song string) error { return errorOf(r.SharesAt(song, "FR", june)) }},
 	{"Pieces", "mix", false, func(r *Register, song string) error { return errorOf(r.Pieces(song)) }},
 	{"Shortfalls", "mix", false, func(r *Register, song string) error { return errorOf(r.Shortfalls(song)) }},
@@ -174,6 +174,27 @@ func TestNoCallThatStopsLeavesMemoryBehind(t *testing.T) {
 		})
 		if leaks > 0 {
 			t.Errorf("%s leaked at %d of the places where it can stop", call.name, leaks)
+		}
+	}
+}
+
+func TestOpeningWithAListLeavesNoMemoryBehind(t *testing.T) {
+	// The refusal quotes the long code, which gives the call more places to stop.
+	for code, want := range map[string]error{"GB": nil, cy: ErrInvalid} {
+		for nth, stopped := 1, true; stopped; nth++ {
+			before := testheap.Blocks()
+			var register *Register
+			var err error
+			stopped = testheap.FailNth(nth, func() { register, err = NewWithCountries("FR", code) })
+			if stopped && !errors.Is(err, ErrBroken) || !stopped && !errors.Is(err, want) {
+				t.Fatalf("without its allocation %d: got %.80v", nth, err)
+			}
+			if err == nil {
+				register.Close()
+			}
+			if left := testheap.Blocks() - before; left != 0 {
+				t.Errorf("without its allocation %d, it left %d blocks behind", nth, left)
+			}
 		}
 	}
 }

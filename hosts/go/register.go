@@ -29,14 +29,45 @@ type Register struct {
 	broken error
 }
 
-// New returns a register in which every song is unclaimed.
+// New returns a register in which every song is unclaimed. It takes any two capital letters as a
+// country, so it can't notice a wrong code.
 func New() (*Register, error) {
+	return newRegister(func(r *Register) error {
+		return attempt(func() status { return C.song_rights_try_new_register(r.heap, r.handle) })
+	})
+}
+
+// NewWithCountries returns a register that takes only these countries, for as long as it lives.
+// They're what "everywhere" means. Their order and any repeats don't matter.
+func NewWithCountries(countries ...string) (*Register, error) {
+	var args arguments
+	defer args.Unpin()
+	cCountries := args.texts(countries)
+	if args.err != nil {
+		return nil, args.err
+	}
+	return newRegister(func(r *Register) error {
+		var result C.song_rights_RegisterOrRefusal
+		err := attempt(func() status { return C.song_rights_try_new_register_with(r.heap, cCountries, &result) })
+		if err != nil {
+			return err
+		}
+		if result.kind == C.song_rights_RegisterOrRefusal_failed {
+			return refusalFromC(unsafe.Pointer(&result.anon0))
+		}
+		*r.handle = *(*C.song_rights_Register)(unsafe.Pointer(&result.anon0))
+		return nil
+	})
+}
+
+// newRegister makes room for a register, and has build fill in its handle.
+func newRegister(build func(*Register) error) (*Register, error) {
 	h, err := newHeap()
 	if err != nil {
 		return nil, err
 	}
 	r := &Register{heap: h, handle: (*C.song_rights_Register)(C.malloc(C.sizeof_song_rights_Register))}
-	if err := attempt(func() status { return C.song_rights_try_new_register(r.heap, r.handle) }); err != nil {
+	if err := build(r); err != nil {
 		r.Close()
 		return nil, err
 	}

@@ -131,7 +131,7 @@ func TestReports(t *testing.T) {
 }
 
 func TestAReportIsCutAndThenJoined(t *testing.T) {
-	register := open(t)
+	register := openWithFour(t)
 	march := On(2027, time.March, 1)
 	must(t, register.Claim("Tide", "Ann", Terms{big.NewRat(1, 2), Only("DE"), Period{First: On(2027, time.January, 1)}}))
 	must(t, register.Claim("Tide", "Ann", Terms{big.NewRat(1, 2), Only("FR"), Period{First: march}}))
@@ -152,7 +152,7 @@ func TestAReportIsCutAndThenJoined(t *testing.T) {
 }
 
 func TestAnExcessOnTheLastDayOfAMonth(t *testing.T) {
-	register := open(t)
+	register := openWithFour(t)
 	must(t, register.Claim("Tide", "Ann", worldwide(1, 1)))
 	must(t, register.Claim("Tide", "Bo", Terms{big.NewRat(1, 4), Only("GB"), Period{First: allJune.Last}}))
 

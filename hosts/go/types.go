@@ -52,10 +52,10 @@ func (t Territory) String() string {
 	return "everywhere except " + countries
 }
 
-// Everywhere returns the whole world.
+// Everywhere returns all of a register's countries.
 func Everywhere() Territory { return Territory{Except: true} }
 
-// EverywhereExcept returns the world without these countries.
+// EverywhereExcept returns all of a register's countries but these.
 func EverywhereExcept(countries ...string) Territory { return Territory{true, countries} }
 
 // Only returns just these countries.
@@ -128,7 +128,8 @@ func (p Piece) String() string { return fmt.Sprintf("%s, %s: %s", p.Territory, p
 // Every error from a Register wraps one of these, for errors.Is. A call that returns one has
 // changed nothing, unless it's ErrBroken.
 var (
-	// ErrInvalid means that a name, a share, a country, a date or a recipe makes no sense.
+	// ErrInvalid means that a name, a share, a country, a date or a recipe makes no sense, or that
+	// a country isn't in the register's list.
 	ErrInvalid = errors.New("invalid")
 	// ErrNotHeld means that somewhere in the terms, the owner holds less than they'd give up.
 	ErrNotHeld = errors.New("not held")
@@ -138,7 +139,7 @@ var (
 	ErrMedleyOrClaims = errors.New("medley or claims")
 	// ErrCircular means that a medley would contain itself.
 	ErrCircular = errors.New("circular")
-	// ErrClosed means that the Register was closed, or didn't come from New.
+	// ErrClosed means that the Register was closed, or didn't come from New or NewWithCountries.
 	ErrClosed = errors.New("the register is closed")
 	// ErrBroken means that the library ran out of memory, or met a bug of its own. If that happened
 	// during an entry, the Register answers nothing more, and has to be built again.

@@ -21,8 +21,11 @@ type plays struct {
 
 var dollarsPerPlay = big.NewRat(4, 1000)
 
+// Where the service plays songs. Keep this with the entries, since a rebuild needs the same list.
+var countries = []string{"CA", "DE", "FR", "GB", "JP", "US"}
+
 func main() {
-	register, err := rights.New()
+	register, err := rights.NewWithCountries(countries...)
 	check(err)
 	defer register.Close()
 

@@ -22,8 +22,8 @@ func Example() {
 	//   (disputed)    1/4  $60.00
 	//
 	// Tide falls short
-	//   everywhere except CA US, through 2027-05-31: Bo 2/3, unclaimed 1/3
 	//   in CA US, at all times: Bo 2/3, unclaimed 1/3
+	//   everywhere except CA US, through 2027-05-31: Bo 2/3, unclaimed 1/3
 	//
 	// Tide is overclaimed
 	//   in FR, from 2027-07-01 through 2027-07-31: disputed 1 (Ann claims 1/3 of Tide, Bo claims 2/3 of Tide, Di claims 1/10 of Tide)

@@ -1,0 +1,83 @@
+package songrights_test
+
+import (
+	"fmt"
+	"math/big"
+	"testing"
+
+	. "songrights"
+)
+
+var four = []string{"DE", "FR", "GB", "US"}
+
+func openWithFour(t *testing.T) *Register {
+	t.Helper()
+	register, err := NewWithCountries(four...)
+	must(t, err)
+	t.Cleanup(register.Close)
+	return register
+}
+
+func allOfItIn(territory Territory) Terms { return Terms{big.NewRat(1, 1), territory, Period{}} }
+
+func wantPieces(t *testing.T, register *Register, song string, want ...string) {
+	t.Helper()
+	pieces, err := register.Pieces(song)
+	must(t, err)
+	if fmt.Sprintf("%q", pieces) != fmt.Sprintf("%q", want) {
+		t.Errorf("%s: got %q, want %q", song, pieces, want)
+	}
+}
+
+func TestACountryOutsideTheListIsRefused(t *testing.T) {
+	register := openWithFour(t)
+	claim := func(territory Territory) error {
+		return register.Claim("Tide", "Ann", Terms{big.NewRat(1, 3), territory, Period{}})
+	}
+	for _, err := range []error{
+		claim(EverywhereExcept("UK")),
+		claim(Only("FR", "UK")),
+		errorOf(register.SharesAt("Tide", "UK", june)),
+		errorOf(register.PiecesIn("Tide", Only("UK"), Period{})),
+		errorOf(register.ShortfallsIn("Tide", Only("UK"), Period{})),
+		errorOf(register.ExcessesIn("Tide", Only("UK"), Period{})),
+	} {
+		wantError(t, err, ErrInvalid, `invalid: "UK" isn't one of the register's countries`)
+	}
+	wantError(t, claim(EverywhereExcept(four...)), ErrInvalid, "invalid: the territory has no countries")
+	wantPieces(t, register, "Tide", "everywhere, at all times: unclaimed 1")
+}
+
+func TestABadListIsRefused(t *testing.T) {
+	for message, countries := range map[string][]string{
+		"the list has no countries":                        {},
+		`a country is two capital letters, and "gb" isn't`: {"FR", "gb"},
+		`"\xff" isn't UTF-8`:                               {"FR", "\xff"},
+	} {
+		wantError(t, errorOf(NewWithCountries(countries...)), ErrInvalid, "invalid: "+message)
+	}
+}
+
+func TestEveryCountryByNameIsEverywhere(t *testing.T) {
+	register := openWithFour(t)
+	must(t, register.Claim("Tide", "Ann", allOfItIn(Only(four...))))
+	if short, err := register.Shortfalls("Tide"); err != nil || len(short) != 0 {
+		t.Errorf("got %v and %v", short, err)
+	}
+	must(t, register.Sell("Tide", "Ann", "Bo", worldwide(1, 2)))
+	wantPieces(t, register, "Tide", "everywhere, at all times: Ann 1/2, Bo 1/2")
+
+	unlisted := open(t)
+	must(t, unlisted.Claim("Tide", "Ann", allOfItIn(Only(four...))))
+	wantError(t, unlisted.Sell("Tide", "Ann", "Bo", worldwide(1, 2)), ErrNotHeld,
+		"not held: Ann holds 0 of Tide everywhere except DE, FR, GB, US, at all times, which is less than 1/2")
+}
+
+func TestATerritoryIsGivenByItsShorterList(t *testing.T) {
+	register := openWithFour(t)
+	must(t, register.Claim("Tide", "Ann", allOfItIn(EverywhereExcept("DE", "US"))))
+	wantPieces(t, register, "Tide", "in DE US, at all times: unclaimed 1", "in FR GB, at all times: Ann 1")
+	must(t, register.Claim("Tide", "Ann", allOfItIn(Only("DE"))))
+	wantPieces(t, register, "Tide", "everywhere except US, at all times: Ann 1", "in US, at all times: unclaimed 1")
+	wantCut(t, register.PiecesIn, "Tide", Only("DE", "FR", "GB"), Period{}, "everywhere except US, at all times: Ann 1")
+}
