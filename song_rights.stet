@@ -197,6 +197,26 @@ export fn set_medley(edit register: Register, medley: Str, parts: [Ingredient]) 
   register.set_recipe(medley, recipe)
 }
 
+// Makes a medley an unclaimed song again. Any medley that contains it keeps it as a part.
+export fn remove_recipe(edit register: Register, medley: Str) fails Refusal {
+  claim if fails { identical(register, old register) }
+  claim succeeds == (medley != "" and (old register).is_medley(medley))
+  claim if succeeds {
+    not register.is_medley(medley) and not register.atlas(medley).is_held()
+  }
+
+  // It changes no other recipe, and nobody's holding.
+  claim every song: Text {
+    register.atlas(song) == (old register).atlas(song)
+      and (song == medley or register.book().get(song) == (old register).book().get(song))
+  }
+
+  claim identical(register.world, old register.world)
+
+  check_name("medley", medley)
+  register.remove_recipe(medley)
+}
+
 // Returns what a song pays in one country on one date.
 export fn shares_at(register: Register, song: Str, country: Str, date: Date) -> Shares
     fails Refusal {

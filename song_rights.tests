@@ -185,6 +185,28 @@ test "a song has a recipe or owners, and never both" {
   }
 }
 
+test "a song whose recipe is removed is unclaimed, and stays in other medleys" {
+  var register = new_register()
+  add_claim(edit register, "tide", "ann", terms(1, 1))
+  set_medley(edit register, "moon", [part("inner", 1, 1)])
+  set_medley(edit register, "inner", [part("tide", 1, 1)])
+  set_medley(edit register, "mix", [part("moon", 1, 3), part("inner", 2, 3)])
+
+  remove_recipe(edit register, "moon")
+  expect listed(pieces(register, "moon")) == ["all but [] ..: unclaimed 1"]
+  expect listed(pieces(register, "inner")) == ["all but [] ..: ann 1"]
+  expect listed(pieces(register, "mix")) == ["all but [] ..: ann 2/3, unclaimed 1/3"]
+  expect set_medley(edit register, "moon", [part("mix", 1, 1)]) fails Refusal {
+    reason: :circular,
+    ..,
+  }
+
+  expect remove_recipe(edit register, each("moon", "tide", "unheard of", "")) fails Refusal {
+    reason: :invalid,
+    ..,
+  }
+}
+
 test "medleys with 2^60 routes to one song are quick" {
   var register = new_register()
   for level in 0..60 {

@@ -63,6 +63,17 @@ pub fn Recipes.put(edit self, medley: Str, take recipe: Split) -> Bool {
   true
 }
 
+// Returns false, and changes nothing, if the song has no recipe.
+pub fn Recipes.remove(edit self, medley: Str) -> Bool {
+  claim result == (old self).has(medley)
+  claim if result { not @has(medley) } else { identical(self, old self) }
+  claim every other: Text {
+    other == medley or @by_medley.get(other) == (old @by_medley).get(other)
+  }
+
+  @by_medley.swap_remove(medley) is not none
+}
+
 pub spec fn follows_all(amounts: Amounts, book: Book) -> Bool {
   every medley: Text {
     if amounts.has(medley) and book.get(medley) is some(recipe) { amounts.follows(medley, recipe) }

@@ -112,6 +112,24 @@ pub fn Register.set_recipe(edit self, medley: Str, take recipe: Split) fails Ref
   if not @recipes.put(medley, recipe) { fail Refusal(:circular, "{medley} would contain itself") }
 }
 
+// Leaves the song unclaimed, since a medley has no owners of its own.
+pub fn Register.remove_recipe(edit self, medley: Str) fails Refusal {
+  claim succeeds == (old self).is_medley(medley)
+  claim if fails {
+    identical(self, old self)
+  } else {
+    not @is_medley(medley) and not @atlas(medley).is_held()
+  }
+
+  claim every other: Text {
+    other == medley or @book().get(other) == (old self).book().get(other)
+  }
+
+  claim identical(@atlases, old @atlases) and identical(@world, old @world)
+
+  if not @recipes.remove(medley) { fail Refusal(:invalid, "{medley} has no recipe") }
+}
+
 // In this country on this day, each medley pays by its recipe, and each other song by its owners.
 pub spec fn Register.is_fair(self, payout: Payout, country: Country, day: Day) -> Bool {
   payout.earned > 0 and follows_all(payout.amounts, @book()) and every song: Text {

@@ -4,8 +4,8 @@
 import big
 import random
 import /song_rights {
-  Piece, add_claim, excesses, excesses_in, new_register, new_register_with, pieces, pieces_in, sell,
-  set_medley, shares_at, shortfalls, shortfalls_in, withdraw,
+  Piece, add_claim, excesses, excesses_in, new_register, new_register_with, pieces, pieces_in,
+  remove_recipe, sell, set_medley, shares_at, shortfalls, shortfalls_in, withdraw,
 }
 import /src/input { Date, Ingredient, Period, Share, Terms }
 import /src/places { Territory }
@@ -70,6 +70,7 @@ type Step =
   | sells(Owner, Owner, Deal)
   | withdraws(Owner, Deal)
   | mixes(Song, Recipe)
+  | unmixes(Song)
 
 data Place { song: Song, country: Int, era: Int }
 
@@ -113,6 +114,11 @@ fn Model.take_step(edit self, step: Step) -> List<Reason> {
       if places_of(song).any(place => @claimed(place) > 0) { return [:medley_or_claims] }
       if recipe.parts().any(((part, _)) => @contains(part, song)) { return [:circular] }
       @recipes[song] = recipe
+      []
+    }
+    :unmixes(song) => {
+      if not @recipes.has(song) { return [:invalid] }
+      @recipes.retain((medley, _) => medley != song)
       []
     }
   }
@@ -238,6 +244,7 @@ fn enter(edit register: Register, step: Step) {
       sell(edit register, deal.song.name, seller.name, buyer.name, deal.terms())
     :withdraws(owner, deal) => withdraw(edit register, deal.song.name, owner.name, deal.terms())
     :mixes(song, recipe) => set_medley(edit register, song.name, recipe.ingredients())
+    :unmixes(song) => remove_recipe(edit register, song.name)
   }
 }
 
@@ -420,6 +427,8 @@ fn busy_steps(seed: u64) -> List<Step> {
       8 => :withdraws(one, deal)
       else => :mixes(Song.all[2 + rng.below(2)], recipe)
     })
+
+    if number % 15 == 14 { steps.push(:unmixes(Song.all[2 + number % 2])) }
   }
 
   steps
@@ -430,7 +439,7 @@ test "it agrees over long runs of trading" (seed: u64) {
   for has_list in [false, true] { _ = expect_agreement(busy_steps(seed), has_list) }
 }
 
-test "those runs have sales, withdrawals and long, nested recipes that go through" {
+test "those runs have sales, withdrawals, removals and long, nested recipes that go through" {
   set_time_limit(120s)
   var accepted = List<Step>()
   for seed in 0..10 {
@@ -439,6 +448,7 @@ test "those runs have sales, withdrawals and long, nested recipes that go throug
 
   expect accepted.count(step => step is :sells(_, _, _)) >= 15
   expect accepted.count(step => step is :withdraws(_, _)) >= 3
+  expect accepted.count(step => step is :unmixes(_)) >= 3
   expect accepted.count(step => {
     step is :mixes(_, recipe)
       and recipe.parts().size >= 4

@@ -13,7 +13,7 @@ import (
 func TestOnlyQuestionsRunSideBySide(t *testing.T) {
 	closing := call{name: "Close", isEntry: true, on: func(r *Register, _ string) error { r.Close(); return nil }}
 	for _, first := range calls {
-		for _, second := range append([]call{closing}, calls...) {
+		for _, second := range append([]call{closing, removal}, calls...) {
 			shouldPass := !first.isEntry && !second.isEntry
 			// A slow machine can't fail this, since only a call that should be held has little time.
 			patience := 25 * time.Millisecond

@@ -41,6 +41,9 @@ var calls = []call{
 	{"ExcessesIn", "mix", false, func(r *Register, song string) error { return errorOf(r.ExcessesIn(song, Only("FR"), allJune)) }},
 }
 
+// This needs no memory to succeed, so a test can't hold it or stop it partway.
+var removal = call{"RemoveRecipe", "mix", true, (*Register).RemoveRecipe}
+
 // stocked returns a register with a shortfall, a dispute and a medley.
 func stocked(t *testing.T) *Register {
 	t.Helper()
@@ -52,7 +55,7 @@ func stocked(t *testing.T) *Register {
 }
 
 func TestNoCallLeavesMemoryBehind(t *testing.T) {
-	for _, call := range calls {
+	for _, call := range append([]call{removal}, calls...) {
 		before := testheap.Blocks()
 		register := stocked(t)
 		if testheap.Blocks() <= before {

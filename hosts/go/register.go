@@ -129,6 +129,17 @@ func (r *Register) SetMedley(medley string, parts ...Part) error {
 	})
 }
 
+// RemoveRecipe makes a medley an unclaimed song again, in all countries and on all dates. Any
+// medley that contains it keeps it as a part. It's refused if the song has no recipe.
+func (r *Register) RemoveRecipe(medley string) error {
+	var args arguments
+	defer args.Unpin()
+	cMedley := args.str(medley)
+	return r.enter(&args, func(result *outcome) status {
+		return C.song_rights_try_remove_recipe(r.heap, r.handle, cMedley, result)
+	})
+}
+
 // SharesAt returns what a song pays in one country on one date.
 func (r *Register) SharesAt(song, country string, date Date) (Shares, error) {
 	var args arguments

@@ -108,6 +108,31 @@ func TestMedleys(t *testing.T) {
 		"invalid: a medley's parts have to add up to 1, and these come to 0")
 }
 
+func TestAMistakenMedleyCanBeClaimedOnceItsRecipeIsRemoved(t *testing.T) {
+	register := openWithFour(t)
+	must(t, register.Claim("Tide", "Ann", worldwide(1, 1)))
+	must(t, register.SetMedley("Moon", Part{"Tide", big.NewRat(1, 1)}))
+	must(t, register.SetMedley("Mix", Part{"Moon", big.NewRat(1, 3)}, Part{"Tide", big.NewRat(2, 3)}))
+	must(t, register.RemoveRecipe("Moon"))
+
+	july := On(2027, time.July, 4)
+	wantShares(t, register, "Moon", "FR", july, "unclaimed 1")
+	wantShares(t, register, "Tide", "FR", july, "Ann 1")
+	wantShares(t, register, "Mix", "FR", july, "Ann 2/3, unclaimed 1/3")
+	must(t, register.Claim("Moon", "Cy", worldwide(1, 2)))
+	wantShares(t, register, "Mix", "FR", july, "Ann 2/3, Cy 1/6, unclaimed 1/6")
+}
+
+func TestARemovedRecipeNoLongerMakesACircle(t *testing.T) {
+	register := openWithFour(t)
+	all := big.NewRat(1, 1)
+	must(t, register.SetMedley("Moon", Part{"Tide", all}))
+	wantError(t, register.SetMedley("Tide", Part{"Moon", all}), ErrCircular, "circular: Tide would contain itself")
+	must(t, register.RemoveRecipe("Moon"))
+	wantError(t, register.RemoveRecipe("Moon"), ErrInvalid, "invalid: Moon has no recipe")
+	must(t, register.SetMedley("Tide", Part{"Moon", all}))
+}
+
 func TestReports(t *testing.T) {
 	register := open(t)
 	must(t, register.Claim("tide", "ann", Terms{big.NewRat(1, 1), Everywhere(), Period{First: june}}))
