@@ -431,6 +431,12 @@ fn pieces_for(
       }
     }
 
+    prove every country: Country {
+      if piece.scope.countries.has(country) { register.world.has(country) }
+    } by {
+      prove found.count(other => other.scope.has(country, piece.scope.days.first)) > 0
+    }
+
     shown = Piece {
       territory: piece.scope.countries.territory(register.world),
       period: Period.of(piece.scope.days),

@@ -45,6 +45,7 @@ pub spec fn Atlas.is_held(self) -> Bool {
 }
 
 pub spec fn Atlas.is_held_only_in(self, countries: Countries) -> Bool {
+  opaque
   every country: Country {
     every day: Day {
       countries.has(country) or @owners(country, day).parts.size == 0

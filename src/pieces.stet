@@ -2,7 +2,7 @@
 
 import ./atlas { Atlas }
 import ./places { Countries, Country, Day, Days, Scope }
-import ./regions { are_together, regions_of }
+import ./regions { regions_of }
 import ./runs { Run, are_right, covers_each_day_once, is_reported, owners_in, runs_in }
 import ./shares { Payee, Shares }
 import ./split { Split }
@@ -160,24 +160,7 @@ fn group_runs(sources: Split, atlases: [read Atlas], scope: Scope, payee: Payee?
       }
     }
 
-    first = region.first() else panic("a region has a country")
-    runs = runs_in(first, scope.days, sources, atlases, payee)
-    prove every country: Country {
-      every day: Day {
-        if region.has(country) {
-          owners_in(atlases, country, day) == owners_in(atlases, first, day)
-        }
-      }
-    } by {
-      prove are_together(regions, country, first)
-    }
-
-    prove every country: Country {
-      every run in runs {
-        if region.has(country) { run.is_right(country, sources, atlases, payee) }
-      }
-    }
-
+    runs = runs_throughout(region, scope.days, sources, atlases, payee)
     prove every country: Country {
       if region.has(country) { regions[..at].count(done => done.has(country)) == 0 }
     }
@@ -186,6 +169,43 @@ fn group_runs(sources: Split, atlases: [read Atlas], scope: Scope, payee: Payee?
   }
 
   groups
+}
+
+// The atlases treat a region's countries alike, so the first stands for them all.
+fn runs_throughout(
+  region: Countries,
+  period: Days,
+  sources: Split,
+  atlases: [read Atlas],
+  payee: Payee?,
+) -> List<Run> {
+  proved require sources.is_exact()
+  proved require every one: Country {
+    every other: Country {
+      if region.has(one) and region.has(other) {
+        every atlas in atlases { atlas.timeline(one) == atlas.timeline(other) }
+      }
+    }
+  }
+
+  require atlases.size == sources.parts.size
+  claim covers_each_day_once(result, period)
+  claim every country: Country {
+    every run in result {
+      if region.has(country) { run.is_right(country, sources, atlases, payee) }
+    }
+  }
+
+  first = region.first() else panic("a region has a country")
+  prove every country: Country {
+    every day: Day {
+      if region.has(country) {
+        owners_in(atlases, country, day) == owners_in(atlases, first, day)
+      }
+    }
+  }
+
+  runs_in(first, period, sources, atlases, payee)
 }
 
 fn add_region(edit groups: Groups, region: Countries, period: Days, runs: [Run]) {

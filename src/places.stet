@@ -116,7 +116,9 @@ pub spec fn Territory.is_valid(self, world: Countries) -> Bool {
 }
 
 pub spec fn Countries.has_code(self, code: Str) -> Bool {
-  any country: Country { @has(country) and is_code_of(code, country) }
+  claim result == any country: Country { @has(country) and is_code_of(code, country) }
+
+  is_code(code) and @has(Int(code[0] - 'A') * 26 + Int(code[1] - 'A'))
 }
 
 // Lists the countries that are in the set or the rest of the world, whichever are fewer. On a tie,

@@ -71,7 +71,9 @@ pub fn Recipes.remove(edit self, medley: Str) -> Bool {
     other == medley or @by_medley.get(other) == (old @by_medley).get(other)
   }
 
-  @by_medley.swap_remove(medley) is not none
+  removed = @by_medley.swap_remove(medley)
+  proof fewer_make_no_cycle(old @by_medley, @by_medley)
+  removed is not none
 }
 
 pub spec fn follows_all(amounts: Amounts, book: Book) -> Bool {

@@ -202,6 +202,19 @@ proof fn makes_no_cycle(before: Book, after: Book, medley: Str, recipe: Split) {
   }
 }
 
+// With fewer recipes, a medley leads only to songs that it led to before.
+proof fn fewer_make_no_cycle(before: Book, after: Book) {
+  require has_no_cycle(before)
+  require every song: Text { not after.has(song) or after.get(song) == before.get(song) }
+  claim has_no_cycle(after)
+
+  prove every start: Text { not contains(after, start, start) } by {
+    if after.get(start) is some(top) {
+      reaches_no_further(after, top, song => leads_to(before, top, song))
+    }
+  }
+}
+
 pub proof fn leads_through_a_part(book: Book, recipe: Split, song: Str) {
   claim leads_to(book, recipe, song)
     == any part in recipe.parts { part.name == song or contains(book, part.name, song) }
