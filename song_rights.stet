@@ -11,7 +11,7 @@ import ./src/input {
 import ./src/places { Countries, Country, Day, Territory, is_code, is_code_of }
 import ./src/recipes { contains, leads_through_a_part }
 import ./src/refusal { Refusal }
-import ./src/register { Register }
+import ./src/register { Register, fair_shares_agree }
 import ./src/shares { Payee, Shares }
 import ./src/split { Move, sale_keeps_total }
 
@@ -257,6 +257,21 @@ spec fn Piece.is_right(self, register: Register, song: Str) -> Bool {
     }
 }
 
+// The report covers each place in the territory and period once, and no other.
+spec fn covers_once(
+  report: [Piece],
+  world: Countries,
+  territory: Territory,
+  period: Period,
+) -> Bool {
+  every country: Country {
+    every day: Day {
+      report.count(piece => piece.has(world, country, day))
+        == Int(territory.has(world, country) and period.has(day))
+    }
+  }
+}
+
 // The report covers a place once if it's in the territory and period, and the payee gets something
 // there. Otherwise it leaves it out.
 spec fn shows_all_for(
@@ -345,14 +360,7 @@ export fn pieces_in(
     every piece in result { piece.is_right(register, song) }
   }
 
-  claim if succeeds {
-    every country: Country {
-      every day: Day {
-        result.count(piece => piece.has(register.world, country, day))
-          == Int(territory.has(register.world, country) and period.has(day))
-      }
-    }
-  }
+  claim if succeeds { covers_once(result, register.world, territory, period) }
 
   pieces_for(register, song, territory, period, none)
 }
@@ -454,4 +462,130 @@ fn pieces_for(
   }
 
   listed
+}
+
+// The part covers just the places in the territory and period that the whole covers, once each and
+// with the same fractions.
+spec fn is_cut_from(
+  part: [Piece],
+  whole: [Piece],
+  world: Countries,
+  territory: Territory,
+  period: Period,
+) -> Bool {
+  opaque
+  (every country: Country {
+    every day: Day {
+      part.count(piece => piece.has(world, country, day)) == Int(
+        territory.has(world, country)
+          and period.has(day)
+          and whole.count(piece => piece.has(world, country, day)) > 0
+      )
+    }
+  })
+    and every country: Country {
+      every day: Day {
+        every cut in part {
+          every piece in whole {
+            if cut.has(world, country, day) and piece.has(world, country, day) {
+              cut.shares.agrees_with(piece.shares)
+            }
+          }
+        }
+      }
+    }
+}
+
+// Asking about a part never hides or invents anything.
+pub proof fn a_part_agrees_with_the_whole(
+  register: Register,
+  song: Str,
+  territory: Territory,
+  period: Period,
+) {
+  claim if pieces_in(register, song, territory, period) returns part
+      and pieces(register, song) returns whole {
+    is_cut_from(part, whole, register.world, territory, period)
+  }
+
+  claim if shortfalls_in(register, song, territory, period) returns part
+      and shortfalls(register, song) returns whole {
+    is_cut_from(part, whole, register.world, territory, period)
+  }
+
+  claim if excesses_in(register, song, territory, period) returns part
+      and excesses(register, song) returns whole {
+    is_cut_from(part, whole, register.world, territory, period)
+  }
+
+  if pieces_in(register, song, territory, period) returns part
+      and pieces(register, song) returns whole {
+    cutting_agrees(register, song, territory, period, none, part, whole)
+  }
+
+  if shortfalls_in(register, song, territory, period) returns part
+      and shortfalls(register, song) returns whole {
+    cutting_agrees(register, song, territory, period, :unclaimed, part, whole)
+  }
+
+  if excesses_in(register, song, territory, period) returns part
+      and excesses(register, song) returns whole {
+    cutting_agrees(register, song, territory, period, :disputed, part, whole)
+  }
+}
+
+proof fn cutting_agrees(
+  register: Register,
+  song: Str,
+  territory: Territory,
+  period: Period,
+  payee: Payee?,
+  part: [Piece],
+  whole: [Piece],
+) {
+  require every piece in part { piece.is_right(register, song) }
+  require every piece in whole { piece.is_right(register, song) }
+  require if payee is some(wanted) {
+    shows_all_for(part, wanted, register, song, territory, period)
+      and shows_all_for(whole, wanted, register, song, everywhere, always)
+  } else {
+    covers_once(part, register.world, territory, period)
+      and covers_once(whole, register.world, everywhere, always)
+  }
+
+  claim is_cut_from(part, whole, register.world, territory, period)
+
+  world = register.world
+  prove every country: Country {
+    every day: Day {
+      every cut in part {
+        every piece in whole {
+          if cut.has(world, country, day) and piece.has(world, country, day) {
+            cut.shares.agrees_with(piece.shares)
+          }
+        }
+      }
+    }
+  } by {
+    if cut.has(world, country, day) and piece.has(world, country, day) {
+      fair_shares_agree(register, song, country, day, cut.shares, piece.shares)
+    }
+  }
+
+  // If either report has a piece at a place, its shares show that the other has to have one too.
+  prove every country: Country {
+    every day: Day {
+      if territory.has(world, country) and period.has(day) {
+        part.count(piece => piece.has(world, country, day))
+          == Int(whole.count(piece => piece.has(world, country, day)) > 0)
+      }
+    }
+  } by {
+    prove everywhere.has(world, country) and always.has(day)
+    if part.find_where(piece => piece.has(world, country, day)) is some(at) {
+      prove register.pays(song, country, day, part[at].shares)
+    } else if whole.find_where(piece => piece.has(world, country, day)) is some(at) {
+      prove register.pays(song, country, day, whole[at].shares)
+    }
+  }
 }
