@@ -25,7 +25,7 @@ import (
 )
 
 func main() {
-	register, err := rights.New()
+	register, err := rights.NewWithCountries("CA", "DE", "FR", "GB", "JP", "US")
 	if err != nil {
 		log.Fatal(err)
 	}
@@ -50,27 +50,38 @@ func main() {
 
 | Call | What it does |
 |-|-|
+| `NewWithCountries(countries...)` | Opens a register whose list of countries is fixed for its life. "Everywhere" means those countries, and reports cover just them. Any other code is refused, even as an exception. |
+| `New()` | Opens a register that takes any two capital letters. It can't tell that "UK" is a mistake for "GB", and its "everywhere" includes the unused codes. |
 | `Claim(song, owner, terms)` | Adds a share to what the owner holds. Wherever the claims then exceed the whole, the song is frozen, and all of it is disputed. |
 | `Sell(song, seller, buyer, terms)` | Moves a share. It's refused if the seller holds less, or the song is frozen, anywhere in the terms. |
 | `Withdraw(song, owner, terms)` | Gives up a share, which is how a dispute ends. |
 | `SetMedley(song, parts...)` | Builds a song from others, which may be medleys too. The parts add up to one. A dispute over a part freezes just that part of the medley. |
+| `RemoveRecipe(song)` | Makes a medley an unclaimed song again. Its parts keep their owners and recipes, and a medley that contains it keeps it as a part. |
 | `SharesAt(song, country, date)` | Gives what's payable to each owner, what's unclaimed, what's disputed, and the rival claims. |
 | `Pieces(song)` | Divides territory and time into pieces that each have one set of shares. |
 | `Shortfalls(song)`, `Excesses(song)` | Give the pieces with something unclaimed, and those with something disputed. |
+| `PiecesIn(song, territory, period)`, `ShortfallsIn(…)`, `ExcessesIn(…)` | Give those reports cut to a territory and a period, without working out the rest. Pieces that then have the same dates and shares are joined. |
 
 - A share is a `big.Rat` of any size, and is always a fraction of the whole song, even in a sale.
+- **Send each entry once.** Equal claims add up with no warning, so a third that's entered twice pays two thirds, or starts a dispute.
+- A recipe has no dates. Replacing or removing one also changes the shares on past dates.
 - A period includes both of its dates, and an end that's left out is open.
 - A song that nobody has mentioned is unclaimed.
 - An error wraps a value such as `ErrNotHeld` or `ErrFrozen`, for `errors.Is`.
 - Goroutines may share a register.
-- The register lives in memory. Keep the entries that it accepted, and enter them in the same order to rebuild it. A catalog of 100,000 songs with four entries each takes about 2 seconds and 300 MB.
+- The register lives in memory. Keep the entries that it accepted, and enter them in the same order to rebuild it. Removals of recipes are entries too. **A rebuild needs the same list of countries,** since the list decides what "everywhere" means. A catalog of 100,000 songs with four entries each takes about 2 seconds and 300 MB.
 - A song keeps a list of owners for each group of countries and run of dates, so one busy song can cost more than a catalog. Selling to 5,000 buyers on 3,650 start dates takes 750 MB. Giving it 200 national publishers and then 200 worldwide buyers takes 5 seconds and 400 MB. Undoing an entry doesn't give that back.
-- Every piece lists all of its owners, so a report on a long medley can be huge. `Pieces` of 40 songs with 40 entries each gives 39,000 pieces, in 17 seconds and 3 GB. `Shortfalls` and `Excesses` only work out the pieces that they return.
+- Every piece lists all of its owners, so a whole report on a long medley can be huge. `Pieces` of 40 songs with 40 entries each gives 39,000 pieces, in 17 seconds and 3 GB. `Shortfalls` and `Excesses` only work out the pieces that they return. Ask for just the part that you need: a month of such a mix takes 0.02 seconds in one country, and 0.2 in 249.
 
 NOTES.md has the choices that we made where SPEC.md is silent.
 
 ## What's proved
 The main claims are on the exports in song_rights.stet, and `Register.pays` in src/register.stet defines what a song should pay. The proofs go from the codes and dates that the library is given to those that it returns.
+
+**Countries**
+- A list is accepted exactly when it isn't empty and each code is two capital letters. The register then has just those countries, and no entry changes them. Without a list, it has every pair of capitals.
+- An entry or a question that names any other code is refused, even as an exception, and so is a territory that leaves all of the countries out.
+- Nobody ever holds anything in another country, and no report names one. All that follows holds in each of the register's countries.
 
 **Claims, sales and withdrawals**
 - An accepted one moves exactly its share, in each country and on each date of its terms. It changes no other owner's holding, no holding in another country, date or song, and no recipe.
@@ -81,10 +92,11 @@ The main claims are on the exports in song_rights.stet, and `Register.pays` in s
 **Recipes**
 - A recipe is accepted exactly when its names and shares are valid and add up to one, nobody holds any of the medley itself, and the medley wouldn't contain itself at any depth.
 - The register then holds just the proportions that were given. No other recipe changes, and no holding. A recipe that's refused changes nothing.
+- Removing a recipe is refused only for an empty name or a song that has none, and then changes nothing. Otherwise the song is left with no recipe and no owners. No other recipe changes, and no holding.
 - No medley ever contains itself, or has owners of its own.
 
 **Shares**
-- `SharesAt` refuses only an empty name, or a code or a date that isn't valid.
+- `SharesAt` refuses only an empty name, a code that isn't one of the register's, or a date that isn't valid.
 - The payable, unclaimed and disputed fractions add up to exactly one, for any song or medley. Each owner who's paid is listed once, in order of name.
 - A song that isn't a medley is frozen exactly where and when its claims exceed the whole. Everywhere else, each owner is paid what they hold.
 - A medley pays each owner what its parts do, in the recipe's proportions, however deeply it's nested. The same goes for what's unclaimed and what's disputed. So it never pays a stranger, and is never frozen where none of its songs is.
@@ -92,7 +104,8 @@ The main claims are on the exports in song_rights.stet, and `Register.pays` in s
 **Reports**
 - The pieces cover each country and date exactly once, and none is empty. Each one's fractions add up to one, and are those that `SharesAt` gives throughout it.
 - The shortfalls cover exactly the places with something unclaimed, and the excesses those with something disputed, once each and with those same fractions.
-- A report refuses only an empty name.
+- A report on a part covers just the places in that part that the whole report covers, once each and with the same fractions.
+- A report refuses only an empty name, or a territory or a period that wouldn't be valid in an entry.
 
 ### Where the proofs stop
 - They cover the Stet code, and not the Go package.
@@ -103,8 +116,9 @@ The main claims are on the exports in song_rights.stet, and `Register.pays` in s
 ## What's only tested
 - The lists of rival claims.
 - That pieces are joined wherever they can be, and the order of the pieces and of their codes.
-- Which reason a refusal gives, and the place that its message names.
-- Cost. An entry does no arithmetic for owners that it doesn't name, unless it brings a new denominator, and a report does none for owners in pieces that it leaves out.
+- That a territory is given by its shorter list, and by its countries on a tie.
+- Which reason a refusal gives, and the place or the code that its message names.
+- Cost. An entry does no arithmetic for owners that it doesn't name, unless it brings a new denominator, and a report does none for owners in pieces that it leaves out, or that lie outside its territory and period.
 - The Go package. It passes values faithfully, and racing sales never oversell. Only questions run side by side, and `Close` waits for the calls in progress. No call leaves memory behind, even one that runs out of it. If an entry runs out, its register is freed and answers nothing more. If a question does, the register goes on. That needs a system that refuses an allocation, and Linux may end the process instead.
 
-tests/model.tests compares the whole library with a plain model, over generated entries. test/hosts.sh runs the Go tests, which include large catalogs and deeply nested medleys. They give the library an allocator, in hosts/go/internal/testheap, that can count its blocks, hold a call still, or fail. test/rebuild.sh checks that Go notices a new build of the library.
+tests/model.tests compares the whole library with a plain model, over generated entries, with a list and without. It also compares reports on a part with whole ones that it cuts and joins itself. test/hosts.sh runs the Go tests, which include large catalogs and deeply nested medleys. They give the library an allocator, in hosts/go/internal/testheap, that can count its blocks, hold a call still, or fail. test/rebuild.sh checks that Go notices a new build of the library.
