@@ -4,16 +4,18 @@
 // A panic in an entry would cost the caller the whole register.
 must only panic explicitly
 
+import ./src/fraction { Fraction }
 import ./src/input {
   Date, Ingredient, Period, Terms, check_name, is_made_of, is_valid_recipe, read_country, read_day,
   read_recipe, read_scope, read_share, read_world,
 }
+import ./src/ledger { Entry }
 import ./src/places { Countries, Country, Day, Territory, is_code, is_code_of }
 import ./src/recipes { contains, leads_through_a_part }
 import ./src/refusal { Refusal }
 import ./src/register { Register, fair_shares_agree }
 import ./src/shares { Payee, Shares }
-import ./src/split { Move, sale_keeps_total }
+import ./src/split { Kind, Move, sale_keeps_total }
 
 // Opens a register that takes any two capital letters as a country.
 export fn new_register() -> Register {
@@ -136,6 +138,7 @@ export fn sell(edit register: Register, song: Str, seller: Str, buyer: Str, term
   check_name("seller", seller)
   check_name("buyer", buyer)
   move = Move { from: seller, to: buyer, share: read_share(terms.share) }
+  spec sale = move
   register.enter(song, read_scope(register.world, terms.territory, terms.period), move)
 
   prove every country: Country {
@@ -144,7 +147,7 @@ export fn sell(edit register: Register, song: Str, seller: Str, buyer: Str, term
     }
   } by {
     sale_keeps_total(
-      move,
+      sale,
       (old register).owners(song, country, day),
       register.owners(song, country, day),
     )
@@ -165,6 +168,35 @@ export fn withdraw(edit register: Register, song: Str, owner: Str, terms: Terms)
     to: none,
     share: read_share(terms.share),
   })
+}
+
+// An entry, as a history gives it. A claim is from nobody, and a withdrawal is to nobody.
+pub data Record {
+  kind: Kind,
+  song: Text,
+  from: Text?,
+  to: Text?,
+  share: Fraction,
+  territory: Territory,
+  period: Period,
+}
+
+fn Record.of(world: Countries, song: Str, entry: Entry) -> Record {
+  Record {
+    kind: entry.move.kind(),
+    song,
+    from: entry.move.from,
+    to: entry.move.to,
+    share: entry.move.share,
+    territory: entry.scope.countries.territory(world),
+    period: Period.of(entry.scope.days),
+  }
+}
+
+// Returns the song's accepted entries, in order.
+export fn history(register: Register, song: Str) -> List<Record> fails Refusal {
+  check_name("song", song)
+  register.ledger(song).entries.map(entry => Record.of(register.world, song, entry))
 }
 
 // Makes a song a medley of others, which may be medleys too, or replaces its recipe. The parts have

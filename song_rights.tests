@@ -417,3 +417,25 @@ test "a refusal describes its place by the list" {
     message: "moon is in dispute everywhere, at all times",
   }
 }
+
+test "a history has a song's accepted entries in order, with terms as a report gives them" {
+  var register = new_register_with(four)
+  whole_calendar = Period {
+    first: Date { year: 0, month: 1, day: 1 },
+    last: Date { year: 9999, month: 12, day: 31 },
+  }
+
+  add_claim(edit register, "tide", "ann", terms(1, 2, only(["GB", "FR", "DE"]), whole_calendar))
+  add_claim(edit register, "moon", "cy", terms(1, 1))
+  expect sell(edit register, "tide", "ann", "bo", terms(1, 4)) fails Refusal { .. }
+  sell(edit register, "tide", "ann", "bo", terms(1, 4, except(["US", "GB"]), all_june))
+  withdraw(edit register, "tide", "bo", terms(1, 8, only(["FR"]), all_june))
+
+  records = history(register, "tide")
+  expect records.map(record => (record.kind, record.from, record.to, "{record.share}"))
+    == [(:claim, none, "ann", "1/2"), (:sale, "ann", "bo", "1/4"), (:withdrawal, "bo", none, "1/8")]
+  expect records.map(record => (record.territory, record.period))
+    == [(except(["US"]), always), (only(["DE", "FR"]), all_june), (only(["FR"]), all_june)]
+  expect history(register, "rain").is_empty()
+  expect history(register, "") fails Refusal { reason: :invalid, .. }
+}

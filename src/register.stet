@@ -4,6 +4,7 @@ part lemmas/register
 
 import ./amounts { Amounts, scaling_keeps_proportions }
 import ./atlas { Atlas }
+import ./ledger { Entry, Ledger }
 import ./pieces { Piece, pieces_of }
 import ./places { Countries, Country, Day, Scope }
 import ./recipes {
@@ -15,19 +16,19 @@ import ./runs { is_reported, owners_in }
 import ./shares { Payee, Payout, Shares, blend_matches, paid_if_any_is_due, units_due }
 import ./split { Move, Split }
 
-const unclaimed: Atlas = Atlas.unclaimed()
+const unclaimed: Ledger = Ledger.empty()
 
 pub type Register {
   // The countries that it takes, which are what "everywhere" means.
   pub readonly world: Countries,
-  atlases: Map<Text, Atlas>,
+  ledgers: Map<Text, Ledger>,
   recipes: Recipes,
 }
   claim any country: Country { @world.has(country) }
   // Nobody holds anything in another country, where no report would show it.
-  claim every _, atlas in @atlases { atlas.is_held_only_in(@world) }
+  claim every _, ledger in @ledgers { ledger.atlas.is_held_only_in(@world) }
   // A medley has no owners of its own, who would go unpaid.
-  claim every song, atlas in @atlases { not (@recipes.has(song) and atlas.is_held()) }
+  claim every song, ledger in @ledgers { not (@recipes.has(song) and ledger.atlas.is_held()) }
 
 pub spec fn Register.book(self) -> Book { @recipes.by_medley }
 
@@ -41,13 +42,15 @@ pub fn Register.empty(world: Countries) -> Register {
     }
   }
 
-  Register { world, atlases: Map(), recipes: Recipes.empty() }
+  Register { world, ledgers: Map(), recipes: Recipes.empty() }
 }
 
 // A song that the register hasn't heard of is unclaimed.
-pub fn Register.atlas(self, song: Str) -> read Atlas {
-  if @atlases.get(song) is some(atlas) { atlas } else { unclaimed }
+pub fn Register.ledger(self, song: Str) -> read Ledger {
+  if @ledgers.get(song) is some(ledger) { ledger } else { unclaimed }
 }
+
+pub fn Register.atlas(self, song: Str) -> read Atlas { @ledger(song).atlas }
 
 pub fn Register.owners(self, song: Str, country: Country, day: Day) -> read Split {
   @atlas(song).owners(country, day)
@@ -56,7 +59,7 @@ pub fn Register.owners(self, song: Str, country: Country, day: Day) -> read Spli
 pub fn Register.is_medley(self, song: Str) -> Bool { @recipes.has(song) }
 
 // Enters a claim, a sale or a withdrawal.
-pub fn Register.enter(edit self, song: Str, scope: Scope, move: Move) fails Refusal {
+pub fn Register.enter(edit self, song: Str, take scope: Scope, take move: Move) fails Refusal {
   proved require scope.countries.is_inside(@world)
 
   // It's accepted exactly when it's allowed throughout its scope. A refusal changes nothing.
@@ -73,7 +76,7 @@ pub fn Register.enter(edit self, song: Str, scope: Scope, move: Move) fails Refu
   }
 
   if @atlas(song).find_obstacle(scope, move) is some(place) { fail @explain(song, place, move) }
-  @atlases.get_or_insert_by(song, () => unclaimed).apply(scope, move)
+  @ledgers.get_or_insert_by(song, () => unclaimed).add(Entry { scope, move })
 }
 
 fn Register.explain(self, song: Str, place: Scope, move: Move) -> Refusal {
@@ -103,7 +106,7 @@ pub fn Register.set_recipe(edit self, medley: Str, take recipe: Split) fails Ref
     other == medley or @book().get(other) == (old self).book().get(other)
   }
 
-  claim identical(@atlases, old @atlases) and identical(@world, old @world)
+  claim identical(@ledgers, old @ledgers) and identical(@world, old @world)
 
   if @atlas(medley).has_owners() {
     fail Refusal(:medley_or_claims, "{medley} has owners of its own, so it can't be a medley")
@@ -125,7 +128,7 @@ pub fn Register.remove_recipe(edit self, medley: Str) fails Refusal {
     other == medley or @book().get(other) == (old self).book().get(other)
   }
 
-  claim identical(@atlases, old @atlases) and identical(@world, old @world)
+  claim identical(@ledgers, old @ledgers) and identical(@world, old @world)
 
   if not @recipes.remove(medley) { fail Refusal(:invalid, "{medley} has no recipe") }
 }

@@ -67,6 +67,12 @@ pub spec fn is_moved(
 // Moves a share of the whole. A claim comes from nobody, and a withdrawal goes to nobody.
 pub data Move { from: Text?, to: Text?, share: Fraction }
 
+pub type Kind = claim | sale | withdrawal
+
+pub fn Move.kind(self) -> Kind {
+  if @from is none { :claim } else if @to is none { :withdrawal } else { :sale }
+}
+
 pub spec fn Move.sign_for(self, name: Str) -> Int {
   (if @to is some(to) and to == name { 1 } else { 0 })
     - (if @from is some(from) and from == name { 1 } else { 0 })

@@ -144,18 +144,50 @@ func sharesFromC(shares *C.song_rights_Shares) Shares {
 	}
 }
 
+func fractionFromC(fraction *C.song_rights_Fraction) *big.Rat {
+	return new(big.Rat).SetFrac(natFromC(&fraction.numerator), natFromC(&fraction.denominator))
+}
+
 func rivalFromC(rival *C.song_rights_Rival) Rival {
-	share := new(big.Rat).SetFrac(natFromC(&rival.share.numerator), natFromC(&rival.share.denominator))
-	return Rival{textFromC(&rival.song), textFromC(&rival.owner), share}
+	return Rival{textFromC(&rival.song), textFromC(&rival.owner), fractionFromC(&rival.share)}
 }
 
 func pieceFromC(piece *C.song_rights_Piece) Piece {
-	codes := &piece.territory.codes
-	return Piece{
-		Territory{bool(piece.territory.is_except), listFromC(&codes.data, codes.size, textFromC)},
-		Period{endFromC(&piece.period.first), endFromC(&piece.period.last)},
-		sharesFromC(&piece.shares),
+	return Piece{territoryFromC(&piece.territory), periodFromC(&piece.period), sharesFromC(&piece.shares)}
+}
+
+var kinds = map[C.song_rights_Kind]Kind{
+	C.song_rights_Kind_claim:      KindClaim,
+	C.song_rights_Kind_sale:       KindSale,
+	C.song_rights_Kind_withdrawal: KindWithdrawal,
+}
+
+func entriesFromC(records *C.song_rights_RecordList) []Entry {
+	return listFromC(&records.data, records.size, func(record *C.song_rights_Record) Entry {
+		return Entry{
+			Kind:  kinds[record.kind],
+			Song:  textFromC(&record.song),
+			From:  nameFromC(&record.from),
+			To:    nameFromC(&record.to),
+			Terms: Terms{fractionFromC(&record.share), territoryFromC(&record.territory), periodFromC(&record.period)},
+		}
+	})
+}
+
+// nameFromC gives "" for none, which no name can be.
+func nameFromC(name *C.song_rights_TextOrNone) string {
+	if !name.is_some {
+		return ""
 	}
+	return textFromC(&name.value)
+}
+
+func territoryFromC(territory *C.song_rights_Territory) Territory {
+	return Territory{bool(territory.is_except), listFromC(&territory.codes.data, territory.codes.size, textFromC)}
+}
+
+func periodFromC(period *C.song_rights_Period) Period {
+	return Period{endFromC(&period.first), endFromC(&period.last)}
 }
 
 func endFromC(end *C.song_rights_DateOrNone) Date {

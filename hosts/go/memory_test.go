@@ -22,6 +22,7 @@ func (c call) run(register *Register) error { return c.on(register, c.song) }
 func errorOf[T any](_ T, err error) error { return err }
 
 var small = Terms{big.NewRat(1, 100), Only("DE", "JP"), Period{First: june}}
+var smallInFrance = Terms{small.Share, Only("FR"), small.Period}
 
 // A heap gets small blocks from the allocator in batches, but has to ask it for each copy of a name
 // that's this long. That lets a test stop a call partway through its work.
@@ -30,7 +31,7 @@ var bo, cy = strings.Repeat("bo", 50_000), strings.Repeat("cy", 50_000)
 var calls = []call{
 	{"Claim", "tide", true, func(r *Register, song string) error { return r.Claim(song, cy, small) }},
 	{"Sell", "tide", true, func(r *Register, song string) error { return r.Sell(song, "ann", cy, small) }},
-	{"Withdraw", "tide", true, func(r *Register, song string) error { return r.Withdraw(song, "ann", small) }},
+	{"Withdraw", "tide", true, func(r *Register, song string) error { return r.Withdraw(song, bo, smallInFrance) }},
 	{"SetMedley", "mix", true, func(r *Register, song string) error { return r.SetMedley(song, Part{cy, big.NewRat(1, 1)}) }},
 	{"SharesAt", "mix", false, func(r *Register, song string) error { return errorOf(r.SharesAt(song, "FR", june)) }},
 	{"Pieces", "mix", false, func(r *Register, song string) error { return errorOf(r.Pieces(song)) }},
@@ -39,6 +40,7 @@ var calls = []call{
 	{"PiecesIn", "mix", false, func(r *Register, song string) error { return errorOf(r.PiecesIn(song, Only("FR"), allJune)) }},
 	{"ShortfallsIn", "mix", false, func(r *Register, song string) error { return errorOf(r.ShortfallsIn(song, Only("FR"), allJune)) }},
 	{"ExcessesIn", "mix", false, func(r *Register, song string) error { return errorOf(r.ExcessesIn(song, Only("FR"), allJune)) }},
+	{"History", "tide", false, func(r *Register, song string) error { return errorOf(r.History(song)) }},
 }
 
 // This needs no memory to succeed, so a test can't hold it or stop it partway.

@@ -210,6 +210,27 @@ func (r *Register) ExcessesIn(song string, territory Territory, period Period) (
 	})
 }
 
+// History returns the claims, sales and withdrawals that were accepted for a song, in order.
+func (r *Register) History(song string) ([]Entry, error) {
+	var args arguments
+	defer args.Unpin()
+	cSong := args.str(song)
+	scratch, err := newHeap()
+	if err != nil {
+		return nil, err
+	}
+	defer freeHeap(scratch)
+	var result C.song_rights_RecordListOrRefusal
+	err = r.ask(&args, func() status { return C.song_rights_try_history(scratch, r.handle, cSong, &result) })
+	if err != nil {
+		return nil, err
+	}
+	if result.kind == C.song_rights_RecordListOrRefusal_failed {
+		return nil, refusalFromC(unsafe.Pointer(&result.anon0))
+	}
+	return entriesFromC((*C.song_rights_RecordList)(unsafe.Pointer(&result.anon0))), nil
+}
+
 // A question holds the arguments of a call for a report.
 type question struct {
 	scratch   *heap

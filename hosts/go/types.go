@@ -69,6 +69,33 @@ type Terms struct {
 	Period    Period
 }
 
+// A Kind says what an Entry is.
+type Kind string
+
+const (
+	KindClaim      Kind = "claim"
+	KindSale       Kind = "sale"
+	KindWithdrawal Kind = "withdrawal"
+)
+
+// An Entry is a claim, a sale or a withdrawal that was accepted.
+type Entry struct {
+	Kind Kind
+	Song string
+	// The share moves From one owner To another. A claim has no From, and a withdrawal has no To.
+	From, To string
+	Terms
+}
+
+// String returns text such as "sale of 1/2 of Tide from Ann to Bo, in FR, at all times".
+func (e Entry) String() string {
+	names := "from " + e.From + " to " + e.To
+	if e.Kind != KindSale {
+		names = "by " + e.From + e.To
+	}
+	return fmt.Sprintf("%s of %s of %s %s, %s, %s", e.Kind, e.Share.RatString(), e.Song, names, e.Territory, e.Period)
+}
+
 // A Part is one of the songs in a medley, and how much of the medley it makes up.
 type Part struct {
 	Song  string
