@@ -9,7 +9,7 @@ package testheap
 #include "../../lib/song_rights.h"
 
 static atomic_long live_blocks, allocations, until_failure;
-static atomic_bool should_pause, paused;
+static atomic_bool should_pause, paused, exhausted;
 
 // Returns false if this allocation has to fail.
 static bool admit(void) {
@@ -17,7 +17,8 @@ static bool admit(void) {
 	if (atomic_exchange(&should_pause, false)) {
 		for (paused = true; paused;) usleep(100);
 	}
-	return until_failure == 0 || --until_failure > 0;
+	if (until_failure > 0 && --until_failure == 0) exhausted = true;
+	return !exhausted;
 }
 
 static void *counted(void *block) {
@@ -46,7 +47,7 @@ static void install(void) {
 
 static long count_blocks(void) { return live_blocks; }
 static long count_allocations(void) { return allocations; }
-static long set_failure(long nth) { return atomic_exchange(&until_failure, nth); }
+static long set_failure(long nth) { exhausted = false; return atomic_exchange(&until_failure, nth); }
 static void pause_next(void) { should_pause = true; }
 static bool is_paused(void) { return paused; }
 static void resume(void) { paused = false; }
@@ -73,8 +74,8 @@ func AllocationsIn(calls func()) int {
 	return int(C.count_allocations() - before)
 }
 
-// FailNth makes a call in which the nth allocation fails, counting from 1. It reports whether the
-// call got that far.
+// FailNth makes a call in which the nth allocation fails, counting from 1. So do the later ones,
+// since a heap may ask again. It reports whether the call got that far.
 func FailNth(nth int, call func()) bool {
 	C.set_failure(C.long(nth))
 	call()
