@@ -6,14 +6,14 @@ must only panic explicitly
 
 import ./src/fraction { Fraction }
 import ./src/input {
-  Date, Ingredient, Period, Terms, check_name, is_made_of, is_valid_recipe, read_country, read_day,
-  read_recipe, read_scope, read_share, read_world,
+  Date, Ingredient, Period, Terms, check_name, check_reference, is_made_of, is_valid_recipe,
+  read_country, read_day, read_recipe, read_scope, read_share, read_world,
 }
 import ./src/ledger { Entry }
 import ./src/places { Countries, Country, Day, Territory, is_code, is_code_of }
 import ./src/recipes { contains, leads_through_a_part }
 import ./src/refusal { Refusal }
-import ./src/register { Register, fair_shares_agree }
+import ./src/register { Receipt, Register, fair_shares_agree }
 import ./src/shares { Payee, Shares }
 import ./src/split { Kind, Move, sale_keeps_total }
 
@@ -90,32 +90,55 @@ spec fn is_entered(
 }
 
 // Adds a share to whatever the owner already holds. A claim that takes the song past the whole is
-// accepted, and freezes the song wherever it does.
-export fn add_claim(edit register: Register, song: Str, owner: Str, terms: Terms) fails Refusal {
-  claim if fails { identical(register, old register) }
-  claim succeeds == is_allowed(old register, song, none, owner, terms)
-  claim if succeeds { is_entered(old register, register, song, none, owner, terms) }
+// accepted, and freezes the song wherever it does. Like a sale or a withdrawal, it may carry a
+// reference, and then counts only once.
+export fn add_claim(
+  edit register: Register,
+  song: Str,
+  owner: Str,
+  terms: Terms,
+  reference: Str? = none,
+) -> ignorable Receipt fails Refusal {
+  claim if fails or result is not :entered { identical(register, old register) }
+  claim if not (old register).has_used(reference) {
+    succeeds == (reference != "" and is_allowed(old register, song, none, owner, terms))
+  }
 
+  claim if succeeds and result is :entered {
+    is_entered(old register, register, song, none, owner, terms)
+  }
+
+  check_reference(reference)
   check_name("song", song)
   check_name("owner", owner)
-  register.enter(song, read_scope(register.world, terms.territory, terms.period), Move {
-    from: none,
-    to: owner,
-    share: read_share(terms.share),
-  })
+  register.enter(
+    song,
+    read_scope(register.world, terms.territory, terms.period),
+    Move { from: none, to: owner, share: read_share(terms.share) },
+    reference,
+  )
 }
 
 // Moves a share of the whole song from the seller to the buyer, throughout the terms or not at all.
-export fn sell(edit register: Register, song: Str, seller: Str, buyer: Str, terms: Terms)
-    fails Refusal {
-  claim if fails { identical(register, old register) }
-  claim succeeds == is_allowed(old register, song, seller, buyer, terms)
-  claim if succeeds {
+export fn sell(
+  edit register: Register,
+  song: Str,
+  seller: Str,
+  buyer: Str,
+  terms: Terms,
+  reference: Str? = none,
+) -> ignorable Receipt fails Refusal {
+  claim if fails or result is not :entered { identical(register, old register) }
+  claim if not (old register).has_used(reference) {
+    succeeds == (reference != "" and is_allowed(old register, song, seller, buyer, terms))
+  }
+
+  claim if succeeds and result is :entered {
     is_entered(old register, register, song, seller, buyer, terms)
   }
 
   // Nobody sells more than they hold, or anything that's in dispute, anywhere in the sale.
-  claim if succeeds {
+  claim if succeeds and result is :entered {
     read_share(terms.share) returns share and every country: Country {
       every day: Day {
         spec owners = (old register).owners(song, country, day)
@@ -134,12 +157,14 @@ export fn sell(edit register: Register, song: Str, seller: Str, buyer: Str, term
     }
   }
 
+  check_reference(reference)
   check_name("song", song)
   check_name("seller", seller)
   check_name("buyer", buyer)
   move = Move { from: seller, to: buyer, share: read_share(terms.share) }
   spec sale = move
-  register.enter(song, read_scope(register.world, terms.territory, terms.period), move)
+  receipt =
+    register.enter(song, read_scope(register.world, terms.territory, terms.period), move, reference)
 
   prove every country: Country {
     every day: Day {
@@ -152,27 +177,43 @@ export fn sell(edit register: Register, song: Str, seller: Str, buyer: Str, term
       register.owners(song, country, day),
     )
   }
+
+  receipt
 }
 
 // Gives up a share that the owner holds, throughout the terms or not at all. This is how a dispute
 // ends.
-export fn withdraw(edit register: Register, song: Str, owner: Str, terms: Terms) fails Refusal {
-  claim if fails { identical(register, old register) }
-  claim succeeds == is_allowed(old register, song, owner, none, terms)
-  claim if succeeds { is_entered(old register, register, song, owner, none, terms) }
+export fn withdraw(
+  edit register: Register,
+  song: Str,
+  owner: Str,
+  terms: Terms,
+  reference: Str? = none,
+) -> ignorable Receipt fails Refusal {
+  claim if fails or result is not :entered { identical(register, old register) }
+  claim if not (old register).has_used(reference) {
+    succeeds == (reference != "" and is_allowed(old register, song, owner, none, terms))
+  }
 
+  claim if succeeds and result is :entered {
+    is_entered(old register, register, song, owner, none, terms)
+  }
+
+  check_reference(reference)
   check_name("song", song)
   check_name("owner", owner)
-  register.enter(song, read_scope(register.world, terms.territory, terms.period), Move {
-    from: owner,
-    to: none,
-    share: read_share(terms.share),
-  })
+  register.enter(
+    song,
+    read_scope(register.world, terms.territory, terms.period),
+    Move { from: owner, to: none, share: read_share(terms.share) },
+    reference,
+  )
 }
 
 // An entry, as a history gives it. A claim is from nobody, and a withdrawal is to nobody.
 pub data Record {
   kind: Kind,
+  reference: Text?,
   song: Text,
   from: Text?,
   to: Text?,
@@ -184,6 +225,7 @@ pub data Record {
 fn Record.of(world: Countries, song: Str, entry: Entry) -> Record {
   Record {
     kind: entry.move.kind(),
+    reference: entry.reference,
     song,
     from: entry.move.from,
     to: entry.move.to,

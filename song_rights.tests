@@ -439,3 +439,77 @@ test "a history has a song's accepted entries in order, with terms as a report g
   expect history(register, "rain").is_empty()
   expect history(register, "") fails Refusal { reason: :invalid, .. }
 }
+
+test "a repeat is the same entry, however it's written" {
+  var register = new_register_with(four)
+  expect add_claim(edit register, "tide", "ann", terms(1, 4, except(["US"])), "c1") == :entered
+  before = register
+
+  again = each(
+    terms(2, 8, except(["US", "US"])),
+    terms(1, 4, only(["GB", "FR", "DE"])),
+    terms(1, 4, except(["US"]), Period { first: Date { year: 0, month: 1, day: 1 }, last: none }),
+  )
+  expect add_claim(edit register, "tide", "ann", again, "c1") == :repeat
+  expect register == before
+  expect add_claim(edit register, "tide", "ann", again, each("C1", "c1 ")) == :entered
+}
+
+test "any other use of a reference is a conflict" {
+  var register = new_register_with(four)
+  same = terms(1, 4, only(["DE", "FR"]), all_june)
+  add_claim(edit register, "tide", "ann", terms(1, 1))
+  sell(edit register, "tide", "ann", "bo", same, "s1")
+  set_medley(edit register, "mix", [part("tide", 1, 1)])
+  before = register
+
+  _ = match each(0..10) {
+    0 => add_claim(edit register, "tide", "bo", same, "s1")
+    1 => withdraw(edit register, "tide", "ann", same, "s1")
+    2 => sell(edit register, each("moon", "mix"), "ann", "bo", same, "s1")
+    3 => sell(edit register, "tide", "cy", "bo", same, "s1")
+    4 => sell(edit register, "tide", "ann", "cy", same, "s1")
+    5 => sell(edit register, "tide", "ann", "bo", Terms { ..same, share: share(1, 3) }, "s1")
+    6 => sell(edit register, "tide", "ann", "bo", Terms { ..same, territory: only(["DE"]) }, "s1")
+    7 => sell(edit register, "tide", "ann", "bo", Terms { ..same, territory: everywhere }, "s1")
+    8 => sell(edit register, "tide", "ann", "bo", Terms { ..same, period: from_month(6) }, "s1")
+    else => sell(edit register, "tide", "bo", "ann", same, "s1")
+  } catch refusal {
+    expect refusal.reason is :conflict and register == before
+    expect refusal.message
+      == "\"s1\" already names the sale of 1/4 of tide from ann to bo, in DE, FR, from 2027-06-01 through 2027-06-30"
+    return
+  }
+
+  panic("it wasn't refused")
+}
+
+test "a reference doesn't excuse an entry that isn't valid, and can't be empty" {
+  var register = new_register_with(four)
+  add_claim(edit register, "tide", "ann", terms(1, 1), "c1")
+  (given, reference) = each((terms(1, 1, except(["UK"])), "c1"), (terms(1, 1), ""))
+  expect add_claim(edit register, "tide", "ann", given, reference) fails Refusal {
+    reason: :invalid,
+    ..,
+  }
+
+  expect sell(edit register, "tide", "ann", "bo", given, reference) fails Refusal {
+    reason: :invalid,
+    ..,
+  }
+
+  expect withdraw(edit register, "tide", "ann", given, reference) fails Refusal {
+    reason: :invalid,
+    ..,
+  }
+}
+
+test "a repeat isn't refused for a song that has since become a medley" {
+  var register = new_register_with(four)
+  add_claim(edit register, "mix", "ann", terms(1, 1), "c1")
+  withdraw(edit register, "mix", "ann", terms(1, 1), "w1")
+  set_medley(edit register, "mix", [part("tide", 1, 1)])
+  expect add_claim(edit register, "mix", "ann", terms(1, 1), "c1") == :repeat
+  expect withdraw(edit register, "mix", "ann", terms(1, 1), "w1") == :repeat
+  expect history(register, "mix").map(record => record.reference) == ["c1", "w1"]
+}

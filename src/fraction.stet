@@ -31,6 +31,14 @@ pub fn Fraction.new(numerator: u64, denominator: u64) -> Fraction {
   Fraction { numerator: Nat.from_u64(numerator), denominator: Nat.from_u64(denominator) }
 }
 
+pub fn Fraction.equals(self, other: Fraction) -> Bool {
+  claim result
+    == (@numerator.value() * other.denominator.value()
+      == other.numerator.value() * @denominator.value())
+
+  @numerator.mul(other.denominator).compare(other.numerator.mul(@denominator)) == 0
+}
+
 pub fn Fraction.in_lowest_terms(self) -> Fraction {
   (denominator, numerator) = cofactors(@numerator, @denominator)
   Fraction { numerator, denominator }

@@ -86,6 +86,12 @@ pub fn check_name(role: Str, name: Str) fails Refusal {
   if name.is_empty() { fail Refusal(:invalid, "the {role} has no name") }
 }
 
+pub fn check_reference(reference: Str?) fails Refusal {
+  claim fails == (reference == "")
+
+  if reference == "" { fail Refusal(:invalid, "the reference is empty") }
+}
+
 pub fn read_share(share: Share) -> Fraction fails Refusal {
   spec numerator = share.numerator.value()
   spec denominator = share.denominator.value()

@@ -182,6 +182,12 @@ pub fn Scope.has(self, country: Country, day: Day) -> Bool {
   @countries.has(country) and @days.has(day)
 }
 
+pub fn Scope.equals(self, other: Scope) -> Bool {
+  @days == other.days
+    and @countries.is_inside(other.countries)
+    and other.countries.is_inside(@countries)
+}
+
 pub fn Scope.describe(self, world: Countries) -> Text {
   proved require @countries.is_inside(world)
 

@@ -11,6 +11,8 @@ pub type Reason =
   | medley_or_claims
   // A medley would contain itself.
   | circular
+  // The reference already names a different entry.
+  | conflict
 
 pub data Refusal { reason: Reason, message: Text }
 

@@ -18,10 +18,14 @@ import ./split { Move, Split }
 
 const unclaimed: Ledger = Ledger.empty()
 
+// Where an entry is, in its song's ledger.
+pub data Position { song: Text, at: Size }
+
 pub type Register {
   // The countries that it takes, which are what "everywhere" means.
   pub readonly world: Countries,
   ledgers: Map<Text, Ledger>,
+  references: Map<Text, Position>,
   recipes: Recipes,
 }
   claim any country: Country { @world.has(country) }
@@ -42,7 +46,7 @@ pub fn Register.empty(world: Countries) -> Register {
     }
   }
 
-  Register { world, ledgers: Map(), recipes: Recipes.empty() }
+  Register { world, ledgers: Map(), references: Map(), recipes: Recipes.empty() }
 }
 
 // A song that the register hasn't heard of is unclaimed.
@@ -58,25 +62,69 @@ pub fn Register.owners(self, song: Str, country: Country, day: Day) -> read Spli
 
 pub fn Register.is_medley(self, song: Str) -> Bool { @recipes.has(song) }
 
-// Enters a claim, a sale or a withdrawal.
-pub fn Register.enter(edit self, song: Str, take scope: Scope, take move: Move) fails Refusal {
+// Returns where the entry with this reference is.
+pub fn Register.find(self, reference: Str) -> read Position? {
+  from self
+
+  @references.get(reference)
+}
+
+// What became of an entry that wasn't refused.
+pub type Receipt = entered | repeat
+
+// Enters a claim, a sale or a withdrawal, unless its reference has been used.
+pub fn Register.enter(
+  edit self,
+  song: Str,
+  take scope: Scope,
+  take move: Move,
+  reference: Str? = none,
+) -> ignorable Receipt fails Refusal {
   proved require scope.countries.is_inside(@world)
 
-  // It's accepted exactly when it's allowed throughout its scope. A refusal changes nothing.
-  claim succeeds == (not (old self).is_medley(song) and (old self).atlas(song).allows(scope, move))
-  claim if fails { identical(self, old self) }
+  // A new one is accepted exactly when it's allowed throughout its scope. A refusal or a repeat
+  // changes nothing.
+  claim if not (old self).has_used(reference) {
+    succeeds
+      == (not (old self).is_medley(song) and (old self).atlas(song).allows(old scope, old move))
+  }
+
+  claim if succeeds { (result is :entered) == not (old self).has_used(reference) }
+  claim if fails or result is not :entered { identical(self, old self) }
 
   // The share moves in each country and on each day of the scope, and nowhere else.
-  claim if succeeds { @atlas(song).follows((old self).atlas(song), scope, move) }
-  claim every other: Text { other == song or @atlas(other) == (old self).atlas(other) }
+  claim if succeeds and result is :entered {
+    @atlas(song).follows((old self).atlas(song), old scope, old move)
+  }
+
+  claim every other: Text {
+    other == song or identical(@ledger(other), (old self).ledger(other))
+  }
+
   claim identical(@recipes, old @recipes) and identical(@world, old @world)
+
+  if reference is some(name) and @find(name) is some(position) {
+    first = @ledger(position.song).entries[position.at]
+    if position.song == song and first.is_like(scope, move) { return :repeat }
+    fail Refusal(:conflict, "\"{name}\" already names the {first.describe(position.song, @world)}")
+  }
 
   if @is_medley(song) {
     fail Refusal(:medley_or_claims, "{song} is a medley, so only its parts have owners")
   }
 
   if @atlas(song).find_obstacle(scope, move) is some(place) { fail @explain(song, place, move) }
-  @ledgers.get_or_insert_by(song, () => unclaimed).add(Entry { scope, move })
+  edit ledger = @ledgers.get_or_insert_by(song, () => unclaimed)
+  if reference is some(name) {
+    @references[name] = Position { song, at: ledger.entries.size }
+  }
+
+  ledger.add(Entry { reference, scope, move })
+  :entered
+}
+
+pub spec fn Register.has_used(self, reference: Str?) -> Bool {
+  reference is some(name) and @find(name) is not none
 }
 
 fn Register.explain(self, song: Str, place: Scope, move: Move) -> Refusal {

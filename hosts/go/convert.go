@@ -39,6 +39,13 @@ func (a *arguments) str(s string) C.song_rights_Str {
 	return C.song_rights_Str{data: (*C.char)(unsafe.Pointer(data)), size: C.size_t(len(s))}
 }
 
+func (a *arguments) reference(reference *string) C.song_rights_StrOrNone {
+	if reference == nil {
+		return C.song_rights_StrOrNone{}
+	}
+	return C.song_rights_StrOrNone{is_some: true, value: a.str(*reference)}
+}
+
 func (a *arguments) text(s string) C.song_rights_Text {
 	str := a.str(s)
 	return C.song_rights_Text{data: str.data, size: str.size}
@@ -156,6 +163,11 @@ func pieceFromC(piece *C.song_rights_Piece) Piece {
 	return Piece{territoryFromC(&piece.territory), periodFromC(&piece.period), sharesFromC(&piece.shares)}
 }
 
+var receipts = map[C.song_rights_Receipt]Receipt{
+	C.song_rights_Receipt_entered: Entered,
+	C.song_rights_Receipt_repeat:  Repeat,
+}
+
 var kinds = map[C.song_rights_Kind]Kind{
 	C.song_rights_Kind_claim:      KindClaim,
 	C.song_rights_Kind_sale:       KindSale,
@@ -165,11 +177,12 @@ var kinds = map[C.song_rights_Kind]Kind{
 func entriesFromC(records *C.song_rights_RecordList) []Entry {
 	return listFromC(&records.data, records.size, func(record *C.song_rights_Record) Entry {
 		return Entry{
-			Kind:  kinds[record.kind],
-			Song:  textFromC(&record.song),
-			From:  nameFromC(&record.from),
-			To:    nameFromC(&record.to),
-			Terms: Terms{fractionFromC(&record.share), territoryFromC(&record.territory), periodFromC(&record.period)},
+			Kind:      kinds[record.kind],
+			Reference: nameFromC(&record.reference),
+			Song:      textFromC(&record.song),
+			From:      nameFromC(&record.from),
+			To:        nameFromC(&record.to),
+			Terms:     Terms{fractionFromC(&record.share), territoryFromC(&record.territory), periodFromC(&record.period)},
 		}
 	})
 }
@@ -203,6 +216,7 @@ var reasons = map[C.song_rights_Reason]error{
 	C.song_rights_Reason_frozen:           ErrFrozen,
 	C.song_rights_Reason_medley_or_claims: ErrMedleyOrClaims,
 	C.song_rights_Reason_circular:         ErrCircular,
+	C.song_rights_Reason_conflict:         ErrConflict,
 }
 
 // refusalFromC turns the refusal in a result's union into an error.

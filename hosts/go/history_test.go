@@ -3,7 +3,10 @@ package songrights_test
 import (
 	"fmt"
 	"math/big"
+	"sync"
+	"sync/atomic"
 	"testing"
+	"time"
 
 	. "songrights"
 )
@@ -36,4 +39,76 @@ func TestAHistoryHasWhatWasAccepted(t *testing.T) {
 		"withdrawal of 1/3 of Tide by Ann, in FR, from 2027-06-01")
 	wantHistory(t, register, "Mix")
 	wantError(t, errorOf(register.History("")), ErrInvalid, "invalid: the song has no name")
+}
+
+var july4 = On(2027, time.July, 4)
+
+// gets returns a check for the two results of a call such as ClaimOnce.
+func gets(t *testing.T, want Receipt) func(Receipt, error) {
+	return func(got Receipt, err error) {
+		t.Helper()
+		if got != want || err != nil {
+			t.Fatalf("got %q and %v, want %q", got, err, want)
+		}
+	}
+}
+
+func always(numerator, denominator int64, territory Territory) Terms {
+	return Terms{Share: big.NewRat(numerator, denominator), Territory: territory}
+}
+
+func TestAResentClaimCountsOnce(t *testing.T) {
+	register := openWithFour(t)
+	notUS, spelledOut := always(1, 4, EverywhereExcept("US")), always(1, 4, Only("GB", "FR", "DE"))
+	gets(t, Entered)(register.ClaimOnce("c1", "Tide", "Ann", notUS))
+	gets(t, Repeat)(register.ClaimOnce("c1", "Tide", "Ann", spelledOut))
+	wantShares(t, register, "Tide", "FR", july4, "Ann 1/4, unclaimed 3/4")
+
+	conflict := `conflict: "c1" already names the claim of 1/4 of Tide by Ann, everywhere except US, at all times`
+	wantError(t, errorOf(register.ClaimOnce("c1", "Tide", "Ann", always(1, 3, notUS.Territory))), ErrConflict, conflict)
+	wantError(t, errorOf(register.ClaimOnce("c1", "Moon", "Ann", notUS)), ErrConflict, conflict)
+
+	gets(t, Entered)(register.ClaimOnce("c2", "Tide", "Ann", spelledOut))
+	wantShares(t, register, "Tide", "FR", july4, "Ann 1/2, unclaimed 1/2")
+	wantHistory(t, register, "Tide",
+		"claim of 1/4 of Tide by Ann, everywhere except US, at all times [c1]",
+		"claim of 1/4 of Tide by Ann, everywhere except US, at all times [c2]")
+	wantHistory(t, register, "Moon")
+}
+
+// A feed with a blank in it mustn't lose the protection of a reference unnoticed.
+func TestABadReferenceIsRefused(t *testing.T) {
+	register := openWithFour(t)
+	all := worldwide(1, 1)
+	must(t, register.Claim("Tide", "Ann", all))
+	for reference, message := range map[string]string{"": "the reference is empty", "\xff": `"\xff" isn't UTF-8`} {
+		wantError(t, errorOf(register.ClaimOnce(reference, "Tide", "Ann", all)), ErrInvalid, "invalid: "+message)
+		wantError(t, errorOf(register.SellOnce(reference, "Tide", "Ann", "Bo", all)), ErrInvalid, "invalid: "+message)
+		wantError(t, errorOf(register.WithdrawOnce(reference, "Tide", "Ann", all)), ErrInvalid, "invalid: "+message)
+	}
+}
+
+func TestRacingFeedsCountEachReferenceOnce(t *testing.T) {
+	register := openWithFour(t)
+	var entered atomic.Int64
+	var callers sync.WaitGroup
+	for range 8 {
+		callers.Add(1)
+		go func() {
+			defer callers.Done()
+			for number := range 200 {
+				receipt, err := register.ClaimOnce(fmt.Sprint(number), "Tide", "Ann", worldwide(1, 400))
+				if receipt == Entered {
+					entered.Add(1)
+				} else if receipt != Repeat {
+					t.Errorf("got %q and %v", receipt, err)
+				}
+			}
+		}()
+	}
+	callers.Wait()
+	if entered.Load() != 200 {
+		t.Errorf("%d of 200 claims were entered", entered.Load())
+	}
+	wantPieces(t, register, "Tide", "everywhere, at all times: Ann 1/2, unclaimed 1/2")
 }

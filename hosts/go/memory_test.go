@@ -32,6 +32,7 @@ var calls = []call{
 	{"Claim", "tide", true, func(r *Register, song string) error { return r.Claim(song, cy, small) }},
 	{"Sell", "tide", true, func(r *Register, song string) error { return r.Sell(song, "ann", cy, small) }},
 	{"Withdraw", "tide", true, func(r *Register, song string) error { return r.Withdraw(song, bo, smallInFrance) }},
+	{"ClaimOnce", "tide", true, func(r *Register, song string) error { return errorOf(r.ClaimOnce(cy, song, "cy", small)) }},
 	{"SetMedley", "mix", true, func(r *Register, song string) error { return r.SetMedley(song, Part{cy, big.NewRat(1, 1)}) }},
 	{"SharesAt", "mix", false, func(r *Register, song string) error { return errorOf(r.SharesAt(song, "FR", june)) }},
 	{"Pieces", "mix", false, func(r *Register, song string) error { return errorOf(r.Pieces(song)) }},

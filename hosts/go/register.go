@@ -88,33 +88,65 @@ func (r *Register) Close() {
 // Claim adds a share to whatever the owner already holds. A claim that takes the song past the
 // whole is accepted, and freezes the song wherever it does.
 func (r *Register) Claim(song, owner string, terms Terms) error {
+	_, err := r.claim(nil, song, owner, terms)
+	return err
+}
+
+// ClaimOnce is Claim with a reference, which is any text that isn't empty. The reference names the
+// entry for good, so sending it again changes nothing, and any other use of it is an ErrConflict.
+func (r *Register) ClaimOnce(reference, song, owner string, terms Terms) (Receipt, error) {
+	return r.claim(&reference, song, owner, terms)
+}
+
+func (r *Register) claim(reference *string, song, owner string, terms Terms) (Receipt, error) {
 	var args arguments
 	defer args.Unpin()
-	cSong, cOwner, cTerms := args.str(song), args.str(owner), args.terms(terms)
-	return r.enter(&args, func(result *outcome) status {
-		return C.song_rights_try_add_claim(r.heap, r.handle, cSong, cOwner, &cTerms, result)
+	cReference, cSong, cOwner, cTerms := args.reference(reference), args.str(song), args.str(owner), args.terms(terms)
+	return r.enter(&args, func(result *C.song_rights_ReceiptOrRefusal) status {
+		return C.song_rights_try_add_claim(r.heap, r.handle, cSong, cOwner, &cTerms, cReference, result)
 	})
 }
 
 // Sell moves a share of the whole song from the seller to the buyer, throughout the terms or not
 // at all. It's refused if the seller holds less, or the song is in dispute, anywhere in them.
 func (r *Register) Sell(song, seller, buyer string, terms Terms) error {
+	_, err := r.sell(nil, song, seller, buyer, terms)
+	return err
+}
+
+// SellOnce is Sell with a reference, as in ClaimOnce.
+func (r *Register) SellOnce(reference, song, seller, buyer string, terms Terms) (Receipt, error) {
+	return r.sell(&reference, song, seller, buyer, terms)
+}
+
+func (r *Register) sell(reference *string, song, seller, buyer string, terms Terms) (Receipt, error) {
 	var args arguments
 	defer args.Unpin()
+	cReference := args.reference(reference)
 	cSong, cSeller, cBuyer, cTerms := args.str(song), args.str(seller), args.str(buyer), args.terms(terms)
-	return r.enter(&args, func(result *outcome) status {
-		return C.song_rights_try_sell(r.heap, r.handle, cSong, cSeller, cBuyer, &cTerms, result)
+	return r.enter(&args, func(result *C.song_rights_ReceiptOrRefusal) status {
+		return C.song_rights_try_sell(r.heap, r.handle, cSong, cSeller, cBuyer, &cTerms, cReference, result)
 	})
 }
 
 // Withdraw gives up a share that the owner holds, throughout the terms or not at all. This is how
 // a dispute ends.
 func (r *Register) Withdraw(song, owner string, terms Terms) error {
+	_, err := r.withdraw(nil, song, owner, terms)
+	return err
+}
+
+// WithdrawOnce is Withdraw with a reference, as in ClaimOnce.
+func (r *Register) WithdrawOnce(reference, song, owner string, terms Terms) (Receipt, error) {
+	return r.withdraw(&reference, song, owner, terms)
+}
+
+func (r *Register) withdraw(reference *string, song, owner string, terms Terms) (Receipt, error) {
 	var args arguments
 	defer args.Unpin()
-	cSong, cOwner, cTerms := args.str(song), args.str(owner), args.terms(terms)
-	return r.enter(&args, func(result *outcome) status {
-		return C.song_rights_try_withdraw(r.heap, r.handle, cSong, cOwner, &cTerms, result)
+	cReference, cSong, cOwner, cTerms := args.reference(reference), args.str(song), args.str(owner), args.terms(terms)
+	return r.enter(&args, func(result *C.song_rights_ReceiptOrRefusal) status {
+		return C.song_rights_try_withdraw(r.heap, r.handle, cSong, cOwner, &cTerms, cReference, result)
 	})
 }
 
@@ -124,7 +156,7 @@ func (r *Register) SetMedley(medley string, parts ...Part) error {
 	var args arguments
 	defer args.Unpin()
 	cMedley, cParts := args.str(medley), args.parts(parts)
-	return r.enter(&args, func(result *outcome) status {
+	return r.amend(&args, func(result *outcome) status {
 		return C.song_rights_try_set_medley(r.heap, r.handle, cMedley, cParts, result)
 	})
 }
@@ -135,7 +167,7 @@ func (r *Register) RemoveRecipe(medley string) error {
 	var args arguments
 	defer args.Unpin()
 	cMedley := args.str(medley)
-	return r.enter(&args, func(result *outcome) status {
+	return r.amend(&args, func(result *outcome) status {
 		return C.song_rights_try_remove_recipe(r.heap, r.handle, cMedley, result)
 	})
 }
@@ -286,23 +318,48 @@ var freeHeap = func(h *heap) {
 	C.free(unsafe.Pointer(h))
 }
 
-// enter makes a call that changes the register.
-func (r *Register) enter(args *arguments, call func(*outcome) status) error {
+// change makes a call that changes the register. The result is in the register's heap, so collect
+// copies and frees it before the next call's turn.
+func (r *Register) change(args *arguments, call func() status, collect func() error) error {
 	r.lock.Lock()
 	defer r.lock.Unlock()
 	if err := errors.Join(r.unusable(), args.err); err != nil {
 		return err
 	}
-	var result outcome
-	if r.broken = attempt(func() status { return call(&result) }); r.broken != nil {
+	if r.broken = attempt(call); r.broken != nil {
 		return r.broken
 	}
-	if result.kind == C.song_rights_NothingOrRefusal_failed {
-		refusal := unsafe.Pointer(&result.anon0)
-		defer C.song_rights_try_drop_Refusal(r.heap, (*C.song_rights_Refusal)(refusal))
-		return refusalFromC(refusal)
-	}
-	return nil
+	return collect()
+}
+
+// enter makes a claim, a sale or a withdrawal.
+func (r *Register) enter(args *arguments, call func(*C.song_rights_ReceiptOrRefusal) status) (receipt Receipt, err error) {
+	var result C.song_rights_ReceiptOrRefusal
+	err = r.change(args, func() status { return call(&result) }, func() error {
+		if result.kind == C.song_rights_ReceiptOrRefusal_failed {
+			return r.takeRefusal(unsafe.Pointer(&result.anon0))
+		}
+		receipt = receipts[*(*C.song_rights_Receipt)(unsafe.Pointer(&result.anon0))]
+		return nil
+	})
+	return receipt, err
+}
+
+// amend makes a change that has no result.
+func (r *Register) amend(args *arguments, call func(*outcome) status) error {
+	var result outcome
+	return r.change(args, func() status { return call(&result) }, func() error {
+		if result.kind == C.song_rights_NothingOrRefusal_failed {
+			return r.takeRefusal(unsafe.Pointer(&result.anon0))
+		}
+		return nil
+	})
+}
+
+// takeRefusal turns a change's refusal into an error, and frees it.
+func (r *Register) takeRefusal(union unsafe.Pointer) error {
+	defer C.song_rights_try_drop_Refusal(r.heap, (*C.song_rights_Refusal)(union))
+	return refusalFromC(union)
 }
 
 // ask makes a call that only reads the register.

@@ -69,6 +69,16 @@ type Terms struct {
 	Period    Period
 }
 
+// A Receipt says what became of an entry with a reference, if it wasn't refused.
+type Receipt string
+
+const (
+	// Entered means that the reference was new, and the entry has been made.
+	Entered Receipt = "entered"
+	// Repeat means that the entry had been made already, and stands. Nothing has changed.
+	Repeat Receipt = "repeat"
+)
+
 // A Kind says what an Entry is.
 type Kind string
 
@@ -81,19 +91,25 @@ const (
 // An Entry is a claim, a sale or a withdrawal that was accepted.
 type Entry struct {
 	Kind Kind
-	Song string
+	// Reference is empty if the entry had none.
+	Reference string
+	Song      string
 	// The share moves From one owner To another. A claim has no From, and a withdrawal has no To.
 	From, To string
 	Terms
 }
 
-// String returns text such as "sale of 1/2 of Tide from Ann to Bo, in FR, at all times".
+// String returns text such as "sale of 1/2 of Tide from Ann to Bo, in FR, at all times [s1]".
 func (e Entry) String() string {
 	names := "from " + e.From + " to " + e.To
 	if e.Kind != KindSale {
 		names = "by " + e.From + e.To
 	}
-	return fmt.Sprintf("%s of %s of %s %s, %s, %s", e.Kind, e.Share.RatString(), e.Song, names, e.Territory, e.Period)
+	text := fmt.Sprintf("%s of %s of %s %s, %s, %s", e.Kind, e.Share.RatString(), e.Song, names, e.Territory, e.Period)
+	if e.Reference != "" {
+		text += " [" + e.Reference + "]"
+	}
+	return text
 }
 
 // A Part is one of the songs in a medley, and how much of the medley it makes up.
@@ -166,6 +182,8 @@ var (
 	ErrMedleyOrClaims = errors.New("medley or claims")
 	// ErrCircular means that a medley would contain itself.
 	ErrCircular = errors.New("circular")
+	// ErrConflict means that the reference already names a different entry.
+	ErrConflict = errors.New("conflict")
 	// ErrClosed means that the Register was closed, or didn't come from New or NewWithCountries.
 	ErrClosed = errors.New("the register is closed")
 	// ErrBroken means that the library ran out of memory, or met a bug of its own. If that happened
