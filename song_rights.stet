@@ -16,6 +16,7 @@ import ./src/refusal { Refusal }
 import ./src/register { Receipt, Register, fair_shares_agree }
 import ./src/shares { Payee, Shares }
 import ./src/split { Kind, Move, sale_keeps_total }
+import ./src/strikes { plan_strike }
 
 // Opens a register that takes any two capital letters as a country.
 export fn new_register() -> Register {
@@ -220,6 +221,7 @@ pub data Record {
   share: Fraction,
   territory: Territory,
   period: Period,
+  stands: Bool,
 }
 
 fn Record.of(world: Countries, song: Str, entry: Entry) -> Record {
@@ -232,6 +234,7 @@ fn Record.of(world: Countries, song: Str, entry: Entry) -> Record {
     share: entry.move.share,
     territory: entry.scope.countries.territory(world),
     period: Period.of(entry.scope.days),
+    stands: entry.stands,
   }
 }
 
@@ -239,6 +242,28 @@ fn Record.of(world: Countries, song: Str, entry: Entry) -> Record {
 export fn history(register: Register, song: Str) -> List<Record> fails Refusal {
   check_name("song", song)
   register.ledger(song).entries.map(entry => Record.of(register.world, song, entry))
+}
+
+// Strikes out an entry, unless others depend on it. It stays in the history, and never comes back.
+export fn strike(edit register: Register, reference: Str) fails Refusal {
+  plan = plan_strike(register, reference)
+  if plan.dependents.first() is some(first) {
+    label = if first.reference is some(name) { " (\"{name}\")" } else { "" }
+    fail Refusal(
+      :has_dependents,
+      "\"{reference}\" is needed by the {first.describe(plan.song, register.world)}{label}",
+    )
+  }
+
+  register.replace_ledger(plan.song, take plan.ledger)
+}
+
+// Strikes out an entry and all that depend on it. Returns those, as the history now gives them.
+export fn strike_with_dependents(edit register: Register, reference: Str) -> List<Record>
+    fails Refusal {
+  plan = plan_strike(register, reference)
+  register.replace_ledger(plan.song, take plan.ledger)
+  plan.dependents.map(entry => Record.of(register.world, plan.song, entry))
 }
 
 // Makes a song a medley of others, which may be medleys too, or replaces its recipe. The parts have

@@ -513,3 +513,50 @@ test "a repeat isn't refused for a song that has since become a medley" {
   expect withdraw(edit register, "mix", "ann", terms(1, 1), "w1") == :repeat
   expect history(register, "mix").map(record => record.reference) == ["c1", "w1"]
 }
+
+test "a plain strike names its first dependent, and changes nothing" {
+  var register = new_register_with(four)
+  (reference, label) = each<(Str?, Str)>((none, ""), ("s1", " (\"s1\")"))
+  add_claim(edit register, "tide", "ann", terms(1, 1), "c1")
+  sell(edit register, "tide", "ann", "bo", terms(1, 2, only(["FR"])), reference)
+  withdraw(edit register, "tide", "ann", terms(1, 2), "w1")
+  before = register
+
+  expect strike(edit register, "c1") fails Refusal {
+    reason: :has_dependents,
+    message: "\"c1\" is needed by the sale of 1/2 of tide from ann to bo, in FR, at all times{label}",
+  }
+
+  expect register == before
+}
+
+test "neither a struck sale nor a refused one comes back" {
+  var register = new_register_with(four)
+  add_claim(edit register, "tide", "ann", terms(1, 1))
+  add_claim(edit register, "tide", "bo", terms(1, 4), "c2")
+  withdraw(edit register, "tide", "bo", terms(1, 4), "w1")
+  sell(edit register, "tide", "ann", "cy", terms(1, 2), "s1")
+  expect strike_with_dependents(edit register, "w1").map(record => record.reference) == ["s1"]
+  expect sell(edit register, "tide", "ann", "di", terms(1, 2), "s2") fails Refusal { .. }
+
+  strike(edit register, "c2")
+  expect sell(edit register, "tide", "ann", "cy", terms(1, 2), "s1") == :repeat_of_struck
+  expect sell(edit register, "tide", "ann", "di", terms(1, 2), "s1") fails Refusal {
+    reason: :conflict,
+    ..,
+  }
+
+  expect "{shares_at(register, "tide", "FR", june)}" == "ann 1"
+}
+
+test "a medley that would have owners is the reason, even if there are dependents" {
+  var register = new_register_with(four)
+  add_claim(edit register, "mix", "ann", terms(1, 1))
+  sell(edit register, "mix", "ann", "bo", terms(1, 1), "s1")
+  withdraw(edit register, "mix", "bo", terms(1, 1))
+  set_medley(edit register, "mix", [part("tide", 1, 1)])
+  expect strike(edit register, "s1") fails Refusal { reason: :medley_or_claims, .. }
+
+  remove_recipe(edit register, "mix")
+  expect strike(edit register, "s1") fails Refusal { reason: :has_dependents, .. }
+}

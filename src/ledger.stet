@@ -4,8 +4,8 @@ import ./atlas { Atlas }
 import ./places { Countries, Country, Day, Scope }
 import ./split { Move }
 
-// A claim, a sale or a withdrawal that was accepted.
-pub data Entry { reference: Text?, scope: Scope, move: Move }
+// A claim, a sale or a withdrawal that was accepted. It stands until it's struck.
+pub data Entry { reference: Text?, scope: Scope, move: Move, stands: Bool }
 
 // It moves the same share between the same names, in the same countries and on the same days.
 pub fn Entry.is_like(self, scope: Scope, move: Move) -> Bool {
@@ -31,12 +31,14 @@ pub fn Entry.describe(self, song: Str, world: Countries) -> Text {
 pub type Ledger { pub readonly entries: List<Entry>, pub readonly atlas: Atlas }
   claim gives(@entries, @atlas)
 
-// Entering these in order, for a song that nobody holds, gives these holdings, and each is allowed
-// at its turn.
+// Entering those that stand in order, for a song that nobody holds, gives these holdings, and each
+// is allowed at its turn.
 pub spec fn gives(entries: [Entry], atlas: Atlas) -> Bool {
   last = entries.last() else return not atlas.is_held()
+  earlier = entries[..entries.size - 1]
+  if not last.stands { return gives(earlier, atlas) }
   any before: Atlas {
-    gives(entries[..entries.size - 1], before)
+    gives(earlier, before)
       and before.allows(last.scope, last.move)
       and atlas.follows(before, last.scope, last.move)
   }
@@ -52,10 +54,28 @@ pub fn Ledger.empty() -> Ledger {
 }
 
 pub fn Ledger.add(edit self, take entry: Entry) {
-  proved require @atlas.allows(entry.scope, entry.move)
+  proved require not entry.stands or @atlas.allows(entry.scope, entry.move)
   claim identical(@entries, old @entries + [old entry])
-  claim @atlas.follows(old @atlas, (old entry).scope, (old entry).move)
+  claim if (old entry).stands {
+    @atlas.follows(old @atlas, (old entry).scope, (old entry).move)
+  } else {
+    identical(@atlas, old @atlas)
+  }
 
-  @atlas.apply(entry.scope, entry.move)
+  if entry.stands { @atlas.apply(entry.scope, entry.move) }
   @entries.push(entry)
+}
+
+// Takes the other standing entries again, in order, and strikes any that's no longer allowed.
+// Returns the new ledger, and those dependents.
+pub fn Ledger.without(self, struck: Size) -> (Ledger, List<Entry>) {
+  var ledger = Ledger.empty(), dependents = List<Entry>()
+  for at, entry in @entries {
+    is_taken = entry.stands and at != struck
+    stands = is_taken and ledger.atlas.find_obstacle(entry.scope, entry.move) is none
+    if is_taken and not stands { dependents.push(Entry { ..entry, stands }) }
+    ledger.add(Entry { ..entry, stands })
+  }
+
+  (ledger, dependents)
 }

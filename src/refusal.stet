@@ -1,7 +1,7 @@
 // Why an entry or a question was refused.
 
 pub type Reason =
-  // A name, a share, a country, a date or a recipe makes no sense.
+  // A name, a reference, a share, a country, a date or a recipe makes no sense.
   | invalid
   // Somewhere in the territory and period, the owner holds less than they'd give up.
   | not_held
@@ -13,6 +13,8 @@ pub type Reason =
   | circular
   // The reference already names a different entry.
   | conflict
+  // Other entries would have to be struck as well.
+  | has_dependents
 
 pub data Refusal { reason: Reason, message: Text }
 

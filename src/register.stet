@@ -70,7 +70,7 @@ pub fn Register.find(self, reference: Str) -> read Position? {
 }
 
 // What became of an entry that wasn't refused.
-pub type Receipt = entered | repeat
+pub type Receipt = entered | repeat | repeat_of_struck
 
 // Enters a claim, a sale or a withdrawal, unless its reference has been used.
 pub fn Register.enter(
@@ -105,7 +105,10 @@ pub fn Register.enter(
 
   if reference is some(name) and @find(name) is some(position) {
     first = @ledger(position.song).entries[position.at]
-    if position.song == song and first.is_like(scope, move) { return :repeat }
+    if position.song == song and first.is_like(scope, move) {
+      return if first.stands { :repeat } else { :repeat_of_struck }
+    }
+
     fail Refusal(:conflict, "\"{name}\" already names the {first.describe(position.song, @world)}")
   }
 
@@ -119,7 +122,7 @@ pub fn Register.enter(
     @references[name] = Position { song, at: ledger.entries.size }
   }
 
-  ledger.add(Entry { reference, scope, move })
+  ledger.add(Entry { reference, scope, move, stands: true })
   :entered
 }
 
@@ -142,6 +145,11 @@ fn Register.explain(self, song: Str, place: Scope, move: Move) -> Refusal {
       "{owner} holds {owners.share_of(owner)} of {song} {there}, which is less than {move.share}",
     )
   }
+}
+
+// Gives a song a ledger with the same entries, of which fewer stand.
+pub fn Register.replace_ledger(edit self, song: Str, take ledger: Ledger) {
+  @ledgers[song] = ledger
 }
 
 // Makes a song a medley, or replaces its recipe.

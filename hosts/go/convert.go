@@ -164,8 +164,9 @@ func pieceFromC(piece *C.song_rights_Piece) Piece {
 }
 
 var receipts = map[C.song_rights_Receipt]Receipt{
-	C.song_rights_Receipt_entered: Entered,
-	C.song_rights_Receipt_repeat:  Repeat,
+	C.song_rights_Receipt_entered:          Entered,
+	C.song_rights_Receipt_repeat:           Repeat,
+	C.song_rights_Receipt_repeat_of_struck: RepeatOfStruck,
 }
 
 var kinds = map[C.song_rights_Kind]Kind{
@@ -183,6 +184,7 @@ func entriesFromC(records *C.song_rights_RecordList) []Entry {
 			From:      nameFromC(&record.from),
 			To:        nameFromC(&record.to),
 			Terms:     Terms{fractionFromC(&record.share), territoryFromC(&record.territory), periodFromC(&record.period)},
+			Stands:    bool(record.stands),
 		}
 	})
 }
@@ -217,6 +219,7 @@ var reasons = map[C.song_rights_Reason]error{
 	C.song_rights_Reason_medley_or_claims: ErrMedleyOrClaims,
 	C.song_rights_Reason_circular:         ErrCircular,
 	C.song_rights_Reason_conflict:         ErrConflict,
+	C.song_rights_Reason_has_dependents:   ErrHasDependents,
 }
 
 // refusalFromC turns the refusal in a result's union into an error.

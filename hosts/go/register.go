@@ -150,6 +150,39 @@ func (r *Register) withdraw(reference *string, song, owner string, terms Terms) 
 	})
 }
 
+// Strike strikes out the entry with this reference, so that the song's holdings are what its other
+// standing entries give. It's refused if any of those would then be refused. The entry stays in the
+// History, and never comes back.
+func (r *Register) Strike(reference string) error {
+	var args arguments
+	defer args.Unpin()
+	cReference := args.str(reference)
+	return r.amend(&args, func(result *outcome) status {
+		return C.song_rights_try_strike(r.heap, r.handle, cReference, result)
+	})
+}
+
+// StrikeWithDependents strikes out an entry, and each later one that would then be refused. It
+// returns those in order, as the History now gives them.
+func (r *Register) StrikeWithDependents(reference string) (dependents []Entry, err error) {
+	var args arguments
+	defer args.Unpin()
+	cReference := args.str(reference)
+	var result C.song_rights_RecordListOrRefusal
+	err = r.change(&args, func() status {
+		return C.song_rights_try_strike_with_dependents(r.heap, r.handle, cReference, &result)
+	}, func() error {
+		if result.kind == C.song_rights_RecordListOrRefusal_failed {
+			return r.takeRefusal(unsafe.Pointer(&result.anon0))
+		}
+		records := (*C.song_rights_RecordList)(unsafe.Pointer(&result.anon0))
+		defer C.song_rights_try_drop_RecordList(r.heap, records)
+		dependents = entriesFromC(records)
+		return nil
+	})
+	return dependents, err
+}
+
 // SetMedley makes a song a medley of others, which may be medleys too, or replaces its recipe. The
 // parts have to add up to one.
 func (r *Register) SetMedley(medley string, parts ...Part) error {

@@ -77,6 +77,8 @@ const (
 	Entered Receipt = "entered"
 	// Repeat means that the entry had been made already, and stands. Nothing has changed.
 	Repeat Receipt = "repeat"
+	// RepeatOfStruck means that the entry had been made already, and was struck. It stays so.
+	RepeatOfStruck Receipt = "repeat of a struck entry"
 )
 
 // A Kind says what an Entry is.
@@ -97,6 +99,8 @@ type Entry struct {
 	// The share moves From one owner To another. A claim has no From, and a withdrawal has no To.
 	From, To string
 	Terms
+	// Stands is false once the entry is struck.
+	Stands bool
 }
 
 // String returns text such as "sale of 1/2 of Tide from Ann to Bo, in FR, at all times [s1]".
@@ -108,6 +112,9 @@ func (e Entry) String() string {
 	text := fmt.Sprintf("%s of %s of %s %s, %s, %s", e.Kind, e.Share.RatString(), e.Song, names, e.Territory, e.Period)
 	if e.Reference != "" {
 		text += " [" + e.Reference + "]"
+	}
+	if !e.Stands {
+		text += " (struck)"
 	}
 	return text
 }
@@ -171,8 +178,8 @@ func (p Piece) String() string { return fmt.Sprintf("%s, %s: %s", p.Territory, p
 // Every error from a Register wraps one of these, for errors.Is. A call that returns one has
 // changed nothing, unless it's ErrBroken.
 var (
-	// ErrInvalid means that a name, a share, a country, a date or a recipe makes no sense, or that
-	// a country isn't in the register's list.
+	// ErrInvalid means that a name, a reference, a share, a country, a date or a recipe makes no
+	// sense, that a country isn't in the register's list, or that there's nothing to strike.
 	ErrInvalid = errors.New("invalid")
 	// ErrNotHeld means that somewhere in the terms, the owner holds less than they'd give up.
 	ErrNotHeld = errors.New("not held")
@@ -184,6 +191,8 @@ var (
 	ErrCircular = errors.New("circular")
 	// ErrConflict means that the reference already names a different entry.
 	ErrConflict = errors.New("conflict")
+	// ErrHasDependents means that other entries would have to be struck as well.
+	ErrHasDependents = errors.New("has dependents")
 	// ErrClosed means that the Register was closed, or didn't come from New or NewWithCountries.
 	ErrClosed = errors.New("the register is closed")
 	// ErrBroken means that the library ran out of memory, or met a bug of its own. If that happened

@@ -1,0 +1,101 @@
+package songrights_test
+
+import (
+	"math/big"
+	"testing"
+
+	. "songrights"
+)
+
+func wantStruck(t *testing.T, register *Register, reference string, want ...string) {
+	t.Helper()
+	dependents, err := register.StrikeWithDependents(reference)
+	must(t, err)
+	wantList(t, dependents, want...)
+}
+
+func TestASaleIsRefusedAcceptedRepeatedAndStruck(t *testing.T) {
+	register := openWithFour(t)
+	sell := func() (Receipt, error) { return register.SellOnce("s1", "Tide", "Ann", "Bo", worldwide(1, 1)) }
+	wantError(t, errorOf(sell()), ErrNotHeld, "not held: Ann holds 0 of Tide everywhere, at all times, which is less than 1")
+	gets(t, Entered)(register.ClaimOnce("c1", "Tide", "Ann", worldwide(1, 1)))
+	gets(t, Entered)(sell())
+	gets(t, Repeat)(sell())
+	wantPieces(t, register, "Tide", "everywhere, at all times: Bo 1")
+
+	must(t, register.Strike("s1"))
+	wantPieces(t, register, "Tide", "everywhere, at all times: Ann 1")
+	wantError(t, register.Strike("s1"), ErrInvalid, `invalid: "s1" is already struck`)
+	wantError(t, register.Strike("s9"), ErrInvalid, `invalid: no entry has the reference "s9"`)
+}
+
+func TestAFalseClaimThatWasSoldOn(t *testing.T) {
+	register := openWithFour(t)
+	sale := Terms{big.NewRat(1, 2), Only("DE", "FR"), Period{First: june}}
+	gets(t, Entered)(register.ClaimOnce("c1", "Tide", "Fay", worldwide(1, 1)))
+	gets(t, Entered)(register.SellOnce("s1", "Tide", "Fay", "Bo", sale))
+	must(t, register.Sell("Tide", "Bo", "Cy", Terms{big.NewRat(1, 4), Only("FR"), Period{First: june}}))
+	gets(t, Entered)(register.ClaimOnce("c2", "Tide", "Ann", worldwide(1, 1)))
+
+	wantError(t, register.Strike("c1"), ErrHasDependents,
+		`has dependents: "c1" is needed by the sale of 1/2 of Tide from Fay to Bo, in DE, FR, from 2027-06-01 ("s1")`)
+	toBo := "sale of 1/2 of Tide from Fay to Bo, in DE FR, from 2027-06-01 [s1] (struck)"
+	toCy := "sale of 1/4 of Tide from Bo to Cy, in FR, from 2027-06-01 (struck)"
+	wantStruck(t, register, "c1", toBo, toCy)
+	wantPieces(t, register, "Tide", "everywhere, at all times: Ann 1")
+
+	gets(t, RepeatOfStruck)(register.ClaimOnce("c1", "Tide", "Fay", worldwide(1, 1)))
+	gets(t, RepeatOfStruck)(register.SellOnce("s1", "Tide", "Fay", "Bo", sale))
+	wantPieces(t, register, "Tide", "everywhere, at all times: Ann 1")
+	wantHistory(t, register, "Tide",
+		"claim of 1 of Tide by Fay, everywhere, at all times [c1] (struck)", toBo, toCy,
+		"claim of 1 of Tide by Ann, everywhere, at all times [c2]")
+}
+
+func TestADependentIsStruckWholeAndALaterClaimDoesNotSaveIt(t *testing.T) {
+	register := openWithFour(t)
+	gets(t, Entered)(register.ClaimOnce("c1", "Tide", "Ann", always(1, 2, Only("DE"))))
+	gets(t, Entered)(register.ClaimOnce("c2", "Tide", "Ann", always(1, 2, EverywhereExcept("DE"))))
+	gets(t, Entered)(register.SellOnce("s1", "Tide", "Ann", "Bo", always(1, 4, Only("DE", "FR"))))
+	gets(t, Entered)(register.SellOnce("s2", "Tide", "Ann", "Cy", always(1, 2, Only("US"))))
+	gets(t, Entered)(register.ClaimOnce("c3", "Tide", "Ann", always(1, 3, Only("DE"))))
+
+	wantStruck(t, register, "c1", "sale of 1/4 of Tide from Ann to Bo, in DE FR, at all times [s1] (struck)")
+	wantPieces(t, register, "Tide",
+		"in DE, at all times: Ann 1/3, unclaimed 2/3",
+		"in FR GB, at all times: Ann 1/2, unclaimed 1/2",
+		"in US, at all times: Cy 1/2, unclaimed 1/2")
+}
+
+func TestASaleDependsOnTheWithdrawalThatEndedADispute(t *testing.T) {
+	register := openWithFour(t)
+	gets(t, Entered)(register.ClaimOnce("c1", "Tide", "Ann", worldwide(1, 1)))
+	gets(t, Entered)(register.ClaimOnce("c2", "Tide", "Bo", always(1, 4, Only("GB"))))
+	gets(t, Entered)(register.WithdrawOnce("w1", "Tide", "Bo", always(1, 4, Only("GB"))))
+	gets(t, Entered)(register.SellOnce("s1", "Tide", "Ann", "Cy", worldwide(1, 2)))
+
+	wantError(t, register.Strike("w1"), ErrHasDependents,
+		`has dependents: "w1" is needed by the sale of 1/2 of Tide from Ann to Cy, everywhere, at all times ("s1")`)
+	wantStruck(t, register, "w1", "sale of 1/2 of Tide from Ann to Cy, everywhere, at all times [s1] (struck)")
+	wantPieces(t, register, "Tide",
+		"everywhere except GB, at all times: Ann 1",
+		"in GB, at all times: disputed 1 (Ann claims 1 of Tide, Bo claims 1/4 of Tide)")
+}
+
+func TestAStrikeNeverGivesAMedleyOwners(t *testing.T) {
+	register := openWithFour(t)
+	gets(t, Entered)(register.ClaimOnce("c1", "Moon", "Ann", worldwide(1, 1)))
+	gets(t, Entered)(register.WithdrawOnce("w1", "Moon", "Ann", worldwide(1, 1)))
+	must(t, register.Claim("Tide", "Bo", worldwide(1, 1)))
+	must(t, register.SetMedley("Moon", Part{"Tide", big.NewRat(1, 1)}))
+
+	for _, err := range []error{
+		register.Strike("w1"),
+		errorOf(register.StrikeWithDependents("w1")),
+	} {
+		wantError(t, err, ErrMedleyOrClaims,
+			`medley or claims: Moon is a medley, and striking "w1" would give it owners of its own`)
+	}
+	wantStruck(t, register, "c1", "withdrawal of 1 of Moon by Ann, everywhere, at all times [w1] (struck)")
+	wantPieces(t, register, "Moon", "everywhere, at all times: Bo 1")
+}
