@@ -4,18 +4,20 @@
 import big
 import random
 import /song_rights {
-  Piece, add_claim, excesses, excesses_in, new_register, new_register_with, pieces, pieces_in,
-  remove_recipe, sell, set_medley, shares_at, shortfalls, shortfalls_in, withdraw,
+  Piece, Record, add_claim, excesses, excesses_in, history, new_register, new_register_with, pieces,
+  pieces_in, remove_recipe, sell, set_medley, shares_at, shortfalls, shortfalls_in, strike,
+  strike_with_dependents, withdraw,
 }
 import /src/input { Date, Ingredient, Period, Share, Terms }
 import /src/places { Territory }
 import /src/refusal { Reason, Refusal }
-import /src/register { Register }
+import /src/register { Receipt, Register }
 import /src/shares { Shares }
 
 type Song = moon | rain | star | tide
 type Owner = ann | bo | cy
 type Twelfths = Int where 1 <= it <= 12
+type Reference = Int where 0 <= it < 45
 
 // No entry names the last, so it stands for the rest of the world.
 const codes: List<Text> = ["JP", "ZZ", "DE", "AA", "FR", "BR"]
@@ -46,6 +48,7 @@ data Deal {
   is_listed: [Bool; named_count],
   first: InnerEra?,
   last: InnerEra?,
+  reference: Reference? = none,
 }
 
 type Cut = Int where 0 <= it <= 12
@@ -71,10 +74,22 @@ type Step =
   | withdraws(Owner, Deal)
   | mixes(Song, Recipe)
   | unmixes(Song)
+  | strikes(Reference)
+  | strikes_with_dependents(Reference)
 
 data Place { song: Song, country: Int, era: Int }
 
-type Model { held: Map<(Place, Owner), Int> = Map(), recipes: Map<Song, Recipe> = Map() }
+data Logged { from: Owner?, to: Owner?, deal: Deal, stands: Bool }
+
+type Model {
+  held: Map<(Place, Owner), Int> = Map(),
+  recipes: Map<Song, Recipe> = Map(),
+  // Every song's accepted entries.
+  log: List<Logged> = [],
+  // What the latest step should have returned, if it was accepted.
+  receipt: Receipt = :entered,
+  dependents: List<Logged> = [],
+}
 
 fn places_of(song: Song) -> List<Place> {
   var places = List<Place>()
@@ -106,10 +121,14 @@ fn Model.contains(self, song: Song, inner: Song) -> Bool {
 
 // Takes a step, or returns the reasons for which it may be refused.
 fn Model.take_step(edit self, step: Step) -> List<Reason> {
+  @receipt = :entered
+  @dependents = []
   match step {
-    :claims(owner, deal) => @transfer(none, owner, deal)
-    :sells(seller, buyer, deal) => @transfer(seller, buyer, deal)
-    :withdraws(owner, deal) => @transfer(owner, none, deal)
+    :claims(owner, deal) => @receive(none, owner, deal)
+    :sells(seller, buyer, deal) => @receive(seller, buyer, deal)
+    :withdraws(owner, deal) => @receive(owner, none, deal)
+    :strikes(reference) => @strike(reference, is_plain: true)
+    :strikes_with_dependents(reference) => @strike(reference, is_plain: false)
     :mixes(song, recipe) => {
       if places_of(song).any(place => @claimed(place) > 0) { return [:medley_or_claims] }
       if recipe.parts().any(((part, _)) => @contains(part, song)) { return [:circular] }
@@ -124,11 +143,47 @@ fn Model.take_step(edit self, step: Step) -> List<Reason> {
   }
 }
 
+fn Model.receive(edit self, from: Owner?, to: Owner?, deal: Deal) -> List<Reason> {
+  if deal.places().is_empty() { return [:invalid] }
+  if deal.reference is not none
+      and @log.first_where(logged => logged.deal.reference == deal.reference) is some(first) {
+    @receipt = if first.stands { :repeat } else { :repeat_of_struck }
+    is_same = (first.from, first.to, first.deal.twelfths, first.deal.places())
+      == (from, to, deal.twelfths, deal.places())
+    return if is_same { [] } else { [:conflict] }
+  }
+
+  if @recipes.has(deal.song) { return [:medley_or_claims] }
+  reasons = @transfer(from, to, deal)
+  if reasons.is_empty() { @log.push(Logged { from, to, deal, stands: true }) }
+  reasons
+}
+
+// Builds all of the holdings again, with no recipes in the way.
+fn Model.strike(edit self, reference: Reference, is_plain: Bool) -> List<Reason> {
+  struck = @log.find_where(logged => logged.deal.reference == reference and logged.stands)
+    else return [:invalid]
+  var after = Model { log: @log }
+  after.log[struck].stands = false
+  for at, logged in @log {
+    if after.log[at].stands and not after.transfer(logged.from, logged.to, logged.deal).is_empty() {
+      expect at > struck and logged.deal.song == @log[struck].deal.song
+      after.log[at].stands = false
+      after.dependents.push(after.log[at])
+    }
+  }
+
+  if after.held.any(((place, _), twelfths) => twelfths > 0 and @recipes.has(place.song)) {
+    return [:medley_or_claims]
+  }
+
+  if is_plain and not after.dependents.is_empty() { return [:has_dependents] }
+  self = Model { ..after, recipes: @recipes }
+  []
+}
+
 fn Model.transfer(edit self, from: Owner?, to: Owner?, deal: Deal) -> List<Reason> {
   places = deal.places()
-  if places.is_empty() { return [:invalid] }
-  if @recipes.has(deal.song) { return [:medley_or_claims] }
-
   var reasons = List<Reason>()
   if from is some(owner) {
     if places.any(place => @holding(place, owner) < deal.twelfths) { reasons.push(:not_held) }
@@ -237,15 +292,26 @@ fn Recipe.ingredients(self) -> List<Ingredient> {
   @parts().map(((song, twelfths)) => Ingredient { song: song.name, share: share_of(twelfths) })
 }
 
-fn enter(edit register: Register, step: Step) {
+fn Deal.label(self) -> Text? { @reference.map(number => "{number}") }
+
+// Returns the step's receipt, and any dependents that it struck.
+fn enter(edit register: Register, step: Step) -> (Receipt, List<Record>) {
+  var receipt = Receipt.entered, dependents = List<Record>()
   match step {
-    :claims(owner, deal) => add_claim(edit register, deal.song.name, owner.name, deal.terms())
-    :sells(seller, buyer, deal) =>
-      sell(edit register, deal.song.name, seller.name, buyer.name, deal.terms())
-    :withdraws(owner, deal) => withdraw(edit register, deal.song.name, owner.name, deal.terms())
+    :claims(owner, deal) =>
+      receipt = add_claim(edit register, deal.song.name, owner.name, deal.terms(), deal.label())
+    :sells(seller, buyer, deal) => receipt =
+      sell(edit register, deal.song.name, seller.name, buyer.name, deal.terms(), deal.label())
+    :withdraws(owner, deal) =>
+      receipt = withdraw(edit register, deal.song.name, owner.name, deal.terms(), deal.label())
+    :strikes(reference) => strike(edit register, "{reference}")
+    :strikes_with_dependents(reference) =>
+      dependents = strike_with_dependents(edit register, "{reference}")
     :mixes(song, recipe) => set_medley(edit register, song.name, recipe.ingredients())
     :unmixes(song) => remove_recipe(edit register, song.name)
   }
+
+  (receipt, dependents)
 }
 
 fn in_order(date: Date) -> (Int, Int, Int) { (date.year, date.month, date.day) }
@@ -270,7 +336,26 @@ fn codes_of(piece: Piece) -> List<Text> {
 
 fn first_code(piece: Piece) -> Text { codes_of(piece).min() else panic("a piece has no country") }
 
+fn expect_same_entries(records: [Record], entries: [Logged]) {
+  expect records.size == entries.size
+  for at, record in records {
+    Logged { from, to, deal, stands } = entries[at]
+    expect (record.reference, record.song[..], record.stands)
+      == (deal.label(), deal.song.name, stands)
+    expect record.from == from.map(owner => owner.name) and record.to == to.map(owner => owner.name)
+    expect (record.kind is :claim) == (from is none)
+      and (record.kind is :withdrawal) == (to is none)
+    expect amount_of(record.share.numerator, record.share.denominator) == whole / 12 * deal.twelfths
+    expect record.period == deal.terms().period
+    expect world.all(code => is_in(record.territory, code) == is_in(deal.terms().territory, code))
+  }
+}
+
 fn expect_same(register: Register, model: Model, song: Song) {
+  expect_same_entries(
+    history(register, song.name),
+    model.log.filter(logged => logged.deal.song == song),
+  )
   all = pieces(register, song.name)
   for place in places_of(song) {
     expected = model.payout(place)
@@ -358,12 +443,13 @@ fn expect_agreement(steps: [Step], has_list: Bool) -> List<Step> {
   var model = Model {}, accepted = List<Step>()
   for step in steps {
     reasons = model.take_step(step)
-    enter(edit register, step) catch refusal {
+    (receipt, dependents) = enter(edit register, step) catch refusal {
       expect reasons.has(refusal.reason)
       continue
     }
 
-    expect reasons.is_empty()
+    expect reasons.is_empty() and receipt == model.receipt
+    expect_same_entries(dependents, model.dependents)
     accepted.push(step)
     if accepted.size % 8 == 0 {
       for song in Song.all { expect_same(register, model, song) }
@@ -454,4 +540,65 @@ test "those runs have sales, withdrawals, removals and long, nested recipes that
       and recipe.parts().size >= 4
       and recipe.parts().any(((song, _)) => song is :star | :tide)
   }) >= 3
+}
+
+fn Step.labeled(self, reference: Reference) -> Step {
+  match self {
+    :claims(owner, deal) => :claims(owner, Deal { ..deal, reference })
+    :sells(seller, buyer, deal) => :sells(seller, buyer, Deal { ..deal, reference })
+    :withdraws(owner, deal) => :withdraws(owner, Deal { ..deal, reference })
+    else => self
+  }
+}
+
+// A busy run in which most entries have references, and some are sent again or struck. It begins
+// with a claim that's withdrawn, for a song that may become a medley.
+fn steps_with_strikes(seed: u64) -> List<Step> {
+  var rng = random.new(~seed), steps = List<Step>()
+  third = Deal {
+    song: :star,
+    twelfths: 4,
+    is_except: true,
+    is_listed: [false; named_count],
+    first: none,
+    last: none,
+  }
+
+  opening: List<Step> = [:claims(:ann, third), :withdraws(:ann, third)]
+  for number, step in opening + busy_steps(seed) {
+    steps.push(if rng.below(5) == 0 { step } else { step.labeled(number) })
+    if number < 12 { continue }
+
+    earlier = rng.below(number + 1)
+    match rng.below(8) {
+      0 => steps.push(:strikes(earlier))
+      1..=2 => steps.push(:strikes_with_dependents(earlier))
+      3 => steps.push(steps[rng.below(steps.size)])
+      4 => steps.push(step.labeled(earlier))
+      else => {}
+    }
+  }
+
+  steps
+}
+
+test "it agrees when entries are sent again and struck" (seed: u64) {
+  set_time_limit(120s)
+  _ = expect_agreement(steps_with_strikes(seed), has_list: seed % 2 == 0)
+}
+
+test "those runs have every kind of receipt and refusal, and strikes with several dependents" {
+  var reasons = Set<Reason>(), receipts = Set<Receipt>(), most = 0
+  for seed in 0..20 {
+    var model = Model {}
+    for step in steps_with_strikes(u64(seed)) {
+      refused = model.take_step(step)
+      if step is not :mixes(_, _) { reasons.extend(refused) }
+      if refused.is_empty() { receipts.add(model.receipt) }
+      most = max(most, model.dependents.size)
+    }
+  }
+
+  expect reasons.has_all(Set.of(Reason.all.filter(reason => reason is not :circular)))
+  expect receipts.size == Receipt.all.size and most >= 2
 }

@@ -2,8 +2,10 @@ package songrights_test
 
 import (
 	"errors"
+	"fmt"
 	"math/big"
 	"strings"
+	"sync/atomic"
 	"testing"
 
 	. "songrights"
@@ -33,6 +35,8 @@ var calls = []call{
 	{"Sell", "tide", true, func(r *Register, song string) error { return r.Sell(song, "ann", cy, small) }},
 	{"Withdraw", "tide", true, func(r *Register, song string) error { return r.Withdraw(song, bo, smallInFrance) }},
 	{"ClaimOnce", "tide", true, func(r *Register, song string) error { return errorOf(r.ClaimOnce(cy, song, "cy", small)) }},
+	{"Strike", "rain", true, func(r *Register, song string) error { return r.Strike(inTurn(song)) }},
+	{"StrikeWithDependents", "snow", true, func(r *Register, song string) error { return errorOf(r.StrikeWithDependents(inTurn(song))) }},
 	{"SetMedley", "mix", true, func(r *Register, song string) error { return r.SetMedley(song, Part{cy, big.NewRat(1, 1)}) }},
 	{"SharesAt", "mix", false, func(r *Register, song string) error { return errorOf(r.SharesAt(song, "FR", june)) }},
 	{"Pieces", "mix", false, func(r *Register, song string) error { return errorOf(r.Pieces(song)) }},
@@ -44,16 +48,32 @@ var calls = []call{
 	{"History", "tide", false, func(r *Register, song string) error { return errorOf(r.History(song)) }},
 }
 
+var turns atomic.Int64
+
+// inTurn gives each of a song's two references in turn, since an entry can only be struck once.
+func inTurn(song string) string {
+	if song == "" {
+		return ""
+	}
+	return fmt.Sprint(song, turns.Add(1)%2)
+}
+
 // This needs no memory to succeed, so a test can't hold it or stop it partway.
 var removal = call{"RemoveRecipe", "mix", true, (*Register).RemoveRecipe}
 
-// stocked returns a register with a shortfall, a dispute and a medley.
+// stocked returns a register with a shortfall, a dispute, a medley and entries to strike.
 func stocked(t *testing.T) *Register {
 	t.Helper()
 	register := open(t)
 	must(t, register.Claim("tide", "ann", worldwide(1, 2)))
 	must(t, register.Claim("tide", bo, Terms{big.NewRat(2, 3), Only("FR"), Period{}}))
 	must(t, register.SetMedley("mix", Part{"tide", big.NewRat(1, 3)}, Part{"moon", big.NewRat(2, 3)}))
+	for turn := range 2 {
+		owner := fmt.Sprint("owner ", turn)
+		gets(t, Entered)(register.ClaimOnce(fmt.Sprint("rain", turn), "rain", bo, small))
+		gets(t, Entered)(register.ClaimOnce(fmt.Sprint("snow", turn), "snow", owner, small))
+		must(t, register.Sell("snow", owner, cy, small))
+	}
 	return register
 }
 
@@ -90,6 +110,28 @@ func TestAnOpenRegisterKeepsNothingOfARefusal(t *testing.T) {
 	}
 	if left := testheap.Blocks() - before; left != 0 {
 		t.Errorf("100 refusals left %d blocks behind", left)
+	}
+}
+
+func TestAnOpenRegisterKeepsNothingOfARepeatOrAStrike(t *testing.T) {
+	register := stocked(t)
+	for number := range 20 {
+		owner := fmt.Sprint(number)
+		gets(t, Entered)(register.ClaimOnce(owner, "hail", owner, small))
+		must(t, register.Sell("hail", owner, cy, small))
+	}
+	before := testheap.Blocks()
+	for number := range 20 {
+		owner := fmt.Sprint(number)
+		if err := register.Strike(owner); !errors.Is(err, ErrHasDependents) {
+			t.Fatalf("got %.80v", err)
+		}
+		must(t, errorOf(register.StrikeWithDependents(owner)))
+		gets(t, Repeat)(register.ClaimOnce("rain0", "rain", bo, small))
+	}
+	// The heap keeps its batches of small blocks, but a leak of each round's would show.
+	if left := testheap.Blocks() - before; left >= 10 {
+		t.Errorf("20 rounds left %d blocks behind", left)
 	}
 }
 
