@@ -547,7 +547,7 @@ fn pieces_for(
     shown = Piece {
       territory: piece.scope.countries.territory(register.world),
       period: Period.of(piece.scope.days),
-      shares: piece.shares,
+      shares: piece.finding,
     }
 
     prove every country: Country {

@@ -1,36 +1,35 @@
-// Divides territory and time into pieces, in each of which a song's shares are the same.
+// Divides territory and time into pieces, in each of which a report says the same.
 
 import ./atlas { Atlas }
 import ./places { Countries, Country, Day, Days, Scope }
 import ./regions { regions_of }
-import ./runs { Run, are_right, covers_each_day_once, is_reported, owners_in, runs_in }
-import ./shares { Payee, Shares }
-import ./split { Split }
+import ./runs { Run, Survey, covers_each_day_once, is_right_run, owners_in, runs_in }
 
-pub data Piece { scope: Scope, shares: Shares }
+pub data Piece<T> { scope: Scope, finding: T }
 
-// Takes the songs that this one comes from, and the atlas of each, and divides just the scope.
-// Within that, each piece lasts as long as its shares do, and has all the countries with those
-// shares for just those days. So the pieces depend only on the shares, and not on the entries that
-// led to them. They're in order of first day, and then of first country. Given a payee, it returns
-// only the pieces in which they get something.
-pub fn pieces_of(
-  sources: Split,
+// Divides just the scope. Within that, each piece lasts as long as its finding does, and has all
+// the countries with that finding for just those days. So the pieces depend only on the findings,
+// and not on the entries that led to them. They're in order of first day, and then of first
+// country. A place with no finding is left out.
+pub fn pieces_of<S: Survey>(
+  survey: S,
   atlases: [read Atlas],
   scope: Scope,
-  payee: Payee?,
-) -> List<Piece> {
-  proved require sources.is_exact()
+) -> List<Piece<S.Finding>> {
+  proved require atlases.size == survey.atlas_count()
   proved require any country: Country { scope.countries.has(country) }
-  require atlases.size == sources.parts.size
   claim every piece in result {
     any country: Country { piece.scope.countries.has(country) }
   }
 
   claim every country: Country {
     every day: Day {
-      result.count(piece => piece.scope.has(country, day))
-        == Int(scope.has(country, day) and is_reported(owners_in(atlases, country, day), payee))
+      times = result.count(piece => piece.scope.has(country, day))
+      if scope.has(country, day) {
+        times == 1 or times == 0 and survey.is_right(none, owners_in(atlases, country, day))
+      } else {
+        times == 0
+      }
     }
   }
 
@@ -38,25 +37,25 @@ pub fn pieces_of(
     every country: Country {
       every day: Day {
         if piece.scope.has(country, day) {
-          piece.shares.is_blend(sources, owners_in(atlases, country, day))
+          survey.is_right(piece.finding, owners_in(atlases, country, day))
         }
       }
     }
   }
 
-  groups = group_runs(sources, atlases, scope, payee)
+  groups = group_runs(survey, atlases, scope)
   spec entries = groups.entry_list()
   prove every group in entries {
     every country: Country {
       every day: Day {
         if group.value.has(country) and group.key.days.has(day) {
-          are_right(group.key.shares, sources, owners_in(atlases, country, day), payee)
+          survey.is_right(group.key.finding, owners_in(atlases, country, day))
         }
       }
     }
   }
 
-  var pieces = with_shares(groups)
+  var pieces = with_findings(groups)
   pieces.sort_by(
     piece => (
       piece.scope.days.first,
@@ -67,22 +66,22 @@ pub fn pieces_of(
 }
 
 // The countries that have each run.
-type Groups = Map<Run, Countries>
+type Groups<T: Key> = Map<Run<T>, Countries>
 
-spec fn times_covered(groups: Groups, country: Country, day: Day) -> Int {
+spec fn times_covered<T: Key>(groups: Groups<T>, country: Country, day: Day) -> Int {
   groups.entry_list().count(group => group.value.has(country) and group.key.days.has(day))
 }
 
-spec fn has_run(groups: Groups, country: Country, run: Run) -> Bool {
+spec fn has_run<T: Key>(groups: Groups<T>, country: Country, run: Run<T>) -> Bool {
   groups.get(run) is some(countries) and countries.has(country)
 }
 
 // Makes a piece of each group, but for those that the report leaves out.
-fn with_shares(groups: Groups) -> List<Piece> {
+fn with_findings<T: Key + Copy + Owned>(groups: Groups<T>) -> List<Piece<T>> {
   spec entries = groups.entry_list()
   claim every piece in result {
     any group in entries {
-      group.key.shares == piece.shares
+      group.key.finding == piece.finding
         and group.key.days == piece.scope.days
         and identical(group.value, piece.scope.countries)
     }
@@ -93,37 +92,36 @@ fn with_shares(groups: Groups) -> List<Piece> {
       result.count(piece => piece.scope.has(country, day)) == entries.count(
         group => group.value.has(country)
           and group.key.days.has(day)
-          and group.key.shares is not none
+          and group.key.finding is not none
       )
     }
   }
 
-  var pieces = List<Piece>()
+  var pieces = List<Piece<T>>()
   for at, entry in take groups.entry_list() {
     invariant every country: Country {
       every day: Day {
         pieces.count(piece => piece.scope.has(country, day)) == entries[..at].count(
           group => group.value.has(country)
             and group.key.days.has(day)
-            and group.key.shares is not none
+            and group.key.finding is not none
         )
       }
     }
 
     MapEntry { key: run, value: countries } = take entry
-    Run { days, shares } = take run
-    if take shares is some(found) {
-      pieces.push(Piece { scope: Scope { countries, days }, shares: found })
+    Run { days, finding } = take run
+    if take finding is some(found) {
+      pieces.push(Piece { scope: Scope { countries, days }, finding: found })
     }
   }
 
   pieces
 }
 
-fn group_runs(sources: Split, atlases: [read Atlas], scope: Scope, payee: Payee?) -> Groups {
-  proved require sources.is_exact()
+fn group_runs<S: Survey>(survey: S, atlases: [read Atlas], scope: Scope) -> Groups<S.Finding> {
+  proved require atlases.size == survey.atlas_count()
   proved require any country: Country { scope.countries.has(country) }
-  require atlases.size == sources.parts.size
   claim every _, countries in result {
     any country: Country { countries.has(country) }
   }
@@ -135,12 +133,12 @@ fn group_runs(sources: Split, atlases: [read Atlas], scope: Scope, payee: Payee?
   }
 
   claim every country: Country {
-    every run: Run {
-      if has_run(result, country, run) { run.is_right(country, sources, atlases, payee) }
+    every run: Run<S.Finding> {
+      if has_run(result, country, run) { is_right_run(run, country, survey, atlases) }
     }
   }
 
-  var groups = Groups()
+  var groups = Groups<S.Finding>()
   regions = regions_of(atlases, scope.countries)
   for at, region in regions {
     invariant every _, countries in groups {
@@ -155,12 +153,12 @@ fn group_runs(sources: Split, atlases: [read Atlas], scope: Scope, payee: Payee?
     }
 
     invariant every country: Country {
-      every run: Run {
-        if has_run(groups, country, run) { run.is_right(country, sources, atlases, payee) }
+      every run: Run<S.Finding> {
+        if has_run(groups, country, run) { is_right_run(run, country, survey, atlases) }
       }
     }
 
-    runs = runs_throughout(region, scope.days, sources, atlases, payee)
+    runs = runs_throughout(region, scope.days, survey, atlases)
     prove every country: Country {
       if region.has(country) { regions[..at].count(done => done.has(country)) == 0 }
     }
@@ -172,14 +170,13 @@ fn group_runs(sources: Split, atlases: [read Atlas], scope: Scope, payee: Payee?
 }
 
 // The atlases treat a region's countries alike, so the first stands for them all.
-fn runs_throughout(
+fn runs_throughout<S: Survey>(
   region: Countries,
   period: Days,
-  sources: Split,
+  survey: S,
   atlases: [read Atlas],
-  payee: Payee?,
-) -> List<Run> {
-  proved require sources.is_exact()
+) -> List<Run<S.Finding>> {
+  proved require atlases.size == survey.atlas_count()
   proved require every one: Country {
     every other: Country {
       if region.has(one) and region.has(other) {
@@ -188,11 +185,10 @@ fn runs_throughout(
     }
   }
 
-  require atlases.size == sources.parts.size
   claim covers_each_day_once(result, period)
   claim every country: Country {
     every run in result {
-      if region.has(country) { run.is_right(country, sources, atlases, payee) }
+      if region.has(country) { is_right_run(run, country, survey, atlases) }
     }
   }
 
@@ -205,10 +201,15 @@ fn runs_throughout(
     }
   }
 
-  runs_in(first, period, sources, atlases, payee)
+  runs_in(first, period, survey, atlases)
 }
 
-fn add_region(edit groups: Groups, region: Countries, period: Days, runs: [Run]) {
+fn add_region<T: Key + Copy + Owned>(
+  edit groups: Groups<T>,
+  region: Countries,
+  period: Days,
+  runs: [Run<T>],
+) {
   proved require covers_each_day_once(runs, period)
   proved require every country: Country {
     every day: Day {
@@ -217,13 +218,13 @@ fn add_region(edit groups: Groups, region: Countries, period: Days, runs: [Run])
   }
 
   claim every country: Country {
-    every run: Run {
+    every run: Run<T> {
       has_run(groups, country, run)
         == (has_run(old groups, country, run) or region.has(country) and runs.has(run))
     }
   }
 
-  claim every run: Run { groups.has(run) == ((old groups).has(run) or runs.has(run)) }
+  claim every run: Run<T> { groups.has(run) == ((old groups).has(run) or runs.has(run)) }
   claim every country: Country {
     every day: Day {
       times_covered(groups, country, day)
@@ -237,7 +238,7 @@ fn add_region(edit groups: Groups, region: Countries, period: Days, runs: [Run])
 
   for at, run in runs {
     invariant every country: Country {
-      every other: Run {
+      every other: Run<T> {
         has_run(groups, country, other)
           == (has_run(old groups, country, other) or region.has(country) and runs[..at].has(other))
       }

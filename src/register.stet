@@ -12,9 +12,10 @@ import ./recipes {
   is_bottom_up, is_grounded, leads_to, rests_on,
 }
 import ./refusal { Refusal }
-import ./runs { is_reported, owners_in }
+import ./runs { owners_in }
 import ./shares { Payee, Payout, Shares, blend_matches, paid_if_any_is_due, units_due }
 import ./split { Move, Split }
+import ./surveys { ShareSurvey, is_reported }
 
 const unclaimed: Ledger = Ledger.empty()
 
@@ -263,7 +264,7 @@ pub fn Register.shares(self, song: Str, country: Country, day: Day) -> Shares {
 }
 
 // Returns the pieces of the scope in which the payee gets something, or with no payee, all of them.
-pub fn Register.pieces(self, song: Str, scope: Scope, payee: Payee?) -> List<Piece> {
+pub fn Register.pieces(self, song: Str, scope: Scope, payee: Payee?) -> List<Piece<Shares>> {
   proved require any country: Country { scope.countries.has(country) }
   claim every piece in result {
     any country: Country { piece.scope.countries.has(country) }
@@ -278,17 +279,18 @@ pub fn Register.pieces(self, song: Str, scope: Scope, payee: Payee?) -> List<Pie
 
   claim every piece in result { @pays_throughout(song, piece) }
 
-  sources = @recipes.sources(song)
+  survey = ShareSurvey(@recipes.sources(song), payee)
+  sources = survey.sources
   atlases = sources.parts.map(source => @atlas(source.name))
-  pieces = pieces_of(sources, atlases, scope, payee)
+  pieces = pieces_of(survey, atlases, scope)
   prove every piece in pieces {
     every country: Country {
       every day: Day {
-        if piece.scope.has(country, day) { @pays(song, country, day, piece.shares) }
+        if piece.scope.has(country, day) { @pays(song, country, day, piece.finding) }
       }
     }
   } by {
-    blend_pays(self, song, country, day, sources, owners_in(atlases, country, day), piece.shares)
+    blend_pays(self, song, country, day, sources, owners_in(atlases, country, day), piece.finding)
   }
 
   prove every country: Country {
@@ -319,10 +321,10 @@ pub spec fn Register.reports(
   }
 }
 
-pub spec fn Register.pays_throughout(self, song: Str, piece: Piece) -> Bool {
+pub spec fn Register.pays_throughout(self, song: Str, piece: Piece<Shares>) -> Bool {
   every country: Country {
     every day: Day {
-      if piece.scope.has(country, day) { @pays(song, country, day, piece.shares) }
+      if piece.scope.has(country, day) { @pays(song, country, day, piece.finding) }
     }
   }
 }

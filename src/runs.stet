@@ -1,29 +1,25 @@
-// Divides time into runs, in each of which a song's shares in one country are the same.
+// Divides time into runs, in each of which a report says the same of one country.
 
 import ./atlas { Atlas }
 import ./places { Country, Day, Days }
-import ./shares { Payee, Shares, is_due, units_due }
 import ./split { Split }
 import ./timeline { Timeline, more_days_do_no_harm }
 
-// Days on which one country's shares stay the same, or none where a report leaves those days out.
-pub data Run { days: Days, shares: Shares? }
+// What a report says about a place, given the owners there in each of some atlases.
+pub trait Survey {
+  type Finding: Key + Copy + Owned
 
-// A report for a payee has only the places where one of the song's sources owes them something.
-// With no payee, it has every place.
-pub spec fn is_reported(owners: [Split], payee: Payee?) -> Bool {
-  opaque
-  if payee is some(wanted) {
-    any split in owners { units_due(split, wanted) > 0 }
-  } else {
-    true
-  }
+  spec atlas_count(self) -> Int
+  spec is_right(self, finding: Self.Finding?, owners: [Split]) -> Bool
+
+  // Returns none for a place that the report leaves out.
+  find(self, owners: [read Split]) -> Self.Finding? uses nothing
+    proved require owners.size == @atlas_count()
+    claim @is_right(result, owners)
 }
 
-pub spec fn are_right(shares: Shares?, sources: Split, owners: [Split], payee: Payee?) -> Bool {
-  (shares is not none) == is_reported(owners, payee)
-    and if shares is some(blend) { blend.is_blend(sources, owners) } else { true }
-}
+// Days on which one country's finding stays the same, or none where a report leaves those days out.
+pub data Run<T> { days: Days, finding: T? }
 
 pub spec fn owners_in(atlases: [Atlas], country: Country, day: Day) -> [Split] {
   opaque
@@ -34,49 +30,46 @@ pub spec fn owners_in(atlases: [Atlas], country: Country, day: Day) -> [Split] {
   atlases.map(atlas => atlas.owners(country, day))
 }
 
-pub spec fn Run.is_right(
-  self,
+pub spec fn is_right_run<S: Survey>(
+  run: Run<S.Finding>,
   country: Country,
-  sources: Split,
+  survey: S,
   atlases: [Atlas],
-  payee: Payee?,
 ) -> Bool {
   every day: Day {
-    if @days.has(day) {
-      are_right(@shares, sources, owners_in(atlases, country, day), payee)
+    if run.days.has(day) {
+      survey.is_right(run.finding, owners_in(atlases, country, day))
     }
   }
 }
 
-pub fn runs_in(
+pub fn runs_in<S: Survey>(
   country: Country,
   period: Days,
-  sources: Split,
+  survey: S,
   atlases: [read Atlas],
-  payee: Payee?,
-) -> List<Run> {
-  proved require sources.is_exact()
-  require atlases.size == sources.parts.size
+) -> List<Run<S.Finding>> {
+  proved require atlases.size == survey.atlas_count()
   claim covers_each_day_once(result, period)
-  claim every run in result { run.is_right(country, sources, atlases, payee) }
+  claim every run in result { is_right_run(run, country, survey, atlases) }
 
   timelines = atlases.map(atlas => atlas.timeline(country))
   changes = changes_in(timelines, period)
-  var runs = List<Run>()
+  var runs = List<Run<S.Finding>>()
   for at, first in changes {
     invariant every run in runs {
       every day: Day {
         if run.days.has(day) and (at == changes.size or day < changes[at]) {
-          are_right(run.shares, sources, owners_in(atlases, country, day), payee)
+          survey.is_right(run.finding, owners_in(atlases, country, day))
         }
       }
     }
 
     owners = timelines.map(timeline => timeline.on(first))
-    shares = shares_to_report(sources, owners, payee)
+    finding = survey.find(owners)
     prove every day: Day {
       if first <= day <= period.last and (at + 1 == changes.size or day < changes[at + 1]) {
-        are_right(shares, sources, owners_in(atlases, country, day), payee)
+        survey.is_right(finding, owners_in(atlases, country, day))
       }
     } by {
       prove not any change in changes { first < change <= day }
@@ -84,20 +77,10 @@ pub fn runs_in(
       prove owners_in(atlases, country, day) == owners
     }
 
-    go_on_with(edit runs, period, first, shares)
+    go_on_with(edit runs, period, first, finding)
   }
 
   runs
-}
-
-// Blending takes work for each owner, so it's only done for a place that will be reported.
-fn shares_to_report(sources: Split, owners: [read Split], payee: Payee?) -> Shares? {
-  proved require sources.is_exact()
-  require owners.size == sources.parts.size
-  claim are_right(result, sources, owners, payee)
-
-  if payee is some(wanted) and not owners.any(split => is_due(split, wanted)) { return none }
-  Shares.blend(sources, owners).in_lowest_terms()
 }
 
 // The period's first day, and those in it on which any of the owners may change, in order.
@@ -123,7 +106,7 @@ fn changes_in(timelines: [read Timeline], period: Days) -> List<Day> {
 }
 
 // The runs are in order, and cover just the period, with no gap and no overlap.
-pub spec fn covers_each_day_once(runs: [Run], period: Days) -> Bool {
+pub spec fn covers_each_day_once<T>(runs: [Run<T>], period: Days) -> Bool {
   runs.last()?.days.last == period.last
     and (every run in runs {
       period.first <= run.days.first and run.days.last <= period.last
@@ -138,8 +121,8 @@ pub spec fn covers_each_day_once(runs: [Run], period: Days) -> Bool {
     }
 }
 
-// Gives the period's days from `first` on these shares.
-fn go_on_with(edit runs: List<Run>, period: Days, first: Day, take shares: Shares?) {
+// Gives the period's days from `first` on this finding.
+fn go_on_with<T: Key + Owned>(edit runs: List<Run<T>>, period: Days, first: Day, take finding: T?) {
   proved require period.has(first)
   proved require if runs.is_empty() {
     first == period.first
@@ -153,9 +136,9 @@ fn go_on_with(edit runs: List<Run>, period: Days, first: Day, take shares: Share
     every day: Day {
       if run.days.has(day) {
         if day >= first {
-          run.shares == old shares
+          run.finding == old finding
         } else {
-          (old runs).get(at) is some(was) and was.days.has(day) and was.shares == run.shares
+          (old runs).get(at) is some(was) and was.days.has(day) and was.finding == run.finding
         }
       }
     }
@@ -163,9 +146,9 @@ fn go_on_with(edit runs: List<Run>, period: Days, first: Day, take shares: Share
 
   if not runs.is_empty() {
     edit previous = runs[runs.size - 1]
-    if previous.shares == shares { return }
+    if previous.finding == finding { return }
     previous.days.last = first - 1
   }
 
-  runs.push(Run { days: Days { first, last: period.last }, shares })
+  runs.push(Run { days: Days { first, last: period.last }, finding })
 }
