@@ -563,6 +563,35 @@ fn pieces_for(
   listed
 }
 
+// Countries and dates in which a strike would change a song's shares in the same way.
+pub data Change { territory: Territory, period: Period, now: Shares, after: Shares }
+
+// The dependents are just as `strike_with_dependents` would return them.
+pub data Preview { dependents: List<Record>, changes: List<Change> }
+
+// Shows what striking an entry with its dependents would do to any song, in a territory and a
+// period. The changes are joined and ordered as pieces are.
+export fn preview(
+  register: Register,
+  reference: Str,
+  song: Str,
+  territory: Territory,
+  period: Period,
+) -> Preview fails Refusal {
+  check_name("song", song)
+  scope = read_scope(register.world, territory, period)
+  plan = plan_strike(register, reference)
+  Preview {
+    dependents: plan.dependents.map(entry => Record.of(register.world, plan.song, entry)),
+    changes: plan.changes(register, song, scope).map(piece => Change {
+      territory: piece.scope.countries.territory(register.world),
+      period: Period.of(piece.scope.days),
+      now: piece.finding.now,
+      after: piece.finding.after,
+    }),
+  }
+}
+
 // The part covers just the places in the territory and period that the whole covers, once each and
 // with the same fractions.
 spec fn is_cut_from(

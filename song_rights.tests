@@ -560,3 +560,42 @@ test "a medley that would have owners is the reason, even if there are dependent
   remove_recipe(edit register, "mix")
   expect strike(edit register, "s1") fails Refusal { reason: :has_dependents, .. }
 }
+
+fn changes_in_france(register: Register, reference: Str, song: Str) -> List<Text> {
+  preview(register, reference, song, only(["FR"]), always).changes.map(change => {
+    "{end_text(change.period.first)}..{end_text(change.period.last)}: {change.now} -> {change.after}"
+  })
+}
+
+test "a preview shows a place where only the rivals change" {
+  var register = new_register_with(four)
+  for owner in ["ann", "bo", "cy"] { add_claim(edit register, "tide", owner, terms(1, 1), owner) }
+  expect changes_in_france(register, "cy", "tide") == [
+    "..: disputed 1 (ann claims 1 of tide, bo claims 1 of tide, cy claims 1 of tide) -> disputed 1 (ann claims 1 of tide, bo claims 1 of tide)",
+  ]
+}
+
+test "a preview leaves out a place where the struck entries cancel" {
+  var register = new_register_with(four)
+  add_claim(edit register, "tide", "ann", terms(1, 2))
+  add_claim(edit register, "tide", "bo", terms(1, 7), "c2")
+  withdraw(edit register, "tide", "bo", terms(1, 7, period: all_june))
+  expect changes_in_france(register, "c2", "tide") == [
+    "..2027-5-31: ann 1/2, bo 1/7, unclaimed 5/14 -> ann 1/2, unclaimed 1/2",
+    "2027-7-1..: ann 1/2, bo 1/7, unclaimed 5/14 -> ann 1/2, unclaimed 1/2",
+  ]
+}
+
+test "changes are joined only where both sets of shares match" {
+  var register = new_register_with(four)
+  add_claim(edit register, "tide", "ann", terms(1, 1))
+  sell(edit register, "tide", "ann", "bo", terms(1, 1), "s1")
+  withdraw(edit register, "tide", "bo", terms(1, 1))
+  add_claim(edit register, "tide", "cy", terms(1, 2, period: from_month(6)))
+  sell(edit register, "tide", "cy", "di", terms(1, 2, period: from_month(6)))
+  withdraw(edit register, "tide", "di", terms(1, 2, period: from_month(6)))
+  expect changes_in_france(register, "s1", "tide") == [
+    "..2027-5-31: unclaimed 1 -> ann 1",
+    "2027-6-1..: unclaimed 1 -> disputed 1 (ann claims 1 of tide, cy claims 1/2 of tide)",
+  ]
+}

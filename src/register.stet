@@ -61,6 +61,8 @@ pub fn Register.owners(self, song: Str, country: Country, day: Day) -> read Spli
   @atlas(song).owners(country, day)
 }
 
+pub fn Register.sources(self, song: Str) -> Split { @recipes.sources(song) }
+
 pub fn Register.is_medley(self, song: Str) -> Bool { @recipes.has(song) }
 
 // Returns where the entry with this reference is.

@@ -2,8 +2,11 @@
 
 import ./input { check_reference }
 import ./ledger { Entry, Ledger }
+import ./pieces { Piece, pieces_of }
+import ./places { Scope }
 import ./refusal { Refusal }
 import ./register { Register }
+import ./surveys { ChangeSurvey, Difference }
 
 // The ledger that the song would have, and the other entries that would be struck in it.
 pub data Strike { song: Text, ledger: Ledger, dependents: List<Entry> }
@@ -26,4 +29,19 @@ pub fn plan_strike(register: Register, reference: Str) -> Strike fails Refusal {
   }
 
   Strike { song, ledger, dependents }
+}
+
+// Returns the pieces of the scope in which the strike would change a song's shares.
+pub fn Strike.changes(
+  self,
+  register: Register,
+  song: Str,
+  scope: Scope,
+) -> List<Piece<Difference>> {
+  sources = register.sources(song)
+  changed = sources.parts.find_where(source => source.name == @song) else return []
+  survey = ChangeSurvey(sources, changed)
+  var atlases = survey.sources.parts.map(source => register.atlas(source.name))
+  atlases.push(@ledger.atlas)
+  pieces_of(survey, atlases, scope)
 }

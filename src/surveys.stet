@@ -42,3 +42,60 @@ pub ShareSurvey is Survey {
     Shares.blend(@sources, owners).in_lowest_terms()
   }
 }
+
+// A song's shares now, and after a strike.
+pub data Difference { now: Shares, after: Shares }
+
+// Finds where a song's shares would differ if one of its sources had other owners. It takes the
+// owners of each source now, and then those other owners.
+pub type ChangeSurvey { pub readonly sources: Split, pub readonly changed: Size }
+  claim @sources.is_exact() and @changed < @sources.parts.size
+
+pub fn ChangeSurvey.new(take sources: Split, changed: Size) -> ChangeSurvey {
+  proved require sources.is_exact() and changed < sources.parts.size
+
+  ChangeSurvey { sources, changed }
+}
+
+pub ChangeSurvey is Survey {
+  Finding = Difference
+
+  spec fn atlas_count(self) -> Int { @sources.parts.size + 1 }
+
+  spec fn is_right(self, finding: Difference?, owners: [Split]) -> Bool {
+    count = @sources.parts.size
+    owners.size == count + 1
+      and if finding is some(found) {
+        found.now.is_blend(@sources, owners[..count])
+          and found.after.is_blend(@sources, owners[..count].with_item_at(@changed, owners[count]))
+      } else {
+        pay_alike(owners[@changed], owners[count])
+      }
+  }
+
+  // Each source has some weight, so the blend differs just where the changed source does.
+  fn find(self, owners: [read Split]) -> Difference? {
+    count = @sources.parts.size
+    if have_same_shares(owners[@changed], owners[count]) { return none }
+
+    var after = copy owners[..count]
+    after[@changed] = owners[count]
+    Difference {
+      now: Shares.blend(@sources, owners[..count]).in_lowest_terms(),
+      after: Shares.blend(@sources, after).in_lowest_terms(),
+    }
+  }
+}
+
+// Each payee is due the same fraction of a song with either of these owners.
+pub spec fn pay_alike(one: Split, other: Split) -> Bool {
+  opaque
+  every payee: Payee {
+    units_due(one, payee) * other.whole.value() == units_due(other, payee) * one.whole.value()
+  }
+}
+
+// That includes any rivals.
+fn have_same_shares(one: Split, other: Split) -> Bool {
+  one == other or Shares.of("", one).in_lowest_terms() == Shares.of("", other).in_lowest_terms()
+}

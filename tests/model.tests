@@ -5,7 +5,7 @@ import big
 import random
 import /song_rights {
   Piece, Record, add_claim, excesses, excesses_in, history, new_register, new_register_with, pieces,
-  pieces_in, remove_recipe, sell, set_medley, shares_at, shortfalls, shortfalls_in, strike,
+  pieces_in, preview, remove_recipe, sell, set_medley, shares_at, shortfalls, shortfalls_in, strike,
   strike_with_dependents, withdraw,
 }
 import /src/input { Date, Ingredient, Period, Share, Terms }
@@ -49,6 +49,10 @@ data Deal {
   first: InnerEra?,
   last: InnerEra?,
   reference: Reference? = none,
+}
+
+fn Deal.whole(song: Song, twelfths: Twelfths) -> Deal {
+  Deal { song, twelfths, is_except: true, is_listed: [false; named_count], first: none, last: none }
 }
 
 type Cut = Int where 0 <= it <= 12
@@ -437,11 +441,81 @@ fn expect_same_part(register: Register, song: Str, deal: Deal) {
   }
 }
 
+data PlainChange { first: (Int, Int, Int), last: (Int, Int, Int), now: Payout, after: Payout }
+
+// Compares two models cell by cell, in the deal's song, territory and period. Returns each change
+// with its countries, in order.
+fn changes_between(before: Model, struck: Model, deal: Deal) -> List<(PlainChange, List<Text>)> {
+  var countries = Map<Int, List<PlainChange>>()
+  for place in deal.places() {
+    (first, last) = (in_order(eras[place.era].0), in_order(eras[place.era].1))
+    (now, after) = (before.payout(place), struck.payout(place))
+    edit runs = countries.get_or_insert(place.country, [])
+    if runs.last() is some(run) and run.now == now and run.after == after {
+      runs[runs.size - 1].last = last
+    } else {
+      runs.push(PlainChange { first, last, now, after })
+    }
+  }
+
+  var changes = List<(PlainChange, List<Text>)>()
+  for at, code in world {
+    for run in countries.get(min(at, named_count)) else [] {
+      if changes.find_where(((other, _)) => other == run) is some(alike) {
+        changes[alike].1 = (changes[alike].1 + [code]).sorted()
+      } else if run.now != run.after {
+        changes.push((run, [code]))
+      }
+    }
+  }
+
+  changes.sorted_by(((change, named)) => (change.first, named[0]))
+}
+
+fn expect_same_preview(register: Register, model: Model, reference: Reference, part: Deal) {
+  var struck = model
+  reasons: List<Reason> = if part.places().is_empty() {
+    [:invalid]
+  } else {
+    struck.strike(reference, is_plain: false)
+  }
+
+  Terms { territory, period, .. } = part.terms()
+  shown = preview(register, "{reference}", part.song.name, territory, period) catch refusal {
+    expect reasons == [refusal.reason]
+    return
+  }
+
+  expect reasons.is_empty()
+  expect_same_entries(shown.dependents, struck.dependents)
+  expect changes_between(model, struck, part) == shown.changes.map(change => {
+    now = plain(Piece { territory: change.territory, period: change.period, shares: change.now })
+    (
+      PlainChange {
+        first: now.first,
+        last: now.last,
+        now: now.payout,
+        after: payout_of(change.after),
+      },
+      now.codes,
+    )
+  })
+}
+
 // Returns the steps that were accepted.
 fn expect_agreement(steps: [Step], has_list: Bool) -> List<Step> {
   var register = if has_list { new_register_with(world) } else { new_register() }
   var model = Model {}, accepted = List<Step>()
+  var part = Deal.whole(:moon, 1)
   for step in steps {
+    if step is :claims(_, deal) | :sells(_, _, deal) { part = deal }
+    if step is :strikes(reference) | :strikes_with_dependents(reference) {
+      for song in Song.all {
+        expect_same_preview(register, model, reference, Deal.whole(song, 1))
+        expect_same_preview(register, model, reference, Deal { ..part, song })
+      }
+    }
+
     reasons = model.take_step(step)
     (receipt, dependents) = enter(edit register, step) catch refusal {
       expect reasons.has(refusal.reason)
@@ -555,15 +629,7 @@ fn Step.labeled(self, reference: Reference) -> Step {
 // with a claim that's withdrawn, for a song that may become a medley.
 fn steps_with_strikes(seed: u64) -> List<Step> {
   var rng = random.new(~seed), steps = List<Step>()
-  third = Deal {
-    song: :star,
-    twelfths: 4,
-    is_except: true,
-    is_listed: [false; named_count],
-    first: none,
-    last: none,
-  }
-
+  third = Deal.whole(:star, 4)
   opening: List<Step> = [:claims(:ann, third), :withdraws(:ann, third)]
   for number, step in opening + busy_steps(seed) {
     steps.push(if rng.below(5) == 0 { step } else { step.labeled(number) })
