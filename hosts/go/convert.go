@@ -163,6 +163,17 @@ func pieceFromC(piece *C.song_rights_Piece) Piece {
 	return Piece{territoryFromC(&piece.territory), periodFromC(&piece.period), sharesFromC(&piece.shares)}
 }
 
+func previewFromC(preview *C.song_rights_Preview) Preview {
+	return Preview{entriesFromC(&preview.dependents), listFromC(&preview.changes.data, preview.changes.size, changeFromC)}
+}
+
+func changeFromC(change *C.song_rights_Change) Change {
+	return Change{
+		territoryFromC(&change.territory), periodFromC(&change.period),
+		sharesFromC(&change.now), sharesFromC(&change.after),
+	}
+}
+
 var receipts = map[C.song_rights_Receipt]Receipt{
 	C.song_rights_Receipt_entered:          Entered,
 	C.song_rights_Receipt_repeat:           Repeat,

@@ -46,6 +46,7 @@ var calls = []call{
 	{"ShortfallsIn", "mix", false, func(r *Register, song string) error { return errorOf(r.ShortfallsIn(song, Only("FR"), allJune)) }},
 	{"ExcessesIn", "mix", false, func(r *Register, song string) error { return errorOf(r.ExcessesIn(song, Only("FR"), allJune)) }},
 	{"History", "tide", false, func(r *Register, song string) error { return errorOf(r.History(song)) }},
+	{"Preview", "mix", false, func(r *Register, song string) error { return errorOf(r.Preview("half", song, Only("FR"), allJune)) }},
 }
 
 var turns atomic.Int64
@@ -65,7 +66,7 @@ var removal = call{"RemoveRecipe", "mix", true, (*Register).RemoveRecipe}
 func stocked(t *testing.T) *Register {
 	t.Helper()
 	register := open(t)
-	must(t, register.Claim("tide", "ann", worldwide(1, 2)))
+	gets(t, Entered)(register.ClaimOnce("half", "tide", "ann", worldwide(1, 2)))
 	must(t, register.Claim("tide", bo, Terms{big.NewRat(2, 3), Only("FR"), Period{}}))
 	must(t, register.SetMedley("mix", Part{"tide", big.NewRat(1, 3)}, Part{"moon", big.NewRat(2, 3)}))
 	for turn := range 2 {

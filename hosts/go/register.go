@@ -296,6 +296,31 @@ func (r *Register) History(song string) ([]Entry, error) {
 	return entriesFromC((*C.song_rights_RecordList)(unsafe.Pointer(&result.anon0))), nil
 }
 
+// Preview shows what StrikeWithDependents would do to a song's shares, in a territory and a period.
+// Any song will do, such as a medley that contains the entry's. It changes nothing, and is refused
+// where that strike would be, or PiecesIn.
+func (r *Register) Preview(reference, song string, territory Territory, period Period) (Preview, error) {
+	var args arguments
+	defer args.Unpin()
+	cReference, cSong, cTerritory, cPeriod := args.str(reference), args.str(song), args.territory(territory), periodToC(period)
+	scratch, err := newHeap()
+	if err != nil {
+		return Preview{}, err
+	}
+	defer freeHeap(scratch)
+	var result C.song_rights_PreviewOrRefusal
+	err = r.ask(&args, func() status {
+		return C.song_rights_try_preview(scratch, r.handle, cReference, cSong, &cTerritory, &cPeriod, &result)
+	})
+	if err != nil {
+		return Preview{}, err
+	}
+	if result.kind == C.song_rights_PreviewOrRefusal_failed {
+		return Preview{}, refusalFromC(unsafe.Pointer(&result.anon0))
+	}
+	return previewFromC((*C.song_rights_Preview)(unsafe.Pointer(&result.anon0))), nil
+}
+
 // A question holds the arguments of a call for a report.
 type question struct {
 	scratch   *heap

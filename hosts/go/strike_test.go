@@ -3,12 +3,17 @@ package songrights_test
 import (
 	"math/big"
 	"testing"
+	"time"
 
 	. "songrights"
 )
 
+// wantStruck also checks that a preview of any song gives those dependents first.
 func wantStruck(t *testing.T, register *Register, reference string, want ...string) {
 	t.Helper()
+	preview, err := register.Preview(reference, "Another Song", Only("US"), allJune)
+	must(t, err)
+	wantList(t, preview.Dependents, want...)
 	dependents, err := register.StrikeWithDependents(reference)
 	must(t, err)
 	wantList(t, dependents, want...)
@@ -92,10 +97,52 @@ func TestAStrikeNeverGivesAMedleyOwners(t *testing.T) {
 	for _, err := range []error{
 		register.Strike("w1"),
 		errorOf(register.StrikeWithDependents("w1")),
+		errorOf(register.Preview("w1", "Moon", Everywhere(), Period{})),
+		errorOf(register.Preview("w1", "Tide", Everywhere(), Period{})),
 	} {
 		wantError(t, err, ErrMedleyOrClaims,
 			`medley or claims: Moon is a medley, and striking "w1" would give it owners of its own`)
 	}
 	wantStruck(t, register, "c1", "withdrawal of 1 of Moon by Ann, everywhere, at all times [w1] (struck)")
 	wantPieces(t, register, "Moon", "everywhere, at all times: Bo 1")
+}
+
+func TestAPreviewOfAMonthOfAMedley(t *testing.T) {
+	register := openWithFour(t)
+	rival := Terms{big.NewRat(3, 4), Only("FR", "GB"), Period{First: On(2027, time.June, 15)}}
+	gets(t, Entered)(register.ClaimOnce("c1", "Tide", "Ann", worldwide(1, 2)))
+	gets(t, Entered)(register.ClaimOnce("c2", "Tide", "Bo", rival))
+	must(t, register.Claim("Moon", "Cy", worldwide(1, 1)))
+	must(t, register.SetMedley("Mix", Part{"Tide", big.NewRat(1, 3)}, Part{"Moon", big.NewRat(2, 3)}))
+
+	wantChanges := func(song string, territory Territory, period Period, want ...string) {
+		t.Helper()
+		preview, err := register.Preview("c2", song, territory, period)
+		must(t, err)
+		wantList(t, preview.Dependents)
+		wantList(t, preview.Changes, want...)
+	}
+	rivals := "(Ann claims 1/2 of Tide, Bo claims 3/4 of Tide)"
+	wantChanges("Mix", Everywhere(), allJune,
+		"in FR GB, from 2027-06-15 through 2027-06-30: Cy 2/3, disputed 1/3 "+rivals+" -> Ann 1/6, Cy 2/3, unclaimed 1/6")
+	wantChanges("Mix", Only("DE"), allJune)
+	wantChanges("Moon", Everywhere(), Period{})
+	wantShares(t, register, "Tide", "FR", july4, "disputed 1 "+rivals)
+}
+
+func TestAPreviewIsRefusedWhereAStrikeOrAReportWouldBe(t *testing.T) {
+	register := openWithFour(t)
+	gets(t, Entered)(register.ClaimOnce("c1", "Tide", "Ann", worldwide(1, 2)))
+	gets(t, Entered)(register.ClaimOnce("c2", "Tide", "Bo", worldwide(1, 2)))
+	must(t, register.Strike("c2"))
+	for message, err := range map[string]error{
+		"the reference is empty":                     errorOf(register.Preview("", "Tide", Everywhere(), allJune)),
+		`"c2" is already struck`:                     errorOf(register.Preview("c2", "Tide", Everywhere(), allJune)),
+		`no entry has the reference "c3"`:            errorOf(register.Preview("c3", "Tide", Everywhere(), allJune)),
+		"the song has no name":                       errorOf(register.Preview("c1", "", Everywhere(), allJune)),
+		`"UK" isn't one of the register's countries`: errorOf(register.Preview("c1", "Moon", Only("UK"), allJune)),
+		"the period ends before it begins":           errorOf(register.Preview("c1", "Moon", Everywhere(), Period{july4, june})),
+	} {
+		wantError(t, err, ErrInvalid, "invalid: "+message)
+	}
 }

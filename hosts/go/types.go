@@ -175,6 +175,26 @@ type Piece struct {
 
 func (p Piece) String() string { return fmt.Sprintf("%s, %s: %s", p.Territory, p.Period, p.Shares) }
 
+// A Preview is what a strike would do.
+type Preview struct {
+	// Dependents are all of those that StrikeWithDependents would return, so none of them Stands.
+	Dependents []Entry
+	// Changes cover just the places where the shares or the rivals would differ, once each. They're
+	// joined and ordered as pieces are.
+	Changes []Change
+}
+
+// A Change is some countries and dates, with a song's shares there Now and After a strike.
+type Change struct {
+	Territory  Territory
+	Period     Period
+	Now, After Shares
+}
+
+func (c Change) String() string {
+	return fmt.Sprintf("%s, %s: %s -> %s", c.Territory, c.Period, c.Now, c.After)
+}
+
 // Every error from a Register wraps one of these, for errors.Is. A call that returns one has
 // changed nothing, unless it's ErrBroken.
 var (
