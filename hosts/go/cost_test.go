@@ -184,3 +184,41 @@ func TestAReportOnAPartDoesNoWorkForPiecesOutsideIt(t *testing.T) {
 		}
 	}
 }
+
+func TestRepeatsHistoriesPreviewsAndStrikesCostTheSameInAnyCatalog(t *testing.T) {
+	WithoutHeaps(t)
+	costAmong := func(songs int) int {
+		register := openWithFour(t)
+		for number := range songs {
+			song := fmt.Sprint("song ", number)
+			gets(t, Entered)(register.ClaimOnce(song, song, "ann", worldwide(1, 2)))
+			must(t, register.Sell(song, "ann", "bo", worldwide(1, 4)))
+			must(t, register.SetMedley("mix of "+song, Part{song, big.NewRat(1, 1)}))
+		}
+		return testheap.AllocationsIn(func() {
+			gets(t, Repeat)(register.ClaimOnce("song 0", "song 0", "ann", worldwide(1, 2)))
+			must(t, errorOf(register.History("song 0")))
+			must(t, errorOf(register.Preview("song 0", "mix of song 0", Everywhere(), Period{})))
+			must(t, errorOf(register.StrikeWithDependents("song 0")))
+		})
+	}
+	if alone, among := costAmong(1), costAmong(1000); among != alone {
+		t.Errorf("%d allocations for one song, and %d among 1,000", alone, among)
+	}
+}
+
+// Working out all of the mix's 38,726 pieces would cost as much as that many questions.
+func TestAPreviewBlendsAMedleyOnlyWhereItWouldChange(t *testing.T) {
+	WithoutHeaps(t)
+	register := withLongMix(t)
+	gets(t, Entered)(register.ClaimOnce("c1", "song 0", "rival", Terms{big.NewRat(1, 2), Only("FR"), january}))
+	question := testheap.AllocationsIn(func() { must(t, errorOf(register.SharesAt("Mix", "FR", january.Last))) })
+	cost := testheap.AllocationsIn(func() {
+		if preview, err := register.Preview("c1", "Mix", Everywhere(), Period{}); err != nil || len(preview.Changes) != 31 {
+			t.Fatalf("got %d changes and %v", len(preview.Changes), err)
+		}
+	})
+	if cost > 8*31*question {
+		t.Errorf("%d allocations for 31 changes, and %d for one question", cost, question)
+	}
+}

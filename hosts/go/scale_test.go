@@ -44,6 +44,39 @@ func TestALargeCatalog(t *testing.T) {
 	})
 }
 
+func TestALargeCatalogIsSentAgainAndCorrected(t *testing.T) {
+	const songs = 100_000
+	register := openWithFour(t)
+	send := func(want Receipt) {
+		check := gets(t, want)
+		for number := range songs {
+			for _, owner := range []string{"Ann", "Bo", "Cy"} {
+				check(register.ClaimOnce(fmt.Sprint(owner, number), fmt.Sprint("song ", number), owner, worldwide(1, 3)))
+			}
+		}
+	}
+	timed(t, "300,000 claims", func() { send(Entered) })
+	timed(t, "300,000 repeats", func() { send(Repeat) })
+
+	start := time.Now()
+	for number := 0; number < songs; number += 100 {
+		must(t, register.Strike(fmt.Sprint("Cy", number)))
+	}
+	took := time.Since(start)
+	t.Log("1,000 strikes took", took)
+	if took > time.Second {
+		t.Error("that's too long")
+	}
+
+	for number := range songs {
+		want := "everywhere, at all times: Ann 1/3, Bo 1/3, Cy 1/3"
+		if number%100 == 0 {
+			want = "everywhere, at all times: Ann 1/3, Bo 1/3, unclaimed 1/3"
+		}
+		wantPieces(t, register, fmt.Sprint("song ", number), want)
+	}
+}
+
 // The answers are checked by adding up the sales that cover a place, with Go's own fractions.
 func TestASongThatIsSoldInManySmallPieces(t *testing.T) {
 	type sale struct {

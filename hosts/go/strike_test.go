@@ -1,7 +1,11 @@
 package songrights_test
 
 import (
+	"errors"
+	"fmt"
 	"math/big"
+	"sync"
+	"sync/atomic"
 	"testing"
 	"time"
 
@@ -145,4 +149,36 @@ func TestAPreviewIsRefusedWhereAStrikeOrAReportWouldBe(t *testing.T) {
 	} {
 		wantError(t, err, ErrInvalid, "invalid: "+message)
 	}
+}
+
+func TestRacingStrikesAndRepeatsLeaveAnEntryStruckOnce(t *testing.T) {
+	register := openWithFour(t)
+	must(t, register.Claim("Tide", "Ann", worldwide(1, 2)))
+	var struck atomic.Int64
+	var callers sync.WaitGroup
+	for range 8 {
+		callers.Add(1)
+		go func() {
+			defer callers.Done()
+			for number := range 100 {
+				reference := fmt.Sprint(number)
+				if _, err := register.ClaimOnce(reference, "Tide", "Fay", worldwide(1, 4)); err != nil {
+					t.Error(err)
+				}
+				if _, err := register.Preview(reference, "Tide", Everywhere(), allJune); err != nil && !errors.Is(err, ErrInvalid) {
+					t.Error(err)
+				}
+				if err := register.Strike(reference); err == nil {
+					struck.Add(1)
+				} else if !errors.Is(err, ErrInvalid) {
+					t.Error(err)
+				}
+			}
+		}()
+	}
+	callers.Wait()
+	if struck.Load() != 100 {
+		t.Errorf("%d strikes of 100 claims went through", struck.Load())
+	}
+	wantPieces(t, register, "Tide", "everywhere, at all times: Ann 1/2, unclaimed 1/2")
 }
