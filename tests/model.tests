@@ -653,6 +653,16 @@ test "it agrees when entries are sent again and struck" (seed: u64) {
   _ = expect_agreement(steps_with_strikes(seed), has_list: seed % 2 == 0)
 }
 
+test "the accepted steps rebuild a register that has strikes, without their repeats" (seed: u64) {
+  var register = new_register_with(world), rebuilt = new_register_with(world)
+  for step in steps_with_strikes(seed) {
+    (receipt, _) = enter(edit register, step) catch _ { continue }
+    if receipt is :entered { _ = enter(edit rebuilt, step) }
+  }
+
+  expect rebuilt == register
+}
+
 test "those runs have every kind of receipt and refusal, and strikes with several dependents" {
   var reasons = Set<Reason>(), receipts = Set<Receipt>(), most = 0
   for seed in 0..20 {

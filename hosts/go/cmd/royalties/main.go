@@ -1,5 +1,6 @@
 // Royalties is a small caller of the register. It enters some claims, a sale and a medley, splits
-// what some plays earned, and lists what the accountants have to chase.
+// what some plays earned, and lists what the accountants have to chase. Then it strikes out a false
+// claim, after a look at who is owed for it.
 package main
 
 import (
@@ -24,6 +25,8 @@ var dollarsPerPlay = big.NewRat(4, 1000)
 // Where the service plays songs. Keep this with the entries, since a rebuild needs the same list.
 var countries = []string{"CA", "DE", "FR", "GB", "JP", "US"}
 
+var july = rights.Period{First: rights.On(2027, time.July, 1), Last: rights.On(2027, time.July, 31)}
+
 func main() {
 	register, err := rights.NewWithCountries(countries...)
 	check(err)
@@ -40,11 +43,11 @@ func main() {
 	}
 	list("Tide falls short", register.Shortfalls, "Tide")
 	list("Tide is overclaimed", register.Excesses, "Tide")
+	strikeFalseClaim(register)
 }
 
 func enterRights(register *rights.Register) {
 	fromJune := rights.Period{First: rights.On(2027, time.June, 1)}
-	july := rights.Period{First: rights.On(2027, time.July, 1), Last: rights.On(2027, time.July, 31)}
 
 	check(register.Claim("Tide", "Ann", terms(1, 3, rights.EverywhereExcept("US", "CA"), fromJune)))
 	check(register.Claim("Tide", "Bo", terms(2, 3, rights.Everywhere(), rights.Period{})))
@@ -64,7 +67,30 @@ func enterRights(register *rights.Register) {
 	}
 
 	// This claim is one too many, so it freezes Tide in France for July.
-	check(register.Claim("Tide", "Di", terms(1, 10, rights.Only("FR"), july)))
+	// Di's feed comes twice, but its reference makes the claim count once.
+	for range 2 {
+		receipt, err := register.ClaimOnce("di-17", "Tide", "Di", terms(1, 10, rights.Only("FR"), july))
+		check(err)
+		fmt.Println("Di's claim:", receipt)
+	}
+}
+
+func strikeFalseClaim(register *rights.Register) {
+	preview, err := register.Preview("di-17", "Summer Mix", rights.Everywhere(), july)
+	check(err)
+	fmt.Printf("\nDi's claim has %d dependents, and striking it would change Summer Mix\n", len(preview.Dependents))
+	for _, change := range preview.Changes {
+		fmt.Printf("  %s, %s\n    now:   %s\n    after: %s\n", change.Territory, change.Period, change.Now, change.After)
+	}
+
+	// Keep the strike with the entries, since a rebuild has to make it too.
+	check(register.Strike("di-17"))
+	entries, err := register.History("Tide")
+	check(err)
+	fmt.Println("\nTide's history")
+	for _, entry := range entries {
+		fmt.Println(" ", entry)
+	}
 }
 
 func pay(register *rights.Register, played plays) {
