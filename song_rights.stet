@@ -10,20 +10,23 @@ import ./src/input {
   read_country, read_day, read_recipe, read_scope, read_share, read_world,
 }
 import ./src/ledger { Entry }
-import ./src/places { Countries, Country, Day, Territory, is_code, is_code_of }
+import ./src/places { Countries, Country, Day, Scope, Territory, is_code, is_code_of }
 import ./src/recipes { contains, leads_through_a_part }
 import ./src/refusal { Refusal }
 import ./src/register { Receipt, Register, fair_shares_agree }
 import ./src/shares { Payee, Shares }
 import ./src/split { Kind, Move, sale_keeps_total }
 import ./src/strikes { plan_strike }
+import ./src/surveys { Difference }
 
 // Opens a register that takes any two capital letters as a country.
 export fn new_register() -> Register {
   claim every country: Country { result.world.has(country) }
   claim every code: Text { result.world.has_code(code) == is_code(code) }
   claim every song: Text {
-    not result.is_medley(song) and not result.atlas(song).is_held()
+    not result.is_medley(song)
+      and not result.atlas(song).is_held()
+      and result.ledger(song).entries.size == 0
   }
 
   Register.empty(Countries.all())
@@ -40,21 +43,27 @@ export fn new_register_with(countries: [Text]) -> Register fails Refusal {
 
   claim if succeeds {
     every song: Text {
-      not result.is_medley(song) and not result.atlas(song).is_held()
+      not result.is_medley(song)
+        and not result.atlas(song).is_held()
+        and result.ledger(song).entries.size == 0
     }
   }
 
   Register.empty(read_world(countries))
 }
 
-// The entry makes sense, isn't for a medley, and is allowed throughout its terms.
-spec fn is_allowed(register: Register, song: Str, from: Text?, to: Text?, terms: Terms) -> Bool {
+spec fn is_valid(world: Countries, song: Str, from: Text?, to: Text?, terms: Terms) -> Bool {
   song != ""
     and from != ""
     and to != ""
-    and not register.is_medley(song)
-    and terms.territory.is_valid(register.world)
+    and terms.territory.is_valid(world)
     and terms.period.is_valid()
+    and read_share(terms.share) returns _
+}
+
+// The entry isn't for a medley, and is allowed throughout its terms.
+spec fn is_allowed(register: Register, song: Str, from: Text?, to: Text?, terms: Terms) -> Bool {
+  not register.is_medley(song)
     and read_share(terms.share) returns share
     and every country: Country {
       every day: Day {
@@ -65,7 +74,41 @@ spec fn is_allowed(register: Register, song: Str, from: Text?, to: Text?, terms:
     }
 }
 
-// Exactly the share has moved, throughout the terms, and nothing else has changed.
+// The entry has these names and this share, and covers just these countries and days.
+spec fn is_as_sent(entry: Entry, world: Countries, from: Text?, to: Text?, terms: Terms) -> Bool {
+  entry.move.from == from
+    and entry.move.to == to
+    and entry.move.share.numerator.value() * terms.share.denominator.value()
+      == terms.share.numerator.value() * entry.move.share.denominator.value()
+    and every country: Country {
+      every day: Day {
+        entry.scope.has(country, day) == terms.has(world, country, day)
+      }
+    }
+}
+
+// An entry has to make sense. If its reference is used, it has to be the same as the first, and
+// otherwise it has to be allowed.
+spec fn is_accepted(
+  register: Register,
+  song: Str,
+  from: Text?,
+  to: Text?,
+  terms: Terms,
+  reference: Str?,
+) -> Bool {
+  reference != ""
+    and is_valid(register.world, song, from, to, terms)
+    and if reference is some(name) and register.find(name) is some(position) {
+      position.song == song
+        and is_as_sent(register.entry(position), register.world, from, to, terms)
+    } else {
+      is_allowed(register, song, from, to, terms)
+    }
+}
+
+// Exactly the share has moved, throughout the terms. The entry is last in the song's history, and
+// nothing else has changed.
 spec fn is_entered(
   before: Register,
   after: Register,
@@ -73,6 +116,7 @@ spec fn is_entered(
   from: Text?,
   to: Text?,
   terms: Terms,
+  reference: Str?,
 ) -> Bool {
   read_share(terms.share) returns share
     and (every country: Country {
@@ -85,9 +129,12 @@ spec fn is_entered(
         }
       }
     })
-    and every other: Text { other == song or after.atlas(other) == before.atlas(other) }
-    and identical(after.book(), before.book())
-    and identical(after.world, before.world)
+    and after.ledger(song).entries.last() is some(entry)
+    and identical(after.ledger(song).entries, before.ledger(song).entries + [entry])
+    and entry.stands
+    and entry.reference == reference
+    and is_as_sent(entry, before.world, from, to, terms)
+    and after.is_same_but_for(song, before)
 }
 
 // Adds a share to whatever the owner already holds. A claim that takes the song past the whole is
@@ -101,12 +148,11 @@ export fn add_claim(
   reference: Str? = none,
 ) -> ignorable Receipt fails Refusal {
   claim if fails or result is not :entered { identical(register, old register) }
-  claim if not (old register).has_used(reference) {
-    succeeds == (reference != "" and is_allowed(old register, song, none, owner, terms))
-  }
+  claim succeeds == is_accepted(old register, song, none, owner, terms, reference)
+  claim if succeeds { result == (old register).receipt_for(reference) }
 
   claim if succeeds and result is :entered {
-    is_entered(old register, register, song, none, owner, terms)
+    is_entered(old register, register, song, none, owner, terms, reference)
   }
 
   check_reference(reference)
@@ -130,12 +176,11 @@ export fn sell(
   reference: Str? = none,
 ) -> ignorable Receipt fails Refusal {
   claim if fails or result is not :entered { identical(register, old register) }
-  claim if not (old register).has_used(reference) {
-    succeeds == (reference != "" and is_allowed(old register, song, seller, buyer, terms))
-  }
+  claim succeeds == is_accepted(old register, song, seller, buyer, terms, reference)
+  claim if succeeds { result == (old register).receipt_for(reference) }
 
   claim if succeeds and result is :entered {
-    is_entered(old register, register, song, seller, buyer, terms)
+    is_entered(old register, register, song, seller, buyer, terms, reference)
   }
 
   // Nobody sells more than they hold, or anything that's in dispute, anywhere in the sale.
@@ -192,12 +237,11 @@ export fn withdraw(
   reference: Str? = none,
 ) -> ignorable Receipt fails Refusal {
   claim if fails or result is not :entered { identical(register, old register) }
-  claim if not (old register).has_used(reference) {
-    succeeds == (reference != "" and is_allowed(old register, song, owner, none, terms))
-  }
+  claim succeeds == is_accepted(old register, song, owner, none, terms, reference)
+  claim if succeeds { result == (old register).receipt_for(reference) }
 
   claim if succeeds and result is :entered {
-    is_entered(old register, register, song, owner, none, terms)
+    is_entered(old register, register, song, owner, none, terms, reference)
   }
 
   check_reference(reference)
@@ -224,7 +268,39 @@ pub data Record {
   stands: Bool,
 }
 
+spec fn Record.shows(self, world: Countries, song: Str, entry: Entry) -> Bool {
+  opaque
+  @song == song
+    and @reference == entry.reference
+    and @stands == entry.stands
+    and Move { from: @from, to: @to, share: @share } == entry.move
+    and (@kind is :claim) == (@from is none)
+    and (@kind is :sale) == (@from is not none and @to is not none)
+    and @territory.is_valid(world)
+    and @period.is_valid()
+    and every country: Country {
+      every day: Day {
+        (@territory.has(world, country) and @period.has(day)) == entry.scope.has(country, day)
+      }
+    }
+}
+
+spec fn show_all(records: [Record], world: Countries, song: Str, entries: [Entry]) -> Bool {
+  records.size == entries.size
+    and every at, record in records { record.shows(world, song, entries[at]) }
+}
+
+fn records_of(world: Countries, song: Str, entries: [Entry]) -> List<Record> {
+  proved require every entry in entries { entry.is_in(world) }
+  claim show_all(result, world, song, entries)
+
+  entries.map(entry => Record.of(world, song, entry))
+}
+
 fn Record.of(world: Countries, song: Str, entry: Entry) -> Record {
+  proved require entry.is_in(world)
+  claim result.shows(world, song, entry)
+
   Record {
     kind: entry.move.kind(),
     reference: entry.reference,
@@ -240,12 +316,24 @@ fn Record.of(world: Countries, song: Str, entry: Entry) -> Record {
 
 // Returns the song's accepted entries, in order.
 export fn history(register: Register, song: Str) -> List<Record> fails Refusal {
+  claim succeeds == (song != "")
+  claim if succeeds {
+    show_all(result, register.world, song, register.ledger(song).entries)
+  }
+
   check_name("song", song)
-  register.ledger(song).entries.map(entry => Record.of(register.world, song, entry))
+  records_of(register.world, song, register.ledger(song).entries)
 }
 
 // Strikes out an entry, unless others depend on it. It stays in the history, and never comes back.
 export fn strike(edit register: Register, reference: Str) fails Refusal {
+  claim if fails { identical(register, old register) }
+  claim if plan_strike(old register, reference) returns planned {
+    succeeds == planned.dependents.is_empty() and (fails or planned.turns(old register, register))
+  } else {
+    fails
+  }
+
   plan = plan_strike(register, reference)
   if plan.dependents.first() is some(first) {
     label = if first.reference is some(name) { " (\"{name}\")" } else { "" }
@@ -261,9 +349,18 @@ export fn strike(edit register: Register, reference: Str) fails Refusal {
 // Strikes out an entry and all that depend on it. Returns those, as the history now gives them.
 export fn strike_with_dependents(edit register: Register, reference: Str) -> List<Record>
     fails Refusal {
+  claim if fails { identical(register, old register) }
+  claim if plan_strike(old register, reference) returns planned {
+    succeeds
+      and planned.turns(old register, register)
+      and show_all(result, register.world, planned.song, planned.dependents)
+  } else {
+    fails
+  }
+
   plan = plan_strike(register, reference)
   register.replace_ledger(plan.song, take plan.ledger)
-  plan.dependents.map(entry => Record.of(register.world, plan.song, entry))
+  records_of(register.world, plan.song, plan.dependents)
 }
 
 // Makes a song a medley of others, which may be medleys too, or replaces its recipe. The parts have
@@ -282,9 +379,9 @@ export fn set_medley(edit register: Register, medley: Str, parts: [Ingredient]) 
     register.book().get(medley) is some(recipe) and is_made_of(recipe, parts)
   }
 
-  // It changes no other recipe, and nobody's holding.
+  // It changes no other recipe, no history and nobody's holding.
   claim every song: Text {
-    register.atlas(song) == (old register).atlas(song)
+    identical(register.ledger(song), (old register).ledger(song))
       and (song == medley or register.book().get(song) == (old register).book().get(song))
   }
 
@@ -304,9 +401,9 @@ export fn remove_recipe(edit register: Register, medley: Str) fails Refusal {
     not register.is_medley(medley) and not register.atlas(medley).is_held()
   }
 
-  // It changes no other recipe, and nobody's holding.
+  // It changes no other recipe, no history and nobody's holding.
   claim every song: Text {
-    register.atlas(song) == (old register).atlas(song)
+    identical(register.ledger(song), (old register).ledger(song))
       and (song == medley or register.book().get(song) == (old register).book().get(song))
   }
 
@@ -566,6 +663,63 @@ fn pieces_for(
 // Countries and dates in which a strike would change a song's shares in the same way.
 pub data Change { territory: Territory, period: Period, now: Shares, after: Shares }
 
+spec fn Change.has(self, world: Countries, country: Country, day: Day) -> Bool {
+  @territory.has(world, country) and @period.has(day)
+}
+
+fn Change.of(world: Countries, scope: Scope, found: Difference) -> Change {
+  proved require scope.countries.is_inside(world)
+    and any country: Country { scope.countries.has(country) }
+  claim result.now == found.now and result.after == found.after
+  claim result.territory.is_valid(world) and result.period.is_valid()
+  claim every country: Country {
+    every day: Day { result.has(world, country, day) == scope.has(country, day) }
+  }
+
+  Change {
+    territory: scope.countries.territory(world),
+    period: Period.of(scope.days),
+    now: found.now,
+    after: found.after,
+  }
+}
+
+// The change isn't empty, and its two sets of shares are what the song pays throughout it, in the
+// two registers.
+spec fn Change.is_right(self, before: Register, after: Register, song: Str) -> Bool {
+  opaque
+  @territory.is_valid(before.world) and @period.is_valid() and every country: Country {
+    every day: Day {
+      if @has(before.world, country, day) {
+        before.pays(song, country, day, @now) and after.pays(song, country, day, @after)
+      }
+    }
+  }
+}
+
+// Each place in the territory and period is in one change, or else pays the same fractions in both
+// registers. No other place is in any.
+spec fn are_all_changes(
+  changes: [Change],
+  before: Register,
+  after: Register,
+  song: Str,
+  territory: Territory,
+  period: Period,
+) -> Bool {
+  opaque
+  (every change in changes { change.is_right(before, after, song) }) and every country: Country {
+    every day: Day {
+      times = changes.count(change => change.has(before.world, country, day))
+      if territory.has(before.world, country) and period.has(day) {
+        times == 1 or times == 0 and before.pays_like(after, song, country, day)
+      } else {
+        times == 0
+      }
+    }
+  }
+}
+
 // The dependents are just as `strike_with_dependents` would return them.
 pub data Preview { dependents: List<Record>, changes: List<Change> }
 
@@ -578,17 +732,86 @@ export fn preview(
   territory: Territory,
   period: Period,
 ) -> Preview fails Refusal {
+  claim if plan_strike(register, reference) returns _ {
+    succeeds == (song != "" and territory.is_valid(register.world) and period.is_valid())
+  } else {
+    fails
+  }
+
+  claim if succeeds {
+    plan_strike(register, reference) returns planned
+      and identical(result.dependents, records_of(register.world, planned.song, planned.dependents))
+      and every after: Register {
+        if planned.turns(register, after) {
+          are_all_changes(result.changes, register, after, song, territory, period)
+        }
+      }
+  }
+
   check_name("song", song)
   scope = read_scope(register.world, territory, period)
   plan = plan_strike(register, reference)
-  Preview {
-    dependents: plan.dependents.map(entry => Record.of(register.world, plan.song, entry)),
-    changes: plan.changes(register, song, scope).map(piece => Change {
-      territory: piece.scope.countries.territory(register.world),
-      period: Period.of(piece.scope.days),
-      now: piece.finding.now,
-      after: piece.finding.after,
-    }),
+  found = plan.changes(register, song, scope)
+  var changes = List<Change>()
+  for at, piece in found {
+    invariant every country: Country {
+      every day: Day {
+        changes.count(kept => kept.has(register.world, country, day))
+          == found[..at].count(done => done.scope.has(country, day))
+      }
+    }
+
+    invariant every after: Register {
+      every kept in changes {
+        if plan.turns(register, after) { kept.is_right(register, after, song) }
+      }
+    }
+
+    prove every country: Country {
+      if piece.scope.countries.has(country) { register.world.has(country) }
+    } by {
+      prove found.count(other => other.scope.has(country, piece.scope.days.first)) > 0
+    }
+
+    shown = Change.of(register.world, piece.scope, piece.finding)
+    prove every after: Register {
+      if plan.turns(register, after) { shown.is_right(register, after, song) }
+    } by {
+      prove every country: Country {
+        every day: Day {
+          if piece.scope.has(country, day) {
+            register.pays(song, country, day, shown.now)
+              and after.pays(song, country, day, shown.after)
+          }
+        }
+      }
+    }
+
+    changes.push(shown)
+  }
+
+  Preview { dependents: records_of(register.world, plan.song, plan.dependents), changes }
+}
+
+// A claim can't call a function that edits, so this strikes the entry in a copy.
+fn after_strike(register: Register, reference: Str) -> (Register, List<Record>) {
+  var after = copy register
+  dependents = strike_with_dependents(edit after, reference)
+  (after, dependents)
+}
+
+// A preview gives the dependents that the strike returns, and the shares that it leaves.
+pub proof fn a_preview_shows_what_the_strike_does(
+  register: Register,
+  reference: Str,
+  song: Str,
+  territory: Territory,
+  period: Period,
+) {
+  claim if preview(register, reference, song, territory, period) returns shown
+      and after_strike(register, reference) returns done {
+    identical(shown.dependents, done.1)
+      and are_all_changes(shown.changes, register, done.0, song, territory, period)
   }
 }
 

@@ -1,18 +1,27 @@
 // One song's entries, and the holdings that they give.
 
+part lemmas/ledger
+
 import ./atlas { Atlas }
 import ./places { Countries, Country, Day, Scope }
-import ./split { Move }
+import ./split { Move, turns_alike }
 
 // A claim, a sale or a withdrawal that was accepted. It stands until it's struck.
 pub data Entry { reference: Text?, scope: Scope, move: Move, stands: Bool }
 
 // It moves the same share between the same names, in the same countries and on the same days.
 pub fn Entry.is_like(self, scope: Scope, move: Move) -> Bool {
+  proved require any country: Country { @scope.countries.has(country) }
+
   @move.from == move.from
     and @move.to == move.to
     and @move.share.equals(move.share)
     and @scope.equals(scope)
+}
+
+// It's in some of these countries, and no others.
+pub spec fn Entry.is_in(self, world: Countries) -> Bool {
+  @scope.countries.is_inside(world) and any country: Country { @scope.countries.has(country) }
 }
 
 // As in "sale of 1/2 of tide from ann to bo, in FR, at all times".
@@ -66,11 +75,51 @@ pub fn Ledger.add(edit self, take entry: Entry) {
   @entries.push(entry)
 }
 
+// They're the same entries, and none that was struck has come back.
+pub spec fn are_fewer_standing(after: [Entry], before: [Entry]) -> Bool {
+  after.size == before.size and every at, entry in after {
+    identical(entry, Entry { ..before[at], stands: entry.stands and before[at].stands })
+  }
+}
+
+// One entry is struck. Each other one that stood still does, exactly if it's allowed at its turn.
+pub spec fn is_replay(after: [Entry], before: [Entry], struck: Int) -> Bool {
+  are_fewer_standing(after, before) and every at, entry in after {
+    if before[at].stands and at != struck {
+      is_judged(after[..at], entry)
+    } else {
+      not entry.stands
+    }
+  }
+}
+
+pub spec fn is_judged(earlier: [Entry], entry: Entry) -> Bool {
+  opaque
+  any atlas: Atlas {
+    gives(earlier, atlas) and entry.stands == atlas.allows(entry.scope, entry.move)
+  }
+}
+
+// The other entries that stood before and don't after, in order.
+pub spec fn dependents_in(after: [Entry], before: [Entry], struck: Int) -> [Entry] {
+  last = after.last() else return []
+  at = after.size - 1
+  earlier = dependents_in(after[..at], before, struck)
+  is_lost = at != struck and before.get(at)?.stands == true and not last.stands
+  if is_lost { earlier + [last] } else { earlier }
+}
+
 // Takes the other standing entries again, in order, and strikes any that's no longer allowed.
 // Returns the new ledger, and those dependents.
 pub fn Ledger.without(self, struck: Size) -> (Ledger, List<Entry>) {
+  claim is_replay(result.0.entries, @entries, struck)
+  claim identical(result.1, dependents_in(result.0.entries, @entries, struck))
+
   var ledger = Ledger.empty(), dependents = List<Entry>()
   for at, entry in @entries {
+    invariant is_replay(ledger.entries, @entries[..at], struck)
+    invariant identical(dependents, dependents_in(ledger.entries, @entries, struck))
+
     is_taken = entry.stands and at != struck
     stands = is_taken and ledger.atlas.find_obstacle(entry.scope, entry.move) is none
     if is_taken and not stands { dependents.push(Entry { ..entry, stands }) }

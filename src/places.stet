@@ -183,6 +183,11 @@ pub fn Scope.has(self, country: Country, day: Day) -> Bool {
 }
 
 pub fn Scope.equals(self, other: Scope) -> Bool {
+  proved require any country: Country { @countries.has(country) }
+  claim result == every country: Country {
+    every day: Day { @has(country, day) == other.has(country, day) }
+  }
+
   @days == other.days
     and @countries.is_inside(other.countries)
     and other.countries.is_inside(@countries)

@@ -4,7 +4,7 @@ part lemmas/register
 
 import ./amounts { Amounts, scaling_keeps_proportions }
 import ./atlas { Atlas }
-import ./ledger { Entry, Ledger }
+import ./ledger { Entry, Ledger, are_fewer_standing, held_only_where_entered }
 import ./pieces { Piece, pieces_of }
 import ./places { Countries, Country, Day, Scope }
 import ./recipes {
@@ -14,8 +14,8 @@ import ./recipes {
 import ./refusal { Refusal }
 import ./runs { owners_in }
 import ./shares { Payee, Payout, Shares, blend_matches, paid_if_any_is_due, units_due }
-import ./split { Move, Split }
-import ./surveys { ShareSurvey, is_reported }
+import ./split { Move, Part, Split }
+import ./surveys { ShareSurvey, is_reported, pay_alike }
 
 const unclaimed: Ledger = Ledger.empty()
 
@@ -34,13 +34,32 @@ pub type Register {
   claim every _, ledger in @ledgers { ledger.atlas.is_held_only_in(@world) }
   // A medley has no owners of its own, who would go unpaid.
   claim every song, ledger in @ledgers { not (@recipes.has(song) and ledger.atlas.is_held()) }
+  claim every _, ledger in @ledgers {
+    every entry in ledger.entries { entry.is_in(@world) }
+  }
+  // Each reference leads to an entry that carries it, and no other entry does.
+  claim every reference, position in @references {
+    @ledgers.get(position.song) is some(ledger)
+      and position.at < ledger.entries.size
+      and ledger.entries[position.at].reference == reference
+  }
+  claim every song, ledger in @ledgers {
+    every at, entry in ledger.entries {
+      if entry.reference is some(reference) {
+        @references.get(reference) is some(position) and position.song == song and position.at == at
+      }
+    }
+  }
 
 pub spec fn Register.book(self) -> Book { @recipes.by_medley }
 
 pub fn Register.empty(world: Countries) -> Register {
   proved require any country: Country { world.has(country) }
   claim identical(result.world, world)
-  claim every song: Text { not result.is_medley(song) }
+  claim every song: Text {
+    not result.is_medley(song) and result.ledger(song).entries.size == 0
+  }
+
   claim every song: Text {
     every country: Country {
       every day: Day { result.owners(song, country, day).parts.size == 0 }
@@ -52,6 +71,8 @@ pub fn Register.empty(world: Countries) -> Register {
 
 // A song that the register hasn't heard of is unclaimed.
 pub fn Register.ledger(self, song: Str) -> read Ledger {
+  claim every entry in result.entries { entry.is_in(@world) }
+
   if @ledgers.get(song) is some(ledger) { ledger } else { unclaimed }
 }
 
@@ -68,12 +89,36 @@ pub fn Register.is_medley(self, song: Str) -> Bool { @recipes.has(song) }
 // Returns where the entry with this reference is.
 pub fn Register.find(self, reference: Str) -> read Position? {
   from self
+  claim if result is some(position) { position.at < @ledger(position.song).entries.size }
+
+  // No other entry has it, in any song.
+  claim every song: Text {
+    every at, entry in @ledger(song).entries {
+      (entry.reference == reference)
+        == (result is some(position) and position.song == song and position.at == at)
+    }
+  }
 
   @references.get(reference)
 }
 
+pub fn Register.entry(self, position: Position) -> read Entry {
+  from self
+  proved require position.at < @ledger(position.song).entries.size
+
+  @ledger(position.song).entries[position.at]
+}
+
 // What became of an entry that wasn't refused.
 pub type Receipt = entered | repeat | repeat_of_struck
+
+pub spec fn Register.receipt_for(self, reference: Str?) -> Receipt {
+  if reference is some(name) and @find(name) is some(position) {
+    if @entry(position).stands { :repeat } else { :repeat_of_struck }
+  } else {
+    :entered
+  }
+}
 
 // Enters a claim, a sale or a withdrawal, unless its reference has been used.
 pub fn Register.enter(
@@ -84,30 +129,34 @@ pub fn Register.enter(
   reference: Str? = none,
 ) -> ignorable Receipt fails Refusal {
   proved require scope.countries.is_inside(@world)
+  proved require any country: Country { scope.countries.has(country) }
 
-  // A new one is accepted exactly when it's allowed throughout its scope. A refusal or a repeat
-  // changes nothing.
-  claim if not (old self).has_used(reference) {
-    succeeds
-      == (not (old self).is_medley(song) and (old self).atlas(song).allows(old scope, old move))
-  }
+  // If its reference is used, it's accepted exactly when it's like the first. Otherwise it has to
+  // be allowed throughout its scope. A refusal or a repeat changes nothing.
+  claim succeeds
+    == if reference is some(name) and (old self).find(name) is some(position) {
+      position.song == song and (old self).entry(position).is_like(old scope, old move)
+    } else {
+      not (old self).is_medley(song) and (old self).atlas(song).allows(old scope, old move)
+    }
 
-  claim if succeeds { (result is :entered) == not (old self).has_used(reference) }
+  claim if succeeds { result == (old self).receipt_for(reference) }
   claim if fails or result is not :entered { identical(self, old self) }
 
   // The share moves in each country and on each day of the scope, and nowhere else.
   claim if succeeds and result is :entered {
     @atlas(song).follows((old self).atlas(song), old scope, old move)
+      and identical(
+        @ledger(song).entries,
+        (old self).ledger(song).entries
+          + [Entry { reference, scope: old scope, move: old move, stands: true }],
+      )
   }
 
-  claim every other: Text {
-    other == song or identical(@ledger(other), (old self).ledger(other))
-  }
-
-  claim identical(@recipes, old @recipes) and identical(@world, old @world)
+  claim @is_same_but_for(song, old self)
 
   if reference is some(name) and @find(name) is some(position) {
-    first = @ledger(position.song).entries[position.at]
+    first = @entry(position)
     if position.song == song and first.is_like(scope, move) {
       return if first.stands { :repeat } else { :repeat_of_struck }
     }
@@ -129,10 +178,6 @@ pub fn Register.enter(
   :entered
 }
 
-pub spec fn Register.has_used(self, reference: Str?) -> Bool {
-  reference is some(name) and @find(name) is not none
-}
-
 fn Register.explain(self, song: Str, place: Scope, move: Move) -> Refusal {
   proved require place.countries.is_inside(@world)
 
@@ -150,8 +195,20 @@ fn Register.explain(self, song: Str, place: Scope, move: Move) -> Refusal {
   }
 }
 
+// It has the same countries and recipes, and every other song has the same entries and holdings.
+pub spec fn Register.is_same_but_for(self, song: Str, before: Register) -> Bool {
+  identical(@world, before.world) and identical(@book(), before.book()) and every other: Text {
+    other == song or identical(@ledger(other), before.ledger(other))
+  }
+}
+
 // Gives a song a ledger with the same entries, of which fewer stand.
 pub fn Register.replace_ledger(edit self, song: Str, take ledger: Ledger) {
+  proved require are_fewer_standing(ledger.entries, @ledger(song).entries)
+  proved require not (@is_medley(song) and ledger.atlas.is_held())
+  claim identical(@ledger(song), old ledger) and @is_same_but_for(song, old self)
+
+  proof held_only_where_entered(ledger.entries, ledger.atlas, @world)
   @ledgers[song] = ledger
 }
 
@@ -207,6 +264,24 @@ pub spec fn Register.pays(self, song: Str, country: Country, day: Day, shares: S
   opaque
   shares.is_complete() and is_grounded(@book(), song) and every payout: Payout {
     if payout.amounts.has(song) and @is_fair(payout, country, day) { payout.matches(song, shares) }
+  }
+}
+
+// The song pays the same fractions in both registers.
+pub spec fn Register.pays_like(
+  self,
+  other: Register,
+  song: Str,
+  country: Country,
+  day: Day,
+) -> Bool {
+  opaque
+  every ours: Shares {
+    every theirs: Shares {
+      if @pays(song, country, day, ours) and other.pays(song, country, day, theirs) {
+        ours.agrees_with(theirs)
+      }
+    }
   }
 }
 

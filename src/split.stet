@@ -111,6 +111,13 @@ pub spec fn Split.has_same_total(self, other: Split) -> Bool {
   @total() * other.whole.value() == other.total() * @whole.value()
 }
 
+pub spec fn Split.has_same_fractions(self, other: Split) -> Bool {
+  opaque
+  @total() * other.whole.value() == other.total() * @whole.value() and every name: Text {
+    @held(name) * other.whole.value() == other.held(name) * @whole.value()
+  }
+}
+
 // Nobody gives up more than they have, and nothing that's in dispute is sold.
 pub spec fn Split.allows(self, move: Move) -> Bool {
   opaque

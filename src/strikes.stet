@@ -1,22 +1,55 @@
 // Works out what striking an entry would do. A strike and its preview both start here.
 
+part lemmas/strikes
+
 import ./input { check_reference }
-import ./ledger { Entry, Ledger }
+import ./ledger { Entry, Ledger, dependents_are_in, dependents_in, is_replay }
 import ./pieces { Piece, pieces_of }
-import ./places { Scope }
+import ./places { Country, Day, Scope }
+import ./recipes { are_sources_of, is_grounded }
 import ./refusal { Refusal }
-import ./register { Register }
-import ./surveys { ChangeSurvey, Difference }
+import ./register { Register, alike_sources_pay_alike, blend_pays }
+import ./runs { Survey, owners_in }
+import ./split { Split }
+import ./surveys { ChangeSurvey, Difference, pay_alike }
 
 // The ledger that the song would have, and the other entries that would be struck in it.
 pub data Strike { song: Text, ledger: Ledger, dependents: List<Entry> }
 
+// The song has the strike's ledger, and nothing else has changed.
+pub spec fn Strike.turns(self, before: Register, after: Register) -> Bool {
+  identical(after.ledger(@song), @ledger) and after.is_same_but_for(@song, before)
+}
+
 pub fn plan_strike(register: Register, reference: Str) -> Strike fails Refusal {
+  // It's refused only if no such entry stands, or if a medley would be left with owners.
+  claim succeeds
+    == (reference != ""
+      and register.find(reference) is some(position)
+      and register.entry(position).stands
+      and not (register.is_medley(position.song)
+        and register.ledger(position.song).without(position.at).0.atlas.is_held()))
+  claim if succeeds {
+    spec before = register.ledger(result.song).entries
+    register.find(reference) is some(position)
+      and position.song == result.song
+      and is_replay(result.ledger.entries, before, position.at)
+      and identical(result.dependents, dependents_in(result.ledger.entries, before, position.at))
+  }
+
+  claim if succeeds {
+    not (register.is_medley(result.song) and result.ledger.atlas.is_held())
+  }
+
+  claim if succeeds {
+    every entry in result.dependents { entry.is_in(register.world) }
+  }
+
   check_reference(reference)
   position = register.find(reference)
     else fail Refusal(:invalid, "no entry has the reference \"{reference}\"")
   song = position.song
-  if not register.ledger(song).entries[position.at].stands {
+  if not register.entry(position).stands {
     fail Refusal(:invalid, "\"{reference}\" is already struck")
   }
 
@@ -28,7 +61,36 @@ pub fn plan_strike(register: Register, reference: Str) -> Strike fails Refusal {
     )
   }
 
+  proof dependents_are_in(
+    ledger.entries,
+    register.ledger(song).entries,
+    position.at,
+    register.world,
+  )
   Strike { song, ledger, dependents }
+}
+
+// The song pays those shares now, and would pay the others after the strike.
+pub spec fn Strike.makes(
+  self,
+  found: Difference,
+  register: Register,
+  song: Str,
+  country: Country,
+  day: Day,
+) -> Bool {
+  opaque
+  register.pays(song, country, day, found.now) and every after: Register {
+    if @turns(register, after) { after.pays(song, country, day, found.after) }
+  }
+}
+
+// The song would pay the same fractions after the strike.
+pub spec fn Strike.spares(self, register: Register, song: Str, country: Country, day: Day) -> Bool {
+  opaque
+  every after: Register {
+    if @turns(register, after) { register.pays_like(after, song, country, day) }
+  }
 }
 
 // Returns the pieces of the scope in which the strike would change a song's shares.
@@ -38,10 +100,69 @@ pub fn Strike.changes(
   song: Str,
   scope: Scope,
 ) -> List<Piece<Difference>> {
+  proved require any country: Country { scope.countries.has(country) }
+  claim every piece in result {
+    any country: Country { piece.scope.countries.has(country) }
+  }
+
+  claim every country: Country {
+    every day: Day {
+      times = result.count(piece => piece.scope.has(country, day))
+      if scope.has(country, day) {
+        times == 1 or times == 0 and @spares(register, song, country, day)
+      } else {
+        times == 0
+      }
+    }
+  }
+
+  claim every piece in result {
+    every country: Country {
+      every day: Day {
+        if piece.scope.has(country, day) { @makes(piece.finding, register, song, country, day) }
+      }
+    }
+  }
+
   sources = register.sources(song)
-  changed = sources.parts.find_where(source => source.name == @song) else return []
+  changed = sources.parts.find_where(source => source.name == @song) else {
+    prove every country: Country {
+      every day: Day { @spares(register, song, country, day) }
+    } by {
+      spares_if_sources_pay_alike(self, register, song, country, day, sources)
+    }
+
+    return []
+  }
+
   survey = ChangeSurvey(sources, changed)
   var atlases = survey.sources.parts.map(source => register.atlas(source.name))
   atlases.push(@ledger.atlas)
-  pieces_of(survey, atlases, scope)
+  pieces = pieces_of(survey, atlases, scope)
+  prove every country: Country {
+    every day: Day {
+      every finding: Difference? {
+        if survey.is_right(finding, owners_in(atlases, country, day)) {
+          if finding is some(found) {
+            @makes(found, register, song, country, day)
+          } else {
+            @spares(register, song, country, day)
+          }
+        }
+      }
+    }
+  } by {
+    survey_is_true(
+      self,
+      register,
+      song,
+      country,
+      day,
+      survey,
+      owners_in(atlases, country, day),
+      finding,
+    )
+  }
+
+  pieces
 }

@@ -97,5 +97,17 @@ pub spec fn pay_alike(one: Split, other: Split) -> Bool {
 
 // That includes any rivals.
 fn have_same_shares(one: Split, other: Split) -> Bool {
-  one == other or Shares.of("", one).in_lowest_terms() == Shares.of("", other).in_lowest_terms()
+  claim if result { pay_alike(one, other) }
+
+  if one == other { return true }
+  (first, second) = (Shares.of("", one), Shares.of("", other))
+  lowest = first.in_lowest_terms()
+  if lowest != second.in_lowest_terms() { return false }
+  proof both_agree(first, second, lowest)
+  true
+}
+
+proof fn both_agree(one: Shares, other: Shares, middle: Shares) {
+  require middle.agrees_with(one) and middle.agrees_with(other) and middle.whole.value() > 0
+  claim one.agrees_with(other)
 }

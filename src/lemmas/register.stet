@@ -2,7 +2,7 @@
 
 part of register
 
-proof fn blend_pays(
+pub proof fn blend_pays(
   register: Register,
   song: Str,
   country: Country,
@@ -97,6 +97,110 @@ proof fn both_match(payout: Payout, song: Str, one: Shares, other: Shares) {
   require payout.earned > 0 and payout.matches(song, one) and payout.matches(song, other)
   claim one.units(payout.payee) * other.whole.value()
     == other.units(payout.payee) * one.whole.value()
+}
+
+// If none of a song's sources pays differently, the song doesn't.
+pub proof fn alike_sources_pay_alike(
+  register: Register,
+  other: Register,
+  song: Str,
+  country: Country,
+  day: Day,
+  sources: Split,
+) {
+  require identical(register.book(), other.book())
+  require is_grounded(register.book(), song) and are_sources_of(register.book(), song, sources)
+  require every source in sources.parts {
+    pay_alike(register.owners(source.name, country, day), other.owners(source.name, country, day))
+  }
+
+  claim register.pays_like(other, song, country, day)
+
+  prove every one: Payout {
+    every two: Payout {
+      if one.payee == two.payee
+          and one.amounts.has(song)
+          and two.amounts.has(song)
+          and register.is_fair(one, country, day)
+          and other.is_fair(two, country, day) {
+        are_in_step(one, two, song)
+      }
+    }
+  } by {
+    prove one.amounts.follows(song, sources) and two.amounts.follows(song, sources)
+    prove every source in sources.parts { are_in_step(one, two, source.name) } by {
+      in_step_if_alike(
+        one,
+        two,
+        source.name,
+        register.owners(source.name, country, day),
+        other.owners(source.name, country, day),
+      )
+    }
+
+    in_step_if_sources_are(one, two, song, sources)
+  }
+
+  prove every ours: Shares {
+    every theirs: Shares {
+      every payee: Payee {
+        if register.pays(song, country, day, ours) and other.pays(song, country, day, theirs) {
+          ours.units(payee) * theirs.whole.value() == theirs.units(payee) * ours.whole.value()
+        }
+      }
+    }
+  } by {
+    can_pay_song(register, song, country, day, payee)
+    can_pay_song(other, song, country, day, payee)
+    prove every one: Payout {
+      every two: Payout {
+        if one.payee == payee
+            and two.payee == payee
+            and one.earned > 0
+            and two.earned > 0
+            and are_in_step(one, two, song)
+            and one.matches(song, ours)
+            and two.matches(song, theirs) {
+          ours.units(payee) * theirs.whole.value() == theirs.units(payee) * ours.whole.value()
+        }
+      }
+    } by {
+      agree_if_in_step(one, two, song, ours, theirs)
+    }
+  }
+}
+
+// Both give the same fraction of what the song earned.
+spec fn are_in_step(one: Payout, two: Payout, song: Str) -> Bool {
+  opaque
+  one.amounts.of(song) * two.earned == two.amounts.of(song) * one.earned
+}
+
+proof fn in_step_if_alike(one: Payout, two: Payout, song: Str, ours: Split, theirs: Split) {
+  require one.payee == two.payee and one.fits(song, ours) and two.fits(song, theirs)
+  require pay_alike(ours, theirs)
+  claim are_in_step(one, two, song)
+}
+
+proof fn in_step_if_sources_are(one: Payout, two: Payout, song: Str, sources: Split) {
+  require one.amounts.follows(song, sources) and two.amounts.follows(song, sources)
+  require every source in sources.parts { are_in_step(one, two, source.name) }
+  claim are_in_step(one, two, song)
+
+  sums_are_in_step(one, two, sources.parts)
+}
+
+proof fn sums_are_in_step(one: Payout, two: Payout, parts: [Part]) {
+  require every part in parts { are_in_step(one, two, part.name) }
+  claim one.amounts.weighted_by(parts) * two.earned == two.amounts.weighted_by(parts) * one.earned
+
+  if parts.size > 0 { sums_are_in_step(one, two, parts[..parts.size - 1]) }
+}
+
+proof fn agree_if_in_step(one: Payout, two: Payout, song: Str, ours: Shares, theirs: Shares) {
+  require one.earned > 0 and two.earned > 0 and are_in_step(one, two, song)
+  require one.matches(song, ours) and two.matches(song, theirs)
+  claim ours.units(one.payee) * theirs.whole.value() == theirs.units(two.payee) * ours.whole.value()
 }
 
 proof fn can_pay_song(register: Register, song: Str, country: Country, day: Day, payee: Payee) {

@@ -27,6 +27,46 @@ pub proof fn sale_keeps_total(move: Move, before: Split, after: Split) {
   claim before.has_same_total(before)
 }
 
+pub proof fn turns_alike(move: Move, was: Split, also: Split, one: Split, other: Split) {
+  require was.has_same_fractions(also) and move.turns(was, one) and move.turns(also, other)
+  claim one.has_same_fractions(other)
+
+  wholes = (was.whole.value(), also.whole.value(), one.whole.value(), other.whole.value())
+  moved_alike(
+    (was.total(), also.total(), one.total(), other.total()),
+    wholes,
+    move.sign_for_total(),
+    move.share,
+  )
+  prove every name: Text {
+    one.held(name) * other.whole.value() == other.held(name) * one.whole.value()
+  } by {
+    moved_alike(
+      (was.held(name), also.held(name), one.held(name), other.held(name)),
+      wholes,
+      move.sign_for(name),
+      move.share,
+    )
+  }
+}
+
+// The first two fractions are equal, and the same move turns them into the last two.
+proof fn moved_alike(
+  units: (Int, Int, Int, Int),
+  wholes: (Int, Int, Int, Int),
+  sign: Int,
+  share: Fraction,
+) {
+  require wholes.0 > 0 and wholes.1 > 0 and units.0 * wholes.1 == units.1 * wholes.0
+  require is_moved(units.0, wholes.0, units.2, wholes.2, sign, share)
+  require is_moved(units.1, wholes.1, units.3, wholes.3, sign, share)
+  claim units.2 * wholes.3 == units.3 * wholes.2
+
+  common = wholes.0 * wholes.1 * share.denominator.value()
+  prove common > 0
+  prove units.2 * wholes.3 * common == units.3 * wholes.2 * common
+}
+
 pub proof fn is_named_if_held(parts: [Part], name: Str) {
   require is_tidy(parts)
   claim is_named(parts, name) == (units_of(parts, name) > 0)

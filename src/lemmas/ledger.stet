@@ -1,0 +1,72 @@
+// What follows from a song's holdings being those that its entries give.
+
+part of ledger
+
+pub proof fn held_only_where_entered(entries: [Entry], atlas: Atlas, world: Countries) {
+  require gives(entries, atlas) and every entry in entries { entry.is_in(world) }
+  claim atlas.is_held_only_in(world)
+
+  if entries.last() is some(last) {
+    earlier = entries[..entries.size - 1]
+    prove every before: Atlas {
+      if gives(earlier, before) { before.is_held_only_in(world) }
+    } by {
+      held_only_where_entered(earlier, before, world)
+    }
+  }
+}
+
+// The entries leave no room for doubt: any holdings that they give have the same fractions.
+pub proof fn holdings_are_settled(
+  entries: [Entry],
+  one: Atlas,
+  other: Atlas,
+  country: Country,
+  day: Day,
+) {
+  require gives(entries, one) and gives(entries, other)
+  claim one.owners(country, day).has_same_fractions(other.owners(country, day))
+
+  if entries.last() is some(last) {
+    earlier = entries[..entries.size - 1]
+    prove every was: Atlas {
+      every also: Atlas {
+        if gives(earlier, was) and gives(earlier, also) {
+          was.owners(country, day).has_same_fractions(also.owners(country, day))
+        }
+      }
+    } by {
+      holdings_are_settled(earlier, was, also, country, day)
+    }
+
+    prove every was: Atlas {
+      every also: Atlas {
+        if gives(earlier, was)
+            and gives(earlier, also)
+            and one.follows(was, last.scope, last.move)
+            and other.follows(also, last.scope, last.move) {
+          one.owners(country, day).has_same_fractions(other.owners(country, day))
+        }
+      }
+    } by {
+      if last.scope.has(country, day) {
+        turns_alike(
+          last.move,
+          was.owners(country, day),
+          also.owners(country, day),
+          one.owners(country, day),
+          other.owners(country, day),
+        )
+      }
+    }
+  }
+}
+
+pub proof fn dependents_are_in(after: [Entry], before: [Entry], struck: Int, world: Countries) {
+  require every entry in after { entry.is_in(world) }
+  claim every entry in dependents_in(after, before, struck) { entry.is_in(world) }
+
+  if after.size > 0 {
+    dependents_are_in(after[..after.size - 1], before, struck, world)
+  }
+}
