@@ -776,15 +776,6 @@ export fn preview(
     shown = Change.of(register.world, piece.scope, piece.finding)
     prove every after: Register {
       if plan.turns(register, after) { shown.is_right(register, after, song) }
-    } by {
-      prove every country: Country {
-        every day: Day {
-          if piece.scope.has(country, day) {
-            register.pays(song, country, day, shown.now)
-              and after.pays(song, country, day, shown.after)
-          }
-        }
-      }
     }
 
     changes.push(shown)

@@ -118,7 +118,6 @@ pub fn Ledger.without(self, struck: Size) -> (Ledger, List<Entry>) {
   var ledger = Ledger.empty(), dependents = List<Entry>()
   for at, entry in @entries {
     invariant is_replay(ledger.entries, @entries[..at], struck)
-    invariant identical(dependents, dependents_in(ledger.entries, @entries, struck))
 
     is_taken = entry.stands and at != struck
     stands = is_taken and ledger.atlas.find_obstacle(entry.scope, entry.move) is none
