@@ -1,13 +1,13 @@
 # Song Rights Share Register
 
-A library for Go that records who owns what fraction of each song, by territory and period. You enter claims, partial sales and medley recipes. It gives the exact shares for any song, country and date, and the places where claims fall short of the whole or exceed it.
+A library for Go that records who owns what fraction of each song, by territory and period. You enter claims, partial sales and medley recipes. It gives the exact shares for any song, country and date, and the places where claims fall short of the whole or exceed it. An entry with a reference counts once however often it's sent, and can be struck out if it was wrong.
 
 ## Build it and try it
 You need Go with cgo, on a 64-bit machine.
 
     stet release song_rights.stet --lib c -o hosts/go/lib
     cd hosts/go
-    go run ./cmd/royalties    # a small caller, which splits what some plays earned
+    go run ./cmd/royalties    # a small caller, which splits what some plays earned and strikes a false claim
     go test ./...
 
 To use it in your own module, run `go mod edit -require songrights@v0.0.0 -replace songrights=PATH/hosts/go`.
@@ -55,6 +55,11 @@ func main() {
 | `Claim(song, owner, terms)` | Adds a share to what the owner holds. Wherever the claims then exceed the whole, the song is frozen, and all of it is disputed. |
 | `Sell(song, seller, buyer, terms)` | Moves a share. It's refused if the seller holds less, or the song is frozen, anywhere in the terms. |
 | `Withdraw(song, owner, terms)` | Gives up a share, which is how a dispute ends. |
+| `ClaimOnce(reference, …)`, `SellOnce(…)`, `WithdrawOnce(…)` | Make those entries with a reference, and return `Entered`, `Repeat` or `RepeatOfStruck`. A repeat is the same entry again, however its terms are written, and changes nothing. Any other use of the reference is an `ErrConflict`. |
+| `Strike(reference)` | Strikes out an entry for good, so that the song's holdings are what its other standing entries give. It's refused with `ErrHasDependents` if any of those would then be refused as not held or frozen. |
+| `StrikeWithDependents(reference)` | Strikes those too, each one whole, and returns them. Neither kind of strike may leave a medley with owners of its own. |
+| `Preview(reference, song, territory, period)` | Gives that strike's dependents, and the places where it would change any song or medley, with the shares now and after. It changes nothing. |
+| `History(song)` | Lists the song's accepted claims, sales and withdrawals in order, and whether each stands. |
 | `SetMedley(song, parts...)` | Builds a song from others, which may be medleys too. The parts add up to one. A dispute over a part freezes just that part of the medley. |
 | `RemoveRecipe(song)` | Makes a medley an unclaimed song again. Its parts keep their owners and recipes, and a medley that contains it keeps it as a part. |
 | `SharesAt(song, country, date)` | Gives what's payable to each owner, what's unclaimed, what's disputed, and the rival claims. |
@@ -63,15 +68,27 @@ func main() {
 | `PiecesIn(song, territory, period)`, `ShortfallsIn(…)`, `ExcessesIn(…)` | Give those reports cut to a territory and a period, without working out the rest. Pieces that then have the same dates and shares are joined. |
 
 - A share is a `big.Rat` of any size, and is always a fraction of the whole song, even in a sale.
-- **Send each entry once.** Equal claims add up with no warning, so a third that's entered twice pays two thirds, or starts a dispute.
+- **Give each entry a reference.** Without one, equal claims add up with no warning, so a third that's entered twice pays two thirds, or starts a dispute. And it can only be struck as a dependent.
+- A reference is for the whole register, so put the publisher's name in it if their numbers could clash. It stays used after a strike, so a corrected entry needs a new one.
+- A preview is of the register as it stands. An entry that's made before the strike can change what the strike does.
 - A recipe has no dates. Replacing or removing one also changes the shares on past dates.
 - A period includes both of its dates, and an end that's left out is open.
 - A song that nobody has mentioned is unclaimed.
 - An error wraps a value such as `ErrNotHeld` or `ErrFrozen`, for `errors.Is`.
 - Goroutines may share a register.
-- The register lives in memory. Keep the entries that it accepted, and enter them in the same order to rebuild it. Removals of recipes are entries too. **A rebuild needs the same list of countries,** since the list decides what "everywhere" means. A catalog of 100,000 songs with four entries each takes about 2 seconds and 300 MB.
-- A song keeps a list of owners for each group of countries and run of dates, so one busy song can cost more than a catalog. Selling to 5,000 buyers on 3,650 start dates takes 750 MB. Giving it 200 national publishers and then 200 worldwide buyers takes 5 seconds and 400 MB. Undoing an entry doesn't give that back.
-- Every piece lists all of its owners, so a whole report on a long medley can be huge. `Pieces` of 40 songs with 40 entries each gives 39,000 pieces, in 17 seconds and 3 GB. `Shortfalls` and `Excesses` only work out the pieces that they return. Ask for just the part that you need: a month of such a mix takes 0.02 seconds in one country, and 0.2 in 249.
+- The register lives in memory, and keeps every entry that it accepted. A catalog of 100,000 songs with four entries each takes about 2 seconds and 400 MB.
+- A song keeps a list of owners for each group of countries and run of dates, so one busy song can cost more than a catalog. Selling to 5,000 buyers on 3,650 start dates takes 750 MB. Giving it 200 national publishers and then 200 worldwide buyers takes 5 seconds and 400 MB. Undoing an entry by a sale or a withdrawal doesn't give that back.
+- A strike or a preview enters all of its song's standing entries again, whatever part is asked for. That takes microseconds for most songs, but 12 seconds and another 750 MB for the one with 5,000 buyers. Other calls wait for a strike.
+- Every piece lists all of its owners, so a whole report on a long medley can be huge. `Pieces` of 40 songs with 40 entries each gives 39,000 pieces, in 17 seconds and 3 GB. `Shortfalls` and `Excesses` only work out the pieces that they return. Ask for just the part that you need: a month of such a mix takes 0.02 seconds in one country, and 0.2 in 249. A preview only works out the places that change, but gives two sets of shares for each.
+
+## Rebuilding a register
+Keep the list of countries, and a log of each call that changed the register: entries with their references, recipes, removals of recipes, and strikes. Open a register with the same list, and make those calls again in the same order. Repeats and refused calls can be left out.
+
+- **Keep the struck entries, and make each strike at its turn.** The standing entries alone would forget the struck references, so the next feed would bring those entries back. A strike that's made at another point can have other dependents.
+- The log's order has to be the register's. If several goroutines make changes, hold a lock of your own around each call and its line in the log.
+- `History` is no substitute for the log. It has no recipes, and doesn't say when an entry was struck.
+
+**Adding a country.** A longer list makes a new register, where old entries for "everywhere" or "everywhere except" reach the new country, on past dates too. That can pay the wrong owners there, refuse an old sale, or give an old strike more dependents. To avoid it, spell out each old entry's countries with `Only(…)` as you rebuild. Do the same when an old feed is sent again, since its "everywhere" would now be a conflict.
 
 NOTES.md has the choices that we made where SPEC.md is silent.
 
@@ -84,10 +101,21 @@ The main claims are on the exports in song_rights.stet, and `Register.pays` in s
 - Nobody ever holds anything in another country, and no report names one. All that follows holds in each of the register's countries.
 
 **Claims, sales and withdrawals**
-- An accepted one moves exactly its share, in each country and on each date of its terms. It changes no other owner's holding, no holding in another country, date or song, and no recipe.
+- An accepted one that isn't a repeat moves exactly its share, in each country and on each date of its terms. It changes no other owner's holding, no holding in another country, date or song, and no recipe.
 - Nobody sells more than they hold, or anything that's frozen, anywhere in a sale. A sale never changes how much of a song is claimed.
-- One is refused only for those reasons, for withdrawing more than is held, because the song is a medley, or because a name, the share, the territory or the period isn't valid.
+- One is refused only for those reasons, for withdrawing more than is held, because the song is a medley, for a conflict, or because a name, the reference, the share, the territory or the period isn't valid.
 - One that's refused changes nothing.
+
+**References and histories**
+- No two entries in the register have the same reference. A valid entry with a used one is accepted exactly when it has the same song, names and share as the first, in the same roles, and covers the same countries and days. It then changes nothing, and its receipt says whether the first stands.
+- Any other accepted entry goes at the end of its song's history, as it was sent. Only a strike changes an entry that's there, and only from standing to struck. `History` gives them all, in order.
+- Every song's holdings are exactly what its standing entries give when entered in order, and each of those is allowed at its turn.
+
+**Strikes and previews**
+- A strike strikes its entry. Each other standing entry of that song still stands exactly if it's allowed at its turn, and the rest are returned in order. No other song changes, and no recipe.
+- A strike is refused exactly when no standing entry has the reference, a medley would be left with owners, or it's plain and there are dependents. It then changes nothing.
+- A preview is refused exactly where a strike with dependents would be, or a report on its part. It gives the same dependents as the strike.
+- Each change has the fractions that the song pays throughout it now, and those that it pays after the strike. No place is in two changes, and none is outside the part. Wherever the part has no change, the strike leaves the fractions as they are.
 
 **Recipes**
 - A recipe is accepted exactly when its names and shares are valid and add up to one, nobody holds any of the medley itself, and the medley wouldn't contain itself at any depth.
@@ -109,16 +137,18 @@ The main claims are on the exports in song_rights.stet, and `Register.pays` in s
 
 ### Where the proofs stop
 - They cover the Stet code, and not the Go package.
-- They're about calls that return. Nothing is proved about how long a call takes, or that it ends. The register's own code stops only at eight checks on its own work, or if it runs out of memory or stack.
+- They're about calls that return. Nothing is proved about how long a call takes, or that it ends. The register's own code stops only at nine checks on its own work, or if it runs out of memory or stack.
 - Two of those checks are on common divisors. These come from a routine that isn't proved, so each is checked at run time, as it's used.
 - They assume the claims of Stet's own big numbers, bit sets and standard library, which has the calendar.
 
 ## What's only tested
 - The lists of rival claims.
-- That pieces are joined wherever they can be, and the order of the pieces and of their codes.
+- That a preview shows the places where only the rivals change, and shows none where nothing does.
+- That the log of calls rebuilds a register.
+- That pieces and changes are joined wherever they can be, and their order and that of their codes.
 - That a territory is given by its shorter list, and by its countries on a tie.
-- Which reason a refusal gives, and the place or the code that its message names.
-- Cost. An entry does no arithmetic for owners that it doesn't name, unless it brings a new denominator, and a report does none for owners in pieces that it leaves out, or that lie outside its territory and period.
-- The Go package. It passes values faithfully, and racing sales never oversell. Only questions run side by side, and `Close` waits for the calls in progress. No call leaves memory behind, even one that runs out of it. If an entry runs out, its register is freed and answers nothing more. If a question does, the register goes on. That needs a system that refuses an allocation, and Linux may end the process instead.
+- Which reason a refusal gives, and the place, code, reference or dependent that its message names.
+- Cost. An entry does no arithmetic for owners that it doesn't name, unless it brings a new denominator, and a report does none for owners in pieces that it leaves out, or that lie outside its territory and period. A repeat, a history, a strike or a preview costs no more in a larger catalog.
+- The Go package. It passes values faithfully, racing sales never oversell, and a reference that several callers send at once counts once. Only questions run side by side, and `Close` waits for the calls in progress. No call leaves memory behind, even one that runs out of it. If an entry or another change runs out, its register is freed and answers nothing more. If a question does, the register goes on. That needs a system that refuses an allocation, and Linux may end the process instead.
 
-tests/model.tests compares the whole library with a plain model, over generated entries, with a list and without. It also compares reports on a part with whole ones that it cuts and joins itself. test/hosts.sh runs the Go tests, which include large catalogs and deeply nested medleys. They give the library an allocator, in hosts/go/internal/testheap, that can count its blocks, hold a call still, or fail. test/rebuild.sh checks that Go notices a new build of the library.
+tests/model.tests compares the whole library with a plain model, over generated entries, with a list and without. It also compares reports on a part with whole ones that it cuts and joins itself, and previews with the model before and after a strike. test/hosts.sh runs the Go tests, which include large catalogs and deeply nested medleys. They give the library an allocator, in hosts/go/internal/testheap, that can count its blocks, hold a call still, or fail. test/rebuild.sh checks that Go notices a new build of the library.

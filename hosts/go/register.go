@@ -21,7 +21,7 @@ import (
 var _ string
 
 // A Register lives in memory until it's closed. Any number of goroutines may use it at once.
-// Questions run side by side, and entries take turns.
+// Questions run side by side, and changes take turns.
 type Register struct {
 	lock   sync.RWMutex
 	heap   *heap

@@ -216,6 +216,6 @@ var (
 	// ErrClosed means that the Register was closed, or didn't come from New or NewWithCountries.
 	ErrClosed = errors.New("the register is closed")
 	// ErrBroken means that the library ran out of memory, or met a bug of its own. If that happened
-	// during an entry, the Register answers nothing more, and has to be built again.
+	// during any change, the Register answers nothing more, and has to be built again.
 	ErrBroken = errors.New("the library stopped")
 )
