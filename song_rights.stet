@@ -336,10 +336,9 @@ export fn strike(edit register: Register, reference: Str) fails Refusal {
 
   plan = plan_strike(register, reference)
   if plan.dependents.first() is some(first) {
-    label = if first.reference is some(name) { " (\"{name}\")" } else { "" }
     fail Refusal(
       :has_dependents,
-      "\"{reference}\" is needed by the {first.describe(plan.song, register.world)}{label}",
+      "\"{reference}\" is needed by the {first.cite(plan.song, register.world)}",
     )
   }
 

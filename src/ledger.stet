@@ -37,6 +37,14 @@ pub fn Entry.describe(self, song: Str, world: Countries) -> Text {
   "{@move.kind().name} of {@move.share} of {song} {names}, {@scope.describe(world)}"
 }
 
+// Describes it, with its reference if it has one.
+pub fn Entry.cite(self, song: Str, world: Countries) -> Text {
+  proved require @scope.countries.is_inside(world)
+
+  label = if @reference is some(name) { " (\"{name}\")" } else { "" }
+  "{@describe(song, world)}{label}"
+}
+
 pub type Ledger { pub readonly entries: List<Entry>, pub readonly atlas: Atlas }
   claim gives(@entries, @atlas)
 

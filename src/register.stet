@@ -109,6 +109,16 @@ pub fn Register.entry(self, position: Position) -> read Entry {
   @ledger(position.song).entries[position.at]
 }
 
+pub fn Register.find_standing(self, reference: Str) -> Position fails Refusal {
+  claim succeeds == (@find(reference) is some(found) and @entry(found).stands)
+  claim if succeeds { @find(reference) == result }
+
+  position =
+    @find(reference) else fail Refusal(:invalid, "no entry has the reference \"{reference}\"")
+  if not @entry(position).stands { fail Refusal(:invalid, "\"{reference}\" is already struck") }
+  position
+}
+
 // What became of an entry that wasn't refused.
 pub type Receipt = entered | repeat | repeat_of_struck
 
@@ -168,7 +178,10 @@ pub fn Register.enter(
     fail Refusal(:medley_or_claims, "{song} is a medley, so only its parts have owners")
   }
 
-  if @atlas(song).find_obstacle(scope, move) is some(place) { fail @explain(song, place, move) }
+  if @atlas(song).find_obstacle(scope, move) is some(place) {
+    fail @explain(song, @atlas(song), place, move)
+  }
+
   edit ledger = @ledgers.get_or_insert_by(song, () => unclaimed)
   if reference is some(name) {
     @references[name] = Position { song, at: ledger.entries.size }
@@ -178,12 +191,12 @@ pub fn Register.enter(
   :entered
 }
 
-fn Register.explain(self, song: Str, place: Scope, move: Move) -> Refusal {
+fn Register.explain(self, song: Str, atlas: Atlas, place: Scope, move: Move) -> Refusal {
   proved require place.countries.is_inside(@world)
 
   owner = move.from else panic("nothing stands in the way of a claim")
   country = place.countries.first() else panic("an obstacle is in some country")
-  owners = @owners(song, country, place.days.first)
+  owners = atlas.owners(country, place.days.first)
   there = place.describe(@world)
   if owners.has_at_least(owner, move.share) {
     Refusal(:frozen, "{song} is in dispute {there}")

@@ -46,13 +46,8 @@ pub fn plan_strike(register: Register, reference: Str) -> Strike fails Refusal {
   }
 
   check_reference(reference)
-  position = register.find(reference)
-    else fail Refusal(:invalid, "no entry has the reference \"{reference}\"")
+  position = register.find_standing(reference)
   song = position.song
-  if not register.entry(position).stands {
-    fail Refusal(:invalid, "\"{reference}\" is already struck")
-  }
-
   (ledger, dependents) = register.ledger(song).without(position.at)
   if register.is_medley(song) and ledger.atlas.has_owners() {
     fail Refusal(
