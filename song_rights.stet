@@ -6,7 +6,7 @@ must only panic explicitly
 
 import ./src/fraction { Fraction }
 import ./src/input {
-  Date, Ingredient, Period, Terms, check_name, check_reference, is_made_of, is_valid_recipe,
+  Date, Ingredient, Period, Share, Terms, check_name, check_reference, is_made_of, is_valid_recipe,
   read_country, read_day, read_recipe, read_scope, read_share, read_world,
 }
 import ./src/ledger { Entry }
@@ -360,6 +360,13 @@ export fn strike_with_dependents(edit register: Register, reference: Str) -> Lis
   plan = plan_strike(register, reference)
   register.replace_ledger(plan.song, take plan.ledger)
   records_of(register.world, plan.song, plan.dependents)
+}
+
+// Gives a standing entry another share, as if it had always had it. It's refused if that entry or a
+// later one would then not be allowed at its turn, or if a medley would have owners.
+export fn correct(edit register: Register, reference: Str, share: Share) fails Refusal {
+  check_reference(reference)
+  register.correct(reference, read_share(share))
 }
 
 // Makes a song a medley of others, which may be medleys too, or replaces its recipe. The parts have

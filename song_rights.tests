@@ -1,5 +1,4 @@
 import big
-import ./src/input { Share }
 
 const june = Date { year: 2027, month: 6, day: 1 }
 
@@ -598,4 +597,103 @@ test "changes are joined only where both sets of shares match" {
     "..2027-5-31: unclaimed 1 -> ann 1",
     "2027-6-1..: unclaimed 1 -> disputed 1 (ann claims 1 of tide, cy claims 1/2 of tide)",
   ]
+}
+
+test "a correction to the same share changes nothing, however it's written" {
+  var register = new_register_with(four)
+  add_claim(edit register, "tide", "ann", terms(1, 3), "c1")
+  before = register
+
+  correct(edit register, "c1", share(2, 6))
+  expect register == before
+}
+
+test "a correction needs a standing entry and a valid share, even to change nothing" {
+  var register = new_register_with(four)
+  for reference in ["c1", "c2"] {
+    add_claim(edit register, "tide", "ann", terms(1, 3), reference)
+  }
+
+  strike(edit register, "c2")
+  before = register
+
+  (reference, given) = each(
+    ("", share(1, 3)),
+    ("c2", share(1, 3)),
+    ("c9", share(1, 3)),
+    ("c1", share(0, 0)),
+    ("c1", share(-1, -3)),
+    ("c1", share(3, 2)),
+  )
+  expect correct(edit register, reference, given) fails Refusal { reason: :invalid, .. }
+  expect register == before
+}
+
+test "a correction never has anyone sell more than they held at the time" {
+  var register = new_register_with(four)
+  add_claim(edit register, "tide", "ann", terms(3, 4), "c1")
+  withdraw(edit register, "tide", "ann", terms(1, 8), "w1")
+  sell(edit register, "tide", "ann", "bo", terms(1, 2, only(["FR"])), "s1")
+  sell(edit register, "tide", "bo", "cy", terms(1, 4, only(["FR"]), all_june))
+  add_claim(edit register, "tide", "ann", terms(1, 4))
+  before = register
+
+  (reference, too_far, just_enough) = each(
+    ("c1", share(62, 100), share(5, 8)),
+    ("w1", share(26, 100), share(1, 4)),
+    ("s1", share(63, 100), share(5, 8)),
+    ("s1", share(24, 100), share(1, 4)),
+  )
+  expect correct(edit register, reference, too_far) fails Refusal { reason: :not_held, .. }
+  expect register == before
+  correct(edit register, reference, just_enough)
+}
+
+test "a correction may start a dispute, but not around a later sale" {
+  var register = new_register_with(four)
+  add_claim(edit register, "tide", "ann", terms(1, 2))
+  add_claim(edit register, "tide", "bo", terms(1, 2, only(["GB"])), "before")
+  sell(edit register, "tide", "ann", "cy", terms(1, 2))
+  add_claim(edit register, "tide", "bo", terms(1, 2, only(["FR"])), "after")
+
+  expect correct(edit register, "before", share(2, 3)) fails Refusal {
+    reason: :frozen,
+    message: `correcting "before" to 2/3 would rule out the sale of 1/2 of tide from ann to cy, everywhere, at all times: at its turn, tide is in dispute in GB, at all times`,
+  }
+
+  correct(edit register, "after", share(2, 3))
+  expect listed(excesses(register, "tide"))
+    == ["FR ..: disputed 1 (bo claims 2/3 of tide, cy claims 1/2 of tide)"]
+}
+
+test "a struck sale neither stops a correction nor comes back after one" {
+  var register = new_register_with(four)
+  add_claim(edit register, "tide", "ann", terms(1, 4), "c1")
+  add_claim(edit register, "tide", "ann", terms(1, 4), "c2")
+  sell(edit register, "tide", "ann", "bo", terms(1, 2))
+  expect strike_with_dependents(edit register, "c2").size == 1
+
+  correct(edit register, "c1", share(1, 8))
+  correct(edit register, "c1", share(1, 1))
+  expect listed(pieces(register, "tide")) == ["all but [] ..: ann 1"]
+  expect history(register, "tide").map(record => record.stands) == [true, false, false]
+}
+
+test "a correction never gives a medley owners" {
+  var register = new_register_with(four)
+  add_claim(edit register, "mix", "ann", terms(1, 2), "c1")
+  sell(edit register, "mix", "ann", "ann", terms(1, 2), "s1")
+  withdraw(edit register, "mix", "ann", terms(1, 2), "w1")
+  set_medley(edit register, "mix", [part("tide", 1, 1)])
+  correct(edit register, "s1", share(1, 4))
+  before = register
+
+  (reference, given) = each(("c1", share(3, 4)), ("w1", share(1, 4)))
+  expect correct(edit register, reference, given) fails Refusal { reason: :medley_or_claims, .. }
+  expect correct(edit register, "c1", share(1, 4)) fails Refusal { reason: :not_held, .. }
+  expect register == before
+
+  remove_recipe(edit register, "mix")
+  correct(edit register, reference, given)
+  expect listed(pieces(register, "mix")) == ["all but [] ..: ann 1/4, unclaimed 3/4"]
 }

@@ -83,6 +83,23 @@ pub fn Ledger.add(edit self, take entry: Entry) {
   @entries.push(entry)
 }
 
+// An entry that isn't allowed at its turn, one place where it isn't, and the holdings at that turn.
+pub data Obstacle { entry: Entry, place: Scope, atlas: Atlas }
+
+// Takes the entries in order. Fails at the first that stands and isn't allowed.
+pub fn Ledger.of(entries: [Entry]) -> Ledger fails Obstacle {
+  var ledger = Ledger.empty()
+  for entry in entries {
+    if entry.stands and ledger.atlas.find_obstacle(entry.scope, entry.move) is some(place) {
+      fail Obstacle { entry, place, atlas: ledger.atlas }
+    }
+
+    ledger.add(entry)
+  }
+
+  ledger
+}
+
 // They're the same entries, and none that was struck has come back.
 pub spec fn are_fewer_standing(after: [Entry], before: [Entry]) -> Bool {
   after.size == before.size and every at, entry in after {

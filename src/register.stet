@@ -16,6 +16,7 @@ import ./runs { owners_in }
 import ./shares { Payee, Payout, Shares, blend_matches, paid_if_any_is_due, units_due }
 import ./split { Move, Part, Split }
 import ./surveys { ShareSurvey, is_reported, pay_alike }
+import ./fraction { Fraction }
 
 const unclaimed: Ledger = Ledger.empty()
 
@@ -222,6 +223,33 @@ pub fn Register.replace_ledger(edit self, song: Str, take ledger: Ledger) {
   claim identical(@ledger(song), old ledger) and @is_same_but_for(song, old self)
 
   proof held_only_where_entered(ledger.entries, ledger.atlas, @world)
+  @ledgers[song] = ledger
+}
+
+// Gives a standing entry another share, as if it had always had it. Every standing entry has to
+// remain allowed at its turn, since none of them is struck or cut down to fit.
+pub fn Register.correct(edit self, reference: Str, share: Fraction) fails Refusal {
+  Position { song, at } = @find_standing(reference)
+  if @ledger(song).entries[at].move.share.equals(share) { return }
+
+  var entries = copy @ledger(song).entries
+  entries[at].move.share = share
+  ledger = Ledger.of(entries) catch obstacle {
+    cause = @explain(song, obstacle.atlas, obstacle.place, obstacle.entry.move)
+    blocked = obstacle.entry.cite(song, @world)
+    fail Refusal(
+      cause.reason,
+      "correcting \"{reference}\" to {share} would rule out the {blocked}: at its turn, {cause}",
+    )
+  }
+
+  if @is_medley(song) and ledger.atlas.has_owners() {
+    fail Refusal(
+      :medley_or_claims,
+      "{song} is a medley, and correcting \"{reference}\" would give it owners of its own",
+    )
+  }
+
   @ledgers[song] = ledger
 }
 
