@@ -4,9 +4,9 @@
 import big
 import random
 import /song_rights {
-  Piece, Record, add_claim, excesses, excesses_in, history, new_register, new_register_with, pieces,
-  pieces_in, preview, remove_recipe, sell, set_medley, shares_at, shortfalls, shortfalls_in, strike,
-  strike_with_dependents, withdraw,
+  Piece, Record, add_claim, correct, excesses, excesses_in, history, new_register,
+  new_register_with, pieces, pieces_in, preview, remove_recipe, sell, set_medley, shares_at,
+  shortfalls, shortfalls_in, strike, strike_with_dependents, withdraw,
 }
 import /src/input { Date, Ingredient, Period, Share, Terms }
 import /src/places { Territory }
@@ -80,6 +80,7 @@ type Step =
   | unmixes(Song)
   | strikes(Reference)
   | strikes_with_dependents(Reference)
+  | corrects(Reference, Twelfths)
 
 data Place { song: Song, country: Int, era: Int }
 
@@ -133,6 +134,7 @@ fn Model.take_step(edit self, step: Step) -> List<Reason> {
     :withdraws(owner, deal) => @receive(owner, none, deal)
     :strikes(reference) => @strike(reference, is_plain: true)
     :strikes_with_dependents(reference) => @strike(reference, is_plain: false)
+    :corrects(reference, twelfths) => @correct(reference, twelfths)
     :mixes(song, recipe) => {
       if places_of(song).any(place => @claimed(place) > 0) { return [:medley_or_claims] }
       if recipe.parts().any(((part, _)) => @contains(part, song)) { return [:circular] }
@@ -163,10 +165,13 @@ fn Model.receive(edit self, from: Owner?, to: Owner?, deal: Deal) -> List<Reason
   reasons
 }
 
+fn Model.find_standing(self, reference: Reference) -> Size? {
+  @log.find_where(logged => logged.deal.reference == reference and logged.stands)
+}
+
 // Builds all of the holdings again, with no recipes in the way.
 fn Model.strike(edit self, reference: Reference, is_plain: Bool) -> List<Reason> {
-  struck = @log.find_where(logged => logged.deal.reference == reference and logged.stands)
-    else return [:invalid]
+  struck = @find_standing(reference) else return [:invalid]
   var after = Model { log: @log }
   after.log[struck].stands = false
   for at, logged in @log {
@@ -183,6 +188,24 @@ fn Model.strike(edit self, reference: Reference, is_plain: Bool) -> List<Reason>
 
   if is_plain and not after.dependents.is_empty() { return [:has_dependents] }
   self = Model { ..after, recipes: @recipes }
+  []
+}
+
+// Builds all of the holdings again, as if the entry had always had this share.
+fn Model.correct(edit self, reference: Reference, twelfths: Twelfths) -> List<Reason> {
+  corrected = @find_standing(reference) else return [:invalid]
+  var after = Model { log: @log, recipes: @recipes }
+  after.log[corrected].deal.twelfths = twelfths
+  for standing in after.log.filter(logged => logged.stands) {
+    reasons = after.transfer(standing.from, standing.to, standing.deal)
+    if not reasons.is_empty() { return reasons }
+  }
+
+  if after.held.any(((place, _), held) => held > 0 and @recipes.has(place.song)) {
+    return [:medley_or_claims]
+  }
+
+  self = after
   []
 }
 
@@ -311,6 +334,7 @@ fn enter(edit register: Register, step: Step) -> (Receipt, List<Record>) {
     :strikes(reference) => strike(edit register, "{reference}")
     :strikes_with_dependents(reference) =>
       dependents = strike_with_dependents(edit register, "{reference}")
+    :corrects(reference, twelfths) => correct(edit register, "{reference}", share_of(twelfths))
     :mixes(song, recipe) => set_medley(edit register, song.name, recipe.ingredients())
     :unmixes(song) => remove_recipe(edit register, song.name)
   }
@@ -653,14 +677,18 @@ test "it agrees when entries are sent again and struck" (seed: u64) {
   _ = expect_agreement(steps_with_strikes(seed), has_list: seed % 2 == 0)
 }
 
-test "the accepted steps rebuild a register that has strikes, without their repeats" (seed: u64) {
+fn expect_rebuilt(steps: [Step]) {
   var register = new_register_with(world), rebuilt = new_register_with(world)
-  for step in steps_with_strikes(seed) {
+  for step in steps {
     (receipt, _) = enter(edit register, step) catch _ { continue }
     if receipt is :entered { _ = enter(edit rebuilt, step) }
   }
 
   expect rebuilt == register
+}
+
+test "the accepted steps rebuild a register that has strikes, without their repeats" (seed: u64) {
+  expect_rebuilt(steps_with_strikes(seed))
 }
 
 test "those runs have every kind of receipt and refusal, and strikes with several dependents" {
@@ -677,4 +705,64 @@ test "those runs have every kind of receipt and refusal, and strikes with severa
 
   expect reasons.has_all(Set.of(Reason.all.filter(reason => reason is not :circular)))
   expect receipts.size == Receipt.all.size and most >= 2
+}
+
+// A run with strikes, in which every third step or so is followed by a correction.
+fn steps_with_corrections(seed: u64) -> List<Step> {
+  var rng = random.new(seed +% 1), steps = List<Step>()
+  for number, step in steps_with_strikes(seed) {
+    steps.push(step)
+    if rng.below(3) == 0 {
+      steps.push(:corrects(rng.below(1 + number / 2), 1 + rng.below(6)))
+    }
+  }
+
+  steps
+}
+
+test "it agrees when shares are corrected" (seed: u64) {
+  set_time_limit(120s)
+  _ = expect_agreement(steps_with_corrections(seed), has_list: seed % 2 == 0)
+}
+
+test "the accepted steps rebuild a register that has corrections" (seed: u64) {
+  expect_rebuilt(steps_with_corrections(seed))
+}
+
+test "correcting a share and then straight back leaves the register as it was" (seed: u64) {
+  set_time_limit(120s)
+  var register = new_register_with(world)
+  for step in steps_with_corrections(seed) {
+    before = register
+    _ = enter(edit register, step) catch _ {}
+    :corrects(reference, _) = step else continue
+    for record in Song.all.flat_map(song => history(before, song.name)) {
+      if record.stands and record.reference == "{reference}" {
+        twelfths = amount_of(record.share.numerator, record.share.denominator) * 12 / whole
+        correct(edit register, "{reference}", share_of(twelfths))
+      }
+    }
+
+    expect register == before
+  }
+}
+
+test "those runs correct every kind of entry, and meet every refusal of a correction" {
+  var reasons = Set<Reason>(), kinds = Set<(Bool, Bool)>()
+  for seed in 0..20 {
+    var model = Model {}
+    for step in steps_with_corrections(u64(seed)) {
+      before = model.log
+      refused = model.take_step(step)
+      if step is not :corrects(_, _) { continue }
+
+      reasons.extend(refused)
+      for at, logged in model.log {
+        if logged != before[at] { kinds.add((logged.from is none, logged.to is none)) }
+      }
+    }
+  }
+
+  expect reasons == Set.of([Reason.invalid, :not_held, :frozen, :medley_or_claims])
+  expect kinds.size == 3
 }
