@@ -37,6 +37,7 @@ var calls = []call{
 	{"ClaimOnce", "tide", true, func(r *Register, song string) error { return errorOf(r.ClaimOnce(cy, song, "cy", small)) }},
 	{"Strike", "rain", true, func(r *Register, song string) error { return r.Strike(inTurn(song)) }},
 	{"StrikeWithDependents", "snow", true, func(r *Register, song string) error { return errorOf(r.StrikeWithDependents(inTurn(song))) }},
+	{"Correct", "half", true, func(r *Register, reference string) error { return r.Correct(reference, big.NewRat(2, 5)) }},
 	{"SetMedley", "mix", true, func(r *Register, song string) error { return r.SetMedley(song, Part{cy, big.NewRat(1, 1)}) }},
 	{"SharesAt", "mix", false, func(r *Register, song string) error { return errorOf(r.SharesAt(song, "FR", june)) }},
 	{"Pieces", "mix", false, func(r *Register, song string) error { return errorOf(r.Pieces(song)) }},
@@ -131,6 +132,21 @@ func TestAnOpenRegisterKeepsNothingOfARepeatOrAStrike(t *testing.T) {
 		gets(t, Repeat)(register.ClaimOnce("rain0", "rain", bo, small))
 	}
 	// The heap keeps its batches of small blocks, but a leak of each round's would show.
+	if left := testheap.Blocks() - before; left >= 10 {
+		t.Errorf("20 rounds left %d blocks behind", left)
+	}
+}
+
+func TestAnOpenRegisterKeepsNothingOfACorrection(t *testing.T) {
+	register := stocked(t)
+	must(t, register.Correct("snow0", big.NewRat(1, 2)))
+	before := testheap.Blocks()
+	for number := range int64(20) {
+		must(t, register.Correct("snow0", big.NewRat(1, 3+number)))
+		if err := register.Correct("snow0", big.NewRat(1, 200)); !errors.Is(err, ErrNotHeld) {
+			t.Fatalf("got %.80v", err)
+		}
+	}
 	if left := testheap.Blocks() - before; left >= 10 {
 		t.Errorf("20 rounds left %d blocks behind", left)
 	}

@@ -10,6 +10,7 @@ import (
 	_ "embed"
 	"errors"
 	"fmt"
+	"math/big"
 	"runtime"
 	"sync"
 	"unsafe"
@@ -181,6 +182,19 @@ func (r *Register) StrikeWithDependents(reference string) (dependents []Entry, e
 		return nil
 	})
 	return dependents, err
+}
+
+// Correct gives the standing entry with this reference another share, as if it had always had it.
+// No other entry changes. So if that entry or a later one would then be refused at its turn, the
+// correction is refused with the same ErrNotHeld or ErrFrozen. Nor may it give a medley owners.
+// Keep each correction in the log from which you rebuild the register.
+func (r *Register) Correct(reference string, share *big.Rat) error {
+	var args arguments
+	defer args.Unpin()
+	cReference, cShare := args.str(reference), args.share(share)
+	return r.amend(&args, func(result *outcome) status {
+		return C.song_rights_try_correct(r.heap, r.handle, cReference, &cShare, result)
+	})
 }
 
 // SetMedley makes a song a medley of others, which may be medleys too, or replaces its recipe. The

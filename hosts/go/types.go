@@ -199,9 +199,10 @@ func (c Change) String() string {
 // changed nothing, unless it's ErrBroken.
 var (
 	// ErrInvalid means that a name, a reference, a share, a country, a date or a recipe makes no
-	// sense, that a country isn't in the register's list, or that there's nothing to strike.
+	// sense, that a country isn't in the register's list, or that there's nothing to strike or correct.
 	ErrInvalid = errors.New("invalid")
 	// ErrNotHeld means that somewhere in the terms, the owner holds less than they'd give up.
+	// From Correct, this and ErrFrozen may be about a later entry, which the message describes.
 	ErrNotHeld = errors.New("not held")
 	// ErrFrozen means that somewhere in the sale's terms, the song is in dispute.
 	ErrFrozen = errors.New("frozen")
