@@ -1,7 +1,11 @@
 package songrights_test
 
 import (
+	"errors"
+	"fmt"
 	"math/big"
+	"sync"
+	"sync/atomic"
 	"testing"
 
 	. "songrights"
@@ -92,4 +96,33 @@ func TestASaleHasToBeCorrectedBeforeTheClaimThatItNeeds(t *testing.T) {
 	wantPieces(t, register, "Tide",
 		"everywhere except FR, at all times: Ann 1/3, unclaimed 2/3",
 		"in FR, at all times: Bo 1/3, unclaimed 2/3")
+}
+
+// Ann has enough left to double only 40 of her 80 sales.
+func TestRacingCorrectionsNeverOversell(t *testing.T) {
+	register := openWithFour(t)
+	must(t, register.Claim("Tide", "Ann", worldwide(1, 1)))
+	for number := range 80 {
+		gets(t, Entered)(register.SellOnce(fmt.Sprint(number), "Tide", "Ann", "Bo", worldwide(1, 120)))
+	}
+	var corrected atomic.Int64
+	var callers sync.WaitGroup
+	for caller := range 8 {
+		callers.Add(1)
+		go func() {
+			defer callers.Done()
+			for number := range 10 {
+				if err := register.Correct(fmt.Sprint(10*caller+number), big.NewRat(1, 60)); err == nil {
+					corrected.Add(1)
+				} else if !errors.Is(err, ErrNotHeld) {
+					t.Error(err)
+				}
+			}
+		}()
+	}
+	callers.Wait()
+	if corrected.Load() != 40 {
+		t.Errorf("%d corrections went through", corrected.Load())
+	}
+	wantPieces(t, register, "Tide", "everywhere, at all times: Bo 1")
 }

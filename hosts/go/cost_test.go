@@ -185,7 +185,7 @@ func TestAReportOnAPartDoesNoWorkForPiecesOutsideIt(t *testing.T) {
 	}
 }
 
-func TestRepeatsHistoriesPreviewsAndStrikesCostTheSameInAnyCatalog(t *testing.T) {
+func TestRepeatsHistoriesCorrectionsPreviewsAndStrikesCostTheSameInAnyCatalog(t *testing.T) {
 	WithoutHeaps(t)
 	costAmong := func(songs int) int {
 		register := openWithFour(t)
@@ -198,6 +198,7 @@ func TestRepeatsHistoriesPreviewsAndStrikesCostTheSameInAnyCatalog(t *testing.T)
 		return testheap.AllocationsIn(func() {
 			gets(t, Repeat)(register.ClaimOnce("song 0", "song 0", "ann", worldwide(1, 2)))
 			must(t, errorOf(register.History("song 0")))
+			must(t, register.Correct("song 0", big.NewRat(1, 3)))
 			must(t, errorOf(register.Preview("song 0", "mix of song 0", Everywhere(), Period{})))
 			must(t, errorOf(register.StrikeWithDependents("song 0")))
 		})

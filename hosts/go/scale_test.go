@@ -44,7 +44,7 @@ func TestALargeCatalog(t *testing.T) {
 	})
 }
 
-func TestALargeCatalogIsSentAgainAndCorrected(t *testing.T) {
+func TestALargeCatalogIsSentAgainAndStruck(t *testing.T) {
 	const songs = 100_000
 	register := openWithFour(t)
 	send := func(want Receipt) {
@@ -72,6 +72,34 @@ func TestALargeCatalogIsSentAgainAndCorrected(t *testing.T) {
 		want := "everywhere, at all times: Ann 1/3, Bo 1/3, Cy 1/3"
 		if number%100 == 0 {
 			want = "everywhere, at all times: Ann 1/3, Bo 1/3, unclaimed 1/3"
+		}
+		wantPieces(t, register, fmt.Sprint("song ", number), want)
+	}
+}
+
+func TestSharesAreCorrectedInALargeCatalog(t *testing.T) {
+	const songs = 100_000
+	register := openWithFour(t)
+	for number := range songs {
+		for _, owner := range []string{"Ann", "Bo", "Cy"} {
+			gets(t, Entered)(register.ClaimOnce(fmt.Sprint(owner, number), fmt.Sprint("song ", number), owner, worldwide(1, 3)))
+		}
+	}
+
+	start := time.Now()
+	for number := 0; number < songs; number += 100 {
+		must(t, register.Correct(fmt.Sprint("Cy", number), big.NewRat(1, 4)))
+	}
+	took := time.Since(start)
+	t.Log("1,000 corrections took", took)
+	if took > time.Second {
+		t.Error("that's too long")
+	}
+
+	for number := range songs {
+		want := "everywhere, at all times: Ann 1/3, Bo 1/3, Cy 1/3"
+		if number%100 == 0 {
+			want = "everywhere, at all times: Ann 1/3, Bo 1/3, Cy 1/4, unclaimed 1/12"
 		}
 		wantPieces(t, register, fmt.Sprint("song ", number), want)
 	}
