@@ -365,6 +365,15 @@ export fn strike_with_dependents(edit register: Register, reference: Str) -> Lis
 // Gives a standing entry another share, as if it had always had it. It's refused if that entry or a
 // later one would then not be allowed at its turn, or if a medley would have owners.
 export fn correct(edit register: Register, reference: Str, share: Share) fails Refusal {
+  claim if fails { identical(register, old register) }
+  claim succeeds
+    == (reference != ""
+      and read_share(share) returns right
+      and (old register).can_correct(reference, right))
+  claim if succeeds {
+    read_share(share) returns right and register.is_corrected(old register, reference, right)
+  }
+
   check_reference(reference)
   register.correct(reference, read_share(share))
 }

@@ -3,8 +3,9 @@
 part lemmas/ledger
 
 import ./atlas { Atlas }
+import ./fraction { Fraction }
 import ./places { Countries, Country, Day, Scope }
-import ./split { Move, turns_alike }
+import ./split { Move, allows_alike, held_alike, turns_alike }
 
 // A claim, a sale or a withdrawal that was accepted. It stands until it's struck.
 pub data Entry { reference: Text?, scope: Scope, move: Move, stands: Bool }
@@ -88,9 +89,21 @@ pub data Obstacle { entry: Entry, place: Scope, atlas: Atlas }
 
 // Takes the entries in order. Fails at the first that stands and isn't allowed.
 pub fn Ledger.of(entries: [Entry]) -> Ledger fails Obstacle {
+  claim if succeeds { identical(result.entries, entries) }
+  claim if fails {
+    every atlas: Atlas { not gives(entries, atlas) }
+  }
+
+  claim if fails Obstacle { entry, place, .. } {
+    entries.has(entry) and place.countries.is_inside(entry.scope.countries)
+  }
+
   var ledger = Ledger.empty()
-  for entry in entries {
+  for at, entry in entries {
+    invariant identical(ledger.entries, entries[..at])
+
     if entry.stands and ledger.atlas.find_obstacle(entry.scope, entry.move) is some(place) {
+      proof gives_nothing_if_refused(entries, at, ledger.atlas)
       fail Obstacle { entry, place, atlas: ledger.atlas }
     }
 
@@ -98,6 +111,12 @@ pub fn Ledger.of(entries: [Entry]) -> Ledger fails Obstacle {
   }
 
   ledger
+}
+
+// One entry has another share, and all else is the same.
+pub spec fn with_share(entries: [Entry], at: Int, share: Fraction) -> [Entry] {
+  entry = entries.get(at) else return entries
+  entries.with_item_at(at, Entry { ..entry, move: Move { ..entry.move, share } })
 }
 
 // They're the same entries, and none that was struck has come back.

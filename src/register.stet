@@ -4,7 +4,10 @@ part lemmas/register
 
 import ./amounts { Amounts, scaling_keeps_proportions }
 import ./atlas { Atlas }
-import ./ledger { Entry, Ledger, are_fewer_standing, held_only_where_entered }
+import ./ledger {
+  Entry, Ledger, are_fewer_standing, being_held_is_settled, gives, held_only_where_entered,
+  with_share,
+}
 import ./pieces { Piece, pieces_of }
 import ./places { Countries, Country, Day, Scope }
 import ./recipes {
@@ -226,9 +229,34 @@ pub fn Register.replace_ledger(edit self, song: Str, take ledger: Ledger) {
   @ledgers[song] = ledger
 }
 
+// The entry stands. Either it has this share already, or with it each standing entry would be
+// allowed at its turn, and no medley would have owners.
+pub spec fn Register.can_correct(self, reference: Str, share: Fraction) -> Bool {
+  position = @find(reference) else return false
+  entry = @entry(position)
+  entry.stands
+    and (entry.move.share.equals(share) or any atlas: Atlas {
+      gives(with_share(@ledger(position.song).entries, position.at, share), atlas)
+        and not (@is_medley(position.song) and atlas.is_held())
+    })
+}
+
+// The entry has this share now, and no other entry, song or recipe has changed. If it had the share
+// already, nothing has.
+pub spec fn Register.is_corrected(self, before: Register, reference: Str, share: Fraction) -> Bool {
+  position = before.find(reference) else return false
+  if before.entry(position).move.share.equals(share) { return identical(self, before) }
+  song = position.song
+  identical(@ledger(song).entries, with_share(before.ledger(song).entries, position.at, share))
+    and @is_same_but_for(song, before)
+}
+
 // Gives a standing entry another share, as if it had always had it. Every standing entry has to
 // remain allowed at its turn, since none of them is struck or cut down to fit.
 pub fn Register.correct(edit self, reference: Str, share: Fraction) fails Refusal {
+  claim succeeds == (old self).can_correct(reference, share)
+  claim if fails { identical(self, old self) } else { @is_corrected(old self, reference, share) }
+
   Position { song, at } = @find_standing(reference)
   if @ledger(song).entries[at].move.share.equals(share) { return }
 
@@ -243,6 +271,7 @@ pub fn Register.correct(edit self, reference: Str, share: Fraction) fails Refusa
     )
   }
 
+  proof being_held_is_settled(ledger)
   if @is_medley(song) and ledger.atlas.has_owners() {
     fail Refusal(
       :medley_or_claims,
@@ -250,6 +279,7 @@ pub fn Register.correct(edit self, reference: Str, share: Fraction) fails Refusa
     )
   }
 
+  proof held_only_where_entered(ledger.entries, ledger.atlas, @world)
   @ledgers[song] = ledger
 }
 

@@ -70,3 +70,47 @@ pub proof fn dependents_are_in(after: [Entry], before: [Entry], struck: Int, wor
     dependents_are_in(after[..after.size - 1], before, struck, world)
   }
 }
+
+// If one entry isn't allowed at its turn, there's no other way to enter them all.
+proof fn gives_nothing_if_refused(entries: [Entry], at: Int, turn: Atlas) {
+  require 0 <= at < entries.size and entries[at].stands
+  require gives(entries[..at], turn) and not turn.allows(entries[at].scope, entries[at].move)
+  claim every atlas: Atlas { not gives(entries, atlas) }
+
+  if at < entries.size - 1 {
+    gives_nothing_if_refused(entries[..entries.size - 1], at, turn)
+  } else {
+    prove every before: Atlas {
+      every country: Country {
+        every day: Day {
+          if gives(entries[..at], before) and before.owners(country, day).allows(entries[at].move) {
+            turn.owners(country, day).allows(entries[at].move)
+          }
+        }
+      }
+    } by {
+      holdings_are_settled(entries[..at], before, turn, country, day)
+      allows_alike(entries[at].move, before.owners(country, day), turn.owners(country, day))
+    }
+  }
+}
+
+pub proof fn being_held_is_settled(ledger: Ledger) {
+  claim every atlas: Atlas {
+    if gives(ledger.entries, atlas) { atlas.is_held() == ledger.atlas.is_held() }
+  }
+
+  prove every atlas: Atlas {
+    every country: Country {
+      every day: Day {
+        if gives(ledger.entries, atlas) {
+          (atlas.owners(country, day).parts.size > 0)
+            == (ledger.atlas.owners(country, day).parts.size > 0)
+        }
+      }
+    }
+  } by {
+    holdings_are_settled(ledger.entries, atlas, ledger.atlas, country, day)
+    held_alike(atlas.owners(country, day), ledger.atlas.owners(country, day))
+  }
+}

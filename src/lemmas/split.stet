@@ -27,6 +27,16 @@ pub proof fn sale_keeps_total(move: Move, before: Split, after: Split) {
   claim before.has_same_total(before)
 }
 
+pub proof fn allows_alike(move: Move, one: Split, other: Split) {
+  require one.has_same_fractions(other) and one.allows(move)
+  claim other.allows(move)
+}
+
+pub proof fn held_alike(one: Split, other: Split) {
+  require one.has_same_fractions(other)
+  claim (one.parts.size > 0) == (other.parts.size > 0)
+}
+
 pub proof fn turns_alike(move: Move, was: Split, also: Split, one: Split, other: Split) {
   require was.has_same_fractions(also) and move.turns(was, one) and move.turns(also, other)
   claim one.has_same_fractions(other)
