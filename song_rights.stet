@@ -13,7 +13,10 @@ import ./src/ledger { Entry }
 import ./src/places { Countries, Country, Day, Scope, Territory, is_code, is_code_of }
 import ./src/recipes { contains, leads_through_a_part }
 import ./src/refusal { Refusal }
-import ./src/register { Receipt, Register, fair_shares_agree }
+import ./src/register {
+  Receipt, Register, correction_can_be_undone, correction_stays_inside, fair_shares_agree,
+  same_records_pay_alike,
+}
 import ./src/shares { Payee, Shares }
 import ./src/split { Kind, Move, sale_keeps_total }
 import ./src/strikes { plan_strike }
@@ -376,6 +379,72 @@ export fn correct(edit register: Register, reference: Str, share: Share) fails R
 
   check_reference(reference)
   register.correct(reference, read_share(share))
+}
+
+// A claim can't call a function that edits, so this corrects the entry in a copy.
+fn after_correction(register: Register, reference: Str, share: Share) -> Register {
+  var after = copy register
+  correct(edit after, reference, share)
+  after
+}
+
+// Nobody gains or loses anything outside the entry's song, territory and period.
+pub proof fn a_correction_changes_no_holding_elsewhere(
+  register: Register,
+  reference: Str,
+  share: Share,
+  song: Str,
+  country: Country,
+  day: Day,
+) {
+  require not register.reaches(reference, song, country, day)
+  claim if after_correction(register, reference, share) returns after {
+    after.owners(song, country, day).has_same_fractions(register.owners(song, country, day))
+  }
+
+  if after_correction(register, reference, share) returns after
+      and read_share(share) returns right {
+    correction_stays_inside(register, after, reference, right, song, country, day)
+  }
+}
+
+// Correcting a share straight back is never refused. It restores each history and holding, and what
+// any song or medley pays.
+pub proof fn correcting_back_restores_everything(
+  register: Register,
+  reference: Str,
+  first: Share,
+  second: Share,
+  song: Str,
+  country: Country,
+  day: Day,
+) {
+  require register.find(reference) is some(position)
+    and read_share(first) returns had
+    and had == register.entry(position).move.share
+
+  // This is just what `correct` needs in order to succeed.
+  claim if after_correction(register, reference, second) returns changed
+      and read_share(first) returns was {
+    reference != "" and changed.can_correct(reference, was)
+  }
+
+  claim if after_correction(register, reference, second) returns changed
+      and after_correction(changed, reference, first) returns back {
+    back.has_same_records(register)
+      and back.owners(song, country, day).has_same_fractions(register.owners(song, country, day))
+      and back.pays_like(register, song, country, day)
+  }
+
+  if after_correction(register, reference, second) returns changed
+      and read_share(first) returns was
+      and read_share(second) returns now {
+    correction_can_be_undone(register, changed, reference, was, now)
+    prove reference != "" and changed.can_correct(reference, was)
+    if after_correction(changed, reference, first) returns back {
+      same_records_pay_alike(back, register, song, country, day)
+    }
+  }
 }
 
 // Makes a song a medley of others, which may be medleys too, or replaces its recipe. The parts have

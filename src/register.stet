@@ -1,12 +1,12 @@
 // The register of every song.
 
-part lemmas/register
+part lemmas/corrections, lemmas/register
 
 import ./amounts { Amounts, scaling_keeps_proportions }
 import ./atlas { Atlas }
 import ./ledger {
   Entry, Ledger, are_fewer_standing, being_held_is_settled, gives, held_only_where_entered,
-  with_share,
+  holdings_are_local, holdings_are_settled, with_share,
 }
 import ./pieces { Piece, pieces_of }
 import ./places { Countries, Country, Day, Scope }
@@ -232,6 +232,7 @@ pub fn Register.replace_ledger(edit self, song: Str, take ledger: Ledger) {
 // The entry stands. Either it has this share already, or with it each standing entry would be
 // allowed at its turn, and no medley would have owners.
 pub spec fn Register.can_correct(self, reference: Str, share: Fraction) -> Bool {
+  opaque
   position = @find(reference) else return false
   entry = @entry(position)
   entry.stands
@@ -244,11 +245,19 @@ pub spec fn Register.can_correct(self, reference: Str, share: Fraction) -> Bool 
 // The entry has this share now, and no other entry, song or recipe has changed. If it had the share
 // already, nothing has.
 pub spec fn Register.is_corrected(self, before: Register, reference: Str, share: Fraction) -> Bool {
+  opaque
   position = before.find(reference) else return false
   if before.entry(position).move.share.equals(share) { return identical(self, before) }
   song = position.song
   identical(@ledger(song).entries, with_share(before.ledger(song).entries, position.at, share))
     and @is_same_but_for(song, before)
+}
+
+// The place is in the song, territory and period of the entry with this reference.
+pub spec fn Register.reaches(self, reference: Str, song: Str, country: Country, day: Day) -> Bool {
+  @find(reference) is some(position)
+    and position.song == song
+    and @entry(position).scope.has(country, day)
 }
 
 // Gives a standing entry another share, as if it had always had it. Every standing entry has to
@@ -262,7 +271,9 @@ pub fn Register.correct(edit self, reference: Str, share: Fraction) fails Refusa
 
   var entries = copy @ledger(song).entries
   entries[at].move.share = share
+  prove identical(entries, with_share(@ledger(song).entries, at, share))
   ledger = Ledger.of(entries) catch obstacle {
+    prove obstacle.entry.is_in(@world)
     cause = @explain(song, obstacle.atlas, obstacle.place, obstacle.entry.move)
     blocked = obstacle.entry.cite(song, @world)
     fail Refusal(

@@ -27,22 +27,45 @@ pub proof fn holdings_are_settled(
   require gives(entries, one) and gives(entries, other)
   claim one.owners(country, day).has_same_fractions(other.owners(country, day))
 
-  if entries.last() is some(last) {
-    earlier = entries[..entries.size - 1]
+  holdings_are_local(entries, entries, one, other, country, day)
+}
+
+// The entries differ only in moves that are made somewhere else.
+pub spec fn agree_at(ours: [Entry], theirs: [Entry], country: Country, day: Day) -> Bool {
+  ours.size == theirs.size and every at, entry in ours {
+    identical(entry, Entry { ..theirs[at], move: entry.move })
+      and (entry.move == theirs[at].move or not entry.scope.has(country, day))
+  }
+}
+
+// What's held in a place depends only on the moves that are made there.
+pub proof fn holdings_are_local(
+  ours: [Entry],
+  theirs: [Entry],
+  one: Atlas,
+  other: Atlas,
+  country: Country,
+  day: Day,
+) {
+  require gives(ours, one) and gives(theirs, other) and agree_at(ours, theirs, country, day)
+  claim one.owners(country, day).has_same_fractions(other.owners(country, day))
+
+  if ours.last() is some(last) {
+    at = ours.size - 1
     prove every was: Atlas {
       every also: Atlas {
-        if gives(earlier, was) and gives(earlier, also) {
+        if gives(ours[..at], was) and gives(theirs[..at], also) {
           was.owners(country, day).has_same_fractions(also.owners(country, day))
         }
       }
     } by {
-      holdings_are_settled(earlier, was, also, country, day)
+      holdings_are_local(ours[..at], theirs[..at], was, also, country, day)
     }
 
     prove every was: Atlas {
       every also: Atlas {
-        if gives(earlier, was)
-            and gives(earlier, also)
+        if gives(ours[..at], was)
+            and gives(theirs[..at], also)
             and one.follows(was, last.scope, last.move)
             and other.follows(also, last.scope, last.move) {
           one.owners(country, day).has_same_fractions(other.owners(country, day))
