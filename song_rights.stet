@@ -440,7 +440,6 @@ pub proof fn correcting_back_restores_everything(
       and read_share(first) returns was
       and read_share(second) returns now {
     correction_can_be_undone(register, changed, reference, was, now)
-    prove reference != "" and changed.can_correct(reference, was)
     if after_correction(changed, reference, first) returns back {
       same_records_pay_alike(back, register, song, country, day)
     }

@@ -161,6 +161,7 @@ pub fn Ledger.without(self, struck: Size) -> (Ledger, List<Entry>) {
 
   var ledger = Ledger.empty(), dependents = List<Entry>()
   for at, entry in @entries {
+    // Each entry so far has been judged by the holdings at its turn.
     invariant is_replay(ledger.entries, @entries[..at], struck)
 
     is_taken = entry.stands and at != struck
