@@ -1,6 +1,6 @@
 # Song Rights Share Register
 
-A library for Go that records who owns what fraction of each song, by territory and period. You enter claims, partial sales and medley recipes. It gives the exact shares for any song, country and date, and the places where claims fall short of the whole or exceed it. An entry with a reference counts once however often it's sent, and can be struck out if it was wrong.
+A library for Go that records who owns what fraction of each song, by territory and period. You enter claims, partial sales and medley recipes. It gives the exact shares for any song, country and date, and the places where claims fall short of the whole or exceed it. An entry with a reference counts once however often it's sent, and if it was wrong, you can correct its share or strike it out.
 
 ## Build it and try it
 You need Go with cgo, on a 64-bit machine.
@@ -56,6 +56,7 @@ func main() {
 | `Sell(song, seller, buyer, terms)` | Moves a share. It's refused if the seller holds less, or the song is frozen, anywhere in the terms. |
 | `Withdraw(song, owner, terms)` | Gives up a share, which is how a dispute ends. |
 | `ClaimOnce(reference, …)`, `SellOnce(…)`, `WithdrawOnce(…)` | Make those entries with a reference, and return `Entered`, `Repeat` or `RepeatOfStruck`. A repeat is the same entry again, however its terms are written, and changes nothing. Any other use of the reference is an `ErrConflict`. |
+| `Correct(reference, share)` | Gives a standing entry another share, as if it had always had it, on past dates too. No other entry changes. So if that entry or a later one would then be not held or frozen at its turn, it's refused for that reason, and the message describes the entry. It may not leave a medley with owners of its own. |
 | `Strike(reference)` | Strikes out an entry for good, so that the song's holdings are what its other standing entries give. It's refused with `ErrHasDependents` if any of those would then be refused as not held or frozen. |
 | `StrikeWithDependents(reference)` | Strikes those too, each one whole, and returns them. Neither kind of strike may leave a medley with owners of its own. |
 | `Preview(reference, song, territory, period)` | Gives that strike's dependents, and the places where it would change any song or medley, with the shares now and after. It changes nothing. |
@@ -68,8 +69,10 @@ func main() {
 | `PiecesIn(song, territory, period)`, `ShortfallsIn(…)`, `ExcessesIn(…)` | Give those reports cut to a territory and a period, without working out the rest. Pieces that then have the same dates and shares are joined. |
 
 - A share is a `big.Rat` of any size, and is always a fraction of the whole song, even in a sale.
-- **Give each entry a reference.** Without one, equal claims add up with no warning, so a third that's entered twice pays two thirds, or starts a dispute. And it can only be struck as a dependent.
-- A reference is for the whole register, so put the publisher's name in it if their numbers could clash. It stays used after a strike, so a corrected entry needs a new one.
+- **Give each entry a reference.** Without one, equal claims add up with no warning, so a third that's entered twice pays two thirds, or starts a dispute. And it can't be corrected, and can only be struck as a dependent.
+- A reference is for the whole register, so put the publisher's name in it if their numbers could clash. It stays used after a strike, so an entry that replaces a struck one needs a new one.
+- After a correction, the entry is a repeat with the new share, and a conflict with the old. The history has only the new share.
+- Corrections are checked one at a time, so their order can matter. If Ann's claim and her sale both say 1/2 and should say 1/3, correct the sale first. If no order works, strike the entry that's in the way, and enter it again afterward.
 - A preview is of the register as it stands. An entry that's made before the strike can change what the strike does.
 - A recipe has no dates. Replacing or removing one also changes the shares on past dates.
 - A period includes both of its dates, and an end that's left out is open.
@@ -78,15 +81,16 @@ func main() {
 - Goroutines may share a register.
 - The register lives in memory, and keeps every entry that it accepted. A catalog of 100,000 songs with four entries each takes about 2 seconds and 400 MB.
 - A song keeps a list of owners for each group of countries and run of dates, so one busy song can cost more than a catalog. Selling to 5,000 buyers on 3,650 start dates takes 750 MB. Giving it 200 national publishers and then 200 worldwide buyers takes 5 seconds and 400 MB. Undoing an entry by a sale or a withdrawal doesn't give that back.
-- A strike or a preview enters all of its song's standing entries again, whatever part is asked for. That takes microseconds for most songs, but 12 seconds and another 750 MB for the one with 5,000 buyers. Other calls wait for a strike.
+- A strike, a correction or a preview enters all of its song's standing entries again, whatever part is asked for. That takes microseconds for most songs, but 12 seconds and another 750 MB for the one with 5,000 buyers. Other calls wait for a strike or a correction.
 - Every piece lists all of its owners, so a whole report on a long medley can be huge. `Pieces` of 40 songs with 40 entries each gives 39,000 pieces, in 17 seconds and 3 GB. `Shortfalls` and `Excesses` only work out the pieces that they return. Ask for just the part that you need: a month of such a mix takes 0.02 seconds in one country, and 0.2 in 249. A preview only works out the places that change, but gives two sets of shares for each.
 
 ## Rebuilding a register
-Keep the list of countries, and a log of each call that changed the register: entries with their references, recipes, removals of recipes, and strikes. Open a register with the same list, and make those calls again in the same order. Repeats and refused calls can be left out.
+Keep the list of countries, and a log of each call that changed the register: entries with their references, recipes, removals of recipes, strikes and corrections. Open a register with the same list, and make those calls again in the same order. Repeats and refused calls can be left out.
 
 - **Keep the struck entries, and make each strike at its turn.** The standing entries alone would forget the struck references, so the next feed would bring those entries back. A strike that's made at another point can have other dependents.
+- **Keep each correction in the log, and make it at its turn.** Without it, the rebuilt register pays the mistyped share. Leave the logged entry as it was first sent, since with the new share, a call in between could be refused or strike other dependents.
 - The log's order has to be the register's. If several goroutines make changes, hold a lock of your own around each call and its line in the log.
-- `History` is no substitute for the log. It has no recipes, and doesn't say when an entry was struck.
+- `History` is no substitute for the log. It has no recipes, and doesn't say when an entry was struck, or that it was corrected.
 
 **Adding a country.** A longer list makes a new register, where old entries for "everywhere" or "everywhere except" reach the new country, on past dates too. That can pay the wrong owners there, refuse an old sale, or give an old strike more dependents. To avoid it, spell out each old entry's countries with `Only(…)` as you rebuild. Do the same when an old feed is sent again, since its "everywhere" would now be a conflict.
 
@@ -108,7 +112,7 @@ The main claims are on the exports in song_rights.stet, and `Register.pays` in s
 
 **References and histories**
 - No two entries in the register have the same reference. A valid entry with a used one is accepted exactly when it has the same song, names and share as the first, in the same roles, and covers the same countries and days. It then changes nothing, and its receipt says whether the first stands.
-- Any other accepted entry goes at the end of its song's history, as it was sent. Only a strike changes an entry that's there, and only from standing to struck. `History` gives them all, in order.
+- Any other accepted entry goes at the end of its song's history, as it was sent. An entry that's there is only changed by a strike, from standing to struck, or by a correction, in its share. `History` gives them all, in order.
 - Every song's holdings are exactly what its standing entries give when entered in order, and each of those is allowed at its turn.
 
 **Strikes and previews**
@@ -116,6 +120,11 @@ The main claims are on the exports in song_rights.stet, and `Register.pays` in s
 - A strike is refused exactly when no standing entry has the reference, a medley would be left with owners, or it's plain and there are dependents. It then changes nothing.
 - A preview is refused exactly where a strike with dependents would be, or a report on its part. It gives the same dependents as the strike.
 - Each change has the fractions that the song pays throughout it now, and those that it pays after the strike. No place is in two changes, and none is outside the part. Wherever the part has no change, the strike leaves the fractions as they are.
+
+**Corrections**
+- A correction is accepted exactly when a standing entry has the reference, the share is valid, each standing entry would then be allowed at its turn, and no medley would have owners. One that's refused changes nothing, and nor does one to the share that the entry has.
+- It changes that entry's share and nothing else in any history. It changes no recipe, and nobody's fraction outside the entry's song, territory and period.
+- Correcting it straight back to the share that the history gave is never refused. That restores every history and holding, and the fractions that each song and medley pays.
 
 **Recipes**
 - A recipe is accepted exactly when its names and shares are valid and add up to one, nobody holds any of the medley itself, and the medley wouldn't contain itself at any depth.
@@ -144,11 +153,12 @@ The main claims are on the exports in song_rights.stet, and `Register.pays` in s
 ## What's only tested
 - The lists of rival claims.
 - That a preview shows the places where only the rivals change, and shows none where nothing does.
+- That correcting a share back also restores the rivals, the joining of pieces, and what a strike or a preview gives.
 - That the log of calls rebuilds a register.
 - That pieces and changes are joined wherever they can be, and their order and that of their codes.
 - That a territory is given by its shorter list, and by its countries on a tie.
-- Which reason a refusal gives, and the place, code, reference or dependent that its message names.
-- Cost. An entry does no arithmetic for owners that it doesn't name, unless it brings a new denominator, and a report does none for owners in pieces that it leaves out, or that lie outside its territory and period. A repeat, a history, a strike or a preview costs no more in a larger catalog.
-- The Go package. It passes values faithfully, racing sales never oversell, and a reference that several callers send at once counts once. Only questions run side by side, and `Close` waits for the calls in progress. No call leaves memory behind, even one that runs out of it. If an entry or another change runs out, its register is freed and answers nothing more. If a question does, the register goes on. That needs a system that refuses an allocation, and Linux may end the process instead.
+- Which reason a refusal gives, and the place, code, reference or entry that its message names.
+- Cost. An entry does no arithmetic for owners that it doesn't name, unless it brings a new denominator, and a report does none for owners in pieces that it leaves out, or that lie outside its territory and period. A repeat, a history, a strike, a correction or a preview costs no more in a larger catalog.
+- The Go package. It passes values faithfully, racing sales or corrections never oversell, and a reference that several callers send at once counts once. Only questions run side by side, and `Close` waits for the calls in progress. No call leaves memory behind, even one that runs out of it. If an entry or another change runs out, its register is freed and answers nothing more. If a question does, the register goes on. That needs a system that refuses an allocation, and Linux may end the process instead.
 
 tests/model.tests compares the whole library with a plain model, over generated entries, with a list and without. It also compares reports on a part with whole ones that it cuts and joins itself, and previews with the model before and after a strike. test/hosts.sh runs the Go tests, which include large catalogs and deeply nested medleys. They give the library an allocator, in hosts/go/internal/testheap, that can count its blocks, hold a call still, or fail. test/rebuild.sh checks that Go notices a new build of the library.
