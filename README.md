@@ -72,7 +72,7 @@ func main() {
 - **Give each entry a reference.** Without one, equal claims add up with no warning, so a third that's entered twice pays two thirds, or starts a dispute. And it can't be corrected, and can only be struck as a dependent.
 - A reference is for the whole register, so put the publisher's name in it if their numbers could clash. It stays used after a strike, so an entry that replaces a struck one needs a new one.
 - After a correction, the entry is a repeat with the new share, and a conflict with the old. The history has only the new share.
-- Corrections are checked one at a time, so their order can matter. If Ann's claim and her sale both say 1/2 and should say 1/3, correct the sale first. If no order works, strike the entry that's in the way, and enter it again afterward.
+- Corrections are checked one at a time, so their order can matter. If Ann's claim and her sale both say 1/2 and should say 1/3, correct the sale first. If no order works, strike the entry that's in the way or the mistyped one, and enter what was struck again under new references.
 - A preview is of the register as it stands. An entry that's made before the strike can change what the strike does.
 - A recipe has no dates. Replacing or removing one also changes the shares on past dates.
 - A period includes both of its dates, and an end that's left out is open.
