@@ -99,6 +99,8 @@ NOTES.md has the choices that we made where SPEC.md is silent.
 ## What's proved
 The main claims are on the exports in song_rights.stet, and `Register.pays` in src/register.stet defines what a song should pay. The proofs go from the codes and dates that the library is given to those that it returns.
 
+An entry *stands* until it's struck. It's *allowed at its turn* if, after the standing entries before it, it gives up no more than is held and sells nothing that's frozen. A *holding* is what the entries give one owner of a song. A medley has no holdings, so what it pays changes whenever what its songs pay does.
+
 **Countries**
 - A list is accepted exactly when it isn't empty and each code is two capital letters. The register then has just those countries, and no entry changes them. Without a list, it has every pair of capitals.
 - An entry or a question that names any other code is refused, even as an exception, and so is a territory that leaves all of the countries out.
@@ -111,19 +113,19 @@ The main claims are on the exports in song_rights.stet, and `Register.pays` in s
 - One that's refused changes nothing.
 
 **References and histories**
-- No two entries in the register have the same reference. A valid entry with a used one is accepted exactly when it has the same song, names and share as the first, in the same roles, and covers the same countries and days. It then changes nothing, and its receipt says whether the first stands.
+- No two entries in the register have the same reference. A valid entry with a used reference is accepted, as a repeat, exactly when it has the same song, names and share as the first, in the same roles, and covers the same countries and days. It then changes nothing, and its receipt says whether the first stands.
 - Any other accepted entry goes at the end of its song's history, as it was sent. An entry that's there is only changed by a strike, from standing to struck, or by a correction, in its share. `History` gives them all, in order.
 - Every song's holdings are exactly what its standing entries give when entered in order, and each of those is allowed at its turn.
 
 **Strikes and previews**
-- A strike strikes its entry. Each other standing entry of that song still stands exactly if it's allowed at its turn, and the rest are returned in order. No other song changes, and no recipe.
+- A strike strikes out its entry, and just those others that would no longer be allowed at their turn. They're its dependents, and are returned in order. It changes no other song's entries or holdings, and no recipe.
 - A strike is refused exactly when no standing entry has the reference, a medley would be left with owners, or it's plain and there are dependents. It then changes nothing.
-- A preview is refused exactly where a strike with dependents would be, or a report on its part. It gives the same dependents as the strike.
-- Each change has the fractions that the song pays throughout it now, and those that it pays after the strike. No place is in two changes, and none is outside the part. Wherever the part has no change, the strike leaves the fractions as they are.
+- A preview is refused exactly where a strike with dependents would be, or a report on its song, territory and period. It gives the same dependents as the strike.
+- Each change in a preview gives the fractions that the song pays there now, and those that it would pay after the strike. The changes don't overlap, and stay inside the territory and period that were asked for. In the rest of that territory and period, the song would pay the same as now.
 
 **Corrections**
 - A correction is accepted exactly when a standing entry has the reference, the share is valid, each standing entry would then be allowed at its turn, and no medley would have owners. One that's refused changes nothing, and nor does one to the share that the entry has.
-- It changes that entry's share and nothing else in any history. It changes no recipe, and nobody's fraction outside the entry's song, territory and period.
+- It changes that entry's share and nothing else in any history. It changes no recipe, and no holding outside the entry's song, territory and period.
 - Correcting it straight back to the share that the history gave is never refused. That restores every history and holding, and the fractions that each song and medley pays.
 
 **Recipes**
@@ -136,18 +138,18 @@ The main claims are on the exports in song_rights.stet, and `Register.pays` in s
 - `SharesAt` refuses only an empty name, a code that isn't one of the register's, or a date that isn't valid.
 - The payable, unclaimed and disputed fractions add up to exactly one, for any song or medley. Each owner who's paid is listed once, in order of name.
 - A song that isn't a medley is frozen exactly where and when its claims exceed the whole. Everywhere else, each owner is paid what they hold.
-- A medley pays each owner what its parts do, in the recipe's proportions, however deeply it's nested. The same goes for what's unclaimed and what's disputed. So it never pays a stranger, and is never frozen where none of its songs is.
+- A medley pays each owner what its parts do, in the recipe's proportions, however deeply it's nested. The same goes for what's unclaimed and what's disputed. So it never pays anyone who holds none of its songs, and is never frozen where none of its songs is.
 
 **Reports**
 - The pieces cover each country and date exactly once, and none is empty. Each one's fractions add up to one, and are those that `SharesAt` gives throughout it.
 - The shortfalls cover exactly the places with something unclaimed, and the excesses those with something disputed, once each and with those same fractions.
-- A report on a part covers just the places in that part that the whole report covers, once each and with the same fractions.
+- A report on a territory and a period covers just what the whole report covers inside them, each place once and with the same fractions.
 - A report refuses only an empty name, or a territory or a period that wouldn't be valid in an entry.
 
 ### Where the proofs stop
 - They cover the Stet code, and not the Go package.
-- They're about calls that return. Nothing is proved about how long a call takes, or that it ends. The register's own code stops only at nine checks on its own work, or if it runs out of memory or stack.
-- Two of those checks are on common divisors. These come from a routine that isn't proved, so each is checked at run time, as it's used.
+- They're about calls that return. Nothing is proved about how long a call takes, or that it ends. The register's own code gives up only if one of nine checks on its own work fails, or if it runs out of memory or stack. The Stet libraries that it calls have run-time checks too, which aren't proved to pass.
+- The routine that finds common divisors for fractions isn't proved. Two of the nine checks test each divisor as it's used.
 - They assume the claims of Stet's own big numbers, bit sets and standard library, which has the calendar.
 
 ## What's only tested
