@@ -8,12 +8,13 @@ package testheap
 #include <unistd.h>
 #include "../../lib/song_rights.h"
 
-static atomic_long live_blocks, allocations, until_failure;
+static atomic_long live_blocks, allocations, bytes, until_failure;
 static atomic_bool should_pause, paused, exhausted;
 
 // Returns false if this allocation has to fail.
-static bool admit(void) {
+static bool admit(size_t size) {
 	allocations++;
+	bytes += size;
 	if (atomic_exchange(&should_pause, false)) {
 		for (paused = true; paused;) usleep(100);
 	}
@@ -26,13 +27,13 @@ static void *counted(void *block) {
 	return block;
 }
 
-static void *allocate(size_t size) { return admit() ? counted(malloc(size)) : NULL; }
+static void *allocate(size_t size) { return admit(size) ? counted(malloc(size)) : NULL; }
 
-static void *allocate_zeros(size_t size) { return admit() ? counted(calloc(1, size)) : NULL; }
+static void *allocate_zeros(size_t size) { return admit(size) ? counted(calloc(1, size)) : NULL; }
 
 static void *resize(void *block, size_t size) {
 	if (!block) return allocate(size);
-	return admit() ? realloc(block, size) : NULL;
+	return admit(size) ? realloc(block, size) : NULL;
 }
 
 static void release(void *block) {
@@ -47,6 +48,7 @@ static void install(void) {
 
 static long count_blocks(void) { return live_blocks; }
 static long count_allocations(void) { return allocations; }
+static long count_bytes(void) { return bytes; }
 static long set_failure(long nth) { exhausted = false; return atomic_exchange(&until_failure, nth); }
 static void pause_next(void) { should_pause = true; }
 static bool is_paused(void) { return paused; }
@@ -72,6 +74,14 @@ func AllocationsIn(calls func()) int {
 	before := C.count_allocations()
 	calls()
 	return int(C.count_allocations() - before)
+}
+
+// BytesIn returns how much memory the library asks for during some calls, including any that it
+// gives back.
+func BytesIn(calls func()) int {
+	before := C.count_bytes()
+	calls()
+	return int(C.count_bytes() - before)
 }
 
 // FailNth makes a call in which the nth allocation fails, counting from 1. So do the later ones,

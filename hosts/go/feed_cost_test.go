@@ -1,0 +1,166 @@
+// These compare a feed that has a line for each country with one that has a line for them all.
+//go:build !race
+
+package songrights_test
+
+import (
+	"fmt"
+	"math/big"
+	"reflect"
+	"testing"
+	"time"
+
+	. "songrights"
+	"songrights/internal/testheap"
+)
+
+func firstCountries(count int) (codes []string) {
+	for number := range count {
+		codes = append(codes, country(number))
+	}
+	return codes
+}
+
+var world = firstCountries(249)
+
+func openWithWorld(t *testing.T) *Register {
+	t.Helper()
+	register, err := NewWithCountries(world...)
+	must(t, err)
+	t.Cleanup(register.Close)
+	return register
+}
+
+// A layout gives the territory of each line that a feed has for some countries.
+type layout func(codes []string) []Territory
+
+func atOnce(codes []string) []Territory { return []Territory{Only(codes...)} }
+
+func byCountry(codes []string) (lines []Territory) {
+	for _, code := range codes {
+		lines = append(lines, Only(code))
+	}
+	return lines
+}
+
+// wantAsCheap checks that a question has the same answer in both registers, and costs at most a
+// tenth more in the one that was fed by country. It returns the answer.
+func wantAsCheap[T any](t *testing.T, what string, whole, split *Register, ask func(*Register) (T, error)) T {
+	t.Helper()
+	var got, want T
+	var err error
+	usual := testheap.AllocationsIn(func() { want, err = ask(whole) })
+	must(t, err)
+	cost := testheap.AllocationsIn(func() { got, err = ask(split) })
+	must(t, err)
+	if !reflect.DeepEqual(got, want) {
+		t.Fatalf("%s: the answers differ", what)
+	}
+	if cost > usual+usual/10 {
+		t.Fatalf("%s: %d allocations by country, and %d at once", what, cost, usual)
+	}
+	return got
+}
+
+func withPubInAMix(t *testing.T, lines layout) *Register {
+	register := openWithWorld(t)
+	var parts []Part
+	for s := range 40 {
+		song, writer := fmt.Sprint("song ", s), fmt.Sprint("writer ", s)
+		must(t, register.Claim(song, writer, worldwide(9, 10)))
+		for i := 39 * s; i <= 39*s+38; i++ {
+			first := On(time.Date(2023, 1, 1+i, 0, 0, 0, 0, time.UTC).Date())
+			must(t, register.Sell(song, writer, fmt.Sprint("buyer ", i), Terms{big.NewRat(1, 100), Everywhere(), Period{First: first}}))
+		}
+		parts = append(parts, Part{song, big.NewRat(1, 40)})
+	}
+	must(t, register.SetMedley("Mix", parts...))
+	for _, territory := range lines(world) {
+		must(t, register.Claim("song 0", "Pub", always(1, 10, territory)))
+	}
+	return register
+}
+
+func TestAMixIsAsCheapToReportAfterClaimsByCountry(t *testing.T) {
+	WithoutHeaps(t)
+	whole, split := withPubInAMix(t, atOnce), withPubInAMix(t, byCountry)
+	year := Period{On(2026, time.January, 1), On(2026, time.December, 31)}
+	month := wantAsCheap(t, "a month", whole, split, func(r *Register) ([]Piece, error) { return r.PiecesIn("Mix", Everywhere(), january) })
+	short := wantAsCheap(t, "shortfalls", whole, split, func(r *Register) ([]Piece, error) { return r.ShortfallsIn("Mix", Everywhere(), year) })
+	all := wantAsCheap(t, "pieces", whole, split, func(r *Register) ([]Piece, error) { return r.Pieces("Mix") })
+	if len(all) != 1561 || len(short) != 365 || len(month) != 31 {
+		t.Errorf("got %d pieces, %d shortfalls in the year and %d pieces in the month", len(all), len(short), len(month))
+	}
+
+	want := map[string]string{"Pub": "1/400", "unclaimed": "39/400"}
+	for i := range 40 * 39 {
+		want[fmt.Sprint("writer ", i/39)], want[fmt.Sprint("buyer ", i)] = "51/4000", "1/4000"
+	}
+	for _, code := range world {
+		shares, err := split.SharesAt("Mix", code, july4)
+		must(t, err)
+		got := map[string]string{"unclaimed": shares.Unclaimed.RatString()}
+		for _, holding := range shares.Payable {
+			got[holding.Owner] = holding.Share.RatString()
+		}
+		if !reflect.DeepEqual(got, want) {
+			t.Fatalf("in %s: got %s", code, shares)
+		}
+	}
+
+	for _, register := range []*Register{whole, split} {
+		gets(t, Entered)(register.ClaimOnce("x", "song 1", "Zed", worldwide(1, 20)))
+	}
+	preview := wantAsCheap(t, "a preview", whole, split, func(r *Register) (Preview, error) { return r.Preview("x", "Mix", Everywhere(), year) })
+	if len(preview.Changes) != 365 {
+		t.Errorf("got %d changes", len(preview.Changes))
+	}
+}
+
+func TestACatalogStaysSmallAfterClaimsByCountry(t *testing.T) {
+	const songs = 1000
+	claims := func(register *Register, song string) {
+		for _, territory := range byCountry(world[:50]) {
+			must(t, register.Claim(song, "Pub", always(1, 2, territory)))
+		}
+	}
+	sales := func(register *Register, song string) {
+		for number := range 10 {
+			terms := Terms{big.NewRat(1, 100), Everywhere(), Period{First: On(2017+number, time.January, 1)}}
+			must(t, register.Sell(song, "writer", fmt.Sprint("buyer ", number), terms))
+		}
+	}
+	buyers := ""
+	for number := range 10 {
+		buyers += fmt.Sprint("buyer ", number, " 1/100, ")
+	}
+
+	for order, steps := range map[string][]func(*Register, string){"claims first": {claims, sales}, "sales first": {sales, claims}} {
+		register := openWithWorld(t)
+		size := testheap.BytesIn(func() {
+			for number := range songs {
+				song := fmt.Sprint("song ", number)
+				must(t, register.Claim(song, "writer", worldwide(1, 2)))
+				for _, step := range steps {
+					step(register, song)
+				}
+			}
+		})
+		if size < 1e6 || size >= 100e6 {
+			t.Errorf("with the %s, it takes %d MB", order, size/1e6)
+		}
+
+		for number := range songs {
+			song := fmt.Sprint("song ", number)
+			pieces, err := register.Pieces(song)
+			must(t, err)
+			history, err := register.History(song)
+			must(t, err)
+			if len(pieces) != 22 || len(history) != 61 {
+				t.Fatalf("with the %s, %s has %d pieces and %d entries", order, song, len(pieces), len(history))
+			}
+			wantShares(t, register, song, world[number%50], july4, "Pub 1/2, "+buyers+"writer 2/5")
+			wantShares(t, register, song, world[50+number%199], july4, buyers+"writer 2/5, unclaimed 1/2")
+		}
+	}
+}
