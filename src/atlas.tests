@@ -1,3 +1,4 @@
+import random
 import ./fraction { Fraction }
 import ./places { Days }
 
@@ -19,4 +20,36 @@ test "overlapping territories are cut where they meet" {
   expect atlas.find_obstacle(in_countries([1, 2]), sale) is none
   found = atlas.find_obstacle(in_countries([1, 2, 3]), sale) else panic("ann has only a third in 3")
   expect found.describe(Countries.all()) == "in AD, from 1970-01-01 through 1970-01-10"
+}
+
+type Few = Int where 1 <= it <= 3
+
+data Claim { owner: Few, denominator: Few, first: Few, length: Few }
+
+test "countries with the same claims share a zone, however those were sent" (
+  feed: List<(Claim, [Bool; 6])>,
+  seed: u64,
+) {
+  var lines = List<(Country, Claim)>()
+  for (sent, is_covered) in feed {
+    for country in 0..6 {
+      if is_covered[country] { lines.push((country, sent)) }
+    }
+  }
+
+  var rng = random.new(seed), atlas = Atlas.unclaimed()
+  rng.shuffle(edit lines)
+  for (country, Claim { owner, denominator, first, length }) in lines {
+    scope = Scope { countries: Countries.of([country]), days: Days { first, last: first + length } }
+    factor = u64(1 + rng.below(3))
+    share = Fraction(factor, factor * u64(denominator))
+    atlas.apply(scope, Move { from: none, to: "{owner}", share })
+  }
+
+  // The seventh country has no claims, and stands for the rest of the world.
+  kinds = List.filled_by(7, country => {
+    lines.filter(line => line.0 == country).map(line => "{line.1}").sorted()
+  })
+
+  expect atlas.zones.size <= Set.of(kinds).size
 }

@@ -6,6 +6,7 @@ package songrights_test
 import (
 	"fmt"
 	"math/big"
+	"math/rand"
 	"reflect"
 	"testing"
 	"time"
@@ -163,4 +164,58 @@ func TestACatalogStaysSmallAfterClaimsByCountry(t *testing.T) {
 			wantShares(t, register, song, world[50+number%199], july4, buyers+"writer 2/5, unclaimed 1/2")
 		}
 	}
+}
+
+// sendSomeFeed draws claims, sales and withdrawals in overlapping territories, and now and then
+// corrects or strikes another entry. It returns how many lines those drawn entries took.
+func sendSomeFeed(t *testing.T, register *Register, seed int64, lines layout) (count int) {
+	random := rand.New(rand.NewSource(seed))
+	gets(t, Entered)(register.ClaimOnce("ann", "tide", "ann", worldwide(1, 2)))
+	for number := range 20 {
+		terms, name, kind := someTerms(random), fmt.Sprint("owner ", random.Intn(5)), random.Intn(3)
+		codes := firstCountries(10 * (3 + random.Intn(3)))[10*random.Intn(3):]
+		random.Shuffle(len(codes), reflect.Swapper(codes))
+		for _, terms.Territory = range lines(codes) {
+			count++
+			switch kind {
+			case 0:
+				must(t, register.Claim("tide", name, terms))
+			case 1:
+				must(t, register.Sell("tide", "ann", name, terms))
+			case 2:
+				must(t, register.Withdraw("tide", "ann", terms))
+			}
+		}
+
+		switch random.Intn(10) {
+		case 0:
+			must(t, register.Correct("ann", big.NewRat(1, int64(3+number))))
+		case 1:
+			gets(t, Entered)(register.ClaimOnce(fmt.Sprint(number), "tide", "fay", allOfItIn(Only(codes[0]))))
+			must(t, register.Strike(fmt.Sprint(number)))
+		}
+	}
+	return count
+}
+
+func TestAnyFeedByCountryCostsOnlyItsLongerHistory(t *testing.T) {
+	WithoutHeaps(t)
+	for seed := range int64(20) {
+		var count, longerCount int
+		whole, split := openWithWorld(t), openWithWorld(t)
+		usual := blocksKeptBy(func() { count = sendSomeFeed(t, whole, seed, atOnce) })
+		kept := blocksKeptBy(func() { longerCount = sendSomeFeed(t, split, seed, byCountry) })
+
+		// An entry keeps its countries, up to two names, and the two numbers of its share.
+		if history := 5 * (longerCount - count); kept > usual+history {
+			t.Errorf("seed %d: %d blocks by country, against %d at once and %d for the history", seed, kept, usual, history)
+		}
+		wantAsCheap(t, fmt.Sprint("seed ", seed), whole, split, func(r *Register) ([]Piece, error) { return r.Pieces("tide") })
+	}
+}
+
+func blocksKeptBy(calls func()) int {
+	before := testheap.Blocks()
+	calls()
+	return testheap.Blocks() - before
 }
