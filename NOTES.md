@@ -19,6 +19,8 @@
 13. A preview shows exactly what the strike would do, and changes nothing.
 14. A correction changes no other entry, and no holding outside its entry's song, territory and period.
 15. Correcting a share and then correcting it straight back leaves every answer as it was.
+16. Claims sent country by country give the same shares and pieces as one claim for those countries. Apart from their history, they leave the register about as small, and its reports about as fast.
+17. Each of those claims is still an entry of its own, which can be repeated, corrected or struck without touching the others.
 
 ## Other rules
 - An entry is a claim, a sale or a withdrawal. Recipes get no references, aren't in a history and are never struck.
@@ -35,7 +37,7 @@
 - An owner's claims add up, even if they're the same, unless one is a repeat.
 - A sale moves what the seller holds when it's entered. A later claim that overlaps it doesn't undo it, but can freeze the buyer's share.
 - A sale to oneself is checked like any other, and changes nothing.
-- A refused sale or withdrawal names one place where it fails. There may be others.
+- A refused sale or withdrawal names one place where it fails, and gives the reason there. It may fail in others too, and for another reason.
 - A medley has no owners of its own, so a song can become one only when nobody holds any of it. An arranger's contribution is entered as a song of its own, and named in the recipe.
 - A recipe holds in every country and on every date. Entering another replaces it, for past dates too.
 - A song that's named twice in a recipe gets both shares.

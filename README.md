@@ -148,8 +148,8 @@ An entry *stands* until it's struck. It's *allowed at its turn* if, after the st
 
 ### Where the proofs stop
 - They cover the Stet code, and not the Go package.
-- They're about calls that return. Nothing is proved about how long a call takes, or that it ends. The register's own code gives up only if one of nine checks on its own work fails, or if it runs out of memory or stack. The Stet libraries that it calls have run-time checks too, which aren't proved to pass.
-- The routine that finds common divisors for fractions isn't proved. Two of the nine checks test each divisor as it's used.
+- They're about calls that return. Nothing is proved about how long a call takes, or that it ends. The register's own code gives up only if one of ten checks on its own work fails, or if it runs out of memory or stack. The Stet libraries that it calls have run-time checks too, which aren't proved to pass.
+- The routine that finds common divisors for fractions isn't proved. Two of the ten checks test each divisor as it's used.
 - They assume the claims of Stet's own big numbers, bit sets and standard library, which has the calendar.
 
 ## What's only tested

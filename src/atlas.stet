@@ -1,11 +1,20 @@
-// Who owns one song in each country on each day. Countries are grouped into zones, which are cut
-// only where an entry's territory runs through them, and each zone has a timeline.
+// Who owns one song in each country on each day. Countries that have had the same moves share a
+// zone, and each zone has a timeline. A zone is cut where an entry's territory runs through it, and
+// joined to another that it catches up with, as when a claim is sent country by country.
 
-import ./places { Countries, Country, Day, Scope }
+import fnv
+import splitmix
+import ./places { Countries, Country, Day, Days, Scope }
 import ./split { Move, Split }
 import ./timeline { Timeline }
 
-type Zone { countries: Countries, timeline: Timeline }
+type Zone {
+  countries: Countries,
+  timeline: Timeline,
+  // The sum of its moves' hashes. The same moves give the same timeline in any order, so this finds
+  // zones to join without comparing long timelines that differ only near their ends.
+  fingerprint: u64 = 0,
+}
 
 pub type Atlas { zones: List<Zone> }
   claim every zone in @zones {
@@ -119,8 +128,10 @@ pub fn Atlas.apply(edit self, scope: Scope, move: Move) {
   proved require @allows(scope, move)
   claim @follows(old self, scope, move)
 
+  hash = hash_of(scope.days, move)
   @cut_along(scope.countries)
   spec cut = self
+  var moved = List<Size>(), others = List<u64>()
   for at in 0..@zones.size {
     invariant every i in 0..@zones.size {
       if i < at and cut.zones[i].countries.overlaps(scope.countries) {
@@ -132,10 +143,25 @@ pub fn Atlas.apply(edit self, scope: Scope, move: Move) {
 
     if @zones[at].countries.overlaps(scope.countries) {
       @zones[at].timeline.apply(scope.days, move)
+      @zones[at].fingerprint +%= hash
+      moved.push(at)
+    } else {
+      others.push(@zones[at].fingerprint)
     }
   }
 
   prove every country: Country { @index_of(country) == cut.index_of(country) }
+  @join_caught_up(moved, others)
+}
+
+// It takes the share to 64 binary places, so it's the same however that's written.
+fn hash_of(days: Days, move: Move) -> u64 {
+  share = move.share.numerator.shl(64).div_rem(move.share.denominator)
+    else panic("a denominator is never zero")
+  var hash = splitmix.mix(splitmix.mix(u64.wrap(days.first)) +% u64.wrap(days.last))
+  for limb in share.quotient.limbs { hash = splitmix.mix(hash +% limb) }
+  hash = splitmix.mix(fnv.hash_64(move.from else "", hash))
+  splitmix.mix(fnv.hash_64(move.to else "", hash))
 }
 
 // Cuts each zone that's partly inside these countries and partly outside.
@@ -169,13 +195,44 @@ fn Atlas.cut(edit self, at: Size, countries: Countries) {
     }
   }
 
-  outside = Zone {
-    countries: @zones[at].countries.without(countries),
-    timeline: @zones[at].timeline,
-  }
-
+  outside = Zone { ..@zones[at], countries: @zones[at].countries.without(countries) }
   @zones[at].countries = @zones[at].countries.shared_with(countries)
   @zones.push(outside)
+}
+
+// Joins each zone that has just had a move to any of the others that it's now like, given their
+// fingerprints. Two that both had the move differed before it, so they aren't compared.
+fn Atlas.join_caught_up(edit self, moved: [Size], others: [u64]) {
+  proved require every at in moved { at < @zones.size }
+  proved require every j in 0..moved.size {
+    every i in 0..j { moved[i] < moved[j] }
+  }
+
+  claim every country: Country { @timeline(country) == (old self).timeline(country) }
+
+  for at in reverse moved {
+    if others.has(@zones[at].fingerprint) { @join(at) }
+  }
+}
+
+// Gives a zone's countries to another that has the same timeline, if there's one.
+fn Atlas.join(edit self, at: Size) {
+  require at < @zones.size
+  claim every country: Country { @timeline(country) == (old self).timeline(country) }
+  claim @zones.size >= old @zones.size - 1
+
+  for other in 0..@zones.size {
+    if other != at and @zones[other].is_like(@zones[at]) {
+      @zones[other].countries.add_all(@zones[at].countries)
+      _ = @zones.remove(at)
+      return
+    }
+  }
+}
+
+// Fingerprints can match by chance, so the timelines decide.
+fn Zone.is_like(self, other: Zone) -> Bool {
+  @fingerprint == other.fingerprint and @timeline == other.timeline
 }
 
 fn Atlas.index_of(self, country: Country) -> Int {

@@ -53,3 +53,37 @@ test "countries with the same claims share a zone, however those were sent" (
 
   expect atlas.zones.size <= Set.of(kinds).size
 }
+
+test "zones whose fingerprints match by chance keep their own owners" {
+  moves = [Fraction(1, 1 << 62), Fraction(1, (1 << 62) - 1)].map(share => Move {
+    from: none,
+    to: "ann",
+    share,
+  })
+
+  days = in_countries([1]).days
+  expect hash_of(days, moves[0]) == hash_of(days, moves[1])
+
+  var atlas = Atlas.unclaimed()
+  for country in 0..4 { atlas.apply(in_countries([country]), moves[country % 2]) }
+  for country in 0..4 {
+    expect atlas.owners(country, 5).share_of("ann").equals(moves[country % 2].share)
+  }
+
+  expect atlas.zones.size == 3
+}
+
+// Otherwise each entry in a song with many zones would compare their timelines.
+test "moves that differ in any one way have different hashes" {
+  names: List<Text?> = [none, "ann", "bo"]
+  var hashes = Set<u64>()
+  for from in names {
+    for to in names {
+      for share in [Fraction(1, 1), Fraction(1, 3), Fraction(2, 3), Fraction(1, 1 << 60)] {
+        for (first, last) in [(0, 0), (0, 1), (1, 1), (-1, 1)] {
+          expect hashes.add(hash_of(Days { first, last }, Move { from, to, share }))
+        }
+      }
+    }
+  }
+}
