@@ -766,3 +766,33 @@ test "those runs correct every kind of entry, and meet every refusal of a correc
   expect reasons == Set.of([Reason.invalid, :not_held, :frozen, :medley_or_claims])
   expect kinds.size == 3
 }
+
+// The deal for each of its named countries, and then for any others. The first has its reference.
+fn Deal.by_country(self) -> List<Deal> {
+  var lines = List<Deal>()
+  for country in 0..named_count {
+    if @is_listed[country] == @is_except { continue }
+    var is_listed = [false; named_count]
+    is_listed[country] = true
+    lines.push(Deal { ..self, is_except: false, is_listed })
+  }
+
+  if @is_except { lines.push(Deal { ..self, is_listed: [true; named_count] }) }
+  for at in 1..lines.size { lines[at].reference = none }
+  lines
+}
+
+fn Step.by_country(self) -> List<Step> {
+  match self {
+    :claims(owner, deal) => deal.by_country().map(line => Step.claims(owner, line))
+    :sells(seller, buyer, deal) => deal.by_country().map(line => Step.sells(seller, buyer, line))
+    :withdraws(owner, deal) => deal.by_country().map(line => Step.withdraws(owner, line))
+    else => [self]
+  }
+}
+
+test "it agrees when entries are sent country by country" (seed: u64) {
+  set_time_limit(120s)
+  steps = steps_with_corrections(seed).flat_map(step => step.by_country())
+  _ = expect_agreement(steps, has_list: seed % 2 == 0)
+}
