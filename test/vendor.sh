@@ -1,0 +1,25 @@
+#!/bin/sh
+# Sets up README.md's example in a module of its own, as README.md says to, and runs it before and
+# after `go mod vendor`. It works on a copy, since test/hosts.sh builds the library at the same time.
+set -e
+
+copy=$(mktemp -d)
+trap 'rm -rf "$copy"' EXIT
+mkdir "$copy/go" "$copy/caller"
+cp hosts/go/*.* "$copy/go"
+stet build --lib c song_rights.stet -o "$copy/go/lib"
+sed -n '/^```go$/,/^```$/p' README.md | sed '/^```/d' > "$copy/caller/main.go"
+cd "$copy/caller"
+
+run_example() {
+  printed=$(go run "$@" .)
+  echo "$printed"
+  [ "$printed" = "Ann 1/3, unclaimed 2/3" ]
+}
+
+go mod init caller
+go mod edit -require songrights@v0.0.0 -replace songrights="$copy/go"
+run_example
+
+go mod vendor
+run_example -mod=vendor
