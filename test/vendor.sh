@@ -21,5 +21,8 @@ go mod init caller
 go mod edit -require songrights@v0.0.0 -replace songrights="$copy/go"
 run_example
 
+# The caller gets every file that stet wrote, and needs nothing that's left behind.
 go mod vendor
+diff -r "$copy/go/lib" vendor/songrights/lib
+rm -r "$copy/go"
 run_example -mod=vendor
