@@ -10,7 +10,7 @@ You need Go with cgo, on a 64-bit machine.
     go run ./cmd/royalties    # a small caller, which splits what some plays earned and strikes a false claim
     go test ./...
 
-To use it in your own module, run `go mod edit -require songrights@v0.0.0 -replace songrights=PATH/hosts/go`.
+To use it in your own module, run `go mod edit -require songrights@v0.0.0 -replace songrights=PATH/hosts/go`. If you vendor your modules, run `go mod vendor` after each build of the library.
 
 ```go
 package main

@@ -7,7 +7,7 @@ package songrights
 import "C"
 
 import (
-	_ "embed"
+	"embed"
 	"errors"
 	"fmt"
 	"math/big"
@@ -16,10 +16,11 @@ import (
 	"unsafe"
 )
 
-// Go's cache doesn't look at an archive in LDFLAGS. This makes it notice each new build.
+// Go only knows of the files in lib/ if they're embedded. This makes its cache notice each new
+// build, and go mod vendor copy them. The linker leaves the unused copies out of the program.
 //
-//go:embed lib/libsong_rights.a
-var _ string
+//go:embed lib
+var _ embed.FS
 
 // A Register lives in memory until it's closed. Any number of goroutines may use it at once.
 // Questions run side by side, and changes take turns.
