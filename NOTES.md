@@ -34,7 +34,7 @@
 - A report's territory and period are checked as an entry's are. Pieces that have the same dates, shares and rivals after the cut are joined, and the order is by first date and then first country, after the cut.
 - Any excess, however small, freezes the whole song in that place, and stops sales there.
 - A dispute ends by a withdrawal, a strike or a correction. Someone who has sold a false claim has nothing left to withdraw, so each buyer has to, unless the claim is struck with its dependents.
-- An owner's claims add up, even if they're the same, unless one is a repeat.
+- An owner's claims and purchases add up, even if they're for the same share, unless one is a repeat.
 - A sale moves what the seller holds when it's entered. A later claim that overlaps it doesn't undo it, but can freeze the buyer's share.
 - A sale to oneself is checked like any other, and changes nothing.
 - A refused sale or withdrawal names one place where it fails, and gives the reason there. It may fail in others too, and for another reason.

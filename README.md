@@ -70,6 +70,8 @@ func main() {
 
 - A share is a `big.Rat` of any size, and is always a fraction of the whole song, even in a sale.
 - **Give each entry a reference.** Without one, equal claims add up with no warning, so a third that's entered twice pays two thirds, or starts a dispute. And it can't be corrected, and can only be struck as a dependent.
+- **Enter a transfer once, as a sale.** A reference only stops the same entry from counting twice. Claims and purchases add up, since the register can't tell a buyer's claim to what they bought from a claim to a further share. So if Bo buys a third and also claims it, he's paid two thirds, with no warning until the song's claims exceed the whole.
+- To put that right, strike the buyer's claim, which then stays out if their feed is sent again. If it has no reference, or is for more than they bought, have the buyer withdraw the share that was counted twice, in the countries and on the dates where it was.
 - A reference is for the whole register, so put the publisher's name in it if their numbers could clash. It stays used after a strike, so an entry that replaces a struck one needs a new one.
 - After a correction, the entry is a repeat with the new share, and a conflict with the old. The history has only the new share.
 - Corrections are checked one at a time, so their order can matter. If Ann's claim and her sale both say 1/2 and should say 1/3, correct the sale first. If no order works, strike the entry that's in the way or the mistyped one, and enter what was struck again under new references.

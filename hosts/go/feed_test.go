@@ -53,3 +53,25 @@ func TestClaimsByCountryAreCorrectedAndStruckOneByOne(t *testing.T) {
 	must(t, register.Sell("Tide", "Pub", "Di", always(1, 2, Only("DE"))))
 	wantShares(t, register, "Tide", "DE", july4, "Ann 1/4, Bo 1/4, Di 1/2")
 }
+
+// The register can't tell that claim from one to a further third. These are README.md's remedies.
+func TestABuyerWhoAlsoClaimsIsPaidTwiceUntilThatIsPutRight(t *testing.T) {
+	paidTwice := func(claim Terms) *Register {
+		register := openWithFour(t)
+		gets(t, Entered)(register.ClaimOnce("c1", "Tide", "Ann", worldwide(1, 3)))
+		gets(t, Entered)(register.SellOnce("s1", "Tide", "Ann", "Bo", worldwide(1, 3)))
+		gets(t, Entered)(register.ClaimOnce("c2", "Tide", "Bo", claim))
+		return register
+	}
+
+	register := paidTwice(worldwide(1, 3))
+	wantPieces(t, register, "Tide", "everywhere, at all times: Bo 2/3, unclaimed 1/3")
+	must(t, register.Strike("c2"))
+	gets(t, RepeatOfStruck)(register.ClaimOnce("c2", "Tide", "Bo", worldwide(1, 3)))
+	wantPieces(t, register, "Tide", "everywhere, at all times: Bo 1/3, unclaimed 2/3")
+
+	register = paidTwice(worldwide(1, 2))
+	gets(t, Entered)(register.WithdrawOnce("w1", "Tide", "Bo", worldwide(1, 3)))
+	gets(t, Repeat)(register.ClaimOnce("c2", "Tide", "Bo", worldwide(1, 2)))
+	wantPieces(t, register, "Tide", "everywhere, at all times: Bo 1/2, unclaimed 1/2")
+}
