@@ -21,6 +21,7 @@
 15. Correcting a share and then correcting it straight back leaves every answer as it was.
 16. Claims sent country by country give the same shares and pieces as one claim for those countries. Apart from their history, they leave the register about as small, and its reports about as fast.
 17. Each of those claims is still an entry of its own, which can be repeated, corrected or struck without touching the others.
+18. A stream of questions never keeps an entry waiting for ever.
 
 ## Other rules
 - An entry is a claim, a sale or a withdrawal. Recipes get no references, aren't in a history and are never struck.

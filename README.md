@@ -80,11 +80,19 @@ func main() {
 - A period includes both of its dates, and an end that's left out is open.
 - A song that nobody has mentioned is unclaimed.
 - An error wraps a value such as `ErrNotHeld` or `ErrFrozen`, for `errors.Is`.
-- Goroutines may share a register.
 - The register lives in memory, and keeps every entry that it accepted. A catalog of 100,000 songs with four entries each takes about 2 seconds and 400 MB.
 - A song keeps a list of owners for each group of countries and run of dates, so one busy song can cost more than a catalog. Selling to 5,000 buyers on 3,650 start dates takes 750 MB. Giving it 200 national publishers and then 200 worldwide buyers takes 5 seconds and 400 MB. Undoing an entry by a sale or a withdrawal doesn't give that back.
-- A strike, a correction or a preview enters all of its song's standing entries again, whatever part is asked for. That takes microseconds for most songs, but 12 seconds and another 750 MB for the one with 5,000 buyers. Other calls wait for a strike or a correction.
+- A strike, a correction or a preview enters all of its song's standing entries again, whatever part is asked for. That takes microseconds for most songs, but 12 seconds and another 750 MB for the one with 5,000 buyers.
 - Every piece lists all of its owners, so a whole report on a long medley can be huge. `Pieces` of 40 songs with 40 entries each gives 39,000 pieces, in 17 seconds and 3 GB. `Shortfalls` and `Excesses` only work out the pieces that they return. Ask for just the part that you need: a month of such a mix takes 0.02 seconds in one country, and 0.2 in 249. A preview only works out the places that change, but gives two sets of shares for each.
+
+## Who waits for whom
+Goroutines may share a register. It has one lock, so these rules hold whichever songs the calls are about. A *question* is `SharesAt`, a report, `History` or `Preview`. Any other call is a *change*, even `Close`, a repeat or an entry that's refused.
+
+- Questions run side by side.
+- A change runs alone. It waits for the calls that are running, and all others then wait for it.
+- **A change that's waiting holds up the questions that come after it,** so that a stream of them can't keep it waiting for ever.
+
+So one slow question and one entry can stall the whole register. During a preview of the song with 5,000 buyers, a lookup of another song takes under a millisecond. Once an entry is waiting, it takes as long as the rest of the preview, which can be over 20 seconds. If lookups have to stay quick, hold changes back during long previews and reports, or ask those of a second register that's built from the same log.
 
 ## Rebuilding a register
 Keep the list of countries, and a log of each call that changed the register: entries with their references, recipes, removals of recipes, strikes and corrections. Open a register with the same list, and make those calls again in the same order. Repeats and refused calls can be left out.
@@ -163,6 +171,6 @@ An entry *stands* until it's struck. It's *allowed at its turn* if, after the st
 - That a territory is given by its shorter list, and by its countries on a tie.
 - Which reason a refusal gives, and the place, code, reference or entry that its message names.
 - Cost. An entry does no arithmetic for owners that it doesn't name, unless it brings a new denominator, and a report does none for owners in pieces that it leaves out, or that lie outside its territory and period. A repeat, a history, a strike, a correction or a preview costs no more in a larger catalog.
-- The Go package. It passes values faithfully, racing sales or corrections never oversell, and a reference that several callers send at once counts once. Only questions run side by side, and `Close` waits for the calls in progress. No call leaves memory behind, even one that runs out of it. If an entry or another change runs out, its register is freed and answers nothing more. If a question does, the register goes on. That needs a system that refuses an allocation, and Linux may end the process instead.
+- The Go package. It passes values faithfully, racing sales or corrections never oversell, and a reference that several callers send at once counts once. Only questions run side by side, none gets past a waiting entry, and `Close` waits for the calls in progress. No call leaves memory behind, even one that runs out of it. If an entry or another change runs out, its register is freed and answers nothing more. If a question does, the register goes on. That needs a system that refuses an allocation, and Linux may end the process instead.
 
 tests/model.tests compares the whole library with a plain model, over generated entries, with a list and without. It also compares reports on a part with whole ones that it cuts and joins itself, and previews with the model before and after a strike. test/hosts.sh runs the Go tests, which include large catalogs and deeply nested medleys. They give the library an allocator, in hosts/go/internal/testheap, that can count its blocks, hold a call still, or fail. test/rebuild.sh checks that Go notices a new build of the library.

@@ -10,3 +10,12 @@ func WithoutHeaps(t *testing.T) {
 	newHeap, freeHeap = func() (*heap, error) { return nil, nil }, func(*heap) {}
 	t.Cleanup(func() { newHeap, freeHeap = realNew, realFree })
 }
+
+// IsChangePending reports whether a change has its turn, or is waiting for it.
+func IsChangePending(r *Register) bool {
+	if !r.lock.TryRLock() {
+		return true
+	}
+	r.lock.RUnlock()
+	return false
+}

@@ -50,3 +50,20 @@ func getsPast(t *testing.T, first, second call, patience time.Duration) (passed 
 	<-secondDone
 	return passed
 }
+
+// Otherwise a stream of questions could keep an entry waiting for ever.
+func TestAQuestionWaitsBehindAWaitingEntry(t *testing.T) {
+	register := stocked(t)
+	errs := make(chan error, 2)
+	finishPreview := testheap.PauseIn(func() { errs <- errorOf(register.Preview("half", "tide", Everywhere(), Period{})) })
+	go func() { errs <- register.Claim("moon", "di", worldwide(1, 1)) }()
+	for start := time.Now(); !IsChangePending(register) && time.Since(start) < time.Minute; {
+		time.Sleep(time.Millisecond)
+	}
+
+	// If the lookup got past the entry, it would find the song unclaimed.
+	time.AfterFunc(25*time.Millisecond, finishPreview)
+	wantShares(t, register, "moon", "FR", june, "di 1")
+	must(t, <-errs)
+	must(t, <-errs)
+}

@@ -23,7 +23,8 @@ import (
 var _ embed.FS
 
 // A Register lives in memory until it's closed. Any number of goroutines may use it at once.
-// Questions run side by side, and changes take turns.
+// Questions run side by side, and changes take turns. A change waits for the questions that are
+// running, and later questions wait behind it, whichever songs they're about.
 type Register struct {
 	lock   sync.RWMutex
 	heap   *heap
