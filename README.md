@@ -81,8 +81,10 @@ func main() {
 - A song that nobody has mentioned is unclaimed.
 - An error wraps a value such as `ErrNotHeld` or `ErrFrozen`, for `errors.Is`.
 - The register lives in memory, and keeps every entry that it accepted. A catalog of 100,000 songs with four entries each takes about 2 seconds and 400 MB.
-- A song keeps a list of owners for each group of countries and run of dates, so one busy song can cost more than a catalog. Selling to 5,000 buyers on 3,650 start dates takes 750 MB. Giving it 200 national publishers and then 200 worldwide buyers takes 5 seconds and 400 MB. Undoing an entry by a sale or a withdrawal doesn't give that back.
+- A feed may have a line for each country. Once its lines are all in, reports are as fast as with one entry for those countries, and only the longer history takes more memory. 1,000 songs with ten sales each take 37 MB with one claim for 50 countries, and under 50 MB with 50 claims.
+- A song keeps a list of owners for each run of dates, in each group of countries that have had the same claims, sales and withdrawals. So one busy song can cost more than a catalog. Selling to 5,000 buyers on 3,650 start dates takes 750 MB. Giving it 200 national publishers and then 200 worldwide buyers takes 5 seconds and 400 MB. Undoing an entry by a sale or a withdrawal doesn't give that back.
 - A strike, a correction or a preview enters all of its song's standing entries again, whatever part is asked for. That takes microseconds for most songs, but 12 seconds and another 750 MB for the one with 5,000 buyers.
+- An entry for part of a group copies that group's lists, and does so again in each strike, correction or preview. So in a busy song, send claims by country before the sales if you can. After 39 sales, 249 of them take 0.02 seconds. After 1,000 sales, 50 of them take 3 seconds, and one claim takes 0.05.
 - Every piece lists all of its owners, so a whole report on a long medley can be huge. `Pieces` of 40 songs with 40 entries each gives 39,000 pieces, in 17 seconds and 3 GB. `Shortfalls` and `Excesses` only work out the pieces that they return. Ask for just the part that you need: a month of such a mix takes 0.02 seconds in one country, and 0.2 in 249. A preview only works out the places that change, but gives two sets of shares for each.
 
 ## Who waits for whom
@@ -170,7 +172,7 @@ An entry *stands* until it's struck. It's *allowed at its turn* if, after the st
 - That pieces and changes are joined wherever they can be, and their order and that of their codes.
 - That a territory is given by its shorter list, and by its countries on a tie.
 - Which reason a refusal gives, and the place, code, reference or entry that its message names.
-- Cost. An entry does no arithmetic for owners that it doesn't name, unless it brings a new denominator, and a report does none for owners in pieces that it leaves out, or that lie outside its territory and period. A repeat, a history, a strike, a correction or a preview costs no more in a larger catalog.
+- Cost. An entry does no arithmetic for owners that it doesn't name, unless it brings a new denominator, and a report does none for owners in pieces that it leaves out, or that lie outside its territory and period. A repeat, a history, a strike, a correction or a preview costs no more in a larger catalog. Entries that are sent country by country keep no more memory than one for those countries, apart from their history, and make no more work for a report.
 - The Go package. It passes values faithfully, racing sales or corrections never oversell, and a reference that several callers send at once counts once. Only questions run side by side, none gets past a waiting entry, and `Close` waits for the calls in progress. No call leaves memory behind, even one that runs out of it. If an entry or another change runs out, its register is freed and answers nothing more. If a question does, the register goes on. That needs a system that refuses an allocation, and Linux may end the process instead.
 
-tests/model.tests compares the whole library with a plain model, over generated entries, with a list and without. It also compares reports on a part with whole ones that it cuts and joins itself, and previews with the model before and after a strike. test/hosts.sh runs the Go tests, which include large catalogs and deeply nested medleys. They give the library an allocator, in hosts/go/internal/testheap, that can count its blocks, hold a call still, or fail. test/rebuild.sh checks that Go notices a new build of the library.
+tests/model.tests compares the whole library with a plain model, over generated entries, with a list and without, and sent whole or country by country. It also compares reports on a part with whole ones that it cuts and joins itself, and previews with the model before and after a strike. test/hosts.sh runs the Go tests, which include large catalogs and deeply nested medleys. They give the library an allocator, in hosts/go/internal/testheap, that can count its blocks, hold a call still, or fail. test/rebuild.sh checks that Go notices a new build of the library, and test/vendor.sh runs the example above from another module, with and without vendoring.
