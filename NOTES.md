@@ -1,8 +1,5 @@
 # Notes
 
-## Open questions about the spec
-- Should a correction be able to override a later entry? The ticket lets a share be corrected to any valid one, with every other entry staying as it is. But if Ann claims 1/2 and sells 1/2, correcting her claim to 1/3 would have her sell more than she holds. And a larger claim can put an old sale inside a dispute. Rules 4 and 11 outrank the ticket, so such a correction is refused, and the accountant has to correct or strike the other entry first. One that would give a medley owners is refused too, as a strike is, since rule 6 would leave them unpaid.
-
 ## Rules that must always hold
 1. For any song, country and date, the payable, unclaimed and disputed fractions add up to exactly one.
 2. A claim, a sale or a withdrawal changes nothing outside its own song, territory and period.
