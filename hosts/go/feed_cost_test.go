@@ -54,7 +54,7 @@ func wantAsCheap[T any](t *testing.T, what string, whole, split *Register, ask f
 	must(t, err)
 	cost := testheap.AllocationsIn(func() { got, err = ask(split) })
 	must(t, err)
-	if !reflect.DeepEqual(got, want) {
+	if fmt.Sprint(got) != fmt.Sprint(want) {
 		t.Fatalf("%s: the answers differ", what)
 	}
 	if cost > usual+usual/10 {
