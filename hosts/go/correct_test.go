@@ -98,6 +98,19 @@ func TestASaleHasToBeCorrectedBeforeTheClaimThatItNeeds(t *testing.T) {
 		"in FR, at all times: Bo 1/3, unclaimed 2/3")
 }
 
+func TestCorrectingOneClaimCanFreeAnotherOfItsDependent(t *testing.T) {
+	register := openWithFour(t)
+	gets(t, Entered)(register.ClaimOnce("c1", "Tide", "Ann", worldwide(1, 2)))
+	gets(t, Entered)(register.ClaimOnce("c2", "Tide", "Ann", worldwide(1, 4)))
+	gets(t, Entered)(register.SellOnce("s1", "Tide", "Ann", "Bo", worldwide(1, 2)))
+	wantError(t, register.Strike("c1"), ErrHasDependents,
+		`has dependents: "c1" is needed by the sale of 1/2 of Tide from Ann to Bo, everywhere, at all times ("s1")`)
+
+	must(t, register.Correct("c2", big.NewRat(1, 2)))
+	must(t, register.Strike("c1"))
+	wantPieces(t, register, "Tide", "everywhere, at all times: Bo 1/2, unclaimed 1/2")
+}
+
 // Ann has enough left to double only 40 of her 80 sales.
 func TestRacingCorrectionsNeverOversell(t *testing.T) {
 	register := openWithFour(t)

@@ -73,6 +73,35 @@ func TestEveryCountryByNameIsEverywhere(t *testing.T) {
 		"not held: Ann holds 0 of Tide everywhere except DE, FR, GB, US, at all times, which is less than 1/2")
 }
 
+func TestTheOnlyCountryInAListIsEverywhere(t *testing.T) {
+	register, err := NewWithCountries("FR")
+	must(t, err)
+	t.Cleanup(register.Close)
+	gets(t, Entered)(register.ClaimOnce("c1", "Tide", "Ann", always(1, 3, Only("FR"))))
+	gets(t, Repeat)(register.ClaimOnce("c1", "Tide", "Ann", worldwide(1, 3)))
+	wantPieces(t, register, "Tide", "everywhere, at all times: Ann 1/3, unclaimed 2/3")
+	wantError(t, register.Claim("Tide", "Ann", always(1, 3, EverywhereExcept("FR"))), ErrInvalid,
+		"invalid: the territory has no countries")
+}
+
+// This is README.md's advice on adding a country.
+func TestARebuildWithALongerListSpellsOutTheOldCountries(t *testing.T) {
+	register, err := NewWithCountries("DE", "FR", "GB", "JP", "US")
+	must(t, err)
+	t.Cleanup(register.Close)
+	sell := func(territory Territory) (Receipt, error) {
+		return register.SellOnce("s1", "Tide", "Ann", "Bo", always(1, 2, territory))
+	}
+	must(t, register.Claim("Tide", "Ann", allOfItIn(Only(four...))))
+	wantError(t, errorOf(sell(Everywhere())), ErrNotHeld,
+		"not held: Ann holds 0 of Tide in JP, at all times, which is less than 1/2")
+
+	gets(t, Entered)(sell(Only(four...)))
+	wantPieces(t, register, "Tide", "everywhere except JP, at all times: Ann 1/2, Bo 1/2", "in JP, at all times: unclaimed 1")
+	wantError(t, errorOf(sell(Everywhere())), ErrConflict,
+		`conflict: "s1" already names the sale of 1/2 of Tide from Ann to Bo, everywhere except JP, at all times`)
+}
+
 func TestATerritoryIsGivenByItsShorterList(t *testing.T) {
 	register := openWithFour(t)
 	must(t, register.Claim("Tide", "Ann", allOfItIn(EverywhereExcept("DE", "US"))))

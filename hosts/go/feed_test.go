@@ -54,6 +54,25 @@ func TestClaimsByCountryAreCorrectedAndStruckOneByOne(t *testing.T) {
 	wantShares(t, register, "Tide", "DE", july4, "Ann 1/4, Bo 1/4, Di 1/2")
 }
 
+func TestStrikingOneCountrysClaimTakesAWorldwideSaleFromTheOthers(t *testing.T) {
+	register := openWithFour(t)
+	for at, code := range four {
+		gets(t, Entered)(register.ClaimOnce(fmt.Sprint("p", at+1), "Tide", "Pub", always(1, 2, Only(code))))
+	}
+	gets(t, Entered)(register.SellOnce("s1", "Tide", "Pub", "Bo", worldwide(1, 4)))
+
+	sale := "sale of 1/4 of Tide from Pub to Bo, everywhere, at all times [s1] (struck)"
+	preview, err := register.Preview("p2", "Tide", Only("DE"), Period{})
+	must(t, err)
+	wantList(t, preview.Dependents, sale)
+	wantList(t, preview.Changes, "in DE, at all times: Bo 1/4, Pub 1/4, unclaimed 1/2 -> Pub 1/2, unclaimed 1/2")
+
+	wantStruck(t, register, "p2", sale)
+	wantPieces(t, register, "Tide",
+		"everywhere except FR, at all times: Pub 1/2, unclaimed 1/2",
+		"in FR, at all times: unclaimed 1")
+}
+
 // The register can't tell that claim from one to a further third. These are README.md's remedies.
 func TestABuyerWhoAlsoClaimsIsPaidTwiceUntilThatIsPutRight(t *testing.T) {
 	paidTwice := func(claim Terms) *Register {

@@ -41,6 +41,22 @@ func TestAHistoryHasWhatWasAccepted(t *testing.T) {
 	wantError(t, errorOf(register.History("")), ErrInvalid, "invalid: the song has no name")
 }
 
+func TestASaleToOneselfIsAnEntryLikeAnyOther(t *testing.T) {
+	register := openWithFour(t)
+	gets(t, Entered)(register.ClaimOnce("c1", "Tide", "Ann", worldwide(1, 2)))
+	wantError(t, register.Sell("Tide", "Ann", "Ann", worldwide(3, 4)), ErrNotHeld,
+		"not held: Ann holds 1/2 of Tide everywhere, at all times, which is less than 3/4")
+	gets(t, Entered)(register.SellOnce("s1", "Tide", "Ann", "Ann", worldwide(1, 2)))
+
+	sale := "sale of 1/2 of Tide from Ann to Ann, everywhere, at all times"
+	wantHistory(t, register, "Tide", "claim of 1/2 of Tide by Ann, everywhere, at all times [c1]", sale+" [s1]")
+	wantPieces(t, register, "Tide", "everywhere, at all times: Ann 1/2, unclaimed 1/2")
+	wantError(t, register.Strike("c1"), ErrHasDependents, `has dependents: "c1" is needed by the `+sale+` ("s1")`)
+	wantError(t, register.Correct("c1", big.NewRat(1, 3)), ErrNotHeld,
+		`not held: correcting "c1" to 1/3 would rule out the `+sale+` ("s1"): `+
+			"at its turn, Ann holds 1/3 of Tide everywhere, at all times, which is less than 1/2")
+}
+
 var july4 = On(2027, time.July, 4)
 
 // gets returns a check for the two results of a call such as ClaimOnce.

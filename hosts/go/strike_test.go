@@ -134,6 +134,21 @@ func TestAPreviewOfAMonthOfAMedley(t *testing.T) {
 	wantShares(t, register, "Tide", "FR", july4, "disputed 1 "+rivals)
 }
 
+func TestAPreviewListsEachRivalOnceThoughAMedleyHasTheirSongTwice(t *testing.T) {
+	register := openWithFour(t)
+	must(t, register.Claim("Tide", "Ann", worldwide(1, 1)))
+	gets(t, Entered)(register.ClaimOnce("c2", "Tide", "Bo", always(1, 4, Only("GB"))))
+	must(t, register.Claim("Moon", "Cy", worldwide(1, 1)))
+	must(t, register.SetMedley("Inner", Part{"Tide", big.NewRat(1, 3)}, Part{"Moon", big.NewRat(2, 3)}))
+	must(t, register.SetMedley("Outer", Part{"Inner", big.NewRat(1, 2)}, Part{"Tide", big.NewRat(1, 2)}))
+
+	preview, err := register.Preview("c2", "Outer", Everywhere(), Period{})
+	must(t, err)
+	wantList(t, preview.Dependents)
+	wantList(t, preview.Changes,
+		"in GB, at all times: Cy 1/3, disputed 2/3 (Ann claims 1 of Tide, Bo claims 1/4 of Tide) -> Ann 2/3, Cy 1/3")
+}
+
 func TestAPreviewIsRefusedWhereAStrikeOrAReportWouldBe(t *testing.T) {
 	register := openWithFour(t)
 	gets(t, Entered)(register.ClaimOnce("c1", "Tide", "Ann", worldwide(1, 2)))
