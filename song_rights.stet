@@ -708,7 +708,7 @@ fn pieces_for(
   }
 
   check_name("song", song)
-  found = register.pieces(song, read_scope(register.world, territory, period), payee)
+  found = register.patches(song, read_scope(register.world, territory, period), payee)
   var listed = List<Piece>()
   for at, piece in found {
     invariant every country: Country {

@@ -140,9 +140,12 @@ fn Recipes.songs_under(self, recipe: Split) -> List<Text> {
     invariant is_bottom_up(book, listed)
     invariant every song in listed { leads_to(book, recipe, song) }
     invariant every pending in visits { leads_to(book, recipe, pending.song()) }
-    invariant every part in recipe.parts { listed.has(part.name) or is_due(visits, 0, part.name) }
+    invariant every part in recipe.parts {
+      listed.has(part.name) or is_pending(visits, 0, part.name)
+    }
+
     invariant every song in entered { listed.has(song) or is_open(visits, song) }
-    invariant has_all_parts_due(book, visits, listed)
+    invariant has_all_parts_pending(book, visits, listed)
     invariant is_nested(book, visits)
 
     spec rest = visits
@@ -156,7 +159,7 @@ fn Recipes.songs_under(self, recipe: Split) -> List<Text> {
           prove every at, part in inner.parts { visits[rest.size + 1 + at].song() == part.name }
         }
 
-        proof opening_keeps_parts_due(book, rest, song, visits, listed)
+        proof opening_keeps_parts_pending(book, rest, song, visits, listed)
       }
     }
   }

@@ -8,7 +8,7 @@ import ./ledger {
   Entry, Ledger, are_fewer_standing, being_held_is_settled, gives, held_only_where_entered,
   holdings_are_local, holdings_are_settled, with_share,
 }
-import ./pieces { Piece, pieces_of }
+import ./patches { Patch, patches_of }
 import ./places { Countries, Country, Day, Scope }
 import ./recipes {
   Book, Order, Recipes, are_sources_of, contains, follows_all, has_parts_earlier, has_parts_inside,
@@ -422,46 +422,47 @@ pub fn Register.shares(self, song: Str, country: Country, day: Day) -> Shares {
   shares
 }
 
-// Returns the pieces of the scope in which the payee gets something, or with no payee, all of them.
-pub fn Register.pieces(self, song: Str, scope: Scope, payee: Payee?) -> List<Piece<Shares>> {
+// Returns the patches of the scope in which the payee gets something, or with no payee, all of
+// them.
+pub fn Register.patches(self, song: Str, scope: Scope, payee: Payee?) -> List<Patch<Shares>> {
   proved require any country: Country { scope.countries.has(country) }
-  claim every piece in result {
-    any country: Country { piece.scope.countries.has(country) }
+  claim every patch in result {
+    any country: Country { patch.scope.countries.has(country) }
   }
 
   claim every country: Country {
     every day: Day {
-      times = result.count(piece => piece.scope.has(country, day))
+      times = result.count(patch => patch.scope.has(country, day))
       if scope.has(country, day) { @reports(song, country, day, payee, times) } else { times == 0 }
     }
   }
 
-  claim every piece in result { @pays_throughout(song, piece) }
+  claim every patch in result { @pays_throughout(song, patch) }
 
   survey = ShareSurvey(@recipes.sources(song), payee)
   sources = survey.sources
   atlases = sources.parts.map(source => @atlas(source.name))
-  pieces = pieces_of(survey, atlases, scope)
-  prove every piece in pieces {
+  patches = patches_of(survey, atlases, scope)
+  prove every patch in patches {
     every country: Country {
       every day: Day {
-        if piece.scope.has(country, day) { @pays(song, country, day, piece.finding) }
+        if patch.scope.has(country, day) { @pays(song, country, day, patch.finding) }
       }
     }
   } by {
-    blend_pays(self, song, country, day, sources, owners_in(atlases, country, day), piece.finding)
+    blend_pays(self, song, country, day, sources, owners_in(atlases, country, day), patch.finding)
   }
 
   prove every country: Country {
     every day: Day {
-      times = pieces.count(piece => piece.scope.has(country, day))
+      times = patches.count(patch => patch.scope.has(country, day))
       if scope.has(country, day) { @reports(song, country, day, payee, times) } else { times == 0 }
     }
   } by {
     reported_if_paid(self, song, country, day, sources, owners_in(atlases, country, day), payee)
   }
 
-  pieces
+  patches
 }
 
 // A report should cover the place this many times, which is once unless its payee gets nothing.
@@ -480,10 +481,10 @@ pub spec fn Register.reports(
   }
 }
 
-pub spec fn Register.pays_throughout(self, song: Str, piece: Piece<Shares>) -> Bool {
+pub spec fn Register.pays_throughout(self, song: Str, patch: Patch<Shares>) -> Bool {
   every country: Country {
     every day: Day {
-      if piece.scope.has(country, day) { @pays(song, country, day, piece.finding) }
+      if patch.scope.has(country, day) { @pays(song, country, day, patch.finding) }
     }
   }
 }

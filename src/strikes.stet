@@ -4,7 +4,7 @@ part lemmas/strikes
 
 import ./input { check_reference }
 import ./ledger { Entry, Ledger, dependents_are_in, dependents_in, is_replay }
-import ./pieces { Piece, pieces_of }
+import ./patches { Patch, patches_of }
 import ./places { Country, Day, Scope }
 import ./recipes { are_sources_of, is_grounded }
 import ./refusal { Refusal }
@@ -88,21 +88,21 @@ pub spec fn Strike.spares(self, register: Register, song: Str, country: Country,
   }
 }
 
-// Returns the pieces of the scope in which the strike would change a song's shares.
+// Returns the patches of the scope in which the strike would change a song's shares.
 pub fn Strike.changes(
   self,
   register: Register,
   song: Str,
   scope: Scope,
-) -> List<Piece<Difference>> {
+) -> List<Patch<Difference>> {
   proved require any country: Country { scope.countries.has(country) }
-  claim every piece in result {
-    any country: Country { piece.scope.countries.has(country) }
+  claim every patch in result {
+    any country: Country { patch.scope.countries.has(country) }
   }
 
   claim every country: Country {
     every day: Day {
-      times = result.count(piece => piece.scope.has(country, day))
+      times = result.count(patch => patch.scope.has(country, day))
       if scope.has(country, day) {
         times == 1 or times == 0 and @spares(register, song, country, day)
       } else {
@@ -111,10 +111,10 @@ pub fn Strike.changes(
     }
   }
 
-  claim every piece in result {
+  claim every patch in result {
     every country: Country {
       every day: Day {
-        if piece.scope.has(country, day) { @makes(piece.finding, register, song, country, day) }
+        if patch.scope.has(country, day) { @makes(patch.finding, register, song, country, day) }
       }
     }
   }
@@ -133,7 +133,7 @@ pub fn Strike.changes(
   survey = ChangeSurvey(sources, changed)
   var atlases = survey.sources.parts.map(source => register.atlas(source.name))
   atlases.push(@ledger.atlas)
-  pieces = pieces_of(survey, atlases, scope)
+  patches = patches_of(survey, atlases, scope)
   prove every country: Country {
     every day: Day {
       every finding: Difference? {
@@ -159,5 +159,5 @@ pub fn Strike.changes(
     )
   }
 
-  pieces
+  patches
 }

@@ -52,7 +52,8 @@ spec fn Visit.song(self) -> Text {
   }
 }
 
-spec fn is_due(visits: [Visit], from: Int, song: Str) -> Bool {
+// The song is still to be visited, at or above this position in the stack.
+spec fn is_pending(visits: [Visit], from: Int, song: Str) -> Bool {
   any at in 0..visits.size { at >= from and visits[at].song() == song }
 }
 
@@ -62,32 +63,32 @@ spec fn is_open(visits: [Visit], song: Str) -> Bool {
 }
 
 // Each part of an open medley has been listed, or will be visited before the medley is left.
-spec fn has_all_parts_due(book: Book, visits: [Visit], listed: [Text]) -> Bool {
+spec fn has_all_parts_pending(book: Book, visits: [Visit], listed: [Text]) -> Bool {
   every at in 0..visits.size {
     every song: Text {
       if visits[at] is :leave(open) and is_part(book, open, song) {
-        listed.has(song) or is_due(visits, at + 1, song)
+        listed.has(song) or is_pending(visits, at + 1, song)
       }
     }
   }
 }
 
-proof fn opening_keeps_parts_due(
+proof fn opening_keeps_parts_pending(
   book: Book,
   rest: [Visit],
   opened: Text,
   after: [Visit],
   listed: [Text],
 ) {
-  require has_all_parts_due(book, rest + [Visit.enter(opened)], listed)
+  require has_all_parts_pending(book, rest + [Visit.enter(opened)], listed)
   require after.size > rest.size and after[rest.size] == :leave(opened)
   require every at in 0..rest.size { after[at] == rest[at] }
   require every at in rest.size + 1..after.size { after[at] is :enter(_) }
   require every song: Text {
-    if is_part(book, opened, song) { is_due(after, rest.size + 1, song) }
+    if is_part(book, opened, song) { is_pending(after, rest.size + 1, song) }
   }
 
-  claim has_all_parts_due(book, after, listed)
+  claim has_all_parts_pending(book, after, listed)
 }
 
 // An open medley contains all that's above it on the stack, so the walk can't come to it again.

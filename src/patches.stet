@@ -1,30 +1,31 @@
-// Divides territory and time into pieces, in each of which a report says the same.
+// Divides territory and time into patches, in each of which a report says the same.
 
 import ./atlas { Atlas }
 import ./places { Countries, Country, Day, Days, Scope }
 import ./regions { regions_of }
 import ./runs { Run, Survey, covers_each_day_once, is_right_run, owners_in, runs_in }
 
-pub data Piece<T> { scope: Scope, finding: T }
+// A caller gets each one as a report's `Piece`, or as a preview's `Change`.
+pub data Patch<T> { scope: Scope, finding: T }
 
-// Divides just the scope. Within that, each piece lasts as long as its finding does, and has all
-// the countries with that finding for just those days. So the pieces depend only on the findings,
+// Divides just the scope. Within that, each patch lasts as long as its finding does, and has all
+// the countries with that finding for just those days. So the patches depend only on the findings,
 // and not on the entries that led to them. They're in order of first day, and then of first
 // country. A place with no finding is left out.
-pub fn pieces_of<S: Survey>(
+pub fn patches_of<S: Survey>(
   survey: S,
   atlases: [read Atlas],
   scope: Scope,
-) -> List<Piece<S.Finding>> {
+) -> List<Patch<S.Finding>> {
   proved require atlases.size == survey.atlas_count()
   proved require any country: Country { scope.countries.has(country) }
-  claim every piece in result {
-    any country: Country { piece.scope.countries.has(country) }
+  claim every patch in result {
+    any country: Country { patch.scope.countries.has(country) }
   }
 
   claim every country: Country {
     every day: Day {
-      times = result.count(piece => piece.scope.has(country, day))
+      times = result.count(patch => patch.scope.has(country, day))
       if scope.has(country, day) {
         times == 1 or times == 0 and survey.is_right(none, owners_in(atlases, country, day))
       } else {
@@ -33,11 +34,11 @@ pub fn pieces_of<S: Survey>(
     }
   }
 
-  claim every piece in result {
+  claim every patch in result {
     every country: Country {
       every day: Day {
-        if piece.scope.has(country, day) {
-          survey.is_right(piece.finding, owners_in(atlases, country, day))
+        if patch.scope.has(country, day) {
+          survey.is_right(patch.finding, owners_in(atlases, country, day))
         }
       }
     }
@@ -55,14 +56,14 @@ pub fn pieces_of<S: Survey>(
     }
   }
 
-  var pieces = with_findings(groups)
-  pieces.sort_by(
-    piece => (
-      piece.scope.days.first,
-      piece.scope.countries.first() else panic("a piece has a country"),
+  var patches = with_findings(groups)
+  patches.sort_by(
+    patch => (
+      patch.scope.days.first,
+      patch.scope.countries.first() else panic("a patch has a country"),
     )
   )
-  pieces
+  patches
 }
 
 // The countries that have each run.
@@ -76,20 +77,20 @@ spec fn has_run<T: Key>(groups: Groups<T>, country: Country, run: Run<T>) -> Boo
   groups.get(run) is some(countries) and countries.has(country)
 }
 
-// Makes a piece of each group, but for those that the report leaves out.
-fn with_findings<T: Key + Copy + Owned>(groups: Groups<T>) -> List<Piece<T>> {
+// Makes a patch of each group, but for those that the report leaves out.
+fn with_findings<T: Key + Copy + Owned>(groups: Groups<T>) -> List<Patch<T>> {
   spec entries = groups.entry_list()
-  claim every piece in result {
+  claim every patch in result {
     any group in entries {
-      group.key.finding == piece.finding
-        and group.key.days == piece.scope.days
-        and identical(group.value, piece.scope.countries)
+      group.key.finding == patch.finding
+        and group.key.days == patch.scope.days
+        and identical(group.value, patch.scope.countries)
     }
   }
 
   claim every country: Country {
     every day: Day {
-      result.count(piece => piece.scope.has(country, day)) == entries.count(
+      result.count(patch => patch.scope.has(country, day)) == entries.count(
         group => group.value.has(country)
           and group.key.days.has(day)
           and group.key.finding is not none
@@ -97,11 +98,11 @@ fn with_findings<T: Key + Copy + Owned>(groups: Groups<T>) -> List<Piece<T>> {
     }
   }
 
-  var pieces = List<Piece<T>>()
+  var patches = List<Patch<T>>()
   for at, entry in take groups.entry_list() {
     invariant every country: Country {
       every day: Day {
-        pieces.count(piece => piece.scope.has(country, day)) == entries[..at].count(
+        patches.count(patch => patch.scope.has(country, day)) == entries[..at].count(
           group => group.value.has(country)
             and group.key.days.has(day)
             and group.key.finding is not none
@@ -112,11 +113,11 @@ fn with_findings<T: Key + Copy + Owned>(groups: Groups<T>) -> List<Piece<T>> {
     MapEntry { key: run, value: countries } = take entry
     Run { days, finding } = take run
     if take finding is some(found) {
-      pieces.push(Piece { scope: Scope { countries, days }, finding: found })
+      patches.push(Patch { scope: Scope { countries, days }, finding: found })
     }
   }
 
-  pieces
+  patches
 }
 
 fn group_runs<S: Survey>(survey: S, atlases: [read Atlas], scope: Scope) -> Groups<S.Finding> {
