@@ -167,29 +167,27 @@ fn hash_of(days: Days, move: Move) -> u64 {
 // Cuts each zone that's partly inside these countries and partly outside.
 fn Atlas.cut_along(edit self, countries: Countries) {
   claim every country: Country { @timeline(country) == (old self).timeline(country) }
-  claim every zone in @zones { not zone.straddles(countries) }
+  claim every zone in @zones { not zone.countries.straddles(countries) }
 
   count = @zones.size
   for at in 0..count {
-    invariant every i in 0..@zones.size { at <= i < count or not @zones[i].straddles(countries) }
+    invariant every i in 0..@zones.size {
+      at <= i < count or not @zones[i].countries.straddles(countries)
+    }
 
-    if @zones[at].straddles(countries) { @cut(at, countries) }
+    if @zones[at].countries.straddles(countries) { @cut(at, countries) }
   }
-}
-
-fn Zone.straddles(self, countries: Countries) -> Bool {
-  @countries.overlaps(countries) and not @countries.is_inside(countries)
 }
 
 // Leaves a zone with only these countries, and gives its others a new zone at the end.
 fn Atlas.cut(edit self, at: Size, countries: Countries) {
   require at < @zones.size
-  proved require @zones[at].straddles(countries)
+  proved require @zones[at].countries.straddles(countries)
   claim every country: Country { @timeline(country) == (old self).timeline(country) }
   claim @zones.size == old @zones.size + 1
   claim every i in 0..@zones.size {
     if i == at or i == old @zones.size {
-      not @zones[i].straddles(countries)
+      not @zones[i].countries.straddles(countries)
     } else {
       @zones[i] == (old @zones)[i]
     }

@@ -76,6 +76,11 @@ pub fn Countries.is_inside(self, other: Countries) -> Bool {
   other.bits.has_all(@bits)
 }
 
+// Some of these countries are among the others, and some aren't.
+pub fn Countries.straddles(self, other: Countries) -> Bool {
+  @overlaps(other) and not @is_inside(other)
+}
+
 pub fn Countries.add_all(edit self, other: Countries) {
   claim every country: Country {
     @has(country) == ((old self).has(country) or other.has(country))

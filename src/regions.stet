@@ -37,6 +37,7 @@ pub fn regions_of(atlases: [read Atlas], countries: Countries) -> List<Countries
   regions
 }
 
+// Cuts each region that's partly inside the zone and partly outside.
 fn cut_along(edit regions: List<Countries>, countries: Countries, zone: Countries) {
   proved require is_partition(regions, countries)
   claim is_partition(regions, countries)
@@ -50,9 +51,7 @@ fn cut_along(edit regions: List<Countries>, countries: Countries, zone: Countrie
 
   count = regions.size
   for at in 0..count {
-    invariant every i in 0..regions.size {
-      at <= i < count or not regions[i].overlaps(zone) or regions[i].is_inside(zone)
-    }
+    invariant every i in 0..regions.size { at <= i < count or not regions[i].straddles(zone) }
 
     invariant every one: Country {
       every other: Country {
@@ -60,7 +59,7 @@ fn cut_along(edit regions: List<Countries>, countries: Countries, zone: Countrie
       }
     }
 
-    if regions[at].overlaps(zone) and not regions[at].is_inside(zone) {
+    if regions[at].straddles(zone) {
       regions.push(regions[at].without(zone))
       regions[at] = regions[at].shared_with(zone)
     }
