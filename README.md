@@ -54,7 +54,7 @@ func main() {
 | `New()` | Opens a register that takes any two capital letters. It can't tell that "UK" is a mistake for "GB", and its "everywhere" includes the unused codes. |
 | `Claim(song, owner, terms)` | Adds a share to what the owner holds. Wherever the claims then exceed the whole, the song is frozen, and all of it is disputed. |
 | `Sell(song, seller, buyer, terms)` | Moves a share. It's refused if the seller holds less, or the song is frozen, anywhere in the terms. |
-| `Withdraw(song, owner, terms)` | Gives up a share, which is how a dispute ends. |
+| `Withdraw(song, owner, terms)` | Gives up a share. Like a strike or a correction, that can end a dispute. |
 | `ClaimOnce(reference, …)`, `SellOnce(…)`, `WithdrawOnce(…)` | Make those entries with a reference, and return `Entered`, `Repeat` or `RepeatOfStruck`. A repeat is the same entry again, however its terms are written, and changes nothing. Any other use of the reference is an `ErrConflict`. |
 | `Correct(reference, share)` | Gives a standing entry another share, as if it had always had it, on past dates too. No other entry changes. So if that entry or a later one would then be not held or frozen at its turn, it's refused for that reason, and the message describes the entry. It may not leave a medley with owners of its own. |
 | `Strike(reference)` | Strikes out an entry for good, so that the song's holdings are what its other standing entries give. It's refused with `ErrHasDependents` if any of those would then be refused as not held or frozen. |

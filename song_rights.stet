@@ -230,8 +230,8 @@ export fn sell(
   receipt
 }
 
-// Gives up a share that the owner holds, throughout the terms or not at all. This is how a dispute
-// ends.
+// Gives up a share that the owner holds, throughout the terms or not at all. Like a strike or a
+// correction, that can end a dispute.
 export fn withdraw(
   edit register: Register,
   song: Str,

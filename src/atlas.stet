@@ -154,7 +154,8 @@ pub fn Atlas.apply(edit self, scope: Scope, move: Move) {
   @join_caught_up(moved, others)
 }
 
-// It takes the share to 64 binary places, so it's the same however that's written.
+// What a move adds to a zone's fingerprint, by which `join_caught_up` finds the zones that have had
+// the same moves. The share is taken to 64 binary places, so that 1/3 and 2/6 add the same.
 fn hash_of(days: Days, move: Move) -> u64 {
   share = move.share.numerator.shl(64).div_rem(move.share.denominator)
     else panic("a denominator is never zero")

@@ -132,8 +132,8 @@ func (r *Register) sell(reference *string, song, seller, buyer string, terms Ter
 	})
 }
 
-// Withdraw gives up a share that the owner holds, throughout the terms or not at all. This is how
-// a dispute ends.
+// Withdraw gives up a share that the owner holds, throughout the terms or not at all. Like a strike
+// or a correction, that can end a dispute.
 func (r *Register) Withdraw(song, owner string, terms Terms) error {
 	_, err := r.withdraw(nil, song, owner, terms)
 	return err
