@@ -87,16 +87,32 @@ pub fn Ledger.add(edit self, take entry: Entry) {
 // An entry that isn't allowed at its turn, one place where it isn't, and the holdings at that turn.
 pub data Obstacle { entry: Entry, place: Scope, atlas: Atlas }
 
-// Takes the entries in order. Fails at the first that stands and isn't allowed.
-pub fn Ledger.of(entries: [Entry]) -> Ledger fails Obstacle {
-  claim if succeeds { identical(result.entries, entries) }
+// One entry has another share, and all else is the same.
+pub spec fn with_share(entries: [Entry], at: Int, share: Fraction) -> [Entry] {
+  entry = entries.get(at) else return entries
+  entries.with_item_at(at, Entry { ..entry, move: Move { ..entry.move, share } })
+}
+
+// The replay for a correction. It enters all of the entries again, in order, with another share in
+// one of them. Fails at the first that stands and isn't allowed.
+pub fn Ledger.replay_with_share(self, corrected: Size, share: Fraction) -> Ledger fails Obstacle {
+  proved require corrected < @entries.size
+  claim if succeeds {
+    identical(result.entries, with_share(@entries, corrected, share))
+  }
+
   claim if fails {
-    every atlas: Atlas { not gives(entries, atlas) }
+    every atlas: Atlas { not gives(with_share(@entries, corrected, share), atlas) }
   }
 
   claim if fails Obstacle { entry, place, .. } {
-    entries.has(entry) and place.countries.is_inside(entry.scope.countries)
+    with_share(@entries, corrected, share).has(entry)
+      and place.countries.is_inside(entry.scope.countries)
   }
+
+  var entries = copy @entries
+  entries[corrected].move.share = share
+  prove identical(entries, with_share(@entries, corrected, share))
 
   var ledger = Ledger.empty()
   for at, entry in entries {
@@ -113,12 +129,6 @@ pub fn Ledger.of(entries: [Entry]) -> Ledger fails Obstacle {
   ledger
 }
 
-// One entry has another share, and all else is the same.
-pub spec fn with_share(entries: [Entry], at: Int, share: Fraction) -> [Entry] {
-  entry = entries.get(at) else return entries
-  entries.with_item_at(at, Entry { ..entry, move: Move { ..entry.move, share } })
-}
-
 // They're the same entries, and none that was struck has come back.
 pub spec fn are_fewer_standing(after: [Entry], before: [Entry]) -> Bool {
   after.size == before.size and every at, entry in after {
@@ -127,7 +137,7 @@ pub spec fn are_fewer_standing(after: [Entry], before: [Entry]) -> Bool {
 }
 
 // One entry is struck. Each other one that stood still does, exactly if it's allowed at its turn.
-pub spec fn is_replay(after: [Entry], before: [Entry], struck: Int) -> Bool {
+pub spec fn is_replay_without(after: [Entry], before: [Entry], struck: Int) -> Bool {
   are_fewer_standing(after, before) and every at, entry in after {
     if before[at].stands and at != struck {
       is_judged(after[..at], entry)
@@ -153,16 +163,16 @@ pub spec fn dependents_in(after: [Entry], before: [Entry], struck: Int) -> [Entr
   if is_lost { earlier + [last] } else { earlier }
 }
 
-// Takes the other standing entries again, in order, and strikes any that's no longer allowed.
-// Returns the new ledger, and those dependents.
-pub fn Ledger.without(self, struck: Size) -> (Ledger, List<Entry>) {
-  claim is_replay(result.0.entries, @entries, struck)
+// The replay for a strike. It enters the other standing entries again, in order, and strikes any
+// that's no longer allowed. Returns the new ledger, and those dependents.
+pub fn Ledger.replay_without(self, struck: Size) -> (Ledger, List<Entry>) {
+  claim is_replay_without(result.0.entries, @entries, struck)
   claim identical(result.1, dependents_in(result.0.entries, @entries, struck))
 
   var ledger = Ledger.empty(), dependents = List<Entry>()
   for at, entry in @entries {
     // Each entry so far has been judged by the holdings at its turn.
-    invariant is_replay(ledger.entries, @entries[..at], struck)
+    invariant is_replay_without(ledger.entries, @entries[..at], struck)
 
     is_taken = entry.stands and at != struck
     stands = is_taken and ledger.atlas.find_obstacle(entry.scope, entry.move) is none

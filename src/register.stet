@@ -269,10 +269,7 @@ pub fn Register.correct(edit self, reference: Str, share: Fraction) fails Refusa
   Position { song, at } = @find_standing(reference)
   if @ledger(song).entries[at].move.share.equals(share) { return }
 
-  var entries = copy @ledger(song).entries
-  entries[at].move.share = share
-  prove identical(entries, with_share(@ledger(song).entries, at, share))
-  ledger = Ledger.of(entries) catch obstacle {
+  ledger = @ledger(song).replay_with_share(at, share) catch obstacle {
     prove obstacle.entry.is_in(@world)
     cause = @explain(song, obstacle.atlas, obstacle.place, obstacle.entry.move)
     blocked = obstacle.entry.cite(song, @world)

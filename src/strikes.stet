@@ -3,7 +3,7 @@
 part lemmas/strikes
 
 import ./input { check_reference }
-import ./ledger { Entry, Ledger, dependents_are_in, dependents_in, is_replay }
+import ./ledger { Entry, Ledger, dependents_are_in, dependents_in, is_replay_without }
 import ./patches { Patch, patches_of }
 import ./places { Country, Day, Scope }
 import ./recipes { are_sources_of, is_grounded }
@@ -28,12 +28,12 @@ pub fn plan_strike(register: Register, reference: Str) -> Strike fails Refusal {
       and register.find(reference) is some(position)
       and register.entry(position).stands
       and not (register.is_medley(position.song)
-        and register.ledger(position.song).without(position.at).0.atlas.is_held()))
+        and register.ledger(position.song).replay_without(position.at).0.atlas.is_held()))
   claim if succeeds {
     spec before = register.ledger(result.song).entries
     register.find(reference) is some(position)
       and position.song == result.song
-      and is_replay(result.ledger.entries, before, position.at)
+      and is_replay_without(result.ledger.entries, before, position.at)
       and identical(result.dependents, dependents_in(result.ledger.entries, before, position.at))
   }
 
@@ -48,7 +48,7 @@ pub fn plan_strike(register: Register, reference: Str) -> Strike fails Refusal {
   check_reference(reference)
   position = register.find_standing(reference)
   song = position.song
-  (ledger, dependents) = register.ledger(song).without(position.at)
+  (ledger, dependents) = register.ledger(song).replay_without(position.at)
   if register.is_medley(song) and ledger.atlas.has_owners() {
     fail Refusal(
       :medley_or_claims,
