@@ -332,7 +332,8 @@ export fn history(register: Register, song: Str) -> List<Record> fails Refusal {
 export fn strike(edit register: Register, reference: Str) fails Refusal {
   claim if fails { identical(register, old register) }
   claim if plan_strike(old register, reference) returns planned {
-    succeeds == planned.dependents.is_empty() and (fails or planned.turns(old register, register))
+    succeeds == planned.dependents.is_empty()
+      and (fails or planned.revision.turns(old register, register))
   } else {
     fails
   }
@@ -341,11 +342,11 @@ export fn strike(edit register: Register, reference: Str) fails Refusal {
   if plan.dependents.first() is some(first) {
     fail Refusal(
       :has_dependents,
-      "\"{reference}\" is needed by the {first.cite(plan.song, register.world)}",
+      "\"{reference}\" is needed by the {first.cite(plan.revision.song, register.world)}",
     )
   }
 
-  register.replace_ledger(plan.song, take plan.ledger)
+  register.revise(take plan.revision)
 }
 
 // Strikes out an entry and all that depend on it. Returns those, as the history now gives them.
@@ -354,15 +355,16 @@ export fn strike_with_dependents(edit register: Register, reference: Str) -> Lis
   claim if fails { identical(register, old register) }
   claim if plan_strike(old register, reference) returns planned {
     succeeds
-      and planned.turns(old register, register)
-      and show_all(result, register.world, planned.song, planned.dependents)
+      and planned.revision.turns(old register, register)
+      and show_all(result, register.world, planned.revision.song, planned.dependents)
   } else {
     fails
   }
 
   plan = plan_strike(register, reference)
-  register.replace_ledger(plan.song, take plan.ledger)
-  records_of(register.world, plan.song, plan.dependents)
+  dependents = records_of(register.world, plan.revision.song, plan.dependents)
+  register.revise(take plan.revision)
+  dependents
 }
 
 // Gives a standing entry another share, as if it had always had it. It's refused if that entry or a
@@ -823,9 +825,12 @@ export fn preview(
 
   claim if succeeds {
     plan_strike(register, reference) returns planned
-      and identical(result.dependents, records_of(register.world, planned.song, planned.dependents))
+      and identical(
+        result.dependents,
+        records_of(register.world, planned.revision.song, planned.dependents),
+      )
       and every after: Register {
-        if planned.turns(register, after) {
+        if planned.revision.turns(register, after) {
           are_all_changes(result.changes, register, after, song, territory, period)
         }
       }
@@ -846,7 +851,7 @@ export fn preview(
 
     invariant every after: Register {
       every kept in changes {
-        if plan.turns(register, after) { kept.is_right(register, after, song) }
+        if plan.revision.turns(register, after) { kept.is_right(register, after, song) }
       }
     }
 
@@ -858,13 +863,13 @@ export fn preview(
 
     shown = Change.of(register.world, piece.scope, piece.finding)
     prove every after: Register {
-      if plan.turns(register, after) { shown.is_right(register, after, song) }
+      if plan.revision.turns(register, after) { shown.is_right(register, after, song) }
     }
 
     changes.push(shown)
   }
 
-  Preview { dependents: records_of(register.world, plan.song, plan.dependents), changes }
+  Preview { dependents: records_of(register.world, plan.revision.song, plan.dependents), changes }
 }
 
 // A claim can't call a function that edits, so this strikes the entry in a copy.

@@ -129,8 +129,15 @@ pub fn Ledger.replay_with_share(self, corrected: Size, share: Fraction) -> Ledge
   ledger
 }
 
+// Each entry is where it was, with the same reference, countries and days. Both replays keep those.
+pub spec fn keeps_references_and_scopes(after: [Entry], before: [Entry]) -> Bool {
+  after.size == before.size and every at, entry in after {
+    entry.reference == before[at].reference and identical(entry.scope, before[at].scope)
+  }
+}
+
 // They're the same entries, and none that was struck has come back.
-pub spec fn are_fewer_standing(after: [Entry], before: [Entry]) -> Bool {
+spec fn are_fewer_standing(after: [Entry], before: [Entry]) -> Bool {
   after.size == before.size and every at, entry in after {
     identical(entry, Entry { ..before[at], stands: entry.stands and before[at].stands })
   }

@@ -1,12 +1,12 @@
 // The register of every song.
 
-part lemmas/corrections, lemmas/register
+part revisions, lemmas/corrections, lemmas/register
 
 import ./amounts { Amounts, scaling_keeps_proportions }
 import ./atlas { Atlas }
 import ./ledger {
-  Entry, Ledger, are_fewer_standing, being_held_is_settled, gives, held_only_where_entered,
-  holdings_are_local, holdings_are_settled, with_share,
+  Entry, Ledger, being_held_is_settled, gives, held_only_where_entered, holdings_are_local,
+  holdings_are_settled, keeps_references_and_scopes, with_share,
 }
 import ./patches { Patch, patches_of }
 import ./places { Countries, Country, Day, Scope }
@@ -219,16 +219,6 @@ pub spec fn Register.is_same_but_for(self, song: Str, before: Register) -> Bool 
   }
 }
 
-// Gives a song a ledger with the same entries, of which fewer stand.
-pub fn Register.replace_ledger(edit self, song: Str, take ledger: Ledger) {
-  proved require are_fewer_standing(ledger.entries, @ledger(song).entries)
-  proved require not (@is_medley(song) and ledger.atlas.is_held())
-  claim identical(@ledger(song), old ledger) and @is_same_but_for(song, old self)
-
-  proof held_only_where_entered(ledger.entries, ledger.atlas, @world)
-  @ledgers[song] = ledger
-}
-
 // The entry stands. Either it has this share already, or with it each standing entry would be
 // allowed at its turn, and no medley would have owners.
 pub spec fn Register.can_correct(self, reference: Str, share: Fraction) -> Bool {
@@ -280,15 +270,7 @@ pub fn Register.correct(edit self, reference: Str, share: Fraction) fails Refusa
   }
 
   proof being_held_is_settled(ledger)
-  if @is_medley(song) and ledger.atlas.has_owners() {
-    fail Refusal(
-      :medley_or_claims,
-      "{song} is a medley, and correcting \"{reference}\" would give it owners of its own",
-    )
-  }
-
-  proof held_only_where_entered(ledger.entries, ledger.atlas, @world)
-  @ledgers[song] = ledger
+  @revise(@plan_revision(song, ledger, "correcting", reference))
 }
 
 // Makes a song a medley, or replaces its recipe.

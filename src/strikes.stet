@@ -8,18 +8,13 @@ import ./patches { Patch, patches_of }
 import ./places { Country, Day, Scope }
 import ./recipes { are_sources_of, is_grounded }
 import ./refusal { Refusal }
-import ./register { Register, alike_sources_pay_alike, blend_pays }
+import ./register { Position, Register, Revision, alike_sources_pay_alike, blend_pays }
 import ./runs { Survey, owners_in }
 import ./split { Split }
 import ./surveys { ChangeSurvey, Difference, pay_alike }
 
-// The ledger that the song would have, and the other entries that would be struck in it.
-pub data Strike { song: Text, ledger: Ledger, dependents: List<Entry> }
-
-// The song has the strike's ledger, and nothing else has changed.
-pub spec fn Strike.turns(self, before: Register, after: Register) -> Bool {
-  identical(after.ledger(@song), @ledger) and after.is_same_but_for(@song, before)
-}
+// The dependents are the other entries that the revision would strike.
+pub data Strike { revision: Revision, dependents: List<Entry> }
 
 pub fn plan_strike(register: Register, reference: Str) -> Strike fails Refusal {
   // It's refused only if no such entry stands, or if a medley would be left with owners.
@@ -30,15 +25,18 @@ pub fn plan_strike(register: Register, reference: Str) -> Strike fails Refusal {
       and not (register.is_medley(position.song)
         and register.ledger(position.song).replay_without(position.at).0.atlas.is_held()))
   claim if succeeds {
-    spec before = register.ledger(result.song).entries
+    spec before = register.ledger(result.revision.song).entries
     register.find(reference) is some(position)
-      and position.song == result.song
-      and is_replay_without(result.ledger.entries, before, position.at)
-      and identical(result.dependents, dependents_in(result.ledger.entries, before, position.at))
+      and position.song == result.revision.song
+      and is_replay_without(result.revision.ledger.entries, before, position.at)
+      and identical(
+        result.dependents,
+        dependents_in(result.revision.ledger.entries, before, position.at),
+      )
   }
 
   claim if succeeds {
-    not (register.is_medley(result.song) and result.ledger.atlas.is_held())
+    not (register.is_medley(result.revision.song) and result.revision.ledger.atlas.is_held())
   }
 
   claim if succeeds {
@@ -46,23 +44,10 @@ pub fn plan_strike(register: Register, reference: Str) -> Strike fails Refusal {
   }
 
   check_reference(reference)
-  position = register.find_standing(reference)
-  song = position.song
-  (ledger, dependents) = register.ledger(song).replay_without(position.at)
-  if register.is_medley(song) and ledger.atlas.has_owners() {
-    fail Refusal(
-      :medley_or_claims,
-      "{song} is a medley, and striking \"{reference}\" would give it owners of its own",
-    )
-  }
-
-  proof dependents_are_in(
-    ledger.entries,
-    register.ledger(song).entries,
-    position.at,
-    register.world,
-  )
-  Strike { song, ledger, dependents }
+  Position { song, at } = register.find_standing(reference)
+  (ledger, dependents) = register.ledger(song).replay_without(at)
+  proof dependents_are_in(ledger.entries, register.ledger(song).entries, at, register.world)
+  Strike { revision: register.plan_revision(song, ledger, "striking", reference), dependents }
 }
 
 // The song pays those shares now, and would pay the others after the strike.
@@ -76,7 +61,7 @@ pub spec fn Strike.makes(
 ) -> Bool {
   opaque
   register.pays(song, country, day, found.now) and every after: Register {
-    if @turns(register, after) { after.pays(song, country, day, found.after) }
+    if @revision.turns(register, after) { after.pays(song, country, day, found.after) }
   }
 }
 
@@ -84,7 +69,7 @@ pub spec fn Strike.makes(
 pub spec fn Strike.spares(self, register: Register, song: Str, country: Country, day: Day) -> Bool {
   opaque
   every after: Register {
-    if @turns(register, after) { register.pays_like(after, song, country, day) }
+    if @revision.turns(register, after) { register.pays_like(after, song, country, day) }
   }
 }
 
@@ -120,7 +105,7 @@ pub fn Strike.changes(
   }
 
   sources = register.sources(song)
-  changed = sources.parts.find_where(source => source.name == @song) else {
+  changed = sources.parts.find_where(source => source.name == @revision.song) else {
     prove every country: Country {
       every day: Day { @spares(register, song, country, day) }
     } by {
@@ -132,7 +117,7 @@ pub fn Strike.changes(
 
   survey = ChangeSurvey(sources, changed)
   var atlases = survey.sources.parts.map(source => register.atlas(source.name))
-  atlases.push(@ledger.atlas)
+  atlases.push(@revision.ledger.atlas)
   patches = patches_of(survey, atlases, scope)
   prove every country: Country {
     every day: Day {

@@ -12,17 +12,17 @@ proof fn spares_if_sources_pay_alike(
 ) {
   require is_grounded(register.book(), song) and are_sources_of(register.book(), song, sources)
   require every source in sources.parts {
-    source.name != strike.song
+    source.name != strike.revision.song
       or pay_alike(
-        register.owners(strike.song, country, day),
-        strike.ledger.atlas.owners(country, day),
+        register.owners(strike.revision.song, country, day),
+        strike.revision.ledger.atlas.owners(country, day),
       )
   }
 
   claim strike.spares(register, song, country, day)
 
   prove every after: Register {
-    if strike.turns(register, after) { register.pays_like(after, song, country, day) }
+    if strike.revision.turns(register, after) { register.pays_like(after, song, country, day) }
   } by {
     alike_sources_pay_alike(register, after, song, country, day, sources)
   }
@@ -42,9 +42,9 @@ proof fn survey_is_true(
   spec count = sources.parts.size
 
   require is_grounded(register.book(), song) and are_sources_of(register.book(), song, sources)
-  require sources.parts[survey.changed].name == strike.song
+  require sources.parts[survey.changed].name == strike.revision.song
   require owners.size == count + 1
-    and owners[count] == strike.ledger.atlas.owners(country, day)
+    and owners[count] == strike.revision.ledger.atlas.owners(country, day)
     and every at, source in sources.parts {
       owners[at] == register.owners(source.name, country, day)
     }
@@ -57,11 +57,14 @@ proof fn survey_is_true(
     strike.spares(register, song, country, day)
   }
 
-  prove every at, source in sources.parts { (source.name == strike.song) == (at == survey.changed) }
+  prove every at, source in sources.parts {
+    (source.name == strike.revision.song) == (at == survey.changed)
+  }
+
   if finding is some(found) {
     blend_pays(register, song, country, day, sources, owners[..count], found.now)
     prove every after: Register {
-      if strike.turns(register, after) { after.pays(song, country, day, found.after) }
+      if strike.revision.turns(register, after) { after.pays(song, country, day, found.after) }
     } by {
       blend_pays(
         after,
