@@ -4,6 +4,10 @@
 // A panic in an entry would cost the caller the whole register.
 must only panic explicitly
 
+import ./src/corrections {
+  can_correct, correction_can_be_undone, correction_stays_inside, entry_reaches, have_same_records,
+  is_corrected, plan_correction, same_records_pay_alike,
+}
 import ./src/fraction { Fraction }
 import ./src/input {
   Date, Ingredient, Period, Share, Terms, check_name, check_reference, is_made_of, is_valid_recipe,
@@ -13,10 +17,7 @@ import ./src/ledger { Entry }
 import ./src/places { Countries, Country, Day, Scope, Territory, is_code, is_code_of }
 import ./src/recipes { contains, leads_through_a_part }
 import ./src/refusal { Refusal }
-import ./src/register {
-  Receipt, Register, correction_can_be_undone, correction_stays_inside, fair_shares_agree,
-  same_records_pay_alike,
-}
+import ./src/register { Receipt, Register, fair_shares_agree }
 import ./src/shares { Payee, Shares }
 import ./src/split { Kind, Move, sale_keeps_total }
 import ./src/strikes { plan_strike }
@@ -374,13 +375,14 @@ export fn correct(edit register: Register, reference: Str, share: Share) fails R
   claim succeeds
     == (reference != ""
       and read_share(share) returns right
-      and (old register).can_correct(reference, right))
+      and can_correct(old register, reference, right))
   claim if succeeds {
-    read_share(share) returns right and register.is_corrected(old register, reference, right)
+    read_share(share) returns right and is_corrected(old register, register, reference, right)
   }
 
   check_reference(reference)
-  register.correct(reference, read_share(share))
+  plan = plan_correction(register, reference, read_share(share))
+  if take plan is some(revision) { register.revise(revision) }
 }
 
 // A claim can't call a function that edits, so this corrects the entry in a copy.
@@ -399,7 +401,7 @@ pub proof fn a_correction_changes_no_holding_elsewhere(
   country: Country,
   day: Day,
 ) {
-  require not register.reaches(reference, song, country, day)
+  require not entry_reaches(register, reference, song, country, day)
   claim if after_correction(register, reference, share) returns after {
     after.owners(song, country, day).has_same_fractions(register.owners(song, country, day))
   }
@@ -428,12 +430,12 @@ pub proof fn correcting_back_restores_everything(
   // This is just what `correct` needs in order to succeed.
   claim if after_correction(register, reference, second) returns changed
       and read_share(first) returns was {
-    reference != "" and changed.can_correct(reference, was)
+    reference != "" and can_correct(changed, reference, was)
   }
 
   claim if after_correction(register, reference, second) returns changed
       and after_correction(changed, reference, first) returns back {
-    back.has_same_records(register)
+    have_same_records(back, register)
       and back.owners(song, country, day).has_same_fractions(register.owners(song, country, day))
       and back.pays_like(register, song, country, day)
   }

@@ -119,6 +119,11 @@ pub fn Ledger.replay_with_share(self, corrected: Size, share: Fraction) -> Ledge
     invariant identical(ledger.entries, entries[..at])
 
     if entry.stands and ledger.atlas.find_obstacle(entry.scope, entry.move) is some(place) {
+      // One day of the place is enough to show that its countries are the entry's.
+      prove every country: Country {
+        if place.countries.has(country) { entry.scope.has(country, place.days.first) }
+      }
+
       proof gives_nothing_if_refused(entries, at, ledger.atlas)
       fail Obstacle { entry, place, atlas: ledger.atlas }
     }

@@ -1,13 +1,10 @@
 // The register of every song.
 
-part revisions, lemmas/corrections, lemmas/register
+part revisions, lemmas/register
 
 import ./amounts { Amounts, scaling_keeps_proportions }
 import ./atlas { Atlas }
-import ./ledger {
-  Entry, Ledger, being_held_is_settled, gives, held_only_where_entered, holdings_are_local,
-  holdings_are_settled, keeps_references_and_scopes, with_share,
-}
+import ./ledger { Entry, Ledger, held_only_where_entered, keeps_references_and_scopes }
 import ./patches { Patch, patches_of }
 import ./places { Countries, Country, Day, Scope }
 import ./recipes {
@@ -19,7 +16,6 @@ import ./runs { owners_in }
 import ./shares { Payee, Payout, Shares, blend_matches, paid_if_any_is_due, units_due }
 import ./split { Move, Part, Split }
 import ./surveys { ShareSurvey, is_reported, pay_alike }
-import ./fraction { Fraction }
 
 const unclaimed: Ledger = Ledger.empty()
 
@@ -195,7 +191,8 @@ pub fn Register.enter(
   :entered
 }
 
-fn Register.explain(self, song: Str, atlas: Atlas, place: Scope, move: Move) -> Refusal {
+// Says why these holdings don't allow the move in this place.
+pub fn Register.explain(self, song: Str, atlas: Atlas, place: Scope, move: Move) -> Refusal {
   proved require place.countries.is_inside(@world)
 
   owner = move.from else panic("nothing stands in the way of a claim")
@@ -217,60 +214,6 @@ pub spec fn Register.is_same_but_for(self, song: Str, before: Register) -> Bool 
   identical(@world, before.world) and identical(@book(), before.book()) and every other: Text {
     other == song or identical(@ledger(other), before.ledger(other))
   }
-}
-
-// The entry stands. Either it has this share already, or with it each standing entry would be
-// allowed at its turn, and no medley would have owners.
-pub spec fn Register.can_correct(self, reference: Str, share: Fraction) -> Bool {
-  opaque
-  position = @find(reference) else return false
-  entry = @entry(position)
-  entry.stands
-    and (entry.move.share.equals(share) or any atlas: Atlas {
-      gives(with_share(@ledger(position.song).entries, position.at, share), atlas)
-        and not (@is_medley(position.song) and atlas.is_held())
-    })
-}
-
-// The entry has this share now, and no other entry, song or recipe has changed. If it had the share
-// already, nothing has.
-pub spec fn Register.is_corrected(self, before: Register, reference: Str, share: Fraction) -> Bool {
-  opaque
-  position = before.find(reference) else return false
-  if before.entry(position).move.share.equals(share) { return identical(self, before) }
-  song = position.song
-  identical(@ledger(song).entries, with_share(before.ledger(song).entries, position.at, share))
-    and @is_same_but_for(song, before)
-}
-
-// The place is in the song, territory and period of the entry with this reference.
-pub spec fn Register.reaches(self, reference: Str, song: Str, country: Country, day: Day) -> Bool {
-  @find(reference) is some(position)
-    and position.song == song
-    and @entry(position).scope.has(country, day)
-}
-
-// Gives a standing entry another share, as if it had always had it. Every standing entry has to
-// remain allowed at its turn, since none of them is struck or cut down to fit.
-pub fn Register.correct(edit self, reference: Str, share: Fraction) fails Refusal {
-  claim succeeds == (old self).can_correct(reference, share)
-  claim if fails { identical(self, old self) } else { @is_corrected(old self, reference, share) }
-
-  Position { song, at } = @find_standing(reference)
-  if @ledger(song).entries[at].move.share.equals(share) { return }
-
-  ledger = @ledger(song).replay_with_share(at, share) catch obstacle {
-    prove obstacle.entry.is_in(@world)
-    cause = @explain(song, obstacle.atlas, obstacle.place, obstacle.entry.move)
-    blocked = obstacle.entry.cite(song, @world)
-    fail Refusal(
-      cause.reason,
-      "correcting \"{reference}\" to {share} would rule out the {blocked}: at its turn, {cause}",
-    )
-  }
-
-  proof being_held_is_settled(ledger)
-  @revise(@plan_revision(song, ledger, "correcting", reference))
 }
 
 // Makes a song a medley, or replaces its recipe.

@@ -1,10 +1,16 @@
 // What a strike and a correction have in common. Each replays a song's entries to plan a revision,
-// and nothing changes until the register is revised.
+// in strikes.stet or corrections.stet, and nothing changes until the register is revised.
 
 part of register
 
 // The ledger that a song would have in place of its own.
 pub data Revision { song: Text, ledger: Ledger }
+
+// The ledger is one for the song's own entries, and gives no medley owners.
+pub spec fn Revision.fits(self, register: Register) -> Bool {
+  keeps_references_and_scopes(@ledger.entries, register.ledger(@song).entries)
+    and not (register.is_medley(@song) and @ledger.atlas.is_held())
+}
 
 // The song has the revision's ledger, and nothing else has changed.
 pub spec fn Revision.turns(self, before: Register, after: Register) -> Bool {
@@ -36,11 +42,7 @@ pub fn Register.plan_revision(
 }
 
 pub fn Register.revise(edit self, take revision: Revision) {
-  proved require keeps_references_and_scopes(
-    revision.ledger.entries,
-    @ledger(revision.song).entries,
-  )
-  proved require not (@is_medley(revision.song) and revision.ledger.atlas.is_held())
+  proved require revision.fits(self)
   claim (old revision).turns(old self, self)
 
   Revision { song, ledger } = take revision

@@ -3,13 +3,13 @@
 part lemmas/strikes
 
 import ./input { check_reference }
-import ./ledger { Entry, Ledger, dependents_are_in, dependents_in, is_replay_without }
+import ./ledger { Entry, dependents_are_in, dependents_in, is_replay_without }
 import ./patches { Patch, patches_of }
 import ./places { Country, Day, Scope }
 import ./recipes { are_sources_of, is_grounded }
 import ./refusal { Refusal }
 import ./register { Position, Register, Revision, alike_sources_pay_alike, blend_pays }
-import ./runs { Survey, owners_in }
+import ./runs { owners_in }
 import ./split { Split }
 import ./surveys { ChangeSurvey, Difference, pay_alike }
 

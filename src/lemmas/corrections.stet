@@ -1,6 +1,6 @@
 // What follows from a correction changing nothing in the histories but one share.
 
-part of register
+part of corrections
 
 pub proof fn correction_stays_inside(
   before: Register,
@@ -11,20 +11,12 @@ pub proof fn correction_stays_inside(
   country: Country,
   day: Day,
 ) {
-  require after.is_corrected(before, reference, share)
-  require not before.reaches(reference, song, country, day)
+  require is_corrected(before, after, reference, share)
+  require not entry_reaches(before, reference, song, country, day)
   claim after.owners(song, country, day).has_same_fractions(before.owners(song, country, day))
 
   (was, now) = (before.ledger(song), after.ledger(song))
   holdings_are_local(now.entries, was.entries, now.atlas, was.atlas, country, day)
-}
-
-// Both have the same countries, recipes and histories.
-pub spec fn Register.has_same_records(self, other: Register) -> Bool {
-  opaque
-  identical(@world, other.world)
-    and identical(@book(), other.book())
-    and every song: Text { identical(@ledger(song).entries, other.ledger(song).entries) }
 }
 
 pub proof fn same_records_pay_alike(
@@ -34,7 +26,7 @@ pub proof fn same_records_pay_alike(
   country: Country,
   day: Day,
 ) {
-  require one.has_same_records(other)
+  require have_same_records(one, other)
   claim one.owners(song, country, day).has_same_fractions(other.owners(song, country, day))
   claim one.pays_like(other, song, country, day)
 
@@ -80,10 +72,10 @@ pub proof fn correction_can_be_undone(
   require before.find(reference) is some(found)
     and before.entry(found).stands
     and before.entry(found).move.share == first
-  require changed.is_corrected(before, reference, second)
-  claim changed.can_correct(reference, first)
+  require is_corrected(before, changed, reference, second)
+  claim can_correct(changed, reference, first)
   claim every back: Register {
-    if back.is_corrected(changed, reference, first) { back.has_same_records(before) }
+    if is_corrected(changed, back, reference, first) { have_same_records(back, before) }
   }
 
   if before.find(reference) is some(position) and not first.equals(second) {
