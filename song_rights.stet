@@ -4,24 +4,23 @@
 // A panic in an entry would cost the caller the whole register.
 must only panic explicitly
 
+import ./src/answers { Change, Piece, Preview, Record, records_of, show_all }
 import ./src/corrections {
   can_correct, correction_can_be_undone, correction_stays_inside, entry_reaches, have_same_records,
   is_corrected, plan_correction, same_records_pay_alike,
 }
-import ./src/fraction { Fraction }
 import ./src/input {
   Date, Ingredient, Period, Share, Terms, check_name, check_reference, is_made_of, is_valid_recipe,
   read_country, read_day, read_recipe, read_scope, read_share, read_world,
 }
 import ./src/ledger { Entry }
-import ./src/places { Countries, Country, Day, Scope, Territory, is_code, is_code_of }
+import ./src/places { Countries, Country, Day, Territory, is_code, is_code_of }
 import ./src/recipes { contains, leads_through_a_part }
 import ./src/refusal { Refusal }
 import ./src/register { Receipt, Register, fair_shares_agree }
 import ./src/shares { Payee, Shares }
-import ./src/split { Kind, Move, sale_keeps_total }
+import ./src/split { Move, sale_keeps_total }
 import ./src/strikes { plan_strike }
-import ./src/surveys { Difference }
 
 // Opens a register that takes any two capital letters as a country.
 export fn new_register() -> Register {
@@ -259,65 +258,6 @@ export fn withdraw(
   )
 }
 
-// An entry, as a history gives it. A claim is from nobody, and a withdrawal is to nobody.
-pub data Record {
-  kind: Kind,
-  reference: Text?,
-  song: Text,
-  from: Text?,
-  to: Text?,
-  share: Fraction,
-  territory: Territory,
-  period: Period,
-  stands: Bool,
-}
-
-spec fn Record.shows(self, world: Countries, song: Str, entry: Entry) -> Bool {
-  opaque
-  @song == song
-    and @reference == entry.reference
-    and @stands == entry.stands
-    and Move { from: @from, to: @to, share: @share } == entry.move
-    and (@kind is :claim) == (@from is none)
-    and (@kind is :sale) == (@from is not none and @to is not none)
-    and @territory.is_valid(world)
-    and @period.is_valid()
-    and every country: Country {
-      every day: Day {
-        (@territory.has(world, country) and @period.has(day)) == entry.scope.has(country, day)
-      }
-    }
-}
-
-spec fn show_all(records: [Record], world: Countries, song: Str, entries: [Entry]) -> Bool {
-  records.size == entries.size
-    and every at, record in records { record.shows(world, song, entries[at]) }
-}
-
-fn records_of(world: Countries, song: Str, entries: [Entry]) -> List<Record> {
-  proved require every entry in entries { entry.is_in(world) }
-  claim show_all(result, world, song, entries)
-
-  entries.map(entry => Record.of(world, song, entry))
-}
-
-fn Record.of(world: Countries, song: Str, entry: Entry) -> Record {
-  proved require entry.is_in(world)
-  claim result.shows(world, song, entry)
-
-  Record {
-    kind: entry.move.kind(),
-    reference: entry.reference,
-    song,
-    from: entry.move.from,
-    to: entry.move.to,
-    share: entry.move.share,
-    territory: entry.scope.countries.territory(world),
-    period: Period.of(entry.scope.days),
-    stands: entry.stands,
-  }
-}
-
 // Returns the song's accepted entries, in order.
 export fn history(register: Register, song: Str) -> List<Record> fails Refusal {
   claim succeeds == (song != "")
@@ -518,26 +458,6 @@ export fn shares_at(register: Register, song: Str, country: Str, date: Date) -> 
 
   check_name("song", song)
   register.shares(song, read_country(register.world, country), read_day(date))
-}
-
-// Countries and dates in which a song's shares are the same.
-pub data Piece { territory: Territory, period: Period, shares: Shares }
-
-spec fn Piece.has(self, world: Countries, country: Country, day: Day) -> Bool {
-  @territory.has(world, country) and @period.has(day)
-}
-
-// The piece isn't empty, and names only the register's countries. Its fractions add up to one, and
-// they're what the song pays throughout it.
-spec fn Piece.is_right(self, register: Register, song: Str) -> Bool {
-  @territory.is_valid(register.world)
-    and @period.is_valid()
-    and @shares.is_complete()
-    and every country: Country {
-      every day: Day {
-        if @has(register.world, country, day) { register.pays(song, country, day, @shares) }
-      }
-    }
 }
 
 // The report covers each place in the territory and period once, and no other.
@@ -747,43 +667,6 @@ fn pieces_for(
   listed
 }
 
-// Countries and dates in which a strike would change a song's shares in the same way.
-pub data Change { territory: Territory, period: Period, now: Shares, after: Shares }
-
-spec fn Change.has(self, world: Countries, country: Country, day: Day) -> Bool {
-  @territory.has(world, country) and @period.has(day)
-}
-
-fn Change.of(world: Countries, scope: Scope, found: Difference) -> Change {
-  proved require scope.countries.is_inside(world)
-    and any country: Country { scope.countries.has(country) }
-  claim result.now == found.now and result.after == found.after
-  claim result.territory.is_valid(world) and result.period.is_valid()
-  claim every country: Country {
-    every day: Day { result.has(world, country, day) == scope.has(country, day) }
-  }
-
-  Change {
-    territory: scope.countries.territory(world),
-    period: Period.of(scope.days),
-    now: found.now,
-    after: found.after,
-  }
-}
-
-// The change isn't empty, and its two sets of shares are what the song pays throughout it, in the
-// two registers.
-spec fn Change.is_right(self, before: Register, after: Register, song: Str) -> Bool {
-  opaque
-  @territory.is_valid(before.world) and @period.is_valid() and every country: Country {
-    every day: Day {
-      if @has(before.world, country, day) {
-        before.pays(song, country, day, @now) and after.pays(song, country, day, @after)
-      }
-    }
-  }
-}
-
 // Each place in the territory and period is in one change, or else pays the same fractions in both
 // registers. No other place is in any.
 spec fn are_all_changes(
@@ -806,9 +689,6 @@ spec fn are_all_changes(
     }
   }
 }
-
-// The dependents are just as `strike_with_dependents` would return them.
-pub data Preview { dependents: List<Record>, changes: List<Change> }
 
 // Shows what striking an entry with its dependents would do to any song, in a territory and a
 // period. The changes are joined and ordered as pieces are.

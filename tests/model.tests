@@ -4,10 +4,11 @@
 import big
 import random
 import /song_rights {
-  Piece, Record, add_claim, correct, excesses, excesses_in, history, new_register,
-  new_register_with, pieces, pieces_in, preview, remove_recipe, sell, set_medley, shares_at,
-  shortfalls, shortfalls_in, strike, strike_with_dependents, withdraw,
+  add_claim, correct, excesses, excesses_in, history, new_register, new_register_with, pieces,
+  pieces_in, preview, remove_recipe, sell, set_medley, shares_at, shortfalls, shortfalls_in, strike,
+  strike_with_dependents, withdraw,
 }
+import /src/answers { Piece, Record }
 import /src/input { Date, Ingredient, Period, Share, Terms }
 import /src/places { Territory }
 import /src/refusal { Reason, Refusal }
