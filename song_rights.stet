@@ -4,7 +4,7 @@
 // A panic in an entry would cost the caller the whole register.
 must only panic explicitly
 
-import ./src/answers { Change, Piece, Preview, Record, records_of, show_all }
+import ./src/answers { Change, Piece, Preview, Record, records_of, rows_of, show_all }
 import ./src/corrections {
   can_correct, correction_can_be_undone, correction_stays_inside, entry_reaches, have_same_records,
   is_corrected, plan_correction, same_records_pay_alike,
@@ -14,13 +14,13 @@ import ./src/input {
   read_country, read_day, read_recipe, read_scope, read_share, read_world,
 }
 import ./src/ledger { Entry }
-import ./src/places { Countries, Country, Day, Territory, is_code, is_code_of }
+import ./src/places { Countries, Country, Day, Scope, Territory, is_code, is_code_of }
 import ./src/recipes { contains, leads_through_a_part }
 import ./src/refusal { Refusal }
 import ./src/register { Receipt, Register, fair_shares_agree }
 import ./src/shares { Payee, Shares }
 import ./src/split { Move, sale_keeps_total }
-import ./src/strikes { plan_strike }
+import ./src/strikes { Strike, plan_strike }
 
 // Opens a register that takes any two capital letters as a country.
 export fn new_register() -> Register {
@@ -633,38 +633,7 @@ fn pieces_for(
 
   check_name("song", song)
   found = register.patches(song, read_scope(register.world, territory, period), payee)
-  var listed = List<Piece>()
-  for at, piece in found {
-    invariant every country: Country {
-      every day: Day {
-        listed.count(kept => kept.has(register.world, country, day))
-          == found[..at].count(done => done.scope.has(country, day))
-      }
-    }
-
-    prove every country: Country {
-      if piece.scope.countries.has(country) { register.world.has(country) }
-    } by {
-      prove found.count(other => other.scope.has(country, piece.scope.days.first)) > 0
-    }
-
-    shown = Piece {
-      territory: piece.scope.countries.territory(register.world),
-      period: Period.of(piece.scope.days),
-      shares: piece.finding,
-    }
-
-    prove every country: Country {
-      every day: Day {
-        shown.has(register.world, country, day) == piece.scope.has(country, day)
-      }
-    }
-
-    prove shown.is_right(register, song)
-    listed.push(shown)
-  }
-
-  listed
+  rows_of<Piece>(register.world, found)
 }
 
 // Each place in the territory and period is in one change, or else pays the same fractions in both
@@ -721,37 +690,32 @@ export fn preview(
   check_name("song", song)
   scope = read_scope(register.world, territory, period)
   plan = plan_strike(register, reference)
-  found = plan.changes(register, song, scope)
-  var changes = List<Change>()
-  for at, piece in found {
-    invariant every country: Country {
-      every day: Day {
-        changes.count(kept => kept.has(register.world, country, day))
-          == found[..at].count(done => done.scope.has(country, day))
-      }
-    }
+  changes = changes_for(register, song, scope, plan)
+  Preview { dependents: records_of(register.world, plan.revision.song, plan.dependents), changes }
+}
 
-    invariant every after: Register {
-      every kept in changes {
-        if plan.revision.turns(register, after) { kept.is_right(register, after, song) }
-      }
+// Returns what a strike would change in a song's shares, within the scope.
+fn changes_for(register: Register, song: Str, scope: Scope, plan: Strike) -> List<Change> {
+  proved require scope.countries.is_inside(register.world)
+  proved require any country: Country { scope.countries.has(country) }
+  claim every after: Register {
+    every change in result {
+      if plan.revision.turns(register, after) { change.is_right(register, after, song) }
     }
-
-    prove every country: Country {
-      if piece.scope.countries.has(country) { register.world.has(country) }
-    } by {
-      prove found.count(other => other.scope.has(country, piece.scope.days.first)) > 0
-    }
-
-    shown = Change.of(register.world, piece.scope, piece.finding)
-    prove every after: Register {
-      if plan.revision.turns(register, after) { shown.is_right(register, after, song) }
-    }
-
-    changes.push(shown)
   }
 
-  Preview { dependents: records_of(register.world, plan.revision.song, plan.dependents), changes }
+  claim every country: Country {
+    every day: Day {
+      times = result.count(change => change.has(register.world, country, day))
+      if scope.has(country, day) {
+        times == 1 or times == 0 and plan.spares(register, song, country, day)
+      } else {
+        times == 0
+      }
+    }
+  }
+
+  rows_of<Change>(register.world, plan.changes(register, song, scope))
 }
 
 // A claim can't call a function that edits, so this strikes the entry in a copy.

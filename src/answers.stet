@@ -4,6 +4,7 @@
 import ./fraction { Fraction }
 import ./input { Period }
 import ./ledger { Entry }
+import ./patches { Patch }
 import ./places { Countries, Country, Day, Scope, Territory }
 import ./register { Register }
 import ./shares { Shares }
@@ -69,11 +70,87 @@ fn Record.of(world: Countries, song: Str, entry: Entry) -> Record {
   }
 }
 
+// A patch as a caller gets it, which is a report's piece or a preview's change.
+pub trait Row {
+  type Finding: Owned
+
+  of(take territory: Territory, period: Period, found: Self.Finding) -> Self uses nothing
+
+  spec has(self, world: Countries, country: Country, day: Day) -> Bool
+
+  // It gives this finding, for a valid territory and period.
+  spec shows(self, world: Countries, found: Self.Finding) -> Bool
+}
+
+pub fn rows_of<R: Row + Owned>(world: Countries, patches: [Patch<R.Finding>]) -> List<R> {
+  proved require every patch in patches {
+    any country: Country { patch.scope.countries.has(country) }
+  }
+
+  proved require every country: Country {
+    every day: Day {
+      world.has(country) or patches.count(patch => patch.scope.has(country, day)) == 0
+    }
+  }
+
+  claim result.size == patches.size
+    and every at, row in result { is_row_for(row, world, patches[at]) }
+  claim every country: Country {
+    every day: Day {
+      result.count(row => row.has(world, country, day))
+        == patches.count(patch => patch.scope.has(country, day))
+    }
+  }
+
+  var rows = List<R>()
+  for at, patch in patches {
+    invariant rows.size == at and every i, row in rows { is_row_for(row, world, patches[i]) }
+    invariant every country: Country {
+      every day: Day {
+        rows.count(row => row.has(world, country, day))
+          == patches[..at].count(done => done.scope.has(country, day))
+      }
+    }
+
+    prove every country: Country {
+      if patch.scope.countries.has(country) { world.has(country) }
+    } by {
+      prove patches.count(other => other.scope.has(country, patch.scope.days.first)) > 0
+    }
+
+    row = R.of(patch.scope.countries.territory(world), Period.of(patch.scope.days), patch.finding)
+    prove is_row_for(row, world, patch)
+    rows.push(row)
+  }
+
+  rows
+}
+
+spec fn is_row_for<R: Row>(row: R, world: Countries, patch: Patch<R.Finding>) -> Bool {
+  row.shows(world, patch.finding) and every country: Country {
+    every day: Day {
+      row.has(world, country, day) == patch.scope.has(country, day)
+    }
+  }
+}
+
 // Countries and dates in which a song's shares are the same.
 pub data Piece { territory: Territory, period: Period, shares: Shares }
 
-pub spec fn Piece.has(self, world: Countries, country: Country, day: Day) -> Bool {
-  @territory.has(world, country) and @period.has(day)
+pub Piece is Row {
+  Finding = Shares
+
+  fn of(take territory: Territory, period: Period, found: Shares) -> Piece {
+    Piece { territory, period, shares: found }
+  }
+
+  spec fn has(self, world: Countries, country: Country, day: Day) -> Bool {
+    @territory.has(world, country) and @period.has(day)
+  }
+
+  spec fn shows(self, world: Countries, found: Shares) -> Bool {
+    @territory.is_valid(world) and @period.is_valid() and @shares == found
+  }
 }
 
 // The piece isn't empty, and names only the register's countries. Its fractions add up to one, and
@@ -95,8 +172,23 @@ pub data Preview { dependents: List<Record>, changes: List<Change> }
 // Countries and dates in which a strike would change a song's shares in the same way.
 pub data Change { territory: Territory, period: Period, now: Shares, after: Shares }
 
-pub spec fn Change.has(self, world: Countries, country: Country, day: Day) -> Bool {
-  @territory.has(world, country) and @period.has(day)
+pub Change is Row {
+  Finding = Difference
+
+  fn of(take territory: Territory, period: Period, found: Difference) -> Change {
+    Change { territory, period, now: found.now, after: found.after }
+  }
+
+  spec fn has(self, world: Countries, country: Country, day: Day) -> Bool {
+    @territory.has(world, country) and @period.has(day)
+  }
+
+  spec fn shows(self, world: Countries, found: Difference) -> Bool {
+    @territory.is_valid(world)
+      and @period.is_valid()
+      and @now == found.now
+      and @after == found.after
+  }
 }
 
 // The change isn't empty, and its two sets of shares are what the song pays throughout it, in the
@@ -109,22 +201,5 @@ pub spec fn Change.is_right(self, before: Register, after: Register, song: Str) 
         before.pays(song, country, day, @now) and after.pays(song, country, day, @after)
       }
     }
-  }
-}
-
-pub fn Change.of(world: Countries, scope: Scope, found: Difference) -> Change {
-  proved require scope.countries.is_inside(world)
-    and any country: Country { scope.countries.has(country) }
-  claim result.now == found.now and result.after == found.after
-  claim result.territory.is_valid(world) and result.period.is_valid()
-  claim every country: Country {
-    every day: Day { result.has(world, country, day) == scope.has(country, day) }
-  }
-
-  Change {
-    territory: scope.countries.territory(world),
-    period: Period.of(scope.days),
-    now: found.now,
-    after: found.after,
   }
 }
