@@ -4,7 +4,7 @@
 // A panic in an entry would cost the caller the whole register.
 must only panic explicitly
 
-import ./src/answers { Change, Piece, Preview, Record, records_of, rows_of, show_all }
+import ./src/answers { Piece, Preview, Record, records_of, show_all }
 import ./src/corrections {
   can_correct, correction_can_be_undone, correction_stays_inside, entry_reaches, have_same_records,
   is_corrected, plan_correction, same_records_pay_alike,
@@ -13,14 +13,15 @@ import ./src/input {
   Date, Ingredient, Period, Share, Terms, check_name, check_reference, is_made_of, is_valid_recipe,
   read_country, read_day, read_recipe, read_scope, read_share, read_world,
 }
-import ./src/places { Countries, Country, Day, Scope, Territory, is_code, is_code_of }
+import ./src/places { Countries, Country, Day, Territory, is_code, is_code_of }
 import ./src/promises { are_all_changes, covers_once, is_accepted, is_entered, shows_all_for }
 import ./src/recipes { contains, leads_through_a_part }
 import ./src/refusal { Refusal }
 import ./src/register { Receipt, Register, fair_shares_agree }
+import ./src/reports { always, changes_for, everywhere, pieces_for }
 import ./src/shares { Payee, Shares }
 import ./src/split { Move, sale_keeps_total }
-import ./src/strikes { Strike, plan_strike }
+import ./src/strikes { plan_strike }
 
 // Opens a register that takes any two capital letters as a country.
 export fn new_register() -> Register {
@@ -375,9 +376,6 @@ export fn shares_at(register: Register, song: Str, country: Str, date: Date) -> 
   register.shares(song, read_country(register.world, country), read_day(date))
 }
 
-const everywhere = Territory { is_except: true, codes: [] }
-const always = Period { first: none, last: none }
-
 // Returns pieces that cover each of the register's countries on each date once, in order of first
 // date and then of first country.
 export fn pieces(register: Register, song: Str) -> List<Piece> fails Refusal {
@@ -482,36 +480,6 @@ export fn excesses_in(
   pieces_for(register, song, territory, period, :disputed)
 }
 
-fn pieces_for(
-  register: Register,
-  song: Str,
-  territory: Territory,
-  period: Period,
-  payee: Payee?,
-) -> List<Piece> {
-  claim succeeds == (song != "" and territory.is_valid(register.world) and period.is_valid())
-  claim if succeeds {
-    every piece in result { piece.is_right(register, song) }
-  }
-
-  claim if succeeds {
-    every country: Country {
-      every day: Day {
-        times = result.count(piece => piece.has(register.world, country, day))
-        if territory.has(register.world, country) and period.has(day) {
-          register.reports(song, country, day, payee, times)
-        } else {
-          times == 0
-        }
-      }
-    }
-  }
-
-  check_name("song", song)
-  found = register.patches(song, read_scope(register.world, territory, period), payee)
-  rows_of<Piece>(register.world, found)
-}
-
 // Shows what striking an entry with its dependents would do to any song, in a territory and a
 // period. The changes are joined and ordered as pieces are.
 export fn preview(
@@ -545,30 +513,6 @@ export fn preview(
   plan = plan_strike(register, reference)
   changes = changes_for(register, song, scope, plan)
   Preview { dependents: records_of(register.world, plan.revision.song, plan.dependents), changes }
-}
-
-// Returns what a strike would change in a song's shares, within the scope.
-fn changes_for(register: Register, song: Str, scope: Scope, plan: Strike) -> List<Change> {
-  proved require scope.countries.is_inside(register.world)
-  proved require any country: Country { scope.countries.has(country) }
-  claim every after: Register {
-    every change in result {
-      if plan.revision.turns(register, after) { change.is_right(register, after, song) }
-    }
-  }
-
-  claim every country: Country {
-    every day: Day {
-      times = result.count(change => change.has(register.world, country, day))
-      if scope.has(country, day) {
-        times == 1 or times == 0 and plan.spares(register, song, country, day)
-      } else {
-        times == 0
-      }
-    }
-  }
-
-  rows_of<Change>(register.world, plan.changes(register, song, scope))
 }
 
 // A claim can't call a function that edits, so this strikes the entry in a copy.
