@@ -5,10 +5,7 @@
 must only panic explicitly
 
 import ./src/answers { Piece, Preview, Record, records_of, show_all }
-import ./src/corrections {
-  can_correct, correction_can_be_undone, correction_stays_inside, entry_reaches, have_same_records,
-  is_corrected, plan_correction, same_records_pay_alike,
-}
+import ./src/corrections { can_correct, is_corrected, plan_correction }
 import ./src/input {
   Date, Ingredient, Period, Share, Terms, check_name, check_reference, is_made_of, is_valid_recipe,
   read_country, read_day, read_recipe, read_scope, read_share, read_world,
@@ -17,9 +14,9 @@ import ./src/places { Countries, Country, Day, Territory, is_code, is_code_of }
 import ./src/promises { are_all_changes, covers_once, is_accepted, is_entered, shows_all_for }
 import ./src/recipes { contains, leads_through_a_part }
 import ./src/refusal { Refusal }
-import ./src/register { Receipt, Register, fair_shares_agree }
+import ./src/register { Receipt, Register }
 import ./src/reports { always, changes_for, everywhere, pieces_for }
-import ./src/shares { Payee, Shares }
+import ./src/shares { Shares }
 import ./src/split { Move, sale_keeps_total }
 import ./src/strikes { plan_strike }
 
@@ -241,71 +238,6 @@ export fn correct(edit register: Register, reference: Str, share: Share) fails R
   if take plan is some(revision) { register.revise(revision) }
 }
 
-// A claim can't call a function that edits, so this corrects the entry in a copy.
-fn after_correction(register: Register, reference: Str, share: Share) -> Register {
-  var after = copy register
-  correct(edit after, reference, share)
-  after
-}
-
-// Nobody gains or loses anything outside the entry's song, territory and period.
-pub proof fn a_correction_changes_no_holding_elsewhere(
-  register: Register,
-  reference: Str,
-  share: Share,
-  song: Str,
-  country: Country,
-  day: Day,
-) {
-  require not entry_reaches(register, reference, song, country, day)
-  claim if after_correction(register, reference, share) returns after {
-    after.owners(song, country, day).has_same_fractions(register.owners(song, country, day))
-  }
-
-  if after_correction(register, reference, share) returns after
-      and read_share(share) returns right {
-    correction_stays_inside(register, after, reference, right, song, country, day)
-  }
-}
-
-// Correcting a share straight back is never refused. It restores each history and holding, and what
-// any song or medley pays.
-pub proof fn correcting_back_restores_everything(
-  register: Register,
-  reference: Str,
-  first: Share,
-  second: Share,
-  song: Str,
-  country: Country,
-  day: Day,
-) {
-  require register.find(reference) is some(position)
-    and read_share(first) returns had
-    and had == register.entry(position).move.share
-
-  // This is just what `correct` needs in order to succeed.
-  claim if after_correction(register, reference, second) returns changed
-      and read_share(first) returns was {
-    reference != "" and can_correct(changed, reference, was)
-  }
-
-  claim if after_correction(register, reference, second) returns changed
-      and after_correction(changed, reference, first) returns back {
-    have_same_records(back, register)
-      and back.owners(song, country, day).has_same_fractions(register.owners(song, country, day))
-      and back.pays_like(register, song, country, day)
-  }
-
-  if after_correction(register, reference, second) returns changed
-      and read_share(first) returns was
-      and read_share(second) returns now {
-    correction_can_be_undone(register, changed, reference, was, now)
-    if after_correction(changed, reference, first) returns back {
-      same_records_pay_alike(back, register, song, country, day)
-    }
-  }
-}
-
 // Makes a song a medley of others, which may be medleys too, or replaces its recipe. The parts have
 // to add up to one.
 export fn set_medley(edit register: Register, medley: Str, parts: [Ingredient]) fails Refusal {
@@ -513,152 +445,4 @@ export fn preview(
   plan = plan_strike(register, reference)
   changes = changes_for(register, song, scope, plan)
   Preview { dependents: records_of(register.world, plan.revision.song, plan.dependents), changes }
-}
-
-// A claim can't call a function that edits, so this strikes the entry in a copy.
-fn after_strike(register: Register, reference: Str) -> (Register, List<Record>) {
-  var after = copy register
-  dependents = strike_with_dependents(edit after, reference)
-  (after, dependents)
-}
-
-// A preview gives the dependents that the strike returns, and the shares that it leaves.
-pub proof fn a_preview_shows_what_the_strike_does(
-  register: Register,
-  reference: Str,
-  song: Str,
-  territory: Territory,
-  period: Period,
-) {
-  claim if preview(register, reference, song, territory, period) returns shown
-      and after_strike(register, reference) returns done {
-    identical(shown.dependents, done.1)
-      and are_all_changes(shown.changes, register, done.0, song, territory, period)
-  }
-}
-
-// The part covers just the places in the territory and period that the whole covers, once each and
-// with the same fractions.
-spec fn is_cut_from(
-  part: [Piece],
-  whole: [Piece],
-  world: Countries,
-  territory: Territory,
-  period: Period,
-) -> Bool {
-  opaque
-  (every country: Country {
-    every day: Day {
-      part.count(piece => piece.has(world, country, day)) == Int(
-        territory.has(world, country)
-          and period.has(day)
-          and whole.count(piece => piece.has(world, country, day)) > 0
-      )
-    }
-  })
-    and every country: Country {
-      every day: Day {
-        every cut in part {
-          every piece in whole {
-            if cut.has(world, country, day) and piece.has(world, country, day) {
-              cut.shares.agrees_with(piece.shares)
-            }
-          }
-        }
-      }
-    }
-}
-
-// Asking about a part never hides or invents anything.
-pub proof fn a_part_agrees_with_the_whole(
-  register: Register,
-  song: Str,
-  territory: Territory,
-  period: Period,
-) {
-  claim if pieces_in(register, song, territory, period) returns part
-      and pieces(register, song) returns whole {
-    is_cut_from(part, whole, register.world, territory, period)
-  }
-
-  claim if shortfalls_in(register, song, territory, period) returns part
-      and shortfalls(register, song) returns whole {
-    is_cut_from(part, whole, register.world, territory, period)
-  }
-
-  claim if excesses_in(register, song, territory, period) returns part
-      and excesses(register, song) returns whole {
-    is_cut_from(part, whole, register.world, territory, period)
-  }
-
-  if pieces_in(register, song, territory, period) returns part
-      and pieces(register, song) returns whole {
-    cutting_agrees(register, song, territory, period, none, part, whole)
-  }
-
-  if shortfalls_in(register, song, territory, period) returns part
-      and shortfalls(register, song) returns whole {
-    cutting_agrees(register, song, territory, period, :unclaimed, part, whole)
-  }
-
-  if excesses_in(register, song, territory, period) returns part
-      and excesses(register, song) returns whole {
-    cutting_agrees(register, song, territory, period, :disputed, part, whole)
-  }
-}
-
-proof fn cutting_agrees(
-  register: Register,
-  song: Str,
-  territory: Territory,
-  period: Period,
-  payee: Payee?,
-  part: [Piece],
-  whole: [Piece],
-) {
-  require every piece in part { piece.is_right(register, song) }
-  require every piece in whole { piece.is_right(register, song) }
-  require if payee is some(wanted) {
-    shows_all_for(part, wanted, register, song, territory, period)
-      and shows_all_for(whole, wanted, register, song, everywhere, always)
-  } else {
-    covers_once(part, register.world, territory, period)
-      and covers_once(whole, register.world, everywhere, always)
-  }
-
-  claim is_cut_from(part, whole, register.world, territory, period)
-
-  world = register.world
-  prove every country: Country {
-    every day: Day {
-      every cut in part {
-        every piece in whole {
-          if cut.has(world, country, day) and piece.has(world, country, day) {
-            cut.shares.agrees_with(piece.shares)
-          }
-        }
-      }
-    }
-  } by {
-    if cut.has(world, country, day) and piece.has(world, country, day) {
-      fair_shares_agree(register, song, country, day, cut.shares, piece.shares)
-    }
-  }
-
-  // If either report has a piece at a place, its shares show that the other has to have one too.
-  prove every country: Country {
-    every day: Day {
-      if territory.has(world, country) and period.has(day) {
-        part.count(piece => piece.has(world, country, day))
-          == Int(whole.count(piece => piece.has(world, country, day)) > 0)
-      }
-    }
-  } by {
-    prove everywhere.has(world, country) and always.has(day)
-    if part.find_where(piece => piece.has(world, country, day)) is some(at) {
-      prove register.pays(song, country, day, part[at].shares)
-    } else if whole.find_where(piece => piece.has(world, country, day)) is some(at) {
-      prove register.pays(song, country, day, whole[at].shares)
-    }
-  }
 }

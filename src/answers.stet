@@ -5,7 +5,7 @@ import ./fraction { Fraction }
 import ./input { Period }
 import ./ledger { Entry }
 import ./patches { Patch }
-import ./places { Countries, Country, Day, Scope, Territory }
+import ./places { Countries, Country, Day, Territory }
 import ./register { Register }
 import ./shares { Shares }
 import ./split { Kind, Move }
