@@ -1,10 +1,13 @@
 // A register of who owns what fraction of each song, by territory and period. These are the
-// functions that hosts/go calls. Each checks what it's given, and leaves the rest to the register.
+// functions that hosts/go calls. Each states what it promises, and leaves the work to src/.
+// src/promises.stet defines the main terms of those promises, and src/laws.stet has the promises
+// that compare several calls.
 
 // A panic in an entry would cost the caller the whole register.
 must only panic explicitly
 
 import ./src/answers { Piece, Preview, Record, records_of, show_all }
+import ./src/atlas { sale_keeps_each_total }
 import ./src/corrections { can_correct, is_corrected, plan_correction }
 import ./src/input {
   Date, Ingredient, Period, Share, Terms, check_name, check_reference, is_made_of, is_valid_recipe,
@@ -17,7 +20,7 @@ import ./src/refusal { Refusal }
 import ./src/register { Receipt, Register }
 import ./src/reports { always, changes_for, everywhere, pieces_for }
 import ./src/shares { Shares }
-import ./src/split { Move, sale_keeps_total }
+import ./src/split { Move }
 import ./src/strikes { plan_strike }
 
 // Opens a register that takes any two capital letters as a country.
@@ -127,19 +130,7 @@ export fn sell(
   spec sale = move
   receipt =
     register.enter(song, read_scope(register.world, terms.territory, terms.period), move, reference)
-
-  prove every country: Country {
-    every day: Day {
-      register.owners(song, country, day).has_same_total((old register).owners(song, country, day))
-    }
-  } by {
-    sale_keeps_total(
-      sale,
-      (old register).owners(song, country, day),
-      register.owners(song, country, day),
-    )
-  }
-
+  proof sale_keeps_each_total(sale, (old register).atlas(song), register.atlas(song))
   receipt
 }
 

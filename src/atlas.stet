@@ -2,10 +2,12 @@
 // zone, and each zone has a timeline. A zone is cut where an entry's territory runs through it, and
 // joined to another that it catches up with, as when a claim is sent country by country.
 
+part lemmas/atlas
+
 import fnv
 import splitmix
 import ./places { Countries, Country, Day, Days, Scope }
-import ./split { Move, Split }
+import ./split { Move, Split, sale_keeps_total }
 import ./timeline { Timeline }
 
 type Zone {
