@@ -18,7 +18,7 @@ type (
 	outcome = C.song_rights_NothingOrRefusal
 
 	// A heap records what its calls allocate, and frees it all if one of them stops. It serves one
-	// call at a time, so the entries share the register's, and each question has its own.
+	// call at a time, so the changes share the register's, and each question has its own.
 	heap = C.song_rights_Heap
 )
 
@@ -107,8 +107,48 @@ func (r *Register) takeRefusal(union unsafe.Pointer) error {
 	return refusalFromC(union)
 }
 
-// ask makes a call that only reads the register.
-func (r *Register) ask(args *arguments, call func() status) error {
+// A reply is what the library gave back for a question. The union has the refusal or the answer.
+type reply struct {
+	ended     status
+	isRefusal bool
+	union     unsafe.Pointer
+}
+
+// ask makes a call that only reads the register, with a heap of its own. It lets go of the lock
+// before fromC copies the answer out of that heap, so that no change waits for the copying.
+func ask[CAnswer, Answer any](r *Register, args *arguments, fromC func(*CAnswer) Answer, call func(scratch *heap) reply) (Answer, error) {
+	var none Answer
+	scratch, err := newHeap()
+	if err != nil {
+		return none, err
+	}
+	defer freeHeap(scratch)
+
+	var got reply
+	err = r.read(args, func() status {
+		got = call(scratch)
+		return got.ended
+	})
+	if err != nil {
+		return none, err
+	}
+	if got.isRefusal {
+		return none, refusalFromC(got.union)
+	}
+	return fromC((*CAnswer)(got.union)), nil
+}
+
+// report asks a question whose answer is a list of pieces.
+func (r *Register) report(args *arguments, call func(*heap, *C.song_rights_PieceListOrRefusal) status) ([]Piece, error) {
+	return ask(r, args, piecesFromC, func(scratch *heap) reply {
+		var result C.song_rights_PieceListOrRefusal
+		ended := call(scratch, &result)
+		return reply{ended, result.kind == C.song_rights_PieceListOrRefusal_failed, unsafe.Pointer(&result.anon0)}
+	})
+}
+
+// read makes a call beside any other questions, while no change is running.
+func (r *Register) read(args *arguments, call func() status) error {
 	r.lock.RLock()
 	defer r.lock.RUnlock()
 	if err := errors.Join(r.unusable(), args.err); err != nil {

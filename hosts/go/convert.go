@@ -159,6 +159,10 @@ func rivalFromC(rival *C.song_rights_Rival) Rival {
 	return Rival{textFromC(&rival.song), textFromC(&rival.owner), fractionFromC(&rival.share)}
 }
 
+func piecesFromC(pieces *C.song_rights_PieceList) []Piece {
+	return listFromC(&pieces.data, pieces.size, pieceFromC)
+}
+
 func pieceFromC(piece *C.song_rights_Piece) Piece {
 	return Piece{territoryFromC(&piece.territory), periodFromC(&piece.period), sharesFromC(&piece.shares)}
 }

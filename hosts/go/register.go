@@ -201,45 +201,43 @@ func (r *Register) SharesAt(song, country string, date Date) (Shares, error) {
 	var args arguments
 	defer args.Unpin()
 	cSong, cCountry, cDate := args.str(song), args.str(country), dateToC(date)
-	scratch, err := newHeap()
-	if err != nil {
-		return Shares{}, err
-	}
-	defer freeHeap(scratch)
-	var result C.song_rights_SharesOrRefusal
-	err = r.ask(&args, func() status {
-		return C.song_rights_try_shares_at(scratch, r.handle, cSong, cCountry, &cDate, &result)
+	return ask(r, &args, sharesFromC, func(scratch *heap) reply {
+		var result C.song_rights_SharesOrRefusal
+		ended := C.song_rights_try_shares_at(scratch, r.handle, cSong, cCountry, &cDate, &result)
+		return reply{ended, result.kind == C.song_rights_SharesOrRefusal_failed, unsafe.Pointer(&result.anon0)}
 	})
-	if err != nil {
-		return Shares{}, err
-	}
-	if result.kind == C.song_rights_SharesOrRefusal_failed {
-		return Shares{}, refusalFromC(unsafe.Pointer(&result.anon0))
-	}
-	return sharesFromC((*C.song_rights_Shares)(unsafe.Pointer(&result.anon0))), nil
 }
 
 // Pieces returns a song's shares for each country and date, in order of first date and then of
 // first country. A piece lasts as long as its shares do, and has all the countries with those
 // shares for just those dates.
 func (r *Register) Pieces(song string) ([]Piece, error) {
-	return r.report(song, Everywhere(), Period{}, func(q question) status {
-		return C.song_rights_try_pieces(q.scratch, r.handle, q.song, q.result)
+	var args arguments
+	defer args.Unpin()
+	cSong := args.str(song)
+	return r.report(&args, func(scratch *heap, result *C.song_rights_PieceListOrRefusal) status {
+		return C.song_rights_try_pieces(scratch, r.handle, cSong, result)
 	})
 }
 
 // Shortfalls returns the pieces in which some of the song is unclaimed.
 func (r *Register) Shortfalls(song string) ([]Piece, error) {
-	return r.report(song, Everywhere(), Period{}, func(q question) status {
-		return C.song_rights_try_shortfalls(q.scratch, r.handle, q.song, q.result)
+	var args arguments
+	defer args.Unpin()
+	cSong := args.str(song)
+	return r.report(&args, func(scratch *heap, result *C.song_rights_PieceListOrRefusal) status {
+		return C.song_rights_try_shortfalls(scratch, r.handle, cSong, result)
 	})
 }
 
 // Excesses returns the pieces in which claims exceed the whole of the song, or of a part of the
 // medley.
 func (r *Register) Excesses(song string) ([]Piece, error) {
-	return r.report(song, Everywhere(), Period{}, func(q question) status {
-		return C.song_rights_try_excesses(q.scratch, r.handle, q.song, q.result)
+	var args arguments
+	defer args.Unpin()
+	cSong := args.str(song)
+	return r.report(&args, func(scratch *heap, result *C.song_rights_PieceListOrRefusal) status {
+		return C.song_rights_try_excesses(scratch, r.handle, cSong, result)
 	})
 }
 
@@ -247,22 +245,31 @@ func (r *Register) Excesses(song string) ([]Piece, error) {
 // dates and shares are joined, and they're put in order after the cut. The pieces that lie outside
 // are never worked out.
 func (r *Register) PiecesIn(song string, territory Territory, period Period) ([]Piece, error) {
-	return r.report(song, territory, period, func(q question) status {
-		return C.song_rights_try_pieces_in(q.scratch, r.handle, q.song, q.territory, q.period, q.result)
+	var args arguments
+	defer args.Unpin()
+	cSong, cTerritory, cPeriod := args.str(song), args.territory(territory), periodToC(period)
+	return r.report(&args, func(scratch *heap, result *C.song_rights_PieceListOrRefusal) status {
+		return C.song_rights_try_pieces_in(scratch, r.handle, cSong, &cTerritory, &cPeriod, result)
 	})
 }
 
 // ShortfallsIn returns a song's Shortfalls, cut as in PiecesIn.
 func (r *Register) ShortfallsIn(song string, territory Territory, period Period) ([]Piece, error) {
-	return r.report(song, territory, period, func(q question) status {
-		return C.song_rights_try_shortfalls_in(q.scratch, r.handle, q.song, q.territory, q.period, q.result)
+	var args arguments
+	defer args.Unpin()
+	cSong, cTerritory, cPeriod := args.str(song), args.territory(territory), periodToC(period)
+	return r.report(&args, func(scratch *heap, result *C.song_rights_PieceListOrRefusal) status {
+		return C.song_rights_try_shortfalls_in(scratch, r.handle, cSong, &cTerritory, &cPeriod, result)
 	})
 }
 
 // ExcessesIn returns a song's Excesses, cut as in PiecesIn.
 func (r *Register) ExcessesIn(song string, territory Territory, period Period) ([]Piece, error) {
-	return r.report(song, territory, period, func(q question) status {
-		return C.song_rights_try_excesses_in(q.scratch, r.handle, q.song, q.territory, q.period, q.result)
+	var args arguments
+	defer args.Unpin()
+	cSong, cTerritory, cPeriod := args.str(song), args.territory(territory), periodToC(period)
+	return r.report(&args, func(scratch *heap, result *C.song_rights_PieceListOrRefusal) status {
+		return C.song_rights_try_excesses_in(scratch, r.handle, cSong, &cTerritory, &cPeriod, result)
 	})
 }
 
@@ -271,20 +278,11 @@ func (r *Register) History(song string) ([]Entry, error) {
 	var args arguments
 	defer args.Unpin()
 	cSong := args.str(song)
-	scratch, err := newHeap()
-	if err != nil {
-		return nil, err
-	}
-	defer freeHeap(scratch)
-	var result C.song_rights_RecordListOrRefusal
-	err = r.ask(&args, func() status { return C.song_rights_try_history(scratch, r.handle, cSong, &result) })
-	if err != nil {
-		return nil, err
-	}
-	if result.kind == C.song_rights_RecordListOrRefusal_failed {
-		return nil, refusalFromC(unsafe.Pointer(&result.anon0))
-	}
-	return entriesFromC((*C.song_rights_RecordList)(unsafe.Pointer(&result.anon0))), nil
+	return ask(r, &args, entriesFromC, func(scratch *heap) reply {
+		var result C.song_rights_RecordListOrRefusal
+		ended := C.song_rights_try_history(scratch, r.handle, cSong, &result)
+		return reply{ended, result.kind == C.song_rights_RecordListOrRefusal_failed, unsafe.Pointer(&result.anon0)}
+	})
 }
 
 // Preview shows what StrikeWithDependents would do to a song's shares, in a territory and a period.
@@ -294,50 +292,9 @@ func (r *Register) Preview(reference, song string, territory Territory, period P
 	var args arguments
 	defer args.Unpin()
 	cReference, cSong, cTerritory, cPeriod := args.str(reference), args.str(song), args.territory(territory), periodToC(period)
-	scratch, err := newHeap()
-	if err != nil {
-		return Preview{}, err
-	}
-	defer freeHeap(scratch)
-	var result C.song_rights_PreviewOrRefusal
-	err = r.ask(&args, func() status {
-		return C.song_rights_try_preview(scratch, r.handle, cReference, cSong, &cTerritory, &cPeriod, &result)
+	return ask(r, &args, previewFromC, func(scratch *heap) reply {
+		var result C.song_rights_PreviewOrRefusal
+		ended := C.song_rights_try_preview(scratch, r.handle, cReference, cSong, &cTerritory, &cPeriod, &result)
+		return reply{ended, result.kind == C.song_rights_PreviewOrRefusal_failed, unsafe.Pointer(&result.anon0)}
 	})
-	if err != nil {
-		return Preview{}, err
-	}
-	if result.kind == C.song_rights_PreviewOrRefusal_failed {
-		return Preview{}, refusalFromC(unsafe.Pointer(&result.anon0))
-	}
-	return previewFromC((*C.song_rights_Preview)(unsafe.Pointer(&result.anon0))), nil
-}
-
-// A question holds the arguments of a call for a report.
-type question struct {
-	scratch   *heap
-	song      C.song_rights_Str
-	territory *C.song_rights_Territory
-	period    *C.song_rights_Period
-	result    *C.song_rights_PieceListOrRefusal
-}
-
-func (r *Register) report(song string, territory Territory, period Period, call func(question) status) ([]Piece, error) {
-	var args arguments
-	defer args.Unpin()
-	cSong, cTerritory, cPeriod := args.str(song), args.territory(territory), periodToC(period)
-	scratch, err := newHeap()
-	if err != nil {
-		return nil, err
-	}
-	defer freeHeap(scratch)
-	var result C.song_rights_PieceListOrRefusal
-	err = r.ask(&args, func() status { return call(question{scratch, cSong, &cTerritory, &cPeriod, &result}) })
-	if err != nil {
-		return nil, err
-	}
-	if result.kind == C.song_rights_PieceListOrRefusal_failed {
-		return nil, refusalFromC(unsafe.Pointer(&result.anon0))
-	}
-	pieces := (*C.song_rights_PieceList)(unsafe.Pointer(&result.anon0))
-	return listFromC(&pieces.data, pieces.size, pieceFromC), nil
 }
