@@ -1,33 +1,11 @@
 package songrights_test
 
 import (
-	"fmt"
 	"math/big"
 	"testing"
 
 	. "songrights"
 )
-
-var four = []string{"DE", "FR", "GB", "US"}
-
-func openWithFour(t *testing.T) *Register {
-	t.Helper()
-	register, err := NewWithCountries(four...)
-	must(t, err)
-	t.Cleanup(register.Close)
-	return register
-}
-
-func allOfItIn(territory Territory) Terms { return Terms{big.NewRat(1, 1), territory, Period{}} }
-
-func wantPieces(t *testing.T, register *Register, song string, want ...string) {
-	t.Helper()
-	pieces, err := register.Pieces(song)
-	must(t, err)
-	if fmt.Sprintf("%q", pieces) != fmt.Sprintf("%q", want) {
-		t.Errorf("%s: got %q, want %q", song, pieces, want)
-	}
-}
 
 func TestACountryOutsideTheListIsRefused(t *testing.T) {
 	register := openWithFour(t)

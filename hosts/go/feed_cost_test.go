@@ -15,23 +15,6 @@ import (
 	"songrights/internal/testheap"
 )
 
-func firstCountries(count int) (codes []string) {
-	for number := range count {
-		codes = append(codes, country(number))
-	}
-	return codes
-}
-
-var world = firstCountries(249)
-
-func openWithWorld(t *testing.T) *Register {
-	t.Helper()
-	register, err := NewWithCountries(world...)
-	must(t, err)
-	t.Cleanup(register.Close)
-	return register
-}
-
 // A layout gives the territory of each line that a feed has for some countries.
 type layout func(codes []string) []Territory
 

@@ -6,25 +6,9 @@ import (
 	"sync"
 	"sync/atomic"
 	"testing"
-	"time"
 
 	. "songrights"
 )
-
-// wantList compares a list with how its items should print.
-func wantList[T fmt.Stringer](t *testing.T, got []T, want ...string) {
-	t.Helper()
-	if fmt.Sprintf("%q", got) != fmt.Sprintf("%q", want) {
-		t.Errorf("got %q, want %q", got, want)
-	}
-}
-
-func wantHistory(t *testing.T, register *Register, song string, want ...string) {
-	t.Helper()
-	entries, err := register.History(song)
-	must(t, err)
-	wantList(t, entries, want...)
-}
 
 func TestAHistoryHasWhatWasAccepted(t *testing.T) {
 	register := openWithFour(t)
@@ -55,22 +39,6 @@ func TestASaleToOneselfIsAnEntryLikeAnyOther(t *testing.T) {
 	wantError(t, register.Correct("c1", big.NewRat(1, 3)), ErrNotHeld,
 		`not held: correcting "c1" to 1/3 would rule out the `+sale+` ("s1"): `+
 			"at its turn, Ann holds 1/3 of Tide everywhere, at all times, which is less than 1/2")
-}
-
-var july4 = On(2027, time.July, 4)
-
-// gets returns a check for the two results of a call such as ClaimOnce.
-func gets(t *testing.T, want Receipt) func(Receipt, error) {
-	return func(got Receipt, err error) {
-		t.Helper()
-		if got != want || err != nil {
-			t.Fatalf("got %q and %v, want %q", got, err, want)
-		}
-	}
-}
-
-func always(numerator, denominator int64, territory Territory) Terms {
-	return Terms{Share: big.NewRat(numerator, denominator), Territory: territory}
 }
 
 func TestAResentClaimCountsOnce(t *testing.T) {

@@ -21,8 +21,6 @@ type call struct {
 
 func (c call) run(register *Register) error { return c.on(register, c.song) }
 
-func errorOf[T any](_ T, err error) error { return err }
-
 var small = Terms{big.NewRat(1, 100), Only("DE", "JP"), Period{First: june}}
 var smallInFrance = Terms{small.Share, Only("FR"), small.Period}
 

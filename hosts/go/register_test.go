@@ -13,66 +13,6 @@ import (
 	. "songrights"
 )
 
-var (
-	june    = On(2027, time.June, 1)
-	allJune = Period{june, On(2027, time.June, 30)}
-)
-
-func open(t testing.TB) *Register {
-	t.Helper()
-	register, err := New()
-	must(t, err)
-	t.Cleanup(register.Close)
-	return register
-}
-
-func must(t testing.TB, err error) {
-	t.Helper()
-	if err != nil {
-		t.Fatal(err)
-	}
-}
-
-func worldwide(numerator, denominator int64) Terms {
-	return Terms{Share: big.NewRat(numerator, denominator), Territory: Everywhere()}
-}
-
-func wantShares(t *testing.T, register *Register, song, country string, date Date, want string) {
-	t.Helper()
-	shares, err := register.SharesAt(song, country, date)
-	must(t, err)
-	if shares.String() != want {
-		t.Errorf("%s in %s on %s: got %q, want %q", song, country, date, shares, want)
-	}
-}
-
-func wantError(t *testing.T, err, kind error, message string) {
-	t.Helper()
-	if !errors.Is(err, kind) || err.Error() != message {
-		t.Errorf("got the error %q, want %q", err, message)
-	}
-}
-
-// A cutReport is one of a register's PiecesIn, ShortfallsIn and ExcessesIn.
-type cutReport func(string, Territory, Period) ([]Piece, error)
-
-func wantCut(t *testing.T, report cutReport, song string, territory Territory, period Period, want ...string) {
-	t.Helper()
-	pieces, err := report(song, territory, period)
-	must(t, err)
-	if fmt.Sprintf("%q", pieces) != fmt.Sprintf("%q", want) {
-		t.Errorf("%s %s, %s: got %q, want %q", song, territory, period, pieces, want)
-	}
-}
-
-func total(shares Shares) *big.Rat {
-	sum := new(big.Rat).Add(shares.Unclaimed, shares.Disputed)
-	for _, holding := range shares.Payable {
-		sum.Add(sum, holding.Share)
-	}
-	return sum
-}
-
 func TestClaimDisputeWithdrawAndSell(t *testing.T) {
 	register := open(t)
 	must(t, register.Claim("tide", "Zoë", Terms{big.NewRat(1, 3), EverywhereExcept("US", "CA"), Period{First: june}}))

@@ -13,10 +13,6 @@ import (
 	. "songrights"
 )
 
-func day(number int) Date { return On(time.Date(2000, 1, 1+number, 0, 0, 0, 0, time.UTC).Date()) }
-
-func country(number int) string { return string([]byte{byte('A' + number/26), byte('A' + number%26)}) }
-
 // timed logs how long some work took, which go test -v shows.
 func timed(t *testing.T, what string, work func()) {
 	t.Helper()
@@ -190,26 +186,6 @@ func TestAMedleyOfManySongs(t *testing.T) {
 			t.Error(len(pieces), "pieces")
 		}
 	})
-}
-
-var january = Period{On(2027, time.January, 1), On(2027, time.January, 31)}
-
-// withLongMix returns a register whose "Mix" has 40 songs, and 38,726 pieces.
-func withLongMix(t *testing.T) *Register {
-	register := open(t)
-	var parts []Part
-	for s := range 40 {
-		song, writer := fmt.Sprint("song ", s), fmt.Sprint("writer ", s)
-		must(t, register.Claim(song, writer, worldwide(9, 10)))
-		for n := 39*s + 1; n <= 39*s+39; n++ {
-			first := On(time.Date(2023, 1, 1+n, 0, 0, 0, 0, time.UTC).Date())
-			terms := Terms{big.NewRat(1, 100), EverywhereExcept(country(n % 25)), Period{First: first}}
-			must(t, register.Sell(song, writer, fmt.Sprint("buyer ", n%200), terms))
-		}
-		parts = append(parts, Part{song, big.NewRat(1, 40)})
-	}
-	must(t, register.SetMedley("Mix", parts...))
-	return register
 }
 
 func TestClosingAMonthOfALongMix(t *testing.T) {

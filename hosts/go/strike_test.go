@@ -12,17 +12,6 @@ import (
 	. "songrights"
 )
 
-// wantStruck also checks that a preview of any song gives those dependents first.
-func wantStruck(t *testing.T, register *Register, reference string, want ...string) {
-	t.Helper()
-	preview, err := register.Preview(reference, "Another Song", Only("US"), allJune)
-	must(t, err)
-	wantList(t, preview.Dependents, want...)
-	dependents, err := register.StrikeWithDependents(reference)
-	must(t, err)
-	wantList(t, dependents, want...)
-}
-
 func TestASaleIsRefusedAcceptedRepeatedAndStruck(t *testing.T) {
 	register := openWithFour(t)
 	sell := func() (Receipt, error) { return register.SellOnce("s1", "Tide", "Ann", "Bo", worldwide(1, 1)) }
