@@ -12,7 +12,7 @@ import (
 )
 
 func TestAClaimThatWasPartlySoldIsCorrected(t *testing.T) {
-	register := openWithFour(t)
+	register := open(t, four...)
 	gets(t, Entered)(register.ClaimOnce("c1", "Tide", "Ann", worldwide(1, 3)))
 	gets(t, Entered)(register.SellOnce("s1", "Tide", "Ann", "Bo", Terms{big.NewRat(1, 4), Only("DE", "FR"), Period{First: june}}))
 
@@ -25,7 +25,7 @@ func TestAClaimThatWasPartlySoldIsCorrected(t *testing.T) {
 }
 
 func TestACorrectionEndsADisputeInAMedley(t *testing.T) {
-	register := openWithFour(t)
+	register := open(t, four...)
 	must(t, register.Claim("Tide", "Ann", worldwide(1, 2)))
 	gets(t, Entered)(register.ClaimOnce("c2", "Tide", "Bo", always(3, 4, Only("GB"))))
 	must(t, register.Claim("Moon", "Cy", worldwide(1, 1)))
@@ -39,7 +39,7 @@ func TestACorrectionEndsADisputeInAMedley(t *testing.T) {
 }
 
 func TestASaleAndAWithdrawalAreCorrected(t *testing.T) {
-	register := openWithFour(t)
+	register := open(t, four...)
 	must(t, register.Claim("Tide", "Ann", worldwide(1, 1)))
 	gets(t, Entered)(register.SellOnce("s1", "Tide", "Ann", "Bo", worldwide(1, 2)))
 	gets(t, Entered)(register.WithdrawOnce("w1", "Tide", "Ann", worldwide(1, 10)))
@@ -50,7 +50,7 @@ func TestASaleAndAWithdrawalAreCorrected(t *testing.T) {
 }
 
 func TestACorrectedClaimIsSentAgainAndStruck(t *testing.T) {
-	register := openWithFour(t)
+	register := open(t, four...)
 	gets(t, Entered)(register.ClaimOnce("c1", "Tide", "Ann", worldwide(1, 3)))
 	for range 2 {
 		must(t, register.Correct("c1", big.NewRat(1, 2)))
@@ -67,7 +67,7 @@ func TestACorrectedClaimIsSentAgainAndStruck(t *testing.T) {
 }
 
 func TestACorrectionThatMakesNoSenseIsRefused(t *testing.T) {
-	register := openWithFour(t)
+	register := open(t, four...)
 	gets(t, Entered)(register.ClaimOnce("c1", "Tide", "Ann", worldwide(1, 3)))
 	for message, err := range map[string]error{
 		"a share has to be more than 0 and at most 1, and 0/1 isn't": register.Correct("c1", new(big.Rat)),
@@ -82,7 +82,7 @@ func TestACorrectionThatMakesNoSenseIsRefused(t *testing.T) {
 }
 
 func TestASaleHasToBeCorrectedBeforeTheClaimThatItNeeds(t *testing.T) {
-	register := openWithFour(t)
+	register := open(t, four...)
 	gets(t, Entered)(register.ClaimOnce("c1", "Tide", "Ann", worldwide(1, 2)))
 	gets(t, Entered)(register.SellOnce("s1", "Tide", "Ann", "Bo", always(1, 2, Only("FR"))))
 
@@ -99,7 +99,7 @@ func TestASaleHasToBeCorrectedBeforeTheClaimThatItNeeds(t *testing.T) {
 }
 
 func TestCorrectingOneClaimCanFreeAnotherOfItsDependent(t *testing.T) {
-	register := openWithFour(t)
+	register := open(t, four...)
 	gets(t, Entered)(register.ClaimOnce("c1", "Tide", "Ann", worldwide(1, 2)))
 	gets(t, Entered)(register.ClaimOnce("c2", "Tide", "Ann", worldwide(1, 4)))
 	gets(t, Entered)(register.SellOnce("s1", "Tide", "Ann", "Bo", worldwide(1, 2)))
@@ -113,7 +113,7 @@ func TestCorrectingOneClaimCanFreeAnotherOfItsDependent(t *testing.T) {
 
 // Ann has enough left to double only 40 of her 80 sales.
 func TestRacingCorrectionsNeverOversell(t *testing.T) {
-	register := openWithFour(t)
+	register := open(t, four...)
 	must(t, register.Claim("Tide", "Ann", worldwide(1, 1)))
 	for number := range 80 {
 		gets(t, Entered)(register.SellOnce(fmt.Sprint(number), "Tide", "Ann", "Bo", worldwide(1, 120)))

@@ -188,7 +188,7 @@ func TestAReportOnAPartDoesNoWorkForPiecesOutsideIt(t *testing.T) {
 func TestRepeatsHistoriesCorrectionsPreviewsAndStrikesCostTheSameInAnyCatalog(t *testing.T) {
 	WithoutHeaps(t)
 	costAmong := func(songs int) int {
-		register := openWithFour(t)
+		register := open(t, four...)
 		for number := range songs {
 			song := fmt.Sprint("song ", number)
 			gets(t, Entered)(register.ClaimOnce(song, song, "ann", worldwide(1, 2)))

@@ -8,7 +8,7 @@ import (
 )
 
 func TestACountryOutsideTheListIsRefused(t *testing.T) {
-	register := openWithFour(t)
+	register := open(t, four...)
 	claim := func(territory Territory) error {
 		return register.Claim("Tide", "Ann", Terms{big.NewRat(1, 3), territory, Period{}})
 	}
@@ -37,8 +37,8 @@ func TestABadListIsRefused(t *testing.T) {
 }
 
 func TestEveryCountryByNameIsEverywhere(t *testing.T) {
-	register := openWithFour(t)
-	must(t, register.Claim("Tide", "Ann", allOfItIn(Only(four...))))
+	register := open(t, four...)
+	must(t, register.Claim("Tide", "Ann", always(1, 1, Only(four...))))
 	if short, err := register.Shortfalls("Tide"); err != nil || len(short) != 0 {
 		t.Errorf("got %v and %v", short, err)
 	}
@@ -46,15 +46,13 @@ func TestEveryCountryByNameIsEverywhere(t *testing.T) {
 	wantPieces(t, register, "Tide", "everywhere, at all times: Ann 1/2, Bo 1/2")
 
 	unlisted := open(t)
-	must(t, unlisted.Claim("Tide", "Ann", allOfItIn(Only(four...))))
+	must(t, unlisted.Claim("Tide", "Ann", always(1, 1, Only(four...))))
 	wantError(t, unlisted.Sell("Tide", "Ann", "Bo", worldwide(1, 2)), ErrNotHeld,
 		"not held: Ann holds 0 of Tide everywhere except DE, FR, GB, US, at all times, which is less than 1/2")
 }
 
 func TestTheOnlyCountryInAListIsEverywhere(t *testing.T) {
-	register, err := NewWithCountries("FR")
-	must(t, err)
-	t.Cleanup(register.Close)
+	register := open(t, "FR")
 	gets(t, Entered)(register.ClaimOnce("c1", "Tide", "Ann", always(1, 3, Only("FR"))))
 	gets(t, Repeat)(register.ClaimOnce("c1", "Tide", "Ann", worldwide(1, 3)))
 	wantPieces(t, register, "Tide", "everywhere, at all times: Ann 1/3, unclaimed 2/3")
@@ -64,13 +62,11 @@ func TestTheOnlyCountryInAListIsEverywhere(t *testing.T) {
 
 // This is README.md's advice on adding a country.
 func TestARebuildWithALongerListSpellsOutTheOldCountries(t *testing.T) {
-	register, err := NewWithCountries("DE", "FR", "GB", "JP", "US")
-	must(t, err)
-	t.Cleanup(register.Close)
+	register := open(t, "DE", "FR", "GB", "JP", "US")
 	sell := func(territory Territory) (Receipt, error) {
 		return register.SellOnce("s1", "Tide", "Ann", "Bo", always(1, 2, territory))
 	}
-	must(t, register.Claim("Tide", "Ann", allOfItIn(Only(four...))))
+	must(t, register.Claim("Tide", "Ann", always(1, 1, Only(four...))))
 	wantError(t, errorOf(sell(Everywhere())), ErrNotHeld,
 		"not held: Ann holds 0 of Tide in JP, at all times, which is less than 1/2")
 
@@ -81,10 +77,10 @@ func TestARebuildWithALongerListSpellsOutTheOldCountries(t *testing.T) {
 }
 
 func TestATerritoryIsGivenByItsShorterList(t *testing.T) {
-	register := openWithFour(t)
-	must(t, register.Claim("Tide", "Ann", allOfItIn(EverywhereExcept("DE", "US"))))
+	register := open(t, four...)
+	must(t, register.Claim("Tide", "Ann", always(1, 1, EverywhereExcept("DE", "US"))))
 	wantPieces(t, register, "Tide", "in DE US, at all times: unclaimed 1", "in FR GB, at all times: Ann 1")
-	must(t, register.Claim("Tide", "Ann", allOfItIn(Only("DE"))))
+	must(t, register.Claim("Tide", "Ann", always(1, 1, Only("DE"))))
 	wantPieces(t, register, "Tide", "everywhere except US, at all times: Ann 1", "in US, at all times: unclaimed 1")
 	wantCut(t, register.PiecesIn, "Tide", Only("DE", "FR", "GB"), Period{}, "everywhere except US, at all times: Ann 1")
 }

@@ -47,7 +47,7 @@ func wantAsCheap[T any](t *testing.T, what string, whole, split *Register, ask f
 }
 
 func withPubInAMix(t *testing.T, lines layout) *Register {
-	register := openWithWorld(t)
+	register := open(t, world...)
 	var parts []Part
 	for s := range 40 {
 		song, writer := fmt.Sprint("song ", s), fmt.Sprint("writer ", s)
@@ -120,7 +120,7 @@ func TestACatalogStaysSmallAfterClaimsByCountry(t *testing.T) {
 	}
 
 	for order, steps := range map[string][]func(*Register, string){"claims first": {claims, sales}, "sales first": {sales, claims}} {
-		register := openWithWorld(t)
+		register := open(t, world...)
 		size := testheap.BytesIn(func() {
 			for number := range songs {
 				song := fmt.Sprint("song ", number)
@@ -174,7 +174,7 @@ func sendSomeFeed(t *testing.T, register *Register, seed int64, lines layout) (c
 		case 0:
 			must(t, register.Correct("ann", big.NewRat(1, int64(3+number))))
 		case 1:
-			gets(t, Entered)(register.ClaimOnce(fmt.Sprint(number), "tide", "fay", allOfItIn(Only(codes[0]))))
+			gets(t, Entered)(register.ClaimOnce(fmt.Sprint(number), "tide", "fay", always(1, 1, Only(codes[0]))))
 			must(t, register.Strike(fmt.Sprint(number)))
 		}
 	}
@@ -185,7 +185,7 @@ func TestAnyFeedByCountryCostsOnlyItsLongerHistory(t *testing.T) {
 	WithoutHeaps(t)
 	for seed := range int64(20) {
 		var count, longerCount int
-		whole, split := openWithWorld(t), openWithWorld(t)
+		whole, split := open(t, world...), open(t, world...)
 		usual := blocksKeptBy(func() { count = sendSomeFeed(t, whole, seed, atOnce) })
 		kept := blocksKeptBy(func() { longerCount = sendSomeFeed(t, split, seed, byCountry) })
 

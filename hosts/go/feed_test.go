@@ -9,7 +9,7 @@ import (
 )
 
 func withPubByCountry(t *testing.T) *Register {
-	register := openWithFour(t)
+	register := open(t, four...)
 	must(t, register.Claim("Tide", "Ann", worldwide(1, 2)))
 	must(t, register.Sell("Tide", "Ann", "Bo", Terms{big.NewRat(1, 4), Everywhere(), Period{First: june}}))
 	for at, code := range four {
@@ -55,7 +55,7 @@ func TestClaimsByCountryAreCorrectedAndStruckOneByOne(t *testing.T) {
 }
 
 func TestStrikingOneCountrysClaimTakesAWorldwideSaleFromTheOthers(t *testing.T) {
-	register := openWithFour(t)
+	register := open(t, four...)
 	for at, code := range four {
 		gets(t, Entered)(register.ClaimOnce(fmt.Sprint("p", at+1), "Tide", "Pub", always(1, 2, Only(code))))
 	}
@@ -76,7 +76,7 @@ func TestStrikingOneCountrysClaimTakesAWorldwideSaleFromTheOthers(t *testing.T) 
 // The register can't tell that claim from one to a further third. These are README.md's remedies.
 func TestABuyerWhoAlsoClaimsIsPaidTwiceUntilThatIsPutRight(t *testing.T) {
 	paidTwice := func(claim Terms) *Register {
-		register := openWithFour(t)
+		register := open(t, four...)
 		gets(t, Entered)(register.ClaimOnce("c1", "Tide", "Ann", worldwide(1, 3)))
 		gets(t, Entered)(register.SellOnce("s1", "Tide", "Ann", "Bo", worldwide(1, 3)))
 		gets(t, Entered)(register.ClaimOnce("c2", "Tide", "Bo", claim))

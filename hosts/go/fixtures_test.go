@@ -38,30 +38,18 @@ func always(numerator, denominator int64, territory Territory) Terms {
 }
 
 func worldwide(numerator, denominator int64) Terms {
-	return Terms{Share: big.NewRat(numerator, denominator), Territory: Everywhere()}
+	return always(numerator, denominator, Everywhere())
 }
 
-func allOfItIn(territory Territory) Terms { return Terms{big.NewRat(1, 1), territory, Period{}} }
-
-func open(t testing.TB) *Register {
+// open returns a register with this list of countries, or without a list if none is given.
+func open(t *testing.T, countries ...string) (register *Register) {
 	t.Helper()
-	register, err := New()
-	must(t, err)
-	t.Cleanup(register.Close)
-	return register
-}
-
-func openWithFour(t *testing.T) *Register {
-	t.Helper()
-	register, err := NewWithCountries(four...)
-	must(t, err)
-	t.Cleanup(register.Close)
-	return register
-}
-
-func openWithWorld(t *testing.T) *Register {
-	t.Helper()
-	register, err := NewWithCountries(world...)
+	var err error
+	if len(countries) == 0 {
+		register, err = New()
+	} else {
+		register, err = NewWithCountries(countries...)
+	}
 	must(t, err)
 	t.Cleanup(register.Close)
 	return register

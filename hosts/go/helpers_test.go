@@ -65,9 +65,7 @@ func wantPieces(t *testing.T, register *Register, song string, want ...string) {
 	t.Helper()
 	pieces, err := register.Pieces(song)
 	must(t, err)
-	if fmt.Sprintf("%q", pieces) != fmt.Sprintf("%q", want) {
-		t.Errorf("%s: got %q, want %q", song, pieces, want)
-	}
+	wantList(t, pieces, want...)
 }
 
 // A cutReport is one of a register's PiecesIn, ShortfallsIn and ExcessesIn.
@@ -77,9 +75,7 @@ func wantCut(t *testing.T, report cutReport, song string, territory Territory, p
 	t.Helper()
 	pieces, err := report(song, territory, period)
 	must(t, err)
-	if fmt.Sprintf("%q", pieces) != fmt.Sprintf("%q", want) {
-		t.Errorf("%s %s, %s: got %q, want %q", song, territory, period, pieces, want)
-	}
+	wantList(t, pieces, want...)
 }
 
 // wantStruck also checks that a preview of any song gives those dependents first.

@@ -11,8 +11,8 @@ import (
 )
 
 func TestAHistoryHasWhatWasAccepted(t *testing.T) {
-	register := openWithFour(t)
-	must(t, register.Claim("Tide", "Ann", allOfItIn(Only("GB", "FR", "DE"))))
+	register := open(t, four...)
+	must(t, register.Claim("Tide", "Ann", always(1, 1, Only("GB", "FR", "DE"))))
 	must(t, register.Sell("Tide", "Ann", "Bo", Terms{big.NewRat(2, 4), EverywhereExcept("US", "GB"), allJune}))
 	must(t, register.Withdraw("Tide", "Ann", Terms{big.NewRat(1, 3), Only("FR"), Period{First: june}}))
 	must(t, register.SetMedley("Mix", Part{"Tide", big.NewRat(1, 1)}))
@@ -26,7 +26,7 @@ func TestAHistoryHasWhatWasAccepted(t *testing.T) {
 }
 
 func TestASaleToOneselfIsAnEntryLikeAnyOther(t *testing.T) {
-	register := openWithFour(t)
+	register := open(t, four...)
 	gets(t, Entered)(register.ClaimOnce("c1", "Tide", "Ann", worldwide(1, 2)))
 	wantError(t, register.Sell("Tide", "Ann", "Ann", worldwide(3, 4)), ErrNotHeld,
 		"not held: Ann holds 1/2 of Tide everywhere, at all times, which is less than 3/4")
@@ -42,7 +42,7 @@ func TestASaleToOneselfIsAnEntryLikeAnyOther(t *testing.T) {
 }
 
 func TestAResentClaimCountsOnce(t *testing.T) {
-	register := openWithFour(t)
+	register := open(t, four...)
 	notUS, spelledOut := always(1, 4, EverywhereExcept("US")), always(1, 4, Only("GB", "FR", "DE"))
 	gets(t, Entered)(register.ClaimOnce("c1", "Tide", "Ann", notUS))
 	gets(t, Repeat)(register.ClaimOnce("c1", "Tide", "Ann", spelledOut))
@@ -62,7 +62,7 @@ func TestAResentClaimCountsOnce(t *testing.T) {
 
 // A feed with a blank in it mustn't lose the protection of a reference unnoticed.
 func TestABadReferenceIsRefused(t *testing.T) {
-	register := openWithFour(t)
+	register := open(t, four...)
 	all := worldwide(1, 1)
 	must(t, register.Claim("Tide", "Ann", all))
 	for reference, message := range map[string]string{"": "the reference is empty", "\xff": `"\xff" isn't UTF-8`} {
@@ -73,7 +73,7 @@ func TestABadReferenceIsRefused(t *testing.T) {
 }
 
 func TestRacingFeedsCountEachReferenceOnce(t *testing.T) {
-	register := openWithFour(t)
+	register := open(t, four...)
 	var entered atomic.Int64
 	var callers sync.WaitGroup
 	for range 8 {

@@ -49,7 +49,7 @@ func TestMedleys(t *testing.T) {
 }
 
 func TestAMistakenMedleyCanBeClaimedOnceItsRecipeIsRemoved(t *testing.T) {
-	register := openWithFour(t)
+	register := open(t, four...)
 	must(t, register.Claim("Tide", "Ann", worldwide(1, 1)))
 	must(t, register.SetMedley("Moon", Part{"Tide", big.NewRat(1, 1)}))
 	must(t, register.SetMedley("Mix", Part{"Moon", big.NewRat(1, 3)}, Part{"Tide", big.NewRat(2, 3)}))
@@ -64,7 +64,7 @@ func TestAMistakenMedleyCanBeClaimedOnceItsRecipeIsRemoved(t *testing.T) {
 }
 
 func TestARemovedRecipeNoLongerMakesACircle(t *testing.T) {
-	register := openWithFour(t)
+	register := open(t, four...)
 	all := big.NewRat(1, 1)
 	must(t, register.SetMedley("Moon", Part{"Tide", all}))
 	wantError(t, register.SetMedley("Tide", Part{"Moon", all}), ErrCircular, "circular: Tide would contain itself")
@@ -84,9 +84,7 @@ func TestReports(t *testing.T) {
 		t.Helper()
 		pieces, err := report("tide")
 		must(t, err)
-		if fmt.Sprintf("%q", pieces) != fmt.Sprintf("%q", want) {
-			t.Errorf("got %q, want %q", pieces, want)
-		}
+		wantList(t, pieces, want...)
 		_, err = report("")
 		wantError(t, err, ErrInvalid, "invalid: the song has no name")
 	}
@@ -96,7 +94,7 @@ func TestReports(t *testing.T) {
 }
 
 func TestAReportIsCutAndThenJoined(t *testing.T) {
-	register := openWithFour(t)
+	register := open(t, four...)
 	march := On(2027, time.March, 1)
 	must(t, register.Claim("Tide", "Ann", Terms{big.NewRat(1, 2), Only("DE"), Period{First: On(2027, time.January, 1)}}))
 	must(t, register.Claim("Tide", "Ann", Terms{big.NewRat(1, 2), Only("FR"), Period{First: march}}))
@@ -117,7 +115,7 @@ func TestAReportIsCutAndThenJoined(t *testing.T) {
 }
 
 func TestAnExcessOnTheLastDayOfAMonth(t *testing.T) {
-	register := openWithFour(t)
+	register := open(t, four...)
 	must(t, register.Claim("Tide", "Ann", worldwide(1, 1)))
 	must(t, register.Claim("Tide", "Bo", Terms{big.NewRat(1, 4), Only("GB"), Period{First: allJune.Last}}))
 

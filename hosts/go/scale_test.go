@@ -42,7 +42,7 @@ func TestALargeCatalog(t *testing.T) {
 
 func TestALargeCatalogIsSentAgainAndStruck(t *testing.T) {
 	const songs = 100_000
-	register := openWithFour(t)
+	register := open(t, four...)
 	send := func(want Receipt) {
 		check := gets(t, want)
 		for number := range songs {
@@ -75,7 +75,7 @@ func TestALargeCatalogIsSentAgainAndStruck(t *testing.T) {
 
 func TestSharesAreCorrectedInALargeCatalog(t *testing.T) {
 	const songs = 100_000
-	register := openWithFour(t)
+	register := open(t, four...)
 	for number := range songs {
 		for _, owner := range []string{"Ann", "Bo", "Cy"} {
 			gets(t, Entered)(register.ClaimOnce(fmt.Sprint(owner, number), fmt.Sprint("song ", number), owner, worldwide(1, 3)))

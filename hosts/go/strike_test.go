@@ -13,7 +13,7 @@ import (
 )
 
 func TestASaleIsRefusedAcceptedRepeatedAndStruck(t *testing.T) {
-	register := openWithFour(t)
+	register := open(t, four...)
 	sell := func() (Receipt, error) { return register.SellOnce("s1", "Tide", "Ann", "Bo", worldwide(1, 1)) }
 	wantError(t, errorOf(sell()), ErrNotHeld, "not held: Ann holds 0 of Tide everywhere, at all times, which is less than 1")
 	gets(t, Entered)(register.ClaimOnce("c1", "Tide", "Ann", worldwide(1, 1)))
@@ -28,7 +28,7 @@ func TestASaleIsRefusedAcceptedRepeatedAndStruck(t *testing.T) {
 }
 
 func TestAFalseClaimThatWasSoldOn(t *testing.T) {
-	register := openWithFour(t)
+	register := open(t, four...)
 	sale := Terms{big.NewRat(1, 2), Only("DE", "FR"), Period{First: june}}
 	gets(t, Entered)(register.ClaimOnce("c1", "Tide", "Fay", worldwide(1, 1)))
 	gets(t, Entered)(register.SellOnce("s1", "Tide", "Fay", "Bo", sale))
@@ -51,7 +51,7 @@ func TestAFalseClaimThatWasSoldOn(t *testing.T) {
 }
 
 func TestADependentIsStruckWholeAndALaterClaimDoesNotSaveIt(t *testing.T) {
-	register := openWithFour(t)
+	register := open(t, four...)
 	gets(t, Entered)(register.ClaimOnce("c1", "Tide", "Ann", always(1, 2, Only("DE"))))
 	gets(t, Entered)(register.ClaimOnce("c2", "Tide", "Ann", always(1, 2, EverywhereExcept("DE"))))
 	gets(t, Entered)(register.SellOnce("s1", "Tide", "Ann", "Bo", always(1, 4, Only("DE", "FR"))))
@@ -66,7 +66,7 @@ func TestADependentIsStruckWholeAndALaterClaimDoesNotSaveIt(t *testing.T) {
 }
 
 func TestASaleDependsOnTheWithdrawalThatEndedADispute(t *testing.T) {
-	register := openWithFour(t)
+	register := open(t, four...)
 	gets(t, Entered)(register.ClaimOnce("c1", "Tide", "Ann", worldwide(1, 1)))
 	gets(t, Entered)(register.ClaimOnce("c2", "Tide", "Bo", always(1, 4, Only("GB"))))
 	gets(t, Entered)(register.WithdrawOnce("w1", "Tide", "Bo", always(1, 4, Only("GB"))))
@@ -81,7 +81,7 @@ func TestASaleDependsOnTheWithdrawalThatEndedADispute(t *testing.T) {
 }
 
 func TestAStrikeNeverGivesAMedleyOwners(t *testing.T) {
-	register := openWithFour(t)
+	register := open(t, four...)
 	gets(t, Entered)(register.ClaimOnce("c1", "Moon", "Ann", worldwide(1, 1)))
 	gets(t, Entered)(register.WithdrawOnce("w1", "Moon", "Ann", worldwide(1, 1)))
 	must(t, register.Claim("Tide", "Bo", worldwide(1, 1)))
@@ -101,7 +101,7 @@ func TestAStrikeNeverGivesAMedleyOwners(t *testing.T) {
 }
 
 func TestAPreviewOfAMonthOfAMedley(t *testing.T) {
-	register := openWithFour(t)
+	register := open(t, four...)
 	rival := Terms{big.NewRat(3, 4), Only("FR", "GB"), Period{First: On(2027, time.June, 15)}}
 	gets(t, Entered)(register.ClaimOnce("c1", "Tide", "Ann", worldwide(1, 2)))
 	gets(t, Entered)(register.ClaimOnce("c2", "Tide", "Bo", rival))
@@ -124,7 +124,7 @@ func TestAPreviewOfAMonthOfAMedley(t *testing.T) {
 }
 
 func TestAPreviewListsEachRivalOnceThoughAMedleyHasTheirSongTwice(t *testing.T) {
-	register := openWithFour(t)
+	register := open(t, four...)
 	must(t, register.Claim("Tide", "Ann", worldwide(1, 1)))
 	gets(t, Entered)(register.ClaimOnce("c2", "Tide", "Bo", always(1, 4, Only("GB"))))
 	must(t, register.Claim("Moon", "Cy", worldwide(1, 1)))
@@ -139,7 +139,7 @@ func TestAPreviewListsEachRivalOnceThoughAMedleyHasTheirSongTwice(t *testing.T) 
 }
 
 func TestAPreviewIsRefusedWhereAStrikeOrAReportWouldBe(t *testing.T) {
-	register := openWithFour(t)
+	register := open(t, four...)
 	gets(t, Entered)(register.ClaimOnce("c1", "Tide", "Ann", worldwide(1, 2)))
 	gets(t, Entered)(register.ClaimOnce("c2", "Tide", "Bo", worldwide(1, 2)))
 	must(t, register.Strike("c2"))
@@ -156,7 +156,7 @@ func TestAPreviewIsRefusedWhereAStrikeOrAReportWouldBe(t *testing.T) {
 }
 
 func TestRacingStrikesAndRepeatsLeaveAnEntryStruckOnce(t *testing.T) {
-	register := openWithFour(t)
+	register := open(t, four...)
 	must(t, register.Claim("Tide", "Ann", worldwide(1, 2)))
 	var struck atomic.Int64
 	var callers sync.WaitGroup
