@@ -1,11 +1,8 @@
 package songrights_test
 
 import (
-	"errors"
 	"fmt"
 	"math/big"
-	"sync"
-	"sync/atomic"
 	"testing"
 
 	. "songrights"
@@ -118,24 +115,13 @@ func TestRacingCorrectionsNeverOversell(t *testing.T) {
 	for number := range 80 {
 		gets(t, Entered)(register.SellOnce(fmt.Sprint(number), "Tide", "Ann", "Bo", worldwide(1, 120)))
 	}
-	var corrected atomic.Int64
-	var callers sync.WaitGroup
-	for caller := range 8 {
-		callers.Add(1)
-		go func() {
-			defer callers.Done()
-			for number := range 10 {
-				if err := register.Correct(fmt.Sprint(10*caller+number), big.NewRat(1, 60)); err == nil {
-					corrected.Add(1)
-				} else if !errors.Is(err, ErrNotHeld) {
-					t.Error(err)
-				}
-			}
-		}()
-	}
-	callers.Wait()
-	if corrected.Load() != 40 {
-		t.Errorf("%d corrections went through", corrected.Load())
+	corrected := race(10, func(caller, number int) bool {
+		err := register.Correct(fmt.Sprint(10*caller+number), big.NewRat(1, 60))
+		allowOnly(t, err, ErrNotHeld)
+		return err == nil
+	})
+	if corrected != 40 {
+		t.Errorf("%d corrections went through", corrected)
 	}
 	wantPieces(t, register, "Tide", "everywhere, at all times: Bo 1")
 }

@@ -6,6 +6,8 @@ import (
 	"errors"
 	"fmt"
 	"math/big"
+	"sync"
+	"sync/atomic"
 	"testing"
 
 	. "songrights"
@@ -95,4 +97,31 @@ func total(shares Shares) *big.Rat {
 		sum.Add(sum, holding.Share)
 	}
 	return sum
+}
+
+// race has eight callers each make some attempts at the same time, and counts those that went through.
+func race(attempts int, attempt func(caller, number int) bool) int {
+	var count atomic.Int64
+	var callers sync.WaitGroup
+	for caller := range 8 {
+		callers.Add(1)
+		go func() {
+			defer callers.Done()
+			for number := range attempts {
+				if attempt(caller, number) {
+					count.Add(1)
+				}
+			}
+		}()
+	}
+	callers.Wait()
+	return int(count.Load())
+}
+
+// allowOnly checks that a call succeeded or was refused for this reason. Any goroutine may use it.
+func allowOnly(t *testing.T, err, reason error) {
+	t.Helper()
+	if err != nil && !errors.Is(err, reason) {
+		t.Error(err)
+	}
 }

@@ -3,8 +3,6 @@ package songrights_test
 import (
 	"fmt"
 	"math/big"
-	"sync"
-	"sync/atomic"
 	"testing"
 
 	. "songrights"
@@ -74,25 +72,15 @@ func TestABadReferenceIsRefused(t *testing.T) {
 
 func TestRacingFeedsCountEachReferenceOnce(t *testing.T) {
 	register := open(t, four...)
-	var entered atomic.Int64
-	var callers sync.WaitGroup
-	for range 8 {
-		callers.Add(1)
-		go func() {
-			defer callers.Done()
-			for number := range 200 {
-				receipt, err := register.ClaimOnce(fmt.Sprint(number), "Tide", "Ann", worldwide(1, 400))
-				if receipt == Entered {
-					entered.Add(1)
-				} else if receipt != Repeat {
-					t.Errorf("got %q and %v", receipt, err)
-				}
-			}
-		}()
-	}
-	callers.Wait()
-	if entered.Load() != 200 {
-		t.Errorf("%d of 200 claims were entered", entered.Load())
+	entered := race(200, func(_, number int) bool {
+		receipt, err := register.ClaimOnce(fmt.Sprint(number), "Tide", "Ann", worldwide(1, 400))
+		if receipt != Entered && receipt != Repeat {
+			t.Errorf("got %q and %v", receipt, err)
+		}
+		return receipt == Entered
+	})
+	if entered != 200 {
+		t.Errorf("%d of 200 claims were entered", entered)
 	}
 	wantPieces(t, register, "Tide", "everywhere, at all times: Ann 1/2, unclaimed 1/2")
 }

@@ -1,12 +1,9 @@
 package songrights_test
 
 import (
-	"errors"
 	"fmt"
 	"math/big"
 	"reflect"
-	"sync"
-	"sync/atomic"
 	"testing"
 	"time"
 
@@ -188,27 +185,16 @@ func TestRacingSalesNeverOversell(t *testing.T) {
 	register := open(t)
 	must(t, register.Claim("tide", "ann", worldwide(1, 1)))
 
-	var sold atomic.Int64
-	var callers sync.WaitGroup
-	for caller := range 8 {
-		callers.Add(1)
-		go func() {
-			defer callers.Done()
-			for range 100 {
-				if err := register.Sell("tide", "ann", fmt.Sprint("buyer ", caller), worldwide(1, 500)); err == nil {
-					sold.Add(1)
-				} else if !errors.Is(err, ErrNotHeld) {
-					t.Error(err)
-				}
-				shares, err := register.SharesAt("tide", "FR", june)
-				if err != nil || total(shares).RatString() != "1" || shares.Unclaimed.Sign() != 0 || shares.Disputed.Sign() != 0 {
-					t.Errorf("got %v and %v", shares, err)
-				}
-			}
-		}()
-	}
-	callers.Wait()
-	if sold.Load() != 500 {
-		t.Errorf("%d sales of 1/500 went through", sold.Load())
+	sold := race(100, func(caller, _ int) bool {
+		refusal := register.Sell("tide", "ann", fmt.Sprint("buyer ", caller), worldwide(1, 500))
+		allowOnly(t, refusal, ErrNotHeld)
+		shares, err := register.SharesAt("tide", "FR", june)
+		if err != nil || total(shares).RatString() != "1" || shares.Unclaimed.Sign() != 0 || shares.Disputed.Sign() != 0 {
+			t.Errorf("got %v and %v", shares, err)
+		}
+		return refusal == nil
+	})
+	if sold != 500 {
+		t.Errorf("%d sales of 1/500 went through", sold)
 	}
 }

@@ -1,11 +1,8 @@
 package songrights_test
 
 import (
-	"errors"
 	"fmt"
 	"math/big"
-	"sync"
-	"sync/atomic"
 	"testing"
 	"time"
 
@@ -158,31 +155,18 @@ func TestAPreviewIsRefusedWhereAStrikeOrAReportWouldBe(t *testing.T) {
 func TestRacingStrikesAndRepeatsLeaveAnEntryStruckOnce(t *testing.T) {
 	register := open(t, four...)
 	must(t, register.Claim("Tide", "Ann", worldwide(1, 2)))
-	var struck atomic.Int64
-	var callers sync.WaitGroup
-	for range 8 {
-		callers.Add(1)
-		go func() {
-			defer callers.Done()
-			for number := range 100 {
-				reference := fmt.Sprint(number)
-				if _, err := register.ClaimOnce(reference, "Tide", "Fay", worldwide(1, 4)); err != nil {
-					t.Error(err)
-				}
-				if _, err := register.Preview(reference, "Tide", Everywhere(), allJune); err != nil && !errors.Is(err, ErrInvalid) {
-					t.Error(err)
-				}
-				if err := register.Strike(reference); err == nil {
-					struck.Add(1)
-				} else if !errors.Is(err, ErrInvalid) {
-					t.Error(err)
-				}
-			}
-		}()
-	}
-	callers.Wait()
-	if struck.Load() != 100 {
-		t.Errorf("%d strikes of 100 claims went through", struck.Load())
+	struck := race(100, func(_, number int) bool {
+		reference := fmt.Sprint(number)
+		if _, err := register.ClaimOnce(reference, "Tide", "Fay", worldwide(1, 4)); err != nil {
+			t.Error(err)
+		}
+		allowOnly(t, errorOf(register.Preview(reference, "Tide", Everywhere(), allJune)), ErrInvalid)
+		err := register.Strike(reference)
+		allowOnly(t, err, ErrInvalid)
+		return err == nil
+	})
+	if struck != 100 {
+		t.Errorf("%d strikes of 100 claims went through", struck)
 	}
 	wantPieces(t, register, "Tide", "everywhere, at all times: Ann 1/2, unclaimed 1/2")
 }
