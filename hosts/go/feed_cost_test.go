@@ -48,17 +48,7 @@ func wantAsCheap[T any](t *testing.T, what string, whole, split *Register, ask f
 
 func withPubInAMix(t *testing.T, lines layout) *Register {
 	register := open(t, world...)
-	var parts []Part
-	for s := range 40 {
-		song, writer := fmt.Sprint("song ", s), fmt.Sprint("writer ", s)
-		must(t, register.Claim(song, writer, worldwide(9, 10)))
-		for i := 39 * s; i <= 39*s+38; i++ {
-			first := On(time.Date(2023, 1, 1+i, 0, 0, 0, 0, time.UTC).Date())
-			must(t, register.Sell(song, writer, fmt.Sprint("buyer ", i), Terms{big.NewRat(1, 100), Everywhere(), Period{First: first}}))
-		}
-		parts = append(parts, Part{song, big.NewRat(1, 40)})
-	}
-	must(t, register.SetMedley("Mix", parts...))
+	enterMix(t, register, 0, func(number int) (string, Territory) { return fmt.Sprint("buyer ", number), Everywhere() })
 	for _, territory := range lines(world) {
 		must(t, register.Claim("song 0", "Pub", always(1, 10, territory)))
 	}

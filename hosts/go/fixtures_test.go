@@ -55,20 +55,30 @@ func open(t *testing.T, countries ...string) (register *Register) {
 	return register
 }
 
-// withLongMix returns a register whose "Mix" has 40 songs, and 38,726 pieces.
-func withLongMix(t *testing.T) *Register {
-	register := open(t)
+// enterMix makes "Mix" of 40 songs. Each has a writer, who claims 9/10 and then makes 39 sales of
+// 1/100. The sales are numbered through the whole mix from first, and each starts that many days
+// after 2023-01-01.
+func enterMix(t *testing.T, register *Register, first int, deal func(number int) (buyer string, territory Territory)) {
 	var parts []Part
 	for s := range 40 {
 		song, writer := fmt.Sprint("song ", s), fmt.Sprint("writer ", s)
 		must(t, register.Claim(song, writer, worldwide(9, 10)))
-		for n := 39*s + 1; n <= 39*s+39; n++ {
-			first := On(time.Date(2023, 1, 1+n, 0, 0, 0, 0, time.UTC).Date())
-			terms := Terms{big.NewRat(1, 100), EverywhereExcept(country(n % 25)), Period{First: first}}
-			must(t, register.Sell(song, writer, fmt.Sprint("buyer ", n%200), terms))
+		for sale := range 39 {
+			number := first + 39*s + sale
+			buyer, territory := deal(number)
+			start := On(time.Date(2023, 1, 1+number, 0, 0, 0, 0, time.UTC).Date())
+			must(t, register.Sell(song, writer, buyer, Terms{big.NewRat(1, 100), territory, Period{First: start}}))
 		}
 		parts = append(parts, Part{song, big.NewRat(1, 40)})
 	}
 	must(t, register.SetMedley("Mix", parts...))
+}
+
+// withLongMix returns a register whose "Mix" has 38,726 pieces.
+func withLongMix(t *testing.T) *Register {
+	register := open(t)
+	enterMix(t, register, 1, func(number int) (string, Territory) {
+		return fmt.Sprint("buyer ", number%200), EverywhereExcept(country(number % 25))
+	})
 	return register
 }

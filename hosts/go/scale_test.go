@@ -21,11 +21,12 @@ func timed(t *testing.T, what string, work func()) {
 	t.Log(what, "took", time.Since(start).Round(time.Millisecond))
 }
 
+const catalogSize = 100_000
+
 func TestALargeCatalog(t *testing.T) {
-	const songs = 100_000
 	register := open(t)
 	timed(t, "400,000 entries", func() {
-		for number := range songs {
+		for number := range catalogSize {
 			song := fmt.Sprint("song ", number)
 			must(t, register.Claim(song, "ann", Terms{big.NewRat(1, 3), EverywhereExcept("US", "CA"), Period{First: june}}))
 			must(t, register.Claim(song, "bo", worldwide(1, 2)))
@@ -34,71 +35,56 @@ func TestALargeCatalog(t *testing.T) {
 		}
 	})
 	timed(t, "100,000 questions", func() {
-		for number := range songs {
+		for number := range catalogSize {
 			wantShares(t, register, fmt.Sprint("song ", number), "FR", june, "ann 1/3, bo 2/5, cy 1/6, di 1/10")
 		}
 	})
 }
 
-func TestALargeCatalogIsSentAgainAndStruck(t *testing.T) {
-	const songs = 100_000
-	register := open(t, four...)
-	send := func(want Receipt) {
-		check := gets(t, want)
-		for number := range songs {
-			for _, owner := range []string{"Ann", "Bo", "Cy"} {
-				check(register.ClaimOnce(fmt.Sprint(owner, number), fmt.Sprint("song ", number), owner, worldwide(1, 3)))
-			}
+// sendThirds has Ann, Bo and Cy each claim a third of every song in a catalog.
+func sendThirds(t *testing.T, register *Register, want Receipt) {
+	check := gets(t, want)
+	for number := range catalogSize {
+		for _, owner := range []string{"Ann", "Bo", "Cy"} {
+			check(register.ClaimOnce(fmt.Sprint(owner, number), fmt.Sprint("song ", number), owner, worldwide(1, 3)))
 		}
-	}
-	timed(t, "300,000 claims", func() { send(Entered) })
-	timed(t, "300,000 repeats", func() { send(Repeat) })
-
-	start := time.Now()
-	for number := 0; number < songs; number += 100 {
-		must(t, register.Strike(fmt.Sprint("Cy", number)))
-	}
-	took := time.Since(start)
-	t.Log("1,000 strikes took", took)
-	if took > time.Second {
-		t.Error("that's too long")
-	}
-
-	for number := range songs {
-		want := "everywhere, at all times: Ann 1/3, Bo 1/3, Cy 1/3"
-		if number%100 == 0 {
-			want = "everywhere, at all times: Ann 1/3, Bo 1/3, unclaimed 1/3"
-		}
-		wantPieces(t, register, fmt.Sprint("song ", number), want)
 	}
 }
 
-func TestSharesAreCorrectedInALargeCatalog(t *testing.T) {
-	const songs = 100_000
-	register := open(t, four...)
-	for number := range songs {
-		for _, owner := range []string{"Ann", "Bo", "Cy"} {
-			gets(t, Entered)(register.ClaimOnce(fmt.Sprint(owner, number), fmt.Sprint("song ", number), owner, worldwide(1, 3)))
-		}
-	}
-
+// wantRevisedQuickly revises Cy's claim in every hundredth song, which has to take at most a second.
+// Those songs should then have the given shares, and the others their thirds.
+func wantRevisedQuickly(t *testing.T, register *Register, revise func(reference string) error, shares string) {
 	start := time.Now()
-	for number := 0; number < songs; number += 100 {
-		must(t, register.Correct(fmt.Sprint("Cy", number), big.NewRat(1, 4)))
+	for number := 0; number < catalogSize; number += 100 {
+		must(t, revise(fmt.Sprint("Cy", number)))
 	}
 	took := time.Since(start)
-	t.Log("1,000 corrections took", took)
+	t.Log("1,000 revisions took", took)
 	if took > time.Second {
 		t.Error("that's too long")
 	}
 
-	for number := range songs {
-		want := "everywhere, at all times: Ann 1/3, Bo 1/3, Cy 1/3"
+	for number := range catalogSize {
+		want := "Ann 1/3, Bo 1/3, Cy 1/3"
 		if number%100 == 0 {
-			want = "everywhere, at all times: Ann 1/3, Bo 1/3, Cy 1/4, unclaimed 1/12"
+			want = shares
 		}
-		wantPieces(t, register, fmt.Sprint("song ", number), want)
+		wantPieces(t, register, fmt.Sprint("song ", number), "everywhere, at all times: "+want)
 	}
+}
+
+func TestALargeCatalogIsSentAgainAndStruck(t *testing.T) {
+	register := open(t, four...)
+	timed(t, "300,000 claims", func() { sendThirds(t, register, Entered) })
+	timed(t, "300,000 repeats", func() { sendThirds(t, register, Repeat) })
+	wantRevisedQuickly(t, register, register.Strike, "Ann 1/3, Bo 1/3, unclaimed 1/3")
+}
+
+func TestSharesAreCorrectedInALargeCatalog(t *testing.T) {
+	register := open(t, four...)
+	sendThirds(t, register, Entered)
+	correct := func(reference string) error { return register.Correct(reference, big.NewRat(1, 4)) }
+	wantRevisedQuickly(t, register, correct, "Ann 1/3, Bo 1/3, Cy 1/4, unclaimed 1/12")
 }
 
 // The answers are checked by adding up the sales that cover a place, with Go's own fractions.
