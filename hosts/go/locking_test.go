@@ -11,20 +11,26 @@ import (
 // Go's race detector can't see the library's memory. So this holds each call in the middle of its
 // work, and looks at which others get past it.
 func TestOnlyQuestionsRunSideBySide(t *testing.T) {
-	closing := call{name: "Close", isEntry: true, on: func(r *Register, _ string) error { r.Close(); return nil }}
-	for _, first := range calls {
-		for _, second := range append([]call{closing, removal}, calls...) {
-			shouldPass := !first.isEntry && !second.isEntry
-			// A slow machine can't fail this, since only a call that should be held has little time.
-			patience := 25 * time.Millisecond
-			if shouldPass {
-				patience = time.Minute
-			}
-			if passed := getsPast(t, first, second, patience); passed != shouldPass {
-				t.Fatalf("%s ran during %s: got %t, want %t", second.name, first.name, passed, shouldPass)
+	closing := call{name: "Close", on: func(r *Register, _ string) error { r.Close(); return nil }}
+	laterChanges := append(changesFor(1), removal, closing)
+	check := func(held, later []call, shouldPass bool) {
+		// A slow machine can't fail this, since only a call that should be held has little time.
+		patience := 25 * time.Millisecond
+		if shouldPass {
+			patience = time.Minute
+		}
+		for _, first := range held {
+			for _, second := range later {
+				if passed := getsPast(t, first, second, patience); passed != shouldPass {
+					t.Fatalf("%s ran during %s: got %t, want %t", second.name, first.name, passed, shouldPass)
+				}
 			}
 		}
 	}
+	check(questions, questions, true)
+	check(questions, laterChanges, false)
+	check(changes, questions, false)
+	check(changes, laterChanges, false)
 }
 
 // getsPast reports whether the second call ends while the first is held. Both have to succeed.
