@@ -1,16 +1,20 @@
 # Song Rights Share Register
 
-A library for Go that records who owns what fraction of each song, by territory and period. You enter claims, partial sales and medley recipes. It gives the exact shares for any song, country and date, and the places where claims fall short of the whole or exceed it. An entry with a reference counts once however often it's sent, and if it was wrong, you can correct its share or strike it out.
+This is a library for Go that records who owns what fraction of each song, by territory and period. It's for royalty accountants, whose own system keeps the play counts and makes the payments. You enter claims, partial sales and medley recipes. The register gives the exact shares for any song, country and date, and the places where claims fall short of the whole or exceed it.
+
+Its main rules are [proved](#whats-proved) for every input. A song's fractions always add up to exactly one, excess claims freeze only the places where they overlap, and nobody can sell more than they hold. The Go package around those rules, the wording of refusals and the speed are [only tested](#whats-only-tested). No proof can tell whether an entry is true, so read [Avoiding wrong payments](#avoiding-wrong-payments) before you pay anyone.
 
 ## Build it and try it
-You need Go with cgo, on a 64-bit machine.
+You need Stet, and Go with cgo, on a 64-bit machine. These commands build the library, run a small caller that splits what some plays earned, and run the Go tests.
 
     stet release song_rights.stet --lib c -o hosts/go/lib
     cd hosts/go
-    go run ./cmd/royalties    # a small caller, which splits what some plays earned and strikes a false claim
+    go run ./cmd/royalties
     go test ./...
 
-To use it in your own module, run `go mod edit -require songrights@v0.0.0 -replace songrights=PATH/hosts/go`. If you vendor your modules, run `go mod vendor` after each build of the library.
+To use it in your own module, run `go mod edit -require songrights@v0.0.0 -replace songrights=PATH/hosts/go` there, where PATH is this project's folder. If you vendor your modules, run `go mod vendor` after each build of the library.
+
+This program enters three claims and a sale, asks who is paid for a play in France, and lists the places that need chasing. Save it as main.go in your module, and run `go run .` there.
 
 ```go
 package main
@@ -25,27 +29,52 @@ import (
 )
 
 func main() {
-	register, err := rights.NewWithCountries("CA", "DE", "FR", "GB", "JP", "US")
-	if err != nil {
-		log.Fatal(err)
-	}
+	register := must(rights.NewWithCountries("CA", "DE", "FR", "GB", "JP", "US"))
 	defer register.Close()
 
-	err = register.Claim("Tide", "Ann", rights.Terms{
-		Share:     big.NewRat(1, 3),
-		Territory: rights.EverywhereExcept("US", "CA"),
-		Period:    rights.Period{First: rights.On(2027, time.June, 1)},
-	})
-	if err != nil {
-		log.Fatal(err)
-	}
+	// Ann owns half of Tide everywhere, and Bo has the other half outside the US.
+	// Each entry begins with a reference of your choosing, such as "ann-1".
+	half := big.NewRat(1, 2)
+	must(register.ClaimOnce("ann-1", "Tide", "Ann", rights.Terms{Share: half, Territory: rights.Everywhere()}))
+	must(register.ClaimOnce("bo-1", "Tide", "Bo", rights.Terms{Share: half, Territory: rights.EverywhereExcept("US")}))
 
-	shares, err := register.SharesAt("Tide", "FR", rights.On(2027, time.July, 4))
+	// Ann sells a sixth of the song to Cy. The sale is sent twice, but counts once.
+	sale := rights.Terms{
+		Share:     big.NewRat(1, 6),
+		Territory: rights.Only("DE", "FR"),
+		Period:    rights.Period{First: rights.On(2027, time.June, 1)},
+	}
+	fmt.Println("Sale:", must(register.SellOnce("ann-2", "Tide", "Ann", "Cy", sale)))
+	fmt.Println("Sale:", must(register.SellOnce("ann-2", "Tide", "Ann", "Cy", sale)))
+
+	// Di's claim takes the song past the whole in Britain.
+	must(register.ClaimOnce("di-1", "Tide", "Di", rights.Terms{Share: big.NewRat(1, 4), Territory: rights.Only("GB")}))
+
+	fmt.Println("France:", must(register.SharesAt("Tide", "FR", rights.On(2027, time.July, 4))))
+	for _, piece := range must(register.Shortfalls("Tide")) {
+		fmt.Println("Shortfall:", piece)
+	}
+	for _, piece := range must(register.Excesses("Tide")) {
+		fmt.Println("Excess:", piece)
+	}
+}
+
+func must[T any](value T, err error) T {
 	if err != nil {
 		log.Fatal(err)
 	}
-	fmt.Println(shares) // Ann 1/3, unclaimed 2/3
+	return value
 }
+```
+
+It prints these lines.
+
+```text
+Sale: entered
+Sale: repeat
+France: Ann 1/3, Bo 1/2, Cy 1/6
+Shortfall: in US, at all times: Ann 1/2, unclaimed 1/2
+Excess: in GB, at all times: disputed 1 (Ann claims 1/2 of Tide, Bo claims 1/2 of Tide, Di claims 1/4 of Tide)
 ```
 
 | Call | What it does |

@@ -3,18 +3,25 @@
 # after `go mod vendor`. It works on a copy, since test/hosts.sh builds the library at the same time.
 set -e
 
+# Prints README.md's block in this language.
+fenced() {
+  sed -n '/^```'"$1"'$/,/^```$/p' README.md | sed '/^```/d'
+}
+
 copy=$(mktemp -d)
 trap 'rm -rf "$copy"' EXIT
 mkdir "$copy/go" "$copy/caller"
 cp hosts/go/*.* "$copy/go"
 stet build --lib c song_rights.stet -o "$copy/go/lib"
-sed -n '/^```go$/,/^```$/p' README.md | sed '/^```/d' > "$copy/caller/main.go"
+fenced go > "$copy/caller/main.go"
+expected=$(fenced text)
+[ -n "$expected" ]
 cd "$copy/caller"
 
 run_example() {
   printed=$(go run "$@" .)
   echo "$printed"
-  [ "$printed" = "Ann 1/3, unclaimed 2/3" ]
+  [ "$printed" = "$expected" ]
 }
 
 go mod init caller
