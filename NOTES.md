@@ -44,7 +44,7 @@ These are the ones that neither SPEC.md nor README.md gives.
 
 **Which reason a refusal gives**
 - If anything that an entry or a preview is given is invalid, that's the reason. For an entry, a conflict comes next, whatever else is wrong with it.
-- A territory that has no countries, or names a code outside the list, is invalid. The refusal names the first such code.
+- A territory that has no countries is invalid. So is one with codes outside the list, and the refusal names the first of those.
 - Striking or correcting an empty, unknown or struck reference is invalid. So is correcting to a share that wouldn't be valid in an entry, or removing the recipe of a song that has none.
 - A refused sale or withdrawal names one place where it fails, and gives the reason there. It may fail in others too, and for another reason.
 - A strike is refused for giving a medley owners if it would do so once the dependents are left out. A plain strike gives that reason even if there are dependents, since striking them too wouldn't help.

@@ -77,44 +77,73 @@ Shortfall: in US, at all times: Ann 1/2, unclaimed 1/2
 Excess: in GB, at all times: disputed 1 (Ann claims 1/2 of Tide, Bo claims 1/2 of Tide, Di claims 1/4 of Tide)
 ```
 
+## The words that it uses
+- An **entry** is a claim, a sale or a withdrawal. Its **terms** are a share, a territory and a period. It may have a **reference**, which is your own name for it.
+- A **holding** is what the entries give one owner of a song. Wherever the holdings exceed the whole, even slightly, the song is **frozen**. All of it is then disputed there, none of it can be sold there, and its owners are **rivals**. A withdrawal, a strike or a correction can end the dispute.
+- A **strike** takes an entry out for good, as if it had never been made. An entry is **standing** until it's struck. A **correction** gives a standing entry another share, as if it had always had it.
+- A strike or a correction enters the song's standing entries again, in their original order. Each is checked **at its turn**, which means against just the standing entries before it. It's **allowed** if it gives up no more than is held, and sells nothing that's frozen.
+- A **dependent** is a later entry that a strike would leave no longer allowed at its turn. If Ann claims a half and sells it to Bo, the sale is a dependent of her claim, and so is Bo's sale of it to Cy.
+- A **medley** is a song that has a **recipe** in place of owners. The recipe says how much of it each other song makes up.
+- A **piece** is some countries and dates in which a song's shares are the same. A **report** is a list of pieces.
+
+## The calls
 | Call | What it does |
 |-|-|
-| `NewWithCountries(countries...)` | Opens a register whose list of countries is fixed for its life. "Everywhere" means those countries, and reports cover just them. Any other code is refused, even as an exception. |
-| `New()` | Opens a register that takes any two capital letters. It can't tell that "UK" is a mistake for "GB", and its "everywhere" includes the unused codes. |
-| `Claim(song, owner, terms)` | Adds a share to what the owner holds. Wherever the claims then exceed the whole, the song is frozen, and all of it is disputed. |
-| `Sell(song, seller, buyer, terms)` | Moves a share. It's refused if the seller holds less, or the song is frozen, anywhere in the terms. |
-| `Withdraw(song, owner, terms)` | Gives up a share. Like a strike or a correction, that can end a dispute. |
-| `ClaimOnce(reference, …)`, `SellOnce(…)`, `WithdrawOnce(…)` | Make those entries with a reference, and return `Entered`, `Repeat` or `RepeatOfStruck`. A repeat is the same entry again, however its terms are written, and changes nothing. Any other use of the reference is an `ErrConflict`. |
-| `Correct(reference, share)` | Gives a standing entry another share, as if it had always had it, on past dates too. No other entry changes. So if that entry or a later one would then be not held or frozen at its turn, it's refused for that reason, and the message describes the entry. It may not leave a medley with owners of its own. |
-| `Strike(reference)` | Strikes out an entry for good, so that the song's holdings are what its other standing entries give. It's refused with `ErrHasDependents` if any of those would then be refused as not held or frozen. |
-| `StrikeWithDependents(reference)` | Strikes those too, each one whole, and returns them. Neither kind of strike may leave a medley with owners of its own. |
-| `Preview(reference, song, territory, period)` | Gives that strike's dependents, and the places where it would change any song or medley, with the shares now and after. It changes nothing. |
-| `History(song)` | Lists the song's accepted claims, sales and withdrawals in order, and whether each stands. |
-| `SetMedley(song, parts...)` | Builds a song from others, which may be medleys too. The parts add up to one. A dispute over a part freezes just that part of the medley. |
-| `RemoveRecipe(song)` | Makes a medley an unclaimed song again. Its parts keep their owners and recipes, and a medley that contains it keeps it as a part. |
-| `SharesAt(song, country, date)` | Gives what's payable to each owner, what's unclaimed, what's disputed, and the rival claims. |
-| `Pieces(song)` | Divides territory and time into pieces that each have one set of shares. |
-| `Shortfalls(song)`, `Excesses(song)` | Give the pieces with something unclaimed, and those with something disputed. |
-| `PiecesIn(song, territory, period)`, `ShortfallsIn(…)`, `ExcessesIn(…)` | Give those reports cut to a territory and a period, without working out the rest. Pieces that then have the same dates and shares are joined. |
+| `NewWithCountries(countries...)` | It opens a register whose list of countries is fixed for its life. "Everywhere" means those countries, and reports cover just them. Any other code is refused, even as an exception. |
+| `New()` | It opens a register that takes any two capital letters as a country. |
+| `Claim(song, owner, terms)` | It adds a share to what the owner holds, even where that freezes the song. |
+| `Sell(song, seller, buyer, terms)` | It moves a share. It's refused if the seller holds less, or the song is frozen, anywhere in the terms. |
+| `Withdraw(song, owner, terms)` | It gives up a share. It's refused if the owner holds less anywhere in the terms. |
+| `ClaimOnce(reference, …)`, `SellOnce(…)`, `WithdrawOnce(…)` | They make those entries with a reference, and return `Entered`, `Repeat` or `RepeatOfStruck`. A repeat is the same entry again, however its terms are written, and changes nothing. Any other use of the reference is an `ErrConflict`. |
+| `Correct(reference, share)` | It corrects one entry's share, on past dates too. No other entry changes. So it's refused with `ErrNotHeld` or `ErrFrozen` if that entry or a later one would no longer be allowed at its turn, and the message describes the entry. |
+| `Strike(reference)` | It strikes an entry. It's refused with `ErrHasDependents` if the entry has any dependents. |
+| `StrikeWithDependents(reference)` | It strikes the dependents too, and returns them. |
+| `Preview(reference, song, territory, period)` | It gives that strike's dependents, and the places where the strike would change any song or medley, with the shares now and after. It changes nothing. |
+| `History(song)` | It lists the song's accepted entries in order, and says whether each is standing. |
+| `SetMedley(song, parts...)` | It gives a song a recipe, or replaces the one that it has. The parts add up to one, and may be medleys too. A dispute over a part freezes just that part of the medley. |
+| `RemoveRecipe(song)` | It makes a medley an unclaimed song again. Its parts keep their owners and recipes, and a medley that contains it keeps it as a part. |
+| `SharesAt(song, country, date)` | It gives what's payable to each owner, what's unclaimed, what's disputed, and the rivals' claims. |
+| `Pieces(song)` | It divides all of the register's countries and all of time into the song's pieces. |
+| `Shortfalls(song)`, `Excesses(song)` | They give the pieces with something unclaimed, and those with something disputed. |
+| `PiecesIn(song, territory, period)`, `ShortfallsIn(…)`, `ExcessesIn(…)` | They give those reports cut to a territory and a period, without working out the rest. Pieces that then have the same dates and shares are joined. |
 
-- A share is a `big.Rat` of any size, and is always a fraction of the whole song, even in a sale.
-- **Give each entry a reference.** Without one, equal claims add up with no warning, so a third that's entered twice pays two thirds, or starts a dispute. And it can't be corrected, and can only be struck as a dependent.
+## Avoiding wrong payments
+The register accepts each of these mistakes, and can then pay the wrong people.
+
+- **Give each entry a reference.** Without one, equal claims add up with no warning, so a third that's entered twice pays two thirds, or starts a dispute. An entry with no reference can't be corrected either, and can only be struck as a dependent.
 - **Enter a transfer once, as a sale.** A reference only stops the same entry from counting twice. Claims and purchases add up, since the register can't tell a buyer's claim to what they bought from a claim to a further share. So if Bo buys a third and also claims it, he's paid two thirds, with no warning until the song's claims exceed the whole.
-- To put that right, strike the buyer's claim, which then stays out if their feed is sent again. If it has no reference, or is for more than they bought, have the buyer withdraw the share that was counted twice, in the countries and on the dates where it was.
+
+  To put that right, strike the buyer's claim, which then stays out if their feed is sent again. If it has no reference, or is for more than they bought, have the buyer withdraw the share that was counted twice, in the countries and on the dates where it was.
+- **Give every share as a fraction of the whole song, even in a sale.** If Ann holds 1/2 and sells half of that, the sale's share is 1/4.
+- **Open the register with a list of countries.** One from `New()` can't tell that "UK" is a mistake for "GB", and its "everywhere" includes the unused codes.
+- **Change a recipe only if it was always wrong.** A recipe has no dates, so replacing or removing one also changes the shares on past dates.
+- **Read the dependents that a strike returns.** Each is struck whole, even in the countries and on the dates that didn't depend on the struck entry. A preview shows them first, but an entry that's made between the preview and the strike can change what the strike does.
+- **Keep a log of every change.** The register lives only in memory, and one that's rebuilt without its strikes and corrections, or with a longer list of countries, can pay differently. See [Rebuilding a register](#rebuilding-a-register).
+
+## Smaller rules
+- A share is a `big.Rat` of any size, which is more than 0 and at most 1.
+- A period includes both of its dates, and an end that's left out is open.
+- A song that nobody has mentioned is unclaimed.
+- An error wraps a value such as `ErrNotHeld` or `ErrFrozen`, which `errors.Is` can test for.
 - A reference is for the whole register, so put the publisher's name in it if their numbers could clash. It stays used after a strike, so an entry that replaces a struck one needs a new one.
 - After a correction, the entry is a repeat with the new share, and a conflict with the old. The history has only the new share.
 - Corrections are checked one at a time, so their order can matter. If Ann's claim and her sale both say 1/2 and should say 1/3, correct the sale first. If no order works, strike the entry that's in the way or the mistyped one, and enter what was struck again under new references.
-- A preview is of the register as it stands. An entry that's made before the strike can change what the strike does.
-- A recipe has no dates. Replacing or removing one also changes the shares on past dates.
-- A period includes both of its dates, and an end that's left out is open.
-- A song that nobody has mentioned is unclaimed.
-- An error wraps a value such as `ErrNotHeld` or `ErrFrozen`, for `errors.Is`.
-- The register lives in memory, and keeps every entry that it accepted. A catalog of 100,000 songs with four entries each takes about 2 seconds and 400 MB.
-- A feed may have a line for each country. Once its lines are all in, reports are as fast as with one entry for those countries, and only the longer history takes more memory. 1,000 songs with ten sales each take 37 MB with one claim for 50 countries, and under 50 MB with 50 claims.
-- A song keeps a list of owners for each run of dates, in each group of countries that have had the same claims, sales and withdrawals. So one busy song can cost more than a catalog. Selling to 5,000 buyers on 3,650 start dates takes 750 MB. Giving it 200 national publishers and then 200 worldwide buyers takes 5 seconds and 400 MB. Undoing an entry by a sale or a withdrawal doesn't give that back.
-- A strike, a correction or a preview enters all of its song's standing entries again, whatever part is asked for. That takes microseconds for most songs, but 12 seconds and another 750 MB for the one with 5,000 buyers.
-- An entry for part of a group copies that group's lists, and does so again in each strike, correction or preview. So in a busy song, send claims by country before the sales if you can. After 39 sales, 249 of them take 0.02 seconds. After 1,000 sales, 50 of them take 3 seconds, and one claim takes 0.05.
-- Every piece lists all of its owners, so a whole report on a long medley can be huge. `Pieces` of 40 songs with 40 entries each gives 39,000 pieces, in 17 seconds and 3 GB. `Shortfalls` and `Excesses` only work out the pieces that they return. Ask for just the part that you need: a month of such a mix takes 0.02 seconds in one country, and 0.2 in 249. A preview only works out the places that change, but gives two sets of shares for each.
+- A song can become a medley only when nobody holds any of it. It then takes no new entries, and a strike or a correction that would give it owners is refused.
+
+NOTES.md has the finer choices that we made where SPEC.md is silent.
+
+## Time and memory
+**A catalog is cheap.** The register keeps every entry that it accepted. A catalog of 100,000 songs with four entries each takes about 2 seconds to enter, and 400 MB.
+
+**One busy song can cost more than a catalog.** A song keeps a list of owners for each run of dates, in each group of countries that have had the same claims, sales and withdrawals. Selling it to 5,000 buyers on 3,650 start dates takes 750 MB. Giving it 200 national publishers and then 200 worldwide buyers takes 5 seconds and 400 MB. Undoing an entry by a sale or a withdrawal doesn't give that memory back.
+
+**A strike, a correction or a preview enters its whole song again,** whatever part is asked for. That takes microseconds for most songs, but 12 seconds and another 750 MB for the one with 5,000 buyers.
+
+**A feed may have a line for each country.** Once its lines are all in, reports are as fast as with one entry for those countries, and only the longer history takes more memory. A thousand songs with ten sales each take 37 MB with one claim for 50 countries, and under 50 MB with 50 claims.
+
+**In a busy song, send claims by country before the sales if you can.** An entry for part of a group of countries copies that group's lists, and does so again in each strike, correction or preview. After 39 sales, 249 such claims take 0.02 seconds. After 1,000 sales, 50 of them take 3 seconds, and one claim takes 0.05.
+
+**For a long medley, ask for just the part that you need.** Every piece lists all of its owners, so a whole report can be huge. `Pieces` of 40 songs with 40 entries each gives 39,000 pieces, in 17 seconds and 3 GB. A month of that medley takes 0.02 seconds in one country, and 0.2 in 249. `Shortfalls` and `Excesses` only work out the pieces that they return. A preview only works out the places that change, but gives two sets of shares for each.
 
 ## Who waits for whom
 Goroutines may share a register. It has one lock, so these rules hold whichever songs the calls are about. A *question* is `SharesAt`, a report, `History` or `Preview`. Any other call is a *change*, even `Close`, a repeat or an entry that's refused.
@@ -135,12 +164,10 @@ Keep the list of countries, and a log of each call that changed the register: en
 
 **Adding a country.** A longer list makes a new register, where old entries for "everywhere" or "everywhere except" reach the new country, on past dates too. That can pay the wrong owners there, refuse an old sale, or give an old strike more dependents. To avoid it, spell out each old entry's countries with `Only(…)` as you rebuild. Do the same when an old feed is sent again, since its "everywhere" would now be a conflict.
 
-NOTES.md has the choices that we made where SPEC.md is silent.
-
 ## What's proved
-The main claims are on the exports in song_rights.stet, and `Register.pays` in src/register.stet defines what a song should pay. The proofs go from the codes and dates that the library is given to those that it returns.
+The promises about one call are on the exports in song_rights.stet, and those that compare several calls are in src/laws.stet. `Register.pays` in src/register.stet defines what a song should pay. The proofs go from the codes and dates that the library is given to those that it returns.
 
-An entry *stands* until it's struck. It's *allowed at its turn* if, after the standing entries before it, it gives up no more than is held and sells nothing that's frozen. A *holding* is what the entries give one owner of a song. A medley has no holdings, so what it pays changes whenever what its songs pay does.
+A medley has no holdings. So where a call is said to change no other song's holdings, what a medley pays still changes whenever what its songs pay does.
 
 **Countries**
 - A list is accepted exactly when it isn't empty and each code is two capital letters. The register then has just those countries, and no entry changes them. Without a list, it has every pair of capitals.
@@ -194,14 +221,16 @@ An entry *stands* until it's struck. It's *allowed at its turn* if, after the st
 - They assume the claims of Stet's own big numbers, bit sets and standard library, which has the calendar.
 
 ## What's only tested
-- The lists of rival claims.
-- That a preview shows the places where only the rivals change, and shows none where nothing does.
-- That correcting a share back also restores the rivals, the joining of pieces, and what a strike or a preview gives.
-- That the log of calls rebuilds a register.
-- That pieces and changes are joined wherever they can be, and their order and that of their codes.
-- That a territory is given by its shorter list, and by its countries on a tie.
-- Which reason a refusal gives, and the place, code, reference or entry that its message names.
-- Cost. An entry does no arithmetic for owners that it doesn't name, unless it brings a new denominator, and a report does none for owners in pieces that it leaves out, or that lie outside its territory and period. A repeat, a history, a strike, a correction or a preview costs no more in a larger catalog. Entries that are sent country by country keep no more memory than one for those countries, apart from their history, and make no more work for a report.
-- The Go package. It passes values faithfully, racing sales or corrections never oversell, and a reference that several callers send at once counts once. Only questions run side by side, none gets past a waiting entry, and `Close` waits for the calls in progress. No call leaves memory behind, even one that runs out of it. If an entry or another change runs out, its register is freed and answers nothing more. If a question does, the register goes on. That needs a system that refuses an allocation, and Linux may end the process instead.
+Tests check each of these, and no proof does.
+
+- The right rivals are listed for a dispute.
+- A preview shows the places where only the rivals change, and shows none where nothing does.
+- Correcting a share back also restores the rivals, the joining of pieces, and what a strike or a preview gives.
+- The log of calls rebuilds a register.
+- Pieces and changes are joined wherever they can be, and they and their codes are in order.
+- A territory is given by its countries or by those that it leaves out, whichever are fewer, and by its countries on a tie.
+- A refusal gives the right reason, and its message names the right place, code, reference or entry.
+- An entry does no arithmetic for owners that it doesn't name, unless it brings a new denominator, and a report does none for owners in pieces that it leaves out, or that lie outside its territory and period. A repeat, a history, a strike, a correction or a preview costs no more in a larger catalog. Entries that are sent country by country keep no more memory than one for those countries, apart from their history, and make no more work for a report.
+- The Go package passes values faithfully, racing sales or corrections never oversell, and a reference that several callers send at once counts once. Only questions run side by side, none gets past a waiting entry, and `Close` waits for the calls in progress. No call leaves memory behind, even one that runs out of it. If an entry or another change runs out, its register is freed and answers nothing more. If a question does, the register goes on. That needs a system that refuses an allocation, and Linux may end the process instead.
 
 tests/model.tests compares the whole library with a plain model, over generated entries, with a list and without, and sent whole or country by country. It also compares reports on a part with whole ones that it cuts and joins itself, and previews with the model before and after a strike. test/hosts.sh runs the Go tests, which include large catalogs and deeply nested medleys. They give the library an allocator, in hosts/go/internal/testheap, that can count its blocks, hold a call still, or fail. test/rebuild.sh checks that Go notices a new build of the library, and test/vendor.sh runs the example above from another module, with and without vendoring.
