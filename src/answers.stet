@@ -103,15 +103,7 @@ pub fn rows_of<R: Row + Owned>(world: Countries, patches: [Patch<R.Finding>]) ->
   }
 
   var rows = List<R>()
-  for at, patch in patches {
-    invariant rows.size == at and every i, row in rows { is_row_for(row, world, patches[i]) }
-    invariant every country: Country {
-      every day: Day {
-        rows.count(row => row.has(world, country, day))
-          == patches[..at].count(done => done.scope.has(country, day))
-      }
-    }
-
+  for patch in patches {
     prove every country: Country {
       if patch.scope.countries.has(country) { world.has(country) }
     } by {

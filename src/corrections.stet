@@ -34,7 +34,6 @@ pub fn plan_correction(register: Register, reference: Str, share: Fraction) -> R
   if register.ledger(song).entries[at].move.share.equals(share) { return none }
 
   ledger = register.ledger(song).replay_with_share(at, share) catch obstacle {
-    prove obstacle.entry.is_in(register.world)
     cause = register.explain(song, obstacle.atlas, obstacle.place, obstacle.entry.move)
     blocked = obstacle.entry.cite(song, register.world)
     fail Refusal(

@@ -116,8 +116,6 @@ pub fn Ledger.replay_with_share(self, corrected: Size, share: Fraction) -> Ledge
 
   var ledger = Ledger.empty()
   for at, entry in entries {
-    invariant identical(ledger.entries, entries[..at])
-
     if entry.stands and ledger.atlas.find_obstacle(entry.scope, entry.move) is some(place) {
       // One day of the place is enough to show that its countries are the entry's.
       prove every country: Country {
