@@ -167,7 +167,7 @@ Keep the list of countries, and a log of each call that changed the register: en
 ## What's proved
 The promises about one call are on the exports in song_rights.stet, and those that compare several calls are in src/laws.stet. `Register.pays` in src/register.stet defines what a song should pay. The proofs go from the codes and dates that the library is given to those that it returns.
 
-A medley has no holdings. So where a call is said to change no other song's holdings, what a medley pays still changes whenever what its songs pay does.
+Several of these say that a call changes no other song's holdings. A medley has none, so what it pays still follows what its songs pay.
 
 **Countries**
 - A list is accepted exactly when it isn't empty and each code is two capital letters. The register then has just those countries, and no entry changes them. Without a list, it has every pair of capitals.
